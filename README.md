@@ -1,0 +1,3 @@
+# Disk Full Forecasts
+
+An HTTP service that predicts when customers' storage will fill.
