@@ -1,4 +1,5 @@
 // These tests run the real server on a simulated network, disk and clock.
+import json
 import server/scenarios { TestClient, anonymous, as_user }
 
 fn with_server(scene: fn()) {
@@ -14,5 +15,58 @@ test "staff add customers, and strangers don't" with scenarios {
   with_server(() => {
     expect log_in("boss").post("/customers", `{"name":"Acme"}`).text_at("name") == "Acme"
     expect anonymous().post("/customers", `{"name":"Acme"}`).status() == 401
+  })
+}
+
+fn account(name: Str) -> Text {
+  json.object().put("name", name).put("password", "{name} password").finish()
+}
+
+// A customer, with one user who is named after it.
+data Client { id: Text, user_id: Text, user: TestClient }
+
+fn add_client(staff: TestClient, name: Str) -> Client {
+  id = staff.post("/customers", json.object().put("name", name).finish()).text_at("id")
+  user_id = staff.post("/customers/{id}/users", account(name)).text_at("id")
+  Client { id, user_id, user: log_in(name) }
+}
+
+test "a customer's user sees only that customer, until they're removed" with scenarios {
+  with_server(() => {
+    boss = log_in("boss")
+    (acme, _) = (add_client(boss, "acme"), add_client(boss, "bolt"))
+    expect boss.get("/customers").int_at("items.size") == 2
+    seen = acme.user.get("/customers")
+    expect seen.int_at("items.size") == 1 and seen.text_at("items.0.id") == acme.id
+    expect acme.user.get("/users").status() == 403
+    expect boss.get("/users").text_at("items.1.customer") == acme.id
+    expect boss.post("/customers/nobody/users", account("ann")).status() == 404
+
+    expect boss.delete("/users/{acme.user_id}").status() == 204
+    expect acme.user.get("/customers").status() == 401
+  })
+}
+
+test "only the admin adds and removes technicians" with scenarios {
+  with_server(() => {
+    boss = log_in("boss")
+    _ = boss.post("/technicians", account("tess"))
+    tom_id = boss.post("/technicians", account("tom")).text_at("id")
+    tess = log_in("tess")
+    expect tess.get("/users").text_at("items.1.role") == "technician"
+    expect tess.post("/technicians", account("ted")).status() == 403
+    expect tess.delete("/users/{tom_id}").status() == 403
+    expect boss.delete("/users/{tom_id}").status() == 204
+  })
+}
+
+test "a new password replaces the old one and its sessions" with scenarios {
+  with_server(() => {
+    boss = log_in("boss")
+    change = `{"password":"boss password","new_password":"another secret"}`
+    expect boss.post("/password", change).status() == 200
+    expect boss.get("/users").status() == 401
+    expect anonymous().post("/login", account("boss")).status() == 401
+    expect anonymous().post("/login", `{"name":"boss","password":"another secret"}`).status() == 200
   })
 }

@@ -11,8 +11,9 @@ fn is_allowed(make_edit: fn(edit State)) -> Bool {
   tx.broken_rule is none
 }
 
-test "only staff change customers" {
+test "only staff change customers and their people" {
   expect is_allowed(_ => {})
   expect not is_allowed(state => state.customers.remove("acme"))
+  expect not is_allowed(state => state.memberships.put("ann", "acme"))
   expect not is_allowed(state => state.customers.put("bolt", Customer { name: "Bolt" }))
 }
