@@ -1,0 +1,41 @@
+fn reading(hour: Int, used_bytes: ByteCount, capacity_bytes: Capacity = 100) -> Reading {
+  Reading { at: Moment.epoch() + 1h * hour, used_bytes, capacity_bytes }
+}
+
+fn history_of(readings: [Reading]) -> History {
+  var history = History {}
+  for each_reading in readings { _ = history.record(each_reading) }
+  history
+}
+
+test "a day keeps its peak, its last reading and whether it was ever full" {
+  history = history_of([reading(23, 10), reading(12, 100), reading(24, 20), reading(0, 30)])
+  expect history.days == [
+    Day { number: 0, peak: 100, was_full: true, last: reading(23, 10) },
+    Day { number: 1, peak: 20, was_full: false, last: reading(24, 20) },
+  ]
+}
+
+test "a resize is listed, and isn't a change in usage" {
+  history = history_of([reading(0, 90), reading(24, 90, 400), reading(48, 90, 400)])
+  expect history.peaks().all(peak => peak.bytes == 90)
+  expect history.resizes()
+    == [Resize { on: Date.from_day_number(1), from_bytes: 100, to_bytes: 400 }]
+}
+
+test "only the newest 182 days are kept" {
+  var history = history_of(List.filled_by(200, day => reading(24 * day, 1)))
+  expect history.days.size == 182 and history.days[0].number == 18
+  expect not history.record(reading(24 * 17, 1))
+  expect history.record(reading(24 * 18, 1))
+}
+
+test "neither the order of readings nor repeating them matters" (hours: List<u8>) {
+  spacing = each(1, 20)
+  readings =
+    hours.map(hour => reading(Int(hour) * spacing, Int(hour) * 37 % 120, 90 + Int(hour) % 3))
+  history = history_of(readings)
+  expect history == history_of(readings.reversed())
+  expect history == history_of(readings + readings)
+  expect history.days.map(day => day.number).is_sorted()
+}
