@@ -1,0 +1,38 @@
+// The values that the statistics work on. A series is a list of points in order of day, with at
+// most one for each day.
+
+pub data Point { day: Int, bytes: F64 }
+
+// In bytes a day.
+pub fn slope(from: Point, to: Point) -> F64 { (to.bytes - from.bytes) / F64(to.day - from.day) }
+
+pub fn highest(points: [Point]) -> F64 {
+  points.max_by(point => point.bytes)?.bytes else panic("there are no points")
+}
+
+pub fn lowest(points: [Point]) -> F64 {
+  points.min_by(point => point.bytes)?.bytes else panic("there are no points")
+}
+
+// A change of under a thousandth of the usage is never taken for a jump, a cycle or a trend.
+pub fn negligible_change(points: [Point]) -> F64 { max(highest(points), -lowest(points)) / 1000.0 }
+
+// Of two middle values, this picks the one nearer to zero. Their mean would be half an outlier when
+// there are only two values.
+pub fn median(take values: List<F64>) -> F64 {
+  require values.size > 0
+
+  values.sort_by(value => value)
+  (low, high) = (values[(values.size - 1) / 2], values[values.size / 2])
+  if low.abs() <= high.abs() { low } else { high }
+}
+
+expect median([9.0, 1.0, 2.0]) == 2.0
+expect median([-500.0, 1.0]) == 1.0
+
+// Applies `f` to each item and the one after it.
+pub fn map_pairs<T, R: Owned>(items: [T], f: fn(T, T) -> R) -> List<R> {
+  var results = List<R>()
+  for i in 1..items.size { results.push(f(items[i - 1], items[i])) }
+  results
+}
