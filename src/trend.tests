@@ -1,8 +1,5 @@
 import random
-
-fn daily(count: Size, bytes: fn(Int) -> Int) -> List<Point> {
-  List.filled_by(count, day => Point { day, bytes: F64(bytes(day)) })
-}
+import ./samples { daily }
 
 test "a few wild peaks don't move the line" {
   line = fit(daily(30, day => if day % 9 == 2 { 9000 } else { 100 + 5 * day }))

@@ -1,0 +1,11 @@
+// Made-up series, which several modules' tests share.
+import ./series { Point }
+
+pub fn daily(count: Size, bytes: fn(Int) -> Int) -> List<Point> {
+  List.filled_by(count, day => Point { day, bytes: F64(bytes(day)) })
+}
+
+// `bytes` from `start` on, and 0 before it.
+pub fn step_at(day: Int, start: Int, bytes: Int) -> Int {
+  if day >= start { bytes } else { 0 }
+}
