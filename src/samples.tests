@@ -9,3 +9,6 @@ pub fn daily(count: Size, bytes: fn(Int) -> Int) -> List<Point> {
 pub fn step_at(day: Int, start: Int, bytes: Int) -> Int {
   if day >= start { bytes } else { 0 }
 }
+
+// Climbs from 0 to `height`, and is emptied every `period` days.
+pub fn sawtooth(day: Int, period: Int, height: Int) -> Int { day % period * height / (period - 1) }
