@@ -25,7 +25,9 @@ pub fn find(points: [Point], inner_swing: F64? = none) -> Found? {
   cleaned_at = summits.map(summit => summit.cleaned_at(points, threshold))
   gaps = series.map_pairs(cleaned_at, (a, b) => points[b].day - points[a].day).sorted()
   period = gaps[(gaps.size - 1) / 2]
-  if inner_swing is none and swing <= 4.0 * roughness(points) and not is_regular(gaps, period) {
+  if inner_swing is none
+      and swing <= 4.0 * series.roughness(points)
+      and not is_regular(gaps, period) {
     return none
   }
 
@@ -73,12 +75,6 @@ fn Summit.cleaned_at(self, points: [Point], threshold: F64) -> Int {
   @at
     + (points[@at..].find_where(point => height - point.bytes >= threshold)
       else panic("usage falls by a summit's prominence"))
-}
-
-// The size of the noise. Steady climbs and rare falls don't add to it.
-fn roughness(points: [Point]) -> F64 {
-  changes = series.map_pairs(points, (a, b) => b.bytes - a.bytes)
-  series.median(series.map_pairs(changes, (a, b) => (b - a).abs()))
 }
 
 fn is_regular(gaps: [Int], period: Int) -> Bool {

@@ -1,13 +1,14 @@
 // Finds a cycle that keeps to a short, fixed schedule, such as a weekly cleanup, whatever its
 // shape. Knowing the shape lets a jump be measured even on the day of a cleanup, or across missing
 // days.
+import ./jumps
 import ./series { Point }
 
 const longest_period = 14
 
 // `heights` has an item for each day of the period, and says how much higher usage usually is then
-// than on the others.
-pub type Rhythm { heights: List<F64> }
+// than on the others. `steepest_fall` is the most that it usually falls in one day.
+pub type Rhythm { heights: List<F64>, steepest_fall: F64 }
 
 pub fn Rhythm.period(self) -> Int { @heights.size }
 
@@ -41,6 +42,19 @@ pub fn Rhythm.peaks(self, points: [Point]) -> List<Point> {
   })
 }
 
+// If the cleanup has stopped running, returns the points since it last ran, or may have run unseen.
+pub fn Rhythm.points_since_end(self, points: [Point]) -> List<Point>? {
+  cleaned = series.map_pairs(
+    points,
+    (a, b) => a.bytes - b.bytes > @steepest_fall / 2.0 or b.day > a.day + 1,
+  )
+  since = points[(cleaned.find_last_where(was_cleaned => was_cleaned) else -1) + 1..]
+
+  // A cleanup may be two days late. A jump on its day can hide it, so then wait for the next one.
+  grace = if jumps.separate(since).jumps.is_empty() { 2 } else { @period() + 2 }
+  if since.size > @period() + grace { copy since } else { none }
+}
+
 pub fn find(points: [Point]) -> Rhythm? {
   // Going by each day's change, and not its level, keeps a trend or a jump from hiding the period.
   var changes = Map<Int, F64>()
@@ -59,10 +73,11 @@ pub fn find(points: [Point]) -> Rhythm? {
   drift = usual.sum() / F64(period)
   rhythm = Rhythm {
     heights: List.filled_by(period, phase => usual[..phase + 1].sum(change => change - drift)),
+    steepest_fall: -(usual.min_by(change => change) else panic("a period has days")),
   }
 
   // Usage that rises on a schedule and never falls is growth, and not a cycle.
-  falls = usual.any(change => change < -rhythm.swing() / 10.0)
+  falls = rhythm.steepest_fall > rhythm.swing() / 10.0
   if falls and rhythm.swing() > series.negligible_change(points) { rhythm } else { none }
 }
 

@@ -17,6 +17,12 @@ pub fn lowest(points: [Point]) -> F64 {
 // A change of under a thousandth of the usage is never taken for a jump, a cycle or a trend.
 pub fn negligible_change(points: [Point]) -> F64 { max(highest(points), -lowest(points)) / 1000.0 }
 
+// The size of the noise. Steady climbs and rare falls don't add to it.
+pub fn roughness(points: [Point]) -> F64 {
+  changes = map_pairs(points, (a, b) => b.bytes - a.bytes)
+  median(map_pairs(changes, (a, b) => (b - a).abs()))
+}
+
 // Of two middle values, this picks the one nearer to zero. Their mean would be half an outlier when
 // there are only two values.
 pub fn median(take values: List<F64>) -> F64 {

@@ -77,12 +77,14 @@ pub fn Line.rules_out(self, rate: F64, context: Context) -> Bool {
   climb = (@rate - rate).abs() * F64(@end.day - @first_day)
   if @slowest <= rate <= @fastest or climb <= series.negligible_change([@end]) { return false }
 
-  // Taking out a jump puts a peak on the line, so that peak is no evidence for it.
-  witnesses = @peak_count - context.jump_days.count(day => @first_day < day <= @end.day)
+  // Taking out a jump puts a peak on the line, so that peak is no evidence for it. It also leaves
+  // a step as large as the noise, which the climb has to exceed too.
+  jump_count = context.jump_days.count(day => @first_day < day <= @end.day)
+  witnesses = @peak_count - jump_count
   if witnesses < 2 { return false }
   if witnesses == 2 { return context.swing is some(swing) and climb > swing / 4.0 }
   if context.swing is some(swing) and climb > swing / 10.0 { return true }
-  climb > @scatter * needed_climb(witnesses)
+  climb > @scatter * (needed_climb(witnesses) + 4.0 * F64(jump_count).sqrt())
 }
 
 // Returns the line that the peaks follow now. That's the one through all of them, unless the recent
@@ -101,7 +103,8 @@ pub fn current_line(peaks: [Point], context: Context) -> Line {
 
   var line = fit(peaks)
   for count in sizes {
-    recent = fit(peaks.last_items(count))
+    var recent = fit(peaks.last_items(count))
+    recent.scatter = max(recent.scatter, series.roughness(peaks) / 2.0)  // It may be calm by luck.
     may_be_a_pause =
       recent.rate < line.rate and recent.end.day - recent.first_day <= 2 * context.longest_pause
     if recent.rules_out(line.rate, context) and not may_be_a_pause { line = recent }

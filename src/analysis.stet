@@ -1,0 +1,117 @@
+// Explains a history of daily peaks as one-time jumps, a cycle and a trend. Capacity plays no part.
+import ./cleanups
+import ./history { Peak }
+import ./jumps { Jump }
+import ./rhythm
+import ./series { Point }
+import ./trend
+
+pub data Cycle { period: Int, swing: F64 }
+
+// In bytes a day.
+pub data Growth { rate: F64, slowest: F64, fastest: F64 }
+
+pub data Analysis {
+  // How high the peaks reach as of the newest day, even if usage is in a trough then.
+  level: Point,
+  growth: Growth?,
+  cycle: Cycle?,
+  jumps: List<Jump>,
+  // What the trend was fitted to. The jumps are counted as if they had happened before the first.
+  peaks: List<Point>,
+}
+
+// Two weeks show a weekly cycle's second cleanup. Until then its climb would look like growth.
+const days_to_learn = 14
+const fewest_days = 5
+
+// Returns none if there's too little history.
+pub fn analyze(daily_peaks: [Peak]) -> Analysis? {
+  if daily_peaks.size <= fewest_days { return none }
+
+  // The newest day may not have reached its peak, so all it can do is raise the level.
+  points = daily_peaks.map(peak => Point { day: peak.day, bytes: F64(peak.bytes) })
+  (finished, newest) = (points[..points.size - 1], points[points.size - 1])
+  if finished[finished.size - 1].day - finished[0].day < days_to_learn { return none }
+  estimate(finished, newest)
+}
+
+fn estimate(finished: [Point], newest: Point) -> Analysis {
+  var parts = take_apart(finished)
+  parts.follow_cleanups()
+
+  // A jump that looked like one of the cycle's own moves shows up as a step between its peaks.
+  swing = parts.cycle?.swing
+  smallest = (swing else 0.0) / 10.0
+  among_peaks = jumps.separate(
+    parts.peaks,
+    if swing is none { jumps.Options {} } else { jumps.Options { smallest, most_steps: 1 } },
+  )
+
+  context = trend.Context {
+    swing,
+    jump_days: (parts.jumps + among_peaks.jumps).map(jump => jump.by_day),
+    longest_pause: among_peaks.longest_pause,
+    surge_size: among_peaks.surge_size,
+  }
+
+  line = trend.current_line(among_peaks.points, context)
+  rate = if line.rules_out(0.0, context) { line.rate } else { 0.0 }
+
+  // The level is never put below what usage has reached in the last cycle.
+  cycle_start = finished[finished.size - 1].day - (parts.cycle?.period else 1)
+  reached = max(newest.bytes, series.highest(parts.days.filter(point => point.day > cycle_start)))
+  fitted = line.end.bytes + rate * F64(newest.day - line.end.day)
+  Analysis {
+    level: Point { day: newest.day, bytes: max(fitted, reached) },
+    growth: if rate > 0.0 {
+      Growth { rate, slowest: line.slowest, fastest: line.fastest }
+    } else {
+      none
+    },
+    cycle: parts.cycle,
+    jumps: jumps.combine(parts.jumps, among_peaks.jumps, smallest),
+    peaks: among_peaks.points.last_items(line.peak_count),
+  }
+}
+
+// `days` is the series without its `jumps`. If there's no cycle, every day is one of the `peaks`.
+data Parts { days: List<Point>, jumps: List<Jump>, cycle: Cycle?, peaks: List<Point> }
+
+// Two rises of one size may belong to a cycle, so they stay until cycles have been looked for.
+const among_days = jumps.Options { recurring_rises: 2 }
+
+fn without_rhythm(points: [Point]) -> Parts {
+  separated = jumps.separate(points, among_days)
+  Parts { days: separated.points, jumps: separated.jumps, cycle: none, peaks: separated.points }
+}
+
+fn take_apart(points: [Point]) -> Parts {
+  schedule = rhythm.find(points) else return without_rhythm(points)
+  if schedule.points_since_end(points) is some(since) { return without_rhythm(since) }
+
+  cycle = Cycle { period: schedule.period(), swing: schedule.swing() }
+  rest = jumps.separate(schedule.remove_from(points), jumps.Options {
+    ..among_days,
+    smallest: cycle.swing / 10.0,
+  })
+
+  days = schedule.add_to(rest.points)
+  Parts { days, jumps: rest.jumps, cycle, peaks: schedule.peaks(days) }
+}
+
+// Narrows the peaks to those of the longest cycle, since weekly peaks may themselves rise and fall
+// each month. Every round leaves fewer of them.
+fn Parts.follow_cleanups(edit self) {
+  loop {
+    inner_swing = @cycle?.swing
+    found = cleanups.find(@peaks, inner_swing) else return
+    match found {
+      :ended(since) => @peaks = since
+      :ongoing(pattern) => {
+        @peaks = pattern.peaks
+        @cycle = Cycle { period: pattern.period, swing: max(pattern.swing, inner_swing else 0.0) }
+      }
+    }
+  }
+}
