@@ -2,6 +2,7 @@
 import ./cleanups
 import ./history { Peak }
 import ./jumps { Jump }
+import ./level_peaks
 import ./rhythm
 import ./series { Point }
 import ./trend
@@ -27,13 +28,53 @@ const fewest_days = 5
 
 // Returns none if there's too little history.
 pub fn analyze(daily_peaks: [Peak]) -> Analysis? {
+  // Rule 3.
+  claim if result?.growth is not none {
+    not level_peaks.has_level_cycle(daily_peaks[..daily_peaks.size - 1])
+  }
+
   if daily_peaks.size <= fewest_days { return none }
 
   // The newest day may not have reached its peak, so all it can do is raise the level.
-  points = daily_peaks.map(peak => Point { day: peak.day, bytes: F64(peak.bytes) })
+  points = daily_peaks.map(as_point)
   (finished, newest) = (points[..points.size - 1], points[points.size - 1])
   if finished[finished.size - 1].day - finished[0].day < days_to_learn { return none }
-  estimate(finished, newest)
+
+  estimated = estimate(finished, newest)
+  growth = estimated.growth else return estimated
+  climb = growth.rate * F64(newest.day - estimated.peaks[0].day)
+  returns = returns_that_disprove(daily_peaks[..finished.size], climb)
+  if returns.is_empty() { estimated } else { level_cycle(points, returns) }
+}
+
+// Rule 3, for a history that repeats exactly.
+pub proof fn repeating_is_not_growth(daily_peaks: [Peak], period: Int) {
+  require daily_peaks.size > 0, level_peaks.repeats(daily_peaks[..daily_peaks.size - 1], period)
+  claim analyze(daily_peaks)?.growth is none
+
+  level_peaks.repeating_is_level(daily_peaks[..daily_peaks.size - 1], period)
+}
+
+fn as_point(peak: Peak) -> Point { Point { day: peak.day, bytes: F64(peak.bytes) } }
+
+// The peaks haven't grown by `climb` if usage has come back to exactly its highest, or has twice
+// come back to within a tenth of `climb` of it.
+fn returns_that_disprove(days: [Peak], climb: F64) -> List<level_peaks.Return> {
+  exact = level_peaks.find_returns(days, 0)
+  near = level_peaks.find_returns(days, series.rounded(climb / 10.0))
+  if near.size >= 2 { near } else { exact }
+}
+
+fn level_cycle(points: [Point], returns: [level_peaks.Return]) -> Analysis {
+  latest = returns[returns.size - 1]
+  top = series.highest(points)
+  Analysis {
+    level: Point { day: points[points.size - 1].day, bytes: top },
+    growth: none,
+    cycle: Cycle { period: latest.to.day - latest.from.day, swing: top - series.lowest(points) },
+    jumps: [],
+    peaks: [as_point(returns[0].from)] + returns.map(each_return => as_point(each_return.to)),
+  }
 }
 
 fn estimate(finished: [Point], newest: Point) -> Analysis {

@@ -70,6 +70,37 @@ test "a low reading early in the newest day changes nothing" {
   expect found.jumps.is_empty() and in_gb(found.level.bytes) == 800.0
 }
 
+test "a cycle of any shape is never growth" (shape: List<u8>, extra_days: u8) {
+  if shape.is_empty() { return }
+  found = analyzed(max(2 * shape.size + 1, 16) + extra_days % 100, day => shape[day % shape.size])
+  expect found.growth is none
+}
+
+test "a monthly cycle is known from its second peak, before the second cleanup" {
+  found = analyzed(61, day => 500 + sawtooth(day, 30, 290))
+  expect found.growth is none and found.jumps.is_empty()
+  expect found.cycle?.period == 30 and in_gb(found.level.bytes) == 790.0
+}
+
+test "growth after one purge is still growth as it passes the old peak" {
+  found = analyzed(each(70..130), day => 100 + 5 * day - step_at(day, 60, 202))
+  expect found.gb_per_day() == 5.0
+}
+
+test "any history can be analyzed" (steps: List<(u8, history.ByteCount)>, copies: u8) {
+  var peaks = List<Peak>(), day = 0
+  for _ in 0..=copies % 8 {
+    for (gap, bytes) in steps {
+      if day < history.days_kept { peaks.push(Peak { day, bytes }) }
+      day += 1 + max(Int(gap) - 200, 0)
+    }
+  }
+
+  found = analyze(peaks) else return
+  expect series.rounded(found.level.bytes) >= peaks[peaks.size - 1].bytes
+  if found.growth is some(growth) { expect 0.0 < growth.slowest <= growth.rate <= growth.fastest }
+}
+
 table Shape          | period: Int {
   flat               | 7
   weekly_fill        | 7

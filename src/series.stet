@@ -36,6 +36,10 @@ pub fn median(take values: List<F64>) -> F64 {
 expect median([9.0, 1.0, 2.0]) == 2.0
 expect median([-500.0, 1.0]) == 1.0
 
+pub fn rounded(value: F64) -> Int {
+  value.round().to_int() else panic("an estimate is out of range")
+}
+
 // Applies `f` to each item and the one after it.
 pub fn map_pairs<T, R: Owned>(items: [T], f: fn(T, T) -> R) -> List<R> {
   var results = List<R>()
