@@ -1,4 +1,5 @@
 // Made-up series, which several modules' tests share.
+import ./history { Reading }
 import ./series { Point }
 
 pub fn daily(count: Size, bytes: fn(Int) -> Int) -> List<Point> {
@@ -12,3 +13,7 @@ pub fn step_at(day: Int, start: Int, bytes: Int) -> Int {
 
 // Climbs from 0 to `height`, and is emptied every `period` days.
 pub fn sawtooth(day: Int, period: Int, height: Int) -> Int { day % period * height / (period - 1) }
+
+pub fn reading_on(day: Int, used_bytes: Int, capacity_bytes: Int) -> Reading {
+  Reading { at: Moment.epoch() + 24h * day, used_bytes, capacity_bytes }
+}

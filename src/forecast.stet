@@ -1,0 +1,85 @@
+// What a volume's or a pool's own history says, with the evidence for it.
+import json { Json }
+import time { Date, DayNumber }
+import ./analysis { Analysis }
+import ./history { History, Reading, Resize }
+import ./outlook { Outlook }
+import ./series { rounded }
+
+pub type Status = unmeasured | learning | steady | cycling | growing | full
+pub Status is Json
+
+pub data Growth { bytes_per_day: F64, slowest: F64, fastest: F64 }
+pub data Cycle { period_days: Int, swing_bytes: Int }
+pub data Jump { after: Date, by: Date, bytes: Int }
+
+pub data Evidence {
+  days_observed: Int = 0,
+  peak_bytes: Int? = none,
+  growth: Growth? = none,
+  cycle: Cycle? = none,
+  jumps: List<Jump> = [],
+  resizes: List<Resize> = [],
+}
+
+pub Evidence is Json { writes_null = true }
+
+pub data Forecast {
+  status: Status = :unmeasured,
+  newest: Reading? = none,
+  outlook: Outlook = Outlook {},
+  evidence: Evidence = Evidence {},
+}
+
+pub fn make(past: History) -> Forecast {
+  // Rule 3, as it's reported.
+  claim if result.status is :growing or result.evidence.growth is not none {
+    analysis.analyze(past.peaks())?.growth is not none
+  }
+
+  newest = past.days.last()?.last else return Forecast {}
+  found = analysis.analyze(past.peaks())
+  var evidence = Evidence { days_observed: past.days.size, resizes: past.resizes() }
+  if found is some(seen) {
+    evidence.peak_bytes = rounded(seen.level.bytes)
+    evidence.growth = seen.growth.map(growth => Growth {
+      bytes_per_day: growth.rate,
+      slowest: growth.slowest,
+      fastest: growth.fastest,
+    })
+
+    evidence.cycle = seen.cycle.map(cycle => Cycle {
+      period_days: cycle.period,
+      swing_bytes: rounded(cycle.swing),
+    })
+
+    evidence.jumps = seen.jumps.map(jump => Jump {
+      after: date_of(jump.after_day),
+      by: date_of(jump.by_day),
+      bytes: rounded(jump.bytes),
+    })
+  }
+
+  Forecast {
+    status: status_of(found, newest),
+    newest,
+    outlook: outlook.project(found, newest),
+    evidence,
+  }
+}
+
+fn status_of(found: Analysis?, newest: Reading) -> Status {
+  if newest.is_full() { return :full }
+  seen = found else return :learning
+  if seen.growth is not none {
+    :growing
+  } else if seen.cycle is not none {
+    :cycling
+  } else {
+    :steady
+  }
+}
+
+pub fn date_of(day: Int) -> Date {
+  Date.from_day_number(DayNumber.of(day) else panic("a day is at most ten years after a reading"))
+}
