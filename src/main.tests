@@ -1,6 +1,6 @@
 // These tests run the real server on a simulated network, disk and clock.
 import json
-import server/scenarios { TestClient, anonymous, as_user }
+import server/scenarios { TestClient, anonymous, as_user, wait }
 
 fn with_server(scene: fn()) {
   scenarios.run(main, settings: ["ADMIN_NAME=boss", "ADMIN_PASSWORD=boss password"], scene)
@@ -22,13 +22,15 @@ fn account(name: Str) -> Text {
   json.object().put("name", name).put("password", "{name} password").finish()
 }
 
-// A customer, with one user who is named after it.
-data Client { id: Text, user_id: Text, user: TestClient }
+// A customer, with an agent, and one user who is named after it.
+data Client { id: Text, user_id: Text, user: TestClient, key_id: Text, agent: TestClient }
 
 fn add_client(staff: TestClient, name: Str) -> Client {
   id = staff.post("/customers", json.object().put("name", name).finish()).text_at("id")
   user_id = staff.post("/customers/{id}/users", account(name)).text_at("id")
-  Client { id, user_id, user: log_in(name) }
+  key = staff.post("/customers/{id}/keys", json.object().put("label", name).finish())
+  agent = as_user("{name}-agent").with_header("authorization", "Bearer {key.text_at("key")}")
+  Client { id, user_id, user: log_in(name), key_id: key.text_at("id"), agent }
 }
 
 test "a customer's user sees only that customer, until they're removed" with scenarios {
@@ -68,5 +70,22 @@ test "a new password replaces the old one and its sessions" with scenarios {
     expect boss.get("/users").status() == 401
     expect anonymous().post("/login", account("boss")).status() == 401
     expect anonymous().post("/login", `{"name":"boss","password":"another secret"}`).status() == 200
+  })
+}
+
+test "only staff manage keys, and a key reads nothing" with scenarios {
+  with_server(() => {
+    boss = log_in("boss")
+    acme = add_client(boss, "acme")
+    keys = "/customers/{acme.id}/keys"
+    expect boss.get(keys).text_at("items.0.label") == "acme"
+    expect acme.user.post(keys, `{"label":"mine"}`).status() == 403
+    expect acme.agent.get("/customers").status() == 401
+    expect boss.delete("{keys}/{acme.key_id}").status() == 204
+    expect boss.get(keys).int_at("items.size") == 0
+
+    wait(1h)
+    expect boss.post(keys, `{"label":"new"}`).status() == 403
+    expect boss.post(keys, `{"label":"new","password":"boss password"}`).status() == 201
   })
 }
