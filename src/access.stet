@@ -1,5 +1,9 @@
 // Who may see what. Staff see every customer, and a customer's people see only that customer.
+import error
+import server/api_keys
 import server/http { SignedIn }
+import server/members
+import server/private_rows { Private, Reader }
 import ./state { Customer, State, technician_role }
 
 // Who is asking. The fields are private, so that handlers can't decide for themselves.
@@ -14,4 +18,22 @@ pub fn viewer_for(state: State, caller: SignedIn<Text>) -> Viewer {
 
 pub fn Viewer.sees(self, customer_id: Str) -> Bool {
   @is_staff or (@customer is some(own) and own == customer_id)
+}
+
+// An agent, which works on the rows of its key's customer.
+pub check Agent { reader: Reader }
+
+pub fn agent_for(accounts: members.Members, caller: SignedIn<Text>) -> Agent {
+  claim if succeeds { api_keys.team_of(accounts, caller) == result.reader.owner }
+
+  customer = api_keys.team_of(accounts, caller) else fail error.forbidden()
+  Agent { reader: private_rows.read_as(customer) }
+}
+
+pub fn Agent.customer(self) -> Str { @reader.owner }
+
+pub fn Agent.read<T: Copy + Owned>(self, stored: Private<T>?) -> T {
+  claim stored?.owner == @reader.owner
+
+  stored?.read(@reader) else panic("an agent's ids come from its own customer's rows")
 }

@@ -12,12 +12,14 @@ import server/saved_state
 import ./accounts
 import ./agent_keys
 import ./customers
+import ./readings
 import ./state { admin_role, database, technician_role }
 
 fn add_routes(edit router: http.Router<Text>) {
   accounts.add_routes(edit router)
   agent_keys.add_routes(edit router)
   customers.add_routes(edit router)
+  readings.add_routes(edit router)
   router.health("/healthz", () => true)
 }
 

@@ -1,6 +1,7 @@
 // These tests run the real server on a simulated network, disk and clock.
 import json
-import server/scenarios { TestClient, anonymous, as_user, wait }
+import server/scenarios { Reply, TestClient, anonymous, as_user, wait }
+import ./history { Reading }
 
 fn with_server(scene: fn()) {
   scenarios.run(main, settings: ["ADMIN_NAME=boss", "ADMIN_PASSWORD=boss password"], scene)
@@ -87,5 +88,59 @@ test "only staff manage keys, and a key reads nothing" with scenarios {
     wait(1h)
     expect boss.post(keys, `{"label":"new"}`).status() == 403
     expect boss.post(keys, `{"label":"new","password":"boss password"}`).status() == 201
+  })
+}
+
+// One reading a day, the last of them now. `used` is given 0 for the first day.
+fn daily_readings(count: Size, capacity_bytes: Int, used: fn(Int) -> Int) -> List<Reading> {
+  now = Clock.now()
+  List.filled_by(count, day => Reading {
+    at: now - 24h * (count - 1 - day),
+    used_bytes: used(day),
+    capacity_bytes,
+  })
+}
+
+fn reading_now(used_bytes: Int, capacity_bytes: Int = 1000) -> List<Reading> {
+  daily_readings(1, capacity_bytes, _ => used_bytes)
+}
+
+data Entry is json.Json { name: Text, readings: List<Reading>, pool: Text?? = none }
+
+fn Client.post_volume(self, name: Str, sent: List<Reading>, pool: Text?? = none) -> Reply {
+  entries: List<Entry> = [Entry { name, readings: sent, pool }]
+  @agent.post("/readings", json.object().put("volumes", entries).finish())
+}
+
+test "only a live key posts readings" with scenarios {
+  with_server(() => {
+    boss = log_in("boss")
+    acme = add_client(boss, "acme")
+    expect acme.post_volume("mail", reading_now(5)).int_at("accepted") == 1
+    expect acme.user.post("/readings", `{}`).status() == 401
+    _ = boss.delete("/customers/{acme.id}/keys/{acme.key_id}")
+    expect acme.post_volume("mail", reading_now(5)).status() == 401
+  })
+}
+
+test "impossible readings are refused, and those too old to keep are counted" with scenarios {
+  with_server(() => {
+    acme = add_client(log_in("boss"), "acme")
+    for fields in [
+      `"at":"2027-03-01T11:00:00Z","used_bytes":1,"capacity_bytes":9`,
+      `"at":"2027-03-01T09:00:00Z","used_bytes":-1,"capacity_bytes":9`,
+      `"at":"2027-03-01T09:00:00Z","used_bytes":1,"capacity_bytes":0`,
+    ] {
+      body = `{"volumes":[{"name":"mail","readings":[{` + fields + `}]}]}`
+      expect acme.agent.post("/readings", body).status() == 400
+    }
+
+    expect acme.post_volume("mail", []).status() == 400
+    crowd = List.filled(251, Entry { name: "mail", readings: reading_now(5) })
+    expect acme.agent.post("/readings", json.object().put("volumes", crowd).finish())
+      .contains("too_many_entries")
+
+    receipt = acme.post_volume("mail", daily_readings(200, 1000, _ => 5).reversed())
+    expect receipt.int_at("accepted") == 182 and receipt.int_at("too_old") == 18
   })
 }

@@ -1,6 +1,10 @@
 // The stored data, and the rules that every change to it follows.
+import json { Json }
+import server/private_rows { Private }
 import server/saved_state { Tx }
 import server/store
+import ./forecast { Forecast }
+import ./history { History }
 
 pub const technician_role = 1
 pub const admin_role = 2
@@ -9,10 +13,41 @@ pub type Name = Text where 1 <= it.size <= 255
 
 pub data Customer { name: Name }
 
+pub type Kind = volume | pool
+pub Kind is Json
+
+// `forecast` comes from its own history alone. The pool's is applied as it's shown, so that a
+// pool's reading reaches all of its volumes at once.
+pub data Equipment {
+  kind: Kind,
+  name: Name,
+  pool_id: Text? = none,
+  forecast: Forecast = Forecast {},
+}
+
+pub data EquipmentIndexes {
+  customer: store.Index<Text>,
+  name: store.Index<(Text, Text, Text)>,  // by customer, kind and name
+  pool: store.Index<Text>,
+}
+
+pub EquipmentIndexes is store.Indexes<Text, Private<Equipment>> {
+  fn add_keys(edit self, _id: Text, stored: Private<Equipment>) {
+    item = stored.read_for_index(@name)
+    @customer.add(stored.owner)
+    @name.add_unique((stored.owner, item.kind.name, item.name))
+    if item.pool_id is some(pool_id) { @pool.add(pool_id) }
+  }
+}
+
 pub type State {
   pub customers: store.Table<Text, Customer> = store.Table(),
   // Each user's customer. Staff have none.
   pub memberships: store.Table<Text, Text> = store.Table(),
+  pub equipment: store.Table<Text, Private<Equipment>, store.InMemory, EquipmentIndexes> =
+    store.Table(),
+  // By equipment id. These are kept apart because they're large, and a list doesn't need them.
+  pub histories: store.Table<Text, Private<History>> = store.Table(),
 }
 
 pub State is store.Tables
@@ -24,10 +59,37 @@ pub State is saved_state.Stored {
 
   fn rules(before: State, after: State, edit tx: Tx) {
     // A new table won't compile until it's listed here.
-    State { customers, memberships } = after
+    State { customers, memberships, equipment, histories } = after
 
     by_staff = customers.all_changes(before.customers, (_, _, _) => tx.role >= technician_role)
       and memberships.all_changes(before.memberships, (_, _, _) => tx.role >= technician_role)
     tx.guard_rule("only staff change customers and their people", by_staff)
+
+    same_customer = equipment.all_changes(before.equipment, (_, was, now) => {
+      owner = now?.owner else return true
+      customers.has(owner) and (was is none or was?.owner == owner)
+    })
+
+    tx.guard_rule("equipment stays with one customer", same_customer)
+
+    paired = equipment.all_changes(
+      before.equipment,
+      (id, _, now) => histories.get(id)?.owner == now?.owner,
+    )
+      and histories.all_changes(
+        before.histories,
+        (id, _, now) => equipment.get(id)?.owner == now?.owner,
+      )
+    tx.guard_rule("equipment and its history belong to the same customer", paired)
+
+    none_stranded = equipment.all_changes(
+      before.equipment,
+      (id, _, now) => now is not none or equipment.count_by(it => it.pool, id) == 0,
+    )
+    tx.guard_rule(
+      "a pool outlasts its volumes",
+      none_stranded,
+      message: "Volumes still depend on this pool.",
+    )
   }
 }

@@ -5,15 +5,51 @@
 fn is_allowed(make_edit: fn(edit State)) -> Bool {
   var before = State {}
   before.customers.put("acme", Customer { name: "Acme" })
+  before.customers.put("bolt", Customer { name: "Bolt" })
+  add(edit before, "acme", Equipment { kind: :pool, name: "tank" })
+  add(edit before, "acme", Equipment { kind: :volume, name: "mail", pool_id: "tank" })
   var after = copy before, tx = saved_state.fake_tx("ann", Moment.epoch())
   make_edit(edit after)
   saved_state.run_rules(before, after, edit tx)
   tx.broken_rule is none
 }
 
+// The item's name is its id too.
+fn add(edit state: State, customer: Str, item: Equipment) {
+  state.equipment.put(item.name, Private(customer, item))
+  state.histories.put(item.name, Private(customer, History {}))
+}
+
+fn remove(edit state: State, ids: [Str]) {
+  for id in ids {
+    state.equipment.remove(id)
+    state.histories.remove(id)
+  }
+}
+
 test "only staff change customers and their people" {
   expect is_allowed(_ => {})
   expect not is_allowed(state => state.customers.remove("acme"))
   expect not is_allowed(state => state.memberships.put("ann", "acme"))
-  expect not is_allowed(state => state.customers.put("bolt", Customer { name: "Bolt" }))
+  expect not is_allowed(state => state.customers.put("core", Customer { name: "Core" }))
+}
+
+test "equipment stays with one customer" {
+  expect is_allowed(state => add(edit state, "bolt", Equipment { kind: :volume, name: "web" }))
+  expect not is_allowed(state => add(edit state, "nobody", Equipment {
+    kind: :volume,
+    name: "web",
+  }))
+
+  expect not is_allowed(state => add(edit state, "bolt", Equipment { kind: :volume, name: "mail" }))
+}
+
+test "equipment and its history belong to the same customer" {
+  expect not is_allowed(state => state.histories.put("mail", Private("bolt", History {})))
+  expect not is_allowed(state => state.equipment.remove("mail"))
+}
+
+test "a pool outlasts its volumes" {
+  expect is_allowed(state => remove(edit state, ["tank", "mail"]))
+  expect not is_allowed(state => remove(edit state, ["tank"]))
 }
