@@ -20,6 +20,23 @@ pub fn Viewer.sees(self, customer_id: Str) -> Bool {
   @is_staff or (@customer is some(own) and own == customer_id)
 }
 
+// The equipment of one customer, or else of all whom the viewer sees. Any other customer gets 404,
+// as if they didn't exist.
+pub fn Viewer.equipment_ids(self, state: State, customer_id: Text?) -> List<Text> {
+  if @is_staff and customer_id is none { return state.equipment.all().keys() }
+  wanted = error.found(customer_id else @customer)
+  if not (@sees(wanted) and state.customers.has(wanted)) { fail error.not_found() }
+  state.equipment.all_with_key(it => it.customer, wanted).keys()
+}
+
+// Returns none if the row belongs to a customer whom the viewer doesn't see.
+pub fn Viewer.read<T: Copy + Owned>(self, stored: Private<T>) -> T? {
+  claim (result is not none) == (@is_staff or @customer == stored.owner)
+
+  if not @sees(stored.owner) { return none }
+  stored.read(private_rows.read_as(stored.owner))
+}
+
 // An agent, which works on the rows of its key's customer.
 pub check Agent { reader: Reader }
 

@@ -8,17 +8,25 @@ import server/auth
 import server/config
 import server/http
 import server/members
+import server/private_rows
 import server/saved_state
+import ./access
 import ./accounts
 import ./agent_keys
 import ./customers
+import ./equipment
 import ./readings
 import ./state { admin_role, database, technician_role }
+
+// Rule 4. These are the only ways into a customer's rows, and each has a claim about whom it lets
+// in.
+claim never uses private_rows.read_as except [access.Viewer.read, access.agent_for]
 
 fn add_routes(edit router: http.Router<Text>) {
   accounts.add_routes(edit router)
   agent_keys.add_routes(edit router)
   customers.add_routes(edit router)
+  equipment.add_routes(edit router)
   readings.add_routes(edit router)
   router.health("/healthz", () => true)
 }

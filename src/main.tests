@@ -144,3 +144,85 @@ test "impossible readings are refused, and those too old to keep are counted" wi
     expect receipt.int_at("accepted") == 182 and receipt.int_at("too_old") == 18
   })
 }
+
+fn Client.post_pool(self, name: Str, sent: List<Reading>) -> Reply {
+  entries: List<Entry> = [Entry { name, readings: sent }]
+  @agent.post("/readings", json.object().put("pools", entries).finish())
+}
+
+test "the list is ranked by days remaining, and can be narrowed and paged" with scenarios {
+  with_server(() => {
+    boss = log_in("boss")
+    (acme, bolt) = (add_client(boss, "acme"), add_client(boss, "bolt"))
+    _ = acme.post_volume("idle", daily_readings(31, 1000, _ => 100))
+    _ = acme.post_volume("weekly", daily_readings(31, 1000, day => 690 + day % 7 * 50))
+    _ = acme.post_volume("slow", daily_readings(31, 1000, day => 870 + day))
+    _ = bolt.post_volume("fast", daily_readings(31, 1000, day => 20 * day))
+    _ = bolt.post_pool("full", reading_now(1000))
+
+    expect names(boss.get("/forecasts")) == ["full", "fast", "slow", "weekly", "idle"]
+    expect names(boss.get("/forecasts?within_days=20")) == ["full", "fast"]
+    expect names(boss.get("/forecasts?customer={bolt.id}&kind=volume")) == ["fast"]
+    next = boss.get("/forecasts?limit=3").text_at("next")
+    last_page = boss.get("/forecasts?limit=3&from={next}")
+    expect names(last_page) == ["weekly", "idle"] and last_page.json_at("next") == "null"
+    expect last_page.int_at("items.0.own.evidence.cycle.period_days") == 7
+
+    expect names(bolt.user.get("/forecasts")) == ["full", "fast"]
+    expect bolt.user.get("/forecasts?customer={acme.id}").status() == 404
+    weekly = "/equipment/{last_page.text_at("items.0.id")}"
+    expect bolt.user.get(weekly).status() == 404
+    expect acme.user.get(weekly).int_at("fitted_peaks.0.bytes") == 990
+
+    // The days go on counting down when an agent falls silent.
+    wait(72h)
+    later = boss.get("/forecasts")
+    expect later.int_at("items.0.days_remaining") == 0
+      and later.int_at("items.1.days_remaining") == 17
+    expect later.json_at("items.1.own.is_stale") == "true"
+  })
+}
+
+fn names(page: Reply) -> List<Text> {
+  List.filled_by(page.int_at("items.size"), i => page.text_at("items.{i}.name"))
+}
+
+test "a volume's forecast follows its pool's for as long as it's in that pool" with scenarios {
+  with_server(() => {
+    acme = add_client(log_in("boss"), "acme")
+    flat = daily_readings(31, 1000, _ => 100)
+    _ = acme.post_volume("mail", flat, some(some("tank")))
+    mail = "/equipment/{acme.user.get("/forecasts?kind=volume").text_at("items.0.id")}"
+    expect acme.user.get(mail).text_at("forecast.pool.own.status") == "unmeasured"
+
+    _ = acme.post_pool("tank", daily_readings(31, 1000, day => 500 + 10 * day))
+    limited = acme.user.get(mail)
+    expect limited.text_at("forecast.full_on.likely") == "2027-03-21"
+    expect limited.json_at("forecast.limited_by_pool") == "true"
+    expect limited.text_at("forecast.own.status") == "steady"
+    expect names(acme.user.get("/forecasts?within_days=20")) == ["tank", "mail"]
+
+    wait(1m)
+    _ = acme.post_volume("mail", reading_now(100))
+    _ = acme.post_pool("tank", reading_now(800, 2000))
+    expect acme.user.get(mail).int_at("forecast.days_remaining") == 120
+
+    // It leaves the pool, and then an old report comes again.
+    wait(1m)
+    _ = acme.post_volume("mail", reading_now(100), some(none))
+    _ = acme.post_volume("mail", flat, some(some("tank")))
+    expect acme.user.get(mail).json_at("forecast.days_remaining") == "null"
+  })
+}
+
+test "staff retire a pool once its volumes are gone" with scenarios {
+  with_server(() => {
+    boss = log_in("boss")
+    acme = add_client(boss, "acme")
+    _ = acme.post_volume("mail", reading_now(100), some(some("tank")))
+    tank = "/equipment/{boss.get("/forecasts?kind=pool").text_at("items.0.id")}"
+    mail = "/equipment/{boss.get(tank).text_at("volumes.0")}"
+    expect acme.user.delete(mail).status() == 403
+    expect [tank, mail, tank, tank].map(path => boss.delete(path).status()) == [409, 204, 204, 404]
+  })
+}

@@ -1,0 +1,124 @@
+// A volume's or a pool's forecast as people are shown it: counted from today, and limited by its
+// pool.
+import error
+import json { Json }
+import time { Date }
+import ./access { Viewer }
+import ./forecast { Evidence, Status }
+import ./history { Reading }
+import ./outlook { Outlook }
+import ./ranking
+import ./state { Equipment, Kind, State }
+
+const stale_after = 48h
+
+pub data FullOn { earliest: Date?, likely: Date?, latest: Date? }
+
+// What one volume's or pool's own history says.
+pub data Basis {
+  status: Status,
+  days_remaining: Int?,
+  newest: Reading?,
+  is_stale: Bool,
+  evidence: Evidence,
+}
+
+pub data PoolView { id: Text, name: Text, own: Basis }
+
+pub data ForecastView {
+  id: Text,
+  customer: Text,
+  customer_name: Text,
+  kind: Kind,
+  name: Text,
+  days_remaining: Int?,
+  full_on: FullOn,
+  limited_by_pool: Bool,
+  own: Basis,
+  pool: PoolView?,
+}
+
+pub ForecastView is Json { writes_null = true }
+
+pub fn describe(state: State, viewer: Viewer, id: Str, now: Moment) -> ForecastView {
+  // Rule 2, as it's shown.
+  claim if succeeds and result.pool is some(shown) {
+    outlook.is_no_later(result.days_remaining, shown.own.days_remaining)
+  }
+
+  claim if succeeds {
+    outlook.is_no_later(result.days_remaining, result.own.days_remaining)
+  }
+
+  // Rule 4.
+  claim if succeeds {
+    viewer.sees(result.customer) and state.equipment.get(id)?.owner == result.customer
+  }
+
+  stored = error.found(state.equipment.get(id))
+  item = error.found(viewer.read(stored))
+  pool = pool_of(state, viewer, item)
+  due = outlook_of(item, pool)
+  ForecastView {
+    id,
+    customer: stored.owner,
+    customer_name: state.customers.get(stored.owner)?.name else panic("equipment has a customer"),
+    kind: item.kind,
+    name: item.name,
+    days_remaining: days_remaining(due, now),
+    full_on: FullOn {
+      earliest: due.earliest.map(forecast.date_of),
+      likely: due.likely.map(forecast.date_of),
+      latest: due.latest.map(forecast.date_of),
+    },
+    limited_by_pool: outlook.is_sooner(due.likely, item.forecast.outlook.likely),
+    own: basis_of(item, now),
+    pool: pool.map(found => PoolView {
+      id: found.id,
+      name: found.item.name,
+      own: basis_of(found.item, now),
+    }),
+  }
+}
+
+pub fn ranking_entry(state: State, viewer: Viewer, id: Str, now: Moment) -> ranking.Entry {
+  item = error.found(viewer.read(error.found(state.equipment.get(id))))
+  ranking.Entry {
+    id,
+    kind: item.kind,
+    days_remaining: days_remaining(outlook_of(item, pool_of(state, viewer, item)), now),
+    thousandths_used: item.forecast.newest.map(
+      reading => reading.used_bytes * 1000 / reading.capacity_bytes
+    ) else 0,
+  }
+}
+
+data Pool { id: Text, item: Equipment }
+
+fn pool_of(state: State, viewer: Viewer, volume: Equipment) -> Pool? {
+  claim result?.id == volume.pool_id
+
+  id = try volume.pool_id
+  stored = state.equipment.get(id) else panic("a pool outlasts its volumes")
+  Pool { id, item: viewer.read(stored) else panic("a pool belongs to its volumes' customer") }
+}
+
+fn outlook_of(item: Equipment, pool: Pool?) -> Outlook {
+  item.forecast.outlook.limited_by(pool?.item.forecast.outlook else Outlook {})
+}
+
+// It's 0 once the day has come or gone.
+fn days_remaining(due: Outlook, now: Moment) -> Int? {
+  due.likely.map(day => max(day - history.day_of(now), 0))
+}
+
+fn basis_of(item: Equipment, now: Moment) -> Basis {
+  made = item.forecast
+  Basis {
+    status: made.status,
+    days_remaining: days_remaining(made.outlook, now),
+    newest: made.newest,
+    is_stale: made.newest is some(reading) and now - reading.at > stale_after,
+    evidence: made.evidence,
+  }
+}
