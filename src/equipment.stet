@@ -5,6 +5,7 @@ import time { Date }
 import server/http { Request, Response, SignedIn, Staff }
 import server/verbs { Verbs }
 import ./access
+import ./accuracy { Judged }
 import ./analysis
 import ./forecast { date_of }
 import ./paging { Page, PageSize }
@@ -54,6 +55,7 @@ data Detail {
   forecast: ForecastView,
   volumes: List<Text>,
   fitted_peaks: List<PeakView>,
+  past_forecasts: List<Judged>,
   days: List<DayView>,
 }
 
@@ -64,7 +66,7 @@ fn show(caller: SignedIn<Text>, request: Request, id: Str) -> Detail {
   database.read(request, state => {
     viewer = access.viewer_for(state, caller)
     past = error.found(viewer.read(error.found(state.histories.get(id))))
-    fitted = analysis.analyze(past.peaks())?.peaks else []
+    fitted = analysis.analyze(past.history.peaks())?.peaks else []
     Detail {
       forecast: views.describe(state, viewer, id, now),
       volumes: state.equipment.all_with_key(it => it.pool, id).keys(),
@@ -72,7 +74,8 @@ fn show(caller: SignedIn<Text>, request: Request, id: Str) -> Detail {
         on: date_of(peak.day),
         bytes: series.rounded(peak.bytes),
       }),
-      days: past.days.map(day => DayView {
+      past_forecasts: past.track.judge(past.history),
+      days: past.history.days.map(day => DayView {
         on: date_of(day.number),
         peak_bytes: day.peak,
         capacity_bytes: day.last.capacity_bytes,

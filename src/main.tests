@@ -226,3 +226,19 @@ test "staff retire a pool once its volumes are gone" with scenarios {
     expect [tank, mail, tank, tank].map(path => boss.delete(path).status()) == [409, 204, 204, 404]
   })
 }
+
+test "past forecasts are judged as readings come in" with scenarios {
+  with_server(() => {
+    acme = add_client(log_in("boss"), "acme")
+    for ten_days in daily_readings(51, 1000, day => 500 + 10 * day).chunks(10) {
+      _ = acme.post_volume("mail", ten_days)
+    }
+
+    listed = acme.user.get("/forecasts")
+    expect listed.json_at("items.0.own.accuracy")
+      == `{"right":4,"filled_sooner":0,"false_alarms":0,"mean_peak_error_percent":0}`
+    detail = acme.user.get("/equipment/{listed.text_at("items.0.id")}")
+    expect detail.text_at("past_forecasts.0.made_on") == "2027-01-29"
+    expect detail.text_at("past_forecasts.0.predicted_full_on") == "2027-03-01"
+  })
+}

@@ -6,9 +6,10 @@ import server/private_rows { Private }
 import server/saved_state { Tx }
 import server/verbs { Verbs }
 import ./access { Agent }
+import ./accuracy
 import ./forecast
-import ./history { History, Reading }
-import ./state { database, Equipment, Kind, Name, State }
+import ./history { Reading }
+import ./state { database, Equipment, Kind, Name, Past, State }
 
 // Other writers wait while a report's forecasts are made, so this bounds how many it needs.
 const entries_per_report = 250
@@ -75,7 +76,7 @@ fn find_or_add(edit state: State, edit tx: Tx, agent: Agent, kind: Kind, name: N
 
   id = tx.new_id()
   state.equipment.insert(id, Private(customer, Equipment { kind, name }))
-  state.histories.insert(id, Private(customer, History {}))
+  state.histories.insert(id, Private(customer, Past {}))
   id
 }
 
@@ -98,13 +99,16 @@ fn record(
   var past = copy agent.read(state.histories.get(id))
   var accepted = 0
   for reading in readings {
-    if past.record(reading) { accepted += 1 }
+    if past.history.record(reading) { accepted += 1 }
   }
 
   // A report that comes late mustn't move a volume back to a pool that it has left.
-  made = forecast.make(past)
+  made = forecast.make(past.history)
   if pool_id is some(given) and made.newest != item.forecast.newest { item.pool_id = given }
   item.forecast = made
+
+  past.track.note(made)
+  item.accuracy = accuracy.summarize(past.track.judge(past.history))
   state.equipment.put(id, Private(agent.customer(), item))
   state.histories.put(id, Private(agent.customer(), past))
   accepted

@@ -3,6 +3,7 @@ import json { Json }
 import server/private_rows { Private }
 import server/saved_state { Tx }
 import server/store
+import ./accuracy { Accuracy, TrackRecord }
 import ./forecast { Forecast }
 import ./history { History }
 
@@ -23,7 +24,10 @@ pub data Equipment {
   name: Name,
   pool_id: Text? = none,
   forecast: Forecast = Forecast {},
+  accuracy: Accuracy = Accuracy {},
 }
+
+pub data Past { history: History = History {}, track: TrackRecord = TrackRecord.new() }
 
 pub data EquipmentIndexes {
   customer: store.Index<Text>,
@@ -47,7 +51,7 @@ pub type State {
   pub equipment: store.Table<Text, Private<Equipment>, store.InMemory, EquipmentIndexes> =
     store.Table(),
   // By equipment id. These are kept apart because they're large, and a list doesn't need them.
-  pub histories: store.Table<Text, Private<History>> = store.Table(),
+  pub histories: store.Table<Text, Private<Past>> = store.Table(),
 }
 
 pub State is store.Tables

@@ -17,7 +17,7 @@ fn is_allowed(make_edit: fn(edit State)) -> Bool {
 // The item's name is its id too.
 fn add(edit state: State, customer: Str, item: Equipment) {
   state.equipment.put(item.name, Private(customer, item))
-  state.histories.put(item.name, Private(customer, History {}))
+  state.histories.put(item.name, Private(customer, Past {}))
 }
 
 fn remove(edit state: State, ids: [Str]) {
@@ -45,7 +45,7 @@ test "equipment stays with one customer" {
 }
 
 test "equipment and its history belong to the same customer" {
-  expect not is_allowed(state => state.histories.put("mail", Private("bolt", History {})))
+  expect not is_allowed(state => state.histories.put("mail", Private("bolt", Past {})))
   expect not is_allowed(state => state.equipment.remove("mail"))
 }
 

@@ -4,6 +4,7 @@ import error
 import json { Json }
 import time { Date }
 import ./access { Viewer }
+import ./accuracy { Accuracy }
 import ./forecast { Evidence, Status }
 import ./history { Reading }
 import ./outlook { Outlook }
@@ -21,6 +22,7 @@ pub data Basis {
   newest: Reading?,
   is_stale: Bool,
   evidence: Evidence,
+  accuracy: Accuracy,
 }
 
 pub data PoolView { id: Text, name: Text, own: Basis }
@@ -120,5 +122,6 @@ fn basis_of(item: Equipment, now: Moment) -> Basis {
     newest: made.newest,
     is_stale: made.newest is some(reading) and now - reading.at > stale_after,
     evidence: made.evidence,
+    accuracy: item.accuracy,
   }
 }

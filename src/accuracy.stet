@@ -1,0 +1,162 @@
+// Keeps a forecast from each week, and judges it by the readings that came afterward.
+import json { Json }
+import time { Date }
+import server/store
+import ./forecast { date_of, Forecast }
+import ./history { Capacity, Day, History }
+
+const days_between_records = 7
+
+// A forecast of no day, or of one that's further off than this, is an all-clear. That's right if
+// the storage stays short of full for four weeks.
+const longest_warning = 90
+const all_clear_days = 28
+
+// `expected_peak` is the most that should be in use by the day `peak_by`.
+pub data Prediction {
+  made_on: Int,
+  full_on: Int?,
+  period: Int,
+  capacity: Capacity,
+  expected_peak: F64,
+  peak_by: Int,
+}
+
+pub type TrackRecord { pub readonly predictions: List<Prediction> = [] }
+pub TrackRecord is store.Row
+
+pub fn TrackRecord.new() -> TrackRecord { TrackRecord {} }
+
+// Keeps this forecast if the last one is a week old, and drops those older than the history.
+pub fn TrackRecord.note(edit self, made: Forecast) {
+  // Rule 7. Each is kept as it was until it's too old, and a new one is dated by its newest
+  // reading.
+  spec today = made.newest.map(reading => history.day_of(reading.at))
+  claim every kept in @predictions {
+    (old @predictions).any(was => identical(was, kept)) or kept.made_on == today
+  }
+
+  claim every was in old @predictions {
+    @predictions.any(kept => identical(was, kept))
+      or (today is some(day) and day - was.made_on >= 182)
+  }
+
+  prediction = predict(made) else return
+  if @predictions.last() is some(last)
+      and prediction.made_on < last.made_on + days_between_records {
+    return
+  }
+
+  @predictions.retain(kept => kept.made_on > prediction.made_on - history.days_kept)
+  @predictions.push(prediction)
+}
+
+// There's nothing to predict while it's still learning, or of what's already full.
+fn predict(made: Forecast) -> Prediction? {
+  (newest, peak) = (try made.newest, try made.evidence.peak_bytes)
+  if newest.is_full() { return none }
+
+  made_on = history.day_of(newest.at)
+  period = made.evidence.cycle?.period_days else 1
+  days_ahead = max(14, period)
+  Prediction {
+    made_on,
+    full_on: made.outlook.likely,
+    period,
+    capacity: newest.capacity_bytes,
+    expected_peak: F64(peak) + (made.evidence.growth?.bytes_per_day else 0.0) * F64(days_ahead),
+    peak_by: made_on + days_ahead,
+  }
+}
+
+pub type Verdict = pending | right | filled_sooner | false_alarm | resized | unobserved
+
+pub data Judged {
+  made_on: Date,
+  predicted_full_on: Date?,
+  filled_on: Date?,
+  verdict: Verdict,
+  // The predicted peak less the real one, as a percentage of capacity.
+  peak_error_percent: F64?,
+}
+
+pub Judged is Json { writes_null = true }
+
+pub fn TrackRecord.judge(self, past: History) -> List<Judged> {
+  @predictions.map(prediction => {
+    since = past.days[past.days.count(day => day.number <= prediction.made_on)..]
+    Judged {
+      made_on: date_of(prediction.made_on),
+      predicted_full_on: prediction.full_on.map(date_of),
+      filled_on: since.first_where(day => day.was_full).map(day => date_of(day.number)),
+      verdict: prediction.verdict(since),
+      peak_error_percent: prediction.peak_error_percent(since),
+    }
+  })
+}
+
+fn Prediction.verdict(self, since: [Day]) -> Verdict {
+  right_days = @right_days()
+  deadline = right_days?.1 else @made_on + all_clear_days
+  for at, day in since {
+    if day.number > deadline {
+      return if at == 0 { :unobserved } else if right_days is none { :right } else { :false_alarm }
+    }
+
+    if day.was_full {
+      return if right_days is some((first, _)) and day.number >= first {
+        :right
+      } else {
+        :filled_sooner
+      }
+    }
+
+    // Some file systems' capacity drifts a little from day to day.
+    if (day.last.capacity_bytes - @capacity).abs() > @capacity / 100 { return :resized }
+  }
+
+  :pending
+}
+
+// For a warning, the first and last days on which filling bears it out. It may be off by a quarter
+// of its notice, by one cycle or by three days.
+fn Prediction.right_days(self) -> (Int, Int)? {
+  day = try @full_on
+  notice = day - @made_on
+  slack = max(notice / 4, max(@period, 3))
+  if notice <= longest_warning { (day - slack, day + slack) } else { none }
+}
+
+fn Prediction.peak_error_percent(self, since: [Day]) -> F64? {
+  if (try since.last()).number <= @peak_by { return none }
+  highest = try since[..since.count(day => day.number <= @peak_by)].max_by(day => day.peak)
+
+  // A disk that has filled can't show how much more would have been written.
+  expected = min(@expected_peak, F64(max(highest.peak, highest.last.capacity_bytes)))
+  to_hundredths(100.0 * (expected - F64(highest.peak)) / F64(@capacity))
+}
+
+fn to_hundredths(value: F64) -> F64 { (value * 100.0).round() / 100.0 }
+
+pub data Accuracy {
+  right: Int = 0,
+  filled_sooner: Int = 0,
+  false_alarms: Int = 0,
+  mean_peak_error_percent: F64? = none,
+}
+
+pub Accuracy is Json { writes_null = true }
+
+pub fn summarize(judged: [Judged]) -> Accuracy {
+  errors = judged.filter_map(one => one.peak_error_percent)
+  Accuracy {
+    right: judged.count(one => one.verdict is :right),
+    filled_sooner: judged.count(one => one.verdict is :filled_sooner),
+    false_alarms: judged.count(one => one.verdict is :false_alarm),
+    mean_peak_error_percent: if errors.is_empty() {
+      none
+    } else {
+      to_hundredths(errors.sum(percent => percent.abs()) / F64(errors.size))
+    },
+  }
+}

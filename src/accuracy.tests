@@ -1,0 +1,54 @@
+import ./samples { reading_on, step_at }
+
+// Takes a reading on each of `days`, and judges the forecasts that were made on the way. The first
+// is made on day 15.
+fn live_through(days: [Int], used: fn(Int) -> Int, capacity: fn(Int) -> Int) -> List<Judged> {
+  var past = History {}, track = TrackRecord()
+  for day in days {
+    _ = past.record(reading_on(day, min(used(day), capacity(day)), capacity(day)))
+    track.note(forecast.make(past))
+  }
+
+  track.judge(past)
+}
+
+fn first_days(count: Size) -> List<Int> { List.filled_by(count, day => day) }
+
+test "warnings that come true are right" {
+  judged = live_through(first_days(70), day => 500 + 10 * day, _ => 1000)
+  expect judged.map(one => one.made_on) == [15, 22, 29, 36, 43].map(date_of)
+  expect judged.all(one => one.predicted_full_on == date_of(50) and one.filled_on == date_of(50))
+  expect summarize(judged) == Accuracy { right: 5, mean_peak_error_percent: 0.0 }
+}
+
+test "a warning is a false alarm once its day is well past" {
+  // Day 50 was 35 days off, so it has until day 58.
+  (count, verdict) = each((59, Verdict.pending), (60, Verdict.false_alarm))
+  first = live_through(first_days(count), day => 500 + 10 * min(day, 15), _ => 1000)[0]
+  expect first.verdict == verdict and first.peak_error_percent == 14.0
+}
+
+test "an all-clear is wrong if the disk fills within four weeks" {
+  judged = live_through(first_days(51), day => 500 + step_at(day, 50, 500), _ => 1000)
+  expect judged.map(one => one.verdict).first_items(2) == [Verdict.right, Verdict.filled_sooner]
+  expect summarize(judged).filled_sooner == 4
+}
+
+test "a warning that gave far too long is wrong too" {
+  (filled, verdict) = each((41, Verdict.filled_sooner), (42, Verdict.right))
+  judged =
+    live_through(first_days(45), day => 500 + 10 * day + step_at(day, filled, 500), _ => 1000)
+  expect judged[0].verdict == verdict
+}
+
+test "a warning isn't blamed for a resize, or for an agent's silence" {
+  enlarged =
+    live_through(first_days(70), day => 500 + 10 * day, day => 1000 + step_at(day, 45, 4000))
+  expect enlarged[0].verdict is :resized and summarize(enlarged).false_alarms == 0
+  expect live_through(first_days(16) + [90], day => 500 + 10 * day, _ => 1000)[0].verdict
+    is :unobserved
+}
+
+test "half a year of forecasts is kept" {
+  expect live_through(first_days(300), _ => 500, _ => 1000).size == 26
+}
