@@ -1,6 +1,10 @@
 // These tests run the real server on a simulated network, disk and clock.
 import json
+import tasks
+import server/access_test { Customer }
+import server/request_search
 import server/scenarios { Reply, TestClient, anonymous, as_user, wait }
+import server/two_worlds
 import ./history { Reading }
 
 fn with_server(scene: fn()) {
@@ -240,5 +244,92 @@ test "past forecasts are judged as readings come in" with scenarios {
     detail = acme.user.get("/equipment/{listed.text_at("items.0.id")}")
     expect detail.text_at("past_forecasts.0.made_on") == "2027-01-29"
     expect detail.text_at("past_forecasts.0.predicted_full_on") == "2027-03-01"
+  })
+}
+
+fn Client.post_three_at_once(self, sent: List<Reading>) -> List<Reply> {
+  tasks.map_index(3, i => @post_volume("disk-{i}", sent, some(some("tank"))))
+}
+
+test "agents that name a new pool at the same time share one pool" with scenarios {
+  with_server(() => {
+    acme = add_client(log_in("boss"), "acme")
+    replies = simulate(only: [], () => acme.post_three_at_once(reading_now(5)))
+    expect replies.all(reply => reply.status() == 200)
+    pools = acme.user.get("/forecasts?kind=pool")
+    expect names(pools) == ["tank"]
+    expect acme.user.get("/equipment/{pools.text_at("items.0.id")}").int_at("volumes.size") == 3
+  })
+}
+
+test "whatever fails, acknowledged readings are kept and a retry adds nothing" with scenarios {
+  set_time_limit(5m)
+  with_server(() => {
+    acme = add_client(log_in("boss"), "acme")
+    sent = daily_readings(2, 1000, _ => 5)
+    replies = simulate(() => acme.post_three_at_once(sent))
+    saved = names(acme.user.get("/forecasts"))
+    for i, reply in replies {
+      if reply.end is :status(200) { expect saved.has("disk-{i}") }
+    }
+
+    expect acme.post_three_at_once(sent).all(reply => reply.status() == 200)
+    listed = acme.user.get("/forecasts?kind=volume")
+    expect listed.int_at("items.size") == 3
+    for i in 0..3 {
+      expect listed.int_at("items.{i}.own.evidence.days_observed") == 2
+    }
+  })
+}
+
+// The next three tests find each route by themselves, and copy the requests that are sent here.
+fn set_up_customer(name: Str) -> Customer {
+  boss = log_in("boss")
+  client = add_client(boss, name)
+  _ = client.post_volume("{name}-disk", reading_now(5), some(some("tank")))
+  _ = client.post_pool("tank", reading_now(5))
+  _ = boss.post("/technicians", account("{name}-technician"))
+  _ = client.user.post(
+    "/password",
+    json.object()
+      .put("password", "{name} password")
+      .put("new_password", "{name} password")
+      .finish(),
+  )
+
+  spare_id = boss.post("/customers/{client.id}/users", account("{name}-spare")).text_at("id")
+  Customer {
+    people: [log_in(name), client.agent],
+    staff: [boss],
+    staff_only: [
+      "/users/*",
+      "/technicians",
+      "/customers/:id/*",
+      "POST /customers",
+      "DELETE /equipment/:id",
+    ],
+    leavers: [(log_in("{name}-spare"), boss.new_request("DELETE", "/users/{spare_id}", ""))],
+  }
+}
+
+test "each route keeps customers apart" with scenarios {
+  set_time_limit(5m)
+  access_test.run(with_server, set_up_customer)
+}
+
+test "no sequence of requests breaks a rule" (seed: request_search.Seed) with scenarios {
+  request_search.run(with_server, seed, set_up_customer)
+}
+
+test "no other customer can tell that Acme's pool is full, though theirs has its name"
+    with scenarios {
+  two_worlds.run(with_server, worlds => {
+    (acme, bolt) = (set_up_customer("acme").people, set_up_customer("bolt").people)
+    entries: List<Entry> = [Entry { name: "tank", readings: reading_now(1000) }]
+    _ = worlds.secretly(
+      owner: acme[0],
+      outsiders: [bolt[0], bolt[1], anonymous()],
+      () => acme[1].post("/readings", json.object().put("pools", entries).finish()),
+    )
   })
 }
