@@ -1,0 +1,118 @@
+// Runs the built server at its real size: 5,000 volumes with half a year of history each, the
+// largest reports, and a customer at their quota. Tests of behavior go in src/main.tests.
+import exec
+import json { Json }
+import settings
+import time
+import web
+
+const volume_count = 5000
+const days = 182
+const gb = 1_000_000_000
+const login = `{"name":"boss","password":"a long password"}`
+
+data Reading { at: Moment, used_bytes: Int, capacity_bytes: Int }
+data Volume { name: Text, readings: List<Reading> }
+data Report is Json { volumes: List<Volume> }
+data Session is Json { token: Text }
+data Customer is Json { id: Text }
+data AgentKey is Json { key: Text }
+data Listed { name: Text, days_remaining: Int? }
+data Listing is Json { items: List<Listed> }
+
+// Every volume fills and empties each week, and every hundredth also grows by 1 GB a day.
+fn volume(number: Int, now: Moment) -> Volume {
+  readings = List.filled_by(days, day => {
+    grown = if number % 100 == 0 { day } else { 0 }
+    Reading {
+      at: now - 24h * (days - 1 - day),
+      used_bytes: (400 + grown + (day + number) % 7 * 50) * gb,
+      capacity_bytes: (1000 + number / 100) * gb,
+    }
+  })
+
+  Volume { name: "disk-{number}", readings }
+}
+
+// Noise without a cycle is the most work, since every day is a peak to fit.
+fn noisy_volume(number: Int, count: Size, now: Moment) -> Volume {
+  readings = List.filled_by(count, ago => Reading {
+    at: now - 24h * ago,
+    used_bytes: 500 * gb + Random.below(20 * gb),
+    capacity_bytes: 9000 * gb,
+  })
+
+  Volume { name: "noisy-{number}", readings }
+}
+
+// Starts the server, and waits until it says that it's ready.
+fn start() -> exec.Child {
+  program = settings.program("PROGRAM") else panic("PROGRAM isn't set")
+  options = exec.Start {
+    output: :pipe,
+    env: [
+      exec.Variable { name: "ADMIN_NAME", value: "boss" },
+      exec.Variable { name: "ADMIN_PASSWORD", value: "a long password" },
+    ],
+    overrides: exec.any_environment(),
+  }
+
+  :started(server) = exec.start(program, options) else panic("the server didn't start")
+  if Exec.stream(server, :output)?.next() is none { panic("the server didn't start") }
+  server
+}
+
+fn post(agent: web.Client, count: Size, make: fn(Int) -> Volume) {
+  _ = agent.post("/readings", :json(json.encode(Report { volumes: List.filled_by(count, make) })))
+}
+
+fn timed<E>(what: Str, work: fn() fails E) {
+  began = Clock.monotonic()
+  work()
+  Console.print("{what}: {Clock.monotonic() - began}")
+}
+
+// The growing volumes' peaks are at 881 GB.
+fn check_ranking(staff: web.Client, posted_at: Moment) {
+  passed = time.days_between(time.date(posted_at), time.date(Clock.now()))
+  expected = List.filled_by(volume_count / 100, i => Listed {
+    name: "disk-{100 * i}",
+    days_remaining: 119 + i - passed,
+  })
+
+  listed = staff.get_json<Listing>("/forecasts?within_days=365").items
+  if listed != expected { panic("the ranking is wrong") }
+}
+
+fn main() {
+  url = settings.url("URL") else panic("URL isn't set")
+  var staff = web.Client { site: web.site(url) }, server = start()
+  staff.auth = web.bearer_from_secret(staff.post_json<Session>("/login", login).token, url)
+  customer = staff.post_json<Customer>("/customers", `{"name":"Acme"}`).id
+  key = staff.post_json<AgentKey>("/customers/{customer}/keys", `{"label":"all"}`).key
+  agent = web.Client { site: web.site(url), auth: web.bearer_from_secret(copy key, url) }
+
+  now = Clock.now()
+  timed("5,000 histories", () => {
+    for first in 0..volume_count by 50 { post(agent, 50, i => volume(first + i, now)) }
+  })
+
+  for first in 0..250 by 50 { post(agent, 50, i => noisy_volume(first + i, days, now)) }
+
+  // nearly 1 MiB
+  timed("the slowest report", () => post(agent, 250, i => noisy_volume(i, 42, now)))
+
+  for first in 250..20_000 - volume_count by 250 {
+    post(agent, 250, i => noisy_volume(first + i, 1, now))
+  }
+
+  one_more = json.encode(Report { volumes: [noisy_volume(-1, 1, now)] })
+  refusal = agent.send("/readings", web.Request { method: "POST", body: :json(one_more) })
+  if refusal.status() != 409 { panic("the quota wasn't kept") }
+  timed("ranking 20,000", () => check_ranking(staff, now))
+
+  _ = exec.stop(server, :kill, 0s)
+  timed("a restart", () => server = start())
+  check_ranking(staff, now)
+  if exec.stop(server, :term, 30s) is not :exited(0) { panic("the server didn't stop cleanly") }
+}
