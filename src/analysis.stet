@@ -3,6 +3,7 @@ import ./cleanups
 import ./history { Peak }
 import ./jumps { Jump }
 import ./level_peaks
+import ./outliers
 import ./rhythm
 import ./series { Point }
 import ./trend
@@ -123,7 +124,7 @@ data Parts { days: List<Point>, jumps: List<Jump>, cycle: Cycle?, peaks: List<Po
 const among_days = jumps.Options { recurring_rises: 2 }
 
 fn without_rhythm(points: [Point]) -> Parts {
-  separated = jumps.separate(points, among_days)
+  separated = jumps.separate(outliers.smooth(points), among_days)
   Parts { days: separated.points, jumps: separated.jumps, cycle: none, peaks: separated.points }
 }
 
@@ -132,10 +133,10 @@ fn take_apart(points: [Point]) -> Parts {
   if schedule.points_since_end(points) is some(since) { return without_rhythm(since) }
 
   cycle = Cycle { period: schedule.period(), swing: schedule.swing() }
-  rest = jumps.separate(schedule.remove_from(points), jumps.Options {
-    ..among_days,
-    smallest: cycle.swing / 10.0,
-  })
+  rest = jumps.separate(
+    outliers.smooth(schedule.remove_from(points), cycle.swing / 2.0),
+    jumps.Options { ..among_days, smallest: cycle.swing / 10.0 },
+  )
 
   days = schedule.add_to(rest.points)
   Parts { days, jumps: rest.jumps, cycle, peaks: schedule.peaks(days) }

@@ -87,6 +87,24 @@ test "growth after one purge is still growth as it passes the old peak" {
   expect found.gb_per_day() == 5.0
 }
 
+test "stray days neither hide growth nor fake it" {
+  (rate, swing) = (each(0, 2), each(0, 300))
+  (first, second) = each((-500, -500), (300, 500), (500, 300))
+  found = analyzed(90, day => {
+    stray = if day == 20 { first } else if 63 <= day <= 64 { second } else { 0 }
+    500 + rate * day + sawtooth(day, 7, swing) + stray
+  })
+
+  expect found.gb_per_day() == F64(rate) and found.jumps.is_empty()
+  expect in_gb(found.level.bytes) == F64(500 + rate * 89 + swing)
+}
+
+test "spikes that keep a schedule are peaks, and not strays" {
+  (period, days) = each((30, 70), (21, 70), (45, 150))
+  found = analyzed(days, day => 500 + day + if day % period == 10 { 100 } else { 0 })
+  expect found.cycle?.period == period and in_gb(found.level.bytes) == F64(599 + days)
+}
+
 test "any history can be analyzed" (steps: List<(u8, history.ByteCount)>, copies: u8) {
   var peaks = List<Peak>(), day = 0
   for _ in 0..=copies % 8 {
