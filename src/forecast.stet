@@ -6,6 +6,9 @@ import ./history { History, Reading, Resize }
 import ./outlook { Outlook }
 import ./series { rounded }
 
+// Some file systems report a slightly different capacity every day.
+const resizes_shown = 10
+
 pub type Status = unmeasured | learning | steady | cycling | growing | full
 pub Status is Json
 
@@ -39,7 +42,11 @@ pub fn make(past: History) -> Forecast {
 
   newest = past.days.last()?.last else return Forecast {}
   found = analysis.analyze(past.peaks())
-  var evidence = Evidence { days_observed: past.days.size, resizes: past.resizes() }
+  var evidence = Evidence {
+    days_observed: past.days.size,
+    resizes: past.resizes().last_items(resizes_shown),
+  }
+
   if found is some(seen) {
     evidence.peak_bytes = rounded(seen.level.bytes)
     evidence.growth = seen.growth.map(growth => Growth {

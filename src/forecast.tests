@@ -30,3 +30,8 @@ test "a jump that lifts a cycle's peaks past capacity is due before the next pea
   expect jumped.evidence.jumps == [Jump { after: date_of(28), by: date_of(29), bytes: 250 }]
   expect jumped.outlook.likely == 30
 }
+
+test "a capacity that changes every day shows only its last ten resizes" {
+  resizes = forecast_of(60, _ => 500, day => 1000 + day).evidence.resizes
+  expect resizes.size == 10 and resizes[9].to_bytes == 1059
+}
