@@ -19,3 +19,38 @@
 5. Whatever will likely fill first is at the top of the list.
 6. A reading that was acknowledged isn't lost, and sending it again changes nothing.
 7. A past forecast is judged as it was made, and is never rewritten with hindsight.
+
+## Other rules
+Readings
+- A volume or a pool is known by its customer, kind and exact name, so put the host in the name.
+- Days are UTC. Each keeps its peak and its last reading, for the 182 days up to the newest reading.
+  An older reading is counted in the reply as `too_old`.
+- Readings may come in any order. A mistaken one can't be withdrawn.
+- A report is saved whole or not at all. It's refused if a reading is over an hour in the future.
+- A report can have 250 volumes and pools, in 1 MiB. A customer can have 20,000, and 1,000 keys. A
+  size is under 2^53 bytes, and a name is up to 255 bytes.
+- A volume's `pool` changes only with a reading that's its newest. Leaving it out keeps the pool,
+  and null leaves it. Pools aren't in pools.
+- A pool can't be retired before its volumes. Retired equipment starts afresh if it's reported again.
+- An agent's key works until it's revoked, even if the technician who made it has left.
+
+Forecasts
+- A trend needs five finished days that span two weeks. The newest day counts as unfinished, so it
+  can raise the peak level, but a purge lowers it only after a whole day at the new level.
+- Storage is due when its peaks reach its capacity, so a cycle's day can be up to a cycle early.
+  It's due at once if it's full or its peaks already reach that high, even in a trough.
+- No day is given that's over ten years away. Shrinking usage is `steady`.
+- Those with equal days remaining, or none, are ranked fullest first.
+- A jump takes up to three days. A longer climb is growth, and so are three rises of about one size.
+- A spike or a dip of up to three days is ignored, unless similar spikes keep a schedule.
+- A cleanup that stops running turns its cycle into growth, four days after a weekly one was due.
+- A silent agent's days remaining go on counting down, to 0.
+- The evidence lists the last ten resizes, each found by comparing two days' last readings.
+
+Accuracy
+- One forecast a week is kept, as it stood after a report. A history that's posted all at once
+  therefore has no accuracy yet. A volume is judged on its own forecast, and a pool on the pool's.
+- A warning of up to 90 days is right if the storage fills within a quarter of that notice, a cycle
+  or three days of the day, whichever is most. Any other is right if it doesn't fill in four weeks.
+- A forecast isn't counted if a resize of over 1% came first, or no reading came in time.
+- The predicted peak is compared with the real one over the next two weeks, or a longer cycle.

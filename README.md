@@ -1,3 +1,89 @@
 # Disk Full Forecasts
 
-An HTTP service that predicts when customers' storage will fill.
+An HTTP service that predicts when customers' storage will fill. Agents post used space, capacity
+and the pool behind each volume. The service sets resizes and one-time jumps apart from cleanup
+cycles, and fits a robust (Theil-Sen) trend to the peaks. Technicians get a list ranked by likely
+days remaining, with the evidence and the accuracy of past forecasts. Customers see only their own.
+
+## Running it
+
+    stet build
+    ADMIN_NAME=boss ADMIN_PASSWORD='a long password' tmp/main
+
+It listens on `HOST` and `PORT` (127.0.0.1:8080), and keeps its data in the folder `DATA` (data).
+Log in, add a customer, make a key for its agents, post a reading and read the list. TOKEN, ID and
+KEY come from the first three replies.
+
+    curl 127.0.0.1:8080/login --json '{"name": "boss", "password": "a long password"}'
+    curl 127.0.0.1:8080/customers -H 'Authorization: Bearer TOKEN' --json '{"name": "Acme"}'
+    curl 127.0.0.1:8080/customers/ID/keys -H 'Authorization: Bearer TOKEN' --json '{"label": "nas"}'
+    curl 127.0.0.1:8080/readings -H 'Authorization: Bearer KEY' --json '{
+      "volumes": [{"name": "nas:/mail", "pool": "tank", "readings":
+        [{"at": "2027-01-07T12:00:00Z", "used_bytes": 200, "capacity_bytes": 1000}]}],
+      "pools": [{"name": "tank", "readings":
+        [{"at": "2027-01-07T12:00:00Z", "used_bytes": 5000, "capacity_bytes": 5000}]}]}'
+    curl 127.0.0.1:8080/forecasts -H 'Authorization: Bearer TOKEN'
+
+The volume has 0 days remaining, because its pool is full. A trend takes 16 days of readings, which
+an agent may post all at once.
+
+## Routes
+
+| Route | Who | What |
+|-|-|-|
+| `POST /readings` | agents | As above. A new name adds a volume or a pool |
+| `GET /forecasts` | users | The ranked list. Narrow it by `customer`, `kind` (`volume` or `pool`) and `within_days` |
+| `GET /equipment/:id` | users | One `forecast`, with its `days`, `fitted_peaks`, `past_forecasts` and a pool's `volumes` |
+| `DELETE /equipment/:id` | staff | Retires it, and deletes its history |
+| `GET /customers` | users | Those whom the caller sees |
+| `POST /customers` | staff | Takes `name` |
+| `GET`, `POST /customers/:id/keys` | staff | Takes `label`, and `password` if the login is over ten minutes old |
+| `DELETE /customers/:id/keys/:key_id` | staff | Revokes a key |
+| `POST /customers/:id/users` | staff | Takes `name` and `password` |
+| `POST /technicians` | the admin | Takes `name` and `password` |
+| `GET /users`, `DELETE /users/:id` | staff | Staff remove only those below them |
+| `POST /logout`, `POST /password` | users | The second takes `password` and `new_password` |
+| `POST /login`, `GET /healthz` | anyone | |
+
+Forecasts, customers and users come in pages: pass `limit` (up to 500), and a page's `next` as `from`.
+
+## Reading a forecast
+
+- `days_remaining` counts from today to `full_on.likely`. `full_on.earliest` and `latest` follow the
+  ends of the trend's confidence interval. Null means that no such day is foreseen.
+- `own` is what its own history says, and `pool.own` is the same for its pool. `limited_by_pool` is
+  true if the pool fills first. Each has:
+  - `status`: `unmeasured`, `learning`, `steady`, `cycling`, `growing` or `full`.
+  - `newest`, its newest reading, and `is_stale` if that's over two days old.
+  - `evidence`: how high the peaks now reach, and any `growth`, `cycle`, `jumps` and `resizes`.
+  - `accuracy`: how many past forecasts were `right`, how often it `filled_sooner`, the
+    `false_alarms`, and the predicted peaks' mean error as a percentage of capacity.
+
+NOTES.md has the finer rules and the limits.
+
+## What's proved
+
+- The capacity in a reading has no effect on the usage that's recorded. That a resize then leaves
+  the trend alone, and that enlarging never brings the day nearer, is only tested.
+- A volume is never shown with more days remaining than its pool, or than its own trend gives.
+  Keeping track of which pool it's in is only tested.
+- Daily peaks that rise and fall and have repeated exactly, through at least two whole cycles of any
+  shape, are never reported as growth. Nor is an irregular cycle that comes back to exactly its
+  highest level, if such a peak lies within two cycles of each end of the history. Both leave out
+  the newest day, which isn't finished.
+- A customer's equipment and history can be read only for staff, that customer's users and its
+  agents' keys. This trusts sign-in. That ids and counts don't leak is only tested.
+- Ranking puts fewer days remaining first, and drops nothing. Filters, pages and the days that it's
+  given are only tested.
+- Recording a forecast never alters an earlier one, or drops one that's under 182 days old.
+
+## What's only tested or checked
+
+The statistics are tested on made-up disks, and haven't seen real ones. Where peaks are only roughly
+level, they can be wrong: the tests allow false growth on 1 in 1,000 noisy disks, or 1 in 100 that
+also have a jump or missing days. Usage that wanders at random is often reported as growing while it
+drifts up.
+
+Judging past forecasts, each role's rights, and keeping acknowledged readings through crashes and
+retries are tested too. Every change is checked to leave equipment with its customer, and no volume
+without its pool.
