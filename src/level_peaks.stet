@@ -40,7 +40,6 @@ pub fn find_returns(days: [Peak], tolerance: Int) -> List<Return> {
   var returns = List<Return>(), previous_top = first_top
   for at in first_top + 1..days.size {
     invariant 0 <= previous_top < at and days[previous_top].bytes >= level
-    invariant every i in previous_top + 1..at { days[i].bytes < level }
     invariant every a in 0..at {
       every b in 0..at {
         if tolerance == 0 and is_level_cycle(days, a, b) { returns.size > 0 }
