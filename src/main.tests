@@ -215,7 +215,10 @@ test "a volume's forecast follows its pool's for as long as it's in that pool" w
     wait(1m)
     _ = acme.post_volume("mail", reading_now(100), some(none))
     _ = acme.post_volume("mail", flat, some(some("tank")))
-    expect acme.user.get(mail).json_at("forecast.days_remaining") == "null"
+    alone = acme.user.get(mail)
+    for field in ["days_remaining", "own.days_remaining", "full_on.likely", "pool"] {
+      expect alone.json_at("forecast.{field}") == "null"
+    }
   })
 }
 

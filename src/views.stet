@@ -14,6 +14,7 @@ import ./state { Equipment, Kind, State }
 const stale_after = 48h
 
 pub data FullOn { earliest: Date?, likely: Date?, latest: Date? }
+pub FullOn is Json { writes_null = true }
 
 // What one volume's or pool's own history says.
 pub data Basis {
@@ -24,6 +25,8 @@ pub data Basis {
   evidence: Evidence,
   accuracy: Accuracy,
 }
+
+pub Basis is Json { writes_null = true }
 
 pub data PoolView { id: Text, name: Text, own: Basis }
 
