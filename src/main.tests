@@ -1,6 +1,7 @@
 // These tests run the real server on a simulated network, disk and clock.
 import json
 import tasks
+import time
 import server/access_test { Customer }
 import server/request_search
 import server/scenarios { Reply, TestClient, anonymous, as_user, wait }
@@ -146,6 +147,23 @@ test "impossible readings are refused, and those too old to keep are counted" wi
 
     receipt = acme.post_volume("mail", daily_readings(200, 1000, _ => 5).reversed())
     expect receipt.int_at("accepted") == 182 and receipt.int_at("too_old") == 18
+  })
+}
+
+test "the oldest times and the largest sizes can be shown" with scenarios {
+  with_server(() => {
+    acme = add_client(log_in("boss"), "acme")
+    largest = (1 << 53) - 1
+    sent = List.filled_by(182, day => Reading {
+      at: Moment.from_ms(time.min_millis) + 24h * day,
+      used_bytes: largest / 181 * day,
+      capacity_bytes: if day % 2 == 0 { 1 } else { largest },
+    })
+
+    for part in sent.chunks(20) { expect acme.post_volume("old", part).status() == 200 }
+    detail = acme.user.get("/equipment/{acme.user.get("/forecasts").text_at("items.0.id")}")
+    expect detail.text_at("days.0.on") == "0000-01-01"
+    expect detail.text_at("forecast.own.status") == "growing"
   })
 }
 
