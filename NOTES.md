@@ -42,7 +42,8 @@ Forecasts
 - No day is given that's over ten years away. Shrinking usage is `steady`.
 - Those with equal days remaining, or none, are ranked fullest first.
 - A jump takes up to three days. A longer climb is growth, and so are three rises of about one size.
-- A spike or a dip of up to three days is ignored, unless similar spikes keep a schedule.
+- A spike or a dip of up to three days is ignored once it's over, unless similar spikes keep a
+  schedule.
 - A cleanup that stops running turns its cycle into growth, four days after a weekly one was due.
 - A silent agent's days remaining go on counting down, to 0.
 - The evidence lists the last ten resizes, each found by comparing two days' last readings.

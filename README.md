@@ -70,7 +70,8 @@ NOTES.md has the finer rules and the limits.
 - Daily peaks that rise and fall and have repeated exactly, through at least two whole cycles of any
   shape, are never reported as growth. Nor is an irregular cycle that comes back to exactly its
   highest level, if such a peak lies within two cycles of each end of the history. Both leave out
-  the newest day, which isn't finished.
+  the newest day, which isn't finished, and count only days that have readings. Cycles with noise,
+  a jump or missing days are only tested.
 - A customer's equipment and history can be read only for staff, that customer's users and its
   agents' keys. This trusts sign-in. That ids and counts don't leak is only tested.
 - Ranking puts fewer days remaining first, and drops nothing. Filters, pages and the days that it's
