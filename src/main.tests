@@ -7,6 +7,7 @@ import server/request_search
 import server/scenarios { Reply, TestClient, anonymous, as_user, wait }
 import server/two_worlds
 import ./history { Reading }
+import ./samples { step_at }
 
 fn with_server(scene: fn()) {
   scenarios.run(main, settings: ["ADMIN_NAME=boss", "ADMIN_PASSWORD=boss password"], scene)
@@ -237,6 +238,26 @@ test "a volume's forecast follows its pool's for as long as it's in that pool" w
     for field in ["days_remaining", "own.days_remaining", "full_on.likely", "pool"] {
       expect alone.json_at("forecast.{field}") == "null"
     }
+  })
+}
+
+test "a pool that was purged once still warns for its volumes" with scenarios {
+  with_server(() => {
+    acme = add_client(log_in("boss"), "acme")
+    gb = 1_000_000_000
+    purged = daily_readings(
+      182,
+      1500 * gb,
+      day => (500 + 5 * day + 10 * (day % 30) - step_at(day, 105, 270)) * gb,
+    )
+    _ = acme.post_pool("tank", purged)
+    _ = acme.post_volume("mail", daily_readings(182, 1000 * gb, _ => 100 * gb), some(some("tank")))
+
+    due = acme.user.get("/forecasts?within_days=30")
+    expect names(due) == ["tank", "mail"]
+    expect due.text_at("items.1.own.status") == "steady"
+    expect due.int_at("items.1.days_remaining") == 15
+    expect due.json_at("items.1.limited_by_pool") == "true"
   })
 }
 
