@@ -1,3 +1,5 @@
+import math { tau }
+import random
 import ./samples { reading_on, sawtooth, step_at }
 
 fn forecast_of(days: Int, used: fn(Int) -> Int, capacity: fn(Int) -> Int) -> Forecast {
@@ -123,4 +125,74 @@ test "level monthly peaks with a jump either way aren't growth" {
       jump: jump * gb,
       days_remaining: none,
     })
+}
+
+type Shape = fill | drain | spike | dip | wave | plateau | ragged
+
+// How high usage is on each day of the cycle, from 0 to 1. The last day is a peak.
+fn Shape.heights(self, period: Size, edit rng: random.Rng) -> List<F64> {
+  List.filled_by(period, phase => {
+    done = F64(phase) / F64(period - 1)
+    match self {
+      _ if phase == period - 1 => 1.0
+      :fill => done
+      :drain => F64(period - 2 - phase) / F64(period - 1)
+      :spike => 0.0
+      :dip => if phase == 0 { 0.0 } else { 1.0 }
+      :wave => (1.0 + (tau * F64(phase + 1) / F64(period)).cos()) / 2.0
+      :plateau => done.round()
+      :ragged => if phase == 0 { 0.0 } else { rng.float() }
+    }
+  })
+}
+
+// Half of the draws are at one end or the other, where mistakes are likeliest.
+fn draw(edit rng: random.Rng, low: Int, high: Int) -> Int {
+  [low, high, rng.between(low, high), rng.between(low, high)][rng.below(4)]
+}
+
+// Draws a regular cycle that has five finished peaks, with two on each side of one jump of at least
+// a third of its swing.
+fn expect_truth_about_drawn_disk(seed: Int, shape: Shape, is_growing: Bool, is_noisy: Bool) {
+  var rng = random.new(u64(seed))
+  (period, swing) = (rng.between(2, 31), rng.between(200 * gb, 500 * gb))
+  (heights, first_peak) = (shape.heights(period, edit rng), draw(edit rng, 0, period - 1))
+  today = draw(edit rng, max(first_peak + 4 * period + 1, 15), history.days_kept - 1)
+  last_peak = first_peak + (today - 1 - first_peak) / period * period
+  jump_day = draw(edit rng, first_peak + period + 1, last_peak - period)
+  size = if rng.chance(0.2) { swing } else { draw(edit rng, swing / 3, 3 * swing) }
+  jump = if rng.chance(0.5) { size } else { -size }
+
+  // The troughs may climb or stay level, whatever the peaks do.
+  some_rate = rng.between(gb / 2, if is_growing { 5 * gb } else { gb })
+  rate = if is_growing { some_rate } else { 0 }
+  trough_rate = if rng.chance(0.75) { rate } else { some_rate - rate }
+
+  // Noise is slight if it's small beside the swing, and beside the growth that has to be measured.
+  noise = if not is_noisy { 0 } else if is_growing { rate * min(period, 20) / 20 } else { gb }
+  days_remaining = rng.between(3, 200)
+  capacity = 2000 * gb + swing + jump + rate * today + some_rate * days_remaining
+  used = List.filled_by(today + 1, day => {
+    (trough, peak) = (trough_rate * day, swing + rate * day)
+    height = heights[(day - first_peak - 1).floor_mod(period)]
+    2000 * gb
+      + trough
+      + rounded(height * F64(peak - trough))
+      + step_at(day, jump_day, jump)
+      + rng.between(-noise, noise)
+  })
+
+  forecast_of(used.size, day => used[day], _ => capacity).expect_to_tell(Truth {
+    period,
+    rate,
+    jump_day,
+    jump,
+    days_remaining: if is_growing { days_remaining } else { none },
+  })
+}
+
+test "one jump in any regular cycle is measured, and neither hides growth nor fakes it" {
+  set_time_limit(120s)
+  (shape, is_growing, is_noisy) = (each(Shape.all), each(true, false), each(false, true))
+  expect_truth_about_drawn_disk(100 * Int(shape) + each(0..100), shape, is_growing, is_noisy)
 }
