@@ -44,7 +44,7 @@ pub fn analyze(daily_peaks: [Peak]) -> Analysis? {
   estimated = estimate(finished, newest)
   growth = estimated.growth else return estimated
   climb = growth.rate * F64(newest.day - estimated.peaks[0].day)
-  returns = returns_that_disprove(daily_peaks[..finished.size], climb)
+  returns = returns_that_disprove(daily_peaks[..finished.size], climb, estimated.jumps)
   if returns.is_empty() { estimated } else { level_cycle(points, returns) }
 }
 
@@ -59,11 +59,21 @@ pub proof fn repeating_is_not_growth(daily_peaks: [Peak], period: Int) {
 fn as_point(peak: Peak) -> Point { Point { day: peak.day, bytes: F64(peak.bytes) } }
 
 // The peaks haven't grown by `climb` if usage has come back to exactly its highest, or has twice
-// come back to within a tenth of `climb` of it.
-fn returns_that_disprove(days: [Peak], climb: F64) -> List<level_peaks.Return> {
+// come back to within a tenth of `climb` of it. Coming near it after a purge shows no such thing,
+// since the peaks had to grow to get there.
+fn returns_that_disprove(
+  days: [Peak],
+  climb: F64,
+  known_jumps: [Jump],
+) -> List<level_peaks.Return> {
   exact = level_peaks.find_returns(days, 0)
   near = level_peaks.find_returns(days, series.rounded(climb / 10.0))
-  if near.size >= 2 { near } else { exact }
+  if near.size < 2 { return exact }
+
+  (first_day, last_day) = (near[0].from.day, near[near.size - 1].to.day)
+  between = known_jumps.filter(jump => first_day < jump.by_day and jump.after_day < last_day)
+  purged = -between.sum(jump => jump.bytes)
+  if purged > climb / 10.0 { exact } else { near }
 }
 
 fn level_cycle(points: [Point], returns: [level_peaks.Return]) -> Analysis {

@@ -87,6 +87,15 @@ test "growth after one purge is still growth as it passes the old peak" {
   expect found.gb_per_day() == 5.0
 }
 
+test "weekly peaks that grow after a purge are still growth as they pass the old peak" {
+  purged_on = each(10, 22)
+  found = analyzed(
+    each(90..150),
+    day => 500 + 2 * day + sawtooth(day, 7, 300) - step_at(day, purged_on, 205),
+  )
+  expect found.gb_per_day() == 2.0 and found.cycle?.period == 7
+}
+
 test "stray days neither hide growth nor fake it" {
   (rate, swing) = (each(0, 2), each(0, 300))
   (first, second) = each((-500, -500), (300, 500), (500, 300))
