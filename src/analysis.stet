@@ -6,6 +6,7 @@ import ./level_peaks
 import ./outliers
 import ./rhythm
 import ./series { Point }
+import ./shifted_cycle
 import ./trend
 
 pub data Cycle { period: Int, swing: F64 }
@@ -41,7 +42,15 @@ pub fn analyze(daily_peaks: [Peak]) -> Analysis? {
   (finished, newest) = (points[..points.size - 1], points[points.size - 1])
   if finished[finished.size - 1].day - finished[0].day < days_to_learn { return none }
 
-  estimated = estimate(finished, newest)
+  // A shifted cycle accounts for every day, so its growth stands unless usage has come back to
+  // exactly its highest level.
+  if shifted_cycle.find(finished) is some(shifted) {
+    fitted = estimate(parts_of(shifted), finished, newest)
+    has_returned = not level_peaks.find_returns(daily_peaks[..finished.size], 0).is_empty()
+    if fitted.growth is none or not has_returned { return fitted }
+  }
+
+  estimated = estimate(take_apart(finished), finished, newest)
   growth = estimated.growth else return estimated
   climb = growth.rate * F64(newest.day - estimated.peaks[0].day)
   returns = returns_that_disprove(daily_peaks[..finished.size], climb, estimated.jumps)
@@ -88,8 +97,7 @@ fn level_cycle(points: [Point], returns: [level_peaks.Return]) -> Analysis {
   }
 }
 
-fn estimate(finished: [Point], newest: Point) -> Analysis {
-  var parts = take_apart(finished)
+fn estimate(take parts: Parts, finished: [Point], newest: Point) -> Analysis {
   parts.follow_cleanups()
 
   // A jump that looked like one of the cycle's own moves shows up as a step between its peaks.
@@ -105,6 +113,7 @@ fn estimate(finished: [Point], newest: Point) -> Analysis {
     jump_days: (parts.jumps + among_peaks.jumps).map(jump => jump.by_day),
     longest_pause: among_peaks.longest_pause,
     surge_size: among_peaks.surge_size,
+    cycle_rate: parts.cycle_rate,
   }
 
   line = trend.current_line(among_peaks.points, context)
@@ -128,7 +137,23 @@ fn estimate(finished: [Point], newest: Point) -> Analysis {
 }
 
 // `days` is the series without its `jumps`. If there's no cycle, every day is one of the `peaks`.
-data Parts { days: List<Point>, jumps: List<Jump>, cycle: Cycle?, peaks: List<Point> }
+data Parts {
+  days: List<Point>,
+  jumps: List<Jump>,
+  cycle: Cycle?,
+  peaks: List<Point>,
+  cycle_rate: F64? = none,
+}
+
+fn parts_of(shifted: shifted_cycle.Found) -> Parts {
+  Parts {
+    days: shifted.days,
+    jumps: [shifted.jump],
+    cycle: Cycle { period: shifted.period, swing: shifted.swing },
+    peaks: shifted.peaks,
+    cycle_rate: shifted.rate,
+  }
+}
 
 // Two rises of one size may belong to a cycle, so they stay until cycles have been looked for.
 const among_days = jumps.Options { recurring_rises: 2 }

@@ -160,22 +160,23 @@ fn expect_truth_about_drawn_disk(seed: Int, shape: Shape, is_growing: Bool, is_n
   today = draw(edit rng, max(first_peak + 4 * period + 1, 15), history.days_kept - 1)
   last_peak = first_peak + (today - 1 - first_peak) / period * period
   jump_day = draw(edit rng, first_peak + period + 1, last_peak - period)
-  size = if rng.chance(0.2) { swing } else { draw(edit rng, swing / 3, 3 * swing) }
-  jump = if rng.chance(0.5) { size } else { -size }
 
   // The troughs may climb or stay level, whatever the peaks do.
   some_rate = rng.between(gb / 2, if is_growing { 5 * gb } else { gb })
   rate = if is_growing { some_rate } else { 0 }
   trough_rate = if rng.chance(0.75) { rate } else { some_rate - rate }
+  mean_swing = swing + (rate - trough_rate) * today / 2
+  size = if rng.chance(0.2) { mean_swing } else { draw(edit rng, mean_swing / 3, 3 * mean_swing) }
+  jump = if rng.chance(0.5) { size } else { -size }
 
   // Noise is slight if it's small beside the swing, and beside the growth that has to be measured.
   noise = if not is_noisy { 0 } else if is_growing { rate * min(period, 20) / 20 } else { gb }
   days_remaining = rng.between(3, 200)
-  capacity = 2000 * gb + swing + jump + rate * today + some_rate * days_remaining
+  capacity = 3000 * gb + swing + jump + rate * today + some_rate * days_remaining
   used = List.filled_by(today + 1, day => {
     (trough, peak) = (trough_rate * day, swing + rate * day)
     height = heights[(day - first_peak - 1).floor_mod(period)]
-    2000 * gb
+    3000 * gb
       + trough
       + rounded(height * F64(peak - trough))
       + step_at(day, jump_day, jump)

@@ -15,17 +15,15 @@ pub data Line {
   scatter: F64,
 }
 
+pub fn Line.bytes_on(self, day: Int) -> F64 { @end.bytes + @rate * F64(day - @end.day) }
+
 // With thousands of disks, the usual two standard deviations would raise false alarms every day.
 const standard_deviations = 3.0
 
 pub fn fit(peaks: [Point]) -> Line {
   require peaks.size > 0
 
-  var slopes = List<F64>()
-  for i, from in peaks {
-    for to in peaks[i + 1..] { slopes.push(series.slope(from, to)) }
-  }
-
+  var slopes = all_slopes(peaks)
   if slopes.is_empty() { slopes.push(0.0) }  // The line through one peak is level.
 
   // Sen's interval leaves out this many slopes at each end.
@@ -48,6 +46,15 @@ pub fn fit(peaks: [Point]) -> Line {
   }
 }
 
+pub fn all_slopes(points: [Point]) -> List<F64> {
+  var slopes = List<F64>()
+  for i, from in points {
+    for to in points[i + 1..] { slopes.push(series.slope(from, to)) }
+  }
+
+  slopes
+}
+
 fn nth_least(edit values: List<F64>, n: Int) -> F64 {
   sorted.select_nth(edit values, n, (a, b) => a < b)
   values[n]
@@ -59,6 +66,7 @@ pub data Context {
   jump_days: List<Int> = [],  // When the jumps that were taken out happened.
   longest_pause: Int = 0,     // The most days between two rises, if usage grows in bursts.
   surge_size: Int? = none,    // How many peaks at the end are climbing as they never did before.
+  cycle_rate: F64? = none,    // How fast their whole cycle climbs, if it clearly does.
 }
 
 // How many times its scatter a line has to climb. A few peaks easily line up by chance.
@@ -76,6 +84,11 @@ table needed_climb(peak_count: Int) -> F64 {
 pub fn Line.rules_out(self, rate: F64, context: Context) -> Bool {
   climb = (@rate - rate).abs() * F64(@end.day - @first_day)
   if @slowest <= rate <= @fastest or climb <= series.negligible_change([@end]) { return false }
+
+  // Peaks that keep up with the rest of their cycle haven't lined up by chance.
+  if context.cycle_rate is some(cycle_rate) and rate <= 0.0 and @rate > cycle_rate / 2.0 {
+    return true
+  }
 
   // Taking out a jump puts a peak on the line, so that peak is no evidence for it. It also leaves
   // a step as large as the noise, which the climb has to exceed too.

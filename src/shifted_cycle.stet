@@ -1,0 +1,150 @@
+// Recognizes a regular cycle of up to a month that one jump has shifted up or down. Looking for the
+// cycle first, as src/cleanups.stet does, takes a purge for a cleanup, so here they're fitted
+// together.
+import ./jumps { Jump }
+import ./outliers
+import ./periods { Guess, Period }
+import ./series { Point }
+import ./trend
+
+// `days` and `peaks` are as if the jump had happened before they began. `rate` is how fast the
+// cycle as a whole climbs, and is none unless it clearly does.
+pub data Found {
+  period: Int,
+  swing: F64,
+  jump: Jump,
+  days: List<Point>,
+  peaks: List<Point>,
+  rate: F64?,
+}
+
+// With more days than this out of place, the period may be wrong.
+const most_strays = 3
+
+// Returns none unless the cycle, a steady trend and the jump explain the whole series.
+pub fn find(points: [Point]) -> Found? {
+  for guess in periods.likely(points) {
+    if confirm(points, guess) is some(found) { return found }
+  }
+
+  none
+}
+
+fn confirm(points: [Point], guess: Guess) -> Found? {
+  bytes = try measure_jump(points, guess.period, points[guess.jump_at].day)
+  joined = points[..guess.jump_at].map(point => point.raised(bytes)) + points[guess.jump_at..]
+  model = try fit(guess.period, joined)
+  if not model.is_cycle(points) or bytes.abs() < model.swing / 4.0 { return none }
+
+  rest = points.map(point => point.raised(-model.bytes_on(point.day)))
+  (jump, noise) = try as_one_jump(rest, bytes, model.swing / 10.0)
+  if not guess.period.fits_on_each_side(points, jump.after_day, jump.by_day) { return none }
+
+  days = noise.map(point => point.raised(model.bytes_on(point.day)))
+  Found {
+    period: guess.period.days(),
+    swing: model.swing,
+    jump,
+    days,
+    peaks: model.peaks(days),
+    rate: model.clear_rate(noise),
+  }
+}
+
+// Each day of the cycle measures the jump for itself, and the median of those is returned.
+fn measure_jump(points: [Point], period: Period, by_day: Int) -> F64? {
+  sizes = points.group_by(point => period.phase(point.day)).filter_map((_, alike) => {
+    at = alike.partition_point(point => point.day < by_day)
+    step_between(alike[..at], alike[at..])
+  })
+
+  if sizes.is_empty() { none } else { series.median(sizes) }
+}
+
+// The height between two parallel lines, one through each list.
+fn step_between(before: [Point], after: [Point]) -> F64? {
+  slopes = trend.all_slopes(before) + trend.all_slopes(after)
+  if before.is_empty() or after.is_empty() or slopes.is_empty() { return none }
+  rate = series.median(slopes)
+  series.median(after.map(point => point.bytes - rate * F64(point.day - after[0].day)))
+    - series.median(before.map(point => point.bytes - rate * F64(point.day - after[0].day)))
+}
+
+// If `rest` only steps from `-bytes` to zero, give or take `tolerance` and a few strays, returns
+// that jump and the noise that's left without it.
+fn as_one_jump(rest: [Point], bytes: F64, tolerance: F64) -> (Jump, List<Point>)? {
+  require bytes.abs() > 2.0 * tolerance  // So no point could be on either side.
+
+  points = outliers.smooth(rest, tolerance)
+  if rest.count(point => not points.has(point)) > most_strays { return none }
+
+  after = (try points.find_where(point => (point.bytes + bytes).abs() > tolerance)) - 1
+  by = (try points.find_last_where(point => point.bytes.abs() > tolerance)) + 1
+  jump = Jump { after_day: try points.get(after)?.day, by_day: try points.get(by)?.day, bytes }
+  noise = points[..after + 1].map(point => point.raised(bytes))
+    + points[after + 1..by].map(point => Point { ..point, bytes: 0.0 })
+    + points[by..]
+
+  options = jumps.Options { smallest: tolerance }
+  if by - after > options.most_steps or not jumps.separate(noise, options).jumps.is_empty() {
+    return none
+  }
+
+  (jump, noise)
+}
+
+// Each phase of the cycle has its own line, since peaks may climb while troughs stay level.
+data Model { period: Period, lines: Map<Int, trend.Line>, peak_phase: Int, swing: F64 }
+
+fn fit(period: Period, days: [Point]) -> Model? {
+  var lines = Map<Int, trend.Line>()
+  for phase, alike in days.group_by(point => period.phase(point.day)) {
+    if alike.size < 2 { return none }
+    lines[phase] = trend.fit(alike)
+  }
+
+  heights = lines.map((phase, line) => (phase, line.bytes_on(days[days.size / 2].day)))
+  (peak_phase, highest) = try heights.max_by(((_, height)) => height)
+  (_, lowest) = try heights.min_by(((_, height)) => height)
+  Model { period, lines, peak_phase, swing: highest - lowest }
+}
+
+fn Model.line_for(self, day: Int) -> trend.Line {
+  @lines.get(@period.phase(day)) else panic("each day that was fitted has a line")
+}
+
+fn Model.bytes_on(self, day: Int) -> F64 { @line_for(day).bytes_on(day) }
+
+// Usage that rises on a schedule and never falls is growth, and not a cycle.
+fn Model.is_cycle(self, points: [Point]) -> Bool {
+  @swing > series.negligible_change(points)
+    and deepest_fall(points.map(point => @bytes_on(point.day))) > @swing / 10.0
+}
+
+// The highest usage around each day on which a peak was due, allowing for the trend.
+fn Model.peaks(self, days: [Point]) -> List<Point> {
+  period = @period.fewest_days()
+  days.filter(point => @period.phase(point.day) == @peak_phase).map(due => {
+    rate = @line_for(due.day).rate
+    around = days.filter(point => -period < 2 * (point.day - due.day) <= period)
+    as_if_due = around.map(point => point.raised(rate * F64(due.day - point.day)))
+    Point { day: due.day, bytes: series.highest(as_if_due) }
+  })
+}
+
+// The lines' median rate, if it takes them well beyond the noise.
+fn Model.clear_rate(self, noise: [Point]) -> F64? {
+  rate = series.median(@lines.map((_, line) => line.rate))
+  scatter = noise.sum(point => point.bytes.abs()) / F64(noise.size)
+  if rate * F64(noise[noise.size - 1].day - noise[0].day) > 10.0 * scatter { rate } else { none }
+}
+
+fn deepest_fall(values: [F64]) -> F64 {
+  var highest = -F64.infinity(), deepest = 0.0
+  for value in values {
+    highest = max(highest, value)
+    deepest = max(deepest, highest - value)
+  }
+
+  deepest
+}
