@@ -51,19 +51,23 @@ pub data Guess { period: Period, jump_at: Int, jump_bytes: F64, misfit: F64 }
 pub fn likely(points: [Point]) -> List<Guess> {
   require points.size > 0
 
-  var guesses = List<Guess>()
+  var guesses = List<Guess>(), worst_misfit = 0.0
   for days in 1..=longest_period {
-    if best_guess(points, :fixed(days)) is some(guess) { guesses.push(guess) }
+    guess = best_guess(points, :fixed(days)) else continue
+
+    // There's no need to go on if a period fits well without a jump.
+    if max(guess.misfit, guess.jump_bytes.abs()) < worst_misfit / 10.0 { return [] }
+    worst_misfit = max(worst_misfit, guess.misfit)
+    guesses.push(guess)
   }
 
   // Days that are close together are alike in any cycle, so pass over the periods up to where the
   // misfit first falls.
   first_fall = series.map_pairs(guesses, (a, b) => b.misfit < a.misfit).find(true) else return []
   best = guesses[first_fall..].min_by(guess => guess.misfit) else panic("there are guesses")
-  worst = guesses.max_by(guess => guess.misfit) else panic("there are guesses")
 
   // A multiple of the period fits too, and may fit best by chance.
-  good_enough = max(2.0 * best.misfit, worst.misfit / 10.0)
+  good_enough = max(2.0 * best.misfit, worst_misfit / 10.0)
   var candidates = best.period.divisors()
     .filter_map(period => pair_up(points, period).guess_at(best.jump_at))
     .filter(guess => guess.misfit <= good_enough)
@@ -75,7 +79,7 @@ pub fn likely(points: [Point]) -> List<Guess> {
 
   // Most disks have no cycle, or no jump.
   candidates.filter(
-    guess => guess.misfit <= worst.misfit / 2.0 and guess.jump_bytes.abs() >= worst.misfit / 5.0
+    guess => guess.misfit <= worst_misfit / 2.0 and guess.jump_bytes.abs() >= worst_misfit / 5.0
   )
 }
 

@@ -34,11 +34,12 @@ fn volume(number: Int, now: Moment) -> Volume {
   Volume { name: "disk-{number}", readings }
 }
 
-// Noise without a cycle is the most work, since every day is a peak to fit.
+// Noise without a cycle is the most work, since every day is a peak to fit. A jump adds the search
+// for a monthly cycle.
 fn noisy_volume(number: Int, count: Size, now: Moment) -> Volume {
   readings = List.filled_by(count, ago => Reading {
     at: now - 24h * ago,
-    used_bytes: 500 * gb + Random.below(20 * gb),
+    used_bytes: (if ago < 90 { 500 } else { 800 }) * gb + Random.below(20 * gb),
     capacity_bytes: 9000 * gb,
   })
 
