@@ -1,15 +1,7 @@
 # Notes
 
 ## Open questions
-- **When is a cycle "repeating"?** The first climb of a cycle looks just like growth. We forecast
-  nothing for the first two weeks, which is long enough to see a weekly cycle twice. A longer cycle
-  can be reported as growth until its second peak, and a new disk that fills within two weeks gets
-  no warning until it's full.
-- **Can customers share a pool?** We assume not, since a pool's usage would tell one customer about
-  another. Two customers' pools with the same name are two pools.
-- **Who measures a pool?** We assume that an agent does, because its volumes' sum leaves out
-  snapshots, compression and volumes that nobody watches. A pool that's named but never measured has
-  no forecast.
+None.
 
 ## Rules that must always hold
 1. Enlarging a disk never appears as a drop in bytes used.
@@ -19,10 +11,15 @@
 5. Whatever will likely fill first is at the top of the list.
 6. A reading that was acknowledged isn't lost, and sending it again changes nothing.
 7. A past forecast is judged as it was made, and is never rewritten with hindsight.
+8. Given five finished peaks, with two on each side, a one-time jump never hides that a cycle's
+   peaks are climbing. README.md says which cycles and jumps. Rule 3 comes first if usage has come
+   back to exactly its highest level.
 
 ## Other rules
 Readings
 - A volume or a pool is known by its customer, kind and exact name, so put the host in the name.
+- Customers never share a pool. Two customers' pools with the same name are two pools.
+- A pool is measured by an agent, and never summed from its volumes. Until then it has no forecast.
 - Days are UTC. Each keeps its peak and its last reading, for the 182 days up to the newest reading.
   An older reading is counted in the reply as `too_old`.
 - Readings may come in any order. A mistaken one can't be withdrawn.
@@ -37,13 +34,17 @@ Readings
 Forecasts
 - A trend needs five finished days that span two weeks. The newest day counts as unfinished, so it
   can raise the peak level, but a purge lowers it only after a whole day at the new level.
+- A longer cycle may look like growth until its second peak.
 - Storage is due when its peaks reach its capacity, so a cycle's day can be up to a cycle early.
   It's due at once if it's full or its peaks already reach that high, even in a trough.
 - No day is given that's over ten years away. Shrinking usage is `steady`.
 - Those with equal days remaining, or none, are ranked fullest first.
 - A jump takes up to three days. A longer climb is growth, and so are three rises of about one size.
+- A cycle that follows the calendar's months, and has had a jump, is given a period of 30 days. If
+  it peaks highest in 31-day months, its trend goes through those peaks.
+- Peaks that climb back to near where they were before a known purge are growing, and not level.
 - A spike or a dip of up to three days is ignored once it's over, unless similar spikes keep a
-  schedule.
+  schedule. Dips that keep one count as a cycle too, once it has had a jump.
 - A cleanup that stops running turns its cycle into growth, four days after a weekly one was due.
 - A silent agent's days remaining go on counting down, to 0.
 - The evidence lists the last ten resizes, each found by comparing two days' last readings.

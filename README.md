@@ -61,6 +61,23 @@ Forecasts, customers and users come in pages: pass `limit` (up to 500), and a pa
 
 NOTES.md has the finer rules and the limits.
 
+## A jump in a cycle
+
+A one-time purge or addition is told apart from a regular cycle of up to a month, whatever the
+cycle's shape and whichever day it falls on. The peaks may be level or climb steadily. The jump has
+to be at least a third of the cycle's swing, and **it takes five finished peaks, with two on each
+side of the jump**. The evidence then has the real period. The jump and the rate are right within a
+tenth, and the days remaining within a tenth or three days.
+
+With less than four cycles of history, or less than a whole cycle on each side of the jump, no such
+fit is made: a move is a jump only if it stands out from the others. A purge can then pass for a
+cleanup and hide growth, and an addition can pass for growth. So a monthly disk may go without its
+warning for about a month after a purge. The same rule applies if there's a second jump, or if
+over three days are out of line by more than a tenth of the swing.
+
+Usage that has come back to exactly its highest level is taken as level, as described below, until
+it goes higher.
+
 ## What's proved
 
 - The capacity in a reading has no effect on the usage that's recorded. That a resize then leaves
@@ -84,6 +101,10 @@ The statistics are tested on made-up disks, and haven't seen real ones. Where pe
 level, they can be wrong: the tests allow false growth on 1 in 1,000 noisy disks, or 1 in 100 that
 also have a jump or missing days. Usage that wanders at random is often reported as growing while it
 drifts up.
+
+That a jump neither hides nor fakes growth is tested on 2,800 drawn cycles, which must all be right.
+Half have noise, of up to a twentieth of a cycle's growth, or 0.5% of the swing if they're level.
+With more, a short history's slow growth can be mismeasured or missed.
 
 Judging past forecasts, each role's rights, and keeping acknowledged readings through crashes and
 retries are tested too. Every change is checked to leave equipment with its customer, and no volume
