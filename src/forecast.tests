@@ -1,6 +1,6 @@
 import math { tau }
 import random
-import ./samples { reading_on, sawtooth, step_at }
+import ./samples { day_on, days_since_cleanup, reading_on, sawtooth, step_at }
 
 fn forecast_of(days: Int, used: fn(Int) -> Int, capacity: fn(Int) -> Int) -> Forecast {
   var past = History {}
@@ -44,8 +44,8 @@ fn forecast_in_gb(today: Int, capacity: Int, used: fn(Int) -> Int) -> Forecast {
   forecast_of(today + 1, day => used(day) * gb, _ => capacity * gb)
 }
 
-// What really happened to a cycle that had one jump, in bytes and days.
-data Truth { period: Int, rate: Int, jump_day: Int, jump: Int, days_remaining: Int? }
+// What really happened to a cycle, in bytes and days. It had one jump, unless `jump` is 0.
+data Truth { period: Int, rate: Int, jump_day: Int = 0, jump: Int = 0, days_remaining: Int? }
 
 fn is_within_a_tenth(found: F64, real: Int) -> Bool {
   (found - F64(real)).abs() <= F64(real.abs()) / 10.0
@@ -56,10 +56,11 @@ fn Forecast.expect_to_tell(self, truth: Truth) {
   expect is_within_a_tenth(@evidence.growth?.bytes_per_day else 0.0, truth.rate)
   expect @evidence.cycle?.period_days == truth.period
 
-  expect @evidence.jumps.size == 1
-  jump = @evidence.jumps[0]
-  expect is_within_a_tenth(F64(jump.bytes), truth.jump)
-  expect jump.after.day_number() < truth.jump_day <= jump.by.day_number()
+  expect @evidence.jumps.size == if truth.jump == 0 { 0 } else { 1 }
+  for jump in @evidence.jumps {
+    expect is_within_a_tenth(F64(jump.bytes), truth.jump)
+    expect jump.after.day_number() < truth.jump_day <= jump.by.day_number()
+  }
 
   today = history.day_of(@newest?.at else panic("there are no readings"))
   if truth.days_remaining is some(days) {
@@ -196,4 +197,56 @@ test "one jump in any regular cycle is measured, and neither hides growth nor fa
   set_time_limit(120s)
   (shape, is_growing, is_noisy) = (each(Shape.all), each(true, false), each(false, true))
   expect_truth_about_drawn_disk(100 * Int(shape) + each(0..100), shape, is_growing, is_noisy)
+}
+
+// `used` is given each day's own number, so that it can follow the calendar.
+fn forecast_between(first_day: Int, today: Int, capacity: Int, used: fn(Int) -> Int) -> Forecast {
+  var past = History {}
+  for day in first_day..=today { _ = past.record(reading_on(day, used(day), capacity)) }
+  make(past)
+}
+
+// A disk that starts from 500 GB, fills by 10 GB a day, and is cleaned on a day of each month.
+data Cleaned { first_day: Int, cleaned_on: Int, rate: Int }
+
+fn Cleaned.used_on(self, day: Int) -> Int {
+  (500 + 10 * days_since_cleanup(day, @cleaned_on)) * gb + @rate * (day - @first_day)
+}
+
+fn Cleaned.forecast(self, today: Int, capacity_in_gb: Int) -> Forecast {
+  forecast_between(@first_day, today, capacity_in_gb * gb, day => @used_on(day))
+}
+
+test "a growing disk that's cleaned on the 1st is warned on every day, with no jump" {
+  (rate, capacity) = each((gb, 1010), (gb / 2, 905))
+  today = each(day_on("2026-06-02")..=day_on("2026-07-30"))
+  Cleaned { first_day: day_on("2026-01-01"), cleaned_on: 1, rate }.forecast(today, capacity)
+    .expect_to_tell(Truth { period: 30, rate, days_remaining: day_on("2026-07-30") - today })
+}
+
+test "a growing disk that's cleaned on the 15th is warned on every day" {
+  today = each(day_on("2026-04-16")..=day_on("2026-06-13"))
+  days_remaining = max(day_on("2026-06-08") - today, 0)
+  Cleaned { first_day: day_on("2025-11-20"), cleaned_on: 15, rate: gb }.forecast(today, 1000)
+    .expect_to_tell(Truth { period: 30, rate: gb, days_remaining })
+}
+
+test "a growing disk that's cleaned on the 1st, and was purged once, is warned on every day" {
+  disk = Cleaned { first_day: day_on("2026-01-01"), cleaned_on: 1, rate: gb }
+  (jump_day, jump) = (day_on("2026-03-20"), -200 * gb)
+  today = each(day_on("2026-06-02")..=day_on("2026-07-30"))
+  days_remaining = day_on("2026-07-30") - today
+  forecast_between(
+    disk.first_day,
+    today,
+    810 * gb,
+    day => disk.used_on(day) + step_at(day, jump_day, jump),
+  ).expect_to_tell(Truth { period: 30, rate: gb, jump_day, jump, days_remaining })
+}
+
+test "peaks that differ only by the months' lengths are level" {
+  Cleaned { first_day: day_on("2026-02-01"), cleaned_on: 1, rate: 0 }.forecast(
+    each(day_on("2026-07-02")..=day_on("2026-08-31")),
+    810,
+  ).expect_to_tell(Truth { period: 30, rate: 0, days_remaining: none })
 }

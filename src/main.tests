@@ -7,7 +7,7 @@ import server/request_search
 import server/scenarios { Reply, TestClient, anonymous, as_user, wait }
 import server/two_worlds
 import ./history { Reading }
-import ./samples { step_at }
+import ./samples { day_on, days_since_cleanup, reading_on, step_at }
 
 fn with_server(scene: fn()) {
   scenarios.run(main, settings: ["ADMIN_NAME=boss", "ADMIN_PASSWORD=boss password"], scene)
@@ -257,6 +257,29 @@ test "a pool that was purged once still warns for its volumes" with scenarios {
     expect names(due) == ["tank", "mail"]
     expect due.text_at("items.1.own.status") == "steady"
     expect due.int_at("items.1.days_remaining") == 15
+    expect due.json_at("items.1.limited_by_pool") == "true"
+  })
+}
+
+test "a pool that's cleaned on a day of each month warns for its volumes" with scenarios {
+  with_server(() => {
+    (first_day, today) = (day_on("2026-01-01"), day_on("2026-07-10"))
+    scenarios.move_clock(24h * (today - day_on("2027-03-01")))
+    acme = add_client(log_in("boss"), "acme")
+    gb = 1_000_000_000
+    cleaned = List.filled_by(today - first_day + 1, d => {
+      used = 500 + d + 10 * days_since_cleanup(first_day + d, 1)
+      reading_on(first_day + d, used * gb, 1010 * gb)
+    })
+
+    flat = cleaned.map(it => Reading { ..it, used_bytes: 100 * gb, capacity_bytes: 1000 * gb })
+    _ = acme.post_pool("tank", cleaned)
+    _ = acme.post_volume("mail", flat, some(some("tank")))
+
+    due = acme.user.get("/forecasts?within_days=30")
+    expect names(due) == ["tank", "mail"]
+    expect due.int_at("items.0.days_remaining") == 20 and due.int_at("items.1.days_remaining") == 20
+    expect due.text_at("items.1.own.status") == "steady"
     expect due.json_at("items.1.limited_by_pool") == "true"
   })
 }

@@ -1,6 +1,5 @@
 import random
-import time { Date }
-import ./samples { daily, step_at }
+import ./samples { daily, days_since_cleanup, step_at }
 
 fn purged(day: Int) -> Int { 500 + 5 * day + 10 * (day % 30) - step_at(day, 105, 270) }
 
@@ -26,17 +25,10 @@ test "a purge may take three days, but not four" {
     == if days == 3 { some(Jump { after_day: 104, by_day: 107, bytes: -270.0 }) } else { none }
 }
 
-fn is_day_of_month(day: Int, wanted: Int) -> Bool {
-  date = Date.from_day_number(day)
-  date.day == min(wanted, time.days_in_month(date.year, date.month))
-}
-
 test "a cycle may follow the calendar's months" {
   (cleaned_on, jump_day, bytes) = (each(1, 15, 31), each(75..106), each(-270, 120))
   found = found_in(daily(181, day => {
-    var age = 0
-    while not is_day_of_month(day - age, cleaned_on) { age += 1 }
-    500 + 5 * day + 10 * age + step_at(day, jump_day, bytes)
+    500 + 5 * day + 10 * days_since_cleanup(day, cleaned_on) + step_at(day, jump_day, bytes)
   }))
 
   expect found.jump == Jump { after_day: jump_day - 1, by_day: jump_day, bytes: F64(bytes) }
