@@ -250,3 +250,104 @@ test "peaks that differ only by the months' lengths are level" {
     810,
   ).expect_to_tell(Truth { period: 30, rate: 0, days_remaining: none })
 }
+
+type MonthlyShape =
+  | fill
+  | late_fill
+  | drain
+  | spike
+  | dip
+  | wave
+  | plateau
+  | ragged
+  | drain_to_the_end
+  | closing_days
+  | fill_to_a_quota
+
+// How high usage is `age` days into a month of `length` days, from 0 to 1. It reaches 1 in a
+// 31-day month. `random_heights` has one for each day.
+fn MonthlyShape.height(self, age: Int, length: Int, random_heights: [F64]) -> F64 {
+  done = F64(age) / 30.0
+  match self {
+    :fill => done
+    :late_fill => max(3.0 * done - 2.0, 0.0)
+    :drain => 1.0 - done
+    :spike => if age == 0 { 1.0 } else { 0.0 }
+    :dip => if age == 0 { 0.0 } else { 1.0 }
+    :wave => (1.0 - (tau * done).cos()) / 2.0
+    :plateau => done.round()
+    :ragged => if age == 9 { 1.0 } else { random_heights[age] }
+    :drain_to_the_end => F64(length - 1 - age) / 30.0
+    :closing_days => if age >= length - 3 { 1.0 } else { 0.0 }
+    :fill_to_a_quota => F64(age) / F64(length - 1)
+  }
+}
+
+// Draws a cycle that follows the calendar, with five finished peaks and no jump.
+fn expect_truth_about_monthly_disk(
+  seed: Int,
+  shape: MonthlyShape,
+  is_growing: Bool,
+  is_noisy: Bool,
+) {
+  var rng = random.new(u64(seed))
+  cleaned_on = if rng.chance(0.25) { rng.between(28, 31) } else { rng.between(1, 31) }
+  (swing, random_heights) = (rng.between(200 * gb, 500 * gb), List.filled_by(31, _ => rng.float()))
+
+  // Seven months, from any in the four years of a leap year's round.
+  some_day = day_on("2025-01-01") + rng.below(1461)
+  start = some_day - days_since_cleanup(some_day, cleaned_on)
+  var heights = List<F64>(), peak_days = List<Int>()
+  for _ in 0..7 {
+    length = 31 - days_since_cleanup(start + heights.size + 31, cleaned_on)
+    month = List.filled_by(length, age => shape.height(age, length, random_heights))
+    peak_days.push(start + heights.size + (month.find_max_by(it => it) else panic("no days")))
+    heights.extend(month)
+  }
+
+  first_day = draw(edit rng, peak_days[0] + 1, peak_days[1])
+  today =
+    draw(edit rng, peak_days[5] + 1, min(first_day + history.days_kept, start + heights.size) - 1)
+
+  // The troughs may climb or stay level, whatever the peaks do.
+  some_rate = if is_growing { draw(edit rng, gb / 10, 5 * gb) } else { rng.between(gb / 10, gb) }
+  rate = if is_growing { some_rate } else { 0 }
+  trough_rate = if rng.chance(0.75) { rate } else { some_rate - rate }
+  noise = if not is_noisy { 0 } else if is_growing { rate } else { gb }
+  days_remaining = rng.between(3, 200)
+  capacity = 1000 * gb
+    + swing
+    + rate * (today - first_day)
+    + some_rate * days_remaining
+    + (if is_growing { 0 } else { 5 * gb })
+  used = List.filled_by(today - first_day + 1, d => {
+    (trough, peak) = (trough_rate * d, swing + rate * d)
+    1000 * gb
+      + trough
+      + rounded(heights[first_day + d - start] * F64(peak - trough))
+      + rng.between(-noise, noise)
+  })
+
+  forecast_between(first_day, today, capacity, day => used[day - first_day]).expect_to_tell(Truth {
+    period: 30,
+    rate,
+    days_remaining: if is_growing { days_remaining } else { none },
+  })
+}
+
+test "the months' lengths neither hide growth nor fake it, in any cycle that follows them" {
+  set_time_limit(120s)
+  (shape, is_growing, is_noisy) = (each(MonthlyShape.all), each(true, false), each(false, true))
+  expect_truth_about_monthly_disk(100 * Int(shape) + each(0..100), shape, is_growing, is_noisy)
+}
+
+test "five peaks are enough, on whichever day and in whichever months a disk is cleaned" {
+  set_time_limit(120s)
+  (cleaned_on, rate) = (each(1..=31), each(gb, 0))
+  some_day = day_on("2027-01-01") + 30 * each(0..25)
+  first_day = some_day - days_since_cleanup(some_day, cleaned_on) - 1
+  today = first_day + 130 - days_since_cleanup(first_day + 130, cleaned_on)
+  days_remaining: Int? = if rate > 0 { 200 - (today - first_day) } else { none }
+  Cleaned { first_day, cleaned_on, rate }.forecast(today, 1000)
+    .expect_to_tell(Truth { period: 30, rate, days_remaining })
+}
