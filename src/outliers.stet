@@ -5,6 +5,9 @@ import ./series { Point }
 // Usage may be away for this many days and still be a stray.
 const reach = 3
 
+// With more days than this out of place, a cycle that was fitted may be the wrong one.
+pub const most_strays = 3
+
 // A point that's `height` above the median of those around it, or below if that's negative.
 data Blip { at: Int, day: Int, height: F64 }
 

@@ -25,6 +25,21 @@ pub fn roughness(points: [Point]) -> F64 {
   median(map_pairs(changes, (a, b) => (b - a).abs()))
 }
 
+// The mean size of `noise`, which is what a fit has left unexplained.
+pub fn scatter(noise: [Point]) -> F64 { noise.sum(point => point.bytes.abs()) / F64(noise.size) }
+
+// Whether usage ever falls by a tenth of `swing`. If it rises on a schedule and never falls, that's
+// growth, and not a cycle.
+pub fn falls(points: [Point], swing: F64) -> Bool {
+  var highest_yet = -F64.infinity()
+  for point in points {
+    highest_yet = max(highest_yet, point.bytes)
+    if highest_yet - point.bytes > swing / 10.0 { return true }
+  }
+
+  false
+}
+
 // Of two middle values, this picks the one nearer to zero. Their mean would be half an outlier when
 // there are only two values.
 pub fn median(take values: List<F64>) -> F64 {

@@ -18,9 +18,6 @@ pub data Found {
   rate: F64?,
 }
 
-// With more days than this out of place, the period may be wrong.
-const most_strays = 3
-
 // Returns none unless the cycle, a steady trend and the jump explain the whole series.
 pub fn find(points: [Point]) -> Found? {
   for guess in periods.likely(points) {
@@ -47,7 +44,7 @@ fn confirm(points: [Point], guess: Guess) -> Found? {
     jump,
     days,
     peaks: model.peaks(days),
-    rate: model.clear_rate(noise),
+    rate: trend.clear_rate(model.lines.map((_, line) => line.rate), noise),
   }
 }
 
@@ -76,7 +73,7 @@ fn as_one_jump(rest: [Point], bytes: F64, tolerance: F64) -> (Jump, List<Point>)
   require bytes.abs() > 2.0 * tolerance  // So no point could be on either side.
 
   points = outliers.smooth(rest, tolerance)
-  if rest.count(point => not points.has(point)) > most_strays { return none }
+  if rest.count(point => not points.has(point)) > outliers.most_strays { return none }
 
   after = (try points.find_where(point => (point.bytes + bytes).abs() > tolerance)) - 1
   by = (try points.find_last_where(point => point.bytes.abs() > tolerance)) + 1
@@ -115,10 +112,9 @@ fn Model.line_for(self, day: Int) -> trend.Line {
 
 fn Model.bytes_on(self, day: Int) -> F64 { @line_for(day).bytes_on(day) }
 
-// Usage that rises on a schedule and never falls is growth, and not a cycle.
 fn Model.is_cycle(self, points: [Point]) -> Bool {
   @swing > series.negligible_change(points)
-    and deepest_fall(points.map(point => @bytes_on(point.day))) > @swing / 10.0
+    and series.falls(points.map(point => Point { ..point, bytes: @bytes_on(point.day) }), @swing)
 }
 
 // The highest usage around each day on which a peak was due, allowing for the trend.
@@ -130,21 +126,4 @@ fn Model.peaks(self, days: [Point]) -> List<Point> {
     as_if_due = around.map(point => point.raised(rate * F64(due.day - point.day)))
     Point { day: due.day, bytes: series.highest(as_if_due) }
   })
-}
-
-// The lines' median rate, if it takes them well beyond the noise.
-fn Model.clear_rate(self, noise: [Point]) -> F64? {
-  rate = series.median(@lines.map((_, line) => line.rate))
-  scatter = noise.sum(point => point.bytes.abs()) / F64(noise.size)
-  if rate * F64(noise[noise.size - 1].day - noise[0].day) > 10.0 * scatter { rate } else { none }
-}
-
-fn deepest_fall(values: [F64]) -> F64 {
-  var highest = -F64.infinity(), deepest = 0.0
-  for value in values {
-    highest = max(highest, value)
-    deepest = max(deepest, highest - value)
-  }
-
-  deepest
 }

@@ -60,6 +60,16 @@ fn nth_least(edit values: List<F64>, n: Int) -> F64 {
   values[n]
 }
 
+// How many times the scatter of all its days a cycle has to climb.
+const clear_climb = 10.0
+
+// The median of the rates of a cycle's phases, if it takes the cycle well beyond its noise.
+pub fn clear_rate(rates: [F64], noise: [Point]) -> F64? {
+  rate = series.median(rates)
+  climb = rate * F64(noise[noise.size - 1].day - noise[0].day)
+  if climb > clear_climb * series.scatter(noise) { rate } else { none }
+}
+
 // What else is known of the peaks, which decides how far a line through them can be trusted.
 pub data Context {
   swing: F64? = none,         // How far usage falls between the peaks, if they're those of a cycle.
