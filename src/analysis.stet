@@ -3,6 +3,7 @@ import ./cleanups
 import ./history { Peak }
 import ./jumps { Jump }
 import ./level_peaks
+import ./monthly_cycle
 import ./outliers
 import ./rhythm
 import ./series { Point }
@@ -42,10 +43,10 @@ pub fn analyze(daily_peaks: [Peak]) -> Analysis? {
   (finished, newest) = (points[..points.size - 1], points[points.size - 1])
   if finished[finished.size - 1].day - finished[0].day < days_to_learn { return none }
 
-  // A shifted cycle accounts for every day, so its growth stands unless usage has come back to
+  // A fitted cycle accounts for every day, so its growth stands unless usage has come back to
   // exactly its highest level.
-  if shifted_cycle.find(finished) is some(shifted) {
-    fitted = estimate(parts_of(shifted), finished, newest)
+  if fit_cycle(finished) is some(parts) {
+    fitted = estimate(parts, finished, newest)
     has_returned = not level_peaks.find_returns(daily_peaks[..finished.size], 0).is_empty()
     if fitted.growth is none or not has_returned { return fitted }
   }
@@ -114,6 +115,7 @@ fn estimate(take parts: Parts, finished: [Point], newest: Point) -> Analysis {
     longest_pause: among_peaks.longest_pause,
     surge_size: among_peaks.surge_size,
     cycle_rate: parts.cycle_rate,
+    cycle_scatter: parts.cycle_scatter,
   }
 
   line = trend.current_line(among_peaks.points, context)
@@ -143,15 +145,28 @@ data Parts {
   cycle: Cycle?,
   peaks: List<Point>,
   cycle_rate: F64? = none,
+  cycle_scatter: F64 = 0.0,
 }
 
-fn parts_of(shifted: shifted_cycle.Found) -> Parts {
+fn fit_cycle(points: [Point]) -> Parts? {
+  if shifted_cycle.find(points) is some(shifted) {
+    return Parts {
+      days: shifted.days,
+      jumps: [shifted.jump],
+      cycle: Cycle { period: shifted.period, swing: shifted.swing },
+      peaks: shifted.peaks,
+      cycle_rate: shifted.rate,
+    }
+  }
+
+  monthly = try monthly_cycle.find(points)
   Parts {
-    days: shifted.days,
-    jumps: [shifted.jump],
-    cycle: Cycle { period: shifted.period, swing: shifted.swing },
-    peaks: shifted.peaks,
-    cycle_rate: shifted.rate,
+    days: monthly.days,
+    jumps: [],
+    cycle: Cycle { period: monthly_cycle.period, swing: monthly.swing },
+    peaks: monthly.peaks,
+    cycle_rate: monthly.rate,
+    cycle_scatter: monthly.scatter,
   }
 }
 

@@ -76,6 +76,10 @@ pub fn Schedule.phase(self, day: Int) -> F64? {
   }
 }
 
+pub fn Schedule.is_same_phase(self, day: Int, other_day: Int) -> Bool {
+  @phase(day).map(series.rounded) == @phase(other_day).map(series.rounded)
+}
+
 // For each phase, the usage then in each month that has it.
 pub fn Schedule.by_phase(self, points: [Point]) -> List<List<Point>> {
   require points.size > 0

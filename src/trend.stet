@@ -77,6 +77,7 @@ pub data Context {
   longest_pause: Int = 0,     // The most days between two rises, if usage grows in bursts.
   surge_size: Int? = none,    // How many peaks at the end are climbing as they never did before.
   cycle_rate: F64? = none,    // How fast their whole cycle climbs, if it clearly does.
+  cycle_scatter: F64 = 0.0,   // How far all its days are from the fit, on average, if that's known.
 }
 
 // How many times its scatter a line has to climb. A few peaks easily line up by chance.
@@ -94,6 +95,9 @@ table needed_climb(peak_count: Int) -> F64 {
 pub fn Line.rules_out(self, rate: F64, context: Context) -> Bool {
   climb = (@rate - rate).abs() * F64(@end.day - @first_day)
   if @slowest <= rate <= @fastest or climb <= series.negligible_change([@end]) { return false }
+
+  // However well a few peaks line up, they haven't climbed until they've left the noise behind.
+  if rate == 0.0 and climb <= clear_climb * context.cycle_scatter { return false }
 
   // Peaks that keep up with the rest of their cycle haven't lined up by chance.
   if context.cycle_rate is some(cycle_rate) and rate <= 0.0 and @rate > cycle_rate / 2.0 {
