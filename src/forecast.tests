@@ -351,3 +351,11 @@ test "five peaks are enough, on whichever day and in whichever months a disk is 
   Cleaned { first_day, cleaned_on, rate }.forecast(today, 1000)
     .expect_to_tell(Truth { period: 30, rate, days_remaining })
 }
+
+test "four peaks that rise only because their months get longer aren't growth" {
+  forecast = Cleaned { first_day: day_on("2025-12-03"), cleaned_on: 30, rate: 0 }.forecast(
+    day_on("2026-03-31"),
+    810,
+  )
+  expect forecast.status is :cycling and forecast.outlook == Outlook {}
+}
