@@ -359,3 +359,26 @@ test "four peaks that rise only because their months get longer aren't growth" {
   )
   expect forecast.status is :cycling and forecast.outlook == Outlook {}
 }
+
+test "a level cycle that follows the calendar isn't growth, from its third month on" {
+  set_time_limit(120s)
+  (shape, noise) = (each(MonthlyShape.all), each(0, gb))
+  var rng = random.new(u64(200 * Int(shape) + each(0..200)))
+  (cleaned_on, random_heights) = (draw(edit rng, 1, 30), List.filled_by(31, _ => rng.float()))
+  first_day = day_on("2025-01-01") + rng.below(1461)
+
+  // The first day of the third month is always finished by the 64th reading.
+  used = List.filled_by(draw(edit rng, 64, 121), d => {
+    age = days_since_cleanup(first_day + d, cleaned_on)
+    length = 31 - days_since_cleanup(first_day + d - age + 31, cleaned_on)
+    rounded(F64(300 * gb) * shape.height(age, length, random_heights)) + rng.between(-noise, noise)
+  })
+
+  forecast = forecast_between(
+    first_day,
+    first_day + used.size - 1,
+    810 * gb,
+    day => 500 * gb + used[day - first_day],
+  )
+  expect forecast.evidence.growth is none and forecast.outlook == Outlook {}
+}
