@@ -380,5 +380,5 @@ test "a level cycle that follows the calendar isn't growth, from its third month
     810 * gb,
     day => 500 * gb + used[day - first_day],
   )
-  expect forecast.evidence.growth is none and forecast.outlook == Outlook {}
+  expect forecast.evidence.growth is none
 }

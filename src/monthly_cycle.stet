@@ -1,7 +1,7 @@
 // Recognizes a cycle that follows the calendar and has had no jump. A short month can leave less
 // time to fill, so its peak is raised to where it would have been in a 31-day month.
 import ./jumps
-import ./months { Schedule }
+import ./months { Course, Schedule }
 import ./outliers
 import ./series { Point }
 import ./trend
@@ -13,21 +13,24 @@ pub const period = 30
 pub data Found { swing: F64, days: List<Point>, peaks: List<Point>, rate: F64?, scatter: F64 }
 
 // Returns none unless the cycle and a steady trend explain the whole series. It takes four cycles
-// to tell a trend from the months' lengths, and five monthly peaks span that many.
+// to tell a trend from the months' lengths, and five monthly peaks span that many. With two or
+// three, only a level cycle is recognized.
 pub fn find(points: [Point]) -> Found? {
   require points.size > 0
 
-  if points[points.size - 1].day - points[0].day < 4 * period { return none }
-  if explain(points) is some(found) { return found }
+  cycles = (points[points.size - 1].day - points[0].day) / period
+  if cycles < 2 { return none }
+  course: Course = if cycles < 4 { :level } else { :straight }
+  if explain(points, course) is some(found) { return found }
 
   // A stray can mislead the search. Smoothing comes second because it can erase a cycle of dips.
   smoothed = outliers.smooth(points)
-  if smoothed == points { none } else { explain(smoothed) }
+  if smoothed == points { none } else { explain(smoothed, course) }
 }
 
-fn explain(points: [Point]) -> Found? {
-  for schedule in months.likely(points) {
-    model = fit(schedule, points) else continue
+fn explain(points: [Point], course: Course) -> Found? {
+  for schedule in months.likely(points, course) {
+    model = fit(schedule, course, points) else continue
     if confirm(points, model) is some(found) { return found }
   }
 
@@ -97,14 +100,17 @@ fn mean(lines: [Line]) -> Line {
   Line { bytes: lines.sum(line => line.bytes) / count, rate: lines.sum(line => line.rate) / count }
 }
 
-fn fit(take schedule: Schedule, points: [Point]) -> Model? {
+fn fit(take schedule: Schedule, course: Course, points: [Point]) -> Model? {
   middle_day = points[points.size / 2].day
   by_phase = schedule.by_phase(points)
   var lines = Map<Int, Line>()
   for phase, alike in by_phase {
-    if alike.size < 4 { continue }
-    line = trend.fit(alike)
-    lines[phase] = Line { bytes: line.bytes_on(middle_day), rate: line.rate }
+    if course is :level and alike.size >= 2 {
+      lines[phase] = Line { bytes: series.median(alike.map(point => point.bytes)), rate: 0.0 }
+    } else if alike.size >= 4 {
+      line = trend.fit(alike)
+      lines[phase] = Line { bytes: line.bytes_on(middle_day), rate: line.rate }
+    }
   }
 
   sure = lines.values()

@@ -34,8 +34,10 @@ test "the growth may come a month at a time" {
   expect (trend.fit(found.peaks).rate - 5.0).abs() < 0.1
 }
 
-test "it takes four cycles to fit a trend" {
+test "it takes four cycles to fit a trend, and two to fit a level cycle" {
   expect find(daily(121, cleaned)) is not none and find(daily(120, cleaned)) is none
+  level = daily(61, day => cleaned(day) - day)
+  expect find(level) is not none and find(level[..60]) is none
 }
 
 test "a jump on any day isn't explained away" {

@@ -14,12 +14,15 @@ pub data Month { first_day: Int, length: Int }
 // The `months` cover a series from its first day to its last.
 pub type Schedule { pub readonly months: List<Month>, shortening: Shortening }
 
+// What usage at each phase may do from month to month.
+pub type Course = level | straight
+
 // Several schedules can fit about as well, and differ only on days that were seldom seen.
 const most_likely = 3
 
 // Returns the schedules that are worth checking, the best first. Each fits clearly better than any
 // fixed period of about a month.
-pub fn likely(points: [Point]) -> List<Schedule> {
+pub fn likely(points: [Point], course: Course) -> List<Schedule> {
   require points.size > 0
 
   usage = Usage.of(points)
@@ -28,14 +31,14 @@ pub fn likely(points: [Point]) -> List<Schedule> {
   var fixed_misfit = F64.infinity()
   for days in 28..=35 {
     fixed = Schedule { months: months_of(points, :fixed(days)), shortening: :loses_end }
-    fixed_misfit = min(fixed_misfit, fixed.misfit(usage))
+    fixed_misfit = min(fixed_misfit, fixed.misfit(usage, course))
   }
 
   var better = List<(Schedule, F64)>()
   for shortening in Shortening.all {
     for start in 1..=longest {
       schedule = Schedule { months: months_of(points, :monthly(start)), shortening }
-      misfit = schedule.misfit(usage)
+      misfit = schedule.misfit(usage, course)
       if misfit < 0.75 * fixed_misfit { better.push((schedule, misfit)) }
     }
   }
@@ -98,8 +101,8 @@ fn Schedule.sample(self, usage: Usage, month: Month, phase: Int) -> Point? {
   Point { day, bytes: bytes + part * (next - bytes) }
 }
 
-// How far usage at a phase is, on average, from the line between the months before and after.
-fn Schedule.misfit(self, usage: Usage) -> F64 {
+// How far usage at a phase is, on average, from the course that the months around it give.
+fn Schedule.misfit(self, usage: Usage, course: Course) -> F64 {
   var total = 0.0, count = 0, alike = List<Point>()
   for phase in 0..longest {
     alike.clear()
@@ -107,9 +110,9 @@ fn Schedule.misfit(self, usage: Usage) -> F64 {
       if @sample(usage, month, phase) is some(point) { alike.push(point) }
     }
 
-    for i in 2..alike.size {
+    for i in (if course is :level { 1 } else { 2 })..alike.size {
       (before, point) = (alike[i - 1], alike[i])
-      rate = series.slope(alike[i - 2], point)
+      rate = if course is :level { 0.0 } else { series.slope(alike[i - 2], point) }
       total += (point.bytes - before.bytes - rate * F64(point.day - before.day)).abs()
       count += 1
     }
