@@ -136,12 +136,10 @@ fn Usage.on(self, day: Int) -> F64? { try @bytes.get(day - @first_day) }
 // Spares most disks the search. Noise, a trend or a weekly cycle resembles itself as much after
 // three weeks as after a month.
 fn Usage.seems_monthly(self, points: [Point]) -> Bool {
-  rates = [30, 31].flat_map(
-    days => points.filter_map(point => (point.bytes - try @on(point.day - days)) / F64(days))
-  )
-  if rates.is_empty() { return false }
+  changes = points.filter_map(point => point.bytes - try @on(point.day - 30))
+  if changes.is_empty() { return false }
 
-  rate = series.median(rates)
+  rate = changes.sum() / F64(30 * changes.size)
   var after_a_month = 0.0, after_three_weeks = 0.0
   for point in points {
     if @nearest(point, 28, rate) is some(month) and @nearest(point, 18, rate) is some(weeks) {

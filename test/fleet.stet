@@ -34,7 +34,7 @@ fn volume(number: Int, now: Moment) -> Volume {
   Volume { name: "disk-{number}", readings }
 }
 
-// Noise without a cycle is the most work, since every day is a peak to fit. A jump adds the search
+// Noise without a cycle is a lot of work, since every day is a peak to fit. A jump adds the search
 // for a monthly cycle.
 fn noisy_volume(number: Int, count: Size, now: Moment) -> Volume {
   readings = List.filled_by(count, ago => Reading {
@@ -44,6 +44,22 @@ fn noisy_volume(number: Int, count: Size, now: Moment) -> Volume {
   })
 
   Volume { name: "noisy-{number}", readings }
+}
+
+// A calendar cycle is the most work when it has a stray and a recent jump, since every likely
+// schedule is then fitted twice and rejected.
+fn monthly_volume(number: Int, count: Size, now: Moment) -> Volume {
+  readings = List.filled_by(count, ago => {
+    at = now - 24h * ago
+    extra = if ago == 100 { 500 } else if ago < 10 { 100 } else { 0 }
+    Reading {
+      at,
+      used_bytes: (500 + 10 * time.date(at).day + extra) * gb + Random.below(gb),
+      capacity_bytes: 90_000 * gb,
+    }
+  })
+
+  Volume { name: "monthly-{number}", readings }
 }
 
 // Starts the server, and waits until it says that it's ready.
@@ -99,11 +115,13 @@ fn main() {
   })
 
   for first in 0..250 by 50 { post(agent, 50, i => noisy_volume(first + i, days, now)) }
+  for first in 0..250 by 50 { post(agent, 50, i => monthly_volume(first + i, days, now)) }
 
-  // nearly 1 MiB
-  timed("the slowest report", () => post(agent, 250, i => noisy_volume(i, 42, now)))
+  // nearly 1 MiB each
+  timed("a noisy report", () => post(agent, 250, i => noisy_volume(i, 42, now)))
+  timed("a monthly report", () => post(agent, 250, i => monthly_volume(i, 42, now)))
 
-  for first in 250..20_000 - volume_count by 250 {
+  for first in 500..20_000 - volume_count by 250 {
     post(agent, 250, i => noisy_volume(first + i, 1, now))
   }
 
