@@ -14,6 +14,8 @@ None.
 8. Given five finished peaks, with two on each side, a one-time jump never hides that a cycle's
    peaks are climbing. README.md says which cycles and jumps. Rule 3 comes first if usage has come
    back to exactly its highest level.
+9. Given five finished peaks, the months' unequal lengths never hide that a cycle's peaks are
+   climbing. README.md says which cycles. Rule 3 comes first here too.
 
 ## Other rules
 Readings
@@ -40,8 +42,12 @@ Forecasts
 - No day is given that's over ten years away. Shrinking usage is `steady`.
 - Those with equal days remaining, or none, are ranked fullest first.
 - A jump takes up to three days. A longer climb is growth, and so are three rises of about one size.
-- A cycle that follows the calendar's months, and has had a jump, is given a period of 30 days. If
-  it peaks highest in 31-day months, its trend goes through those peaks.
+- A cycle that follows the calendar's months is given a period of 30 days. If it peaks highest in
+  31-day months, its trend goes through those peaks, so it can be due in a month that's too short
+  to fill it.
+- A cleanup on the 29th, 30th or 31st is expected on the last day of a month that has no such day.
+- If such a cycle has had no jump, `fitted_peaks` shows a short month's peak as high as it would
+  have been in a 31-day month.
 - Peaks that climb back to near where they were before a known purge are growing, and not level.
 - A spike or a dip of up to three days is ignored once it's over, unless similar spikes keep a
   schedule. Dips that keep one count as a cycle too, once it has had a jump.

@@ -78,6 +78,27 @@ over three days are out of line by more than a tenth of the swing.
 Usage that has come back to exactly its highest level is taken as level, as described below, until
 it goes higher.
 
+## A cycle that follows the calendar
+
+A cycle may start on any day of each month, and have any shape. In a short month it may lose its
+last days, as a disk that fills until its cleanup does, or lose its first days, or run smoothly and
+a little faster. Its peaks are judged as if every month had 31 days, so those that differ only by
+the months' lengths are level. The period is 30 days, and no jump is listed. The rate is right
+within a tenth, and the days remaining within a tenth or three days.
+
+**It takes 120 days between the first and last finished days, which five monthly peaks span.** With
+less, there's one rule: from the third month on, usage that repeats from month to month is level,
+and any other is judged by its peaks as they were measured. So until then a short month can hide
+growth, or pass for a jump. A cycle whose months have all been of one length so far is taken for a
+fixed one.
+
+The peaks are also judged as measured unless the cycle and a steady trend explain the whole history,
+apart from up to three stray days. So a cleanup that stops, a change of trend or a large weekly
+cycle on top rules the fit out, and a stray can. A day may be off by a fiftieth of the swing, or up
+to a tenth if usage is noisy or grows fast. A jump of about that size counts as noise.
+
+As after a jump, usage that has come back to exactly its highest level is taken as level.
+
 ## What's proved
 
 - The capacity in a reading has no effect on the usage that's recorded. That a resize then leaves
@@ -88,7 +109,7 @@ it goes higher.
   shape, are never reported as growth. Nor is an irregular cycle that comes back to exactly its
   highest level, if such a peak lies within two cycles of each end of the history. Both leave out
   the newest day, which isn't finished, and count only days that have readings. Cycles with noise,
-  a jump or missing days are only tested.
+  a jump, missing days or months of unequal length are only tested.
 - A customer's equipment and history can be read only for staff, that customer's users and its
   agents' keys. This trusts sign-in. That ids and counts don't leak is only tested.
 - Ranking puts fewer days remaining first, and drops nothing. Filters, pages and the days that it's
@@ -105,6 +126,10 @@ drifts up.
 That a jump neither hides nor fakes growth is tested on 2,800 drawn cycles, which must all be right.
 Half have noise, of up to a twentieth of a cycle's growth, or 0.5% of the swing if they're level.
 With more, a short history's slow growth can be mismeasured or missed.
+
+That the months' lengths neither hide nor fake growth is tested on 4,400 drawn cycles with five
+peaks, which must all be right. Half have noise, of up to a day's growth, or 1 GB if they're level.
+Another 4,400 level ones, with 64 to 121 days of history, must never be called growth.
 
 Judging past forecasts, each role's rights, and keeping acknowledged readings through crashes and
 retries are tested too. Every change is checked to leave equipment with its customer, and no volume
