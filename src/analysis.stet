@@ -1,6 +1,6 @@
 // Explains a history of daily peaks as one-time jumps, a cycle and a trend. Capacity plays no part.
 import ./cleanups
-import ./history { Peak }
+import ./history { ByteCount, Peak }
 import ./jumps { Jump }
 import ./level_peaks
 import ./monthly_cycle
@@ -39,9 +39,23 @@ pub fn analyze(daily_peaks: [Peak]) -> Analysis? {
   if daily_peaks.size <= fewest_days { return none }
 
   // The newest day may not have reached its peak, so all it can do is raise the level.
+  finished = daily_peaks[..daily_peaks.size - 1]
+  if finished[finished.size - 1].day - finished[0].day < days_to_learn { return none }
+
+  found = explain(daily_peaks)
+  if found.growth is not none { return found }
+
+  // A cycle's own steep days can pass for a jump, which would lift its peaks to a height that they
+  // have never had. But nothing was one-time if it also happened a cycle earlier or later.
+  top = daily_peaks.max_by(peak => peak.bytes)?.bytes else panic("there are peaks")
+  if found.jumps.is_empty() and found.level.bytes <= F64(top) { return found }
+  period = level_peaks.find_period(finished, noise_beside(found.jumps, finished)) else return found
+  repeating_cycle(daily_peaks, period, top)
+}
+
+fn explain(daily_peaks: [Peak]) -> Analysis {
   points = daily_peaks.map(as_point)
   (finished, newest) = (points[..points.size - 1], points[points.size - 1])
-  if finished[finished.size - 1].day - finished[0].day < days_to_learn { return none }
 
   // A fitted cycle accounts for every day, so its growth stands unless usage has come back to
   // exactly its highest level.
@@ -95,6 +109,29 @@ fn level_cycle(points: [Point], returns: [level_peaks.Return]) -> Analysis {
     cycle: Cycle { period: latest.to.day - latest.from.day, swing: top - series.lowest(points) },
     jumps: [],
     peaks: [as_point(returns[0].from)] + returns.map(each_return => as_point(each_return.to)),
+  }
+}
+
+// How far two cycles may differ, and still show that none of these jumps happened. It's well under
+// the steepest day's change too, or any smooth series would seem to repeat from day to day.
+fn noise_beside(suspects: [Jump], days: [Peak]) -> Size {
+  smallest = suspects.map(jump => series.rounded(jump.bytes).abs()).min() else return 0
+  steepest = series.map_pairs(days, (a, b) => (b.bytes - a.bytes).abs()).max() else return 0
+  min(smallest, steepest) / 4
+}
+
+fn repeating_cycle(days: [Peak], period: Int, top: ByteCount) -> Analysis {
+  points = days.map(as_point)
+  whole_cycles = points[..(points.size - 1) / period * period].chunks(period)
+  Analysis {
+    level: Point { day: days[days.size - 1].day, bytes: F64(top) },
+    growth: none,
+    cycle: Cycle {
+      period: days[period].day - days[0].day,
+      swing: F64(top) - series.lowest(points),
+    },
+    jumps: [],
+    peaks: whole_cycles.map(cycle => cycle.max_by(point => point.bytes) else panic("no days")),
   }
 }
 

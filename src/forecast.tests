@@ -380,5 +380,49 @@ test "a level cycle that follows the calendar isn't growth, from its third month
     810 * gb,
     day => 500 * gb + used[day - first_day],
   )
-  expect forecast.evidence.growth is none
+  expect forecast.evidence.growth is none and forecast.outlook == Outlook {}
+}
+
+test "a level cycle's steep last week isn't a jump, even if its months have been of one length" {
+  (today, noise) = (each(day_on("2026-02-11")..=day_on("2026-06-30")), each(0, gb))
+  forecast = forecast_between(
+    day_on("2025-12-10"),
+    today,
+    900 * gb,
+    day => (500 + 50 * max(0, days_since_cleanup(day, 8) - 24)) * gb + noise * (day * day % 7) / 6,
+  )
+
+  expect forecast.status is :cycling and forecast.outlook == Outlook {}
+  expect forecast.evidence.jumps.is_empty()
+  expect forecast.evidence.peak_bytes is some(peak) and 800 * gb <= peak <= 800 * gb + noise
+}
+
+test "a real jump in that cycle's trough is still due before usage passes the old peaks" {
+  (jump_day, today) = (day_on("2026-02-20"), each(day_on("2026-02-21")..=day_on("2026-03-04")))
+  forecast = forecast_between(
+    day_on("2025-12-10"),
+    today,
+    900 * gb,
+    day => (500 + 50 * max(0, days_since_cleanup(day, 8) - 24) + step_at(day, jump_day, 120)) * gb,
+  )
+
+  expect forecast.evidence.jumps.map(jump => jump.bytes) == [120 * gb]
+  expect forecast.outlook.likely == today
+}
+
+test "a cycle that repeats exactly gets no jump and no day, with one byte to spare" {
+  set_time_limit(120s)
+  shape = each(Shape.all)
+  var rng = random.new(u64(200 * Int(shape) + each(0..200)))
+
+  // Usage rests at its lowest for part of each cycle.
+  heights = shape.heights(rng.between(2, 30), edit rng) + List.filled(draw(edit rng, 0, 30), 0.0)
+  (period, phase) = (heights.size, rng.below(heights.size))
+  forecast = forecast_of(
+    rng.between(max(2 * period + 1, 16), history.days_kept),
+    day => 500 * gb + rounded(F64(300 * gb) * heights[(day + phase) % period]),
+    _ => 800 * gb + 1,
+  )
+
+  expect forecast.evidence.jumps.is_empty() and forecast.outlook == Outlook {}
 }

@@ -65,6 +65,20 @@ pub spec fn repeats(days: [Peak], period: Int) -> Bool {
     and (every i in period..days.size { days[i].bytes == days[i - period].bytes })
 }
 
+// The fewest days after which usage has always come back to within `tolerance` bytes of where it
+// was, if the history holds two such periods.
+pub fn find_period(days: [Peak], tolerance: Size) -> Int? {
+  for period in 1..=days.size / 2 {
+    if every i in period..days.size {
+      (days[i].bytes - days[i - period].bytes).abs() <= tolerance
+    } {
+      return period
+    }
+  }
+
+  none
+}
+
 // Whatever its shape, and wherever in it the history starts, such a cycle has level peaks.
 pub proof fn repeating_is_level(days: [Peak], period: Int) {
   require repeats(days, period)
