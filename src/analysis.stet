@@ -36,12 +36,20 @@ pub fn analyze(daily_peaks: [Peak]) -> Analysis? {
     not level_peaks.has_level_cycle(daily_peaks[..daily_peaks.size - 1])
   }
 
+  // A history that repeats exactly has no growth, no jump, and no higher peaks than it has had.
+  claim if result is some(found) and level_peaks.has_repeated(daily_peaks[..daily_peaks.size - 1]) {
+    found.growth is none
+      and found.jumps.is_empty()
+      and any peak in daily_peaks { found.level.bytes <= F64(peak.bytes) }
+  }
+
   if daily_peaks.size <= fewest_days { return none }
 
   // The newest day may not have reached its peak, so all it can do is raise the level.
   finished = daily_peaks[..daily_peaks.size - 1]
   if finished[finished.size - 1].day - finished[0].day < days_to_learn { return none }
 
+  proof level_peaks.repeating_is_level(finished)
   found = explain(daily_peaks)
   if found.growth is not none { return found }
 
@@ -54,6 +62,11 @@ pub fn analyze(daily_peaks: [Peak]) -> Analysis? {
 }
 
 fn explain(daily_peaks: [Peak]) -> Analysis {
+  require daily_peaks.size > fewest_days
+  claim if result.growth is not none {
+    not level_peaks.has_level_cycle(daily_peaks[..daily_peaks.size - 1])
+  }
+
   points = daily_peaks.map(as_point)
   (finished, newest) = (points[..points.size - 1], points[points.size - 1])
 
@@ -70,14 +83,6 @@ fn explain(daily_peaks: [Peak]) -> Analysis {
   climb = growth.rate * F64(newest.day - estimated.peaks[0].day)
   returns = returns_that_disprove(daily_peaks[..finished.size], climb, estimated.jumps)
   if returns.is_empty() { estimated } else { level_cycle(points, returns) }
-}
-
-// Rule 3, for a history that repeats exactly.
-pub proof fn repeating_is_not_growth(daily_peaks: [Peak], period: Int) {
-  require daily_peaks.size > 0, level_peaks.repeats(daily_peaks[..daily_peaks.size - 1], period)
-  claim analyze(daily_peaks)?.growth is none
-
-  level_peaks.repeating_is_level(daily_peaks[..daily_peaks.size - 1], period)
 }
 
 fn as_point(peak: Peak) -> Point { Point { day: peak.day, bytes: F64(peak.bytes) } }

@@ -3,6 +3,7 @@ import json { Json }
 import time { Date, DayNumber }
 import ./analysis { Analysis }
 import ./history { History, Reading, Resize }
+import ./level_peaks
 import ./outlook { Outlook }
 import ./series { rounded }
 
@@ -34,10 +35,26 @@ pub data Forecast {
   evidence: Evidence = Evidence {},
 }
 
+pub spec fn is_level_below_capacity(past: History) -> Bool {
+  past.days.last()?.last is some(newest)
+    and newest.used_bytes < newest.capacity_bytes
+    and (every day in past.days { day.peak < newest.capacity_bytes })
+    and level_peaks.has_repeated(past.peaks()[..past.days.size - 1])
+}
+
 pub fn make(past: History) -> Forecast {
   // Rule 3, as it's reported.
   claim if result.status is :growing or result.evidence.growth is not none {
     analysis.analyze(past.peaks())?.growth is not none
+  }
+
+  // A cycle that repeats, and stays below the capacity that the storage has now, gives no cause for
+  // alarm.
+  claim if is_level_below_capacity(past) {
+    result.outlook == Outlook {}
+      and result.status is not :growing | :full
+      and result.evidence.growth is none
+      and result.evidence.jumps.is_empty()
   }
 
   newest = past.days.last()?.last else return Forecast {}

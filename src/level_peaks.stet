@@ -58,17 +58,25 @@ pub fn find_returns(days: [Peak], tolerance: Int) -> List<Return> {
 }
 
 // Usage rises and falls, and does the same every `period` days, which has been seen twice.
-pub spec fn repeats(days: [Peak], period: Int) -> Bool {
+spec fn repeats(days: [Peak], period: Int) -> Bool {
   0 < period
     and 2 * period <= days.size
     and (any day in days { day.bytes != days[0].bytes })
     and (every i in period..days.size { days[i].bytes == days[i - period].bytes })
 }
 
+pub spec fn has_repeated(days: [Peak]) -> Bool {
+  any period in 1..days.size { repeats(days, period) }
+}
+
 // The fewest days after which usage has always come back to within `tolerance` bytes of where it
 // was, if the history holds two such periods.
 pub fn find_period(days: [Peak], tolerance: Size) -> Int? {
-  for period in 1..=days.size / 2 {
+  claim if has_repeated(days) { result is not none }
+
+  for period in 1..days.size / 2 + 1 {
+    invariant every shorter in 1..period { not repeats(days, shorter) }
+
     if every i in period..days.size {
       (days[i].bytes - days[i - period].bytes).abs() <= tolerance
     } {
@@ -80,8 +88,19 @@ pub fn find_period(days: [Peak], tolerance: Size) -> Int? {
 }
 
 // Whatever its shape, and wherever in it the history starts, such a cycle has level peaks.
-pub proof fn repeating_is_level(days: [Peak], period: Int) {
-  require repeats(days, period)
+pub proof fn repeating_is_level(days: [Peak]) {
+  require days.size <= Size.max_items()
+  claim if has_repeated(days) { has_level_cycle(days) }
+
+  prove every period in 1..days.size {
+    if repeats(days, period) { has_level_cycle(days) }
+  } by {
+    if repeats(days, period) { is_level_at_period(days, period) }
+  }
+}
+
+proof fn is_level_at_period(days: [Peak], period: Int) {
+  require days.size <= Size.max_items(), repeats(days, period)
   claim has_level_cycle(days)
 
   highest = days.max_by(day => day.bytes) else return
