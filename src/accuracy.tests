@@ -3,7 +3,7 @@ import ./samples { reading_on, step_at }
 // Takes a reading on each of `days`, and judges the forecasts that were made on the way. The first
 // is made on day 15.
 fn live_through(days: [Int], used: fn(Int) -> Int, capacity: fn(Int) -> Int) -> List<Judged> {
-  var past = History {}, track = TrackRecord()
+  var past = History(), track = TrackRecord()
   for day in days {
     _ = past.record(reading_on(day, min(used(day), capacity(day)), capacity(day)))
     track.note(forecast.make(past))

@@ -1,6 +1,7 @@
 // What's kept of a volume's or a pool's readings: a summary of each UTC day, for 26 weeks.
 import json { Json }
 import time { Date, DayNumber }
+import server/store
 
 pub const days_kept = 182
 
@@ -17,19 +18,60 @@ pub fn Reading.is_full(self) -> Bool { @used_bytes >= @capacity_bytes }
 pub data Day { number: DayNumber, peak: ByteCount, was_full: Bool, last: Reading }
 
 // The days are in order. One that had no readings is left out.
-pub data History { days: List<Day> = [] }
+pub type History { pub readonly days: List<Day> = [] }
+  claim every i in 1..@days.size { @days[i - 1].number < @days[i].number }
+  claim every day in @days {
+    day.number == day_of(day.last.at) and day.last.used_bytes <= day.peak
+  }
+
+pub History is store.Row
+pub History is Equal
+
+pub fn History.new() -> History { History {} }
 
 pub fn day_of(moment: Moment) -> DayNumber { time.date(moment).day_number() }
+
+// The reading counts toward its day, unless it's 182 days older than the newest.
+pub spec fn History.accounts_for(self, reading: Reading) -> Bool {
+  (@days.last() is some(newest) and newest.number - day_of(reading.at) >= 182)
+    or any day in @days { day.includes(reading) }
+}
+
+spec fn Day.includes(self, reading: Reading) -> Bool {
+  @number == day_of(reading.at)
+    and @peak >= reading.used_bytes
+    and @last.at >= reading.at
+    and (@was_full or reading.used_bytes < reading.capacity_bytes)
+}
 
 // Readings may come in any order, and more than once. Returns false if this one is too much older
 // than the newest to be kept.
 pub fn History.record(edit self, reading: Reading) -> Bool {
+  // Rule 6. It's kept, no other is lost, and sending it again changes nothing.
+  claim @accounts_for(reading)
+  claim every other: Reading {
+    if (old self).accounts_for(other) { @accounts_for(other) }
+  }
+
+  claim if (old self).accounts_for(reading) { identical(self, old self) }
+
+  // Only a newer reading makes others too old.
+  claim @days.last()?.number
+    == max(day_of(reading.at), (old @days).last()?.number else day_of(reading.at))
+
+  proof days_are_in_order(self)
   number = day_of(reading.at)
   if @days.last() is some(newest) and number <= newest.number - days_kept { return false }
 
   at = @days.find_where(day => day.number >= number) else @days.size
   if at < @days.size and @days[at].number == number {
     @days[at].add(reading)
+    prove @days[at].includes(reading)
+    prove every other: Reading {
+      every i in 0..@days.size {
+        if (old @days)[i].includes(other) { @days[i].includes(other) }
+      }
+    }
   } else {
     @days.insert(at, Day {
       number,
@@ -38,10 +80,32 @@ pub fn History.record(edit self, reading: Reading) -> Bool {
       last: reading,
     })
 
-    @days.remove_range(0, @days.count(day => day.number <= number - days_kept))
+    spec inserted = @days
+    prove inserted[at].includes(reading)
+    prove every i in 0..(old @days).size {
+      inserted[if i < at { i } else { i + 1 }] == (old @days)[i]
+    }
+
+    first_kept =
+      @days.find_where(day => day.number > number - days_kept) else panic("this day is kept")
+    prove first_kept <= at
+    @days.remove_range(0, first_kept)
+    prove @days[at - first_kept].includes(reading)
+    prove @days[@days.size - 1].number >= number
+    prove every i, day in old @days {
+      day.number <= number - days_kept
+        or (first_kept <= (if i < at { i } else { i + 1 })
+          and @days[(if i < at { i } else { i + 1 }) - first_kept] == day)
+    }
   }
 
   true
+}
+
+proof fn days_are_in_order(history: History) {
+  claim every j in 0..history.days.size {
+    every i in 0..j { history.days[i].number < history.days[j].number }
+  }
 }
 
 fn Day.add(edit self, reading: Reading) {

@@ -27,7 +27,7 @@ pub data Equipment {
   accuracy: Accuracy = Accuracy {},
 }
 
-pub data Past { history: History = History {}, track: TrackRecord = TrackRecord.new() }
+pub data Past { history: History = History.new(), track: TrackRecord = TrackRecord.new() }
 
 pub data EquipmentIndexes {
   customer: store.Index<Text>,
