@@ -43,6 +43,8 @@ pub fn analyze(daily_peaks: [Peak]) -> Analysis? {
       and any peak in daily_peaks { found.level.bytes <= F64(peak.bytes) }
   }
 
+  claim if result is some(found) { found.level.day == daily_peaks[daily_peaks.size - 1].day }
+
   if daily_peaks.size <= fewest_days { return none }
 
   // The newest day may not have reached its peak, so all it can do is raise the level.
@@ -63,6 +65,7 @@ pub fn analyze(daily_peaks: [Peak]) -> Analysis? {
 
 fn explain(daily_peaks: [Peak]) -> Analysis {
   require daily_peaks.size > fewest_days
+  claim result.level.day == daily_peaks[daily_peaks.size - 1].day
   claim if result.growth is not none {
     not level_peaks.has_level_cycle(daily_peaks[..daily_peaks.size - 1])
   }

@@ -57,38 +57,87 @@ pub fn make(past: History) -> Forecast {
       and result.evidence.jumps.is_empty()
   }
 
+  // Rule 1. Of the capacities, only the newest has a part in the forecast.
+  claim result.evidence.days_observed == past.days.size
+  claim if past.days.is_empty() { identical(result, Forecast {}) }
+  claim if past.days.last()?.last is some(reading) {
+    result.newest == reading
+      and result.outlook == outlook.project(analysis.analyze(past.peaks()), reading)
+      and identical(
+        Evidence { ..result.evidence, days_observed: 0, resizes: [] },
+        evidence_of(analysis.analyze(past.peaks())),
+      )
+  }
+
   newest = past.days.last()?.last else return Forecast {}
   found = analysis.analyze(past.peaks())
-  var evidence = Evidence {
-    days_observed: past.days.size,
-    resizes: past.resizes().last_items(resizes_shown),
-  }
-
-  if found is some(seen) {
-    evidence.peak_bytes = rounded(seen.level.bytes)
-    evidence.growth = seen.growth.map(growth => Growth {
-      bytes_per_day: growth.rate,
-      slowest: growth.slowest,
-      fastest: growth.fastest,
-    })
-
-    evidence.cycle = seen.cycle.map(cycle => Cycle {
-      period_days: cycle.period,
-      swing_bytes: rounded(cycle.swing),
-    })
-
-    evidence.jumps = seen.jumps.map(jump => Jump {
-      after: date_of(jump.after_day),
-      by: date_of(jump.by_day),
-      bytes: rounded(jump.bytes),
-    })
-  }
-
   Forecast {
     status: status_of(found, newest),
     newest,
     outlook: outlook.project(found, newest),
-    evidence,
+    evidence: Evidence {
+      ..evidence_of(found),
+      days_observed: past.days.size,
+      resizes: past.resizes().last_items(resizes_shown),
+    },
+  }
+}
+
+// Rule 1. Two histories of the same usage have the same evidence, apart from their resizes,
+// whatever their capacities were. And the one that has more room now is due no sooner.
+pub fn enlarging_is_never_a_drop(small: History, large: History) -> ProofOnly<Bool> {
+  claim result
+
+  if small.peaks() != large.peaks() { return proof_only(true) }
+  (before, after) = (make(small), make(large))
+  spec found = analysis.analyze(small.peaks())
+  prove identical(small.peaks(), large.peaks())
+  prove identical(found, analysis.analyze(large.peaks()))
+  prove small.days.size == large.days.size
+  prove identical(
+    Evidence { ..before.evidence, resizes: [] },
+    Evidence { ..after.evidence, resizes: [] },
+  )
+  if before.newest is some(was) and after.newest is some(now) {
+    prove if found is some(seen) { seen.level.day == history.day_of(was.at) }
+    prove if outlook.is_enlarged(was, now) { before.outlook.is_no_later_than(after.outlook) } by {
+      outlook.more_room_is_never_sooner(found, was, now)
+    }
+  }
+
+  proof_only(
+    identical(
+      Evidence { ..before.evidence, resizes: [] },
+      Evidence { ..after.evidence, resizes: [] },
+    )
+      and if before.newest is some(was)
+          and after.newest is some(now)
+          and outlook.is_enlarged(was, now) {
+            before.outlook.is_no_later_than(after.outlook)
+          } else {
+            true
+          }
+  )
+}
+
+fn evidence_of(found: Analysis?) -> Evidence {
+  seen = found else return Evidence {}
+  Evidence {
+    peak_bytes: rounded(seen.level.bytes),
+    growth: seen.growth.map(growth => Growth {
+      bytes_per_day: growth.rate,
+      slowest: growth.slowest,
+      fastest: growth.fastest,
+    }),
+    cycle: seen.cycle.map(cycle => Cycle {
+      period_days: cycle.period,
+      swing_bytes: rounded(cycle.swing),
+    }),
+    jumps: seen.jumps.map(jump => Jump {
+      after: date_of(jump.after_day),
+      by: date_of(jump.by_day),
+      bytes: rounded(jump.bytes),
+    }),
   }
 }
 

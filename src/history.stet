@@ -59,6 +59,9 @@ pub fn History.record(edit self, reading: Reading) -> Bool {
   claim @days.last()?.number
     == max(day_of(reading.at), (old @days).last()?.number else day_of(reading.at))
 
+  // Rule 1. What it does to the usage on record doesn't depend on any capacity.
+  claim @peaks() == with_usage((old self).peaks(), day_of(reading.at), reading.used_bytes)
+
   proof days_are_in_order(self)
   number = day_of(reading.at)
   if @days.last() is some(newest) and number <= newest.number - days_kept { return false }
@@ -89,6 +92,16 @@ pub fn History.record(edit self, reading: Reading) -> Bool {
     first_kept =
       @days.find_where(day => day.number > number - days_kept) else panic("this day is kept")
     prove first_kept <= at
+    spec was = (old self).peaks()
+    spec all = was[..at] + [Peak { day: number, bytes: reading.used_bytes }] + was[at..]
+    prove (was.find_where(peak => peak.day >= number) else was.size) == at
+    prove all.size == inserted.size
+    prove every i in 0..all.size {
+      all[i].day == inserted[i].number and all[i].bytes == inserted[i].peak
+    }
+
+    prove all.find_where(peak => number - peak.day < 182) == first_kept
+    prove with_usage(was, number, reading.used_bytes) == all[first_kept..]
     @days.remove_range(0, first_kept)
     prove @days[at - first_kept].includes(reading)
     prove @days[@days.size - 1].number >= number
@@ -121,7 +134,21 @@ pub data Peak { day: DayNumber, bytes: ByteCount }
 // The most that was in use on each day. This is all that the analysis is given, so a change of
 // capacity can't look like a change in usage.
 pub fn History.peaks(self) -> List<Peak> {
+  claim result.size == @days.size
+  claim every i, day in @days { result[i].day == day.number and result[i].bytes == day.peak }
+
   @days.map(day => Peak { day: day.number, bytes: day.peak })
+}
+
+spec fn with_usage(peaks: [Peak], day: DayNumber, bytes: ByteCount) -> [Peak] {
+  if peaks.last() is some(newest) and newest.day - day >= 182 { return peaks }
+  at = peaks.find_where(peak => peak.day >= day) else peaks.size
+  if at < peaks.size and peaks[at].day == day {
+    return peaks.with_item_at(at, Peak { day, bytes: max(peaks[at].bytes, bytes) })
+  }
+
+  all = peaks[..at] + [Peak { day, bytes }] + peaks[at..]
+  all[(all.find_where(peak => day - peak.day < 182) else 0)..]
 }
 
 pub data Resize { on: Date, from_bytes: Capacity, to_bytes: Capacity }
@@ -140,12 +167,18 @@ pub fn History.resizes(self) -> List<Resize> {
   found
 }
 
-// Rule 1. Whatever capacity a reading reports, the usage that's on record afterward is the same.
-pub fn capacity_leaves_usage_alone(history: History, reading: Reading, other: Capacity) -> Bool {
+// Rule 1. Two disks with the same usage on record still have after another reading, whatever
+// capacities they have reported, now or before.
+pub fn capacity_leaves_usage_alone(
+  take one: History,
+  take other: History,
+  reading: Reading,
+  other_capacity: Capacity,
+) -> Bool {
   claim result
 
-  var as_reported = copy history, resized = copy history
-  _ = as_reported.record(reading)
-  _ = resized.record(Reading { ..reading, capacity_bytes: other })
-  as_reported.peaks() == resized.peaks()
+  if one.peaks() != other.peaks() { return true }
+  _ = one.record(reading)
+  _ = other.record(Reading { ..reading, capacity_bytes: other_capacity })
+  one.peaks() == other.peaks()
 }

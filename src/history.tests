@@ -8,6 +8,12 @@ fn history_of(readings: [Reading]) -> History {
   history
 }
 
+test "a day runs from midnight to midnight, UTC" {
+  day = each(-1, 0, 20_000)
+  midnight = Moment.epoch() + 24h * day
+  expect day_of(midnight) == day and day_of(midnight - 1ms) == day - 1
+}
+
 test "a day keeps its peak, its last reading and whether it was ever full" {
   history = history_of([reading(23, 10), reading(12, 100), reading(24, 20), reading(0, 30)])
   expect history.days == [

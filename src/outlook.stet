@@ -4,7 +4,7 @@ import ./history { Reading }
 import ./series { Point }
 
 // Nothing is said of days that are more than ten years away.
-const horizon_days = 3650.0
+const horizon_days = 3650
 
 // The days on which it may fill. None means that it isn't expected to.
 pub data Outlook { earliest: Int? = none, likely: Int? = none, latest: Int? = none }
@@ -28,9 +28,42 @@ pub fn project(found: Analysis?, newest: Reading) -> Outlook {
   }
 }
 
+pub spec fn is_enlarged(was: Reading, now: Reading) -> Bool {
+  now.at == was.at and now.used_bytes == was.used_bytes and now.capacity_bytes >= was.capacity_bytes
+}
+
+pub proof fn more_room_is_never_sooner(found: Analysis?, was: Reading, now: Reading) {
+  require is_enlarged(was, now)
+  require if found is some(seen) { seen.level.day == history.day_of(was.at) }
+  claim project(found, was).is_no_later_than(project(found, now))
+
+  seen = found else return
+  growth = seen.growth else return
+  (small, large) = (F64(was.capacity_bytes), F64(now.capacity_bytes))
+  prove small <= large
+  fills_no_sooner(seen.level.bytes, growth.fastest, small, large)
+  fills_no_sooner(seen.level.bytes, growth.rate, small, large)
+  fills_no_sooner(seen.level.bytes, growth.slowest, small, large)
+}
+
+proof fn fills_no_sooner(level: F64, rate: F64, small: F64, large: F64) {
+  require 1.0 <= small <= large <= 1e16
+  claim is_no_later(days_to_fill(level, rate, small), days_to_fill(level, rate, large))
+
+  if rate > 0.0 and ((large - level) / rate).ceil() <= 3650.0 {
+    prove small - level <= large - level
+    prove (small - level) / rate <= (large - level) / rate
+    prove ((small - level) / rate).ceil() <= ((large - level) / rate).ceil()
+  }
+}
+
 fn day_full(level: Point, rate: F64, capacity: F64) -> Int? {
-  days = ((capacity - level.bytes) / rate).ceil()
-  if days <= horizon_days { level.day + series.rounded(days) } else { none }
+  level.day + try days_to_fill(level.bytes, rate, capacity)
+}
+
+fn days_to_fill(level: F64, rate: F64, capacity: F64) -> Int? {
+  days = ((capacity - level) / rate).ceil()
+  if rate > 0.0 and days <= F64(horizon_days) { days.to_int_clamped(0, horizon_days) } else { none }
 }
 
 // Returns whether `day` comes before `other`, where none is never.
