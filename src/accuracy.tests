@@ -5,7 +5,7 @@ import ./samples { reading_on, step_at }
 fn live_through(days: [Int], used: fn(Int) -> Int, capacity: fn(Int) -> Int) -> List<Judged> {
   var past = History(), track = TrackRecord()
   for day in days {
-    _ = past.record(reading_on(day, min(used(day), capacity(day)), capacity(day)))
+    past.record(reading_on(day, min(used(day), capacity(day)), capacity(day)))
     track.note(forecast.make(past))
   }
 

@@ -4,7 +4,7 @@ import ./samples { day_on, days_since_cleanup, reading_on, sawtooth, step_at }
 
 fn forecast_of(days: Int, used: fn(Int) -> Int, capacity: fn(Int) -> Int) -> Forecast {
   var past = History()
-  for day in 0..days { _ = past.record(reading_on(day, used(day), capacity(day))) }
+  for day in 0..days { past.record(reading_on(day, used(day), capacity(day))) }
   make(past)
 }
 
@@ -202,7 +202,7 @@ test "one jump in any regular cycle is measured, and neither hides growth nor fa
 // `used` is given each day's own number, so that it can follow the calendar.
 fn forecast_between(first_day: Int, today: Int, capacity: Int, used: fn(Int) -> Int) -> Forecast {
   var past = History()
-  for day in first_day..=today { _ = past.record(reading_on(day, used(day), capacity)) }
+  for day in first_day..=today { past.record(reading_on(day, used(day), capacity)) }
   make(past)
 }
 

@@ -44,9 +44,12 @@ spec fn Day.includes(self, reading: Reading) -> Bool {
     and (@was_full or reading.used_bytes < reading.capacity_bytes)
 }
 
-// Readings may come in any order, and more than once. Returns false if this one is too much older
-// than the newest to be kept.
-pub fn History.record(edit self, reading: Reading) -> Bool {
+pub fn History.is_too_old(self, reading: Reading) -> Bool {
+  @days.last() is some(newest) and day_of(reading.at) <= newest.number - days_kept
+}
+
+// Readings may come in any order, and more than once.
+pub fn History.record(edit self, reading: Reading) {
   // Rule 6. It's kept, no other is lost, and sending it again changes nothing.
   claim @accounts_for(reading)
   claim every other: Reading {
@@ -63,9 +66,9 @@ pub fn History.record(edit self, reading: Reading) -> Bool {
   claim @peaks() == with_usage((old self).peaks(), day_of(reading.at), reading.used_bytes)
 
   proof days_are_in_order(self)
-  number = day_of(reading.at)
-  if @days.last() is some(newest) and number <= newest.number - days_kept { return false }
+  if @is_too_old(reading) { return }
 
+  number = day_of(reading.at)
   at = @days.find_where(day => day.number >= number) else @days.size
   if at < @days.size and @days[at].number == number {
     @days[at].add(reading)
@@ -111,8 +114,6 @@ pub fn History.record(edit self, reading: Reading) -> Bool {
           and @days[(if i < at { i } else { i + 1 }) - first_kept] == day)
     }
   }
-
-  true
 }
 
 proof fn days_are_in_order(history: History) {
@@ -178,7 +179,7 @@ pub fn capacity_leaves_usage_alone(
   claim result
 
   if one.peaks() != other.peaks() { return true }
-  _ = one.record(reading)
-  _ = other.record(Reading { ..reading, capacity_bytes: other_capacity })
+  one.record(reading)
+  other.record(Reading { ..reading, capacity_bytes: other_capacity })
   one.peaks() == other.peaks()
 }

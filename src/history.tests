@@ -4,7 +4,7 @@ fn reading(hour: Int, used_bytes: ByteCount, capacity_bytes: Capacity = 100) -> 
 
 fn history_of(readings: [Reading]) -> History {
   var history = History {}
-  for each_reading in readings { _ = history.record(each_reading) }
+  for each_reading in readings { history.record(each_reading) }
   history
 }
 
@@ -32,8 +32,9 @@ test "a resize is listed, and isn't a change in usage" {
 test "only the newest 182 days are kept" {
   var history = history_of(List.filled_by(200, day => reading(24 * day, 1)))
   expect history.days.size == 182 and history.days[0].number == 18
-  expect not history.record(reading(24 * 17, 1))
-  expect history.record(reading(24 * 18, 1))
+  expect history.is_too_old(reading(24 * 17, 1)) and not history.is_too_old(reading(24 * 18, 1))
+  for day in [17, 18] { history.record(reading(24 * day, 2)) }
+  expect history.days.size == 182 and history.days[0].peak == 2
 }
 
 test "neither the order of readings nor repeating them matters" (hours: List<u8>) {

@@ -146,8 +146,10 @@ test "impossible readings are refused, and those too old to keep are counted" wi
     expect acme.agent.post("/readings", json.object().put("volumes", crowd).finish())
       .contains("too_many_entries")
 
-    receipt = acme.post_volume("mail", daily_readings(200, 1000, _ => 5).reversed())
-    expect receipt.int_at("accepted") == 182 and receipt.int_at("too_old") == 18
+    sent = daily_readings(200, 1000, _ => 5)
+    for receipt in [acme.post_volume("mail", sent.reversed()), acme.post_volume("web", sent)] {
+      expect receipt.int_at("accepted") == 182 and receipt.int_at("too_old") == 18
+    }
   })
 }
 

@@ -97,10 +97,8 @@ fn record(
 
   var item = copy agent.read(state.equipment.get(id))
   var past = copy agent.read(state.histories.get(id))
-  var accepted = 0
-  for reading in readings {
-    if past.history.record(reading) { accepted += 1 }
-  }
+  for reading in readings { past.history.record(reading) }
+  accepted = readings.count(reading => not past.history.is_too_old(reading))
 
   // A report that comes late mustn't move a volume back to a pool that it has left.
   made = forecast.make(past.history)
