@@ -49,6 +49,10 @@ pub fn agent_for(accounts: members.Members, caller: SignedIn<Text>) -> Agent {
 
 pub fn Agent.customer(self) -> Str { @reader.owner }
 
+pub spec fn Agent.try_read<T: Copy + Owned>(self, stored: Private<T>?) -> T? {
+  stored?.read(@reader)
+}
+
 pub fn Agent.read<T: Copy + Owned>(self, stored: Private<T>?) -> T {
   claim stored?.owner == @reader.owner
 

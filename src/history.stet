@@ -116,6 +116,33 @@ pub fn History.record(edit self, reading: Reading) {
   }
 }
 
+// Returns whether they changed anything.
+pub fn History.record_all(edit self, readings: [Reading]) -> Bool {
+  claim every reading in readings { @accounts_for(reading) }
+  claim every other: Reading {
+    if (old self).accounts_for(other) { @accounts_for(other) }
+  }
+
+  claim result == not every reading in readings { (old self).accounts_for(reading) }
+  claim result or identical(self, old self)
+
+  before = copy @days
+  for at, reading in readings {
+    invariant every i in 0..at { @accounts_for(readings[i]) }
+    invariant every other: Reading {
+      if (old self).accounts_for(other) { @accounts_for(other) }
+    }
+
+    invariant if every i in 0..at { (old self).accounts_for(readings[i]) } {
+      identical(self, old self)
+    }
+
+    @record(reading)
+  }
+
+  @days != before
+}
+
 proof fn days_are_in_order(history: History) {
   claim every j in 0..history.days.size {
     every i in 0..j { history.days[i].number < history.days[j].number }

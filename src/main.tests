@@ -298,6 +298,23 @@ test "staff retire a pool once its volumes are gone" with scenarios {
   })
 }
 
+test "a report that's sent again doesn't bring back the pool that its volume left" with scenarios {
+  with_server(() => {
+    boss = log_in("boss")
+    acme = add_client(boss, "acme")
+    first = reading_now(100)
+    _ = acme.post_volume("mail", first, some(some("tank")))
+    wait(1m)
+    _ = acme.post_volume("mail", reading_now(100), some(none))
+    tank = boss.get("/forecasts?kind=pool").text_at("items.0.id")
+    expect boss.delete("/equipment/{tank}").status() == 204
+
+    before = boss.get("/forecasts").body
+    expect acme.post_volume("mail", first, some(some("tank"))).int_at("accepted") == 1
+    expect boss.get("/forecasts").body == before
+  })
+}
+
 test "past forecasts are judged as readings come in" with scenarios {
   with_server(() => {
     acme = add_client(log_in("boss"), "acme")

@@ -8,7 +8,7 @@ import server/verbs { Verbs }
 import ./access { Agent }
 import ./accuracy
 import ./forecast
-import ./history { Reading }
+import ./history { History, Reading }
 import ./state { database, Equipment, Kind, Name, Past, State }
 
 // Other writers wait while a report's forecasts are made, so this bounds how many it needs.
@@ -40,28 +40,115 @@ fn post(caller: SignedIn<Text>, request: Request, report: Report) -> Response {
 
   database.write(request, caller, (state, tx) => {
     agent = access.agent_for(tx.members, caller)
-    var accepted = 0
-    for pool in report.pools {
-      id = find_or_add(edit state, edit tx, agent, :pool, pool.name)
-      accepted += record(edit state, tx.now, agent, id, pool.readings, none)
-    }
-
-    for volume in report.volumes {
-      id = find_or_add(edit state, edit tx, agent, :volume, volume.name)
-      pool_id = volume.pool.map(
-        given => given.map(name => find_or_add(edit state, edit tx, agent, :pool, name))
-      )
-      accepted += record(edit state, tx.now, agent, id, volume.readings, pool_id)
-    }
-
-    sent = report.pools.sum(pool => pool.readings.size)
-      + report.volumes.sum(volume => volume.readings.size)
-    http.json_of(200, Receipt { accepted, too_old: sent - accepted })
+    http.json_of(200, take_in(edit state, edit tx, agent, report))
   })
+}
+
+spec fn is_named(state: State, agent: Agent, id: Text, kind: Kind, name: Name) -> Bool {
+  agent.try_read(state.equipment.row(id)) is some(item) and item.kind == kind and item.name == name
+}
+
+spec fn is_on_record(state: State, agent: Agent, id: Text, reading: Reading) -> Bool {
+  agent.try_read(state.histories.row(id)) is some(past) and past.history.accounts_for(reading)
+}
+
+spec fn has_entry(state: State, agent: Agent, kind: Kind, name: Name, readings: [Reading]) -> Bool {
+  any id: Text {
+    is_named(state, agent, id, kind, name)
+      and every reading in readings { is_on_record(state, agent, id, reading) }
+  }
+}
+
+spec fn has_report(state: State, agent: Agent, report: Report) -> Bool {
+  (every pool in report.pools { has_entry(state, agent, :pool, pool.name, pool.readings) })
+    and every volume in report.volumes {
+      has_entry(state, agent, :volume, volume.name, volume.readings)
+    }
+}
+
+// The agent's customer still has all of its equipment and readings.
+spec fn loses_nothing(before: State, after: State, agent: Agent) -> Bool {
+  (every id: Text {
+    if agent.try_read(before.equipment.row(id)) is some(was) {
+      is_named(after, agent, id, was.kind, was.name)
+    }
+  })
+    and every id: Text {
+      every reading: Reading {
+        if is_on_record(before, agent, id, reading) { is_on_record(after, agent, id, reading) }
+      }
+    }
+}
+
+fn take_in(edit state: State, edit tx: Tx, agent: Agent, report: Report) -> Receipt {
+  // Rule 6.
+  claim if succeeds { has_report(state, agent, report) }
+  claim if has_report(old state, agent, report) { identical(state, old state) }
+  claim if succeeds { loses_nothing(old state, state, agent) }
+
+  var accepted = 0
+  for at, pool in report.pools {
+    invariant loses_nothing(old state, state, agent)
+    invariant if has_report(old state, agent, report) { identical(state, old state) }
+    invariant every done in report.pools[..at] {
+      has_entry(state, agent, :pool, done.name, done.readings)
+    }
+
+    accepted += record(edit state, edit tx, agent, :pool, pool.name, pool.readings, none)
+  }
+
+  for at, volume in report.volumes {
+    invariant loses_nothing(old state, state, agent)
+    invariant if has_report(old state, agent, report) { identical(state, old state) }
+    invariant every done in report.pools {
+      has_entry(state, agent, :pool, done.name, done.readings)
+    }
+
+    invariant every done in report.volumes[..at] {
+      has_entry(state, agent, :volume, done.name, done.readings)
+    }
+
+    accepted += record(
+      edit state,
+      edit tx,
+      agent,
+      :volume,
+      volume.name,
+      volume.readings,
+      volume.pool,
+    )
+  }
+
+  sent = report.pools.sum(pool => pool.readings.size)
+    + report.volumes.sum(volume => volume.readings.size)
+  Receipt { accepted, too_old: sent - accepted }
 }
 
 // Returns the id of the customer's volume or pool that has this name.
 fn find_or_add(edit state: State, edit tx: Tx, agent: Agent, kind: Kind, name: Name) -> Text {
+  claim if succeeds { is_named(state, agent, result, kind, name) }
+  claim every id: Text {
+    if is_named(old state, agent, id, kind, name) {
+      succeeds and result == id and identical(state, old state)
+    }
+  }
+
+  claim if succeeds {
+    every id: Text {
+      if (old state).equipment.row(id) is not none {
+        identical(state.equipment.row(id), (old state).equipment.row(id))
+      }
+    }
+  }
+
+  claim if succeeds {
+    every id: Text {
+      if (old state).histories.row(id) is not none {
+        identical(state.histories.row(id), (old state).histories.row(id))
+      }
+    }
+  }
+
   customer = agent.customer()
   if state.equipment.find(it => it.name, (customer, kind.name, name)) is some((known, _)) {
     return known
@@ -83,31 +170,64 @@ fn find_or_add(edit state: State, edit tx: Tx, agent: Agent, kind: Kind, name: N
 // Returns how many of the readings weren't too old.
 fn record(
   edit state: State,
-  now: Moment,
+  edit tx: Tx,
   agent: Agent,
-  id: Str,
+  kind: Kind,
+  name: Name,
   readings: [Reading],
-  pool_id: Text??,
+  pool: Name??,
 ) -> Int {
+  claim if succeeds { has_entry(state, agent, kind, name, readings) }
+  claim if has_entry(old state, agent, kind, name, readings) { identical(state, old state) }
+  claim if succeeds { loses_nothing(old state, state, agent) }
+
   error.check(
-    readings.all(reading => reading.at <= now + clock_allowance),
+    readings.all(reading => reading.at <= tx.now + clock_allowance),
     "a reading is more than an hour in the future",
     code: "future_reading",
   )
 
+  id = find_or_add(edit state, edit tx, agent, kind, name)
+  var history = copy agent.read(state.histories.get(id)).history
+  is_news = history.record_all(readings)
+  accepted = readings.count(reading => not history.is_too_old(reading))
+  if not is_news { return accepted }
+
+  pool_id = pool.map(
+    given => given.map(pool_name => find_or_add(edit state, edit tx, agent, :pool, pool_name))
+  )
+  prove is_named(state, agent, id, kind, name) and loses_nothing(old state, state, agent)
+  prove every reading: Reading {
+    if is_on_record(state, agent, id, reading) { history.accounts_for(reading) }
+  }
+
+  save(edit state, agent, id, history, pool_id)
+  prove is_named(state, agent, id, kind, name)
+  prove every reading in readings { is_on_record(state, agent, id, reading) }
+  accepted
+}
+
+// Stores a history that has changed, along with all that follows from it.
+fn save(edit state: State, agent: Agent, id: Text, history: History, pool_id: Text??) {
+  claim state.equipment.differs_only_at((old state).equipment, id)
+  claim state.histories.differs_only_at((old state).histories, id)
+  claim agent.try_read(state.histories.row(id)) is some(past) and identical(past.history, history)
+  claim agent.try_read((old state).equipment.row(id)) is some(was)
+    and agent.try_read(state.equipment.row(id)) is some(item)
+    and item.kind == was.kind
+    and item.name == was.name
+    and identical(item.forecast, forecast.make(history))
+
   var item = copy agent.read(state.equipment.get(id))
-  var past = copy agent.read(state.histories.get(id))
-  for reading in readings { past.history.record(reading) }
-  accepted = readings.count(reading => not past.history.is_too_old(reading))
+  var track = copy agent.read(state.histories.get(id)).track
 
   // A report that comes late mustn't move a volume back to a pool that it has left.
-  made = forecast.make(past.history)
+  made = forecast.make(history)
   if pool_id is some(given) and made.newest != item.forecast.newest { item.pool_id = given }
   item.forecast = made
 
-  past.track.note(made)
-  item.accuracy = accuracy.summarize(past.track.judge(past.history))
+  track.note(made)
+  item.accuracy = accuracy.summarize(track.judge(history))
   state.equipment.put(id, Private(agent.customer(), item))
-  state.histories.put(id, Private(agent.customer(), past))
-  accepted
+  state.histories.put(id, Private(agent.customer(), Past { history, track }))
 }
