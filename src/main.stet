@@ -18,9 +18,13 @@ import ./equipment
 import ./readings
 import ./state { admin_role, database, technician_role }
 
-// Rule 4. These are the only ways into a customer's rows, and each has a claim about whom it lets
-// in.
-claim never uses private_rows.read_as except [access.Viewer.read, access.agent_for]
+// Rule 4. These are the only ways into a customer's rows. The first two have a claim about whom
+// they let in, and the rules return nothing.
+claim never uses private_rows.read_as except [
+  access.Viewer.read,
+  access.agent_for,
+  state.State.rules,
+]
 
 fn add_routes(edit router: http.Router<Text>) {
   accounts.add_routes(edit router)

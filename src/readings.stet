@@ -1,4 +1,6 @@
 // Takes in agents' readings. Forecasts are made again in the same change, so none is ever stale.
+part readings_terms
+
 import error
 import json { Json }
 import server/http { Request, Response, SignedIn }
@@ -40,44 +42,9 @@ fn post(caller: SignedIn<Text>, request: Request, report: Report) -> Response {
 
   database.write(request, caller, (state, tx) => {
     agent = access.agent_for(tx.members, caller)
+    if not state.customers.has(agent.customer()) { panic("a key belongs to a customer") }
     http.json_of(200, take_in(edit state, edit tx, agent, report))
   })
-}
-
-spec fn is_named(state: State, agent: Agent, id: Text, kind: Kind, name: Name) -> Bool {
-  agent.try_read(state.equipment.row(id)) is some(item) and item.kind == kind and item.name == name
-}
-
-spec fn is_on_record(state: State, agent: Agent, id: Text, reading: Reading) -> Bool {
-  agent.try_read(state.histories.row(id)) is some(past) and past.history.accounts_for(reading)
-}
-
-spec fn has_entry(state: State, agent: Agent, kind: Kind, name: Name, readings: [Reading]) -> Bool {
-  any id: Text {
-    is_named(state, agent, id, kind, name)
-      and every reading in readings { is_on_record(state, agent, id, reading) }
-  }
-}
-
-spec fn has_report(state: State, agent: Agent, report: Report) -> Bool {
-  (every pool in report.pools { has_entry(state, agent, :pool, pool.name, pool.readings) })
-    and every volume in report.volumes {
-      has_entry(state, agent, :volume, volume.name, volume.readings)
-    }
-}
-
-// The agent's customer still has all of its equipment and readings.
-spec fn loses_nothing(before: State, after: State, agent: Agent) -> Bool {
-  (every id: Text {
-    if agent.try_read(before.equipment.row(id)) is some(was) {
-      is_named(after, agent, id, was.kind, was.name)
-    }
-  })
-    and every id: Text {
-      every reading: Reading {
-        if is_on_record(before, agent, id, reading) { is_on_record(after, agent, id, reading) }
-      }
-    }
 }
 
 fn take_in(edit state: State, edit tx: Tx, agent: Agent, report: Report) -> Receipt {
@@ -86,9 +53,13 @@ fn take_in(edit state: State, edit tx: Tx, agent: Agent, report: Report) -> Rece
   claim if has_report(old state, agent, report) { identical(state, old state) }
   claim if succeeds { loses_nothing(old state, state, agent) }
 
+  // Rule 4, and what State.rules needs.
+  claim if succeeds { stays_in_bounds(old state, state, agent) }
+
   var accepted = 0
   for at, pool in report.pools {
     invariant loses_nothing(old state, state, agent)
+    invariant stays_in_bounds(old state, state, agent)
     invariant if has_report(old state, agent, report) { identical(state, old state) }
     invariant every done in report.pools[..at] {
       has_entry(state, agent, :pool, done.name, done.readings)
@@ -99,6 +70,7 @@ fn take_in(edit state: State, edit tx: Tx, agent: Agent, report: Report) -> Rece
 
   for at, volume in report.volumes {
     invariant loses_nothing(old state, state, agent)
+    invariant stays_in_bounds(old state, state, agent)
     invariant if has_report(old state, agent, report) { identical(state, old state) }
     invariant every done in report.pools {
       has_entry(state, agent, :pool, done.name, done.readings)
@@ -127,6 +99,7 @@ fn take_in(edit state: State, edit tx: Tx, agent: Agent, report: Report) -> Rece
 // Returns the id of the customer's volume or pool that has this name.
 fn find_or_add(edit state: State, edit tx: Tx, agent: Agent, kind: Kind, name: Name) -> Text {
   claim if succeeds { is_named(state, agent, result, kind, name) }
+  claim if succeeds { stays_in_bounds(old state, state, agent) }
   claim every id: Text {
     if is_named(old state, agent, id, kind, name) {
       succeeds and result == id and identical(state, old state)
@@ -177,9 +150,11 @@ fn record(
   readings: [Reading],
   pool: Name??,
 ) -> Int {
+  require kind is :volume or pool is none
   claim if succeeds { has_entry(state, agent, kind, name, readings) }
   claim if has_entry(old state, agent, kind, name, readings) { identical(state, old state) }
   claim if succeeds { loses_nothing(old state, state, agent) }
+  claim if succeeds { stays_in_bounds(old state, state, agent) }
 
   error.check(
     readings.all(reading => reading.at <= tx.now + clock_allowance),
@@ -201,7 +176,12 @@ fn record(
     if is_on_record(state, agent, id, reading) { history.accounts_for(reading) }
   }
 
+  prove stays_in_bounds(old state, state, agent)
+  prove if pool_id is some(given) { may_join(state, agent, kind, given) }
+  spec unsaved = state
   save(edit state, agent, id, history, pool_id)
+  prove is_fair_edit(unsaved, state, agent, id)
+  prove stays_in_bounds(unsaved, state, agent)
   prove is_named(state, agent, id, kind, name)
   prove every reading in readings { is_on_record(state, agent, id, reading) }
   accepted
@@ -211,11 +191,13 @@ fn record(
 fn save(edit state: State, agent: Agent, id: Text, history: History, pool_id: Text??) {
   claim state.equipment.differs_only_at((old state).equipment, id)
   claim state.histories.differs_only_at((old state).histories, id)
+  claim agent.try_read((old state).histories.row(id)) is not none
   claim agent.try_read(state.histories.row(id)) is some(past) and identical(past.history, history)
   claim agent.try_read((old state).equipment.row(id)) is some(was)
     and agent.try_read(state.equipment.row(id)) is some(item)
     and item.kind == was.kind
     and item.name == was.name
+    and (item.pool_id == was.pool_id or pool_id == some(item.pool_id))
     and identical(item.forecast, forecast.make(history))
 
   var item = copy agent.read(state.equipment.get(id))

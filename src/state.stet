@@ -67,14 +67,23 @@ pub State is saved_state.Stored {
 
     by_staff = customers.all_changes(before.customers, (_, _, _) => tx.role >= technician_role)
       and memberships.all_changes(before.memberships, (_, _, _) => tx.role >= technician_role)
-    tx.guard_rule("only staff change customers and their people", by_staff)
+    kept_by_staff = tx.keeps_rule("only staff change customers and their people", by_staff)
+    proved require kept_by_staff
 
     same_customer = equipment.all_changes(before.equipment, (_, was, now) => {
       owner = now?.owner else return true
       customers.has(owner) and (was is none or was?.owner == owner)
     })
 
-    tx.guard_rule("equipment stays with one customer", same_customer)
+    kept_same_customer = tx.keeps_rule("equipment stays with one customer", same_customer)
+    proved require kept_same_customer
+
+    none_orphaned = customers.all_changes(
+      before.customers,
+      (id, _, now) => now is not none or equipment.count_by(it => it.customer, id) == 0,
+    )
+    kept_none_orphaned = tx.keeps_rule("a customer outlasts its equipment", none_orphaned)
+    proved require kept_none_orphaned
 
     paired = equipment.all_changes(
       before.equipment,
@@ -84,7 +93,29 @@ pub State is saved_state.Stored {
         before.histories,
         (id, _, now) => equipment.get(id)?.owner == now?.owner,
       )
-    tx.guard_rule("equipment and its history belong to the same customer", paired)
+    kept_paired = tx.keeps_rule("equipment and its history belong to the same customer", paired)
+    proved require kept_paired
+
+    // A volume's pool can go wrong at either end, so this takes the next two rules as well.
+    in_own_pool = equipment.all_changes(before.equipment, (_, was, now) => {
+      stored = now else return true
+      reader = private_rows.read_as(stored.owner)
+      pool_id = stored.read(reader)?.pool_id else return true
+      if was?.read(reader)?.pool_id == pool_id { return true }
+      stored.read(reader)?.kind == :volume and equipment.get(pool_id)?.read(reader)?.kind == :pool
+    })
+
+    kept_in_own_pool =
+      tx.keeps_rule("only a volume is in a pool, and that's a pool of its customer's", in_own_pool)
+    proved require kept_in_own_pool
+
+    same_kind = equipment.all_changes(before.equipment, (_, was, now) => {
+      reader = private_rows.read_as(was?.owner else return true)
+      now is none or was?.read(reader)?.kind == now?.read(reader)?.kind
+    })
+
+    kept_same_kind = tx.keeps_rule("a volume stays a volume, and a pool a pool", same_kind)
+    proved require kept_same_kind
 
     none_stranded = equipment.all_changes(
       before.equipment,

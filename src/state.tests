@@ -2,13 +2,15 @@
 // would notice if a rule were weakened or removed.
 
 // Returns whether the rules let someone who isn't staff make this edit.
-fn is_allowed(make_edit: fn(edit State)) -> Bool {
+fn is_allowed(make_edit: fn(edit State)) -> Bool { is_allowed_to(0, make_edit) }
+
+fn is_allowed_to(role: Int, make_edit: fn(edit State)) -> Bool {
   var before = State {}
   before.customers.put("acme", Customer { name: "Acme" })
   before.customers.put("bolt", Customer { name: "Bolt" })
   add(edit before, "acme", Equipment { kind: :pool, name: "tank" })
   add(edit before, "acme", Equipment { kind: :volume, name: "mail", pool_id: "tank" })
-  var after = copy before, tx = saved_state.fake_tx("ann", Moment.epoch())
+  var after = copy before, tx = saved_state.fake_tx("ann", Moment.epoch(), role)
   make_edit(edit after)
   saved_state.run_rules(before, after, edit tx)
   tx.broken_rule is none
@@ -29,7 +31,7 @@ fn remove(edit state: State, ids: [Str]) {
 
 test "only staff change customers and their people" {
   expect is_allowed(_ => {})
-  expect not is_allowed(state => state.customers.remove("acme"))
+  expect not is_allowed(state => state.customers.remove("bolt"))
   expect not is_allowed(state => state.memberships.put("ann", "acme"))
   expect not is_allowed(state => state.customers.put("core", Customer { name: "Core" }))
 }
@@ -47,6 +49,36 @@ test "equipment stays with one customer" {
 test "equipment and its history belong to the same customer" {
   expect not is_allowed(state => state.histories.put("mail", Private("bolt", Past {})))
   expect not is_allowed(state => state.equipment.remove("mail"))
+}
+
+test "a customer outlasts its equipment" {
+  expect is_allowed_to(technician_role, state => state.customers.remove("bolt"))
+  expect not is_allowed_to(technician_role, state => state.customers.remove("acme"))
+}
+
+fn may_add(customer: Str, kind: Kind, pool_id: Str) -> Bool {
+  is_allowed(state => add(edit state, customer, Equipment { kind, name: "web", pool_id }))
+}
+
+test "only a volume is in a pool, and that's a pool of its customer's" {
+  expect may_add("acme", :volume, "tank")
+  expect not may_add("acme", :volume, "nothing")
+  expect not may_add("acme", :volume, "mail")
+  expect not may_add("bolt", :volume, "tank")
+  expect not may_add("acme", :pool, "tank")
+
+  // The same goes for a volume that moves.
+  (owner, is_fair) = each(("acme", true), ("bolt", false))
+  expect is_fair == is_allowed(state => {
+    add(edit state, owner, Equipment { kind: :pool, name: "vault" })
+    add(edit state, "acme", Equipment { kind: :volume, name: "mail", pool_id: "vault" })
+  })
+}
+
+test "a volume stays a volume, and a pool a pool" {
+  expect is_allowed(state => add(edit state, "acme", Equipment { kind: :volume, name: "mail" }))
+  expect not is_allowed(state => add(edit state, "acme", Equipment { kind: :volume, name: "tank" }))
+  expect not is_allowed(state => add(edit state, "acme", Equipment { kind: :pool, name: "mail" }))
 }
 
 test "a pool outlasts its volumes" {

@@ -1,0 +1,62 @@
+// The terms in which src/readings.stet claims what a report does to the stored data.
+part of readings
+
+spec fn is_named(state: State, agent: Agent, id: Text, kind: Kind, name: Name) -> Bool {
+  agent.try_read(state.equipment.row(id)) is some(item) and item.kind == kind and item.name == name
+}
+
+spec fn is_on_record(state: State, agent: Agent, id: Text, reading: Reading) -> Bool {
+  agent.try_read(state.histories.row(id)) is some(past) and past.history.accounts_for(reading)
+}
+
+spec fn has_entry(state: State, agent: Agent, kind: Kind, name: Name, readings: [Reading]) -> Bool {
+  any id: Text {
+    is_named(state, agent, id, kind, name)
+      and every reading in readings { is_on_record(state, agent, id, reading) }
+  }
+}
+
+spec fn has_report(state: State, agent: Agent, report: Report) -> Bool {
+  (every pool in report.pools { has_entry(state, agent, :pool, pool.name, pool.readings) })
+    and every volume in report.volumes {
+      has_entry(state, agent, :volume, volume.name, volume.readings)
+    }
+}
+
+// The agent's customer still has all of its equipment and readings.
+spec fn loses_nothing(before: State, after: State, agent: Agent) -> Bool {
+  (every id: Text {
+    if agent.try_read(before.equipment.row(id)) is some(was) {
+      is_named(after, agent, id, was.kind, was.name)
+    }
+  })
+    and every id: Text {
+      every reading: Reading {
+        if is_on_record(before, agent, id, reading) { is_on_record(after, agent, id, reading) }
+      }
+    }
+}
+
+// Each row is as it was, or else is the agent's customer's, and is of the kind that it was. If it's
+// been given a pool, it's a volume and that's a pool of theirs.
+spec fn stays_in_bounds(before: State, after: State, agent: Agent) -> Bool {
+  every id: Text {
+    (identical(after.equipment.row(id), before.equipment.row(id))
+        and identical(after.histories.row(id), before.histories.row(id)))
+      or is_fair_edit(before, after, agent, id)
+  }
+}
+
+spec fn is_fair_edit(before: State, after: State, agent: Agent, id: Text) -> Bool {
+  was = agent.try_read(before.equipment.row(id))
+  item = agent.try_read(after.equipment.row(id)) else return false
+  after.histories.row(id)?.owner == agent.customer()
+    and (before.histories.row(id) is none or before.histories.row(id)?.owner == agent.customer())
+    and (before.equipment.row(id) is none or was?.kind == item.kind)
+    and (item.pool_id == was?.pool_id or may_join(after, agent, item.kind, item.pool_id))
+}
+
+spec fn may_join(state: State, agent: Agent, kind: Kind, pool_id: Text?) -> Bool {
+  id = pool_id else return true
+  kind is :volume and agent.try_read(state.equipment.row(id))?.kind == :pool
+}
