@@ -17,6 +17,8 @@ pub fn viewer_for(state: State, caller: SignedIn<Text>) -> Viewer {
 }
 
 pub fn Viewer.sees(self, customer_id: Str) -> Bool {
+  claim result == (@is_staff or @customer == customer_id)
+
   @is_staff or (@customer is some(own) and own == customer_id)
 }
 

@@ -154,5 +154,7 @@ fn status_of(found: Analysis?, newest: Reading) -> Status {
 }
 
 pub fn date_of(day: Int) -> Date {
+  claim result.day_number() == day
+
   Date.from_day_number(DayNumber.of(day) else panic("a day is at most ten years after a reading"))
 }

@@ -45,8 +45,44 @@ pub data ForecastView {
 
 pub ForecastView is Json { writes_null = true }
 
+spec fn stored_item(state: State, viewer: Viewer, id: Str) -> Equipment? {
+  viewer.read(try state.equipment.row(id))
+}
+
+spec fn is_no_later_than(shown: FullOn, due: Outlook) -> Bool {
+  outlook.is_no_later(shown.earliest?.day_number(), due.earliest)
+    and outlook.is_no_later(shown.likely?.day_number(), due.likely)
+    and outlook.is_no_later(shown.latest?.day_number(), due.latest)
+}
+
+// The days until the first of it and its pool is likely to fill, by their stored forecasts.
+pub spec fn days_left(state: State, viewer: Viewer, id: Str, now: Moment) -> Int? {
+  item = try stored_item(state, viewer, id)
+  own = item.forecast.outlook.likely
+  of_pool = if item.pool_id is some(pool_id) {
+    stored_item(state, viewer, pool_id)?.forecast.outlook.likely
+  } else {
+    none
+  }
+
+  day = try if outlook.is_no_later(own, of_pool) { own } else { of_pool }
+  max(day - history.day_of(now), 0)
+}
+
 pub fn describe(state: State, viewer: Viewer, id: Str, now: Moment) -> ForecastView {
-  // Rule 2, as it's shown.
+  claim succeeds == (stored_item(state, viewer, id) is not none)
+  claim if succeeds {
+    result.id == id and result.days_remaining == days_left(state, viewer, id, now)
+  }
+
+  // Rule 2. A volume that's stored with a pool is shown with it, and no day is later than the
+  // pool's.
+  claim if succeeds and stored_item(state, viewer, id)?.pool_id is some(pool_id) {
+    result.pool?.id == pool_id
+      and stored_item(state, viewer, pool_id) is some(stored_pool)
+      and is_no_later_than(result.full_on, stored_pool.forecast.outlook)
+  }
+
   claim if succeeds and result.pool is some(shown) {
     outlook.is_no_later(result.days_remaining, shown.own.days_remaining)
   }
@@ -86,7 +122,42 @@ pub fn describe(state: State, viewer: Viewer, id: Str, now: Moment) -> ForecastV
   }
 }
 
+// Rule 2, as someone sees it who looks up a volume and then its pool.
+pub fn volume_is_never_later(state: State, viewer: Viewer, id: Str, now: Moment) -> ProofOnly<Bool>
+    fails nothing {
+  claim result
+
+  volume = describe(state, viewer, id, now) catch _ { return proof_only(true) }
+  pool_id = volume.pool?.id else return proof_only(true)
+  pool = describe(state, viewer, pool_id, now) catch _ { return proof_only(false) }
+
+  // State.rules keeps pools out of pools.
+  proof_only(
+    pool.pool is not none
+      or (outlook.is_no_later(volume.days_remaining, pool.days_remaining)
+        and outlook.is_no_later(
+          volume.full_on.earliest?.day_number(),
+          pool.full_on.earliest?.day_number(),
+        )
+        and outlook.is_no_later(
+          volume.full_on.likely?.day_number(),
+          pool.full_on.likely?.day_number(),
+        )
+        and outlook.is_no_later(
+          volume.full_on.latest?.day_number(),
+          pool.full_on.latest?.day_number(),
+        ))
+  )
+}
+
 pub fn ranking_entry(state: State, viewer: Viewer, id: Str, now: Moment) -> ranking.Entry {
+  // Rule 5. It's ranked by the days that `describe` shows.
+  claim if succeeds {
+    result.id == id and result.days_remaining == days_left(state, viewer, id, now)
+  }
+
+  claim if succeeds { result.kind == stored_item(state, viewer, id)?.kind }
+
   item = error.found(viewer.read(error.found(state.equipment.get(id))))
   ranking.Entry {
     id,
