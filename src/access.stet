@@ -22,9 +22,19 @@ pub fn Viewer.sees(self, customer_id: Str) -> Bool {
   @is_staff or (@customer is some(own) and own == customer_id)
 }
 
+// The viewer sees this equipment's customer, which is the one that's asked for if any is.
+pub spec fn Viewer.lists(self, state: State, customer_id: Text?, id: Text) -> Bool {
+  owner = state.equipment.row(id)?.owner else return false
+  @sees(owner) and (customer_id is none or customer_id == owner)
+}
+
 // The equipment of one customer, or else of all whom the viewer sees. Any other customer gets 404,
 // as if they didn't exist.
 pub fn Viewer.equipment_ids(self, state: State, customer_id: Text?) -> List<Text> {
+  claim if succeeds {
+    every id: Text { result.has(id) == @lists(state, customer_id, id) }
+  }
+
   if @is_staff and customer_id is none { return state.equipment.all().keys() }
   wanted = error.found(customer_id else @customer)
   if not (@sees(wanted) and state.customers.has(wanted)) { fail error.not_found() }

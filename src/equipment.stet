@@ -4,14 +4,15 @@ import json { Json }
 import time { Date }
 import server/http { Request, Response, SignedIn, Staff }
 import server/verbs { Verbs }
-import ./access
+import ./access { Viewer }
 import ./accuracy { Judged }
 import ./analysis
 import ./forecast { date_of }
+import ./outlook
 import ./paging { Page, PageSize }
 import ./ranking
 import ./series
-import ./state { database, Kind }
+import ./state { database, Kind, State }
 import ./views { ForecastView }
 
 pub fn add_routes(edit router: http.Router<Text>) {
@@ -30,21 +31,87 @@ data Wanted is http.Query {
 
 fn list(caller: SignedIn<Text>, request: Request, wanted: Wanted) -> Page<ForecastView> {
   now = Clock.now()
-  database.read(request, state => {
-    viewer = access.viewer_for(state, caller)
-    ranked = ranking.rank(viewer.equipment_ids(state, wanted.customer).filter_map(id => {
-      entry = views.ranking_entry(state, viewer, id, now)
-      if wanted.kind is some(kind) and entry.kind != kind { return none }
-      if wanted.within_days is some(days) and (try entry.days_remaining) > days { return none }
-      entry
-    }))
+  database.read(request, state => ranked_page(state, access.viewer_for(state, caller), wanted, now))
+}
 
-    rest = ranked[min(wanted.from, ranked.size)..]
-    Page {
-      items: rest.first_items(wanted.limit)
-        .map(entry => views.describe(state, viewer, entry.id, now)),
-      next: if rest.size > wanted.limit { "{wanted.from + wanted.limit}" } else { none },
+// The viewer may see it, and it passes all of the filters.
+spec fn is_wanted(state: State, viewer: Viewer, wanted: Wanted, id: Text, now: Moment) -> Bool {
+  viewer.lists(state, wanted.customer, id)
+    and (wanted.kind is none or views.stored_item(state, viewer, id)?.kind == wanted.kind)
+    and outlook.is_no_later(views.days_left(state, viewer, id, now), wanted.within_days)
+}
+
+fn ranked_page(state: State, viewer: Viewer, wanted: Wanted, now: Moment) -> Page<ForecastView> {
+  // Rule 5. A page is in order of the days that it shows.
+  claim if succeeds {
+    every i in 1..result.items.size {
+      outlook.is_no_later(result.items[i - 1].days_remaining, result.items[i].days_remaining)
     }
+  }
+
+  // Whatever is wanted and isn't on the first page fills no sooner than the last that is.
+  claim if succeeds and wanted.from == 0 {
+    every id: Text {
+      if is_wanted(state, viewer, wanted, id, now) {
+        (any shown in result.items { shown.id == id })
+          or (result.next is not none
+            and result.items.size == wanted.limit
+            and outlook.is_no_later(
+              result.items[wanted.limit - 1].days_remaining,
+              views.days_left(state, viewer, id, now),
+            ))
+      }
+    }
+  }
+
+  ranked = ranking.rank(wanted_entries(state, viewer, wanted, now))
+  prove every entry in ranked {
+    entry.days_remaining == views.days_left(state, viewer, entry.id, now)
+  }
+
+  prove every id: Text {
+    if is_wanted(state, viewer, wanted, id, now) {
+      any entry in ranked { entry.id == id }
+    }
+  }
+
+  rest = ranked[min(wanted.from, ranked.size)..]
+  var items = List<ForecastView>()
+  for at, entry in rest.first_items(wanted.limit) {
+    invariant items.size == at
+    invariant every i in 0..at {
+      items[i].id == rest[i].id and items[i].days_remaining == rest[i].days_remaining
+    }
+
+    items.push(views.describe(state, viewer, entry.id, now))
+  }
+
+  Page { items, next: if rest.size > wanted.limit { "{wanted.from + wanted.limit}" } else { none } }
+}
+
+fn wanted_entries(
+  state: State,
+  viewer: Viewer,
+  wanted: Wanted,
+  now: Moment,
+) -> List<ranking.Entry> {
+  claim if succeeds {
+    every entry in result {
+      entry.days_remaining == views.days_left(state, viewer, entry.id, now)
+    }
+  }
+
+  claim if succeeds {
+    every id: Text {
+      is_wanted(state, viewer, wanted, id, now) == any entry in result { entry.id == id }
+    }
+  }
+
+  viewer.equipment_ids(state, wanted.customer).filter_map(id => {
+    entry = views.ranking_entry(state, viewer, id, now)
+    if wanted.kind is some(kind) and entry.kind != kind { return none }
+    if wanted.within_days is some(days) and (try entry.days_remaining) > days { return none }
+    entry
   })
 }
 

@@ -208,6 +208,29 @@ test "the list is ranked by days remaining, and can be narrowed and paged" with 
   })
 }
 
+test "pages of any size add up to the whole list, even where all else is equal" with scenarios {
+  with_server(() => {
+    acme = add_client(log_in("boss"), "acme")
+    for i in 0..6 {
+      _ = acme.post_volume("disk-{i}", reading_now(if i % 2 == 0 { 5 } else { 1000 }))
+    }
+
+    whole = names(acme.user.get("/forecasts"))
+    expect whole == [1, 3, 5, 0, 2, 4].map(i => "disk-{i}")
+
+    for limit in 1..=7 {
+      var page = acme.user.get("/forecasts?limit={limit}"), seen = names(page)
+      while page.json_at("next") != "null" {
+        page = acme.user.get("/forecasts?limit={limit}&from={page.text_at("next")}")
+        expect not names(page).is_empty()
+        seen += names(page)
+      }
+
+      expect seen == whole
+    }
+  })
+}
+
 fn names(page: Reply) -> List<Text> {
   List.filled_by(page.int_at("items.size"), i => page.text_at("items.{i}.name"))
 }

@@ -8,8 +8,10 @@ pub data Entry { id: Text, kind: Kind, days_remaining: Int?, thousandths_used: I
 pub fn rank(entries: [Entry]) -> List<Entry> {
   // Rule 5.
   claim is_permutation(result, entries)
-  claim every i in 1..result.size {
-    outlook.is_no_later(result[i - 1].days_remaining, result[i].days_remaining)
+  claim every later in 0..result.size {
+    every i in 0..later {
+      outlook.is_no_later(result[i].days_remaining, result[later].days_remaining)
+    }
   }
 
   entries.sorted_by(

@@ -45,7 +45,7 @@ pub data ForecastView {
 
 pub ForecastView is Json { writes_null = true }
 
-spec fn stored_item(state: State, viewer: Viewer, id: Str) -> Equipment? {
+pub spec fn stored_item(state: State, viewer: Viewer, id: Str) -> Equipment? {
   viewer.read(try state.equipment.row(id))
 }
 
