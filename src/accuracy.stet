@@ -41,6 +41,12 @@ pub fn TrackRecord.note(edit self, made: Forecast) {
       or (today is some(day) and day - was.made_on >= 182)
   }
 
+  // One is added whenever there's something to predict and the last is a week old.
+  claim if predict(made) is some(due)
+      and every was in old @predictions { due.made_on - was.made_on >= 7 } {
+    identical(@predictions.last(), some(due))
+  }
+
   prediction = predict(made) else return
   if @predictions.last() is some(last)
       and prediction.made_on < last.made_on + days_between_records {
@@ -53,6 +59,12 @@ pub fn TrackRecord.note(edit self, made: Forecast) {
 
 // There's nothing to predict while it's still learning, or of what's already full.
 fn predict(made: Forecast) -> Prediction? {
+  claim (result is not none)
+    == (made.evidence.peak_bytes is not none
+      and made.newest is some(reading)
+      and reading.used_bytes < reading.capacity_bytes)
+  claim if result is some(kept) { kept.full_on == made.outlook.likely }
+
   (newest, peak) = (try made.newest, try made.evidence.peak_bytes)
   if newest.is_full() { return none }
 
@@ -83,6 +95,13 @@ pub data Judged {
 pub Judged is Json { writes_null = true }
 
 pub fn TrackRecord.judge(self, past: History) -> List<Judged> {
+  // Rule 7. Each is judged, with the dates that it had.
+  claim result.size == @predictions.size
+  claim every i, kept in @predictions {
+    result[i].made_on.day_number() == kept.made_on
+      and result[i].predicted_full_on?.day_number() == kept.full_on
+  }
+
   @predictions.map(prediction => {
     since = past.days[past.days.count(day => day.number <= prediction.made_on)..]
     Judged {

@@ -29,6 +29,31 @@ pub data Equipment {
 
 pub data Past { history: History = History.new(), track: TrackRecord = TrackRecord.new() }
 
+fn Past.newest_day(self) -> Int? { @history.days.last()?.number }
+
+fn Past.has_outlived(self, day: Int) -> Bool {
+  @newest_day() is some(newest) and newest - day >= history.days_kept
+}
+
+fn Past.keeps_readings_of(self, earlier: Past) -> Bool {
+  earlier.history.days.all(was => {
+    at = @history.days.partition_point(day => day.number < was.number)
+    day = @history.days.get(at) else return false
+    @has_outlived(was.number)
+      or (day.number == was.number
+        and day.peak >= was.peak
+        and day.last.at >= was.last.at
+        and (day.was_full or not was.was_full))
+  })
+}
+
+// A new forecast can't be dated before readings that were already known.
+fn Past.keeps_forecasts_of(self, earlier: Past) -> Bool {
+  (were, are) = (earlier.track.predictions[..], @track.predictions[..])
+  were.all(was => are.has(was) or @has_outlived(was.made_on))
+    and are.all(kept => were.has(kept) or kept.made_on >= (earlier.newest_day() else kept.made_on))
+}
+
 pub data EquipmentIndexes {
   customer: store.Index<Text>,
   name: store.Index<(Text, Text, Text)>,  // by customer, kind and name
@@ -116,6 +141,16 @@ pub State is saved_state.Stored {
 
     kept_same_kind = tx.keeps_rule("a volume stays a volume, and a pool a pool", same_kind)
     proved require kept_same_kind
+
+    // Rules 6 and 7. Only retiring its equipment removes a history.
+    builds_on_past = histories.all_changes(before.histories, (_, was, now) => {
+      reader = private_rows.read_as(was?.owner else return true)
+      earlier = was?.read(reader) else return true
+      later = now?.read(reader) else return true
+      later.keeps_readings_of(earlier) and later.keeps_forecasts_of(earlier)
+    })
+
+    tx.guard_rule("no reading is lost, and no past forecast is rewritten", builds_on_past)
 
     none_stranded = equipment.all_changes(
       before.equipment,

@@ -1,5 +1,6 @@
 // These tests break each rule in `State.rules` on purpose. The routes never do, so nothing else
 // would notice if a rule were weakened or removed.
+import ./samples { reading_on }
 
 // Returns whether the rules let someone who isn't staff make this edit.
 fn is_allowed(make_edit: fn(edit State)) -> Bool { is_allowed_to(0, make_edit) }
@@ -84,4 +85,58 @@ test "a volume stays a volume, and a pool a pool" {
 test "a pool outlasts its volumes" {
   expect is_allowed(state => remove(edit state, ["tank", "mail"]))
   expect not is_allowed(state => remove(edit state, ["tank"]))
+}
+
+// A disk of 1000 bytes, with a reading and a forecast on each day.
+fn lived(days: Size, used: fn(Int) -> Int) -> Past {
+  var past = Past {}
+  for day in 0..days {
+    past.history.record(reading_on(day, used(day), 1000))
+    past.track.note(forecast.make(past.history))
+  }
+
+  past
+}
+
+fn may_become(earlier: Past, later: Past) -> Bool {
+  var before = State {}
+  before.customers.put("acme", Customer { name: "Acme" })
+  add(edit before, "acme", Equipment { kind: :volume, name: "mail" })
+  before.histories.put("mail", Private("acme", earlier))
+  var after = copy before, tx = saved_state.fake_tx("ann", Moment.epoch())
+  after.histories.put("mail", Private("acme", later))
+  saved_state.run_rules(before, after, edit tx)
+  tx.broken_rule is none
+}
+
+fn with_readings(readings: [history.Reading]) -> Past {
+  var past = Past {}
+  for reading in readings { past.history.record(reading) }
+  past
+}
+
+test "no reading is lost until it's 182 days old" {
+  full = history.Reading { ..reading_on(0, 9, 9), at: Moment.epoch() + 1h }
+  earlier = with_readings([full])
+  expect may_become(earlier, with_readings([full, reading_on(1, 5, 9)]))
+  expect may_become(earlier, with_readings([reading_on(182, 5, 9)]))
+  expect not may_become(earlier, with_readings([reading_on(181, 9, 9)]))
+  expect not may_become(earlier, Past {})
+
+  changed = each(
+    history.Reading { ..full, used_bytes: 8, capacity_bytes: 8 },
+    history.Reading { ..full, capacity_bytes: 10 },
+    history.Reading { ..full, at: Moment.epoch() },
+  )
+  expect not may_become(earlier, with_readings([changed]))
+}
+
+test "a past forecast isn't changed, dropped or made with hindsight" {
+  earlier = lived(30, day => 500 + day)
+  expect may_become(earlier, lived(each(40, 220), day => 500 + day))
+
+  (forgotten, revised) = (TrackRecord(), lived(30, day => 500 + 2 * day).track)
+  expect not may_become(earlier, Past { ..earlier, track: revised })
+  expect not may_become(earlier, Past { ..earlier, track: forgotten })
+  expect not may_become(Past { ..earlier, track: forgotten }, earlier)
 }
