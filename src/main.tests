@@ -389,6 +389,105 @@ test "whatever fails, acknowledged readings are kept and a retry adds nothing" w
   })
 }
 
+type Disk = mail | web
+type Tank = east | west
+type Placing = left_out | in_none | in_pool(Tank)
+type Hours = Int where 0 <= it <= 3
+
+// A reading is taken `Hours` before the scene began, so many come late.
+type Action =
+  | post_volume(Disk, Hours, Placing)
+  | post_pool(Tank, Hours, Bool)
+  | retire_pool(Tank)
+  | crash
+
+type Actions = List<Action> where it.size <= 12
+
+data ModelVolume { age: Int, pool: Tank? }
+data ModelPool { age: Int?, is_full: Bool }
+
+// What the rules in NOTES.md say of one customer's equipment.
+data Model { volumes: Map<Disk, ModelVolume> = Map(), pools: Map<Tank, ModelPool> = Map() }
+
+fn Model.post_volume(edit self, disk: Disk, age: Int, placing: Placing) {
+  known = @volumes.get(disk)
+  if known is some(volume) and volume.age <= age { return }
+  pool: Tank? = match placing {
+    :left_out => known?.pool
+    :in_none => none
+    :in_pool(tank) => tank
+  }
+
+  @volumes[disk] = ModelVolume { age, pool }
+  if pool is some(tank) {
+    _ = @pools.get_or_insert(tank, ModelPool { age: none, is_full: false })
+  }
+}
+
+fn Model.expect_to_match(self, listed: Reply) {
+  expect listed.int_at("items.size") == @volumes.size + @pools.size
+  for i, name in names(listed) {
+    volume = Disk.from_name(name).map(disk => @volumes.get(disk) else panic("an unknown volume"))
+    if volume?.pool is some(tank) {
+      expect listed.text_at("items.{i}.pool.name") == tank.name
+    } else {
+      expect listed.json_at("items.{i}.pool") == "null"
+    }
+
+    is_due =
+      (volume?.pool else Tank.from_name(name)) is some(tank) and @pools.get(tank)?.is_full == true
+    expect listed.json_at("items.{i}.days_remaining") == if is_due { "0" } else { "null" }
+  }
+}
+
+test "each volume follows its pool as a plain model says, through late and repeated reports" (
+  actions: Actions,
+) with scenarios {
+  set_time_limit(120s)
+  with_server(() => {
+    boss = log_in("boss")
+    (acme, began) = (add_client(boss, "acme"), Clock.now())
+    var model = Model {}
+    for action in actions {
+      match action {
+        :post_volume(disk, age, placing) => {
+          sent: List<Reading> = [Reading { at: began - 1h * age, used_bytes: 5, capacity_bytes: 9 }]
+          pool: Text?? = match placing {
+            :left_out => none
+            :in_none => some(none)
+            :in_pool(tank) => some(some(tank.name))
+          }
+
+          expect acme.post_volume(disk.name, sent, pool).int_at("accepted") == 1
+          model.post_volume(disk, age, placing)
+        }
+        :post_pool(tank, age, is_full) => {
+          used_bytes = if is_full { 9 } else { 5 }
+          sent: List<Reading> = [Reading { at: began - 1h * age, used_bytes, capacity_bytes: 9 }]
+          expect acme.post_pool(tank.name, sent).int_at("accepted") == 1
+          if age < (model.pools.get(tank)?.age else age + 1) {
+            model.pools[tank] = ModelPool { age, is_full }
+          }
+        }
+        :retire_pool(tank) => {
+          pools = boss.get("/forecasts?kind=pool")
+          at = names(pools).find_where(name => name == tank.name) else continue
+          is_used = model.volumes.any((_, volume) => volume.pool == tank)
+          reply = boss.delete("/equipment/{pools.text_at("items.{at}.id")}")
+          expect reply.status() == if is_used { 409 } else { 204 }
+          if not is_used { _ = model.pools.swap_remove(tank) }
+        }
+        :crash => {
+          scenarios.power_loss()
+          scenarios.start([])
+        }
+      }
+
+      model.expect_to_match(acme.user.get("/forecasts"))
+    }
+  })
+}
+
 // The next three tests find each route by themselves, and copy the requests that are sent here.
 fn set_up_customer(name: Str) -> Customer {
   boss = log_in("boss")
