@@ -539,3 +539,24 @@ test "no other customer can tell that Acme's pool is full, though theirs has its
     )
   })
 }
+
+test "no other customer can tell that Acme has added a volume, by an id, a filter or a page"
+    with scenarios {
+  two_worlds.run(with_server, worlds => {
+    (acme, bolt) = (set_up_customer("acme").people, set_up_customer("bolt").people)
+    entries: List<Entry> = [
+      Entry { name: "new", readings: reading_now(1000), pool: some(some("tank")) },
+    ]
+    report = json.object().put("volumes", entries).finish()
+    _ = worlds.secretly(
+      owner: acme[0],
+      outsiders: [bolt[0], bolt[1], anonymous()],
+      () => acme[1].post("/readings", report),
+    )
+    expect bolt[1].post("/readings", report).status() == 200
+    worlds.also_get([
+      "/forecasts?limit=1", "/forecasts?limit=3", "/forecasts?from=1",
+      "/forecasts?within_days=0&kind=volume",
+    ])
+  })
+}

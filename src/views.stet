@@ -150,6 +150,31 @@ pub fn volume_is_never_later(state: State, viewer: Viewer, id: Str, now: Moment)
   )
 }
 
+type Outcome = shown(ForecastView) | refused(error.Error)
+
+fn outcome_of(state: State, viewer: Viewer, id: Str, now: Moment) -> Outcome {
+  :shown(describe(state, viewer, id, now) catch refusal { return :refused(refusal) })
+}
+
+// Rule 4. Whatever forecast is asked for, neither it nor its refusal tells whether someone else's
+// equipment exists, or what's in it.
+pub fn hides_others(
+  edit state: State,
+  viewer: Viewer,
+  asked_id: Str,
+  hidden_id: Str,
+  now: Moment,
+) -> ProofOnly<Bool> fails nothing {
+  claim result
+
+  owner = state.equipment.get(hidden_id)?.owner else return proof_only(true)
+  if viewer.sees(owner) { return proof_only(true) }
+  with_it = outcome_of(state, viewer, asked_id, now)
+  state.equipment.remove(hidden_id)
+  without_it = outcome_of(state, viewer, asked_id, now)
+  proof_only(identical(with_it, without_it))
+}
+
 pub fn ranking_entry(state: State, viewer: Viewer, id: Str, now: Moment) -> ranking.Entry {
   // Rule 5. It's ranked by the days that `describe` shows.
   claim if succeeds {
