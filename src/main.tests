@@ -392,36 +392,39 @@ test "whatever fails, acknowledged readings are kept and a retry adds nothing" w
 type Disk = mail | web
 type Tank = east | west
 type Placing = left_out | in_none | in_pool(Tank)
-type Hours = Int where 0 <= it <= 3
+type Age = Int where 0 <= it <= 2
 
-// A reading is taken `Hours` before the scene began, so many come late.
+// A reading is taken `Age` days before the scene began, so many come late.
 type Action =
-  | post_volume(Disk, Hours, Placing)
-  | post_pool(Tank, Hours, Bool)
+  | post_volume(Disk, Age, Placing)
+  | post_pool(Tank, Age, Bool)
   | retire_pool(Tank)
   | crash
 
 type Actions = List<Action> where it.size <= 12
 
-data ModelVolume { age: Int, pool: Tank? }
+data ModelVolume { ages: List<Int> = [], pool: Tank? = none }
 data ModelPool { age: Int?, is_full: Bool }
 
 // What the rules in NOTES.md say of one customer's equipment.
 data Model { volumes: Map<Disk, ModelVolume> = Map(), pools: Map<Tank, ModelPool> = Map() }
 
 fn Model.post_volume(edit self, disk: Disk, age: Int, placing: Placing) {
-  known = @volumes.get(disk)
-  if known is some(volume) and volume.age <= age { return }
-  pool: Tank? = match placing {
-    :left_out => known?.pool
-    :in_none => none
-    :in_pool(tank) => tank
-  }
-
-  @volumes[disk] = ModelVolume { age, pool }
-  if pool is some(tank) {
+  edit volume = @volumes.get_or_insert(disk, ModelVolume {})
+  if volume.ages.has(age) { return }
+  if placing is :in_pool(tank) {
     _ = @pools.get_or_insert(tank, ModelPool { age: none, is_full: false })
   }
+
+  if volume.ages.all(other => other > age) {
+    match placing {
+      :left_out => {}
+      :in_none => volume.pool = none
+      :in_pool(tank) => volume.pool = tank
+    }
+  }
+
+  volume.ages.push(age)
 }
 
 fn Model.expect_to_match(self, listed: Reply) {
@@ -440,10 +443,7 @@ fn Model.expect_to_match(self, listed: Reply) {
   }
 }
 
-test "each volume follows its pool as a plain model says, through late and repeated reports" (
-  actions: Actions,
-) with scenarios {
-  set_time_limit(120s)
+fn expect_to_follow_model(actions: [Action]) {
   with_server(() => {
     boss = log_in("boss")
     (acme, began) = (add_client(boss, "acme"), Clock.now())
@@ -451,7 +451,9 @@ test "each volume follows its pool as a plain model says, through late and repea
     for action in actions {
       match action {
         :post_volume(disk, age, placing) => {
-          sent: List<Reading> = [Reading { at: began - 1h * age, used_bytes: 5, capacity_bytes: 9 }]
+          sent: List<Reading> = [
+            Reading { at: began - 24h * age, used_bytes: 5, capacity_bytes: 9 },
+          ]
           pool: Text?? = match placing {
             :left_out => none
             :in_none => some(none)
@@ -463,7 +465,7 @@ test "each volume follows its pool as a plain model says, through late and repea
         }
         :post_pool(tank, age, is_full) => {
           used_bytes = if is_full { 9 } else { 5 }
-          sent: List<Reading> = [Reading { at: began - 1h * age, used_bytes, capacity_bytes: 9 }]
+          sent: List<Reading> = [Reading { at: began - 24h * age, used_bytes, capacity_bytes: 9 }]
           expect acme.post_pool(tank.name, sent).int_at("accepted") == 1
           if age < (model.pools.get(tank)?.age else age + 1) {
             model.pools[tank] = ModelPool { age, is_full }
@@ -488,7 +490,24 @@ test "each volume follows its pool as a plain model says, through late and repea
   })
 }
 
-// The next three tests find each route by themselves, and copy the requests that are sent here.
+test "volumes follow their pools as a plain model says" (actions: Actions) with scenarios {
+  set_time_limit(120s)
+  expect_to_follow_model(actions)
+}
+
+test "a second report moves a volume only if it's newer and names a pool or none" with scenarios {
+  set_time_limit(120s)
+  placing = each(Placing.left_out, :in_none, :in_pool(:east), :in_pool(:west))
+  expect_to_follow_model([
+    :post_pool(:east, 0, true),
+    :post_volume(:mail, 1, :in_pool(:east)),
+    :post_volume(:mail, each(0, 1, 2), placing),
+    :crash,
+    :retire_pool(:east),
+  ])
+}
+
+// The remaining tests find each route by themselves, and copy the requests that are sent here.
 fn set_up_customer(name: Str) -> Customer {
   boss = log_in("boss")
   client = add_client(boss, name)
