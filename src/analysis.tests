@@ -115,9 +115,12 @@ test "spikes that keep a schedule are peaks, and not strays" {
 }
 
 test "any history can be analyzed" (steps: List<(u8, history.ByteCount)>, copies: u8) {
+  // Repeated steps never grow by themselves.
+  is_climbing = each(false, true)
   var peaks = List<Peak>(), day = 0
   for _ in 0..=copies % 8 {
-    for (gap, bytes) in steps {
+    for (gap, drawn) in steps {
+      bytes = if is_climbing { drawn % 1000 + 100 * day } else { drawn }
       if day < history.days_kept { peaks.push(Peak { day, bytes }) }
       day += 1 + max(Int(gap) - 200, 0)
     }
