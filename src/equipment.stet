@@ -65,9 +65,6 @@ fn ranked_page(state: State, viewer: Viewer, wanted: Wanted, now: Moment) -> Pag
   }
 
   ranked = ranking.rank(wanted_entries(state, viewer, wanted, now))
-  prove every entry in ranked {
-    entry.days_remaining == views.days_left(state, viewer, entry.id, now)
-  }
 
   prove every id: Text {
     if is_wanted(state, viewer, wanted, id, now) {

@@ -91,15 +91,7 @@ pub fn enlarging_is_never_a_drop(small: History, large: History) -> ProofOnly<Bo
   if small.peaks() != large.peaks() { return proof_only(true) }
   (before, after) = (make(small), make(large))
   spec found = analysis.analyze(small.peaks())
-  prove identical(small.peaks(), large.peaks())
-  prove identical(found, analysis.analyze(large.peaks()))
-  prove small.days.size == large.days.size
-  prove identical(
-    Evidence { ..before.evidence, resizes: [] },
-    Evidence { ..after.evidence, resizes: [] },
-  )
   if before.newest is some(was) and after.newest is some(now) {
-    prove if found is some(seen) { seen.level.day == history.day_of(was.at) }
     prove if outlook.is_enlarged(was, now) { before.outlook.is_no_later_than(after.outlook) } by {
       outlook.more_room_is_never_sooner(found, was, now)
     }

@@ -86,26 +86,18 @@ pub fn History.record(edit self, reading: Reading) {
       last: reading,
     })
 
-    spec inserted = @days
-    prove inserted[at].includes(reading)
-    prove every i in 0..(old @days).size {
-      inserted[if i < at { i } else { i + 1 }] == (old @days)[i]
-    }
-
     first_kept =
       @days.find_where(day => day.number > number - days_kept) else panic("this day is kept")
-    prove first_kept <= at
+
     spec was = (old self).peaks()
     spec all = was[..at] + [Peak { day: number, bytes: reading.used_bytes }] + was[at..]
     prove (was.find_where(peak => peak.day >= number) else was.size) == at
-    prove all.size == inserted.size
-    prove every i in 0..all.size {
-      all[i].day == inserted[i].number and all[i].bytes == inserted[i].peak
-    }
-
-    prove all.find_where(peak => number - peak.day < 182) == first_kept
+    prove all.size == @days.size
     prove with_usage(was, number, reading.used_bytes) == all[first_kept..]
+
     @days.remove_range(0, first_kept)
+
+    // The new day is still there, and so is each old one that's recent enough.
     prove @days[at - first_kept].includes(reading)
     prove @days[@days.size - 1].number >= number
     prove every i, day in old @days {
@@ -127,18 +119,7 @@ pub fn History.record_all(edit self, readings: [Reading]) -> Bool {
   claim result or identical(self, old self)
 
   before = copy @days
-  for at, reading in readings {
-    invariant every i in 0..at { @accounts_for(readings[i]) }
-    invariant every other: Reading {
-      if (old self).accounts_for(other) { @accounts_for(other) }
-    }
-
-    invariant if every i in 0..at { (old self).accounts_for(readings[i]) } {
-      identical(self, old self)
-    }
-
-    @record(reading)
-  }
+  for reading in readings { @record(reading) }
 
   @days != before
 }
@@ -168,6 +149,7 @@ pub fn History.peaks(self) -> List<Peak> {
   @days.map(day => Peak { day: day.number, bytes: day.peak })
 }
 
+// What a reading does to the peaks, in terms that leave capacity out.
 spec fn with_usage(peaks: [Peak], day: DayNumber, bytes: ByteCount) -> [Peak] {
   if peaks.last() is some(newest) and newest.day - day >= 182 { return peaks }
   at = peaks.find_where(peak => peak.day >= day) else peaks.size

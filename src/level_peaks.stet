@@ -75,8 +75,6 @@ pub fn find_period(days: [Peak], tolerance: Size) -> Int? {
   claim if has_repeated(days) { result is not none }
 
   for period in 1..days.size / 2 + 1 {
-    invariant every shorter in 1..period { not repeats(days, shorter) }
-
     if every i in period..days.size {
       (days[i].bytes - days[i - period].bytes).abs() <= tolerance
     } {

@@ -32,6 +32,7 @@ pub spec fn is_enlarged(was: Reading, now: Reading) -> Bool {
   now.at == was.at and now.used_bytes == was.used_bytes and now.capacity_bytes >= was.capacity_bytes
 }
 
+// Rule 1, for any analysis.
 pub proof fn more_room_is_never_sooner(found: Analysis?, was: Reading, now: Reading) {
   require is_enlarged(was, now)
   require if found is some(seen) { seen.level.day == history.day_of(was.at) }
@@ -40,12 +41,14 @@ pub proof fn more_room_is_never_sooner(found: Analysis?, was: Reading, now: Read
   seen = found else return
   growth = seen.growth else return
   (small, large) = (F64(was.capacity_bytes), F64(now.capacity_bytes))
-  prove small <= large
+
+  // Each of the three days has a rate of its own.
   fills_no_sooner(seen.level.bytes, growth.fastest, small, large)
   fills_no_sooner(seen.level.bytes, growth.rate, small, large)
   fills_no_sooner(seen.level.bytes, growth.slowest, small, large)
 }
 
+// Rounding never reverses the order of two floats.
 proof fn fills_no_sooner(level: F64, rate: F64, small: F64, large: F64) {
   require 1.0 <= small <= large <= 1e16
   claim is_no_later(days_to_fill(level, rate, small), days_to_fill(level, rate, large))

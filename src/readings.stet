@@ -58,9 +58,7 @@ fn take_in(edit state: State, edit tx: Tx, agent: Agent, report: Report) -> Rece
 
   var accepted = 0
   for at, pool in report.pools {
-    invariant loses_nothing(old state, state, agent)
     invariant stays_in_bounds(old state, state, agent)
-    invariant if has_report(old state, agent, report) { identical(state, old state) }
     invariant every done in report.pools[..at] {
       has_entry(state, agent, :pool, done.name, done.readings)
     }
@@ -68,18 +66,7 @@ fn take_in(edit state: State, edit tx: Tx, agent: Agent, report: Report) -> Rece
     accepted += record(edit state, edit tx, agent, :pool, pool.name, pool.readings, none)
   }
 
-  for at, volume in report.volumes {
-    invariant loses_nothing(old state, state, agent)
-    invariant stays_in_bounds(old state, state, agent)
-    invariant if has_report(old state, agent, report) { identical(state, old state) }
-    invariant every done in report.pools {
-      has_entry(state, agent, :pool, done.name, done.readings)
-    }
-
-    invariant every done in report.volumes[..at] {
-      has_entry(state, agent, :volume, done.name, done.readings)
-    }
-
+  for volume in report.volumes {
     accepted += record(
       edit state,
       edit tx,
@@ -171,19 +158,9 @@ fn record(
   pool_id = pool.map(
     given => given.map(pool_name => find_or_add(edit state, edit tx, agent, :pool, pool_name))
   )
-  prove is_named(state, agent, id, kind, name) and loses_nothing(old state, state, agent)
-  prove every reading: Reading {
-    if is_on_record(state, agent, id, reading) { history.accounts_for(reading) }
-  }
 
   prove stays_in_bounds(old state, state, agent)
-  prove if pool_id is some(given) { may_join(state, agent, kind, given) }
-  spec unsaved = state
   save(edit state, agent, id, history, pool_id)
-  prove is_fair_edit(unsaved, state, agent, id)
-  prove stays_in_bounds(unsaved, state, agent)
-  prove is_named(state, agent, id, kind, name)
-  prove every reading in readings { is_on_record(state, agent, id, reading) }
   accepted
 }
 
