@@ -59,7 +59,10 @@ pub fn analyze(daily_peaks: [Peak]) -> Analysis? {
   // have never had. But nothing was one-time if it also happened a cycle earlier or later.
   top = daily_peaks.max_by(peak => peak.bytes)?.bytes else panic("there are peaks")
   if found.jumps.is_empty() and found.level.bytes <= F64(top) { return found }
-  period = level_peaks.find_period(finished, noise_beside(found.jumps, finished)) else return found
+  tolerance = noise_beside(found.jumps, finished)
+  by_count =
+    level_peaks.find_period(finished, tolerance).map(count => finished[count].day - finished[0].day)
+  period = (by_count else period_despite_gaps(finished, tolerance, found.jumps)) else return found
   repeating_cycle(daily_peaks, period, top)
 }
 
@@ -128,18 +131,43 @@ fn noise_beside(suspects: [Jump], days: [Peak]) -> Size {
   min(smallest, steepest) / 4
 }
 
+// Days that are missing show nothing, so each suspect's own days have to have been seen in another
+// cycle as well.
+fn period_despite_gaps(days: [Peak], tolerance: Size, suspects: [Jump]) -> Int? {
+  span = days[days.size - 1].day - days[0].day + 1
+  if span == days.size { return none }
+
+  widest = try suspects.map(jump => jump.by_day - jump.after_day).max()
+  usage = Map.of(days, peak => (Int(peak.day), peak.bytes))
+  for period in widest + 1..=span / 2 {
+    repeats = days.all(
+      peak => (peak.bytes - (usage.get(peak.day - period) else return true)).abs() <= tolerance
+    )
+    if repeats and suspects.all(jump => is_seen_again(jump, usage, period)) { return period }
+  }
+
+  none
+}
+
+fn is_seen_again(jump: Jump, usage: Map<Int, ByteCount>, period: Int) -> Bool {
+  [-2 * period, -period, period, 2 * period].any(
+    offset => usage.has(jump.after_day + offset) and usage.has(jump.by_day + offset)
+  )
+}
+
 fn repeating_cycle(days: [Peak], period: Int, top: ByteCount) -> Analysis {
   points = days.map(as_point)
-  whole_cycles = points[..(points.size - 1) / period * period].chunks(period)
+  (first_day, today) = (days[0].day, days[days.size - 1].day)
+  end = first_day + (today - first_day) / period * period
+  finished = points.filter(point => point.day < end)
   Analysis {
-    level: Point { day: days[days.size - 1].day, bytes: F64(top) },
+    level: Point { day: today, bytes: F64(top) },
     growth: none,
-    cycle: Cycle {
-      period: days[period].day - days[0].day,
-      swing: F64(top) - series.lowest(points),
-    },
+    cycle: Cycle { period, swing: F64(top) - series.lowest(points) },
     jumps: [],
-    peaks: whole_cycles.map(cycle => cycle.max_by(point => point.bytes) else panic("no days")),
+    peaks: finished
+      .group_by(point => (point.day - first_day) / period)
+      .map((_, cycle) => cycle.max_by(point => point.bytes) else panic("a group has days")),
   }
 }
 

@@ -394,6 +394,7 @@ test "a level cycle's steep last week isn't a jump, even if its months have been
 
   expect forecast.status is :cycling and forecast.outlook == Outlook {}
   expect forecast.evidence.jumps.is_empty()
+  expect forecast.evidence.cycle?.period_days is some(30 | 31)
   expect forecast.evidence.peak_bytes is some(peak) and 800 * gb <= peak <= 800 * gb + noise
 }
 
@@ -408,6 +409,29 @@ test "a real jump in that cycle's trough is still due before usage passes the ol
 
   expect forecast.evidence.jumps.map(jump => jump.bytes) == [120 * gb]
   expect forecast.outlook.likely == today
+}
+
+test "a missing day neither makes that last week a jump, nor hides a real one" {
+  (first_day, jump_day) = (day_on("2025-12-10"), day_on("2026-02-20"))
+  (today, jump) = each((day_on("2026-03-07"), 0), (day_on("2026-03-01"), 120))
+  missing = each(first_day + 1..jump_day - 1)
+
+  var past = History()
+  for day in first_day..=today {
+    used = 500 + 50 * max(0, days_since_cleanup(day, 8) - 24) + step_at(day, jump_day, jump)
+    if day != missing { past.record(reading_on(day, used * gb, 900 * gb)) }
+  }
+
+  forecast = make(past)
+  if jump == 0 {
+    expect forecast.evidence.jumps.is_empty() and forecast.outlook == Outlook {}
+    expect forecast.evidence.peak_bytes == 800 * gb
+  } else {
+    // Without the day of the last peak, the highest that was seen is the day before.
+    last_peak = if missing == day_on("2026-02-07") { 750 } else { 800 }
+    expect forecast.evidence.jumps.map(found => found.bytes) == [jump * gb]
+    expect forecast.evidence.peak_bytes == (last_peak + jump) * gb
+  }
 }
 
 test "a cycle that repeats exactly gets no jump and no day, with one byte to spare" {
