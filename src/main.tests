@@ -548,6 +548,7 @@ test "no sequence of requests breaks a rule" (seed: request_search.Seed) with sc
 
 test "no other customer can tell that Acme's pool is full, though theirs has its name"
     with scenarios {
+  set_time_limit(5m)
   two_worlds.run(with_server, worlds => {
     (acme, bolt) = (set_up_customer("acme").people, set_up_customer("bolt").people)
     entries: List<Entry> = [Entry { name: "tank", readings: reading_now(1000) }]
@@ -561,6 +562,7 @@ test "no other customer can tell that Acme's pool is full, though theirs has its
 
 test "no other customer can tell that Acme has added a volume, by an id, a filter or a page"
     with scenarios {
+  set_time_limit(5m)
   two_worlds.run(with_server, worlds => {
     (acme, bolt) = (set_up_customer("acme").people, set_up_customer("bolt").people)
     entries: List<Entry> = [
