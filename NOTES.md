@@ -6,7 +6,8 @@ None.
 ## Rules that must always hold
 1. Enlarging a disk never appears as a drop in bytes used.
 2. A volume's forecast is never later than that of the pool it depends on.
-3. A repeating cycle with level peaks below capacity is never reported as growth.
+3. A repeating cycle with level peaks below capacity is never reported as growth, or given a day of
+   its own. README.md says which cycles.
 4. Customers see only their own equipment, and an agent reports only for its own customer.
 5. Whatever will likely fill first is at the top of the list.
 6. A reading that was acknowledged isn't lost, and sending it again changes nothing.
@@ -16,6 +17,7 @@ None.
    back to exactly its highest level.
 9. Given five finished peaks, the months' unequal lengths never hide that a cycle's peaks are
    climbing. README.md says which cycles. Rule 3 comes first here too.
+10. A volume's pool exists, is a pool and is the same customer's.
 
 ## Other rules
 Readings
@@ -23,14 +25,17 @@ Readings
 - Customers never share a pool. Two customers' pools with the same name are two pools.
 - A pool is measured by an agent, and never summed from its volumes. Until then it has no forecast.
 - Days are UTC. Each keeps its peak and its last reading, for the 182 days up to the newest reading.
-  An older reading is counted in the reply as `too_old`.
+  An older reading is counted in the reply as `too_old`, even if the newest comes after it in its
+  list.
 - Readings may come in any order. A mistaken one can't be withdrawn.
 - A report is saved whole or not at all. It's refused if a reading is over an hour in the future.
 - A report can have 250 volumes and pools, in 1 MiB. A customer can have 20,000, and 1,000 keys. A
   size is under 2^53 bytes, and a name is up to 255 bytes.
 - A volume's `pool` changes only with a reading that's its newest. Leaving it out keeps the pool,
   and null leaves it. Pools aren't in pools.
-- A pool can't be retired before its volumes. Retired equipment starts afresh if it's reported again.
+- A volume's entry whose readings add nothing to its history is ignored, so it adds no pool either.
+- A pool can't be retired before its volumes. Retired equipment starts afresh if it's reported
+  again.
 - An agent's key works until it's revoked, even if the technician who made it has left.
 
 Forecasts

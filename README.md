@@ -45,7 +45,8 @@ an agent may post all at once.
 | `POST /logout`, `POST /password` | users | The second takes `password` and `new_password` |
 | `POST /login`, `GET /healthz` | anyone | |
 
-Forecasts, customers and users come in pages: pass `limit` (up to 500), and a page's `next` as `from`.
+Forecasts, customers and users come in pages: pass `limit` (up to 500), and a page's `next` as
+`from`.
 
 ## Reading a forecast
 
@@ -76,7 +77,9 @@ warning for about a month after a purge. The same rule applies if there's a seco
 over three days are out of line by more than a tenth of the swing.
 
 Usage that has come back to exactly its highest level is taken as level, as described below, until
-it goes higher.
+it goes higher. And if the peaks aren't growing, no jump is listed where the whole history has
+repeated, twice or more, to within a quarter of that jump and of its steepest day. If days are missing,
+the jump's own days have to have been seen in another cycle too.
 
 ## A cycle that follows the calendar
 
@@ -101,20 +104,41 @@ As after a jump, usage that has come back to exactly its highest level is taken 
 
 ## What's proved
 
-- The capacity in a reading has no effect on the usage that's recorded. That a resize then leaves
-  the trend alone, and that enlarging never brings the day nearer, is only tested.
-- A volume is never shown with more days remaining than its pool, or than its own trend gives.
-  Keeping track of which pool it's in is only tested.
-- Daily peaks that rise and fall and have repeated exactly, through at least two whole cycles of any
-  shape, are never reported as growth. Nor is an irregular cycle that comes back to exactly its
-  highest level, if such a peak lies within two cycles of each end of the history. Both leave out
-  the newest day, which isn't finished, and count only days that have readings. Cycles with noise,
-  a jump, missing days or months of unequal length are only tested.
-- A customer's equipment and history can be read only for staff, that customer's users and its
-  agents' keys. This trusts sign-in. That ids and counts don't leak is only tested.
-- Ranking puts fewer days remaining first, and drops nothing. Filters, pages and the days that it's
-  given are only tested.
-- Recording a forecast never alters an earlier one, or drops one that's under 182 days old.
+The proofs are about calls that return, and trust the store and sign-in. They stop at the values
+that a route reads and replies with, so parsing a request and writing its JSON are only tested.
+
+- **Resizes.** The capacities in a disk's readings have no effect on the usage that's recorded, or
+  on the peak level, growth, cycle and jumps in its evidence. With the same usage and a larger
+  capacity, none of its own three days comes sooner. The list of resizes is only tested.
+- **Pools.** A volume that's stored with a pool is shown with it, and neither its days remaining
+  nor any day in its `full_on` is later than the pool's. Its days remaining are exactly those of
+  whichever is likely to fill first. Which report moves a volume to which pool is only tested.
+- **Level cycles.** Daily peaks that rise and fall and have repeated exactly, through at least two
+  whole cycles of any shape, are never reported as growth. If they're all below the capacity, and so
+  is the newest day, they get no jump and no day of their own either. An irregular cycle that comes
+  back to exactly its highest level is never growth, if such a peak lies within two cycles of each
+  end of the history, but it may be given a jump and a day. Both kinds leave the newest day out of
+  the cycle, since it isn't finished, and count only days that have readings. Cycles with noise, a
+  jump, missing days or months of unequal length are only tested.
+- **Privacy.** A customer's equipment and history can be read only for staff, that customer's users
+  and its agents' keys, and by the rules on saved data. The list draws on just what its caller may
+  see. Neither a forecast nor its refusal tells whether another customer's equipment exists. A
+  report changes only its own customer's equipment. That ids, the rest of an equipment's details and
+  the other replies give nothing away is only tested.
+- **Ranking.** Each page is in order of the days remaining that it shows. Whatever passes the
+  filters and isn't on the first page is due no sooner than the last that is, and that page is then
+  full and has a `next`. That later pages carry on from there, and the order among equals, are only
+  tested.
+- **Readings.** Once a report is accepted, each reading counts toward its day, unless it's 182 days
+  older than the newest, and no later report undoes that. Sending it again changes no equipment and
+  no history, whichever reports came between. Retiring equipment ends both promises for it. The
+  counts in the reply, and that saved data survives a crash, are only tested.
+- **Past forecasts.** Recording a forecast never alters an earlier one, or drops one that's under
+  182 days old, and it's kept if the others are a week old. Each is listed with the dates that it
+  had. The verdicts are only tested.
+- **Saved data.** No route can give a volume a pool that's missing, isn't a pool or is another
+  customer's, or put a pool in a pool. None can change equipment's kind or customer, part it from
+  its history, or leave it without its customer. Only staff change customers and their people.
 
 ## What's only tested or checked
 
@@ -129,8 +153,13 @@ With more, a short history's slow growth can be mismeasured or missed.
 
 That the months' lengths neither hide nor fake growth is tested on 4,400 drawn cycles with five
 peaks, which must all be right. Half have noise, of up to a day's growth, or 1 GB if they're level.
-Another 4,400 level ones, with 64 to 121 days of history, must never be called growth.
+Another 4,400 level ones, with 64 to 121 days of history, must never be called growth or given a
+day. If the first two months include February, a steep climb can still be listed as a jump.
 
-Judging past forecasts, each role's rights, and keeping acknowledged readings through crashes and
-retries are tested too. Every change is checked to leave equipment with its customer, and no volume
-without its pool.
+Which pool each volume is in is tested against a plain model, with late and repeated reports and
+power failures. Judging past forecasts, each role's rights, where a UTC day begins, and keeping
+acknowledged readings through crashes and retries are tested too.
+
+Two rules on saved data are checked at every change, and aren't proved for every route: a pool can't
+be removed while it has volumes, and no change to a history may lose a reading or rewrite a past
+forecast.
