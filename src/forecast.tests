@@ -450,3 +450,22 @@ test "a cycle that repeats exactly gets no jump and no day, with one byte to spa
 
   expect forecast.evidence.jumps.is_empty() and forecast.outlook == Outlook {}
 }
+
+// `used` returns none for a day that has no reading.
+fn forecast_with_gaps(today: Int, capacity: Int, used: fn(Int) -> Int?) -> Forecast {
+  var past = History()
+  for day in 0..=today {
+    past.record(reading_on(day, used(day) else continue, capacity))
+  }
+
+  make(past)
+}
+
+test "one missing day doesn't hide that a weekly cleanup has stopped" {
+  forecast = forecast_with_gaps(106, 2750 * gb, day => {
+    if day == 104 { return none }
+    (500 + 50 * if day < 91 { day % 7 } else { day - 91 }) * gb
+  })
+
+  expect forecast.status is :growing and forecast.outlook.likely == 136
+}
