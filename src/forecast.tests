@@ -469,3 +469,23 @@ test "one missing day doesn't hide that a weekly cleanup has stopped" {
 
   expect forecast.status is :growing and forecast.outlook.likely == 136
 }
+
+test "an agent's silence neither hides that a cleanup has stopped, nor fakes it" {
+  set_time_limit(120s)
+  var rng = random.new(u64(each(0..300)))
+  (period, daily) = (rng.between(5, 14), rng.between(10, 50) * gb)
+  last_cleanup = period * rng.between(6, 10)
+  today = last_cleanup + period + draw(edit rng, 10, 25)
+  silent_days = rng.between(1, 4)
+  silent_from = draw(edit rng, last_cleanup - period, today - 1 - silent_days)
+  has_stopped = each(true, false)
+
+  capacity = 500 * gb + daily * (today + 30 - last_cleanup)
+  forecast = forecast_with_gaps(today, capacity, day => {
+    if silent_from <= day < silent_from + silent_days { return none }
+    500 * gb
+      + daily * if has_stopped and day > last_cleanup { day - last_cleanup } else { day % period }
+  })
+
+  expect forecast.outlook.likely == if has_stopped { some(today + 30) } else { none }
+}
