@@ -7,8 +7,9 @@ import ./series { Point }
 const longest_period = 14
 
 // `heights` has an item for each day of the period, and says how much higher usage usually is then
-// than on the others. `steepest_fall` is the most that it usually falls in one day.
-pub type Rhythm { heights: List<F64>, steepest_fall: F64 }
+// than on the others. `steepest_fall` is the most that it usually falls in one day, and `drift` is
+// how much it gains each day besides.
+pub type Rhythm { heights: List<F64>, steepest_fall: F64, drift: F64 }
 
 pub fn Rhythm.period(self) -> Int { @heights.size }
 
@@ -42,17 +43,28 @@ pub fn Rhythm.peaks(self, points: [Point]) -> List<Point> {
   })
 }
 
-// If the cleanup has stopped running, returns the points since it last ran, or may have run unseen.
+// If the cleanup has stopped running, returns the points since it last ran.
 pub fn Rhythm.points_since_end(self, points: [Point]) -> List<Point>? {
-  cleaned = series.map_pairs(
-    points,
-    (a, b) => a.bytes - b.bytes > @steepest_fall / 2.0 or b.day > a.day + 1,
-  )
+  cleaned = series.map_pairs(points, (a, b) => @was_cleaned_between(a, b))
   since = points[(cleaned.find_last_where(was_cleaned => was_cleaned) else -1) + 1..]
 
   // A cleanup may be two days late. A jump on its day can hide it, so then wait for the next one.
   grace = if jumps.separate(since).jumps.is_empty() { 2 } else { @period() + 2 }
-  if since.size > @period() + grace { copy since } else { none }
+  if since[since.size - 1].day - since[0].day >= @period() + grace { copy since } else { none }
+}
+
+// A cleanup that was due while the agent was silent has run, unless most of what it usually frees
+// is still in use.
+fn Rhythm.was_cleaned_between(self, from: Point, to: Point) -> Bool {
+  if from.bytes - to.bytes > @steepest_fall / 2.0 { return true }
+  if to.day == from.day + 1 { return false }
+
+  usual = List.filled_by(
+    to.day - from.day,
+    i => @height_on(from.day + i + 1) - @height_on(from.day + i) + @drift,
+  )
+  freed = -usual.filter(change => -change > @steepest_fall / 2.0).sum()
+  freed > 0.0 and to.bytes - from.bytes - usual.sum() < 0.75 * freed
 }
 
 pub fn find(points: [Point]) -> Rhythm? {
@@ -74,6 +86,7 @@ pub fn find(points: [Point]) -> Rhythm? {
   rhythm = Rhythm {
     heights: List.filled_by(period, phase => usual[..phase + 1].sum(change => change - drift)),
     steepest_fall: -(usual.min_by(change => change) else panic("a period has days")),
+    drift,
   }
 
   // Usage that rises on a schedule and never falls is growth, and not a cycle.
