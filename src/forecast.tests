@@ -489,3 +489,18 @@ test "an agent's silence neither hides that a cleanup has stopped, nor fakes it"
 
   expect forecast.outlook.likely == if has_stopped { some(today + 30) } else { none }
 }
+
+test "a three-week cycle with several humps is warned as its peaks climb" {
+  heights = [
+    300, 20, 250, 90, 280, 0, 170, 260, 40, 220, 130, 290, 60, 200, 10, 240, 110, 270, 30, 150, 80,
+  ]
+  forecast_in_gb(120, 1100, day => 500 + 2 * day + heights[day % 21])
+    .expect_to_tell(Truth { period: 21, rate: 2 * gb, days_remaining: 30 })
+}
+
+test "one unseen peak doesn't hide that the others are climbing" {
+  missing = 16 * each(1..=8) - 1
+  forecast_with_gaps(138, 1136 * gb, day => {
+    if day == missing { none } else { (500 + 2 * day + 60 * max(day % 16 - 10, 0)) * gb }
+  }).expect_to_tell(Truth { period: 16, rate: 2 * gb, days_remaining: 30 })
+}
