@@ -504,3 +504,21 @@ test "one unseen peak doesn't hide that the others are climbing" {
     if day == missing { none } else { (500 + 2 * day + 60 * max(day % 16 - 10, 0)) * gb }
   }).expect_to_tell(Truth { period: 16, rate: 2 * gb, days_remaining: 30 })
 }
+
+test "any regular cycle's growth is measured from five peaks, even if some days are missing" {
+  set_time_limit(120s)
+  (shape, is_noisy, has_gaps) = (each(Shape.all), each(false, true), each(false, true))
+  var rng = random.new(u64(50 * Int(shape) + each(0..50)))
+  (period, swing) = (rng.between(2, 31), rng.between(200 * gb, 500 * gb))
+  (heights, phase) = (shape.heights(period, edit rng), rng.below(period))
+  today = draw(edit rng, max(5 * period, 16), history.days_kept - 1)
+  (rate, days_remaining) = (rng.between(gb / 2, 5 * gb), rng.between(3, 200))
+  noise = if is_noisy { rate * min(period, 20) / 20 } else { 0 }
+  missing = List.filled_by(if has_gaps { today / 20 } else { 0 }, _ => rng.between(1, today - 2))
+
+  forecast_with_gaps(today, 500 * gb + swing + rate * (today + days_remaining), day => {
+    if missing.has(day) { return none }
+    height = rounded(F64(swing) * heights[(day + phase) % period])
+    500 * gb + rate * day + height + rng.between(-noise, noise)
+  }).expect_to_tell(Truth { period, rate, days_remaining })
+}
