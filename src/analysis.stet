@@ -222,15 +222,7 @@ data Parts {
 }
 
 fn fit_cycle(points: [Point]) -> Parts? {
-  if shifted_cycle.find(points) is some(shifted) {
-    return Parts {
-      days: shifted.days,
-      jumps: [shifted.jump],
-      cycle: Cycle { period: shifted.period, swing: shifted.swing },
-      peaks: shifted.peaks,
-      cycle_rate: shifted.rate,
-    }
-  }
+  if shifted_cycle.find(points) is some(shifted) { return parts_of(shifted) }
 
   monthly = try monthly_cycle.find(points)
   Parts {
@@ -243,6 +235,16 @@ fn fit_cycle(points: [Point]) -> Parts? {
   }
 }
 
+fn parts_of(regular: shifted_cycle.Found) -> Parts {
+  Parts {
+    days: regular.days,
+    jumps: if regular.jump is some(jump) { [jump] } else { [] },
+    cycle: Cycle { period: regular.period, swing: regular.swing },
+    peaks: regular.peaks,
+    cycle_rate: regular.rate,
+  }
+}
+
 // Two rises of one size may belong to a cycle, so they stay until cycles have been looked for.
 const among_days = jumps.Options { recurring_rises: 2 }
 
@@ -252,6 +254,8 @@ fn without_rhythm(points: [Point]) -> Parts {
 }
 
 fn take_apart(points: [Point]) -> Parts {
+  if shifted_cycle.find_climbing(points) is some(climbing) { return parts_of(climbing) }
+
   schedule = rhythm.find(points) else return without_rhythm(points)
   if schedule.points_since_end(points) is some(since) { return without_rhythm(since) }
 

@@ -1,6 +1,6 @@
-// Finds the period of a regular cycle that has a jump in it, by pairing each day with the same day
-// of the cycle before. At the right period a pair differs by steady growth, plus the jump if it
-// spans it, whatever the cycle's shape and whichever day the jump fell on.
+// Finds the period of a regular cycle, by pairing each day with the same day of the cycle before.
+// At the right period a pair differs by steady growth, plus any jump that it spans, whatever the
+// cycle's shape and whichever day the jump fell on.
 import time { Date }
 import ./series { Point }
 
@@ -83,6 +83,20 @@ pub fn likely(points: [Point]) -> List<Guess> {
   )
 }
 
+// The shortest fixed period at which steady growth explains the pairs far better than at others.
+pub fn without_jump(points: [Point]) -> Period? {
+  require points.size > 0
+
+  misfits = List
+    .filled_by(longest_period, i => Period.fixed(i + 1))
+    .filter(period => period.is_seen_enough(points))
+    .filter_map(period => (period, try pair_up(points, period).misfit()))
+  (_, best) = try misfits.min_by(((_, misfit)) => misfit)
+  (_, worst) = try misfits.max_by(((_, misfit)) => misfit)
+  if best >= worst / 3.0 { return none }
+  misfits.first_where(((_, misfit)) => misfit <= max(2.0 * best, worst / 100.0))?.0
+}
+
 fn best_monthly_guess(points: [Point]) -> Guess? {
   // Whichever day a month starts on, nearly the same days are paired, so any one shows a jump.
   var best = try best_guess(points, :monthly(1))
@@ -127,6 +141,12 @@ fn pair_up(points: [Point], period: Period) -> Pairing {
   }
 
   pairing
+}
+
+// The mean difference within a pair that steady growth leaves unexplained.
+fn Pairing.misfit(self) -> F64? {
+  if @pairs.is_empty() { return none }
+  @pairs.sum(pair => pair.excess(@bytes / @days).abs()) / F64(@pairs.size)
 }
 
 // Puts the jump where it would explain the most, by least squares.

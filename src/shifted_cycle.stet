@@ -1,6 +1,6 @@
-// Recognizes a regular cycle of up to a month that one jump has shifted up or down. Looking for the
-// cycle first, as src/cleanups.stet does, takes a purge for a cleanup, so here they're fitted
-// together.
+// Recognizes a regular cycle of up to a month that one jump may have shifted up or down. Looking
+// for the cycle first, as src/cleanups.stet does, takes a purge for a cleanup, so here they're
+// fitted together.
 import ./jumps { Jump }
 import ./outliers
 import ./periods { Guess, Period }
@@ -12,7 +12,7 @@ import ./trend
 pub data Found {
   period: Int,
   swing: F64,
-  jump: Jump,
+  jump: Jump?,
   days: List<Point>,
   peaks: List<Point>,
   rate: F64?,
@@ -36,15 +36,34 @@ fn confirm(points: [Point], guess: Guess) -> Found? {
   rest = points.map(point => point.raised(-model.bytes_on(point.day)))
   (jump, noise) = try as_one_jump(rest, bytes, model.swing / 10.0)
   if not guess.period.fits_on_each_side(points, jump.after_day, jump.by_day) { return none }
+  model.found(jump, noise)
+}
 
-  days = noise.map(point => point.raised(model.bytes_on(point.day)))
+// Returns none unless a cycle of fixed length, whose peaks clearly climb, explains every day
+// without a jump.
+pub fn find_climbing(points: [Point]) -> Found? {
+  model = try fit(try periods.without_jump(points), points)
+  noise = points.map(point => point.raised(-model.bytes_on(point.day)))
+
+  // A day that stands out from the noise may be the start of another trend.
+  usual_noise = max(10.0 * series.scatter(noise), series.negligible_change(points))
+  tolerance = min(usual_noise, model.swing / 20.0)
+  if noise.any(point => point.bytes.abs() > tolerance) { return none }
+
+  peak_rate = model.lines.get(model.peak_phase)?.rate else panic("the peak is one of the phases")
+  is_climbing = trend.clear_rate([peak_rate], noise) is not none
+  if is_climbing and model.is_cycle(points) { model.found(none, noise) } else { none }
+}
+
+fn Model.found(self, jump: Jump?, noise: [Point]) -> Found {
+  days = noise.map(point => point.raised(@bytes_on(point.day)))
   Found {
-    period: guess.period.days(),
-    swing: model.swing,
+    period: @period.days(),
+    swing: @swing,
     jump,
     days,
-    peaks: model.peaks(days),
-    rate: trend.clear_rate(model.lines.map((_, line) => line.rate), noise),
+    peaks: @peaks(days),
+    rate: trend.clear_rate(@lines.map((_, line) => line.rate), noise),
   }
 }
 
