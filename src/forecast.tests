@@ -522,3 +522,19 @@ test "any regular cycle's growth is measured from five peaks, even if some days 
     500 * gb + rate * day + height + rng.between(-noise, noise)
   }).expect_to_tell(Truth { period, rate, days_remaining })
 }
+
+test "a level cycle that refills a day early isn't due" {
+  used = [7, 7, 7, 7, 7, 6, 2].flat_map(days => List.filled_by(days, age => 800 - 60 * min(age, 5)))
+  forecast = forecast_in_gb(used.size - 1, 830, day => used[day])
+  expect forecast.outlook == Outlook {} and forecast.evidence.jumps.is_empty()
+}
+
+test "a new disk that has settled into a level cycle isn't due" {
+  forecast = forecast_in_gb(33, 830, day => if day < 11 {
+    500 * day / 11
+  } else {
+    500 + (day - 11) % 7 * 50
+  })
+
+  expect forecast.outlook == Outlook {} and forecast.evidence.peak_bytes == 800 * gb
+}
