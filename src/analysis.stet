@@ -43,6 +43,13 @@ pub fn analyze(daily_peaks: [Peak]) -> Analysis? {
       and any peak in daily_peaks { found.level.bytes <= F64(peak.bytes) }
   }
 
+  // Peaks that aren't growing are put no higher than usage has been, unless a jump that's listed
+  // has come since the last of them.
+  claim if result is some(found) and found.growth is none {
+    (any peak in daily_peaks { found.level.bytes <= F64(peak.bytes) })
+      or any jump in found.jumps { every peak in found.peaks { peak.day < jump.by_day } }
+  }
+
   claim if result is some(found) { found.level.day == daily_peaks[daily_peaks.size - 1].day }
 
   if daily_peaks.size <= fewest_days { return none }

@@ -538,3 +538,22 @@ test "a new disk that has settled into a level cycle isn't due" {
 
   expect forecast.outlook == Outlook {} and forecast.evidence.peak_bytes == 800 * gb
 }
+
+test "a level cycle gets no day, however early or late each turn of it begins" {
+  set_time_limit(120s)
+  (shape, noise) = (each(Shape.all), each(0, gb))
+  var rng = random.new(u64(100 * Int(shape) + each(0..100)))
+  turn = shape.heights(rng.between(4, 20), edit rng)
+  var heights = List<F64>()
+  while heights.size < history.days_kept {
+    heights.extend(List.filled(rng.between(1, turn.size / 2), 0.0) + turn)
+  }
+
+  forecast = forecast_of(
+    rng.between(6 * turn.size, history.days_kept),
+    day => 500 * gb + rounded(F64(300 * gb) * heights[day]) - rng.between(0, noise),
+    _ => 810 * gb,
+  )
+
+  expect forecast.outlook == Outlook {}
+}
