@@ -46,8 +46,9 @@ pub fn analyze(daily_peaks: [Peak]) -> Analysis? {
   // Peaks that aren't growing are put no higher than usage has been, unless a jump that's listed
   // has come since the last of them.
   claim if result is some(found) and found.growth is none {
-    (any peak in daily_peaks { found.level.bytes <= F64(peak.bytes) })
-      or any jump in found.jumps { every peak in found.peaks { peak.day < jump.by_day } }
+    (any peak in daily_peaks { found.level.bytes <= F64(peak.bytes) }) or any jump in found.jumps {
+      every peak in found.peaks { peak.day < jump.by_day }
+    }
   }
 
   claim if result is some(found) { found.level.day == daily_peaks[daily_peaks.size - 1].day }
@@ -69,8 +70,42 @@ pub fn analyze(daily_peaks: [Peak]) -> Analysis? {
   tolerance = noise_beside(found.jumps, finished)
   by_count =
     level_peaks.find_period(finished, tolerance).map(count => finished[count].day - finished[0].day)
-  period = (by_count else period_despite_gaps(finished, tolerance, found.jumps)) else return found
+  period = (by_count else period_despite_gaps(finished, tolerance, found.jumps))
+    else return without_false_rises(found, finished, top)
   repeating_cycle(daily_peaks, period, top)
+}
+
+// A cycle that's early or late makes a usual move on an unusual day, which is no jump either. And
+// peaks that aren't growing can be above `top` only by a jump that's too recent to have shown in
+// them.
+fn without_false_rises(found: Analysis, days: [Peak], top: ByteCount) -> Analysis {
+  period = found.cycle?.period else 1
+  one_time =
+    found.jumps.filter(jump => found.cycle is none or not is_usual_move(jump, days, period))
+  recent = one_time.filter(jump => found.peaks.all(peak => peak.day < jump.by_day))
+  rise = recent.sum(jump => jump.bytes)
+  ceiling = if recent.is_empty() { F64(top) } else { F64(top) + max(rise, 0.0) }
+  Analysis {
+    ..found,
+    level: found.level.at_most(ceiling),
+    jumps: one_time,
+    peaks: found.peaks.map(peak => peak.at_most(ceiling)),
+  }
+}
+
+// Whether usage has taken the same course before, through the jump and the cycle after it.
+fn is_usual_move(jump: Jump, days: [Peak], period: Int) -> Bool {
+  course = days.filter(peak => jump.after_day <= peak.day <= jump.by_day + period)
+  size = series.rounded(jump.bytes).abs()
+  earlier = days.filter(peak => peak.day <= jump.after_day)
+  sets_record = course.any(peak => earlier.all(before => peak.bytes > before.bytes + size / 20))
+  if sets_record { return false }
+
+  usage = Map.of(earlier, peak => (Int(peak.day), peak.bytes))
+  earlier.any(start => course.all(peak => {
+    before = usage.get(start.day + peak.day - jump.after_day) else return false
+    (peak.bytes - before).abs() <= size / 4
+  }))
 }
 
 fn explain(daily_peaks: [Peak]) -> Analysis {

@@ -5,6 +5,10 @@ pub data Point { day: Int, bytes: F64 }
 
 pub fn Point.raised(self, bytes: F64) -> Point { Point { day: @day, bytes: @bytes + bytes } }
 
+pub fn Point.at_most(self, bytes: F64) -> Point {
+  if @bytes <= bytes { self } else { Point { day: @day, bytes } }
+}
+
 // In bytes a day.
 pub fn slope(from: Point, to: Point) -> F64 { (to.bytes - from.bytes) / F64(to.day - from.day) }
 
