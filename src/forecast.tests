@@ -557,3 +557,20 @@ test "a level cycle gets no day, however early or late each turn of it begins" {
 
   expect forecast.outlook == Outlook {}
 }
+
+// A disk that's read every hour, and has 300 GB deleted as soon as it's seen to reach 800 GB.
+fn forecast_at_threshold(days: Int, start: Int, hourly: Int) -> Forecast {
+  var past = History(), used_bytes = start
+  for hour in 0..24 * days {
+    used_bytes += hourly
+    past.record(Reading { at: Moment.epoch() + 1h * hour, used_bytes, capacity_bytes: 850 * gb })
+    if used_bytes >= 800 * gb { used_bytes -= 300 * gb }
+  }
+
+  make(past)
+}
+
+test "a disk that's cleaned whenever it reaches a threshold isn't growing" {
+  forecast = forecast_at_threshold(156, 668_276_025_320, 3_784_660_327)
+  expect forecast.status is :cycling and forecast.outlook == Outlook {}
+}
