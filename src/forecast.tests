@@ -574,3 +574,18 @@ test "a disk that's cleaned whenever it reaches a threshold isn't growing" {
   forecast = forecast_at_threshold(156, 668_276_025_320, 3_784_660_327)
   expect forecast.status is :cycling and forecast.outlook == Outlook {}
 }
+
+// Now and then each peak really is read a little higher than the last, for months on end.
+test "such disks get no warning, and are seldom taken for growth" {
+  set_time_limit(120s)
+  var rng = random.new(0)
+  forecasts = List.filled_by(1000, _ => {
+    days = rng.between(60, history.days_kept)
+    forecast =
+      forecast_at_threshold(days, rng.between(500 * gb, 800 * gb), rng.between(gb / 2, 4 * gb))
+    expect not outlook.is_sooner(forecast.outlook.likely, days + 90)
+    forecast
+  })
+
+  expect forecasts.count(forecast => forecast.status is :growing) <= 10
+}
