@@ -130,7 +130,11 @@ fn explain(daily_peaks: [Peak]) -> Analysis {
   growth = estimated.growth else return estimated
   climb = growth.rate * F64(newest.day - estimated.peaks[0].day)
   returns = returns_that_disprove(daily_peaks[..finished.size], climb, estimated.jumps)
-  if returns.is_empty() { estimated } else { level_cycle(points, returns) }
+  if not returns.is_empty() { return level_cycle(points, returns) }
+
+  swing = estimated.cycle?.swing else return estimated
+  wavering = wavering_returns(daily_peaks[..finished.size], swing, climb)
+  if wavering.is_empty() { estimated } else { level_cycle(points, wavering) }
 }
 
 fn as_point(peak: Peak) -> Point { Point { day: peak.day, bytes: F64(peak.bytes) } }
@@ -151,6 +155,27 @@ fn returns_that_disprove(
   between = known_jumps.filter(jump => first_day < jump.by_day and jump.after_day < last_day)
   purged = -between.sum(jump => jump.bytes)
   if purged > climb / 10.0 { exact } else { near }
+}
+
+// When a threshold sets a cleanup off, its peaks differ by when they happen to be read. So peaks
+// are level if all are within a fiftieth of the swing, unless the last third of them are all above
+// the first third, and `climb` is about as small as that rise.
+fn wavering_returns(days: [Peak], swing: F64, climb: F64) -> List<level_peaks.Return> {
+  band = swing / 50.0
+  returns = level_peaks.find_returns(days, series.rounded(band))
+  if returns.size < 4 { return [] }
+
+  // A long wait for one of them may be growth after a purge.
+  waits = returns.map(back => back.to.day - back.from.day).sorted()
+  if waits[waits.size - 1] > 3 * waits[waits.size / 2] { return [] }
+
+  heights = series.map_pairs(returns, (back, next) => {
+    series.highest(days.filter(peak => back.to.day <= peak.day < next.to.day).map(as_point))
+  })
+
+  third = heights.size / 3
+  has_risen = heights.last_items(third).all(late => heights[..third].all(early => late > early))
+  if has_risen and climb <= 2.0 * band { [] } else { returns }
 }
 
 fn level_cycle(points: [Point], returns: [level_peaks.Return]) -> Analysis {
