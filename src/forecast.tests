@@ -589,3 +589,12 @@ test "such disks get no warning, and are seldom taken for growth" {
 
   expect forecasts.count(forecast => forecast.status is :growing) <= 10
 }
+
+test "a level cycle's unseen peak isn't a purge that growth has made up for" {
+  forecast = forecast_with_gaps(67, 815 * gb, day => {
+    if 31 <= day <= 33 { return none }
+    (500 + 60 * max((day + 10) % 21 - 15, 0)) * gb + day * day % 11 * gb / 10
+  })
+
+  expect forecast.status is :cycling and forecast.outlook == Outlook {}
+}
