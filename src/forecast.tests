@@ -598,3 +598,21 @@ test "a level cycle's unseen peak isn't a purge that growth has made up for" {
 
   expect forecast.status is :cycling and forecast.outlook == Outlook {}
 }
+
+test "a noisy level cycle that's been seen three times isn't growth, whenever its agent was silent" {
+  set_time_limit(120s)
+  (shape, is_off_at_weekends) = (each(Shape.all), each(false, true))
+  var rng = random.new(u64(200 * Int(shape) + each(0..200)))
+  period = rng.between(8, 31)
+  (heights, phase) = (shape.heights(period, edit rng), rng.below(period))
+  today = rng.between(3 * period + 3, 5 * period)
+  (silent_from, silent_days) = (rng.between(period, 2 * period), rng.between(1, period / 2))
+
+  forecast = forecast_with_gaps(today, 900 * gb, day => {
+    is_silent = if is_off_at_weekends { day % 7 >= 5 } else { 0 <= day - silent_from < silent_days }
+    if is_silent { return none }
+    500 * gb + rounded(F64(300 * gb) * heights[(day + phase) % period]) + rng.between(-gb, gb)
+  })
+
+  expect forecast.evidence.growth is none
+}
