@@ -61,11 +61,15 @@ pub fn analyze(daily_peaks: [Peak]) -> Analysis? {
 
   proof level_peaks.repeating_is_level(finished)
   found = explain(daily_peaks)
-  if found.growth is not none { return found }
+  top = daily_peaks.max_by(peak => peak.bytes)?.bytes else panic("there are peaks")
+  if found.growth is some(growth) {
+    period =
+      period_without_growth(finished.map(as_point), growth.rate, found.peaks) else return found
+    return repeating_cycle(daily_peaks, period, top)
+  }
 
   // A cycle's own steep days can pass for a jump, which would lift its peaks to a height that they
   // have never had. But nothing was one-time if it also happened a cycle earlier or later.
-  top = daily_peaks.max_by(peak => peak.bytes)?.bytes else panic("there are peaks")
   if found.jumps.is_empty() and found.level.bytes <= F64(top) { return found }
   tolerance = noise_beside(found.jumps, finished)
   by_count =
@@ -188,6 +192,23 @@ fn level_cycle(points: [Point], returns: [level_peaks.Return]) -> Analysis {
     jumps: [],
     peaks: [as_point(returns[0].from)] + returns.map(each_return => as_point(each_return.to)),
   }
+}
+
+// A peak that wasn't seen can pass for a purge, and the next one for growth. This finds a period,
+// seen three times, in which no day has ever moved by a quarter of what that growth would add, or
+// by a hundredth of the swing.
+fn period_without_growth(points: [Point], rate: F64, fitted: [Point]) -> Int? {
+  days_grown = fitted[fitted.size - 1].day - fitted[0].day
+  swing = series.highest(points) - series.lowest(points)
+  for period in 2..=(points[points.size - 1].day - points[0].day + 1) / 3 {
+    tolerance = (rate * F64(min(period, days_grown)) / 4.0).clamp(swing / 100.0, swing / 10.0)
+    if series.repeats(points, period, tolerance) {
+      // Growth that's smaller still is real if it stands clear of the noise.
+      return if shifted_cycle.find_climbing(points) is none { period } else { none }
+    }
+  }
+
+  none
 }
 
 // How far two cycles may differ, and still show that none of these jumps happened. It's well under

@@ -44,6 +44,23 @@ pub fn falls(points: [Point], swing: F64) -> Bool {
   false
 }
 
+// Whether all points that are whole periods apart are within `tolerance` of each other. A point
+// with no such partner shows nothing, so half have to have one, and so does one of the highest
+// three.
+pub fn repeats(points: [Point], period: Int, tolerance: F64) -> Bool {
+  top = points.max_by(point => point.bytes) else return false
+  at_top = points.filter(point => (point.day - top.day) % period == 0)
+  if top.bytes - lowest(at_top) > tolerance { return false }
+
+  phases = points.group_by(point => point.day.floor_mod(period))
+  2 * phases.size <= points.size
+    and points
+      .sorted_by(point => point.bytes)
+      .last_items(3)
+      .any(high => points.count(point => (point.day - high.day) % period == 0) >= 2)
+    and phases.all((_, alike) => highest(alike) - lowest(alike) <= tolerance)
+}
+
 // Of two middle values, this picks the one nearer to zero. Their mean would be half an outlier when
 // there are only two values.
 pub fn median(take values: List<F64>) -> F64 {
