@@ -52,3 +52,13 @@ test "a warning isn't blamed for a resize, or for an agent's silence" {
 test "half a year of forecasts is kept" {
   expect live_through(first_days(300), _ => 500, _ => 1000).size == 26
 }
+
+test "a missed warning doesn't become right once the day that it filled is forgotten" {
+  days = first_days(each(190..205)).filter(day => not 22 <= day <= 26)
+  judged = live_through(days, day => if day == 16 { 1000 } else { 500 }, _ => 1000)
+  expect judged[0].made_on != date_of(15) or judged[0].verdict is :filled_sooner
+}
+
+test "a disk that stays full keeps no forecast for longer than the readings that judge it" {
+  expect live_through(first_days(300), day => 500 + step_at(day, 100, 500), _ => 1000).is_empty()
+}
