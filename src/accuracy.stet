@@ -41,6 +41,11 @@ pub fn TrackRecord.note(edit self, made: Forecast) {
       or (today is some(day) and day - was.made_on >= 182)
   }
 
+  // None outlasts the readings that judge it.
+  claim if today is some(day) {
+    every kept in @predictions { day - kept.made_on < 182 }
+  }
+
   // One is added whenever there's something to predict and the last is a week old.
   claim if predict(made) is some(due)
       and every was in old @predictions { due.made_on - was.made_on >= 7 } {
