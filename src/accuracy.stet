@@ -52,13 +52,15 @@ pub fn TrackRecord.note(edit self, made: Forecast) {
     identical(@predictions.last(), some(due))
   }
 
+  newest = made.newest else return
+  @predictions.retain(kept => kept.made_on > history.day_of(newest.at) - history.days_kept)
+
   prediction = predict(made) else return
   if @predictions.last() is some(last)
       and prediction.made_on < last.made_on + days_between_records {
     return
   }
 
-  @predictions.retain(kept => kept.made_on > prediction.made_on - history.days_kept)
   @predictions.push(prediction)
 }
 
