@@ -62,3 +62,18 @@ test "a missed warning doesn't become right once the day that it filled is forgo
 test "a disk that stays full keeps no forecast for longer than the readings that judge it" {
   expect live_through(first_days(300), day => 500 + step_at(day, 100, 500), _ => 1000).is_empty()
 }
+
+test "a forecast isn't judged on one reading and then months of silence" {
+  rate = each(10, 0)
+  first = live_through(
+    first_days(17) + [90],
+    day => 500 + rate * day + step_at(day, 30, 500),
+    _ => 1000,
+  )[0]
+  expect first.verdict is :unobserved and first.peak_error_percent is none
+}
+
+test "a forecast isn't blamed for a disk that's shrunk until it's full" {
+  first = live_through(first_days(21), _ => 500, day => 1000 - step_at(day, 20, 600))[0]
+  expect first.verdict is :resized
+}
