@@ -122,6 +122,23 @@ pub fn TrackRecord.judge(self, past: History) -> List<Judged> {
 }
 
 fn Prediction.verdict(self, since: [Day]) -> Verdict {
+  // Storage is said not to have filled only if it wasn't seen full in time, and was seen in the
+  // last week of that time.
+  spec last_day = @right_days()?.1 else @made_on + 28
+  claim if result is :false_alarm or (result is :right and @right_days() is none) {
+    any at, day in since {
+      last_day - 7 < day.number <= last_day
+        and (every i in 0..=at { not since[i].was_full })
+        and at + 1 < since.size
+        and since[at + 1].number > last_day
+    }
+  }
+
+  // It's said to have filled only if it came within 1% of the capacity that the forecast was for.
+  claim if result is :filled_sooner or (result is :right and @right_days() is not none) {
+    any day in since { day.was_full and 100 * day.peak >= 99 * @capacity }
+  }
+
   right_days = @right_days()
   deadline = right_days?.1 else @made_on + all_clear_days
   for at, day in since {
