@@ -141,12 +141,15 @@ fn Prediction.verdict(self, since: [Day]) -> Verdict {
 
   right_days = @right_days()
   deadline = right_days?.1 else @made_on + all_clear_days
+  drift = @capacity / 100  // Some file systems' capacity changes a little from day to day.
   for at, day in since {
     if day.number > deadline {
-      return if at == 0 { :unobserved } else if right_days is none { :right } else { :false_alarm }
+      if not is_watched_until(since[..at], deadline) { return :unobserved }
+      return if right_days is none { :right } else { :false_alarm }
     }
 
     if day.was_full {
+      if day.peak < @capacity - drift { return :resized }
       return if right_days is some((first, _)) and day.number >= first {
         :right
       } else {
@@ -154,11 +157,15 @@ fn Prediction.verdict(self, since: [Day]) -> Verdict {
       }
     }
 
-    // Some file systems' capacity drifts a little from day to day.
-    if (day.last.capacity_bytes - @capacity).abs() > @capacity / 100 { return :resized }
+    if (day.last.capacity_bytes - @capacity).abs() > drift { return :resized }
   }
 
   :pending
+}
+
+// Whether `days`, which end by `deadline`, reach into its last week.
+fn is_watched_until(days: [Day], deadline: Int) -> Bool {
+  days.last() is some(last) and deadline - last.number < 7
 }
 
 // For a warning, the first and last days on which filling bears it out. It may be off by a quarter
@@ -172,7 +179,9 @@ fn Prediction.right_days(self) -> (Int, Int)? {
 
 fn Prediction.peak_error_percent(self, since: [Day]) -> F64? {
   if (try since.last()).number <= @peak_by { return none }
-  highest = try since[..since.count(day => day.number <= @peak_by)].max_by(day => day.peak)
+  in_time = since[..since.count(day => day.number <= @peak_by)]
+  if not is_watched_until(in_time, @peak_by) { return none }
+  highest = in_time.max_by(day => day.peak) else panic("a day was watched")
 
   // A disk that has filled can't show how much more would have been written.
   expected = min(@expected_peak, F64(max(highest.peak, highest.last.capacity_bytes)))
