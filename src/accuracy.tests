@@ -77,3 +77,22 @@ test "a forecast isn't blamed for a disk that's shrunk until it's full" {
   first = live_through(first_days(21), _ => 500, day => 1000 - step_at(day, 20, 600))[0]
   expect first.verdict is :resized
 }
+
+// A steady disk is also read at `hour` on `full_on`, and is then full. Its usual reading is at
+// noon.
+fn first_verdict_if_full_at(full_on: Int, hour: Int) -> Judged {
+  var past = History(), track = TrackRecord()
+  for now in 0..50 * 24 {
+    is_full = now == 24 * full_on + hour
+    if not is_full and now % 24 != 12 { continue }
+    used_bytes = if is_full { 1000 } else { 500 }
+    past.record(history.Reading { at: Moment.epoch() + 1h * now, used_bytes, capacity_bytes: 1000 })
+    track.note(forecast.make(past))
+  }
+
+  track.judge(past)[0]
+}
+
+test "an all-clear is wrong if the disk fills that very evening" {
+  expect first_verdict_if_full_at(15, 20).verdict is :filled_sooner
+}
