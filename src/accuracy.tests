@@ -96,3 +96,10 @@ fn first_verdict_if_full_at(full_on: Int, hour: Int) -> Judged {
 test "an all-clear is wrong if the disk fills that very evening" {
   expect first_verdict_if_full_at(15, 20).verdict is :filled_sooner
 }
+
+test "a forecast is judged by whatever filling comes after it, and by none that came before" {
+  (day, hour) = (each(14..50), each(0, 11, 13, 23))
+  first = first_verdict_if_full_at(day, hour)
+  expect first.made_on == date_of(15)
+  expect first.filled_on == if (day, hour) > (15, 12) { some(date_of(day)) } else { none }
+}
