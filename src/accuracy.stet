@@ -12,7 +12,8 @@ const days_between_records = 7
 const longest_warning = 90
 const all_clear_days = 28
 
-// `expected_peak` is the most that should be in use by the day `peak_by`.
+// `expected_peak` is the most that should be in use by the day `peak_by`. `counts_own_day` is
+// true if the storage is known not to have been full yet that day, so that any filling came later.
 pub data Prediction {
   made_on: Int,
   full_on: Int?,
@@ -20,6 +21,7 @@ pub data Prediction {
   capacity: Capacity,
   expected_peak: F64,
   peak_by: Int,
+  counts_own_day: Bool = false,
 }
 
 pub type TrackRecord { pub readonly predictions: List<Prediction> = [] }
@@ -27,8 +29,9 @@ pub TrackRecord is store.Row
 
 pub fn TrackRecord.new() -> TrackRecord { TrackRecord {} }
 
-// Keeps this forecast if the last one is a week old, and drops those older than the history.
-pub fn TrackRecord.note(edit self, made: Forecast) {
+// Keeps this forecast if the last one is a week old, and drops those older than `past`, which it
+// was made from.
+pub fn TrackRecord.note(edit self, made: Forecast, past: History) {
   // Rule 7. Each is kept as it was until it's too old, and a new one is dated by its newest
   // reading.
   spec today = made.newest.map(reading => history.day_of(reading.at))
@@ -47,7 +50,7 @@ pub fn TrackRecord.note(edit self, made: Forecast) {
   }
 
   // One is added whenever there's something to predict and the last is a week old.
-  claim if predict(made) is some(due)
+  claim if predict(made, past) is some(due)
       and every was in old @predictions { due.made_on - was.made_on >= 7 } {
     identical(@predictions.last(), some(due))
   }
@@ -55,7 +58,7 @@ pub fn TrackRecord.note(edit self, made: Forecast) {
   newest = made.newest else return
   @predictions.retain(kept => kept.made_on > history.day_of(newest.at) - history.days_kept)
 
-  prediction = predict(made) else return
+  prediction = predict(made, past) else return
   if @predictions.last() is some(last)
       and prediction.made_on < last.made_on + days_between_records {
     return
@@ -65,7 +68,7 @@ pub fn TrackRecord.note(edit self, made: Forecast) {
 }
 
 // There's nothing to predict while it's still learning, or of what's already full.
-fn predict(made: Forecast) -> Prediction? {
+fn predict(made: Forecast, past: History) -> Prediction? {
   claim (result is not none)
     == (made.evidence.peak_bytes is not none
       and made.newest is some(reading)
@@ -85,6 +88,7 @@ fn predict(made: Forecast) -> Prediction? {
     capacity: newest.capacity_bytes,
     expected_peak: F64(peak) + (made.evidence.growth?.bytes_per_day else 0.0) * F64(days_ahead),
     peak_by: made_on + days_ahead,
+    counts_own_day: past.days.last()?.was_full == false,
   }
 }
 
@@ -110,7 +114,7 @@ pub fn TrackRecord.judge(self, past: History) -> List<Judged> {
   }
 
   @predictions.map(prediction => {
-    since = past.days[past.days.count(day => day.number <= prediction.made_on)..]
+    since = past.days[past.days.count(day => not prediction.is_judged_by(day))..]
     Judged {
       made_on: date_of(prediction.made_on),
       predicted_full_on: prediction.full_on.map(date_of),
@@ -119,6 +123,10 @@ pub fn TrackRecord.judge(self, past: History) -> List<Judged> {
       peak_error_percent: prediction.peak_error_percent(since),
     }
   })
+}
+
+fn Prediction.is_judged_by(self, day: Day) -> Bool {
+  day.number > @made_on or (day.number == @made_on and @counts_own_day and day.was_full)
 }
 
 fn Prediction.verdict(self, since: [Day]) -> Verdict {

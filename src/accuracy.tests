@@ -6,7 +6,7 @@ fn live_through(days: [Int], used: fn(Int) -> Int, capacity: fn(Int) -> Int) -> 
   var past = History(), track = TrackRecord()
   for day in days {
     past.record(reading_on(day, min(used(day), capacity(day)), capacity(day)))
-    track.note(forecast.make(past))
+    track.note(forecast.make(past), past)
   }
 
   track.judge(past)
@@ -87,7 +87,7 @@ fn first_verdict_if_full_at(full_on: Int, hour: Int) -> Judged {
     if not is_full and now % 24 != 12 { continue }
     used_bytes = if is_full { 1000 } else { 500 }
     past.record(history.Reading { at: Moment.epoch() + 1h * now, used_bytes, capacity_bytes: 1000 })
-    track.note(forecast.make(past))
+    track.note(forecast.make(past), past)
   }
 
   track.judge(past)[0]

@@ -185,7 +185,7 @@ fn save(edit state: State, agent: Agent, id: Text, history: History, pool_id: Te
   if pool_id is some(given) and made.newest != item.forecast.newest { item.pool_id = given }
   item.forecast = made
 
-  track.note(made)
+  track.note(made, history)
   item.accuracy = accuracy.summarize(track.judge(history))
   state.equipment.put(id, Private(agent.customer(), item))
   state.histories.put(id, Private(agent.customer(), Past { history, track }))

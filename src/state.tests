@@ -92,7 +92,7 @@ fn lived(days: Size, used: fn(Int) -> Int) -> Past {
   var past = Past {}
   for day in 0..days {
     past.history.record(reading_on(day, used(day), 1000))
-    past.track.note(forecast.make(past.history))
+    past.track.note(forecast.make(past.history), past.history)
   }
 
   past
