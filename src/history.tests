@@ -46,3 +46,9 @@ test "neither the order of readings nor repeating them matters" (hours: List<u8>
   expect history == history_of(readings + readings)
   expect history.days.map(day => day.number).is_sorted()
 }
+
+test "of two readings with one time, the one with less room is the last" {
+  (roomy, full) = (each(reading(0, 50), reading(0, 100, 200)), reading(0, 100))
+  expect history_of([roomy, full]).days[0].last == full
+  expect history_of([full, roomy]).days[0].last == full
+}
