@@ -192,3 +192,15 @@ pub fn capacity_leaves_usage_alone(
   other.record(Reading { ..reading, capacity_bytes: other_capacity })
   one.peaks() == other.peaks()
 }
+
+// Which of two readings arrives first makes no difference to their day.
+pub fn order_leaves_day_alone(day: Day, one: Reading, other: Reading) -> Bool {
+  claim result
+
+  var forward = copy day, backward = copy day
+  forward.add(one)
+  forward.add(other)
+  backward.add(other)
+  backward.add(one)
+  forward == backward
+}
