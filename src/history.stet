@@ -15,6 +15,13 @@ pub Reading is Json
 // More than the capacity can be in use, as under a soft quota.
 pub fn Reading.is_full(self) -> Bool { @used_bytes >= @capacity_bytes }
 
+// Of two readings with one time, the one with less room counts as the later.
+fn Reading.supersedes(self, other: Reading) -> Bool {
+  if @at != other.at { return @at > other.at }
+  (room, other_room) = (@capacity_bytes - @used_bytes, other.capacity_bytes - other.used_bytes)
+  room < other_room or (room == other_room and @used_bytes > other.used_bytes)
+}
+
 pub data Day { number: DayNumber, peak: ByteCount, was_full: Bool, last: Reading }
 
 // The days are in order. One that had no readings is left out.
@@ -41,6 +48,7 @@ spec fn Day.includes(self, reading: Reading) -> Bool {
   @number == day_of(reading.at)
     and @peak >= reading.used_bytes
     and @last.at >= reading.at
+    and not reading.supersedes(@last)
     and (@was_full or reading.used_bytes < reading.capacity_bytes)
 }
 
@@ -135,7 +143,7 @@ fn Day.add(edit self, reading: Reading) {
 
   @peak = max(@peak, reading.used_bytes)
   @was_full = @was_full or reading.is_full()
-  if reading.at > @last.at { @last = reading }
+  if reading.supersedes(@last) { @last = reading }
 }
 
 pub data Peak { day: DayNumber, bytes: ByteCount }
