@@ -338,6 +338,18 @@ test "a report that's sent again doesn't bring back the pool that its volume lef
   })
 }
 
+test "a volume joins its pool even if the report that names it comes late" with scenarios {
+  with_server(() => {
+    acme = add_client(log_in("boss"), "acme")
+    _ = acme.post_pool("tank", reading_now(1000))
+    delayed = reading_now(100)
+    wait(each(0s, 1m, 24h))
+    _ = acme.post_volume("mail", reading_now(100))
+    expect acme.post_volume("mail", delayed, some(some("tank"))).int_at("accepted") == 1
+    expect names(acme.user.get("/forecasts?within_days=0")) == ["tank", "mail"]
+  })
+}
+
 test "past forecasts are judged as readings come in" with scenarios {
   with_server(() => {
     acme = add_client(log_in("boss"), "acme")
