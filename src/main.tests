@@ -519,6 +519,29 @@ test "a second report moves a volume only if it's newer and names a pool or none
   ])
 }
 
+test "a volume is in the pool that was named last, whichever report arrives first" with scenarios {
+  with_server(() => {
+    (acme, began) = (add_client(log_in("boss"), "acme"), Clock.now())
+    pools: List<Text??> = [none, some(none), some(some("east")), some(some("west"))]
+    spacing = each(1m, 24h)
+    order = each([0, 1, 2], [0, 2, 1], [1, 0, 2], [1, 2, 0], [2, 0, 1], [2, 1, 0])
+    for n in 0..64 {
+      said: List<Text??> = [pools[n % 4], pools[n / 4 % 4], pools[n / 16]]  // oldest first
+      for i in order {
+        taken = Reading { at: began - spacing * (2 - i), used_bytes: 5, capacity_bytes: 9 }
+        _ = acme.post_volume("disk-{n}", [taken], said[i])
+      }
+
+      listed = acme.user.get("/forecasts?kind=volume&from={n}")
+      if said.filter_map(pool => pool).last() is some(some(name)) {
+        expect listed.text_at("items.0.pool.name") == name
+      } else {
+        expect listed.json_at("items.0.pool") == "null"
+      }
+    }
+  })
+}
+
 // The remaining tests find each route by themselves, and copy the requests that are sent here.
 fn set_up_customer(name: Str) -> Customer {
   boss = log_in("boss")
