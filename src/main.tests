@@ -415,7 +415,7 @@ type Action =
 
 type Actions = List<Action> where it.size <= 12
 
-data ModelVolume { ages: List<Int> = [], pool: Tank? = none }
+data ModelVolume { placed_age: Int? = none, pool: Tank? = none }
 data ModelPool { age: Int?, is_full: Bool }
 
 // What the rules in NOTES.md say of one customer's equipment.
@@ -423,20 +423,14 @@ data Model { volumes: Map<Disk, ModelVolume> = Map(), pools: Map<Tank, ModelPool
 
 fn Model.post_volume(edit self, disk: Disk, age: Int, placing: Placing) {
   edit volume = @volumes.get_or_insert(disk, ModelVolume {})
-  if volume.ages.has(age) { return }
+  if placing is :left_out or (volume.placed_age is some(known) and known <= age) { return }
+
+  volume.placed_age = age
+  volume.pool = none
   if placing is :in_pool(tank) {
+    volume.pool = tank
     _ = @pools.get_or_insert(tank, ModelPool { age: none, is_full: false })
   }
-
-  if volume.ages.all(other => other > age) {
-    match placing {
-      :left_out => {}
-      :in_none => volume.pool = none
-      :in_pool(tank) => volume.pool = tank
-    }
-  }
-
-  volume.ages.push(age)
 }
 
 fn Model.expect_to_match(self, listed: Reply) {

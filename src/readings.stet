@@ -63,19 +63,12 @@ fn take_in(edit state: State, edit tx: Tx, agent: Agent, report: Report) -> Rece
       has_entry(state, agent, :pool, done.name, done.readings)
     }
 
-    accepted += record(edit state, edit tx, agent, :pool, pool.name, pool.readings, none)
+    accepted += record(edit state, edit tx, agent, :pool, pool.name, pool.readings)
   }
 
   for volume in report.volumes {
-    accepted += record(
-      edit state,
-      edit tx,
-      agent,
-      :volume,
-      volume.name,
-      volume.readings,
-      volume.pool,
-    )
+    place(edit state, edit tx, agent, volume)
+    accepted += record(edit state, edit tx, agent, :volume, volume.name, volume.readings)
   }
 
   sent = report.pools.sum(pool => pool.readings.size)
@@ -122,9 +115,52 @@ fn find_or_add(edit state: State, edit tx: Tx, agent: Agent, kind: Kind, name: N
   }
 
   id = tx.new_id()
-  state.equipment.insert(id, Private(customer, Equipment { kind, name }))
+  state.equipment.insert(id, Private(customer, Equipment { kind, name, placed: :not_yet }))
   state.histories.insert(id, Private(customer, Past {}))
   id
+}
+
+// Moves a volume to the pool that its entry names, unless a later entry has already said where it
+// is.
+fn place(edit state: State, edit tx: Tx, agent: Agent, volume: VolumeEntry) {
+  // Rule 2 starts here.
+  claim if succeeds and not has_placing(old state, agent, volume) {
+    is_in_named_pool(state, agent, volume)
+  }
+
+  claim if succeeds { has_placing(state, agent, volume) }
+  claim if has_placing(old state, agent, volume) { identical(state, old state) }
+  claim if succeeds { loses_nothing(old state, state, agent) }
+  claim if succeeds { stays_in_bounds(old state, state, agent) }
+
+  pool = volume.pool else return
+  newest = volume.readings.max_by(reading => reading.at) else panic("an entry has readings")
+  id = find_or_add(edit state, edit tx, agent, :volume, volume.name)
+  if agent.read(state.equipment.get(id)).is_placed_since(newest.at) { return }
+
+  pool_id = pool.map(name => find_or_add(edit state, edit tx, agent, :pool, name))
+  prove stays_in_bounds(old state, state, agent)
+  set_pool(edit state, agent, id, pool_id, newest.at)
+  prove is_named(state, agent, id, :volume, volume.name)
+  prove every reading in volume.readings { is_placed_since(state, agent, id, reading.at) }
+  prove if pool is some(name) {
+    pool_id is some(found) and is_named(state, agent, found, :pool, name)
+  }
+}
+
+fn set_pool(edit state: State, agent: Agent, id: Text, pool_id: Text?, at: Moment) {
+  claim state.equipment.differs_only_at((old state).equipment, id)
+  claim state.histories.row(id)?.owner == agent.customer()
+  claim agent.try_read((old state).equipment.row(id)) is some(was)
+    and agent.try_read(state.equipment.row(id)) is some(item)
+    and item.kind == was.kind
+    and item.name == was.name
+    and item.pool_id == pool_id
+    and item.placed == :at(at)
+
+  if state.histories.get(id)?.owner != agent.customer() { panic("equipment has a history") }
+  item = Equipment { ..agent.read(state.equipment.get(id)), pool_id, placed: :at(at) }
+  state.equipment.put(id, Private(agent.customer(), item))
 }
 
 // Returns how many of the readings weren't too old.
@@ -135,9 +171,7 @@ fn record(
   kind: Kind,
   name: Name,
   readings: [Reading],
-  pool: Name??,
 ) -> Int {
-  require kind is :volume or pool is none
   claim if succeeds { has_entry(state, agent, kind, name, readings) }
   claim if has_entry(old state, agent, kind, name, readings) { identical(state, old state) }
   claim if succeeds { loses_nothing(old state, state, agent) }
@@ -151,21 +185,12 @@ fn record(
 
   id = find_or_add(edit state, edit tx, agent, kind, name)
   var history = copy agent.read(state.histories.get(id)).history
-  is_news = history.record_all(readings)
-  accepted = readings.count(reading => not history.is_too_old(reading))
-  if not is_news { return accepted }
-
-  pool_id = pool.map(
-    given => given.map(pool_name => find_or_add(edit state, edit tx, agent, :pool, pool_name))
-  )
-
-  prove stays_in_bounds(old state, state, agent)
-  save(edit state, agent, id, history, pool_id)
-  accepted
+  if history.record_all(readings) { save(edit state, agent, id, history) }
+  readings.count(reading => not history.is_too_old(reading))
 }
 
 // Stores a history that has changed, along with all that follows from it.
-fn save(edit state: State, agent: Agent, id: Text, history: History, pool_id: Text??) {
+fn save(edit state: State, agent: Agent, id: Text, history: History) {
   claim state.equipment.differs_only_at((old state).equipment, id)
   claim state.histories.differs_only_at((old state).histories, id)
   claim agent.try_read((old state).histories.row(id)) is not none
@@ -174,15 +199,15 @@ fn save(edit state: State, agent: Agent, id: Text, history: History, pool_id: Te
     and agent.try_read(state.equipment.row(id)) is some(item)
     and item.kind == was.kind
     and item.name == was.name
-    and (item.pool_id == was.pool_id or pool_id == some(item.pool_id))
+    and item.pool_id == was.pool_id
+    and item.last_placed() == was.last_placed()
     and identical(item.forecast, forecast.make(history))
 
   var item = copy agent.read(state.equipment.get(id))
   var track = copy agent.read(state.histories.get(id)).track
 
-  // A report that comes late mustn't move a volume back to a pool that it has left.
   made = forecast.make(history)
-  if pool_id is some(given) and made.newest != item.forecast.newest { item.pool_id = given }
+  item.placed = item.last_placed()  // so that the new reading doesn't make it seem later
   item.forecast = made
 
   track.note(made, history)

@@ -16,20 +16,51 @@ spec fn has_entry(state: State, agent: Agent, kind: Kind, name: Name, readings: 
   }
 }
 
+spec fn is_placed_since(state: State, agent: Agent, id: Text, moment: Moment) -> Bool {
+  agent.try_read(state.equipment.row(id)) is some(item) and item.is_placed_since(moment)
+}
+
+// The entry says nothing of a pool, or one that's at least as recent has.
+spec fn has_placing(state: State, agent: Agent, volume: VolumeEntry) -> Bool {
+  volume.pool is none or any id: Text {
+    is_named(state, agent, id, :volume, volume.name)
+      and every reading in volume.readings { is_placed_since(state, agent, id, reading.at) }
+  }
+}
+
+spec fn is_in_named_pool(state: State, agent: Agent, volume: VolumeEntry) -> Bool {
+  any id: Text {
+    is_named(state, agent, id, :volume, volume.name)
+      and agent.try_read(state.equipment.row(id)) is some(item)
+      and if volume.pool is some(some(name)) {
+        item.pool_id is some(pool_id) and is_named(state, agent, pool_id, :pool, name)
+      } else {
+        item.pool_id is none
+      }
+  }
+}
+
 spec fn has_report(state: State, agent: Agent, report: Report) -> Bool {
   (every pool in report.pools { has_entry(state, agent, :pool, pool.name, pool.readings) })
     and every volume in report.volumes {
       has_entry(state, agent, :volume, volume.name, volume.readings)
+        and has_placing(state, agent, volume)
     }
 }
 
-// The agent's customer still has all of its equipment and readings.
+// The agent's customer still has all of its equipment and readings, and no volume's pool goes back
+// to an earlier entry's.
 spec fn loses_nothing(before: State, after: State, agent: Agent) -> Bool {
   (every id: Text {
     if agent.try_read(before.equipment.row(id)) is some(was) {
       is_named(after, agent, id, was.kind, was.name)
     }
   })
+    and (every id: Text {
+      every moment: Moment {
+        if is_placed_since(before, agent, id, moment) { is_placed_since(after, agent, id, moment) }
+      }
+    })
     and every id: Text {
       every reading: Reading {
         if is_on_record(before, agent, id, reading) { is_on_record(after, agent, id, reading) }

@@ -17,6 +17,10 @@ pub data Customer { name: Name }
 pub type Kind = volume | pool
 pub Kind is Json
 
+// The time of the entry that last named a volume's pool or null. Rows that were saved before this
+// was kept have it `unrecorded`.
+pub type Placed = not_yet | at(Moment) | unrecorded
+
 // `forecast` comes from its own history alone. The pool's is applied as it's shown, so that a
 // pool's reading reaches all of its volumes at once.
 pub data Equipment {
@@ -25,6 +29,17 @@ pub data Equipment {
   pool_id: Text? = none,
   forecast: Forecast = Forecast {},
   accuracy: Accuracy = Accuracy {},
+  placed: Placed = :unrecorded,
+}
+
+// If it's unrecorded, it may have been as late as the newest reading.
+pub fn Equipment.last_placed(self) -> Placed {
+  if @placed is not :unrecorded { return @placed }
+  if @forecast.newest is some(reading) { :at(reading.at) } else { :not_yet }
+}
+
+pub fn Equipment.is_placed_since(self, moment: Moment) -> Bool {
+  @last_placed() is :at(placed_at) and placed_at >= moment
 }
 
 pub data Past { history: History = History.new(), track: TrackRecord = TrackRecord.new() }

@@ -140,3 +140,14 @@ test "a past forecast isn't changed, dropped or made with hindsight" {
   expect not may_become(earlier, Past { ..earlier, track: forgotten })
   expect not may_become(Past { ..earlier, track: forgotten }, earlier)
 }
+
+test "a volume that was saved without the time of its placing isn't moved by an old report" {
+  item = Equipment {
+    kind: :volume,
+    name: "mail",
+    forecast: forecast.make(lived(3, _ => 5).history),
+  }
+
+  newest = Moment.epoch() + 48h
+  expect item.is_placed_since(newest) and not item.is_placed_since(newest + 1ms)
+}
