@@ -208,6 +208,17 @@ test "the list is ranked by days remaining, and can be narrowed and paged" with 
   })
 }
 
+test "a full disk is due today, even if its agent's clock says it's tomorrow" with scenarios {
+  with_server(() => {
+    acme = add_client(log_in("boss"), "acme")
+    wait(14h + 30m)  // until 23:30
+    _ = acme.post_volume("mail", [
+      Reading { at: Clock.now() + 45m, used_bytes: 9, capacity_bytes: 9 },
+    ])
+    expect names(acme.user.get("/forecasts?within_days=0")) == ["mail"]
+  })
+}
+
 test "pages of any size add up to the whole list, even where all else is equal" with scenarios {
   with_server(() => {
     acme = add_client(log_in("boss"), "acme")
