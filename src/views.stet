@@ -91,6 +91,14 @@ pub fn describe(state: State, viewer: Viewer, id: Str, now: Moment) -> ForecastV
     outlook.is_no_later(result.days_remaining, result.own.days_remaining)
   }
 
+  // What was due when it was read has no days left, whatever its agent's clock said.
+  claim if succeeds
+      and stored_item(state, viewer, id)?.forecast is some(made)
+      and made.newest is some(reading)
+      and made.outlook.likely == history.day_of(reading.at) {
+    result.days_remaining == 0
+  }
+
   // Rule 4.
   claim if succeeds {
     viewer.sees(result.customer) and state.equipment.get(id)?.owner == result.customer
