@@ -35,6 +35,14 @@ pub data Forecast {
   evidence: Evidence = Evidence {},
 }
 
+// A reading from a fast clock may be dated tomorrow, but what's due at once is due today.
+pub fn Forecast.outlook_at(self, now: Moment) -> Outlook {
+  newest = @newest else return @outlook
+  if @outlook.likely != history.day_of(newest.at) { return @outlook }
+  today = history.day_of(now)
+  @outlook.limited_by(Outlook { earliest: today, likely: today, latest: today })
+}
+
 pub spec fn is_level_below_capacity(past: History) -> Bool {
   past.days.last()?.last is some(newest)
     and newest.used_bytes < newest.capacity_bytes

@@ -58,9 +58,9 @@ spec fn is_no_later_than(shown: FullOn, due: Outlook) -> Bool {
 // The days until the first of it and its pool is likely to fill, by their stored forecasts.
 pub spec fn days_left(state: State, viewer: Viewer, id: Str, now: Moment) -> Int? {
   item = try stored_item(state, viewer, id)
-  own = item.forecast.outlook.likely
+  own = item.forecast.outlook_at(now).likely
   of_pool = if item.pool_id is some(pool_id) {
-    stored_item(state, viewer, pool_id)?.forecast.outlook.likely
+    stored_item(state, viewer, pool_id)?.forecast.outlook_at(now).likely
   } else {
     none
   }
@@ -107,7 +107,7 @@ pub fn describe(state: State, viewer: Viewer, id: Str, now: Moment) -> ForecastV
   stored = error.found(state.equipment.get(id))
   item = error.found(viewer.read(stored))
   pool = pool_of(state, viewer, item)
-  due = outlook_of(item, pool)
+  due = outlook_of(item, pool, now)
   ForecastView {
     id,
     customer: stored.owner,
@@ -120,7 +120,7 @@ pub fn describe(state: State, viewer: Viewer, id: Str, now: Moment) -> ForecastV
       likely: due.likely.map(forecast.date_of),
       latest: due.latest.map(forecast.date_of),
     },
-    limited_by_pool: outlook.is_sooner(due.likely, item.forecast.outlook.likely),
+    limited_by_pool: outlook.is_sooner(due.likely, item.forecast.outlook_at(now).likely),
     own: basis_of(item, now),
     pool: pool.map(found => PoolView {
       id: found.id,
@@ -195,7 +195,7 @@ pub fn ranking_entry(state: State, viewer: Viewer, id: Str, now: Moment) -> rank
   ranking.Entry {
     id,
     kind: item.kind,
-    days_remaining: days_remaining(outlook_of(item, pool_of(state, viewer, item)), now),
+    days_remaining: days_remaining(outlook_of(item, pool_of(state, viewer, item), now), now),
     thousandths_used: item.forecast.newest.map(
       reading => reading.used_bytes * 1000 / reading.capacity_bytes
     ) else 0,
@@ -212,8 +212,8 @@ fn pool_of(state: State, viewer: Viewer, volume: Equipment) -> Pool? {
   Pool { id, item: viewer.read(stored) else panic("a pool belongs to its volumes' customer") }
 }
 
-fn outlook_of(item: Equipment, pool: Pool?) -> Outlook {
-  item.forecast.outlook.limited_by(pool?.item.forecast.outlook else Outlook {})
+fn outlook_of(item: Equipment, pool: Pool?, now: Moment) -> Outlook {
+  item.forecast.outlook_at(now).limited_by(pool?.item.forecast.outlook_at(now) else Outlook {})
 }
 
 // It's 0 once the day has come or gone.
@@ -225,7 +225,7 @@ fn basis_of(item: Equipment, now: Moment) -> Basis {
   made = item.forecast
   Basis {
     status: made.status,
-    days_remaining: days_remaining(made.outlook, now),
+    days_remaining: days_remaining(made.outlook_at(now), now),
     newest: made.newest,
     is_stale: made.newest is some(reading) and now - reading.at > stale_after,
     evidence: made.evidence,
