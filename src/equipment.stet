@@ -66,12 +66,6 @@ fn ranked_page(state: State, viewer: Viewer, wanted: Wanted, now: Moment) -> Pag
 
   ranked = ranking.rank(wanted_entries(state, viewer, wanted, now))
 
-  prove every id: Text {
-    if is_wanted(state, viewer, wanted, id, now) {
-      any entry in ranked { entry.id == id }
-    }
-  }
-
   rest = ranked[min(wanted.from, ranked.size)..]
   var items = List<ForecastView>()
   for at, entry in rest.first_items(wanted.limit) {

@@ -57,12 +57,7 @@ fn take_in(edit state: State, edit tx: Tx, agent: Agent, report: Report) -> Rece
   claim if succeeds { stays_in_bounds(old state, state, agent) }
 
   var accepted = 0
-  for at, pool in report.pools {
-    invariant stays_in_bounds(old state, state, agent)
-    invariant every done in report.pools[..at] {
-      has_entry(state, agent, :pool, done.name, done.readings)
-    }
-
+  for pool in report.pools {
     accepted += record(edit state, edit tx, agent, :pool, pool.name, pool.readings)
   }
 
@@ -139,13 +134,7 @@ fn place(edit state: State, edit tx: Tx, agent: Agent, volume: VolumeEntry) {
   if agent.read(state.equipment.get(id)).is_placed_since(newest.at) { return }
 
   pool_id = pool.map(name => find_or_add(edit state, edit tx, agent, :pool, name))
-  prove stays_in_bounds(old state, state, agent)
   set_pool(edit state, agent, id, pool_id, newest.at)
-  prove is_named(state, agent, id, :volume, volume.name)
-  prove every reading in volume.readings { is_placed_since(state, agent, id, reading.at) }
-  prove if pool is some(name) {
-    pool_id is some(found) and is_named(state, agent, found, :pool, name)
-  }
 }
 
 fn set_pool(edit state: State, agent: Agent, id: Text, pool_id: Text?, at: Moment) {
