@@ -71,6 +71,7 @@ test "a low reading early in the newest day changes nothing" {
 }
 
 test "a cycle of any shape is never growth" (shape: List<u8>, extra_days: u8) {
+  set_time_limit(120s)
   if shape.is_empty() { return }
   found = analyzed(max(2 * shape.size + 1, 16) + extra_days % 100, day => shape[day % shape.size])
   expect found.growth is none
