@@ -1,7 +1,25 @@
 # Notes
 
 ## Open questions
-None.
+The spec doesn't settle these. Each says what's built, and then the alternative.
+1. Should a disk that's still learning be warned of? It gets no day for 16 days however fast it
+   fills, so it ranks below one that's due in ten years. A provisional day would also flag every new
+   disk that has a cycle.
+2. Should a purge in a monthly cycle's first four months hide its growth? It usually does, and so
+   can two purges of about one size on any disk, which pass for cleanups. Guessing sooner would call
+   more level cycles growth. Such forecasts could be marked as uncertain instead.
+3. Is a cleanup that frees less than usual a jump? It can be taken for one, and then a disk with
+   level peaks may be due until its next peak. Waiting for that peak would end those alarms, and the
+   early warning of a real addition too.
+4. Should a cycle whose growth speeds up be followed sooner? That takes about four peaks, and its
+   day is too late until then. Fewer would let one busy week set the rate.
+5. How little growth counts? None under a thousandth of the usage does, and in a noisy cycle, growth
+   of under a fiftieth of the swing may not. A disk with less room than that can fill unwarned. A
+   plain warning at some percentage full would cover it.
+6. Is usage that wanders at random growing? It's called that while it drifts up. A stricter test
+   would delay real warnings.
+7. Should a mistaken reading be withdrawable? Only retiring its equipment removes it, along with the
+   whole history.
 
 ## Rules that must always hold
 1. Enlarging a disk never appears as a drop in bytes used.
@@ -27,13 +45,13 @@ Readings
 - Days are UTC. Each keeps its peak and its last reading, for the 182 days up to the newest reading.
   An older reading is counted in the reply as `too_old`, even if the newest comes after it in its
   list.
-- Readings may come in any order. A mistaken one can't be withdrawn.
+- Readings may come in any order. Of two with one time, the one with less room counts as the later.
 - A report is saved whole or not at all. It's refused if a reading is over an hour in the future.
 - A report can have 250 volumes and pools, in 1 MiB. A customer can have 20,000, and 1,000 keys. A
   size is under 2^53 bytes, and a name is up to 255 bytes.
-- A volume's `pool` changes only with a reading that's its newest. Leaving it out keeps the pool,
-  and null leaves it. Pools aren't in pools.
-- A volume's entry whose readings add nothing to its history is ignored, so it adds no pool either.
+- Of a volume's entries that have a `pool`, the one with the newest reading decides, or the first to
+  arrive if they tie. Leaving it out keeps the pool, and null leaves it. Pools aren't in pools.
+- An entry that's too late to decide its volume's pool adds no pool either.
 - A pool can't be retired before its volumes. Retired equipment starts afresh if it's reported
   again.
 - An agent's key works until it's revoked, even if the technician who made it has left.
@@ -47,6 +65,8 @@ Forecasts
 - No day is given that's over ten years away. Shrinking usage is `steady`.
 - Those with equal days remaining, or none, are ranked fullest first.
 - A jump takes up to three days. A longer climb is growth, and so are three rises of about one size.
+- In a cycle that isn't growing, a move that usage has made before isn't a jump, unless it sets a
+  record. So an addition that looks like an early refill is warned of only once they differ.
 - A cycle that follows the calendar's months is given a period of 30 days. If it peaks highest in
   31-day months, its trend goes through those peaks, so it can be due in a month that's too short
   to fill it.
@@ -57,6 +77,7 @@ Forecasts
 - A spike or a dip of up to three days is ignored once it's over, unless similar spikes keep a
   schedule. Dips that keep one count as a cycle too, once it has had a jump.
 - A cleanup that stops running turns its cycle into growth, four days after a weekly one was due.
+  One that was due in a silence has run, unless three quarters of what it frees is still in use.
 - A silent agent's days remaining go on counting down, to 0.
 - The evidence lists the last ten resizes, each found by comparing two days' last readings.
 
@@ -65,5 +86,7 @@ Accuracy
   therefore has no accuracy yet. A volume is judged on its own forecast, and a pool on the pool's.
 - A warning of up to 90 days is right if the storage fills within a quarter of that notice, a cycle
   or three days of the day, whichever is most. Any other is right if it doesn't fill in four weeks.
-- A forecast isn't counted if a resize of over 1% came first, or no reading came in time.
+- A forecast isn't counted if a resize of over 1% came first, or if its time ran out with no reading
+  in the last week. It's dropped once it's 182 days older than the newest reading.
+- Filling later on the day of a forecast counts, unless the storage had already been full that day.
 - The predicted peak is compared with the real one over the next two weeks, or a longer cycle.

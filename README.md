@@ -105,21 +105,25 @@ As after a jump, usage that has come back to exactly its highest level is taken 
 ## What's proved
 
 The proofs are about calls that return, and trust the store and sign-in. They stop at the values
-that a route reads and replies with, so parsing a request and writing its JSON are only tested.
+that a route reads and replies with, so parsing a request and writing its JSON are only tested. So is
+that a valid report or a request for the list is never refused.
 
 - **Resizes.** The capacities in a disk's readings have no effect on the usage that's recorded, or
   on the peak level, growth, cycle and jumps in its evidence. With the same usage and a larger
   capacity, none of its own three days comes sooner. The list of resizes is only tested.
 - **Pools.** A volume that's stored with a pool is shown with it, and neither its days remaining
   nor any day in its `full_on` is later than the pool's. Its days remaining are exactly those of
-  whichever is likely to fill first. Which report moves a volume to which pool is only tested.
+  whichever is likely to fill first. An entry that names a pool puts its volume there, unless one
+  that's as recent has already given its pool. That nothing else moves a volume is only tested.
 - **Level cycles.** Daily peaks that rise and fall and have repeated exactly, through at least two
   whole cycles of any shape, are never reported as growth. If they're all below the capacity, and so
   is the newest day, they get no jump and no day of their own either. An irregular cycle that comes
   back to exactly its highest level is never growth, if such a peak lies within two cycles of each
   end of the history, but it may be given a jump and a day. Both kinds leave the newest day out of
-  the cycle, since it isn't finished, and count only days that have readings. Cycles with noise, a
-  jump, missing days or months of unequal length are only tested.
+  the cycle, since it isn't finished, and count only days that have readings. Peaks that aren't
+  growing are never put higher than usage has been, unless a listed jump came after the last fitted
+  peak. Cycles with noise, a jump, missing days or months of unequal length are otherwise only
+  tested. So is finding growth: no claim says that a growing disk is ever warned of.
 - **Privacy.** A customer's equipment and history can be read only for staff, that customer's users
   and its agents' keys, and by the rules on saved data. The list draws on just what its caller may
   see. Neither a forecast nor its refusal tells whether another customer's equipment exists. A
@@ -134,8 +138,10 @@ that a route reads and replies with, so parsing a request and writing its JSON a
   no history, whichever reports came between. Retiring equipment ends both promises for it. The
   counts in the reply, and that saved data survives a crash, are only tested.
 - **Past forecasts.** Recording a forecast never alters an earlier one, or drops one that's under
-  182 days old, and it's kept if the others are a week old. Each is listed with the dates that it
-  had. The verdicts are only tested.
+  182 days old, and it's kept if the others are a week old. Older ones are dropped. Each is listed
+  with the dates that it had. A verdict that storage didn't fill has a reading from the last week
+  before its deadline, and one that it did has a full day within 1% of the forecast's capacity, or
+  above it. The deadlines, which days judge a forecast and which verdict it gets are only tested.
 - **Saved data.** No route can give a volume a pool that's missing, isn't a pool or is another
   customer's, or put a pool in a pool. None can change equipment's kind or customer, part it from
   its history, or leave it without its customer. Only staff change customers and their people.
@@ -156,9 +162,22 @@ peaks, which must all be right. Half have noise, of up to a day's growth, or 1 G
 Another 4,400 level ones, with 64 to 121 days of history, must never be called growth or given a
 day. If the first two months include February, a steep climb can still be listed as a jump.
 
+These drawn cycles are tested too:
+
+| Cycles | What's required |
+|-|-|
+| 1,400 growing ones of up to 31 days, half with one day in 20 missing | The period, and the rate and the day as closely as above |
+| 600 whose cleanup stops or goes on, with a silence of up to four days | The exact day, or none |
+| 1,400 level ones whose turns begin early or late | No day |
+| 2,800 level, noisy ones with a silence or no weekends | No growth |
+| 1,000 that are cleaned at a threshold, and read every hour | No day within 90, and growth on at most 10 |
+
+An irregular level cycle, such as one with a quiet week, can still list jumps that didn't happen.
+
 Which pool each volume is in is tested against a plain model, with late and repeated reports and
-power failures. Judging past forecasts, each role's rights, where a UTC day begins, and keeping
-acknowledged readings through crashes and retries are tested too.
+power failures, and for every order of three reports. Judging past forecasts, each role's rights,
+where a UTC day begins, and keeping acknowledged readings through crashes and retries are tested
+too.
 
 Two rules on saved data are checked at every change, and aren't proved for every route: a pool can't
 be removed while it has volumes, and no change to a history may lose a reading or rewrite a past
