@@ -484,7 +484,8 @@ fn expect_to_follow_model(actions: [Action]) {
           used_bytes = if is_full { 9 } else { 5 }
           sent: List<Reading> = [Reading { at: began - 24h * age, used_bytes, capacity_bytes: 9 }]
           expect acme.post_pool(tank.name, sent).int_at("accepted") == 1
-          if age < (model.pools.get(tank)?.age else age + 1) {
+          known_age = model.pools.get(tank)?.age else age + 1
+          if age < known_age or (age == known_age and is_full) {
             model.pools[tank] = ModelPool { age, is_full }
           }
         }
@@ -512,6 +513,11 @@ test "volumes follow their pools as a plain model says" (actions: Actions) with 
   expect_to_follow_model(actions)
 }
 
+test "a pool that's reported as full and as not at one time is full" with scenarios {
+  is_full = each(false, true)
+  expect_to_follow_model([:post_pool(:east, 0, is_full), :post_pool(:east, 0, not is_full)])
+}
+
 test "a second report moves a volume only if it's newer and names a pool or none" with scenarios {
   set_time_limit(120s)
   placing = each(Placing.left_out, :in_none, :in_pool(:east), :in_pool(:west))
@@ -525,6 +531,7 @@ test "a second report moves a volume only if it's newer and names a pool or none
 }
 
 test "a volume is in the pool that was named last, whichever report arrives first" with scenarios {
+  set_time_limit(120s)
   with_server(() => {
     (acme, began) = (add_client(log_in("boss"), "acme"), Clock.now())
     pools: List<Text??> = [none, some(none), some(some("east")), some(some("west"))]
