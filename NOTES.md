@@ -52,6 +52,7 @@ Readings
 - Of a volume's entries that have a `pool`, the one with the newest reading decides, or the first to
   arrive if they tie. Leaving it out keeps the pool, and null leaves it. Pools aren't in pools.
 - An entry that's too late to decide its volume's pool adds no pool either.
+- A volume that was saved without the time of that entry counts as placed at its newest reading.
 - A pool can't be retired before its volumes. Retired equipment starts afresh if it's reported
   again.
 - An agent's key works until it's revoked, even if the technician who made it has left.

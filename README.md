@@ -113,8 +113,9 @@ that a valid report or a request for the list is never refused.
   capacity, none of its own three days comes sooner. The list of resizes is only tested.
 - **Pools.** A volume that's stored with a pool is shown with it, and neither its days remaining
   nor any day in its `full_on` is later than the pool's. Its days remaining are exactly those of
-  whichever is likely to fill first. An entry that names a pool puts its volume there, unless one
-  that's as recent has already given its pool. That nothing else moves a volume is only tested.
+  whichever is likely to fill first. An entry that names a pool puts its volume there, unless the
+  volume is stored as placed since. That nothing else moves a volume, or counts as placing it, is
+  only tested.
 - **Level cycles.** Daily peaks that rise and fall and have repeated exactly, through at least two
   whole cycles of any shape, are never reported as growth. If they're all below the capacity, and so
   is the newest day, they get no jump and no day of their own either. An irregular cycle that comes
