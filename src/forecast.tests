@@ -62,12 +62,16 @@ fn Forecast.expect_to_tell(self, truth: Truth) {
     expect jump.after.day_number() < truth.jump_day <= jump.by.day_number()
   }
 
-  today = history.day_of(@newest?.at else panic("there are no readings"))
   if truth.days_remaining is some(days) {
-    expect @outlook.likely is some(due) and (due - today - days).abs() <= max(days / 10, 3)
+    @expect_due_in(days)
   } else {
     expect @outlook == Outlook {}
   }
+}
+
+fn Forecast.expect_due_in(self, days: Int) {
+  today = history.day_of(@newest?.at else panic("there are no readings"))
+  expect @outlook.likely is some(due) and (due - today - days).abs() <= max(days / 10, 3)
 }
 
 test "a purge doesn't hide monthly peaks' growth, on any day until the disk is full" {
@@ -615,4 +619,35 @@ test "a noisy level cycle that's been seen three times isn't growth, whenever it
   })
 
   expect forecast.evidence.growth is none
+}
+
+// What really happened to a disk that grows steadily and has no cycle, in bytes and days.
+data Climb { rate: Int, jumps: List<Int> = [], days_remaining: Int }
+
+fn Forecast.expect_to_warn(self, truth: Climb) {
+  expect @status is :growing and @evidence.cycle is none
+  expect is_within_a_tenth(@evidence.growth?.bytes_per_day else 0.0, truth.rate)
+
+  expect @evidence.jumps.size == truth.jumps.size
+  for i, jump in @evidence.jumps { expect is_within_a_tenth(F64(jump.bytes), truth.jumps[i]) }
+
+  @expect_due_in(truth.days_remaining)
+}
+
+test "a disk that was purged twice is warned from four days after a third purge was due" {
+  today = each(97..=120)
+  forecast_in_gb(today, 1000, day => 800 + 5 * day - step_at(day, 39, 203) - step_at(day, 66, 198))
+    .expect_to_warn(Climb {
+      rate: 5 * gb,
+      jumps: [-203 * gb, -198 * gb],
+      days_remaining: 121 - today,
+    })
+}
+
+test "two level peaks are a cycle while usage is no higher, though a third fall is overdue" {
+  forecast_in_gb(each(50..=86), 800, day => match day {
+    0..=27 => 500 + 10 * day
+    28..=47 => 580 + 10 * (day - 28)
+    else => 580 + 5 * (day - 48)
+  }).expect_to_tell(Truth { period: 20, rate: 0, days_remaining: none })
 }
