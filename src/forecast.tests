@@ -651,3 +651,55 @@ test "two level peaks are a cycle while usage is no higher, though a third fall 
     else => 580 + 5 * (day - 48)
   }).expect_to_tell(Truth { period: 20, rate: 0, days_remaining: none })
 }
+
+// A disk that grows steadily, and falls by each of `purges` on its day.
+data Purge { day: Int, bytes: Int }
+data PurgedTwice { rate: Int, first: Purge, second: Purge }
+
+fn PurgedTwice.used_on(self, day: Int) -> Int {
+  2000 * gb + @rate * day - [@first, @second].sum(purge => step_at(day, purge.day, purge.bytes))
+}
+
+fn PurgedTwice.peak_before(self, purge: Purge) -> Int { @used_on(purge.day - 1) }
+
+test "two purges hide growth only while a third isn't overdue, or their level peaks aren't passed" {
+  set_time_limit(120s)
+  (noise, has_gaps) = (each(0, gb / 4), each(false, true))
+  var rng = random.new(u64(each(0..600)))
+  (rate, first_day, wait) = (rng.between(gb, 7 * gb), draw(edit rng, 2, 50), draw(edit rng, 7, 60))
+
+  // A purge that frees about what has grown since the last makes the peaks level.
+  refill = max(rate * wait + rng.between(-20 * gb, 20 * gb), 20 * gb)
+  first = Purge { day: first_day, bytes: [refill, rng.between(20 * gb, 500 * gb)][rng.below(2)] }
+  second = Purge {
+    day: first_day + wait,
+    bytes: [first.bytes, rng.between(20 * gb, 500 * gb)][rng.below(2)],
+  }
+
+  disk = PurgedTwice { rate, first, second }
+  overdue_from = second.day + wait + 4
+  last_day = history.days_kept - 1
+  today = [
+    overdue_from,
+    rng.between(overdue_from, last_day),
+    rng.between(second.day + 1, last_day),
+  ][rng.below(3)]
+
+  days_remaining = rng.between(3, 200)
+  capacity = disk.used_on(today + days_remaining)
+  forecast = forecast_with_gaps(today, capacity, day => {
+    shows_a_purge = [first, second].any(purge => purge.day - 1 <= day <= purge.day)
+    if has_gaps and day < today and not shows_a_purge and rng.chance(0.1) { return none }
+    disk.used_on(day) + rng.between(-noise, noise)
+  })
+
+  // Within `doubt` of a limit, the noise or a day's growth decides which side a disk is on.
+  (one, other) = (disk.peak_before(first), disk.peak_before(second))
+  (band, doubt) = (max(first.bytes, second.bytes) / 10, 3 * noise + rate / 10)
+  (apart, beyond) = ((one - other).abs(), disk.used_on(today) - max(one, other))
+  if apart < band - doubt and beyond <= 0 {
+    expect forecast.evidence.growth is none
+  } else if today >= overdue_from and max(apart, beyond) > band + doubt {
+    forecast.expect_to_warn(Climb { rate, jumps: [-first.bytes, -second.bytes], days_remaining })
+  }
+}
