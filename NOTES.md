@@ -5,8 +5,7 @@ The spec doesn't settle these. Each says what's built, and then the alternative.
 1. Should a disk that's still learning be warned of? It gets no day for 16 days however fast it
    fills, so it ranks below one that's due in ten years. A provisional day would also flag every new
    disk that has a cycle.
-2. Should a purge in a monthly cycle's first four months hide its growth? It usually does, and so
-   can two purges of about one size on any disk, which pass for cleanups. Guessing sooner would call
+2. Should a purge in a monthly cycle's first four months hide its growth? It usually does. Guessing sooner would call
    more level cycles growth. Such forecasts could be marked as uncertain instead.
 3. Is a cleanup that frees less than usual a jump? It can be taken for one, and then a disk with
    level peaks may be due until its next peak. Waiting for that peak would end those alarms, and the
@@ -36,6 +35,8 @@ The spec doesn't settle these. Each says what's built, and then the alternative.
 9. Given five finished peaks, the months' unequal lengths never hide that a cycle's peaks are
    climbing. README.md says which cycles. Rule 3 comes first here too.
 10. A volume's pool exists, is a pool and is the same customer's.
+11. Two purges never hide steady growth once a third is four days overdue, unless their peaks are
+    level and usage hasn't passed them. README.md gives the rule. Rule 3 comes first here too.
 
 ## Other rules
 Readings
@@ -77,6 +78,8 @@ Forecasts
 - Peaks that climb back to near where they were before a known purge are growing, and not level.
 - A spike or a dip of up to three days is ignored once it's over, unless similar spikes keep a
   schedule. Dips that keep one count as a cycle too, once it has had a jump.
+- If days are missing around two purges, a third is due on the latest day that the readings allow.
+  Another fall doesn't count as a third if it's under about a tenth of the smaller.
 - A cleanup that stops running turns its cycle into growth, four days after a weekly one was due.
   One that was due in a silence has run, unless three quarters of what it frees is still in use.
 - A silent agent's days remaining go on counting down, to 0.

@@ -102,6 +102,18 @@ to a tenth if usage is noisy or grows fast. A jump of about that size counts as 
 
 As after a jump, usage that has come back to exactly its highest level is taken as level.
 
+## Two purges
+
+Readings can't tell two purges from a cycle at first, so there's one rule for steadily growing usage
+that has fallen just twice, at least a week apart. **A third fall is due as long after the second as
+that was after the first.** Until four days after that, the disk may be shown as `cycling`, with no
+day. From then on, if none has come, it's `growing` at its real rate, with no cycle, and both purges
+are listed as jumps.
+
+But its two peaks may be level, within a tenth of the larger fall. While usage is no higher than
+such peaks, it isn't growth, and it may stay a cycle until usage passes them by that tenth. Usage
+that has come back to exactly its highest level is taken as level here too.
+
 ## What's proved
 
 The proofs are about calls that return, and trust the store and sign-in. They stop at the values
@@ -169,6 +181,7 @@ These drawn cycles are tested too:
 |-|-|
 | 1,400 growing ones of up to 31 days, half with one day in 20 missing | The period, and the rate and the day as closely as above |
 | 600 whose cleanup stops or goes on, with a silence of up to four days | The exact day, or none |
+| 2,400 with two purges, half with one day in 10 missing | The rule for two purges, with the rate, the jumps and the day as closely as above |
 | 1,400 level ones whose turns begin early or late | No day |
 | 2,800 level, noisy ones with a silence or no weekends | No growth |
 | 1,000 that are cleaned at a threshold, and read every hour | No day within 90, and growth on at most 10 |

@@ -9,6 +9,7 @@ import ./rhythm
 import ./series { Point }
 import ./shifted_cycle
 import ./trend
+import ./two_purges
 
 pub data Cycle { period: Int, swing: F64 }
 
@@ -122,11 +123,18 @@ fn explain(daily_peaks: [Peak]) -> Analysis {
   points = daily_peaks.map(as_point)
   (finished, newest) = (points[..points.size - 1], points[points.size - 1])
 
-  // A fitted cycle accounts for every day, so its growth stands unless usage has come back to
-  // exactly its highest level.
+  // Two purges or a fitted cycle account for every day, so their growth stands unless usage has
+  // come back to exactly its highest level.
+  has_returned = not level_peaks.find_returns(daily_peaks[..finished.size], 0).is_empty()
+  two_falls = two_purges.judge(finished, newest)
+  if two_falls is some(:one_time(separated)) and not has_returned {
+    context = trend.Context { jump_days: separated.jumps.map(jump => jump.by_day) }
+    purged = fit_trend(without_cycle(separated), context, finished, newest)
+    if purged.growth is not none { return purged }
+  }
+
   if fit_cycle(finished) is some(parts) {
     fitted = estimate(parts, finished, newest)
-    has_returned = not level_peaks.find_returns(daily_peaks[..finished.size], 0).is_empty()
     if fitted.growth is none or not has_returned { return fitted }
   }
 
@@ -134,11 +142,14 @@ fn explain(daily_peaks: [Peak]) -> Analysis {
   growth = estimated.growth else return estimated
   climb = growth.rate * F64(newest.day - estimated.peaks[0].day)
   returns = returns_that_disprove(daily_peaks[..finished.size], climb, estimated.jumps)
-  if not returns.is_empty() { return level_cycle(points, returns) }
+  if not returns.is_empty() { return returning_cycle(points, returns) }
+  if two_falls is some(:level(one, other)) {
+    return level_cycle(points, other.day - one.day, [one, other])
+  }
 
   swing = estimated.cycle?.swing else return estimated
   wavering = wavering_returns(daily_peaks[..finished.size], swing, climb)
-  if wavering.is_empty() { estimated } else { level_cycle(points, wavering) }
+  if wavering.is_empty() { estimated } else { returning_cycle(points, wavering) }
 }
 
 fn as_point(peak: Peak) -> Point { Point { day: peak.day, bytes: F64(peak.bytes) } }
@@ -182,15 +193,20 @@ fn wavering_returns(days: [Peak], swing: F64, climb: F64) -> List<level_peaks.Re
   if has_risen and climb <= 2.0 * band { [] } else { returns }
 }
 
-fn level_cycle(points: [Point], returns: [level_peaks.Return]) -> Analysis {
+fn returning_cycle(points: [Point], returns: [level_peaks.Return]) -> Analysis {
   latest = returns[returns.size - 1]
+  peaks = [as_point(returns[0].from)] + returns.map(each_return => as_point(each_return.to))
+  level_cycle(points, latest.to.day - latest.from.day, peaks)
+}
+
+fn level_cycle(points: [Point], period: Int, peaks: [Point]) -> Analysis {
   top = series.highest(points)
   Analysis {
     level: Point { day: points[points.size - 1].day, bytes: top },
     growth: none,
-    cycle: Cycle { period: latest.to.day - latest.from.day, swing: top - series.lowest(points) },
+    cycle: Cycle { period, swing: top - series.lowest(points) },
     jumps: [],
-    peaks: [as_point(returns[0].from)] + returns.map(each_return => as_point(each_return.to)),
+    peaks,
   }
 }
 
@@ -279,7 +295,13 @@ fn estimate(take parts: Parts, finished: [Point], newest: Point) -> Analysis {
     cycle_scatter: parts.cycle_scatter,
   }
 
-  line = trend.current_line(among_peaks.points, context)
+  parts.jumps = jumps.combine(parts.jumps, among_peaks.jumps, smallest)
+  parts.peaks = among_peaks.points
+  fit_trend(parts, context, finished, newest)
+}
+
+fn fit_trend(parts: Parts, context: trend.Context, finished: [Point], newest: Point) -> Analysis {
+  line = trend.current_line(parts.peaks, context)
   rate = if line.rules_out(0.0, context) { line.rate } else { 0.0 }
 
   // The level is never put below what usage has reached in the last cycle.
@@ -294,8 +316,8 @@ fn estimate(take parts: Parts, finished: [Point], newest: Point) -> Analysis {
       none
     },
     cycle: parts.cycle,
-    jumps: jumps.combine(parts.jumps, among_peaks.jumps, smallest),
-    peaks: among_peaks.points.last_items(line.peak_count),
+    jumps: parts.jumps,
+    peaks: parts.peaks.last_items(line.peak_count),
   }
 }
 
@@ -337,7 +359,10 @@ fn parts_of(regular: shifted_cycle.Found) -> Parts {
 const among_days = jumps.Options { recurring_rises: 2 }
 
 fn without_rhythm(points: [Point]) -> Parts {
-  separated = jumps.separate(outliers.smooth(points), among_days)
+  without_cycle(jumps.separate(outliers.smooth(points), among_days))
+}
+
+fn without_cycle(separated: jumps.Separated) -> Parts {
   Parts { days: separated.points, jumps: separated.jumps, cycle: none, peaks: separated.points }
 }
 

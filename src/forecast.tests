@@ -703,3 +703,22 @@ test "two purges hide growth only while a third isn't overdue, or their level pe
     forecast.expect_to_warn(Climb { rate, jumps: [-first.bytes, -second.bytes], days_remaining })
   }
 }
+
+test "a third cleanup that was due in a silence isn't overdue, even if the peaks weren't level" {
+  today = each(60..=80)
+  forecast = forecast_with_gaps(today, 2000 * gb, day => {
+    if 50 <= day < today { none } else { (500 + 3 * day + 15 * (day % 20)) * gb }
+  })
+
+  expect forecast.evidence.cycle?.period_days == 20 and forecast.evidence.jumps.is_empty()
+}
+
+test "a level week that's seldom read isn't a climb with two purges" {
+  silent = [3, 4, 9, 13, 14, 15, 16, 18, 19, 20, 21, 22, 23]
+  forecast = forecast_with_gaps(26, 1550 * gb, day => {
+    if silent.has(day) { return none }
+    (1000 + 100 * min((day + 2) % 7, 5)) * gb - day % 5 * gb / 2
+  })
+
+  expect forecast.evidence.growth is none and forecast.outlook == Outlook {}
+}

@@ -33,15 +33,7 @@ pub fn separate(points: [Point], options: Options = Options {}) -> Separated {
     if alike >= (if is_rise { options.recurring_rises } else { 2 }) {
       if is_rise { rise_days.push(points[move.to].day) }
     } else if move.to - move.from <= options.most_steps {
-      separated.jumps.push(Jump {
-        after_day: points[move.from].day,
-        by_day: points[move.to].day,
-        bytes: move.excess,
-      })
-
-      for step in move.from..move.to {
-        for earlier in 0..=step { separated.points[earlier].bytes += steps[step].excess }
-      }
+      separated.take_out(move, steps)
     } else if is_rise and move.to == points.size - 1 {
       separated.surge_size = points.size - move.from
     }
@@ -49,6 +41,32 @@ pub fn separate(points: [Point], options: Options = Options {}) -> Separated {
 
   separated.longest_pause = series.map_pairs(rise_days, (a, b) => b - a).max() else 0
   separated
+}
+
+// If usage has fallen just twice, takes both falls out, even if they're alike. One that's slight
+// beside them doesn't count.
+pub fn separate_two_falls(points: [Point]) -> Separated? {
+  require points.size > 1
+
+  steps = steps_of(points, series.negligible_change(points))
+  falls = moves_of(steps).filter(move => move.stands_out and move.excess < 0.0)
+  second_largest = try falls.sorted_by(fall => fall.excess).get(1)?.excess
+  large = falls.filter(fall => fall.excess < second_largest / 5.0)
+  if large.size > 2 or large.any(fall => fall.to - fall.from > Options {}.most_steps) {
+    return none
+  }
+
+  var separated = Separated { points }
+  for fall in large { separated.take_out(fall, steps) }
+  separated
+}
+
+fn Separated.take_out(edit self, move: Move, steps: [Move]) {
+  (after_day, by_day) = (@points[move.from].day, @points[move.to].day)
+  @jumps.push(Jump { after_day, by_day, bytes: move.excess })
+  for step in move.from..move.to {
+    for earlier in 0..=step { @points[earlier].bytes += steps[step].excess }
+  }
 }
 
 // The change between two positions in the series. `excess` is the part of it that the usual rate
