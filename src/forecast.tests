@@ -722,3 +722,40 @@ test "a level week that's seldom read isn't a climb with two purges" {
 
   expect forecast.evidence.growth is none and forecast.outlook == Outlook {}
 }
+
+// Fills by 50 GB a day, and has its last weekly cleanup on day 56.
+fn stopped_on_day_56(day: Int) -> Int {
+  (500 + 50 * if day < 56 { day % 7 } else { day - 56 }) * gb
+}
+
+test "a stopped cleanup is noticed on time, though the last one ran in a silence" {
+  today = each(67..=73)
+  forecast_with_gaps(today, 1400 * gb, day => if 55 <= day <= 60 {
+    none
+  } else {
+    stopped_on_day_56(day)
+  }).expect_to_warn(Climb { rate: 50 * gb, days_remaining: 74 - today })
+}
+
+test "a cleanup that stopped in a long silence is noticed on the fifth day of readings" {
+  today = each(69..=75)
+  forecast_with_gaps(today, 1500 * gb, day => if 52 <= day <= 64 {
+    none
+  } else {
+    stopped_on_day_56(day)
+  }).expect_to_warn(Climb { rate: 50 * gb, days_remaining: 76 - today })
+}
+
+test "a stopped cleanup is noticed on time, though usage is near its peaks before an old purge" {
+  today = each(67..=76)
+  forecast_with_gaps(today, 1300 * gb, day => stopped_on_day_56(day) - step_at(day, 25, 203 * gb))
+    .expect_to_warn(Climb { rate: 50 * gb, days_remaining: 77 - today })
+}
+
+test "cleanups that ran in a long silence count as run" {
+  forecast_with_gaps(each(65..=84), 850 * gb, day => if 52 <= day <= 64 {
+    none
+  } else {
+    (500 + 50 * (day % 7)) * gb
+  }).expect_to_tell(Truth { period: 7, rate: 0, days_remaining: none })
+}
