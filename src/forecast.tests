@@ -759,3 +759,66 @@ test "cleanups that ran in a long silence count as run" {
     (500 + 50 * (day % 7)) * gb
   }).expect_to_tell(Truth { period: 7, rate: 0, days_remaining: none })
 }
+
+// A disk that fills by `daily`, and is cleaned each week until `last_cleanup`.
+data Weekly { daily: Int, last_cleanup: Int, purge: Purge }
+
+fn Weekly.used_on(self, day: Int) -> Int {
+  since = day - @last_cleanup
+  1500 * gb
+    + @daily * (if since < 0 { since.floor_mod(7) } else { since })
+    - step_at(day, @purge.day, @purge.bytes)
+}
+
+test "a stopped weekly cleanup is growth once it's overdue, whatever silence or purge came before" {
+  set_time_limit(120s)
+  (noise, was_purged) = (each(0, gb), each(false, true))
+  var rng = random.new(u64(each(0..750)))
+  (daily, last_cleanup) = (rng.between(10 * gb, 60 * gb), draw(edit rng, 28, 90))
+  purge = Purge {
+    day: rng.between(3, last_cleanup - 14),
+    bytes: if was_purged { rng.between(daily, 20 * daily) } else { 0 },
+  }
+
+  disk = Weekly { daily, last_cleanup, purge }
+  silent_days = draw(edit rng, 0, [14, 30][rng.below(2)])
+  silent_from = rng.between(max(last_cleanup - 7 - silent_days, 22), last_cleanup + 14)
+  fifth_day_after = silent_from + silent_days + 4
+  today = max(last_cleanup + 7 + 4, fifth_day_after) + draw(edit rng, 0, 40)
+  days_remaining = rng.between(1, 60)
+  forecast = forecast_with_gaps(today, disk.used_on(today + days_remaining), day => {
+    if 0 <= day - silent_from < silent_days {
+      none
+    } else {
+      disk.used_on(day) + rng.between(-noise, noise)
+    }
+  })
+
+  // The purge may be listed, but nothing else.
+  jumps = forecast.evidence.jumps.first_items(1).map(_ => -purge.bytes)
+  forecast.expect_to_warn(Climb { rate: daily, jumps, days_remaining })
+}
+
+test "a weekly cleanup that goes on running is never growth, however long its agent was silent" {
+  set_time_limit(120s)
+  noise = each(0, gb)
+  var rng = random.new(u64(each(0..500)))
+  disk = Weekly {
+    daily: rng.between(10 * gb, 60 * gb),
+    last_cleanup: history.days_kept + rng.below(7),
+    purge: Purge { day: 0, bytes: 0 },
+  }
+
+  (silent_from, silent_days) = (rng.between(22, 90), draw(edit rng, 1, 30))
+  today = silent_from + silent_days + rng.between(0, 20)
+  forecast = forecast_with_gaps(today, 1510 * gb + 6 * disk.daily, day => {
+    if 0 <= day - silent_from < silent_days {
+      none
+    } else {
+      disk.used_on(day) + rng.between(-noise, noise)
+    }
+  })
+
+  expect forecast.status is :cycling and forecast.outlook == Outlook {}
+  expect forecast.evidence.jumps.is_empty()
+}
