@@ -37,6 +37,8 @@ The spec doesn't settle these. Each says what's built, and then the alternative.
 10. A volume's pool exists, is a pool and is the same customer's.
 11. Two purges never hide steady growth once a third is four days overdue, unless their peaks are
     level and usage hasn't passed them. README.md gives the rule. Rule 3 comes first here too.
+12. A silence never hides a stopped weekly cleanup once five days of readings have followed it and
+    the cleanup is four days overdue. README.md gives the rule. Rule 3 comes first here too.
 
 ## Other rules
 Readings
@@ -80,8 +82,8 @@ Forecasts
   schedule. Dips that keep one count as a cycle too, once it has had a jump.
 - If days are missing around two purges, a third is due on the latest day that the readings allow.
   Another fall doesn't count as a third if it's under about a tenth of the smaller.
-- A cleanup that stops running turns its cycle into growth, four days after a weekly one was due.
-  One that was due in a silence has run, unless three quarters of what it frees is still in use.
+- A cleanup on any fixed schedule of up to two weeks is judged to have stopped as a weekly one is.
+  The evidence then starts from its last run. What it frees is the usual fall in the daily peaks.
 - A silent agent's days remaining go on counting down, to 0.
 - The evidence lists the last ten resizes, each found by comparing two days' last readings.
 

@@ -114,6 +114,19 @@ But its two peaks may be level, within a tenth of the larger fall. While usage i
 such peaks, it isn't growth, and it may stay a cycle until usage passes them by that tenth. Usage
 that has come back to exactly its highest level is taken as level here too.
 
+## A cleanup that stops
+
+A disk whose weekly cleanup has stopped is `growing`, with no cycle, **from four days after the
+first missed cleanup was due**, or from the fifth day of readings after a silence if that's later.
+It stays so until a cleanup runs, and an old purge makes no difference. However many cleanups were
+due in a silence, the last was missed if three quarters of what one frees is still in use. Those
+that ran unseen count as run.
+
+Two cleanups have to have been seen, or the week isn't known. A purge since the last cleanup, or in
+the silence, can pass for one, and a jump within two days of when one was due may have hidden it.
+Either can put the warning off by a week. Usage that has come back to exactly its highest level is
+taken as level here too.
+
 ## What's proved
 
 The proofs are about calls that return, and trust the store and sign-in. They stop at the values
@@ -181,6 +194,8 @@ These drawn cycles are tested too:
 |-|-|
 | 1,400 growing ones of up to 31 days, half with one day in 20 missing | The period, and the rate and the day as closely as above |
 | 600 whose cleanup stops or goes on, with a silence of up to four days | The exact day, or none |
+| 3,000 weekly ones whose cleanup stops, with a silence of up to 30 days, half with an old purge | The rule for a cleanup that stops, with the rate and the day as closely as above, and no false jump |
+| 1,000 weekly ones whose cleanup goes on through such a silence | No growth, day or jump |
 | 2,400 with two purges, half with one day in 10 missing | The rule for two purges, with the rate, the jumps and the day as closely as above |
 | 1,400 level ones whose turns begin early or late | No day |
 | 2,800 level, noisy ones with a silence or no weekends | No growth |

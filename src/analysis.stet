@@ -8,6 +8,7 @@ import ./outliers
 import ./rhythm
 import ./series { Point }
 import ./shifted_cycle
+import ./stopped_cleanup
 import ./trend
 import ./two_purges
 
@@ -123,14 +124,21 @@ fn explain(daily_peaks: [Peak]) -> Analysis {
   points = daily_peaks.map(as_point)
   (finished, newest) = (points[..points.size - 1], points[points.size - 1])
 
-  // Two purges or a fitted cycle account for every day, so their growth stands unless usage has
-  // come back to exactly its highest level.
+  // Two purges, a stopped cleanup and a fitted cycle each explain why usage may be near an old
+  // peak, so their growth stands unless it has come back to exactly its highest level.
   has_returned = not level_peaks.find_returns(daily_peaks[..finished.size], 0).is_empty()
   two_falls = two_purges.judge(finished, newest)
   if two_falls is some(:one_time(separated)) and not has_returned {
     context = trend.Context { jump_days: separated.jumps.map(jump => jump.by_day) }
     purged = fit_trend(without_cycle(separated), context, finished, newest)
     if purged.growth is not none { return purged }
+  }
+
+  may_be_level = has_returned or two_falls is some(:level(_, _))
+  if not may_be_level and stopped_cleanup.find_overflow(finished) is some(overflow) {
+    parts = Parts { ..without_rhythm(overflow.points), cycle_rate: overflow.usual_rate }
+    overflowing = estimate(parts, finished, newest)
+    if overflowing.growth is not none { return overflowing }
   }
 
   if fit_cycle(finished) is some(parts) {
@@ -370,7 +378,7 @@ fn take_apart(points: [Point]) -> Parts {
   if shifted_cycle.find_climbing(points) is some(climbing) { return parts_of(climbing) }
 
   schedule = rhythm.find(points) else return without_rhythm(points)
-  if schedule.points_since_end(points) is some(since) { return without_rhythm(since) }
+  if stopped_cleanup.points_since(schedule, points) is some(since) { return without_rhythm(since) }
 
   cycle = Cycle { period: schedule.period(), swing: schedule.swing() }
   rest = jumps.separate(

@@ -786,13 +786,19 @@ test "a stopped weekly cleanup is growth once it's overdue, whatever silence or 
   fifth_day_after = silent_from + silent_days + 4
   today = max(last_cleanup + 7 + 4, fifth_day_after) + draw(edit rng, 0, 40)
   days_remaining = rng.between(1, 60)
-  forecast = forecast_with_gaps(today, disk.used_on(today + days_remaining), day => {
-    if 0 <= day - silent_from < silent_days {
-      none
-    } else {
-      disk.used_on(day) + rng.between(-noise, noise)
-    }
-  })
+  capacity = disk.used_on(today + days_remaining)
+  var past = History()
+  for day in 0..=today {
+    if 0 <= day - silent_from < silent_days { continue }
+    past.record(reading_on(day, disk.used_on(day) + rng.between(-noise, noise), capacity))
+  }
+
+  // Rule 3 comes first if few readings have followed exactly level peaks, and none is higher.
+  forecast = make(past)
+  if not level_peaks.find_returns(past.peaks()[..past.days.size - 1], 0).is_empty() {
+    expect was_purged and noise == 0 and forecast.evidence.growth is none
+    return
+  }
 
   // The purge may be listed, but nothing else.
   jumps = forecast.evidence.jumps.first_items(1).map(_ => -purge.bytes)
@@ -821,4 +827,24 @@ test "a weekly cleanup that goes on running is never growth, however long its ag
 
   expect forecast.status is :cycling and forecast.outlook == Outlook {}
   expect forecast.evidence.jumps.is_empty()
+}
+
+test "a disk that's idle at weekends is warned too, when its cleanup stops in a silence" {
+  (today, noise) = (each(69..=90), each(0, gb / 10))
+  forecast_with_gaps(today, 2600 * gb, day => {
+    if 52 <= day <= 64 { return none }
+    (500 + 70 * min(day % 7, 5) + 350 * max(day / 7 - 8, 0)) * gb + noise * (day * day % 11)
+  }).expect_to_warn(Climb { rate: 50 * gb, days_remaining: 96 - today })
+}
+
+test "a fortnightly cleanup isn't a weekly one that has stopped" {
+  forecast = forecast_with_gaps(each(44..100), 800 * gb, day => {
+    if 35 <= day <= 37 {
+      none
+    } else {
+      (500 + 20 * ((day + 13) % 14)) * gb + day * day % 11 * gb / 10
+    }
+  })
+
+  expect forecast.status is :cycling and forecast.outlook == Outlook {}
 }

@@ -1,7 +1,7 @@
 // Finds a cycle that keeps to a short, fixed schedule, such as a weekly cleanup, whatever its
 // shape. Knowing the shape lets a jump be measured even on the day of a cleanup, or across missing
 // days.
-import ./jumps
+import ./outliers
 import ./series { Point }
 
 const longest_period = 14
@@ -9,7 +9,7 @@ const longest_period = 14
 // `heights` has an item for each day of the period, and says how much higher usage usually is then
 // than on the others. `steepest_fall` is the most that it usually falls in one day, and `drift` is
 // how much it gains each day besides.
-pub type Rhythm { heights: List<F64>, steepest_fall: F64, drift: F64 }
+pub type Rhythm { heights: List<F64>, steepest_fall: F64, pub readonly drift: F64 }
 
 pub fn Rhythm.period(self) -> Int { @heights.size }
 
@@ -43,32 +43,49 @@ pub fn Rhythm.peaks(self, points: [Point]) -> List<Point> {
   })
 }
 
-// If the cleanup has stopped running, returns the points since it last ran.
-pub fn Rhythm.points_since_end(self, points: [Point]) -> List<Point>? {
-  cleaned = series.map_pairs(points, (a, b) => @was_cleaned_between(a, b))
-  since = points[(cleaned.find_last_where(was_cleaned => was_cleaned) else -1) + 1..]
-
-  // A cleanup may be two days late. A jump on its day can hide it, so then wait for the next one.
-  grace = if jumps.separate(since).jumps.is_empty() { 2 } else { @period() + 2 }
-  if since[since.size - 1].day - since[0].day >= @period() + grace { copy since } else { none }
+// Where usage would be on `day`, if it kept to the rhythm after `from`.
+pub fn Rhythm.project(self, from: Point, day: Int) -> Point {
+  gain = @height_on(day) - @height_on(from.day) + @drift * F64(day - from.day)
+  Point { day, bytes: from.bytes + gain }
 }
 
-// A cleanup that was due while the agent was silent has run, unless most of what it usually frees
-// is still in use.
-fn Rhythm.was_cleaned_between(self, from: Point, to: Point) -> Bool {
-  if from.bytes - to.bytes > @steepest_fall / 2.0 { return true }
-  if to.day == from.day + 1 { return false }
+// How much usage usually changes from the day before.
+pub fn Rhythm.change_on(self, day: Int) -> F64 { @height_on(day) - @height_on(day - 1) + @drift }
 
-  usual = List.filled_by(
-    to.day - from.day,
-    i => @height_on(from.day + i + 1) - @height_on(from.day + i) + @drift,
-  )
-  freed = -usual.filter(change => -change > @steepest_fall / 2.0).sum()
-  freed > 0.0 and to.bytes - from.bytes - usual.sum() < 0.75 * freed
+pub fn Rhythm.is_cleanup(self, change: F64) -> Bool { -change > @steepest_fall / 2.0 }
+
+// A cleanup also takes away what was added on its own day, which the days beside it suggest.
+pub fn Rhythm.freed_on(self, day: Int) -> F64 {
+  if not @is_cleanup(@change_on(day)) { return 0.0 }
+  max(min(@change_on(day - 1), @change_on(day + 1)), 0.0) - @change_on(day)
+}
+
+// The rhythm that's left if the cleanups stop.
+pub fn Rhythm.without_cleanups(self) -> Rhythm {
+  of_changes(List.filled_by(@period(), day => @change_on(day) + @freed_on(day)))
+}
+
+// Whether the last four weeks have kept to it, apart from a few days. They have to show two of its
+// cleanups, and none that was missed, or a fortnightly one could pass for weekly.
+pub fn Rhythm.was_kept(self, points: [Point]) -> Bool {
+  if @swing() <= @steepest_fall / 2.0 { return false }  // Usage only fell, and never refilled.
+
+  changes = daily_changes(points.last_items(28 + 1))
+  strays = changes.count((day, change) => (change - @change_on(day)).abs() > @steepest_fall / 4.0)
+  due = changes.filter((day, _) => @is_cleanup(@change_on(day)))
+  strays <= outliers.most_strays and due.size >= 2 and due.all((_, change) => @is_cleanup(change))
 }
 
 pub fn find(points: [Point]) -> Rhythm? {
-  // Going by each day's change, and not its level, keeps a trend or a jump from hiding the period.
+  changes = daily_changes(points)
+  with_period(try find_period(changes), changes, points)
+}
+
+// Takes the period for granted, so it needs less history than `find` does.
+pub fn weekly(points: [Point]) -> Rhythm? { with_period(7, daily_changes(points), points) }
+
+// Going by each day's change, and not its level, keeps a trend or a jump from hiding the period.
+fn daily_changes(points: [Point]) -> Map<Int, F64> {
   var changes = Map<Int, F64>()
   for i in 1..points.size {
     if points[i].day == points[i - 1].day + 1 {
@@ -76,22 +93,29 @@ pub fn find(points: [Point]) -> Rhythm? {
     }
   }
 
-  period = try find_period(changes)
+  changes
+}
+
+fn with_period(period: Size, changes: Map<Int, F64>, points: [Point]) -> Rhythm? {
   var by_phase = List.filled(period, List<F64>())
   for day, change in changes { by_phase[day.floor_mod(period)].push(change) }
   if by_phase.any(seen => seen.is_empty()) { return none }
 
-  usual = by_phase.map(seen => series.median(seen))
-  drift = usual.sum() / F64(period)
-  rhythm = Rhythm {
-    heights: List.filled_by(period, phase => usual[..phase + 1].sum(change => change - drift)),
-    steepest_fall: -(usual.min_by(change => change) else panic("a period has days")),
-    drift,
-  }
+  rhythm = of_changes(by_phase.map(seen => series.median(seen)))
 
   // Usage that rises on a schedule and never falls is growth, and not a cycle.
   falls = rhythm.steepest_fall > rhythm.swing() / 10.0
   if falls and rhythm.swing() > series.negligible_change(points) { rhythm } else { none }
+}
+
+// `usual` has the change on each day of the period.
+fn of_changes(usual: [F64]) -> Rhythm {
+  drift = usual.sum() / F64(usual.size)
+  Rhythm {
+    heights: List.filled_by(usual.size, phase => usual[..phase + 1].sum(change => change - drift)),
+    steepest_fall: -(usual.min_by(change => change) else panic("a period has days")),
+    drift,
+  }
 }
 
 // Returns the period at which the changes match far better than they do from one day to the next.
