@@ -848,3 +848,19 @@ test "a fortnightly cleanup isn't a weekly one that has stopped" {
 
   expect forecast.status is :cycling and forecast.outlook == Outlook {}
 }
+
+// Fills by 50 GB a day and is cleaned each week, but stays at its trough on days 35 to 41.
+fn quiet_in_week_five(day: Int) -> Int {
+  if day / 7 == 5 { 500 } else { 500 + 50 * (day % 7) }
+}
+
+test "a quiet week isn't a purge and an addition" {
+  forecast_in_gb(each(49..=100), 850, quiet_in_week_five)
+    .expect_to_tell(Truth { period: 7, rate: 0, days_remaining: none })
+}
+
+test "a quiet week doesn't cost a growing disk its day" {
+  today = each(49..=99)
+  forecast_in_gb(today, 1000, day => quiet_in_week_five(day) + 2 * day)
+    .expect_to_tell(Truth { period: 7, rate: 2 * gb, days_remaining: 100 - today })
+}
