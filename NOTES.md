@@ -84,6 +84,11 @@ Forecasts
   Another fall doesn't count as a third if it's under about a tenth of the smaller.
 - A cleanup on any fixed schedule of up to two weeks is judged to have stopped as a weekly one is.
   The evidence then starts from its last run. What it frees is the usual fall in the daily peaks.
+- A quiet week's days are left out of the trend, as a silence's are. It may start on any day, and
+  lower two peaks. The troughs and the next peak are in line if they're within a tenth of the swing.
+- Each quiet week that follows three ordinary ones is left out, unless there are three or more, and
+  the waits between them differ by at most a week. Those are a longer cycle.
+- Once the weeks before a quiet one are too old to be kept, the three after it stand in for them.
 - A silent agent's days remaining go on counting down, to 0.
 - The evidence lists the last ten resizes, each found by comparing two days' last readings.
 

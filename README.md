@@ -127,6 +127,14 @@ the silence, can pass for one, and a jump within two days of when one was due ma
 Either can put the warning off by a week. Usage that has come back to exactly its highest level is
 taken as level here too.
 
+## A quiet week
+
+Over a holiday, a weekly disk may stay at its usual trough, or climb less than usual. **If three
+ordinary weeks came first, and the next peak is finished and back in line**, that week is left out.
+The period is 7, no jump is listed for it, and the status, rate and day are as they'd be without it.
+Until then it may pass for a purge, or give a growing disk the wrong day. A real purge and a later
+real addition, which move the troughs too, are still jumps.
+
 ## What's proved
 
 The proofs are about calls that return, and trust the store and sign-in. They stop at the values
@@ -197,11 +205,13 @@ These drawn cycles are tested too:
 | 3,000 weekly ones whose cleanup stops, with a silence of up to 30 days, half with an old purge | The rule for a cleanup that stops, with the rate and the day as closely as above, and no false jump |
 | 1,000 weekly ones whose cleanup goes on through such a silence | No growth, day or jump |
 | 2,400 with two purges, half with one day in 10 missing | The rule for two purges, with the rate, the jumps and the day as closely as above |
+| 2,800 weekly ones with a quiet week, half of them growing | The period and no jump, and the rate and the day as closely as above |
+| 600 weekly ones with a purge and a later addition | Both jumps, within a tenth |
 | 1,400 level ones whose turns begin early or late | No day |
 | 2,800 level, noisy ones with a silence or no weekends | No growth |
 | 1,000 that are cleaned at a threshold, and read every hour | No day within 90, and growth on at most 10 |
 
-An irregular level cycle, such as one with a quiet week, can still list jumps that didn't happen.
+An irregular level cycle, such as one whose turns begin late, can still list jumps that didn't happen.
 
 Which pool each volume is in is tested against a plain model, with late and repeated reports and
 power failures, and for every order of three reports. Judging past forecasts, each role's rights,

@@ -5,6 +5,7 @@ import ./jumps { Jump }
 import ./level_peaks
 import ./monthly_cycle
 import ./outliers
+import ./quiet_weeks
 import ./rhythm
 import ./series { Point }
 import ./shifted_cycle
@@ -62,11 +63,11 @@ pub fn analyze(daily_peaks: [Peak]) -> Analysis? {
   if finished[finished.size - 1].day - finished[0].day < days_to_learn { return none }
 
   proof level_peaks.repeating_is_level(finished)
-  found = explain(daily_peaks)
+  ordinary = quiet_weeks.leave_out(finished.map(as_point))
+  found = explain(daily_peaks, ordinary)
   top = daily_peaks.max_by(peak => peak.bytes)?.bytes else panic("there are peaks")
   if found.growth is some(growth) {
-    period =
-      period_without_growth(finished.map(as_point), growth.rate, found.peaks) else return found
+    period = period_without_growth(ordinary, growth.rate, found.peaks) else return found
     return repeating_cycle(daily_peaks, period, top)
   }
 
@@ -114,7 +115,8 @@ fn is_usual_move(jump: Jump, days: [Peak], period: Int) -> Bool {
   }))
 }
 
-fn explain(daily_peaks: [Peak]) -> Analysis {
+// `ordinary` has the finished days, apart from those of a quiet week.
+fn explain(daily_peaks: [Peak], ordinary: [Point]) -> Analysis {
   require daily_peaks.size > fewest_days
   claim result.level.day == daily_peaks[daily_peaks.size - 1].day
   claim if result.growth is not none {
@@ -122,41 +124,42 @@ fn explain(daily_peaks: [Peak]) -> Analysis {
   }
 
   points = daily_peaks.map(as_point)
-  (finished, newest) = (points[..points.size - 1], points[points.size - 1])
+  (finished, newest) = (daily_peaks[..points.size - 1], points[points.size - 1])
 
   // Two purges, a stopped cleanup and a fitted cycle each explain why usage may be near an old
   // peak, so their growth stands unless it has come back to exactly its highest level.
-  has_returned = not level_peaks.find_returns(daily_peaks[..finished.size], 0).is_empty()
-  two_falls = two_purges.judge(finished, newest)
+  has_returned = not level_peaks.find_returns(finished, 0).is_empty()
+  two_falls = two_purges.judge(ordinary, newest)
   if two_falls is some(:one_time(separated)) and not has_returned {
     context = trend.Context { jump_days: separated.jumps.map(jump => jump.by_day) }
-    purged = fit_trend(without_cycle(separated), context, finished, newest)
+    purged = fit_trend(without_cycle(separated), context, ordinary, newest)
     if purged.growth is not none { return purged }
   }
 
   may_be_level = has_returned or two_falls is some(:level(_, _))
-  if not may_be_level and stopped_cleanup.find_overflow(finished) is some(overflow) {
+  if not may_be_level and stopped_cleanup.find_overflow(ordinary) is some(overflow) {
     parts = Parts { ..without_rhythm(overflow.points), cycle_rate: overflow.usual_rate }
-    overflowing = estimate(parts, finished, newest)
+    overflowing = estimate(parts, ordinary, newest)
     if overflowing.growth is not none { return overflowing }
   }
 
-  if fit_cycle(finished) is some(parts) {
-    fitted = estimate(parts, finished, newest)
+  if fit_cycle(ordinary) is some(parts) {
+    fitted = estimate(parts, ordinary, newest)
     if fitted.growth is none or not has_returned { return fitted }
   }
 
-  estimated = estimate(take_apart(finished), finished, newest)
+  has_quiet_week = ordinary.size < finished.size
+  estimated = estimate(take_apart(ordinary, has_quiet_week), ordinary, newest)
   growth = estimated.growth else return estimated
   climb = growth.rate * F64(newest.day - estimated.peaks[0].day)
-  returns = returns_that_disprove(daily_peaks[..finished.size], climb, estimated.jumps)
+  returns = returns_that_disprove(finished, climb, estimated.jumps)
   if not returns.is_empty() { return returning_cycle(points, returns) }
   if two_falls is some(:level(one, other)) {
     return level_cycle(points, other.day - one.day, [one, other])
   }
 
   swing = estimated.cycle?.swing else return estimated
-  wavering = wavering_returns(daily_peaks[..finished.size], swing, climb)
+  wavering = wavering_returns(finished, swing, climb)
   if wavering.is_empty() { estimated } else { returning_cycle(points, wavering) }
 }
 
@@ -374,10 +377,12 @@ fn without_cycle(separated: jumps.Separated) -> Parts {
   Parts { days: separated.points, jumps: separated.jumps, cycle: none, peaks: separated.points }
 }
 
-fn take_apart(points: [Point]) -> Parts {
+fn take_apart(points: [Point], has_quiet_week: Bool) -> Parts {
   if shifted_cycle.find_climbing(points) is some(climbing) { return parts_of(climbing) }
 
-  schedule = rhythm.find(points) else return without_rhythm(points)
+  // A quiet week shows that there's a weekly rhythm, but may leave too few days to find it in.
+  schedule = (rhythm.find(points) else if has_quiet_week { rhythm.weekly(points) } else { none })
+    else return without_rhythm(points)
   if stopped_cleanup.points_since(schedule, points) is some(since) { return without_rhythm(since) }
 
   cycle = Cycle { period: schedule.period(), swing: schedule.swing() }

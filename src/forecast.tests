@@ -934,3 +934,21 @@ test "a purge and a later addition that move the troughs too are still jumps" {
   [purge, addition] = forecast.evidence.jumps else panic("there aren't two jumps")
   expect is_within_a_tenth(F64(purge.bytes), -size) and is_within_a_tenth(F64(addition.bytes), size)
 }
+
+test "a holiday may start on any day of the week" {
+  (start, today) = (each(35..42), each(56..70))
+  forecast_in_gb(
+    today,
+    1000,
+    day => 500 + 2 * day + if 0 <= day - start < 7 { 0 } else { 50 * (day % 7) },
+  ).expect_to_tell(Truth { period: 7, rate: 2 * gb, days_remaining: 100 - today })
+}
+
+test "two quiet weeks are holidays, but one in every four is a longer cycle" {
+  (quiet, period) = each((Set.of([5, 11]), 7), (Set.of([3, 7, 11, 15]), 28))
+  forecast_in_gb(
+    126,
+    1100,
+    day => 500 + 2 * day + if quiet.has(day / 7) { 0 } else { 50 * (day % 7) },
+  ).expect_to_tell(Truth { period, rate: 2 * gb, days_remaining: 24 })
+}

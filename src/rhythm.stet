@@ -81,8 +81,11 @@ pub fn find(points: [Point]) -> Rhythm? {
   with_period(try find_period(changes), changes, points)
 }
 
-// Takes the period for granted, so it needs less history than `find` does.
-pub fn weekly(points: [Point]) -> Rhythm? { with_period(7, daily_changes(points), points) }
+// Tries only the period of a week, so it needs less history than `find` does.
+pub fn weekly(points: [Point]) -> Rhythm? {
+  rhythm = try with_period(7, daily_changes(points), points)
+  if rhythm.was_kept(points) { rhythm } else { none }
+}
 
 // Going by each day's change, and not its level, keeps a trend or a jump from hiding the period.
 fn daily_changes(points: [Point]) -> Map<Int, F64> {

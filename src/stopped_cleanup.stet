@@ -29,11 +29,7 @@ pub fn find_overflow(points: [Point]) -> Overflow? {
   cycling = points.filter(point => point.day <= points[last_fall].day + 7)
   if cycling.size == points.size { return none }
 
-  if rhythm.weekly(cycling) is some(weekly) and weekly.was_kept(cycling) {
-    return overflow(weekly, points)
-  }
-
-  schedule = try rhythm.find(cycling)
+  schedule = try (rhythm.weekly(cycling) else rhythm.find(cycling))
   if schedule.was_kept(cycling) { overflow(schedule, points) } else { none }
 }
 
