@@ -952,3 +952,15 @@ test "two quiet weeks are holidays, but one in every four is a longer cycle" {
     day => 500 + 2 * day + if quiet.has(day / 7) { 0 } else { 50 * (day % 7) },
   ).expect_to_tell(Truth { period, rate: 2 * gb, days_remaining: 24 })
 }
+
+test "an addition that hides a cleanup isn't growth once usage is back at its level peaks" {
+  (size, today) = (each(305, 325, 375, 395), each(77..=90))
+  forecast = forecast_of(
+    today + 1,
+    day => (500 + 50 * (day % 7) - step_at(day, 61, size) + step_at(day, 70, size)) * gb
+      + day * day % 11 * gb / 10,
+    _ => 850 * gb,
+  )
+
+  expect forecast.evidence.growth is none and forecast.outlook == Outlook {}
+}

@@ -20,7 +20,7 @@ pub fn points_since(schedule: Rhythm, points: [Point]) -> List<Point>? {
 // Usage has climbed along `points`, past the peaks of a cycle that used to fill at `usual_rate`.
 pub data Overflow { points: List<Point>, usual_rate: F64 }
 
-// Returns none unless a cleanup has stopped, and usage has climbed further than it ever let it.
+// Returns none unless a cleanup has stopped, and usage has climbed further than it used to.
 pub fn find_overflow(points: [Point]) -> Overflow? {
   // A long climb would outnumber the days of the cycle, so stop a week after the last large fall.
   falls = series.map_pairs(points, (a, b) => a.bytes - b.bytes)
@@ -50,10 +50,25 @@ fn overflow(schedule: Rhythm, points: [Point]) -> Overflow? {
   climb = evened(if is_in_line { [last.trough] + since } else { since }, filling)
 
   due = last.trough.day + schedule.period()
-  may_be_hidden = jumps.separate(climb).jumps
-    .any(jump => jump.after_day < due + days_of_grace and due - days_of_grace <= jump.by_day)
+  may_be_hidden = has_jump_near(due, climb, series.roughness(points))
   if not last.is_overdue(schedule, since, may_be_hidden) { return none }
   Overflow { points: climb, usual_rate: filling.drift }
+}
+
+// An addition that's about as large as the cleanup that it hides leaves only a small kink, so less
+// counts as a jump on the very day.
+fn has_jump_near(due: Int, climb: [Point], noise: F64) -> Bool {
+  found = jumps.separate(climb).jumps
+  if found.any(
+    jump => jump.after_day < due + days_of_grace and due - days_of_grace <= jump.by_day
+  ) {
+    return true
+  }
+
+  before = climb.last_where(point => point.day < due) else return false
+  on_the_day = climb.first_where(point => point.day == due) else return false
+  rate = series.median(series.map_pairs(climb, series.slope))
+  (series.slope(before, on_the_day) - rate).abs() > max(rate / 4.0, 8.0 * noise)
 }
 
 // Takes out the slow and fast days of `filling`, such as weekends, if the climb has them too. It
