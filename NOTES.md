@@ -1,24 +1,7 @@
 # Notes
 
 ## Open questions
-The spec doesn't settle these. Each says what's built, and then the alternative.
-1. Should a disk that's still learning be warned of? It gets no day for 16 days however fast it
-   fills, so it ranks below one that's due in ten years. A provisional day would also flag every new
-   disk that has a cycle.
-2. Should a purge in a monthly cycle's first four months hide its growth? It usually does. Guessing sooner would call
-   more level cycles growth. Such forecasts could be marked as uncertain instead.
-3. Is a cleanup that frees less than usual a jump? It can be taken for one, and then a disk with
-   level peaks may be due until its next peak. Waiting for that peak would end those alarms, and the
-   early warning of a real addition too.
-4. Should a cycle whose growth speeds up be followed sooner? That takes about four peaks, and its
-   day is too late until then. Fewer would let one busy week set the rate.
-5. How little growth counts? None under a thousandth of the usage does, and in a noisy cycle, growth
-   of under a fiftieth of the swing may not. A disk with less room than that can fill unwarned. A
-   plain warning at some percentage full would cover it.
-6. Is usage that wanders at random growing? It's called that while it drifts up. A stricter test
-   would delay real warnings.
-7. Should a mistaken reading be withdrawable? Only retiring its equipment removes it, along with the
-   whole history.
+None.
 
 ## Rules that must always hold
 1. Enlarging a disk never appears as a drop in bytes used.
@@ -49,6 +32,7 @@ Readings
   An older reading is counted in the reply as `too_old`, even if the newest comes after it in its
   list.
 - Readings may come in any order. Of two with one time, the one with less room counts as the later.
+- A reading can't be withdrawn. Only retiring its equipment removes it, with the whole history.
 - A report is saved whole or not at all. It's refused if a reading is over an hour in the future.
 - A report can have 250 volumes and pools, in 1 MiB. A customer can have 20,000, and 1,000 keys. A
   size is under 2^53 bytes, and a name is up to 255 bytes.
@@ -63,6 +47,8 @@ Readings
 Forecasts
 - A trend needs five finished days that span two weeks. The newest day counts as unfinished, so it
   can raise the peak level, but a purge lowers it only after a whole day at the new level.
+- A disk that's still learning gets no day, however fast it fills, unless it's full. So it ranks
+  below one that's due in ten years.
 - A longer cycle may look like growth until its second peak.
 - Storage is due when its peaks reach its capacity, so a cycle's day can be up to a cycle early.
   It's due at once if it's full or its peaks already reach that high, even in a trough.

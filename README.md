@@ -74,7 +74,7 @@ With less than four cycles of history, or less than a whole cycle on each side o
 fit is made: a move is a jump only if it stands out from the others. A purge can then pass for a
 cleanup and hide growth, and an addition can pass for growth. So a monthly disk may go without its
 warning for about a month after a purge. The same rule applies if there's a second jump, or if
-over three days are out of line by more than a tenth of the swing.
+over three days, other than a quiet week's, are out of line by more than a tenth of the swing.
 
 Usage that has come back to exactly its highest level is taken as level, as described below, until
 it goes higher. And if the peaks aren't growing, no jump is listed where the whole history has
@@ -135,6 +135,19 @@ The period is 7, no jump is listed for it, and the status, rate and day are as t
 Until then it may pass for a purge, or give a growing disk the wrong day. A real purge and a later
 real addition, which move the troughs too, are still jumps.
 
+## Limits of a forecast
+
+- A purge in a monthly cycle's first four months usually hides its growth.
+- A cleanup that frees less than usual can be taken for a jump. A disk with level peaks may then be
+  due until its next peak.
+- An addition that's about as large as a cleanup, on that cleanup's day, looks like one that has
+  stopped. The disk may be `growing` until the next one runs.
+- A cycle whose growth speeds up takes about four peaks to show it, and its day is too late until
+  then.
+- In a noisy cycle, growth of under a fiftieth of the swing may not count, and none under a
+  thousandth of the usage does. A disk with less room than that can fill unwarned.
+- Usage that wanders at random is often called `growing` while it drifts up.
+
 ## What's proved
 
 The proofs are about calls that return, and trust the store and sign-in. They stop at the values
@@ -157,7 +170,8 @@ that a valid report or a request for the list is never refused.
   the cycle, since it isn't finished, and count only days that have readings. Peaks that aren't
   growing are never put higher than usage has been, unless a listed jump came after the last fitted
   peak. Cycles with noise, a jump, missing days or months of unequal length are otherwise only
-  tested. So is finding growth: no claim says that a growing disk is ever warned of.
+  tested. So is finding growth: no claim says that a growing disk is ever warned of. The rules for
+  two purges, a cleanup that stops and a quiet week are only tested too.
 - **Privacy.** A customer's equipment and history can be read only for staff, that customer's users
   and its agents' keys, and by the rules on saved data. The list draws on just what its caller may
   see. Neither a forecast nor its refusal tells whether another customer's equipment exists. A
@@ -184,8 +198,7 @@ that a valid report or a request for the list is never refused.
 
 The statistics are tested on made-up disks, and haven't seen real ones. Where peaks are only roughly
 level, they can be wrong: the tests allow false growth on 1 in 1,000 noisy disks, or 1 in 100 that
-also have a jump or missing days. Usage that wanders at random is often reported as growing while it
-drifts up.
+also have a jump or missing days.
 
 That a jump neither hides nor fakes growth is tested on 2,800 drawn cycles, which must all be right.
 Half have noise, of up to a twentieth of a cycle's growth, or 0.5% of the swing if they're level.
@@ -196,22 +209,23 @@ peaks, which must all be right. Half have noise, of up to a day's growth, or 1 G
 Another 4,400 level ones, with 64 to 121 days of history, must never be called growth or given a
 day. If the first two months include February, a steep climb can still be listed as a jump.
 
-These drawn cycles are tested too:
+These drawn disks are tested too:
 
-| Cycles | What's required |
+| Disks | What's required |
 |-|-|
-| 1,400 growing ones of up to 31 days, half with one day in 20 missing | The period, and the rate and the day as closely as above |
+| 1,400 growing cycles of up to 31 days, half with one day in 20 missing | The period, and the rate and the day as closely as above |
 | 600 whose cleanup stops or goes on, with a silence of up to four days | The exact day, or none |
 | 3,000 weekly ones whose cleanup stops, with a silence of up to 30 days, half with an old purge | The rule for a cleanup that stops, with the rate and the day as closely as above, and no false jump |
 | 1,000 weekly ones whose cleanup goes on through such a silence | No growth, day or jump |
-| 2,400 with two purges, half with one day in 10 missing | The rule for two purges, with the rate, the jumps and the day as closely as above |
+| 2,400 that grow steadily and have two purges, half with one day in 10 missing | The rule for two purges, with the rate, the jumps and the day as closely as above |
 | 2,800 weekly ones with a quiet week, half of them growing | The period and no jump, and the rate and the day as closely as above |
 | 600 weekly ones with a purge and a later addition | Both jumps, within a tenth |
 | 1,400 level ones whose turns begin early or late | No day |
 | 2,800 level, noisy ones with a silence or no weekends | No growth |
 | 1,000 that are cleaned at a threshold, and read every hour | No day within 90, and growth on at most 10 |
 
-An irregular level cycle, such as one whose turns begin late, can still list jumps that didn't happen.
+An irregular level cycle, such as one whose turns begin late, can still list jumps that didn't
+happen.
 
 Which pool each volume is in is tested against a plain model, with late and repeated reports and
 power failures, and for every order of three reports. Judging past forecasts, each role's rights,
