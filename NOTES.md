@@ -1,13 +1,15 @@
 # Notes
 
 ## Open questions
-None.
+- When has a level cycle of over 35 days "repeated", so that it holds a surge back? Readings can't
+  tell it from two old runaways of one height. For now, two peaks within a twentieth of the swing of
+  each other are enough, if neither end of the history goes twice their spacing without one.
 
 ## Rules that must always hold
 1. Enlarging a disk never appears as a drop in bytes used.
 2. A volume's forecast is never later than that of the pool it depends on.
 3. A repeating cycle with level peaks below capacity is never reported as growth, or given a day of
-   its own. README.md says which cycles.
+   its own, except by a surge that has passed those peaks. README.md says which cycles.
 4. Customers see only their own equipment, and an agent reports only for its own customer.
 5. Whatever will likely fill first is at the top of the list.
 6. A reading that was acknowledged isn't lost, and sending it again changes nothing.
@@ -22,6 +24,10 @@ None.
     level and usage hasn't passed them. README.md gives the rule. Rule 3 comes first here too.
 12. A silence never hides a stopped weekly cleanup once five days of readings have followed it and
     the cleanup is four days overdue. README.md gives the rule. Rule 3 comes first here too.
+13. Surging storage, and each volume in it, is never shown as due later than its surge's day.
+14. One rise between two readings of otherwise level usage is never a surge. Nor is a repeating
+    cycle that stays within its level peaks. README.md says which cycles.
+15. The order in which readings arrive never changes a surge.
 
 ## Other rules
 Readings
@@ -31,6 +37,9 @@ Readings
 - Days are UTC. Each keeps its peak and its last reading, for the 182 days up to the newest reading.
   An older reading is counted in the reply as `too_old`, even if the newest comes after it in its
   list.
+- Each UTC hour keeps its last reading, for the 48 hours up to and including the newest reading's.
+- Data that was saved before hours were kept has only each day's last reading, and can surge from
+  its next one. If one of its other readings is sent again, it fills in its hour, as a late one does.
 - Readings may come in any order. Of two with one time, the one with less room counts as the later.
 - A reading can't be withdrawn. Only retiring its equipment removes it, with the whole history.
 - A report is saved whole or not at all. It's refused if a reading is over an hour in the future.
@@ -47,13 +56,14 @@ Readings
 Forecasts
 - A trend needs five finished days that span two weeks. The newest day counts as unfinished, so it
   can raise the peak level, but a purge lowers it only after a whole day at the new level.
-- A disk that's still learning gets no day, however fast it fills, unless it's full. So it ranks
-  below one that's due in ten years.
+- A disk that's still learning gets no day unless it's full or surging. So it ranks below one that's
+  due in ten years.
 - A longer cycle may look like growth until its second peak.
 - Storage is due when its peaks reach its capacity, so a cycle's day can be up to a cycle early.
   It's due at once if it's full or its peaks already reach that high, even in a trough.
 - No day is given that's over ten years away. Shrinking usage is `steady`.
-- Those with equal days remaining, or none, are ranked fullest first.
+- Among equal days remaining, whatever is full or in a full pool comes first. Surges follow, by the
+  sooner `full_at` of their own and their pool's, and then the rest. Other ties go fullest first.
 - A jump takes up to three days. A longer climb is growth, and so are three rises of about one size.
 - In a cycle that isn't growing, a move that usage has made before isn't a jump, unless it sets a
   record. So an addition that looks like an early refill is warned of only once they differ.
@@ -77,6 +87,16 @@ Forecasts
 - Once the weeks before a quiet one are too old to be kept, the three after it stand in for them.
 - A silent agent's days remaining go on counting down, to 0.
 - The evidence lists the last ten resizes, each found by comparing two days' last readings.
+
+Surges
+- A surge outranks every status but `full`, even where a rule promises `growing`. The evidence, the
+  latest day, past forecasts and accuracy are the trend's alone.
+- If days are missing, the usual pace's three peaks in a row are three that were seen, and each step
+  is spread over the days between them.
+- The two paces are compared exactly, before `full_at` is rounded.
+- A cycle of up to 35 days holds a surge back as a longer one does, if missing days may have hidden
+  its last peak. So does one of a few hours that has repeated exactly, even on a disk's first day.
+- An empty `surging=` is refused, like any other value but `true` and `false`.
 
 Accuracy
 - One forecast a week is kept, as it stood after a report. A history that's posted all at once
