@@ -1,9 +1,11 @@
-// What's kept of a volume's or a pool's readings: a summary of each UTC day, for 26 weeks.
+// What's kept of a volume's or a pool's readings: a summary of each UTC day, for 26 weeks, and
+// the last reading of each hour, for two days.
 import json { Json }
 import time { Date, DayNumber }
 import server/store
 
 pub const days_kept = 182
+const hours_kept = 48
 
 // The limit is the largest number that every JSON reader keeps exact, which is about 9 PB.
 pub type ByteCount = Int where 0 <= it < 1 << 53
@@ -22,10 +24,16 @@ fn Reading.supersedes(self, other: Reading) -> Bool {
   room < other_room or (room == other_room and @used_bytes > other.used_bytes)
 }
 
+// It's from the same hour as `other`, and isn't the earlier of the two.
+fn Reading.stands_for(self, other: Reading) -> Bool {
+  hour_of(@at) == hour_of(other.at) and not other.supersedes(self)
+}
+
 pub data Day { number: DayNumber, peak: ByteCount, was_full: Bool, last: Reading }
 
-// The days are in order. One that had no readings is left out.
-pub type History { pub readonly days: List<Day> = [] }
+// The days are in order. One that had no readings is left out. `hours` has the last reading of each
+// recent hour, in order, apart from those that are their day's last.
+pub type History { pub readonly days: List<Day> = [], hours: List<Reading> = [] }
   claim every i in 1..@days.size { @days[i - 1].number < @days[i].number }
   claim every day in @days {
     day.number == day_of(day.last.at) and day.last.used_bytes <= day.peak
@@ -38,8 +46,24 @@ pub fn History.new() -> History { History {} }
 
 pub fn day_of(moment: Moment) -> DayNumber { time.date(moment).day_number() }
 
-// The reading counts toward its day, unless it's 182 days older than the newest.
+fn hour_of(moment: Moment) -> Int { moment.seconds().floor_div(3600) }
+
+// The reading counts toward its day, unless it's 182 days older than the newest, and toward its
+// hour, if that's one of the last 48.
 pub spec fn History.accounts_for(self, reading: Reading) -> Bool {
+  @has_day_of(reading) and @has_hour_of(reading)
+}
+
+spec fn History.has_hour_of(self, reading: Reading) -> Bool {
+  @is_too_old(reading)
+    or not @is_recent(reading.at)
+    or (any day in @days {
+      day.number == day_of(reading.at) and day.last.stands_for(reading)
+    })
+    or any kept in @hours { kept.stands_for(reading) }
+}
+
+spec fn History.has_day_of(self, reading: Reading) -> Bool {
   (@days.last() is some(newest) and newest.number - day_of(reading.at) >= 182)
     or any day in @days { day.includes(reading) }
 }
@@ -54,6 +78,12 @@ spec fn Day.includes(self, reading: Reading) -> Bool {
 
 pub fn History.is_too_old(self, reading: Reading) -> Bool {
   @days.last() is some(newest) and day_of(reading.at) <= newest.number - days_kept
+}
+
+// Whether `moment` is in the 48 hours up to and including the newest reading's, or is later.
+pub fn History.is_recent(self, moment: Moment) -> Bool {
+  newest = @days.last() else return true
+  hour_of(moment) > hour_of(newest.last.at) - hours_kept
 }
 
 // Readings may come in any order, and more than once.
@@ -73,9 +103,27 @@ pub fn History.record(edit self, reading: Reading) {
   // Rule 1. What it does to the usage on record doesn't depend on any capacity.
   claim @peaks() == with_usage((old self).peaks(), day_of(reading.at), reading.used_bytes)
 
-  proof days_are_in_order(self)
   if @is_too_old(reading) { return }
 
+  rival = @days.last_where(day => day.number == day_of(reading.at))?.last
+  is_newest = reading.at > (@days.last()?.last.at else reading.at)
+  @record_day(reading)
+  if is_newest { @hours = @hours.filter(kept => @is_recent(kept.at)) }
+
+  // Whichever of the two isn't the day's last may still be its own hour's.
+  other = rival else return
+  if hour_of(other.at) == hour_of(reading.at) { return }
+  @record_hour(if reading.at < other.at { reading } else { other })
+}
+
+fn History.record_hour(edit self, reading: Reading) {
+  if not @is_recent(reading.at) or @hours.any(kept => kept.stands_for(reading)) { return }
+  @hours.retain(kept => not reading.stands_for(kept))
+  @hours.insert(@hours.count(kept => kept.at < reading.at), reading)
+}
+
+fn History.record_day(edit self, reading: Reading) {
+  proof days_are_in_order(self)
   number = day_of(reading.at)
   at = @days.find_where(day => day.number >= number) else @days.size
   if at < @days.size and @days[at].number == number {
@@ -126,10 +174,15 @@ pub fn History.record_all(edit self, readings: [Reading]) -> Bool {
   claim result == not every reading in readings { (old self).accounts_for(reading) }
   claim result or identical(self, old self)
 
-  before = copy @days
+  before = copy self
   for reading in readings { @record(reading) }
 
-  @days != before
+  self != before
+}
+
+// The last reading of each day and of each recent hour, oldest first.
+pub fn History.readings(self) -> List<Reading> {
+  (@days.map(day => day.last) + @hours).sorted_by(reading => reading.at)
 }
 
 proof fn days_are_in_order(history: History) {

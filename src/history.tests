@@ -52,3 +52,43 @@ test "of two readings with one time, the one with less room is the last" {
   expect history_of([roomy, full]).days[0].last == full
   expect history_of([full, roomy]).days[0].last == full
 }
+
+fn at_minute(minute: Int, used_bytes: ByteCount = 1) -> Reading {
+  Reading { ..reading(0, used_bytes), at: Moment.epoch() + 1m * minute }
+}
+
+test "each hour's last reading is kept for 48 hours, and after that only each day's" {
+  start = each(0, -100 * 24 * 60)
+  history = history_of(List.filled_by(2 * 80 + 1, i => at_minute(start + 30 * i)))
+  minutes = [23 * 60 + 30] + List.filled_by(47, i => (33 + i) * 60 + 30) + [80 * 60]
+  expect history.readings() == minutes.map(minute => at_minute(start + minute))
+}
+
+test "the readings that are kept are the last of their hour or day" (drawn: List<(u8, u8)>) {
+  spacing = each(1, 7, 25)
+  sent = drawn.map(((time, used)) => at_minute(Int(time) * spacing, Int(used) % 3))
+  in_order = sent.sorted_by(it => (it.at, it.used_bytes))
+  var kept = List<Reading>()
+  for i, it in in_order {
+    hour = it.at.round_down(1h)
+    is_recent = in_order[in_order.size - 1].at < hour + 48h
+    end = if is_recent { hour + 1h } else { it.at.round_down(24h) + 24h }
+    if in_order[i + 1..].all(later => later.at >= end) { kept.push(it) }
+  }
+
+  history = history_of(sent)
+  expect history.readings() == kept
+  expect history == history_of(in_order) and history == history_of(sent.reversed() + sent)
+}
+
+test "a late reading that changes only its hour is a change, the first time" {
+  var history = history_of([reading(9, 40), reading(11, 50)])
+  expect history.record_all([reading(10, 45)]) and not history.record_all([reading(10, 45)])
+}
+
+test "a history that was saved without hours keeps its newest reading when the next comes" {
+  var history = History { days: history_of([reading(23, 1), reading(33, 2), reading(34, 3)]).days }
+  expect not history.record_all([reading(34, 3)])
+  history.record(reading(35, 4))
+  expect history.readings() == [reading(23, 1), reading(34, 3), reading(35, 4)]
+}
