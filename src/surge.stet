@@ -1,0 +1,110 @@
+// Whether usage is rising so much faster than usual that storage will soon fill. The trend takes
+// days to notice that, since it has to tell growth from jumps and cycles.
+import json { Json }
+import ./history { ByteCount, Capacity, History, Peak, Reading }
+
+// `since` is the time of the earliest of the three readings that gave its pace.
+pub data Surge { bytes_per_day: Int, since: Moment, full_at: Moment }
+pub Surge is Json
+
+// The least time between a pace's readings, and how soon that pace has to use the remaining room.
+table Scale | step: Duration | horizon: Duration {
+  hours     | 50m            | 24h
+  days      | 23h            | 14 * 24h
+}
+
+// Each is a count of days.
+const usual_from = 49
+const usual_until = 14
+const peaks_to_pass = 35
+
+// A rise over a time. It's kept as a fraction, so that paces compare exactly.
+data Pace { bytes: Int, micros: Int } where -(1 << 53) < bytes < 1 << 53 and 1 <= micros <= 1 << 60
+
+const standstill = Pace { bytes: 0, micros: 1 }
+
+fn Pace.new(bytes: Int, time: Duration) -> Pace { Pace { bytes, micros: time.micros() } }
+
+fn Pace.exceeds(self, other: Pace, times: u8 = 1) -> Bool {
+  i128(@bytes) * other.micros > i128(other.bytes) * @micros * times
+}
+
+fn slower(one: Pace, other: Pace) -> Pace {
+  if one.exceeds(other) { other } else { one }
+}
+
+// The pace of the last two steps, which began at `since`.
+data Climb { pace: Pace, since: Moment }
+
+pub fn find(past: History) -> Surge? {
+  (readings, peaks) = (past.readings(), past.peaks())
+  newest = try past.days.last()?.last
+  if newest.is_full() { return none }
+
+  by_hours = alarming_climb(readings, peaks, newest, :hours)
+  by_days = alarming_climb(readings, peaks, newest, :days)
+  surge_of(try faster(by_hours, by_days), newest)
+}
+
+fn faster(first: Climb?, second: Climb?) -> Climb? {
+  one = first else return second
+  if second is some(other) and other.pace.exceeds(one.pace) { other } else { one }
+}
+
+fn alarming_climb(readings: [Reading], peaks: [Peak], newest: Reading, scale: Scale) -> Climb? {
+  middle = try step_back(readings, newest, scale.step)
+  earliest = try step_back(readings, middle, scale.step)
+  pace = slower(pace_between(earliest, middle), pace_between(middle, newest))
+  if Pace(room_of(newest), scale.horizon).exceeds(pace) { return none }
+  if not pace.exceeds(usual_pace(peaks, history.day_of(newest.at)), times: 2) { return none }
+
+  first_day = history.day_of(earliest.at)
+  to_pass = peaks.filter(peak => first_day - peaks_to_pass <= peak.day < first_day)
+  if not to_pass.all(peak => is_well_past(newest, peak.bytes)) { return none }
+
+  Climb { pace, since: earliest.at }
+}
+
+fn step_back(readings: [Reading], from: Reading, step: Duration) -> Reading? {
+  readings.last_where(reading => from.at - reading.at >= step)
+}
+
+fn pace_between(from: Reading, to: Reading) -> Pace {
+  Pace(to.used_bytes - from.used_bytes, to.at - from.at)
+}
+
+fn room_of(reading: Reading) -> Int { reading.capacity_bytes - reading.used_bytes }
+
+// The fastest that the daily peaks rose twice in a row, before any surge that's still going on.
+fn usual_pace(peaks: [Peak], today: Int) -> Pace {
+  earlier = peaks.filter(peak => today - usual_from <= peak.day <= today - usual_until)
+  var fastest = standstill
+  for i in 2..earlier.size {
+    pace =
+      slower(daily_pace(earlier[i - 2], earlier[i - 1]), daily_pace(earlier[i - 1], earlier[i]))
+    if pace.exceeds(fastest) { fastest = pace }
+  }
+
+  fastest
+}
+
+fn daily_pace(from: Peak, to: Peak) -> Pace {
+  Pace(to.bytes - from.bytes, 24h * (to.day - from.day))
+}
+
+// By a twentieth of the capacity, or half the room that the peak would leave.
+fn is_well_past(newest: Reading, peak: ByteCount) -> Bool {
+  lead = newest.used_bytes - peak
+  lead > 0 and (20 * lead >= newest.capacity_bytes or 2 * lead >= newest.capacity_bytes - peak)
+}
+
+fn surge_of(climb: Climb, newest: Reading) -> Surge {
+  Pace { bytes, micros } = climb.pace
+  until_full =
+    room_of(newest).mul_div(micros, bytes, :ceiling) else panic("it fills within 14 days")
+  Surge {
+    bytes_per_day: bytes.mul_div(24h.micros(), micros, :floor) else panic("a step is 50 minutes"),
+    since: climb.since,
+    full_at: (newest.at + 1us * until_full).round_up(1s),
+  }
+}
