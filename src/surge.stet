@@ -2,6 +2,7 @@
 // days to notice that, since it has to tell growth from jumps and cycles.
 import json { Json }
 import ./history { ByteCount, Capacity, History, Peak, Reading }
+import ./level_peaks
 
 // `since` is the time of the earliest of the three readings that gave its pace.
 pub data Surge { bytes_per_day: Int, since: Moment, full_at: Moment }
@@ -43,7 +44,33 @@ pub fn find(past: History) -> Surge? {
 
   by_hours = alarming_climb(readings, peaks, newest, :hours)
   by_days = alarming_climb(readings, peaks, newest, :days)
-  surge_of(try faster(by_hours, by_days), newest)
+  climb = try faster(by_hours, by_days)
+
+  // Rule 14. On a disk's first day, only its hours can show that it has a cycle.
+  hours = readings
+    .filter(reading => past.is_recent(reading.at))
+    .map(reading => Peak { day: history.day_of(reading.at), bytes: reading.used_bytes })
+  if is_within_exact_cycle(peaks, newest) or is_within_exact_cycle(hours, newest) { return none }
+
+  surge_of(climb, newest)
+}
+
+// The last of `usage` is from the newest reading's day or hour, which isn't finished.
+fn is_within_exact_cycle(usage: [Peak], newest: Reading) -> Bool {
+  finished = usage[..usage.size - 1]
+  finished.any(peak => peak.bytes >= newest.used_bytes)
+    and level_peaks.find_period(finished, 0) is not none
+}
+
+// Whether `earlier` has a level cycle that reaches `used_bytes`, and whose last peak may not be
+// among the 35 days' that a surge has to pass. A short cycle that was seen to miss its peak is
+// over.
+fn is_within_unseen_cycle(earlier: [Peak], used_bytes: ByteCount, has_missing_days: Bool) -> Bool {
+  heights = earlier.map(peak => peak.bytes)
+  (top, bottom) = (heights.max() else return false, heights.min() else return false)
+  used_bytes <= top
+    and level_peaks.find_returns(earlier, (top - bottom) / 20)
+      .any(back => has_missing_days or back.to.day - back.from.day > peaks_to_pass)
 }
 
 fn faster(first: Climb?, second: Climb?) -> Climb? {
@@ -59,8 +86,12 @@ fn alarming_climb(readings: [Reading], peaks: [Peak], newest: Reading, scale: Sc
   if not pace.exceeds(usual_pace(peaks, history.day_of(newest.at)), times: 2) { return none }
 
   first_day = history.day_of(earliest.at)
-  to_pass = peaks.filter(peak => first_day - peaks_to_pass <= peak.day < first_day)
+  earlier = peaks.filter(peak => peak.day < first_day)
+  to_pass = earlier.filter(peak => peak.day >= first_day - peaks_to_pass)
   if not to_pass.all(peak => is_well_past(newest, peak.bytes)) { return none }
+  if is_within_unseen_cycle(earlier, newest.used_bytes, to_pass.size < peaks_to_pass) {
+    return none
+  }
 
   Climb { pace, since: earliest.at }
 }

@@ -106,8 +106,87 @@ test "the largest sizes give an exact answer" {
   }
 }
 
-// The rule in the owner's words, worked out from every reading that was sent. Their times are whole
-// minutes and all differ. A rate is some bytes and the minutes that they took.
+// Rests at 400 GB, and climbs to 800 GB in the last four days of each cycle.
+fn late_climb(day: Int, period: Int) -> Int { 400 + 100 * max(day % period - (period - 5), 0) }
+
+// Posts the readings one at a time, and returns the times of those after which there's a surge.
+fn surge_times(readings: [Reading]) -> List<Moment> {
+  var past = History()
+  readings.filter_map(reading => {
+    past.record(reading)
+    find(past).map(_ => reading.at)
+  })
+}
+
+test "a level cycle of up to 90 days that has repeated is no surge, even with noise or gaps" {
+  set_time_limit(120s)
+  (period, noise, misses_days) = (each(5..=90), each(0, 5 * gb), each(false, true))
+  var rng = random.new(u64(period))
+  start = rng.below(period)
+
+  // Its peaks are never missed, since it takes two of them to show that they're level.
+  sent = daily(4 * period, day => late_climb(start + day, period))
+    .filter(it => not misses_days or it.used_bytes == 800 * gb or rng.below(10) > 0)
+    .map(it => Reading { ..it, used_bytes: it.used_bytes + rng.between(-noise, noise) })
+
+  // Noise may take a peak past those that are still kept.
+  for at in surge_times(sent).filter(at => at >= on_day(2 * period)) {
+    kept = sent.filter(it => at - 182 * 24h < it.at <= at)
+    expect kept.max_by(it => it.used_bytes)?.at == at
+    expect noise > 0
+  }
+}
+
+test "a long cycle surges until it has repeated, and then only once its peaks are passed" {
+  sent = daily(180, day => if day == 180 { 900 } else { late_climb(day, 60) })
+  expect surge_times(sent) == [57, 58, 59, 117, 118, 119, 180].map(day => on_day(day))
+
+  higher = Reading { at: on_day(179), used_bytes: 800 * gb + 1, capacity_bytes: 1000 * gb }
+  expect surge_in(sent[..179] + [higher])?.bytes_per_day == 100 * gb
+}
+
+test "a long cycle is no surge, though its turns begin early or late" {
+  turns = each([60, 52, 65], [50, 70, 55], [61, 59, 62])
+  used = turns.flat_map(days => List.filled_by(days, day => late_climb(day, days)))
+  times = surge_times(daily(used.size - 1, day => used[day]))
+  expect times.all(at => at < on_day(turns[0] + turns[1]))
+}
+
+test "a short cycle is no surge after a silence that hid its peaks" {
+  (period, silent_days) = (each(7, 30), each(1..=80))
+  sent = daily(180, day => late_climb(day, period))
+    .filter(it => not (on_day(85) <= it.at < on_day(85 + silent_days)))
+  expect surge_times(sent).all(at => at < on_day(2 * period))
+}
+
+test "a short cycle that was seen to stop doesn't hold a surge back" {
+  sent = daily(142, day => if day < 90 { late_climb(day, 30) } else { runaway(day - 80) })
+  expect surge_in(sent)?.since == on_day(140)
+}
+
+test "one old runaway doesn't hold back the next, on any day as it nears the same height" {
+  sent = daily(115, day => 400 + 30 * if day <= 15 { day } else { max(day - 100, 0) })
+
+  // Day 106 is the first that leaves only 14 days' room.
+  expect surge_times(sent).last_items(10) == List.filled_by(10, i => on_day(106 + i))
+}
+
+test "a cycle of a few hours that has repeated is no surge, even on a disk's first day" {
+  period = each(5..=23)
+  sent = hourly(120, hour => late_climb(hour, period))
+  expect surge_times(sent).all(at => at < on_day(0, 2h * period))
+}
+
+test "a daily cycle is no surge once two days have shown its peaks, whatever its shape" {
+  var rng = random.new(u64(each(0..200)))
+  heights = List.filled_by(24, _ => rng.between(400, 990))
+  times = surge_times(hourly(120, hour => heights[hour % 24]))
+  expect times.all(at => at < on_day(2))
+}
+
+// The rule in the owner's words, apart from level cycles, worked out from every reading that was
+// sent. Their times are whole minutes and all differ. A rate is some bytes and the minutes that
+// they took.
 fn plain_surge(sent: [Reading]) -> Surge? {
   newest = try sent.max_by(it => it.at)
   (used, capacity) = (newest.used_bytes, newest.capacity_bytes)
