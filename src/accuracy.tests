@@ -103,3 +103,8 @@ test "a forecast is judged by whatever filling comes after it, and by none that 
   expect first.made_on == date_of(15)
   expect first.filled_on == if (day, hour) > (15, 12) { some(date_of(day)) } else { none }
 }
+
+test "a past forecast is the trend's, though the disk was surging when it was made" {
+  judged = live_through(first_days(68), day => 400 + 100 * max(day - 62, 0), _ => 1000)
+  expect judged.last()?.made_on == date_of(64) and judged.last()?.predicted_full_on is none
+}

@@ -6,11 +6,12 @@ import ./history { History, Reading, Resize }
 import ./level_peaks
 import ./outlook { Outlook }
 import ./series { rounded }
+import ./surge { Surge }
 
 // Some file systems report a slightly different capacity every day.
 const resizes_shown = 10
 
-pub type Status = unmeasured | learning | steady | cycling | growing | full
+pub type Status = unmeasured | learning | steady | cycling | growing | surging | full
 pub Status is Json
 
 pub data Growth { bytes_per_day: F64, slowest: F64, fastest: F64 }
@@ -28,15 +29,23 @@ pub data Evidence {
 
 pub Evidence is Json { writes_null = true }
 
+// `outlook` and `evidence` are the trend's alone, and past forecasts are taken from them.
 pub data Forecast {
   status: Status = :unmeasured,
   newest: Reading? = none,
   outlook: Outlook = Outlook {},
   evidence: Evidence = Evidence {},
+  surge: Surge? = none,
+}
+
+// The days that are shown. A surge may stop, so it has no say in the latest.
+pub fn Forecast.outlook_at(self, now: Moment) -> Outlook {
+  day: Int? = @surge.map(found => history.day_of(found.full_at))
+  @trend_at(now).limited_by(Outlook { earliest: day, likely: day })
 }
 
 // A reading from a fast clock may be dated tomorrow, but what's due at once is due today.
-pub fn Forecast.outlook_at(self, now: Moment) -> Outlook {
+fn Forecast.trend_at(self, now: Moment) -> Outlook {
   newest = @newest else return @outlook
   if @outlook.likely != history.day_of(newest.at) { return @outlook }
   today = history.day_of(now)
@@ -79,8 +88,9 @@ pub fn make(past: History) -> Forecast {
 
   newest = past.days.last()?.last else return Forecast {}
   found = analysis.analyze(past.peaks())
+  found_surge = surge.find(past)
   Forecast {
-    status: status_of(found, newest),
+    status: if found_surge is none { status_of(found, newest) } else { :surging },
     newest,
     outlook: outlook.project(found, newest),
     evidence: Evidence {
@@ -88,6 +98,7 @@ pub fn make(past: History) -> Forecast {
       days_observed: past.days.size,
       resizes: past.resizes().last_items(resizes_shown),
     },
+    surge: found_surge,
   }
 }
 

@@ -51,6 +51,8 @@ fn is_within_a_tenth(found: F64, real: Int) -> Bool {
   (found - F64(real)).abs() <= F64(real.abs()) / 10.0
 }
 
+fn Forecast.has_no_day(self) -> Bool { @outlook == Outlook {} and @surge is none }
+
 fn Forecast.expect_to_tell(self, truth: Truth) {
   expect @status == if truth.rate > 0 { Status.growing } else { Status.cycling }
   expect is_within_a_tenth(@evidence.growth?.bytes_per_day else 0.0, truth.rate)
@@ -62,11 +64,7 @@ fn Forecast.expect_to_tell(self, truth: Truth) {
     expect jump.after.day_number() < truth.jump_day <= jump.by.day_number()
   }
 
-  if truth.days_remaining is some(days) {
-    @expect_due_in(days)
-  } else {
-    expect @outlook == Outlook {}
-  }
+  if truth.days_remaining is some(days) { @expect_due_in(days) } else { expect @has_no_day() }
 }
 
 fn Forecast.expect_due_in(self, days: Int) {
@@ -361,7 +359,7 @@ test "four peaks that rise only because their months get longer aren't growth" {
     day_on("2026-03-31"),
     810,
   )
-  expect forecast.status is :cycling and forecast.outlook == Outlook {}
+  expect forecast.status is :cycling and forecast.has_no_day()
 }
 
 test "a level cycle that follows the calendar isn't growth, from its third month on" {
@@ -384,7 +382,7 @@ test "a level cycle that follows the calendar isn't growth, from its third month
     810 * gb,
     day => 500 * gb + used[day - first_day],
   )
-  expect forecast.evidence.growth is none and forecast.outlook == Outlook {}
+  expect forecast.evidence.growth is none and forecast.has_no_day()
 }
 
 test "a level cycle's steep last week isn't a jump, even if its months have been of one length" {
@@ -396,7 +394,7 @@ test "a level cycle's steep last week isn't a jump, even if its months have been
     day => (500 + 50 * max(0, days_since_cleanup(day, 8) - 24)) * gb + noise * (day * day % 7) / 6,
   )
 
-  expect forecast.status is :cycling and forecast.outlook == Outlook {}
+  expect forecast.status is :cycling and forecast.has_no_day()
   expect forecast.evidence.jumps.is_empty()
   expect forecast.evidence.cycle?.period_days is some(30 | 31)
   expect forecast.evidence.peak_bytes is some(peak) and 800 * gb <= peak <= 800 * gb + noise
@@ -428,7 +426,7 @@ test "a missing day neither makes that last week a jump, nor hides a real one" {
 
   forecast = make(past)
   if jump == 0 {
-    expect forecast.evidence.jumps.is_empty() and forecast.outlook == Outlook {}
+    expect forecast.evidence.jumps.is_empty() and forecast.has_no_day()
     expect forecast.evidence.peak_bytes == 800 * gb
   } else {
     // Without the day of the last peak, the highest that was seen is the day before.
@@ -452,7 +450,7 @@ test "a cycle that repeats exactly gets no jump and no day, with one byte to spa
     _ => 800 * gb + 1,
   )
 
-  expect forecast.evidence.jumps.is_empty() and forecast.outlook == Outlook {}
+  expect forecast.evidence.jumps.is_empty() and forecast.has_no_day()
 }
 
 // `used` returns none for a day that has no reading.
@@ -530,7 +528,7 @@ test "any regular cycle's growth is measured from five peaks, even if some days 
 test "a level cycle that refills a day early isn't due" {
   used = [7, 7, 7, 7, 7, 6, 2].flat_map(days => List.filled_by(days, age => 800 - 60 * min(age, 5)))
   forecast = forecast_in_gb(used.size - 1, 830, day => used[day])
-  expect forecast.outlook == Outlook {} and forecast.evidence.jumps.is_empty()
+  expect forecast.has_no_day() and forecast.evidence.jumps.is_empty()
 }
 
 test "a new disk that has settled into a level cycle isn't due" {
@@ -540,7 +538,7 @@ test "a new disk that has settled into a level cycle isn't due" {
     500 + (day - 11) % 7 * 50
   })
 
-  expect forecast.outlook == Outlook {} and forecast.evidence.peak_bytes == 800 * gb
+  expect forecast.has_no_day() and forecast.evidence.peak_bytes == 800 * gb
 }
 
 test "a level cycle gets no day, however early or late each turn of it begins" {
@@ -559,7 +557,7 @@ test "a level cycle gets no day, however early or late each turn of it begins" {
     _ => 810 * gb,
   )
 
-  expect forecast.outlook == Outlook {}
+  expect forecast.has_no_day()
 }
 
 // A disk that's read every hour, and has 300 GB deleted as soon as it's seen to reach 800 GB.
@@ -576,7 +574,7 @@ fn forecast_at_threshold(days: Int, start: Int, hourly: Int) -> Forecast {
 
 test "a disk that's cleaned whenever it reaches a threshold isn't growing" {
   forecast = forecast_at_threshold(156, 668_276_025_320, 3_784_660_327)
-  expect forecast.status is :cycling and forecast.outlook == Outlook {}
+  expect forecast.status is :cycling and forecast.has_no_day()
 }
 
 // Now and then each peak really is read a little higher than the last, for months on end.
@@ -587,7 +585,7 @@ test "such disks get no warning, and are seldom taken for growth" {
     days = rng.between(60, history.days_kept)
     forecast =
       forecast_at_threshold(days, rng.between(500 * gb, 800 * gb), rng.between(gb / 2, 4 * gb))
-    expect not outlook.is_sooner(forecast.outlook.likely, days + 90)
+    expect not outlook.is_sooner(forecast.outlook.likely, days + 90) and forecast.surge is none
     forecast
   })
 
@@ -600,7 +598,7 @@ test "a level cycle's unseen peak isn't a purge that growth has made up for" {
     (500 + 60 * max((day + 10) % 21 - 15, 0)) * gb + day * day % 11 * gb / 10
   })
 
-  expect forecast.status is :cycling and forecast.outlook == Outlook {}
+  expect forecast.status is :cycling and forecast.has_no_day()
 }
 
 test "a noisy level cycle that's been seen three times isn't growth, whenever its agent was silent" {
@@ -720,7 +718,7 @@ test "a level week that's seldom read isn't a climb with two purges" {
     (1000 + 100 * min((day + 2) % 7, 5)) * gb - day % 5 * gb / 2
   })
 
-  expect forecast.evidence.growth is none and forecast.outlook == Outlook {}
+  expect forecast.evidence.growth is none and forecast.has_no_day()
 }
 
 // Fills by 50 GB a day, and has its last weekly cleanup on day 56.
@@ -825,7 +823,7 @@ test "a weekly cleanup that goes on running is never growth, however long its ag
     }
   })
 
-  expect forecast.status is :cycling and forecast.outlook == Outlook {}
+  expect forecast.status is :cycling and forecast.has_no_day()
   expect forecast.evidence.jumps.is_empty()
 }
 
@@ -846,7 +844,7 @@ test "a fortnightly cleanup isn't a weekly one that has stopped" {
     }
   })
 
-  expect forecast.status is :cycling and forecast.outlook == Outlook {}
+  expect forecast.status is :cycling and forecast.has_no_day()
 }
 
 // Fills by 50 GB a day and is cleaned each week, but stays at its trough on days 35 to 41.
@@ -962,5 +960,39 @@ test "an addition that hides a cleanup isn't growth once usage is back at its le
     _ => 850 * gb,
   )
 
-  expect forecast.evidence.growth is none and forecast.outlook == Outlook {}
+  expect forecast.evidence.growth is none and forecast.has_no_day()
+}
+
+test "a jump, steady growth and a level week are no surge" {
+  for today in 60..=63 {
+    jumped = forecast_in_gb(today, 1000, day => 400 + day + step_at(day, 60, 400))
+    expect jumped.status is :growing and jumped.surge is none and jumped.outlook.likely == 200
+  }
+
+  for today in 21..=34 {
+    growing = forecast_in_gb(today, 1000, day => 300 + 20 * day)
+    expect growing.status is :growing and growing.surge is none and growing.outlook.likely == 35
+  }
+
+  for today in 7..=84 {
+    weekly = forecast_in_gb(today, 850, day => 500 + 50 * (day % 7))
+    expect weekly.has_no_day()
+  }
+}
+
+test "a surge brings the likely and earliest days forward, but never back, and leaves the latest" {
+  (surge_day, earliest, likely) = each((62, 62, 62), (66, 65, 66), (75, 65, 70))
+  since = Moment.epoch() + 24h * 58
+  forecast = Forecast {
+    newest: reading_on(60, 500, 1000),
+    outlook: Outlook { earliest: 65, likely: 70, latest: 80 },
+    surge: Surge { bytes_per_day: 1, since, full_at: Moment.epoch() + 24h * surge_day + 23h },
+  }
+
+  expect forecast.outlook_at(since + 48h) == Outlook { earliest, likely, latest: 80 }
+}
+
+test "a surge that fills a disk today gives it no latest day" {
+  forecast = forecast_in_gb(62, 1000, day => 400 + 250 * max(day - 60, 0))
+  expect forecast.outlook_at(Moment.epoch() + 24h * 62) == Outlook { earliest: 62, likely: 62 }
 }

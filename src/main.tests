@@ -280,7 +280,6 @@ test "a volume's forecast follows its pool's for as long as it's in that pool" w
 test "a pool that was purged once still warns for its volumes" with scenarios {
   with_server(() => {
     acme = add_client(log_in("boss"), "acme")
-    gb = 1_000_000_000
     purged = daily_readings(
       182,
       1500 * gb,
@@ -302,7 +301,6 @@ test "a pool that's cleaned on a day of each month warns for its volumes" with s
     (first_day, today) = (day_on("2026-01-01"), day_on("2026-07-10"))
     scenarios.move_clock(24h * (today - day_on("2027-03-01")))
     acme = add_client(log_in("boss"), "acme")
-    gb = 1_000_000_000
     cleaned = List.filled_by(today - first_day + 1, d => {
       used = 500 + d + 10 * days_since_cleanup(first_day + d, 1)
       reading_on(first_day + d, used * gb, 1010 * gb)
@@ -317,6 +315,164 @@ test "a pool that's cleaned on a day of each month warns for its volumes" with s
     expect due.int_at("items.0.days_remaining") == 20 and due.int_at("items.1.days_remaining") == 20
     expect due.text_at("items.1.own.status") == "steady"
     expect due.json_at("items.1.limited_by_pool") == "true"
+  })
+}
+
+const gb = 1_000_000_000
+
+// Moves the clock to this time of the day after the scene began.
+fn go_to(time_of_day: Duration) {
+  scenarios.move_clock(Clock.now().round_up(24h) + time_of_day - Clock.now())
+}
+
+fn midnight(days_ahead: Int = 0) -> Moment { Clock.now().round_down(24h) + 24h * days_ahead }
+
+fn in_gb(at: Moment, used: Int, capacity: Int = 1000) -> Reading {
+  Reading { at, used_bytes: used * gb, capacity_bytes: capacity * gb }
+}
+
+// A reading at each midnight, from day 0 to `today`.
+fn at_midnights(today: Int, used: fn(Int) -> Int, capacity: Int = 1000) -> List<Reading> {
+  List.filled_by(today + 1, day => in_gb(midnight(day - today), used(day), capacity))
+}
+
+// A reading on each hour, from 30 days before today. `used` is given 0 for today's midnight.
+fn on_the_hour(last_hour: Int, used: fn(Int) -> Int) -> List<Reading> {
+  List.filled_by(721 + last_hour, i => in_gb(midnight(-30) + 1h * i, used(i - 720)))
+}
+
+fn runaway(day: Int) -> Int { 400 + 100 * max(day - 60, 0) }
+fn morning_runaway(hour: Int) -> Int { 400 + 50 * max(hour - 9, 0) }
+
+fn surge_json(gb_per_day: Int, since: Moment, full_at: Moment) -> Text {
+  `{"bytes_per_day":` + "{gb_per_day * gb},\"since\":\"{since}\",\"full_at\":\"{full_at}\"}"
+}
+
+fn Client.post_mail(self, sent: List<Reading>) { expect @post_volume("mail", sent).status() == 200 }
+
+// What's shown of the first in the list.
+fn Client.expect_first(self, status: Str, days_remaining: Int?, surge: Str = "null") {
+  listed = @user.get("/forecasts")
+  expect listed.text_at("items.0.own.status") == status
+  expect listed.json_at("items.0.own.surge") == surge
+  for field in ["days_remaining", "own.days_remaining"] {
+    expect listed.json_at("items.0.{field}") == json.encode(days_remaining)
+  }
+}
+
+test "a runaway is surging from its second rise until the disk is full" with scenarios {
+  with_server(() => {
+    acme = add_client(log_in("boss"), "acme")
+    acme.post_mail(at_midnights(61, runaway))
+    acme.expect_first("steady", none)
+    for t in 62..=65 {
+      scenarios.move_clock(24h)
+      acme.post_mail(at_midnights(t, runaway))
+      acme.expect_first("surging", 66 - t, surge_json(100, midnight(-2), midnight(66 - t)))
+      listed = acme.user.get("/forecasts")
+      expect listed.text_at("items.0.full_on.earliest") == "2027-03-06"
+      expect listed.text_at("items.0.full_on.likely") == "2027-03-06"
+      if t == 62 { expect listed.json_at("items.0.full_on.latest") == "null" }
+    }
+
+    scenarios.move_clock(24h)
+    acme.post_mail(at_midnights(66, runaway))
+    acme.expect_first("full", 0)
+  })
+}
+
+test "a new disk can surge while it's learning" with scenarios {
+  with_server(() => {
+    acme = add_client(log_in("boss"), "acme")
+    full_at = midnight(12) + 20h + 34m + 18s
+    for t in 0..=12 {
+      acme.post_mail(at_midnights(t, day => 100 + 70 * day))
+      if t < 2 {
+        acme.expect_first("learning", none)
+      } else {
+        acme.expect_first("surging", 12 - t, surge_json(70, midnight(-2), full_at))
+      }
+
+      scenarios.move_clock(24h)
+    }
+  })
+}
+
+test "two hours' rises are a surge, in any order and after a restart, until they stop"
+    with scenarios {
+  with_server(() => {
+    go_to(12h)
+    acme = add_client(log_in("boss"), "acme")
+    sent = on_the_hour(11, morning_runaway)
+    acme.post_mail(sent[..sent.size - 3])
+    for late in each([9, 10, 11], [11, 10, 9], [11, 9, 11, 10, 10]) {
+      acme.post_mail([sent[720 + late]])
+      if acme.user.get("/forecasts").text_at("items.0.own.newest.at") == "{midnight() + 10h}" {
+        acme.expect_first("steady", none)
+      }
+    }
+
+    surge = surge_json(1200, midnight() + 9h, midnight() + 21h)
+    acme.expect_first("surging", 0, surge)
+    scenarios.power_loss()
+    scenarios.start([])
+    acme.expect_first("surging", 0, surge)
+    acme.post_mail(sent.reversed())
+    acme.expect_first("surging", 0, surge)
+    acme.post_mail([in_gb(midnight() + 12h, 500)])
+    acme.expect_first("steady", none)
+  })
+}
+
+test "a nightly backup surges only once it has passed its usual peak" with scenarios {
+  with_server(() => {
+    acme = add_client(log_in("boss"), "acme")
+    for now in 0..=4 {
+      sent = on_the_hour(now, hour => [400, 500, 600, 700, 800].get(hour.floor_mod(24)) else 400)
+      acme.post_mail(sent)
+      acme.expect_first("steady", none)
+    }
+
+    acme.post_mail([in_gb(midnight() + 5h, 900)])
+    acme.expect_first("surging", 0, surge_json(2400, midnight() + 3h, midnight() + 6h))
+  })
+}
+
+test "enlarging a surging disk puts its day off, or ends the surge" with scenarios {
+  with_server(() => {
+    acme = add_client(log_in("boss"), "acme")
+    capacity = each(1500, 3000)
+    acme.post_mail(at_midnights(63, runaway)[..63] + [in_gb(midnight(), 700, capacity)])
+    if capacity == 1500 {
+      acme.expect_first("surging", 8, surge_json(100, midnight(-2), midnight(8)))
+    } else {
+      acme.expect_first("steady", none)
+    }
+  })
+}
+
+test "a silent agent's surge stays, and counts down to 0" with scenarios {
+  with_server(() => {
+    acme = add_client(log_in("boss"), "acme")
+    surge = surge_json(100, midnight(-2), midnight(4))
+    acme.post_mail(at_midnights(62, runaway))
+    for days_remaining in [2, 0, 0] {
+      scenarios.move_clock(48h)
+      acme.expect_first("surging", days_remaining, surge)
+    }
+  })
+}
+
+test "a pool's surge limits its volumes, but isn't theirs" with scenarios {
+  with_server(() => {
+    acme = add_client(log_in("boss"), "acme")
+    _ = acme.post_pool("tank", at_midnights(62, runaway))
+    _ = acme.post_volume("mail", at_midnights(62, _ => 100), some(some("tank")))
+    listed = acme.user.get("/forecasts?kind=volume")
+    expect listed.int_at("items.0.days_remaining") == 4
+    expect listed.json_at("items.0.limited_by_pool") == "true"
+    expect listed.json_at("items.0.own.surge") == "null"
+    expect listed.json_at("items.0.pool.own.surge") == surge_json(100, midnight(-2), midnight(4))
   })
 }
 

@@ -10,6 +10,7 @@ import ./history { Reading }
 import ./outlook { Outlook }
 import ./ranking
 import ./state { Equipment, Kind, State }
+import ./surge { Surge }
 
 const stale_after = 48h
 
@@ -22,6 +23,7 @@ pub data Basis {
   days_remaining: Int?,
   newest: Reading?,
   is_stale: Bool,
+  surge: Surge?,
   evidence: Evidence,
   accuracy: Accuracy,
 }
@@ -228,6 +230,7 @@ fn basis_of(item: Equipment, now: Moment) -> Basis {
     days_remaining: days_remaining(made.outlook_at(now), now),
     newest: made.newest,
     is_stale: made.newest is some(reading) and now - reading.at > stale_after,
+    surge: made.surge,
     evidence: made.evidence,
     accuracy: item.accuracy,
   }
