@@ -476,6 +476,45 @@ test "a pool's surge limits its volumes, but isn't theirs" with scenarios {
   })
 }
 
+test "of those that are due today, the full come first, then surges, and then the rest"
+    with scenarios {
+  with_server(() => {
+    go_to(11h)
+    acme = add_client(log_in("boss"), "acme")
+    _ = acme.post_volume("Z", at_midnights(36, day => 650 + 10 * min(day, 30))[..=30])
+    _ = acme.post_volume("X", on_the_hour(11, morning_runaway))
+    _ = acme.post_volume("Y", on_the_hour(11, hour => 100 + 150 * max(hour - 9, 0)))
+    _ = acme.post_volume("W", reading_now(1000))
+    due = acme.user.get("/forecasts?within_days=0")
+    expect names(due) == ["W", "Y", "X", "Z"]
+    expect due.text_at("items.1.own.surge.full_at") == "{midnight() + 15h}"
+  })
+}
+
+test "a volume is ranked by its pool's fullness or surge, if that's more urgent than its own"
+    with scenarios {
+  with_server(() => {
+    go_to(11h)
+    acme = add_client(log_in("boss"), "acme")
+    [at_13, at_15, at_21] = [(200, 200), (100, 150), (400, 50)].map(
+      ((start, rate)) => [9, 10, 11].map(
+        hour => in_gb(midnight() + 1h * hour, start + rate * (hour - 9))
+      )
+    ) else panic("there are three")
+    _ = acme.post_pool("tank-15", at_15)
+    _ = acme.post_volume("idle-15", reading_now(990), some(some("tank-15")))
+    _ = acme.post_volume("slow-15", at_21, some(some("tank-15")))
+    _ = acme.post_volume("fast-13", at_13, some(some("tank-15")))
+    _ = acme.post_volume("alone-21", at_21)
+    _ = acme.post_pool("full", reading_now(1000))
+    _ = acme.post_volume("idle-full", reading_now(450), some(some("full")))
+    _ = acme.post_volume("surging-full", at_15, some(some("full")))
+    expect names(acme.user.get("/forecasts")) == [
+      "full", "idle-full", "surging-full", "fast-13", "idle-15", "slow-15", "tank-15", "alone-21",
+    ]
+  })
+}
+
 test "staff retire a pool once its volumes are gone" with scenarios {
   with_server(() => {
     boss = log_in("boss")

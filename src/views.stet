@@ -194,14 +194,22 @@ pub fn ranking_entry(state: State, viewer: Viewer, id: Str, now: Moment) -> rank
   claim if succeeds { result.kind == stored_item(state, viewer, id)?.kind }
 
   item = error.found(viewer.read(error.found(state.equipment.get(id))))
+  pool = pool_of(state, viewer, item)
   ranking.Entry {
     id,
     kind: item.kind,
-    days_remaining: days_remaining(outlook_of(item, pool_of(state, viewer, item), now), now),
+    days_remaining: days_remaining(outlook_of(item, pool, now), now),
+    is_full: item.forecast.status is :full or pool?.item.forecast.status == :full,
+    surge_full_at: sooner_full_at(item.forecast.surge, pool?.item.forecast.surge),
     thousandths_used: item.forecast.newest.map(
       reading => reading.used_bytes * 1000 / reading.capacity_bytes
     ) else 0,
   }
+}
+
+fn sooner_full_at(own: Surge?, of_pool: Surge?) -> Moment? {
+  full_at = own?.full_at else return of_pool?.full_at
+  min(full_at, of_pool?.full_at else full_at)
 }
 
 data Pool { id: Text, item: Equipment }
