@@ -21,15 +21,27 @@ pub fn add_routes(edit router: http.Router<Text>) {
   router.write("DELETE /equipment/:id", retire)
 }
 
+// A Bool would take words such as "on" and "1" too.
+type TrueOrFalse = Text where it == "true" or it == "false", "it has to be true or false"
+
 data Wanted is http.Query {
   customer: Text?,
   kind: Kind?,
   within_days: Size?,
+  surging: TrueOrFalse??,  // It's `some(none)` if it's empty.
   from: Size = 0,
   limit: PageSize = 100,
 }
 
+fn Wanted.wants_surging(self) -> Bool? {
+  if @surging is some(some(word)) { word == "true" } else { none }
+}
+
 fn list(caller: SignedIn<Text>, request: Request, wanted: Wanted) -> Page<ForecastView> {
+  if wanted.surging is some(word) {
+    _ = error.check_field("surging", word, "it has to be true or false")
+  }
+
   now = Clock.now()
   database.read(request, state => ranked_page(state, access.viewer_for(state, caller), wanted, now))
 }
@@ -39,6 +51,8 @@ spec fn is_wanted(state: State, viewer: Viewer, wanted: Wanted, id: Text, now: M
   viewer.lists(state, wanted.customer, id)
     and (wanted.kind is none or views.stored_item(state, viewer, id)?.kind == wanted.kind)
     and outlook.is_no_later(views.days_left(state, viewer, id, now), wanted.within_days)
+    and (wanted.wants_surging() is none
+      or wanted.wants_surging() == views.is_surging(state, viewer, id))
 }
 
 fn ranked_page(state: State, viewer: Viewer, wanted: Wanted, now: Moment) -> Page<ForecastView> {
@@ -102,6 +116,8 @@ fn wanted_entries(
     entry = views.ranking_entry(state, viewer, id, now)
     if wanted.kind is some(kind) and entry.kind != kind { return none }
     if wanted.within_days is some(days) and (try entry.days_remaining) > days { return none }
+    is_surging = entry.surge_full_at is not none
+    if wanted.wants_surging() is some(surging) and is_surging != surging { return none }
     entry
   })
 }

@@ -476,6 +476,38 @@ test "a pool's surge limits its volumes, but isn't theirs" with scenarios {
   })
 }
 
+test "the list can be narrowed to what's surging or in a surging pool, or to the rest"
+    with scenarios {
+  with_server(() => {
+    boss = log_in("boss")
+    (acme, bolt) = (add_client(boss, "acme"), add_client(boss, "bolt"))
+    _ = acme.post_pool("tank", at_midnights(62, runaway))
+    _ = acme.post_volume("mail", at_midnights(62, _ => 100), some(some("tank")))
+    _ = acme.post_volume("web", at_midnights(62, _ => 100))
+    expect names(acme.user.get("/forecasts?surging=true")) == ["tank", "mail"]
+    expect names(acme.user.get("/forecasts?surging=false")) == ["web"]
+    expect names(acme.user.get("/forecasts?surging=true&kind=volume")) == ["mail"]
+    expect names(acme.user.get("/forecasts?surging=true&within_days=3")).is_empty()
+    expect names(boss.get("/forecasts?surging=true&customer={bolt.id}")).is_empty()
+    next = acme.user.get("/forecasts?surging=true&limit=1").text_at("next")
+    last_page = acme.user.get("/forecasts?surging=true&limit=1&from={next}")
+    expect names(last_page) == ["mail"] and last_page.json_at("next") == "null"
+
+    for value in ["true", "false"] {
+      expect names(bolt.user.get("/forecasts?surging={value}")).is_empty()
+    }
+  })
+}
+
+test "`surging` is only true or false, though the other filters may be empty" with scenarios {
+  with_server(() => {
+    boss = log_in("boss")
+    values = ["soon", "", "1", "0", "on", "yes", "TRUE", "null", "true&surging=false"]
+    expect values.filter(value => boss.get("/forecasts?surging={value}").status() != 400) == []
+    expect boss.get("/forecasts?kind=&customer=&within_days=").status() == 200
+  })
+}
+
 test "of those that are due today, the full come first, then surges, and then the rest"
     with scenarios {
   with_server(() => {
@@ -819,7 +851,7 @@ test "no other customer can tell that Acme has added a volume, by an id, a filte
     expect bolt[1].post("/readings", report).status() == 200
     worlds.also_get([
       "/forecasts?limit=1", "/forecasts?limit=3", "/forecasts?from=1",
-      "/forecasts?within_days=0&kind=volume",
+      "/forecasts?within_days=0&kind=volume", "/forecasts?surging=false",
     ])
   })
 }

@@ -71,6 +71,14 @@ pub spec fn days_left(state: State, viewer: Viewer, id: Str, now: Moment) -> Int
   max(day - history.day_of(now), 0)
 }
 
+// It or its pool has a surge in its stored forecast.
+pub spec fn is_surging(state: State, viewer: Viewer, id: Str) -> Bool {
+  item = stored_item(state, viewer, id) else return false
+  item.forecast.surge is not none
+    or (item.pool_id is some(pool_id)
+      and stored_item(state, viewer, pool_id)?.forecast.surge is not none)
+}
+
 pub fn describe(state: State, viewer: Viewer, id: Str, now: Moment) -> ForecastView {
   claim succeeds == (stored_item(state, viewer, id) is not none)
   claim if succeeds {
@@ -192,6 +200,9 @@ pub fn ranking_entry(state: State, viewer: Viewer, id: Str, now: Moment) -> rank
   }
 
   claim if succeeds { result.kind == stored_item(state, viewer, id)?.kind }
+  claim if succeeds {
+    (result.surge_full_at is not none) == is_surging(state, viewer, id)
+  }
 
   item = error.found(viewer.read(error.found(state.equipment.get(id))))
   pool = pool_of(state, viewer, item)
