@@ -62,6 +62,21 @@ fn monthly_volume(number: Int, count: Size, now: Moment) -> Volume {
   Volume { name: "monthly-{number}", readings }
 }
 
+// It has risen by 100 GB a day for two days. Unless it `surges`, it had a noisy 60-day cycle before
+// that, which went higher.
+fn runaway_volume(number: Int, surges: Bool, hours_ago: [Int], now: Moment) -> Volume {
+  readings = hours_ago.map(ago => {
+    cycle = if not surges and ago / 24 % 60 == 59 { 300 } else { 0 }
+    Reading {
+      at: now - 1h * ago,
+      used_bytes: (400 + cycle) * gb + max(48 - ago, 0) * 100 * gb / 24 + Random.below(gb),
+      capacity_bytes: 1000 * gb,
+    }
+  })
+
+  Volume { name: "runaway-{number}", readings }
+}
+
 // Starts the server, and waits until it says that it's ready.
 fn start() -> exec.Child {
   program = settings.program("PROGRAM") else panic("PROGRAM isn't set")
@@ -97,8 +112,15 @@ fn check_ranking(staff: web.Client, posted_at: Moment) {
     days_remaining: 119 + i - passed,
   })
 
-  listed = staff.get_json<Listing>("/forecasts?within_days=365").items
+  listed = staff.get_json<Listing>("/forecasts?within_days=365&surging=false").items
   if listed != expected { panic("the ranking is wrong") }
+
+  // The surges come before them all.
+  surging = staff.get_json<Listing>("/forecasts?surging=true&limit=500").items
+  due = staff.get_json<Listing>("/forecasts?within_days=365&limit=500").items
+  names = List.filled_by(125, i => "runaway-{2 * i}")
+  if surging.map(it => it.name).sorted() != names.sorted() { panic("the surges are wrong") }
+  if due != surging + expected { panic("the surges' ranking is wrong") }
 }
 
 fn main() {
@@ -121,7 +143,18 @@ fn main() {
   timed("a noisy report", () => post(agent, 250, i => noisy_volume(i, 42, now)))
   timed("a monthly report", () => post(agent, 250, i => monthly_volume(i, 42, now)))
 
-  for first in 500..20_000 - volume_count by 250 {
+  every_day = List.filled_by(days - 2, day => 24 * (day + 2))
+  for first in 0..250 by 50 {
+    post(agent, 50, i => runaway_volume(first + i, i % 2 == 0, every_day, now))
+  }
+
+  every_hour = List.filled_by(42, ago => 41 - ago)
+  timed(
+    "a surging report",
+    () => post(agent, 250, i => runaway_volume(i, i % 2 == 0, every_hour, now)),
+  )
+
+  for first in 750..20_000 - volume_count by 250 {
     post(agent, 250, i => noisy_volume(first + i, 1, now))
   }
 
