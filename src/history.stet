@@ -103,6 +103,7 @@ pub fn History.record(edit self, reading: Reading) {
   // Rule 1. What it does to the usage on record doesn't depend on any capacity.
   claim @peaks() == with_usage((old self).peaks(), day_of(reading.at), reading.used_bytes)
 
+  proof days_are_in_order(self)
   if @is_too_old(reading) { return }
 
   rival = @days.last_where(day => day.number == day_of(reading.at))?.last
@@ -116,13 +117,53 @@ pub fn History.record(edit self, reading: Reading) {
   @record_hour(if reading.at < other.at { reading } else { other })
 }
 
+spec fn History.has_last(self, reading: Reading) -> Bool {
+  any day in @days { day.last == reading }
+}
+
 fn History.record_hour(edit self, reading: Reading) {
+  claim identical(@days, old @days)
+  claim not @is_recent(reading.at) or any kept in @hours { kept.stands_for(reading) }
+  claim every other: Reading {
+    if any kept in old @hours { kept.stands_for(other) } {
+      any kept in @hours { kept.stands_for(other) }
+    }
+  }
+
+  claim if not @is_recent(reading.at) or any kept in old @hours { kept.stands_for(reading) } {
+    identical(self, old self)
+  }
+
   if not @is_recent(reading.at) or @hours.any(kept => kept.stands_for(reading)) { return }
   @hours.retain(kept => not reading.stands_for(kept))
   @hours.insert(@hours.count(kept => kept.at < reading.at), reading)
 }
 
 fn History.record_day(edit self, reading: Reading) {
+  require not @is_too_old(reading)
+  claim identical(@hours, old @hours)
+  claim @has_day_of(reading)
+  claim every other: Reading {
+    if (old self).has_day_of(other) { @has_day_of(other) }
+  }
+
+  claim if (old self).has_day_of(reading) { identical(self, old self) }
+  claim @days.last()?.number
+    == max(day_of(reading.at), (old @days).last()?.number else day_of(reading.at))
+  claim @days.last()?.last.at == max(reading.at, (old @days).last()?.last.at else reading.at)
+  claim @peaks() == with_usage((old self).peaks(), day_of(reading.at), reading.used_bytes)
+
+  // Each day's last reading stays, unless this one takes its place or the day is dropped.
+  claim every was in old @days {
+    if was.number == day_of(reading.at) and reading.supersedes(was.last) {
+      @has_last(reading)
+    } else {
+      @has_last(was.last) or @is_too_old(was.last)
+    }
+  }
+
+  claim @has_last(reading) or any was in old @days { was.number == day_of(reading.at) }
+
   proof days_are_in_order(self)
   number = day_of(reading.at)
   at = @days.find_where(day => day.number >= number) else @days.size
