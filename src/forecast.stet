@@ -74,6 +74,12 @@ pub fn make(past: History) -> Forecast {
       and result.evidence.jumps.is_empty()
   }
 
+  // Nor does it surge, until usage passes its peaks.
+  claim if surge.is_within_level_peaks(past) { result.surge is none }
+
+  claim result.surge == surge.find(past)
+  claim (result.status is :surging) == (result.surge is not none)
+
   // Rule 1. Of the capacities, only the newest has a part in the forecast.
   claim result.evidence.days_observed == past.days.size
   claim if past.days.is_empty() { identical(result, Forecast {}) }

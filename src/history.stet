@@ -223,6 +223,9 @@ pub fn History.record_all(edit self, readings: [Reading]) -> Bool {
 
 // The last reading of each day and of each recent hour, oldest first.
 pub fn History.readings(self) -> List<Reading> {
+  claim every reading in result { @has_last(reading) or @hours.has(reading) }
+  claim every day in @days { result.has(day.last) }
+
   (@days.map(day => day.last) + @hours).sorted_by(reading => reading.at)
 }
 

@@ -30,6 +30,10 @@ fn Pace.exceeds(self, other: Pace, times: u8 = 1) -> Bool {
   i128(@bytes) * other.micros > i128(other.bytes) * @micros * times
 }
 
+fn Pace.fills_within(self, reading: Reading, time: Duration) -> Bool {
+  not Pace(room_of(reading), time).exceeds(self)
+}
+
 fn slower(one: Pace, other: Pace) -> Pace {
   if one.exceeds(other) { other } else { one }
 }
@@ -37,7 +41,38 @@ fn slower(one: Pace, other: Pace) -> Pace {
 // The pace of the last two steps, which began at `since`.
 data Climb { pace: Pace, since: Moment }
 
+// The finished days' peaks have repeated exactly, and the newest reading hasn't passed them.
+pub spec fn is_within_level_peaks(past: History) -> Bool {
+  newest = past.days.last()?.last else return false
+  finished = past.peaks()[..past.days.size - 1]
+  level_peaks.has_repeated(finished) and any peak in finished { peak.bytes >= newest.used_bytes }
+}
+
+spec fn has_risen_twice(readings: [Reading], since: Moment, newest: Reading) -> Bool {
+  any first in readings {
+    any second in readings {
+      since == first.at
+        and first.at < second.at < newest.at
+        and first.used_bytes < second.used_bytes < newest.used_bytes
+    }
+  }
+}
+
 pub fn find(past: History) -> Surge? {
+  // Rule 14. Usage has risen twice, so one rise is never enough.
+  claim if result is some(found) {
+    past.days.last()?.last is some(last) and has_risen_twice(past.readings(), found.since, last)
+  }
+
+  claim if is_within_level_peaks(past) { result is none }
+
+  // It warns of what hasn't happened yet, and will soon.
+  claim if result is some(found) {
+    past.days.last()?.last is some(last)
+      and last.used_bytes < last.capacity_bytes
+      and last.at <= found.full_at <= last.at + 14 * 24h + 1s
+  }
+
   (readings, peaks) = (past.readings(), past.peaks())
   newest = try past.days.last()?.last
   if newest.is_full() { return none }
@@ -79,10 +114,14 @@ fn faster(first: Climb?, second: Climb?) -> Climb? {
 }
 
 fn alarming_climb(readings: [Reading], peaks: [Peak], newest: Reading, scale: Scale) -> Climb? {
+  claim if result is some(climb) {
+    has_risen_twice(readings, climb.since, newest) and climb.pace.fills_within(newest, 14 * 24h)
+  }
+
   middle = try step_back(readings, newest, scale.step)
   earliest = try step_back(readings, middle, scale.step)
   pace = slower(pace_between(earliest, middle), pace_between(middle, newest))
-  if Pace(room_of(newest), scale.horizon).exceeds(pace) { return none }
+  if not pace.fills_within(newest, scale.horizon) { return none }
   if not pace.exceeds(usual_pace(peaks, history.day_of(newest.at)), times: 2) { return none }
 
   first_day = history.day_of(earliest.at)
@@ -108,6 +147,8 @@ fn room_of(reading: Reading) -> Int { reading.capacity_bytes - reading.used_byte
 
 // The fastest that the daily peaks rose twice in a row, before any surge that's still going on.
 fn usual_pace(peaks: [Peak], today: Int) -> Pace {
+  claim result.bytes >= 0
+
   earlier = peaks.filter(peak => today - usual_from <= peak.day <= today - usual_until)
   var fastest = standstill
   for i in 2..earlier.size {
@@ -130,6 +171,10 @@ fn is_well_past(newest: Reading, peak: ByteCount) -> Bool {
 }
 
 fn surge_of(climb: Climb, newest: Reading) -> Surge {
+  require not newest.is_full(), climb.pace.fills_within(newest, 14 * 24h)
+  claim result.since == climb.since
+  claim newest.at <= result.full_at <= newest.at + 14 * 24h + 1s
+
   Pace { bytes, micros } = climb.pace
   until_full =
     room_of(newest).mul_div(micros, bytes, :ceiling) else panic("it fills within 14 days")

@@ -79,6 +79,15 @@ pub spec fn is_surging(state: State, viewer: Viewer, id: Str) -> Bool {
       and stored_item(state, viewer, pool_id)?.forecast.surge is not none)
 }
 
+// Neither its likely or earliest day, nor its days remaining, go past the day of that surge.
+spec fn is_due_by(shown: ForecastView, found: Surge?, now: Moment) -> Bool {
+  full_at = found?.full_at else return true
+  day = history.day_of(full_at)
+  outlook.is_no_later(shown.full_on.likely?.day_number(), day)
+    and outlook.is_no_later(shown.full_on.earliest?.day_number(), day)
+    and (shown.days_remaining is some(days) and days <= max(day - history.day_of(now), 0))
+}
+
 pub fn describe(state: State, viewer: Viewer, id: Str, now: Moment) -> ForecastView {
   claim succeeds == (stored_item(state, viewer, id) is not none)
   claim if succeeds {
@@ -99,6 +108,18 @@ pub fn describe(state: State, viewer: Viewer, id: Str, now: Moment) -> ForecastV
 
   claim if succeeds {
     outlook.is_no_later(result.days_remaining, result.own.days_remaining)
+  }
+
+  // Rule 13. Its own surge and its pool's are shown, and it's due no later than either.
+  claim if succeeds and stored_item(state, viewer, id) is some(shown_item) {
+    result.own.surge == shown_item.forecast.surge
+      and is_due_by(result, result.own.surge, now)
+      and if shown_item.pool_id is some(pool_id) {
+        result.pool?.own.surge == stored_item(state, viewer, pool_id)?.forecast.surge
+          and is_due_by(result, result.pool?.own.surge, now)
+      } else {
+        true
+      }
   }
 
   // What was due when it was read has no days left, whatever its agent's clock said.
