@@ -38,10 +38,15 @@ pub data Forecast {
   surge: Surge? = none,
 }
 
-// The days that are shown. A surge may stop, so it has no say in the latest.
+// The days that are shown.
 pub fn Forecast.outlook_at(self, now: Moment) -> Outlook {
+  @trend_at(now).limited_by(@surge_outlook())
+}
+
+// A surge may stop, so it has no say in the latest day.
+fn Forecast.surge_outlook(self) -> Outlook {
   day: Int? = @surge.map(found => history.day_of(found.full_at))
-  @trend_at(now).limited_by(Outlook { earliest: day, likely: day })
+  Outlook { earliest: day, likely: day }
 }
 
 // A reading from a fast clock may be dated tomorrow, but what's due at once is due today.
@@ -135,6 +140,30 @@ pub fn enlarging_is_never_a_drop(small: History, large: History) -> ProofOnly<Bo
             true
           }
   )
+}
+
+// Rule 1. Nor does a surge bring it forward, if their hours' usage is the same too.
+pub fn enlarging_never_hastens_a_surge(small: History, large: History) -> ProofOnly<Bool> {
+  claim result
+
+  if surge.usage_of(small) != surge.usage_of(large) { return proof_only(true) }
+  (before, after) = (make(small), make(large))
+  (was, now) =
+    (before.newest else return proof_only(true), after.newest else return proof_only(true))
+  later = after.surge else return proof_only(true)
+  prove if outlook.is_enlarged(was, now) and not was.is_full() {
+    surge.is_no_later(before.surge, after.surge)
+  } by {
+    surge.more_room_is_never_sooner(small, large)
+  }
+
+  proof history.later_is_no_earlier_day(now.at, later.full_at)
+  if before.surge is some(sooner) {
+    proof history.later_is_no_earlier_day(sooner.full_at, later.full_at)
+  }
+
+  due = before.outlook.limited_by(before.surge_outlook())
+  proof_only(not outlook.is_enlarged(was, now) or due.is_no_later_than(after.surge_outlook()))
 }
 
 fn evidence_of(found: Analysis?) -> Evidence {

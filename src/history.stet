@@ -46,6 +46,10 @@ pub fn History.new() -> History { History {} }
 
 pub fn day_of(moment: Moment) -> DayNumber { time.date(moment).day_number() }
 
+pub proof fn later_is_no_earlier_day(one: Moment, other: Moment) {
+  claim if one <= other { day_of(one) <= day_of(other) }
+}
+
 fn hour_of(moment: Moment) -> Int { moment.seconds().floor_div(3600) }
 
 // The reading counts toward its day, unless it's 182 days older than the newest, and toward its

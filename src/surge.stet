@@ -1,8 +1,11 @@
 // Whether usage is rising so much faster than usual that storage will soon fill. The trend takes
 // days to notice that, since it has to tell growth from jumps and cycles.
+part surge_resizes
+
 import json { Json }
-import ./history { ByteCount, Capacity, History, Peak, Reading }
+import ./history { ByteCount, History, Peak, Reading }
 import ./level_peaks
+import ./outlook
 
 // `since` is the time of the earliest of the three readings that gave its pace.
 pub data Surge { bytes_per_day: Int, since: Moment, full_at: Moment }
@@ -14,9 +17,11 @@ table Scale | step: Duration | horizon: Duration {
   days      | 23h            | 14 * 24h
 }
 
-// Each is a count of days.
+// The usual pace is taken from the peaks of this many days ago.
 const usual_from = 49
 const usual_until = 14
+
+// A surge has to pass the peaks of this many days before it began.
 const peaks_to_pass = 35
 
 // A rise over a time. It's kept as a fraction, so that paces compare exactly.
@@ -38,6 +43,26 @@ fn slower(one: Pace, other: Pace) -> Pace {
   if one.exceeds(other) { other } else { one }
 }
 
+pub data Sample { at: Moment, used_bytes: ByteCount }
+
+// All that a surge is judged by, apart from the present capacity. `hours` has the recent samples.
+pub data Usage { samples: List<Sample>, hours: List<Peak>, days: List<Peak> }
+
+pub fn usage_of(past: History) -> Usage {
+  samples = past.readings().map(sample_of)
+  Usage {
+    samples,
+    hours: samples
+      .filter(sample => past.is_recent(sample.at))
+      .map(sample => Peak { day: history.day_of(sample.at), bytes: sample.used_bytes }),
+    days: past.peaks(),
+  }
+}
+
+fn sample_of(reading: Reading) -> Sample {
+  Sample { at: reading.at, used_bytes: reading.used_bytes }
+}
+
 // The pace of the last two steps, which began at `since`.
 data Climb { pace: Pace, since: Moment }
 
@@ -48,9 +73,9 @@ pub spec fn is_within_level_peaks(past: History) -> Bool {
   level_peaks.has_repeated(finished) and any peak in finished { peak.bytes >= newest.used_bytes }
 }
 
-spec fn has_risen_twice(readings: [Reading], since: Moment, newest: Reading) -> Bool {
-  any first in readings {
-    any second in readings {
+spec fn has_risen_twice(samples: [Sample], since: Moment, newest: Reading) -> Bool {
+  any first in samples {
+    any second in samples {
       since == first.at
         and first.at < second.at < newest.at
         and first.used_bytes < second.used_bytes < newest.used_bytes
@@ -61,7 +86,8 @@ spec fn has_risen_twice(readings: [Reading], since: Moment, newest: Reading) -> 
 pub fn find(past: History) -> Surge? {
   // Rule 14. Usage has risen twice, so one rise is never enough.
   claim if result is some(found) {
-    past.days.last()?.last is some(last) and has_risen_twice(past.readings(), found.since, last)
+    past.days.last()?.last is some(last)
+      and has_risen_twice(usage_of(past).samples, found.since, last)
   }
 
   claim if is_within_level_peaks(past) { result is none }
@@ -73,27 +99,26 @@ pub fn find(past: History) -> Surge? {
       and last.at <= found.full_at <= last.at + 14 * 24h + 1s
   }
 
-  (readings, peaks) = (past.readings(), past.peaks())
-  newest = try past.days.last()?.last
-  if newest.is_full() { return none }
+  judge(usage_of(past), try past.days.last()?.last)
+}
 
-  by_hours = alarming_climb(readings, peaks, newest, :hours)
-  by_days = alarming_climb(readings, peaks, newest, :days)
-  climb = try faster(by_hours, by_days)
+fn judge(usage: Usage, newest: Reading) -> Surge? {
+  if newest.is_full() { return none }
+  climb = try faster(alarming_climb(usage, newest, :hours), alarming_climb(usage, newest, :days))
 
   // Rule 14. On a disk's first day, only its hours can show that it has a cycle.
-  hours = readings
-    .filter(reading => past.is_recent(reading.at))
-    .map(reading => Peak { day: history.day_of(reading.at), bytes: reading.used_bytes })
-  if is_within_exact_cycle(peaks, newest) or is_within_exact_cycle(hours, newest) { return none }
+  if is_within_exact_cycle(usage.days, newest.used_bytes)
+      or is_within_exact_cycle(usage.hours, newest.used_bytes) {
+    return none
+  }
 
   surge_of(climb, newest)
 }
 
-// The last of `usage` is from the newest reading's day or hour, which isn't finished.
-fn is_within_exact_cycle(usage: [Peak], newest: Reading) -> Bool {
-  finished = usage[..usage.size - 1]
-  finished.any(peak => peak.bytes >= newest.used_bytes)
+// The last of `peaks` is from the newest reading's day or hour, which isn't finished.
+fn is_within_exact_cycle(peaks: [Peak], used_bytes: ByteCount) -> Bool {
+  finished = peaks[..peaks.size - 1]
+  finished.any(peak => peak.bytes >= used_bytes)
     and level_peaks.find_period(finished, 0) is not none
 }
 
@@ -113,19 +138,20 @@ fn faster(first: Climb?, second: Climb?) -> Climb? {
   if second is some(other) and other.pace.exceeds(one.pace) { other } else { one }
 }
 
-fn alarming_climb(readings: [Reading], peaks: [Peak], newest: Reading, scale: Scale) -> Climb? {
+fn alarming_climb(usage: Usage, newest: Reading, scale: Scale) -> Climb? {
   claim if result is some(climb) {
-    has_risen_twice(readings, climb.since, newest) and climb.pace.fills_within(newest, 14 * 24h)
+    has_risen_twice(usage.samples, climb.since, newest)
+      and climb.pace.fills_within(newest, 14 * 24h)
   }
 
-  middle = try step_back(readings, newest, scale.step)
-  earliest = try step_back(readings, middle, scale.step)
-  pace = slower(pace_between(earliest, middle), pace_between(middle, newest))
+  middle = try step_back(usage.samples, newest.at, scale.step)
+  earliest = try step_back(usage.samples, middle.at, scale.step)
+  pace = slower(pace_between(earliest, middle), pace_between(middle, sample_of(newest)))
   if not pace.fills_within(newest, scale.horizon) { return none }
-  if not pace.exceeds(usual_pace(peaks, history.day_of(newest.at)), times: 2) { return none }
+  if not pace.exceeds(usual_pace(usage.days, history.day_of(newest.at)), times: 2) { return none }
 
   first_day = history.day_of(earliest.at)
-  earlier = peaks.filter(peak => peak.day < first_day)
+  earlier = usage.days.filter(peak => peak.day < first_day)
   to_pass = earlier.filter(peak => peak.day >= first_day - peaks_to_pass)
   if not to_pass.all(peak => is_well_past(newest, peak.bytes)) { return none }
   if is_within_unseen_cycle(earlier, newest.used_bytes, to_pass.size < peaks_to_pass) {
@@ -135,11 +161,11 @@ fn alarming_climb(readings: [Reading], peaks: [Peak], newest: Reading, scale: Sc
   Climb { pace, since: earliest.at }
 }
 
-fn step_back(readings: [Reading], from: Reading, step: Duration) -> Reading? {
-  readings.last_where(reading => from.at - reading.at >= step)
+fn step_back(samples: [Sample], from: Moment, step: Duration) -> Sample? {
+  samples.last_where(sample => from - sample.at >= step)
 }
 
-fn pace_between(from: Reading, to: Reading) -> Pace {
+fn pace_between(from: Sample, to: Sample) -> Pace {
   Pace(to.used_bytes - from.used_bytes, to.at - from.at)
 }
 
@@ -170,17 +196,25 @@ fn is_well_past(newest: Reading, peak: ByteCount) -> Bool {
   lead > 0 and (20 * lead >= newest.capacity_bytes or 2 * lead >= newest.capacity_bytes - peak)
 }
 
+fn time_to_fill(pace: Pace, newest: Reading) -> Duration {
+  micros = room_of(newest).mul_div(pace.micros, pace.bytes, :ceiling)
+  1us * (micros else panic("it fills within 14 days"))
+}
+
+fn full_at(pace: Pace, newest: Reading) -> Moment {
+  (newest.at + time_to_fill(pace, newest)).round_up(1s)
+}
+
 fn surge_of(climb: Climb, newest: Reading) -> Surge {
   require not newest.is_full(), climb.pace.fills_within(newest, 14 * 24h)
   claim result.since == climb.since
+  claim result.full_at == full_at(climb.pace, newest)
   claim newest.at <= result.full_at <= newest.at + 14 * 24h + 1s
 
   Pace { bytes, micros } = climb.pace
-  until_full =
-    room_of(newest).mul_div(micros, bytes, :ceiling) else panic("it fills within 14 days")
   Surge {
     bytes_per_day: bytes.mul_div(24h.micros(), micros, :floor) else panic("a step is 50 minutes"),
     since: climb.since,
-    full_at: (newest.at + 1us * until_full).round_up(1s),
+    full_at: full_at(climb.pace, newest),
   }
 }
