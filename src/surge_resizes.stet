@@ -43,10 +43,4 @@ proof fn fills_no_later(fast: Pace, slow: Pace, was: Reading, now: Reading) {
   prove room_of(now) * slow.micros <= later * slow.bytes
   prove room_of(was) * fast.micros * slow.bytes <= room_of(now) * slow.micros * fast.bytes
   prove (sooner - 1) * fast.bytes * slow.bytes < later * slow.bytes * fast.bytes
-  prove sooner <= later
-  rounding_keeps_order(was.at + time_to_fill(fast, was), now.at + time_to_fill(slow, now))
-}
-
-proof fn rounding_keeps_order(one: Moment, other: Moment) {
-  claim if one <= other { one.round_up(1s) <= other.round_up(1s) }
 }
