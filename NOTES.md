@@ -39,7 +39,8 @@ Readings
   list.
 - Each UTC hour keeps its last reading, for the 48 hours up to and including the newest reading's.
 - Data that was saved before hours were kept has only each day's last reading, and can surge from
-  its next one. If one of its other readings is sent again, it fills in its hour, as a late one does.
+  its next one. Another of its readings that's sent again fills in its hour, as a late one does.
+  That's the one exception to rule 6, since the two can't be told apart.
 - Readings may come in any order. Of two with one time, the one with less room counts as the later.
 - A reading can't be withdrawn. Only retiring its equipment removes it, with the whole history.
 - A report is saved whole or not at all. It's refused if a reading is over an hour in the future.

@@ -2,8 +2,9 @@
 
 An HTTP service that predicts when customers' storage will fill. Agents post used space, capacity
 and the pool behind each volume. The service sets resizes and one-time jumps apart from cleanup
-cycles, and fits a robust (Theil-Sen) trend to the peaks. Technicians get a list ranked by likely
-days remaining, with the evidence and the accuracy of past forecasts. Customers see only their own.
+cycles, fits a robust (Theil-Sen) trend to the peaks, and warns of sudden surges. Technicians get a
+list ranked by likely days remaining, with the evidence and the accuracy of past forecasts.
+Customers see only their own.
 
 ## Running it
 
@@ -32,7 +33,7 @@ an agent may post all at once.
 | Route | Who | What |
 |-|-|-|
 | `POST /readings` | agents | As above. A new name adds a volume or a pool |
-| `GET /forecasts` | users | The ranked list. Narrow it by `customer`, `kind` (`volume` or `pool`) and `within_days` |
+| `GET /forecasts` | users | The ranked list. Narrow it by `customer`, `kind` (`volume` or `pool`), `within_days` and `surging` (`true` or `false`) |
 | `GET /equipment/:id` | users | One `forecast`, with its `days`, `fitted_peaks`, `past_forecasts` and a pool's `volumes` |
 | `DELETE /equipment/:id` | staff | Retires it, and deletes its history |
 | `GET /customers` | users | Those whom the caller sees |
@@ -51,16 +52,66 @@ Forecasts, customers and users come in pages: pass `limit` (up to 500), and a pa
 ## Reading a forecast
 
 - `days_remaining` counts from today to `full_on.likely`. `full_on.earliest` and `latest` follow the
-  ends of the trend's confidence interval. Null means that no such day is foreseen.
+  ends of the trend's confidence interval. Null means that no such day is foreseen. A surge can
+  bring the likely and earliest days forward.
 - `own` is what its own history says, and `pool.own` is the same for its pool. `limited_by_pool` is
   true if the pool fills first. Each has:
-  - `status`: `unmeasured`, `learning`, `steady`, `cycling`, `growing` or `full`.
+  - `status`: `unmeasured`, `learning`, `steady`, `cycling`, `growing`, `surging` or `full`.
+  - `surge`, which is null unless it's surging.
   - `newest`, its newest reading, and `is_stale` if that's over two days old.
   - `evidence`: how high the peaks now reach, and any `growth`, `cycle`, `jumps` and `resizes`.
   - `accuracy`: how many past forecasts were `right`, how often it `filled_sooner`, the
     `false_alarms`, and the predicted peaks' mean error as a percentage of capacity.
 
 NOTES.md has the finer rules and the limits.
+
+## A surge
+
+The trend takes days to believe a change, so a disk that fills fast is also judged by its pace.
+
+Each UTC hour's last reading is kept, for the 48 hours up to and including the newest reading's, and
+so is each day's last. From the newest reading, step back to the newest kept one that's at least 50
+minutes older, and again from there. **The pace is the slower of those two steps' rises**, over
+their real times. A second pace is found likewise, with steps of at least 23 hours. A volume or a
+pool that isn't full is surging, even while it's learning, if either pace meets all of these:
+
+- It would use the remaining room within 24 hours of the newest reading, or within 14 days for the
+  second pace.
+- It's over twice the usual pace. Each three daily peaks in a row, from 14 to 49 days before the
+  newest reading's day, give the slower of their two steps. The usual pace is the fastest of those,
+  or 0 if none is positive.
+- The newest reading has passed every daily peak of the 35 days before the day of the pace's
+  earliest reading. It has to pass each by a twentieth of the present capacity, or half the room
+  that peak would leave now, whichever is less.
+
+If both qualify, the one that fills it sooner is taken, or the first if they tie. `surge` has its
+`bytes_per_day` (rounded down), `since` (the time of its earliest reading) and `full_at` (when the
+room runs out, rounded up to a second).
+
+The status is then `surging`, even where a rule below promises `growing`. The likely and earliest
+days are each the sooner of the trend's and `full_at`'s UTC date. The latest day stays the trend's,
+since a surge may stop, and so do the evidence, past forecasts and accuracy. A surge ends when newer
+readings no longer meet the rule. If its agent goes silent, it stays, and counts down to 0.
+
+`surging=true` lists what's surging or in a surging pool. Among equal days remaining, whatever is
+full or in a full pool comes first, then surges by the sooner `full_at` of their own and their
+pool's, and then the rest. Other ties go fullest first.
+
+**A level cycle that has repeated gets no surge until usage passes its peaks**, though it then may,
+even on its newest day. That covers finished days or hours that have repeated exactly, through two
+whole cycles. It also covers a noisy or irregular cycle of over 35 days, or a shorter one with days
+missing from the last 35, once two of its peaks have been seen within a twentieth of the swing of
+its highest. Neither end of the history may go more than twice their spacing without such a peak.
+
+A surge has limits:
+
+- A long one-time copy can surge, since it looks like a runaway until it ends.
+- A new disk's first cycle can surge, and so can its second. So can any cycle until two of its peaks
+  have been seen, and one of over 90 days, since only 182 are kept.
+- A repeat of a recent runaway may not surge. For 35 days it has to pass the last one's peak, and
+  from 14 to 49 days it has to be over twice as fast. Two old runaways of one height can pass for a
+  cycle.
+- It takes two rises, so a disk that fills within two readings gets no warning.
 
 ## A jump in a cycle
 
@@ -78,8 +129,8 @@ over three days, other than a quiet week's, are out of line by more than a tenth
 
 Usage that has come back to exactly its highest level is taken as level, as described below, until
 it goes higher. And if the peaks aren't growing, no jump is listed where the whole history has
-repeated, twice or more, to within a quarter of that jump and of its steepest day. If days are missing,
-the jump's own days have to have been seen in another cycle too.
+repeated, twice or more, to within a quarter of that jump and of its steepest day. If days are
+missing, the jump's own days have to have been seen in another cycle too.
 
 ## A cycle that follows the calendar
 
@@ -151,12 +202,13 @@ real addition, which move the troughs too, are still jumps.
 ## What's proved
 
 The proofs are about calls that return, and trust the store and sign-in. They stop at the values
-that a route reads and replies with, so parsing a request and writing its JSON are only tested. So is
-that a valid report or a request for the list is never refused.
+that a route reads and replies with, so parsing a request and writing its JSON are only tested. So
+is that a valid report or a request for the list is never refused.
 
 - **Resizes.** The capacities in a disk's readings have no effect on the usage that's recorded, or
   on the peak level, growth, cycle and jumps in its evidence. With the same usage and a larger
-  capacity, none of its own three days comes sooner. The list of resizes is only tested.
+  capacity, none of its own three days comes sooner, by the trend or by a surge. The list of resizes
+  is only tested.
 - **Pools.** A volume that's stored with a pool is shown with it, and neither its days remaining
   nor any day in its `full_on` is later than the pool's. Its days remaining are exactly those of
   whichever is likely to fill first. An entry that names a pool puts its volume there, unless the
@@ -164,14 +216,21 @@ that a valid report or a request for the list is never refused.
   only tested.
 - **Level cycles.** Daily peaks that rise and fall and have repeated exactly, through at least two
   whole cycles of any shape, are never reported as growth. If they're all below the capacity, and so
-  is the newest day, they get no jump and no day of their own either. An irregular cycle that comes
-  back to exactly its highest level is never growth, if such a peak lies within two cycles of each
-  end of the history, but it may be given a jump and a day. Both kinds leave the newest day out of
-  the cycle, since it isn't finished, and count only days that have readings. Peaks that aren't
-  growing are never put higher than usage has been, unless a listed jump came after the last fitted
-  peak. Cycles with noise, a jump, missing days or months of unequal length are otherwise only
-  tested. So is finding growth: no claim says that a growing disk is ever warned of. The rules for
-  two purges, a cleanup that stops and a quiet week are only tested too.
+  is the newest day, they get no jump and no day from the trend either. Nor do they surge, unless
+  the newest reading is above them all. An irregular cycle that comes back to exactly its highest
+  level is never growth, if such a peak lies within two cycles of each end of the history, but it
+  may be given a jump and a day. Both kinds leave the newest day out of the cycle, since it isn't
+  finished, and count only days that have readings. Peaks that aren't growing are never put higher
+  than usage has been, unless a listed jump came after the last fitted peak. Cycles with noise, a
+  jump, missing days or months of unequal length are otherwise only tested. So is finding growth: no
+  claim says that a growing disk is ever warned of. The rules for two purges, a cleanup that stops
+  and a quiet week are only tested too.
+- **Surges.** A surge that's stored is shown, on its storage and on each volume in it, and their
+  days remaining and likely and earliest days are never past its day. Storage surges only if it
+  isn't full and its kept readings have risen twice, so one rise is never enough. `full_at` is
+  within 14 days and a second after the newest reading. That a surge is ever found, its pace and its
+  time are only tested. So are that the order of readings never changes one, and that a cycle gets
+  none if it's noisy, irregular or shorter than a day.
 - **Privacy.** A customer's equipment and history can be read only for staff, that customer's users
   and its agents' keys, and by the rules on saved data. The list draws on just what its caller may
   see. Neither a forecast nor its refusal tells whether another customer's equipment exists. A
@@ -182,9 +241,10 @@ that a valid report or a request for the list is never refused.
   full and has a `next`. That later pages carry on from there, and the order among equals, are only
   tested.
 - **Readings.** Once a report is accepted, each reading counts toward its day, unless it's 182 days
-  older than the newest, and no later report undoes that. Sending it again changes no equipment and
-  no history, whichever reports came between. Retiring equipment ends both promises for it. The
-  counts in the reply, and that saved data survives a crash, are only tested.
+  older than the newest, and toward its hour, if that's one of the last 48. No later report undoes
+  that. Sending it again changes no equipment and no history, whichever reports came between, unless
+  it was first sent before hours were kept. Retiring equipment ends both promises for it. The counts
+  in the reply, and that saved data survives a crash, are only tested.
 - **Past forecasts.** Recording a forecast never alters an earlier one, or drops one that's under
   182 days old, and it's kept if the others are a week old. Older ones are dropped. Each is listed
   with the dates that it had. A verdict that storage didn't fill has a reading from the last week
@@ -222,7 +282,9 @@ These drawn disks are tested too:
 | 600 weekly ones with a purge and a later addition | Both jumps, within a tenth |
 | 1,400 level ones whose turns begin early or late | No day |
 | 2,800 level, noisy ones with a silence or no weekends | No growth |
-| 1,000 that are cleaned at a threshold, and read every hour | No day within 90, and growth on at most 10 |
+| 1,000 that are cleaned at a threshold, and read every hour | No day within 90, no surge, and growth on at most 10 |
+| 4,000 that wander and then may climb, read at uneven times, sent in order and shuffled | Exactly the surge that a plain model of the rule gives |
+| 344 level cycles of 5 to 90 days that climb steeply, half with noise and half with missing days | No surge after two cycles, unless noise sets a record |
 
 An irregular level cycle, such as one whose turns begin late, can still list jumps that didn't
 happen.
@@ -233,5 +295,5 @@ where a UTC day begins, and keeping acknowledged readings through crashes and re
 too.
 
 Two rules on saved data are checked at every change, and aren't proved for every route: a pool can't
-be removed while it has volumes, and no change to a history may lose a reading or rewrite a past
-forecast.
+be removed while it has volumes, and no change to a history may lose a day's readings or rewrite
+a past forecast.
