@@ -57,11 +57,23 @@ fn take_in(edit state: State, edit tx: Tx, agent: Agent, report: Report) -> Rece
   claim if succeeds { stays_in_bounds(old state, state, agent) }
 
   var accepted = 0
-  for pool in report.pools {
+  for at, pool in report.pools {
+    invariant every done in report.pools[..at] {
+      has_entry(state, agent, :pool, done.name, done.readings)
+    }
+
     accepted += record(edit state, edit tx, agent, :pool, pool.name, pool.readings)
   }
 
-  for volume in report.volumes {
+  for at, volume in report.volumes {
+    invariant every done in report.pools {
+      has_entry(state, agent, :pool, done.name, done.readings)
+    }
+
+    invariant every done in report.volumes[..at] {
+      has_entry(state, agent, :volume, done.name, done.readings) and has_placing(state, agent, done)
+    }
+
     place(edit state, edit tx, agent, volume)
     accepted += record(edit state, edit tx, agent, :volume, volume.name, volume.readings)
   }
