@@ -291,8 +291,8 @@ happen.
 
 Which pool each volume is in is tested against a plain model, with late and repeated reports and
 power failures, and for every order of three reports. Judging past forecasts, each role's rights,
-where a UTC day begins, and keeping acknowledged readings through crashes and retries are tested
-too.
+where a UTC day or hour begins, which hours are the last 48, and keeping acknowledged readings
+through crashes and retries are tested too.
 
 Two rules on saved data are checked at every change, and aren't proved for every route: a pool can't
 be removed while it has volumes, and no change to a history may lose a day's readings or rewrite
