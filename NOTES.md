@@ -1,9 +1,13 @@
 # Notes
 
 ## Open questions
-- When has a level cycle of over 35 days "repeated", so that it holds a surge back? Readings can't
-  tell it from two old runaways of one height. For now, two peaks within a twentieth of the swing of
-  each other are enough, if neither end of the history goes twice their spacing without one.
+- Should a withdrawn reading come back if its agent sends it again? The ticket makes its day "like
+  any other day without readings", but rule 6 says that a repeat changes nothing. For now rule 6
+  comes first, so a retry can't undo a withdrawal. Not every reading is kept, so a new one is also
+  ignored if it's no later than the withdrawn day's last, and within that day's range of usage.
+- Should a past forecast go if it was made from a day that's since been withdrawn? The ticket has
+  "all that's shown" follow, but rule 7 forbids hindsight. For now it stays as it was made, even if
+  that was on the withdrawn day, and is judged by the days that remain.
 
 ## Rules that must always hold
 1. Enlarging a disk never appears as a drop in bytes used.
@@ -12,7 +16,8 @@
    its own, except by a surge that has passed those peaks. README.md says which cycles.
 4. Customers see only their own equipment, and an agent reports only for its own customer.
 5. Whatever will likely fill first is at the top of the list.
-6. A reading that was acknowledged isn't lost, and sending it again changes nothing.
+6. A reading that was acknowledged isn't lost unless staff withdraw its day, and sending it again
+   changes nothing, even then.
 7. A past forecast is judged as it was made, and is never rewritten with hindsight.
 8. Given five finished peaks, with two on each side, a one-time jump never hides that a cycle's
    peaks are climbing. README.md says which cycles and jumps. Rule 3 comes first if usage has come
@@ -28,6 +33,8 @@
 14. One rise between two readings of otherwise level usage is never a surge. Nor is a repeating
     cycle that stays within its level peaks. README.md says which cycles.
 15. The order in which readings arrive never changes a surge.
+16. Withdrawing a day changes no other day's readings, no other equipment's, and no volume's pool.
+17. Only staff can withdraw a day, and a refused request changes nothing.
 
 ## Other rules
 Readings
@@ -42,7 +49,8 @@ Readings
   its next one. Another of its readings that's sent again fills in its hour, as a late one does.
   That's the one exception to rule 6, since the two can't be told apart.
 - Readings may come in any order. Of two with one time, the one with less room counts as the later.
-- A reading can't be withdrawn. Only retiring its equipment removes it, with the whole history.
+- A withdrawn reading that's sent again is counted in the reply as `accepted`, like any repeat.
+- A withdrawal whose `on` isn't a date gets 400, even if its equipment is unknown too.
 - A report is saved whole or not at all. It's refused if a reading is over an hour in the future.
 - A report can have 250 volumes and pools, in 1 MiB. A customer can have 20,000, and 1,000 keys. A
   size is under 2^53 bytes, and a name is up to 255 bytes.
