@@ -225,6 +225,17 @@ pub fn History.record_all(edit self, readings: [Reading]) -> Bool {
   self != before
 }
 
+pub type CantWithdraw = no_such_day | newest_day
+
+// Takes out all of a finished day's readings.
+pub fn History.withdraw(edit self, number: DayNumber) {
+  at = @days.find_where(day => day.number == number) else fail CantWithdraw.no_such_day
+  if at == @days.size - 1 { fail CantWithdraw.newest_day }
+
+  _ = @days.remove(at)
+  @hours.retain(kept => day_of(kept.at) != number)
+}
+
 // The last reading of each day and of each recent hour, oldest first.
 pub fn History.readings(self) -> List<Reading> {
   claim every reading in result { @has_last(reading) or @hours.has(reading) }

@@ -92,3 +92,31 @@ test "a history that was saved without hours keeps its newest reading when the n
   history.record(reading(35, 4))
   expect history.readings() == [reading(23, 1), reading(34, 3), reading(35, 4)]
 }
+
+test "only a finished day that has readings can be withdrawn" {
+  var history = History {}
+  expect history.withdraw(0) fails :no_such_day
+  history = history_of([reading(0, 1), reading(48, 2)])
+  expect history.withdraw(each(-1, 1, 3)) fails :no_such_day
+  expect history.withdraw(2) fails :newest_day
+
+  history.record(reading(72, 3))
+  history.withdraw(2)
+  expect history.withdraw(2) fails :no_such_day
+  expect history.readings() == [reading(0, 1), reading(72, 3)]
+}
+
+// Readings from days 0 to 3, some of which are full.
+fn drawn_readings(drawn: [(u8, u8)]) -> List<Reading> {
+  drawn.map(((time, used)) => at_minute(20 * Int(time), Int(used) / 2))
+}
+
+test "withdrawing a day leaves what the other days' readings would" (drawn: List<(u8, u8)>) {
+  day = each(0, 1, 2)
+  sent = drawn_readings(drawn) + [reading(24 * day, 50), reading(72, 50)]
+  var history = history_of(sent)
+  history.withdraw(day)
+
+  without = history_of(sent.filter(it => day_of(it.at) != day))
+  expect history.days == without.days and history.readings() == without.readings()
+}
