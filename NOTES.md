@@ -4,7 +4,7 @@
 - Should a withdrawn reading come back if its agent sends it again? The ticket makes its day "like
   any other day without readings", but rule 6 says that a repeat changes nothing. For now rule 6
   comes first, so a retry can't undo a withdrawal. Not every reading is kept, so a new one is also
-  ignored if it's no later than the withdrawn day's last, and within that day's range of usage.
+  ignored if it would have added nothing to the withdrawn day. README.md gives the rule.
 - Should a past forecast go if it was made from a day that's since been withdrawn? The ticket has
   "all that's shown" follow, but rule 7 forbids hindsight. For now it stays as it was made, even if
   that was on the withdrawn day, and is judged by the days that remain.

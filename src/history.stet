@@ -31,9 +31,28 @@ fn Reading.stands_for(self, other: Reading) -> Bool {
 
 pub data Day { number: DayNumber, peak: ByteCount, was_full: Bool, last: Reading }
 
+// What was kept of a day when it was withdrawn. Hours were being kept from `first_hour` on.
+pub data Withdrawal { day: Day, hours: List<Reading>, first_hour: Int }
+
+// Whether the reading may have been one of those withdrawn, since it adds nothing to what was kept.
+fn Withdrawal.covers(self, reading: Reading) -> Bool {
+  if day_of(@day.last.at) != day_of(reading.at) { return false }
+  var with_it = copy @day
+  with_it.add(reading)
+  with_it == @day
+    and (hour_of(reading.at) < @first_hour
+      or @day.last.stands_for(reading)
+      or @hours.any(kept => kept.stands_for(reading)))
+}
+
 // The days are in order. One that had no readings is left out. `hours` has the last reading of each
-// recent hour, in order, apart from those that are their day's last.
-pub type History { pub readonly days: List<Day> = [], hours: List<Reading> = [] }
+// recent hour, in order, apart from those that are their day's last. `withdrawals` only serve to
+// recognize a withdrawn reading that's sent again.
+pub type History {
+  pub readonly days: List<Day> = [],
+  hours: List<Reading> = [],
+  pub readonly withdrawals: List<Withdrawal> = [],
+}
   claim every i in 1..@days.size { @days[i - 1].number < @days[i].number }
   claim every day in @days {
     day.number == day_of(day.last.at) and day.last.used_bytes <= day.peak
@@ -53,9 +72,13 @@ pub proof fn later_is_no_earlier_day(one: Moment, other: Moment) {
 fn hour_of(moment: Moment) -> Int { moment.seconds().floor_div(3600) }
 
 // The reading counts toward its day, unless it's 182 days older than the newest, and toward its
-// hour, if that's one of the last 48.
+// hour, if that's one of the last 48. Or else it did, until its day was withdrawn.
 pub spec fn History.accounts_for(self, reading: Reading) -> Bool {
-  @has_day_of(reading) and @has_hour_of(reading)
+  (@has_day_of(reading) and @has_hour_of(reading)) or @has_withdrawn(reading)
+}
+
+fn History.has_withdrawn(self, reading: Reading) -> Bool {
+  @withdrawals.any(withdrawal => withdrawal.covers(reading))
 }
 
 spec fn History.has_hour_of(self, reading: Reading) -> Bool {
@@ -101,19 +124,26 @@ pub fn History.record(edit self, reading: Reading) {
   claim if (old self).accounts_for(reading) { identical(self, old self) }
 
   // Only a newer reading makes others too old.
-  claim @days.last()?.number
-    == max(day_of(reading.at), (old @days).last()?.number else day_of(reading.at))
+  claim if not (old self).has_withdrawn(reading) {
+    @days.last()?.number
+      == max(day_of(reading.at), (old @days).last()?.number else day_of(reading.at))
+  }
 
   // Rule 1. What it does to the usage on record doesn't depend on any capacity.
-  claim @peaks() == with_usage((old self).peaks(), day_of(reading.at), reading.used_bytes)
+  claim if not (old self).has_withdrawn(reading) {
+    @peaks() == with_usage((old self).peaks(), day_of(reading.at), reading.used_bytes)
+  }
 
   proof days_are_in_order(self)
-  if @is_too_old(reading) { return }
+  if @is_too_old(reading) or @has_withdrawn(reading) { return }
 
   rival = @days.last_where(day => day.number == day_of(reading.at))?.last
   is_newest = reading.at > (@days.last()?.last.at else reading.at)
   @record_day(reading)
-  if is_newest { @hours = @hours.filter(kept => @is_recent(kept.at)) }
+  if is_newest {
+    @hours = @hours.filter(kept => @is_recent(kept.at))
+    @withdrawals = @withdrawals.filter(withdrawal => not @is_too_old(withdrawal.day.last))
+  }
 
   // Whichever of the two isn't the day's last may still be its own hour's.
   other = rival else return
@@ -232,7 +262,9 @@ pub fn History.withdraw(edit self, number: DayNumber) {
   at = @days.find_where(day => day.number == number) else fail CantWithdraw.no_such_day
   if at == @days.size - 1 { fail CantWithdraw.newest_day }
 
-  _ = @days.remove(at)
+  first_hour = hour_of(@days[@days.size - 1].last.at) - hours_kept + 1
+  hours = @hours.filter(kept => day_of(kept.at) == number)
+  @withdrawals.push(Withdrawal { day: @days.remove(at), hours, first_hour })
   @hours.retain(kept => day_of(kept.at) != number)
 }
 
@@ -298,7 +330,7 @@ pub fn History.resizes(self) -> List<Resize> {
 }
 
 // Rule 1. Two disks with the same usage on record still have after another reading, whatever
-// capacities they have reported, now or before.
+// capacities they have reported, now or before, unless it was withdrawn from just one of them.
 pub fn capacity_leaves_usage_alone(
   take one: History,
   take other: History,
@@ -308,8 +340,11 @@ pub fn capacity_leaves_usage_alone(
   claim result
 
   if one.peaks() != other.peaks() { return true }
+  resized = Reading { ..reading, capacity_bytes: other_capacity }
+  if one.has_withdrawn(reading) != other.has_withdrawn(resized) { return true }
+
   one.record(reading)
-  other.record(Reading { ..reading, capacity_bytes: other_capacity })
+  other.record(resized)
   one.peaks() == other.peaks()
 }
 

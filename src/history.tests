@@ -120,3 +120,46 @@ test "withdrawing a day leaves what the other days' readings would" (drawn: List
   without = history_of(sent.filter(it => day_of(it.at) != day))
   expect history.days == without.days and history.readings() == without.readings()
 }
+
+test "sending readings again doesn't undo a withdrawal, however much later" (
+  drawn: List<(u8, u8)>,
+) {
+  day = each(0, 1, 2)
+  sent = drawn_readings(drawn) + [reading(24 * day, 50), reading(72, 50)]
+  var history = history_of(sent)
+  history.withdraw(day)
+  expect not history.record_all(sent)
+
+  for later in [day, 4, day + 181, day + 182] {
+    expect history.record_all([reading(24 * later + 12, 200)])
+    expect not history.record_all(sent.reversed())
+  }
+
+  expect history.withdrawals.is_empty()
+}
+
+test "a withdrawn day starts afresh from a reading that can't have been one of its own" {
+  var history = history_of([reading(3, 40), reading(6, 90), reading(9, 50), reading(24, 50)])
+  history.withdraw(0)
+  new = each(
+    reading(12, 40),
+    reading(6, 91),
+    reading(6, 90, 90),
+    reading(9, 50, 80),
+    reading(4, 40),
+    at_minute(3 * 60 + 30, 40),
+  )
+
+  history.record(new)
+  fresh = history_of([new, reading(24, 50)])
+  expect history.days == fresh.days and history.readings() == fresh.readings()
+}
+
+test "a day that's withdrawn twice keeps out the readings of both times" {
+  (first, second) = (reading(0, 99), reading(12, 40))
+  var history = history_of([first, reading(240, 50)])
+  history.withdraw(0)
+  history.record(second)
+  history.withdraw(0)
+  expect not history.record_all([first, second]) and history.days.size == 1
+}
