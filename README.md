@@ -36,6 +36,7 @@ an agent may post all at once.
 | `GET /forecasts` | users | The ranked list. Narrow it by `customer`, `kind` (`volume` or `pool`), `within_days` and `surging` (`true` or `false`) |
 | `GET /equipment/:id` | users | One `forecast`, with its `days`, `fitted_peaks`, `past_forecasts` and a pool's `volumes` |
 | `DELETE /equipment/:id` | staff | Retires it, and deletes its history |
+| `DELETE /equipment/:id/days/:on` | staff | Withdraws all of one day's readings. `on` is a UTC date, such as 2027-01-05 |
 | `GET /customers` | users | Those whom the caller sees |
 | `POST /customers` | staff | Takes `name` |
 | `GET`, `POST /customers/:id/keys` | staff | Takes `label`, and `password` if the login is over ten minutes old |

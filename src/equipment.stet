@@ -1,8 +1,9 @@
-// The routes that show forecasts, and that retire equipment.
+// The routes that show forecasts, retire equipment and withdraw a day of its readings.
 import error
 import json { Json }
 import time { Date }
 import server/http { Request, Response, SignedIn, Staff }
+import server/private_rows { Private }
 import server/verbs { Verbs }
 import ./access { Viewer }
 import ./accuracy { Judged }
@@ -19,6 +20,7 @@ pub fn add_routes(edit router: http.Router<Text>) {
   router.read("GET /forecasts", list)
   router.read("GET /equipment/:id", show)
   router.write("DELETE /equipment/:id", retire)
+  router.write("DELETE /equipment/:id/days/:on", withdraw)
 }
 
 // A Bool would take words such as "on" and "1" too.
@@ -166,4 +168,32 @@ fn retire(staff: Staff<Text>, request: Request, id: Str) -> Response {
     state.histories.remove(id)
     http.empty(204)
   })
+}
+
+// `on` isn't taken as a Date, since a path that doesn't fit its type gets 404.
+fn withdraw(staff: Staff<Text>, request: Request, id: Str, on: Str) -> Response {
+  date = error.check_field("on", Date.parse(on), "it has to be a date, such as 2027-01-05")
+  database.write(request, staff, (state, _) => {
+    viewer = access.viewer_for(state, http.caller_of_staff(staff))
+    withdraw_day(edit state, viewer, id, date)
+    http.empty(204)
+  })
+}
+
+// Past forecasts are judged again, but stay as they were made (rule 7).
+fn withdraw_day(edit state: State, viewer: Viewer, id: Text, on: Date) {
+  stored = error.found(state.equipment.get(id))
+  var item = error.found(viewer.read(stored))
+  var past = error.found(viewer.read(error.found(state.histories.get(id))))
+  past.history.withdraw(on.day_number()) catch refusal {
+    fail match refusal {
+      :no_such_day => error.not_found()
+      :newest_day => error.conflict("the newest reading's day isn't finished", code: "newest_day")
+    }
+  }
+
+  item.forecast = forecast.make(past.history)
+  item.accuracy = accuracy.summarize(past.track.judge(past.history))
+  state.equipment.put(id, Private(stored.owner, item))
+  state.histories.put(id, Private(stored.owner, past))
 }

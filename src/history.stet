@@ -268,6 +268,10 @@ pub fn History.withdraw(edit self, number: DayNumber) {
   @hours.retain(kept => day_of(kept.at) != number)
 }
 
+pub fn History.withdraws_no_more_than(self, earlier: History) -> Bool {
+  @withdrawals.all(withdrawal => earlier.withdrawals.has(withdrawal))
+}
+
 // The last reading of each day and of each recent hour, oldest first.
 pub fn History.readings(self) -> List<Reading> {
   claim every reading in result { @has_last(reading) or @hours.has(reading) }

@@ -559,6 +559,182 @@ test "staff retire a pool once its volumes are gone" with scenarios {
   })
 }
 
+fn hidden_runaway(day: Int) -> Int {
+  if day == 50 { 990 } else { runaway(day) }
+}
+
+// The path of the first of that kind in the list.
+fn Client.first_path(self, kind: Str = "volume") -> Text {
+  "/equipment/{@user.get("/forecasts?kind={kind}").text_at("items.0.id")}"
+}
+
+fn days_ago(count: Int) -> time.Date { time.date(midnight(-count)) }
+
+// Returns the reply's status.
+fn withdraw(caller: TestClient, equipment_path: Str, on: time.Date) -> Int {
+  caller.delete("{equipment_path}/days/{on}").status()
+}
+
+fn add_technician() -> TestClient {
+  _ = log_in("boss").post("/technicians", account("tess"))
+  log_in("tess")
+}
+
+fn dates(detail: Reply) -> List<Text> {
+  List.filled_by(detail.int_at("days.size"), i => detail.text_at("days.{i}.on"))
+}
+
+test "withdrawing a false day shows the surge that it hid, and the day can be reported afresh"
+    with scenarios {
+  with_server(() => {
+    (acme, tess) = (add_client(log_in("boss"), "acme"), add_technician())
+    acme.post_mail(at_midnights(63, hidden_runaway))
+    acme.expect_first("steady", none)
+    (mail, false_day) = (acme.first_path(), days_ago(13))
+    all_days = dates(tess.get(mail))
+
+    expect withdraw(tess, mail, false_day) == 204
+    surge = surge_json(100, midnight(-2), midnight(3))
+    acme.expect_first("surging", 3, surge)
+    withdrawn = tess.get(mail)
+    expect withdrawn.int_at("forecast.own.evidence.days_observed") == 63
+    expect dates(withdrawn) == all_days.filter(on => on != "{false_day}")
+
+    scenarios.power_loss()
+    scenarios.start([])
+    expect tess.get(mail).body == withdrawn.body
+    expect withdraw(tess, mail, false_day) == 404
+
+    acme.post_mail([in_gb(midnight(-13) + 12h, 400)])
+    acme.expect_first("surging", 3, surge)
+    refilled = tess.get(mail)
+    expect dates(refilled) == all_days and refilled.int_at("days.50.peak_bytes") == 400 * gb
+    expect refilled.int_at("forecast.own.evidence.days_observed") == 64
+  })
+}
+
+test "a report that's sent again doesn't bring back a withdrawn day's readings" with scenarios {
+  with_server(() => {
+    boss = log_in("boss")
+    (acme, sent) = (add_client(boss, "acme"), at_midnights(63, hidden_runaway))
+    acme.post_mail(sent)
+    mail = acme.first_path()
+    expect withdraw(boss, mail, days_ago(13)) == 204
+    if each(false, true) { acme.post_mail([in_gb(midnight(-13) + 12h, 400)]) }
+    before = boss.get(mail).body
+
+    scenarios.power_loss()
+    scenarios.start([])
+    expect acme.post_volume("mail", sent).int_at("accepted") == 64
+    expect boss.get(mail).body == before
+  })
+}
+
+test "a pool's volumes follow its withdrawal, and keep their own days" with scenarios {
+  with_server(() => {
+    boss = log_in("boss")
+    acme = add_client(boss, "acme")
+    _ = acme.post_pool("tank", at_midnights(63, hidden_runaway))
+    _ = acme.post_volume("mail", at_midnights(63, _ => 100), some(some("tank")))
+    mail = acme.first_path()
+    expect boss.get(mail).json_at("forecast.days_remaining") == "null"
+
+    expect withdraw(boss, acme.first_path("pool"), days_ago(13)) == 204
+    limited = boss.get(mail)
+    expect limited.int_at("forecast.days_remaining") == 3 and limited.int_at("days.size") == 64
+    expect limited.json_at("forecast.limited_by_pool") == "true"
+    expect names(boss.get("/forecasts?surging=true")) == ["tank", "mail"]
+
+    expect withdraw(boss, mail, days_ago(1)) == 204
+    expect boss.get(mail).json_at("forecast.pool") == limited.json_at("forecast.pool")
+  })
+}
+
+test "withdrawing a day with a false capacity takes its resizes away" with scenarios {
+  with_server(() => {
+    boss = log_in("boss")
+    acme = add_client(boss, "acme")
+    var sent = at_midnights(60, day => 300 + 5 * day)
+    sent[40].capacity_bytes = 9000 * gb
+    acme.post_mail(sent)
+    mail = acme.first_path()
+    expect boss.get(mail).int_at("forecast.own.evidence.resizes.size") == 2
+
+    expect withdraw(boss, mail, days_ago(20)) == 204
+    expect boss.get(mail).int_at("forecast.own.evidence.resizes.size") == 0
+    acme.expect_first("growing", 80)
+  })
+}
+
+test "a past forecast is judged again after a withdrawal, but stays as it was made" with scenarios {
+  with_server(() => {
+    boss = log_in("boss")
+    acme = add_client(boss, "acme")
+    for part in at_midnights(60, day => if day == 58 { 1000 } else { 400 }).chunks(57) {
+      acme.post_mail(part)
+    }
+
+    mail = acme.first_path()
+    before = boss.get(mail)
+    expect before.text_at("past_forecasts.0.made_on") == "{days_ago(4)}"
+    expect before.text_at("past_forecasts.0.verdict") == "filled_sooner"
+    expect before.int_at("forecast.own.accuracy.filled_sooner") == 1
+
+    expect withdraw(boss, mail, days_ago(2)) == 204
+    after = boss.get(mail)
+    expect after.text_at("past_forecasts.0.verdict") == "pending"
+    expect after.json_at("past_forecasts.0.filled_on") == "null"
+    expect after.int_at("forecast.own.accuracy.filled_sooner") == 0
+
+    expect withdraw(boss, mail, days_ago(4)) == 204
+    expect boss.get(mail).json_at("past_forecasts") == after.json_at("past_forecasts")
+  })
+}
+
+test "a day's hours go with it, but the newest day can't go until there's a later one"
+    with scenarios {
+  with_server(() => {
+    boss = log_in("boss")
+    acme = add_client(boss, "acme")
+    acme.post_mail(on_the_hour(0, hour => 400 + 50 * max(hour + 2, 0)))
+    mail = acme.first_path()
+    expect withdraw(boss, mail, days_ago(0)) == 409
+    acme.expect_first("surging", 0, surge_json(1200, midnight() - 2h, midnight() + 10h))
+
+    expect withdraw(boss, mail, days_ago(1)) == 204
+    acme.expect_first("steady", none)
+
+    scenarios.move_clock(24h)
+    expect withdraw(boss, mail, days_ago(1)) == 409
+    acme.post_mail([in_gb(midnight(), 500)])
+    expect withdraw(boss, mail, days_ago(1)) == 204
+  })
+}
+
+test "a withdrawal that's refused changes nothing" with scenarios {
+  with_server(() => {
+    (acme, tess) = (add_client(log_in("boss"), "acme"), add_technician())
+    acme.post_mail(at_midnights(63, hidden_runaway))
+    mail = acme.first_path()
+    before = tess.get(mail)
+
+    expect [acme.user, acme.agent, anonymous()].map(caller => withdraw(caller, mail, days_ago(13)))
+      == [403, 401, 401]
+    for on in ["yesterday", "2027-02-30", "2027-2-16", "2027-02-16T00:00:00Z"] {
+      expect tess.delete("{mail}/days/{on}").status() == 400
+      expect acme.user.delete("{mail}/days/{on}").status() == 403
+    }
+
+    for on in ["{days_ago(64)}", "0000-01-01", "9999-12-31"] {
+      expect tess.delete("{mail}/days/{on}").status() == 404
+    }
+
+    expect withdraw(tess, "/equipment/unknown", days_ago(13)) == 404
+    acme.expect_first("steady", none)
+    expect tess.get(mail).body == before.body and before.int_at("days.size") == 64
+  })
+}
+
 test "a report that's sent again doesn't bring back the pool that its volume left" with scenarios {
   with_server(() => {
     boss = log_in("boss")
@@ -785,8 +961,8 @@ test "a volume is in the pool that was named last, whichever report arrives firs
 fn set_up_customer(name: Str) -> Customer {
   boss = log_in("boss")
   client = add_client(boss, name)
-  _ = client.post_volume("{name}-disk", reading_now(5), some(some("tank")))
-  _ = client.post_pool("tank", reading_now(5))
+  _ = client.post_volume("{name}-disk", daily_readings(3, 1000, _ => 5), some(some("tank")))
+  _ = client.post_pool("tank", daily_readings(3, 1000, _ => 5))
   _ = boss.post("/technicians", account("{name}-technician"))
   _ = client.user.post(
     "/password",
@@ -797,8 +973,13 @@ fn set_up_customer(name: Str) -> Customer {
   )
 
   spare_id = boss.post("/customers/{client.id}/users", account("{name}-spare")).text_at("id")
+  (user, spare) = (log_in(name), log_in("{name}-spare"))
+  _ = withdraw(boss, Client { ..client, user }.first_path(), days_ago(1))
+
+  // The day is reported afresh, so that it can be withdrawn again.
+  _ = client.post_volume("{name}-disk", daily_readings(2, 1000, _ => 6))
   Customer {
-    people: [log_in(name), client.agent],
+    people: [user, client.agent],
     staff: [boss],
     staff_only: [
       "/users/*",
@@ -806,8 +987,9 @@ fn set_up_customer(name: Str) -> Customer {
       "/customers/:id/*",
       "POST /customers",
       "DELETE /equipment/:id",
+      "DELETE /equipment/:id/days/:on",
     ],
-    leavers: [(log_in("{name}-spare"), boss.new_request("DELETE", "/users/{spare_id}", ""))],
+    leavers: [(spare, boss.new_request("DELETE", "/users/{spare_id}", ""))],
   }
 }
 

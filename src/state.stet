@@ -59,7 +59,14 @@ fn Past.keeps_readings_of(self, earlier: Past) -> Bool {
         and day.peak >= was.peak
         and day.last.at >= was.last.at
         and (day.was_full or not was.was_full))
+      or @history.withdrawals.any(withdrawal => withdrawal.day == was)
   })
+}
+
+fn Past.keeps_withdrawals_of(self, earlier: Past) -> Bool {
+  earlier.history.withdrawals.all(
+    was => @history.withdrawals.has(was) or @has_outlived(was.day.number)
+  )
 }
 
 // A new forecast can't be dated before readings that were already known.
@@ -162,10 +169,25 @@ pub State is saved_state.Stored {
       reader = private_rows.read_as(was?.owner else return true)
       earlier = was?.read(reader) else return true
       later = now?.read(reader) else return true
-      later.keeps_readings_of(earlier) and later.keeps_forecasts_of(earlier)
+      later.keeps_readings_of(earlier)
+        and later.keeps_withdrawals_of(earlier)
+        and later.keeps_forecasts_of(earlier)
     })
 
-    tx.guard_rule("no reading is lost, and no past forecast is rewritten", builds_on_past)
+    tx.guard_rule(
+      "no reading or withdrawal is lost, and no past forecast is rewritten",
+      builds_on_past,
+    )
+
+    // Rule 17.
+    withdrawn_by_staff = histories.all_changes(before.histories, (_, was, now) => {
+      reader = private_rows.read_as(was?.owner else return true)
+      earlier = was?.read(reader) else return true
+      later = now?.read(reader) else return true
+      tx.role >= technician_role or later.history.withdraws_no_more_than(earlier.history)
+    })
+
+    tx.guard_rule("only staff withdraw a day", withdrawn_by_staff)
 
     none_stranded = equipment.all_changes(
       before.equipment,

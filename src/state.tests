@@ -98,12 +98,12 @@ fn lived(days: Size, used: fn(Int) -> Int) -> Past {
   past
 }
 
-fn may_become(earlier: Past, later: Past) -> Bool {
+fn may_become(earlier: Past, later: Past, role: Int = 0) -> Bool {
   var before = State {}
   before.customers.put("acme", Customer { name: "Acme" })
   add(edit before, "acme", Equipment { kind: :volume, name: "mail" })
   before.histories.put("mail", Private("acme", earlier))
-  var after = copy before, tx = saved_state.fake_tx("ann", Moment.epoch())
+  var after = copy before, tx = saved_state.fake_tx("ann", Moment.epoch(), role)
   after.histories.put("mail", Private("acme", later))
   saved_state.run_rules(before, after, edit tx)
   tx.broken_rule is none
@@ -129,6 +129,22 @@ test "no reading is lost until it's 182 days old" {
     history.Reading { ..full, at: Moment.epoch() },
   )
   expect not may_become(earlier, with_readings([changed]))
+}
+
+test "only staff withdraw a day, and nobody undoes that or drops another day with it" {
+  earlier = lived(3, _ => 5)
+  var later = copy earlier
+  later.history.withdraw(1)
+  expect may_become(earlier, later, technician_role) and not may_become(earlier, later)
+  expect not may_become(later, earlier, technician_role)
+
+  var without_first = with_readings([1, 2].map(day => reading_on(day, 5, 1000)))
+  without_first.history.withdraw(1)
+  expect not may_become(earlier, without_first, technician_role)
+
+  var outlived = copy later
+  outlived.history.record(reading_on(each(182, 183), 5, 1000))
+  expect may_become(later, outlived)
 }
 
 test "a past forecast isn't changed, dropped or made with hindsight" {
