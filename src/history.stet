@@ -29,7 +29,14 @@ fn Reading.stands_for(self, other: Reading) -> Bool {
   hour_of(@at) == hour_of(other.at) and not other.supersedes(self)
 }
 
-pub data Day { number: DayNumber, peak: ByteCount, was_full: Bool, last: Reading }
+// `lowest` tells a correction from a withdrawn reading. It's 0 if the day began before it was kept.
+pub data Day {
+  number: DayNumber,
+  peak: ByteCount,
+  was_full: Bool,
+  last: Reading,
+  lowest: ByteCount = 0,
+}
 
 // What was kept of a day when it was withdrawn. Hours were being kept from `first_hour` on.
 pub data Withdrawal { day: Day, hours: List<Reading>, first_hour: Int }
@@ -97,7 +104,7 @@ spec fn History.has_day_of(self, reading: Reading) -> Bool {
 
 spec fn Day.includes(self, reading: Reading) -> Bool {
   @number == day_of(reading.at)
-    and @peak >= reading.used_bytes
+    and @lowest <= reading.used_bytes <= @peak
     and @last.at >= reading.at
     and not reading.supersedes(@last)
     and (@was_full or reading.used_bytes < reading.capacity_bytes)
@@ -215,6 +222,7 @@ fn History.record_day(edit self, reading: Reading) {
       peak: reading.used_bytes,
       was_full: reading.is_full(),
       last: reading,
+      lowest: reading.used_bytes,
     })
 
     first_kept =
@@ -290,6 +298,7 @@ fn Day.add(edit self, reading: Reading) {
   claim @peak == max(old @peak, reading.used_bytes)
 
   @peak = max(@peak, reading.used_bytes)
+  @lowest = min(@lowest, reading.used_bytes)
   @was_full = @was_full or reading.is_full()
   if reading.supersedes(@last) { @last = reading }
 }

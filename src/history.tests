@@ -14,11 +14,11 @@ test "a day runs from midnight to midnight, UTC" {
   expect day_of(midnight) == day and day_of(midnight - 1ms) == day - 1
 }
 
-test "a day keeps its peak, its last reading and whether it was ever full" {
+test "a day keeps its range of usage, its last reading and whether it was ever full" {
   history = history_of([reading(23, 10), reading(12, 100), reading(24, 20), reading(0, 30)])
   expect history.days == [
-    Day { number: 0, peak: 100, was_full: true, last: reading(23, 10) },
-    Day { number: 1, peak: 20, was_full: false, last: reading(24, 20) },
+    Day { number: 0, peak: 100, was_full: true, last: reading(23, 10), lowest: 10 },
+    Day { number: 1, peak: 20, was_full: false, last: reading(24, 20), lowest: 20 },
   ]
 }
 
@@ -144,6 +144,7 @@ test "a withdrawn day starts afresh from a reading that can't have been one of i
   new = each(
     reading(12, 40),
     reading(6, 91),
+    reading(6, 39),
     reading(6, 90, 90),
     reading(9, 50, 80),
     reading(4, 40),
@@ -162,4 +163,20 @@ test "a day that's withdrawn twice keeps out the readings of both times" {
   history.record(second)
   history.withdraw(0)
   expect not history.record_all([first, second]) and history.days.size == 1
+}
+
+test "a day's one false reading can be put right at the same time, once it's withdrawn" {
+  wrong = each(reading(0, 99), reading(0, 100), reading(0, 1), reading(0, 40, 900))
+  var history = history_of([wrong, reading(240, 50)])
+  history.withdraw(0)
+  _ = history.record_all([wrong, reading(0, 40), wrong])
+  expect history.days == history_of([reading(0, 40), reading(240, 50)]).days
+}
+
+test "a day that was saved without its lowest usage knows its repeats, withdrawn or not" {
+  sent = [reading(3, 10), reading(6, 99), reading(9, 50), reading(240, 50)]
+  var history = History { days: history_of(sent).days.map(day => Day { ..day, lowest: 0 }) }
+  expect not history.record_all(sent)
+  history.withdraw(0)
+  expect not history.record_all(sent)
 }

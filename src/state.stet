@@ -57,6 +57,7 @@ fn Past.keeps_readings_of(self, earlier: Past) -> Bool {
     @has_outlived(was.number)
       or (day.number == was.number
         and day.peak >= was.peak
+        and day.lowest <= was.lowest
         and day.last.at >= was.last.at
         and (day.was_full or not was.was_full))
       or @history.withdrawals.any(withdrawal => withdrawal.day == was)
