@@ -815,6 +815,47 @@ test "whatever fails, acknowledged readings are kept and a retry adds nothing" w
   })
 }
 
+// Two withdrawals of day 50 race with a report that repeats every reading and adds the last.
+fn Client.withdraw_while_reporting(self, staff: TestClient, mail: Str) -> List<Reply> {
+  tasks.map_index(3, i => {
+    if i == 2 {
+      return @post_volume("mail", at_midnights(63, hidden_runaway))
+    }
+
+    staff.delete("{mail}/days/{days_ago(13)}")
+  })
+}
+
+test "of two withdrawals at once just one succeeds, and a report beside them is kept"
+    with scenarios {
+  with_server(() => {
+    boss = log_in("boss")
+    acme = add_client(boss, "acme")
+    acme.post_mail(at_midnights(63, hidden_runaway)[..63])
+    mail = acme.first_path()
+    replies = simulate(only: [], () => acme.withdraw_while_reporting(boss, mail))
+    expect replies.map(reply => reply.status()).sorted() == [200, 204, 404]
+    acme.expect_first("surging", 3, surge_json(100, midnight(-2), midnight(3)))
+  })
+}
+
+test "whatever fails, a withdrawal is saved whole or not at all, and is kept once acknowledged"
+    with scenarios {
+  set_time_limit(5m)
+  with_server(() => {
+    boss = log_in("boss")
+    acme = add_client(boss, "acme")
+    acme.post_mail(at_midnights(63, hidden_runaway)[..63])
+    mail = acme.first_path()
+    replies = simulate(() => acme.withdraw_while_reporting(boss, mail))
+
+    detail = boss.get(mail)
+    is_withdrawn = not dates(detail).has("{days_ago(13)}")
+    if replies.any(reply => reply.end is :status(204)) { expect is_withdrawn }
+    expect detail.text_at("forecast.own.status") == if is_withdrawn { "surging" } else { "steady" }
+  })
+}
+
 type Disk = mail | web
 type Tank = east | west
 type Placing = left_out | in_none | in_pool(Tank)

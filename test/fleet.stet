@@ -1,5 +1,6 @@
 // Runs the built server at its real size: 5,000 volumes with half a year of history each, the
-// largest reports, and a customer at their quota. Tests of behavior go in src/main.tests.
+// largest reports, a customer at their quota and a disk whose every finished day is withdrawn.
+// Tests of behavior go in src/main.tests.
 import exec
 import json { Json }
 import settings
@@ -19,6 +20,10 @@ data Customer is Json { id: Text }
 data AgentKey is Json { key: Text }
 data Listed { name: Text, days_remaining: Int? }
 data Listing is Json { items: List<Listed> }
+data Named { id: Text, name: Text }
+data Names is Json { items: List<Named> }
+data Day { on: time.Date }
+data Detail is Json { days: List<Day> }
 
 // Every volume fills and empties each week, and every hundredth also grows by 1 GB a day.
 fn volume(number: Int, now: Moment) -> Volume {
@@ -123,6 +128,19 @@ fn check_ranking(staff: web.Client, posted_at: Moment) {
   if due != surging + expected { panic("the surges' ranking is wrong") }
 }
 
+// Withdraws every finished day of one volume, and then sends its whole history again.
+fn check_withdrawals(staff: web.Client, agent: web.Client, posted_at: Moment) {
+  first = staff.get_json<Names>("/forecasts?surging=false&limit=1").items[0]
+  if first.name != "disk-0" { panic("the ranking is wrong") }
+  for day in staff.get_json<Detail>("/equipment/{first.id}").days[..days - 1] {
+    _ = staff.request("/equipment/{first.id}/days/{day.on}", web.Request { method: "DELETE" })
+  }
+
+  post(agent, 1, _ => volume(0, posted_at))
+  left = staff.get_json<Detail>("/equipment/{first.id}").days
+  if left != [Day { on: time.date(posted_at) }] { panic("a withdrawn day is still there") }
+}
+
 fn main() {
   url = settings.url("URL") else panic("URL isn't set")
   var staff = web.Client { site: web.site(url) }, server = start()
@@ -166,5 +184,6 @@ fn main() {
   _ = exec.stop(server, :kill, 0s)
   timed("a restart", () => server = start())
   check_ranking(staff, now)
+  timed("181 withdrawals", () => check_withdrawals(staff, agent, now))
   if exec.stop(server, :term, 30s) is not :exited(0) { panic("the server didn't stop cleanly") }
 }
