@@ -9,11 +9,12 @@ import ./access { Viewer }
 import ./accuracy { Judged }
 import ./analysis
 import ./forecast { date_of }
+import ./history { Reading }
 import ./outlook
 import ./paging { Page, PageSize }
 import ./ranking
 import ./series
-import ./state { database, Kind, State }
+import ./state { Equipment, database, Kind, Past, State }
 import ./views { ForecastView }
 
 pub fn add_routes(edit router: http.Router<Text>) {
@@ -180,9 +181,57 @@ fn withdraw(staff: Staff<Text>, request: Request, id: Str, on: Str) -> Response 
   })
 }
 
+spec fn stored_past(state: State, viewer: Viewer, id: Str) -> Past? {
+  viewer.read(try state.histories.row(id))
+}
+
 // Past forecasts are judged again, but stay as they were made (rule 7).
 fn withdraw_day(edit state: State, viewer: Viewer, id: Text, on: Date) {
+  // Rules 16 and 17.
+  claim if fails { identical(state, old state) }
+  claim state.equipment.differs_only_at((old state).equipment, id)
+  claim state.histories.differs_only_at((old state).histories, id)
+
+  // What State.rules needs.
+  claim if succeeds {
+    (old state).equipment.row(id)?.owner is some(owner)
+      and state.customers.has(owner)
+      and state.equipment.row(id)?.owner == owner
+      and state.histories.row(id)?.owner == owner
+  }
+
+  // Any finished day can go.
+  claim succeeds
+    == (views.stored_item(old state, viewer, id) is not none
+      and stored_past(old state, viewer, id) is some(found)
+      and found.history.has_finished(on.day_number()))
+
+  // Only that day goes, and sending its readings again won't bring it back.
+  claim if succeeds {
+    stored_past(old state, viewer, id) is some(earlier)
+      and stored_past(state, viewer, id) is some(later)
+      and later.history.lacks_only(on.day_number(), earlier.history)
+      and identical(later.track, earlier.track)
+      and every reading: Reading {
+        later.history.accounts_for(reading) == earlier.history.accounts_for(reading)
+      }
+  }
+
+  // The forecast and the accuracy are those of what's left, and nothing else about it changes.
+  claim if succeeds {
+    views.stored_item(old state, viewer, id) is some(was)
+      and views.stored_item(state, viewer, id) is some(now)
+      and stored_past(state, viewer, id) is some(left)
+      and identical(now, Equipment {
+        ..was,
+        forecast: forecast.make(left.history),
+        accuracy: accuracy.summarize(left.track.judge(left.history)),
+      })
+  }
+
   stored = error.found(state.equipment.get(id))
+  if not state.customers.has(stored.owner) { panic("equipment has a customer") }
+
   var item = error.found(viewer.read(stored))
   var past = error.found(viewer.read(error.found(state.histories.get(id))))
   past.history.withdraw(on.day_number()) catch refusal {

@@ -78,6 +78,23 @@ pub proof fn later_is_no_earlier_day(one: Moment, other: Moment) {
 
 fn hour_of(moment: Moment) -> Int { moment.seconds().floor_div(3600) }
 
+// A date stops at the ends of the years 0 to 9999.
+spec fn day_of_hour(hour: Int) -> Int { hour.floor_div(24).clamp(-719_528, 2_932_896) }
+
+proof fn day_follows_hour(moment: Moment) { claim day_of(moment) == day_of_hour(hour_of(moment)) }
+
+proof fn an_hour_is_in_one_day() {
+  claim every one: Reading {
+    every other: Reading {
+      if one.stands_for(other) { day_of(one.at) == day_of(other.at) }
+    }
+  }
+
+  prove every reading: Reading { day_of(reading.at) == day_of_hour(hour_of(reading.at)) } by {
+    day_follows_hour(reading.at)
+  }
+}
+
 // The reading counts toward its day, unless it's 182 days older than the newest, and toward its
 // hour, if that's one of the last 48. Or else it did, until its day was withdrawn.
 pub spec fn History.accounts_for(self, reading: Reading) -> Bool {
@@ -265,8 +282,30 @@ pub fn History.record_all(edit self, readings: [Reading]) -> Bool {
 
 pub type CantWithdraw = no_such_day | newest_day
 
+// That day has readings, and so does a later one.
+pub spec fn History.has_finished(self, number: DayNumber) -> Bool {
+  (any day in @days { day.number == number }) and any day in @days { day.number > number }
+}
+
+// It has none of that day's readings, and has every other day's just as `earlier` does.
+pub spec fn History.lacks_only(self, number: DayNumber, earlier: History) -> Bool {
+  (every day: Day {
+    @days.has(day) == (earlier.days.has(day) and day.number != number)
+  }) and @hours == earlier.hours.filter(kept => day_of(kept.at) != number)
+}
+
 // Takes out all of a finished day's readings.
 pub fn History.withdraw(edit self, number: DayNumber) {
+  claim succeeds == (old self).has_finished(number)
+  claim if fails { identical(self, old self) }
+
+  // Rule 16.
+  claim if succeeds { @lacks_only(number, old self) }
+
+  // Rule 6. A repeat is still a repeat, and a reading that would have been new still is.
+  claim every reading: Reading { @accounts_for(reading) == (old self).accounts_for(reading) }
+
+  proof days_are_in_order(self)
   at = @days.find_where(day => day.number == number) else fail CantWithdraw.no_such_day
   if at == @days.size - 1 { fail CantWithdraw.newest_day }
 
@@ -274,6 +313,29 @@ pub fn History.withdraw(edit self, number: DayNumber) {
   hours = @hours.filter(kept => day_of(kept.at) == number)
   @withdrawals.push(Withdrawal { day: @days.remove(at), hours, first_hour })
   @hours.retain(kept => day_of(kept.at) != number)
+
+  // The withdrawal answers for that day's readings, and the rest are as they were.
+  spec added = @withdrawals[@withdrawals.size - 1]
+  prove @days.last() == (old @days).last()
+  prove every day in @days { day.number != number }
+  prove every reading: Reading {
+    @has_withdrawn(reading) == ((old self).has_withdrawn(reading) or added.covers(reading))
+  }
+
+  proof an_hour_is_in_one_day()
+  prove every reading: Reading {
+    if day_of(reading.at) != number { @has_day_of(reading) == (old self).has_day_of(reading) }
+  }
+
+  prove every reading: Reading {
+    if day_of(reading.at) != number { @has_hour_of(reading) == (old self).has_hour_of(reading) }
+  }
+
+  prove every reading: Reading {
+    if day_of(reading.at) == number and not @is_too_old(reading) {
+      added.covers(reading) == ((old self).has_day_of(reading) and (old self).has_hour_of(reading))
+    }
+  }
 }
 
 pub fn History.withdraws_no_more_than(self, earlier: History) -> Bool {
