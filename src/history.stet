@@ -147,6 +147,9 @@ pub fn History.record(edit self, reading: Reading) {
 
   claim if (old self).accounts_for(reading) { identical(self, old self) }
 
+  // Rule 17.
+  claim @withdraws_no_more_than(old self)
+
   // Only a newer reading makes others too old.
   claim if not (old self).has_withdrawn(reading) {
     @days.last()?.number
@@ -273,6 +276,7 @@ pub fn History.record_all(edit self, readings: [Reading]) -> Bool {
 
   claim result == not every reading in readings { (old self).accounts_for(reading) }
   claim result or identical(self, old self)
+  claim @withdraws_no_more_than(old self)
 
   before = copy self
   for reading in readings { @record(reading) }

@@ -10,7 +10,7 @@ import server/verbs { Verbs }
 import ./access { Agent }
 import ./accuracy
 import ./forecast
-import ./history { History, Reading }
+import ./history { History, Reading, Withdrawal }
 import ./state { database, Equipment, Kind, Name, Past, State }
 
 // Other writers wait while a report's forecasts are made, so this bounds how many it needs.
@@ -53,8 +53,9 @@ fn take_in(edit state: State, edit tx: Tx, agent: Agent, report: Report) -> Rece
   claim if has_report(old state, agent, report) { identical(state, old state) }
   claim if succeeds { loses_nothing(old state, state, agent) }
 
-  // Rule 4, and what State.rules needs.
+  // Rules 4 and 17, and what State.rules needs.
   claim if succeeds { stays_in_bounds(old state, state, agent) }
+  claim if succeeds { withdraws_nothing(old state, state, agent) }
 
   var accepted = 0
   for at, pool in report.pools {
@@ -87,6 +88,7 @@ fn take_in(edit state: State, edit tx: Tx, agent: Agent, report: Report) -> Rece
 fn find_or_add(edit state: State, edit tx: Tx, agent: Agent, kind: Kind, name: Name) -> Text {
   claim if succeeds { is_named(state, agent, result, kind, name) }
   claim if succeeds { stays_in_bounds(old state, state, agent) }
+  claim if succeeds { withdraws_nothing(old state, state, agent) }
   claim every id: Text {
     if is_named(old state, agent, id, kind, name) {
       succeeds and result == id and identical(state, old state)
@@ -139,6 +141,7 @@ fn place(edit state: State, edit tx: Tx, agent: Agent, volume: VolumeEntry) {
   claim if has_placing(old state, agent, volume) { identical(state, old state) }
   claim if succeeds { loses_nothing(old state, state, agent) }
   claim if succeeds { stays_in_bounds(old state, state, agent) }
+  claim if succeeds { withdraws_nothing(old state, state, agent) }
 
   pool = volume.pool else return
   newest = volume.readings.max_by(reading => reading.at) else panic("an entry has readings")
@@ -177,6 +180,7 @@ fn record(
   claim if has_entry(old state, agent, kind, name, readings) { identical(state, old state) }
   claim if succeeds { loses_nothing(old state, state, agent) }
   claim if succeeds { stays_in_bounds(old state, state, agent) }
+  claim if succeeds { withdraws_nothing(old state, state, agent) }
 
   error.check(
     readings.all(reading => reading.at <= tx.now + clock_allowance),

@@ -68,6 +68,18 @@ spec fn loses_nothing(before: State, after: State, agent: Agent) -> Bool {
     }
 }
 
+spec fn is_withdrawn(state: State, agent: Agent, id: Text, withdrawal: Withdrawal) -> Bool {
+  agent.try_read(state.histories.row(id)) is some(past) and past.history.withdrawals.has(withdrawal)
+}
+
+spec fn withdraws_nothing(before: State, after: State, agent: Agent) -> Bool {
+  every id: Text {
+    every withdrawal: Withdrawal {
+      if is_withdrawn(after, agent, id, withdrawal) { is_withdrawn(before, agent, id, withdrawal) }
+    }
+  }
+}
+
 // Each row is as it was, or else is the agent's customer's, and is of the kind that it was. If it's
 // been given a pool, it's a volume and that's a pool of theirs.
 spec fn stays_in_bounds(before: State, after: State, agent: Agent) -> Bool {

@@ -188,7 +188,8 @@ pub State is saved_state.Stored {
       tx.role >= technician_role or later.history.withdraws_no_more_than(earlier.history)
     })
 
-    tx.guard_rule("only staff withdraw a day", withdrawn_by_staff)
+    kept_withdrawn_by_staff = tx.keeps_rule("only staff withdraw a day", withdrawn_by_staff)
+    proved require kept_withdrawn_by_staff
 
     none_stranded = equipment.all_changes(
       before.equipment,
