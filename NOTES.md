@@ -47,7 +47,8 @@ Readings
 - Each UTC hour keeps its last reading, for the 48 hours up to and including the newest reading's.
 - Data that was saved before hours were kept has only each day's last reading, and can surge from
   its next one. Another of its readings that's sent again fills in its hour, as a late one does.
-  That's the one exception to rule 6, since the two can't be told apart.
+  That's the one exception to rule 6, since the two can't be told apart. Such a reading counts as
+  new after a withdrawal too, if its hour was then among the last 48.
 - Readings may come in any order. Of two with one time, the one with less room counts as the later.
 - A withdrawn reading that's sent again is counted in the reply as `accepted`, like any repeat.
 - A withdrawal whose `on` isn't a date gets 400, even if its equipment is unknown too.

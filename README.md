@@ -66,6 +66,29 @@ Forecasts, customers and users come in pages: pass `limit` (up to 500), and a pa
 
 NOTES.md has the finer rules and the limits.
 
+## Withdrawing a day
+
+If an agent has reported nonsense, staff can withdraw that day of a volume or a pool, by
+`DELETE /equipment/:id/days/:on`. The reply is 204. The day leaves `days`, and the forecast, any
+surge, the evidence, the list and a pool's volumes are at once as if it had had no readings. Past
+forecasts stay as they were made, and are judged again by the days that remain.
+
+An `on` that isn't a date gets 400. Unknown equipment gets 404, and so does a day that isn't in
+`days`. The newest reading's day gets 409 until a later day has a reading.
+
+New readings for that day count as usual, but **a withdrawn reading that's sent again stays
+withdrawn**, so an agent's retry can't bring it back. Not every reading is kept, so one is taken for
+a repeat, and ignored, if it meets all of these:
+
+- It's no later than the withdrawn day's last reading. Of two with one time, the one with less room
+  counts as the later.
+- Its usage is within that day's lowest and highest. The lowest counts as 0 for a day that was first
+  saved by a release without withdrawals.
+- It isn't full, or that day had a reading that was.
+- If its hour was among the last 48 at the withdrawal, that hour had a reading at least as late.
+
+So a correction is sure to count if it's timed after the day's last false reading.
+
 ## A surge
 
 The trend takes days to believe a change, so a disk that fills fast is also judged by its pace.
@@ -207,9 +230,9 @@ that a route reads and replies with, so parsing a request and writing its JSON a
 is that a valid report or a request for the list is never refused.
 
 - **Resizes.** The capacities in a disk's readings have no effect on the usage that's recorded, or
-  on the peak level, growth, cycle and jumps in its evidence. With the same usage and a larger
-  capacity, none of its own three days comes sooner, by the trend or by a surge. The list of resizes
-  is only tested.
+  on the peak level, growth, cycle and jumps in its evidence, except that a capacity can tell a new
+  reading from a withdrawn one. With the same usage and a larger capacity, none of its own three
+  days comes sooner, by the trend or by a surge. The list of resizes is only tested.
 - **Pools.** A volume that's stored with a pool is shown with it, and neither its days remaining
   nor any day in its `full_on` is later than the pool's. Its days remaining are exactly those of
   whichever is likely to fill first. An entry that names a pool puts its volume there, unless the
@@ -244,8 +267,14 @@ is that a valid report or a request for the list is never refused.
 - **Readings.** Once a report is accepted, each reading counts toward its day, unless it's 182 days
   older than the newest, and toward its hour, if that's one of the last 48. No later report undoes
   that. Sending it again changes no equipment and no history, whichever reports came between, unless
-  it was first sent before hours were kept. Retiring equipment ends both promises for it. The counts
-  in the reply, and that saved data survives a crash, are only tested.
+  it was first sent before hours were kept. Retiring equipment ends both promises for it.
+  Withdrawing a day ends just the first, for its readings and any that are taken for their repeats.
+  The counts in the reply, and that saved data survives a crash, are only tested.
+- **Withdrawals.** A day can be withdrawn exactly when it and a later day have readings. Its
+  readings and hours then go, and the stored forecast and accuracy are made from what's left. No
+  other day, no other equipment, no volume's pool and no past forecast changes, and a refusal
+  changes nothing. Reading the date, each refusal's status, and that the day starts afresh from a
+  new reading are only tested.
 - **Past forecasts.** Recording a forecast never alters an earlier one, or drops one that's under
   182 days old, and it's kept if the others are a week old. Older ones are dropped. Each is listed
   with the dates that it had. A verdict that storage didn't fill has a reading from the last week
@@ -253,7 +282,8 @@ is that a valid report or a request for the list is never refused.
   above it. The deadlines, which days judge a forecast and which verdict it gets are only tested.
 - **Saved data.** No route can give a volume a pool that's missing, isn't a pool or is another
   customer's, or put a pool in a pool. None can change equipment's kind or customer, part it from
-  its history, or leave it without its customer. Only staff change customers and their people.
+  its history, or leave it without its customer. Only staff change customers and their people, or
+  record a day of a stored history as withdrawn.
 
 ## What's only tested or checked
 
@@ -292,9 +322,9 @@ happen.
 
 Which pool each volume is in is tested against a plain model, with late and repeated reports and
 power failures, and for every order of three reports. Judging past forecasts, each role's rights,
-where a UTC day or hour begins, which hours are the last 48, and keeping acknowledged readings
-through crashes and retries are tested too.
+where a UTC day or hour begins, which hours are the last 48, and keeping acknowledged readings and
+withdrawals through crashes, races and retries are tested too.
 
 Two rules on saved data are checked at every change, and aren't proved for every route: a pool can't
-be removed while it has volumes, and no change to a history may lose a day's readings or rewrite
-a past forecast.
+be removed while it has volumes, and no change to a history may lose a day that wasn't withdrawn,
+forget a withdrawal or rewrite a past forecast.
