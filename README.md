@@ -225,65 +225,77 @@ real addition, which move the troughs too, are still jumps.
 
 ## What's proved
 
-The proofs are about calls that return, and trust the store and sign-in. They stop at the values
-that a route reads and replies with, so parsing a request and writing its JSON are only tested. So
-is that a valid report or a request for the list is never refused.
+The proofs are about calls that return, and trust the store and sign-in. **No proof says that a disk
+that's filling is ever warned of.** These are only tested, for all of the rules below:
 
-- **Resizes.** The capacities in a disk's readings have no effect on the usage that's recorded, or
-  on the peak level, growth, cycle and jumps in its evidence, except that a capacity can tell a new
-  reading from a withdrawn one. With the same usage and a larger capacity, none of its own three
-  days comes sooner, by the trend or by a surge. The list of resizes is only tested.
+- Reading a request and writing its JSON, and that a valid report or a request for the list is never
+  refused.
+- That the stored forecast is up to date after every report.
+- That a reply shows the status, evidence, accuracy, `days` and past forecasts that were worked out.
+
+The rules are:
+
+- **Resizes.** A disk's capacities have no effect on its daily peaks, or on the peak level, growth,
+  cycle and jumps in its evidence. With the same usage and a larger capacity, its own earliest,
+  likely and latest days come no sooner, by the trend or by a surge. Capacity can still decide which
+  of two readings with one time is kept as the later, and whether a reading repeats a withdrawn one.
+  The list of resizes is only tested.
 - **Pools.** A volume that's stored with a pool is shown with it, and neither its days remaining
   nor any day in its `full_on` is later than the pool's. Its days remaining are exactly those of
-  whichever is likely to fill first. An entry that names a pool puts its volume there, unless the
-  volume is stored as placed since. That nothing else moves a volume, or counts as placing it, is
+  whichever is likely to fill first. That a volume is in the pool that its latest entry named is
   only tested.
-- **Level cycles.** Daily peaks that rise and fall and have repeated exactly, through at least two
-  whole cycles of any shape, are never reported as growth. If they're all below the capacity, and so
-  is the newest day, they get no jump and no day from the trend either. Nor do they surge, unless
-  the newest reading is above them all. An irregular cycle that comes back to exactly its highest
-  level is never growth, if such a peak lies within two cycles of each end of the history, but it
-  may be given a jump and a day. Both kinds leave the newest day out of the cycle, since it isn't
-  finished, and count only days that have readings. Peaks that aren't growing are never put higher
-  than usage has been, unless a listed jump came after the last fitted peak. Cycles with noise, a
-  jump, missing days or months of unequal length are otherwise only tested. So is finding growth: no
-  claim says that a growing disk is ever warned of. The rules for two purges, a cleanup that stops
-  and a quiet week are only tested too.
+- **Level cycles.** The first two points leave out the newest day, which isn't finished, and count
+  only days that have readings.
+  - A history whose daily peaks rise and fall, and repeat to the byte through at least two whole
+    cycles, is never growth. It doesn't surge unless the newest reading is above those peaks. If
+    they and the newest day are below the capacity, it gets no jump and no day from the trend.
+  - An irregular cycle that comes back to exactly its highest level is never growth, if such a peak
+    lies within two cycles of each end of the history. It may still be given a jump and a day.
+  - Peaks that aren't growing are never put higher than usage has been, unless a listed jump came
+    after the last fitted peak.
+
+  Cycles with noise, a jump, missing days or months of unequal length are otherwise only tested. So
+  are the rules for two purges, a cleanup that stops and a quiet week.
 - **Surges.** A surge that's stored is shown, on its storage and on each volume in it, and their
-  days remaining and likely and earliest days are never past its day. Storage surges only if it
-  isn't full and its kept readings have risen twice, so one rise is never enough. `full_at` is
-  within 14 days and a second after the newest reading. That a surge is ever found, its pace and its
-  time are only tested. So are that the order of readings never changes one, and that a cycle gets
-  none if it's noisy, irregular or shorter than a day.
+  days remaining and likely and earliest days are never past its day. `full_at` is within 14 days
+  and a second after the newest reading. Storage surges only if it isn't full and its kept readings
+  have risen twice, however slightly. So one jump in perfectly flat usage is never a surge, but for
+  noisy or growing usage that's only tested. So are a surge's pace and time, that the order of
+  readings never changes it, and that a cycle gets none if it's noisy, irregular or shorter than a
+  day.
 - **Privacy.** A customer's equipment and history can be read only for staff, that customer's users
   and its agents' keys, and by the rules on saved data. The list draws on just what its caller may
   see. Neither a forecast nor its refusal tells whether another customer's equipment exists. A
   report changes only its own customer's equipment. That ids, the rest of an equipment's details and
   the other replies give nothing away is only tested.
-- **Ranking.** Each page is in order of the days remaining that it shows. Whatever passes the
-  filters and isn't on the first page is due no sooner than the last that is, and that page is then
-  full and has a `next`. That later pages carry on from there, and the order among equals, are only
-  tested.
-- **Readings.** Once a report is accepted, each reading counts toward its day, unless it's 182 days
-  older than the newest, and toward its hour, if that's one of the last 48. No later report undoes
-  that. Sending it again changes no equipment and no history, whichever reports came between, unless
-  it was first sent before hours were kept. Retiring equipment ends both promises for it.
-  Withdrawing a day ends just the first, for its readings and any that are taken for their repeats.
+- **Ranking.** Each page is in order of the days remaining that it shows. If anything that passes
+  the filters is left off the first page, that page is full and has a `next`, and what's left off is
+  due no sooner than its last item. That later pages carry on from there, and the order among
+  equals, are only tested.
+- **Readings.** These hold until the equipment is retired:
+  - Each reading of an accepted report counts toward its day, unless it's 182 days older than the
+    newest, and toward its hour, if that hour is still kept. No later report undoes that. But a
+    reading doesn't count once it's withdrawn, or if it's taken for a repeat of a withdrawn one.
+  - Sending a report again changes no equipment and no history, whichever reports or withdrawals
+    came between. That leaves out a report that was first sent to a release that kept no hours.
+
   The counts in the reply, and that saved data survives a crash, are only tested.
 - **Withdrawals.** A day can be withdrawn exactly when it and a later day have readings. Its
   readings and hours then go, and the stored forecast and accuracy are made from what's left. No
-  other day, no other equipment, no volume's pool and no past forecast changes, and a refusal
-  changes nothing. Reading the date, each refusal's status, and that the day starts afresh from a
-  new reading are only tested.
-- **Past forecasts.** Recording a forecast never alters an earlier one, or drops one that's under
-  182 days old, and it's kept if the others are a week old. Older ones are dropped. Each is listed
-  with the dates that it had. A verdict that storage didn't fill has a reading from the last week
-  before its deadline, and one that it did has a full day within 1% of the forecast's capacity, or
-  above it. The deadlines, which days judge a forecast and which verdict it gets are only tested.
+  other day, no other equipment and no volume's pool changes. Past forecasts stay as they were made,
+  though their verdicts can change. A refusal changes nothing. Reading the date, each refusal's
+  status, and that the day starts afresh from a new reading are only tested.
+- **Past forecasts.** Recording a forecast never alters an earlier one, and drops just those that
+  are 182 days old. The new one is kept if the others are a week old, unless the storage is full or
+  has too little history for a trend. Each keeps the dates that it was given. A verdict that
+  storage didn't fill rests on a reading from the last week before its deadline. A verdict that it
+  did rests on a day when it was full, with at least 99% of the forecast's capacity in use. That a
+  report records a forecast, the deadlines, which days judge a forecast, which verdict it gets and
+  the totals in `accuracy` are only tested.
 - **Saved data.** No route can give a volume a pool that's missing, isn't a pool or is another
   customer's, or put a pool in a pool. None can change equipment's kind or customer, part it from
-  its history, or leave it without its customer. Only staff change customers and their people, or
-  record a day of a stored history as withdrawn.
+  its history, or leave it without its customer. Only staff can change a customer, change which
+  customer a user belongs to, or withdraw a day.
 
 ## What's only tested or checked
 
