@@ -83,3 +83,102 @@ README.md or NOTES.md names each of these, and each could hurt a user.
   over four months of history, 36 were given a day.
 - **A new disk that fills steadily gets little warning.** Used is 860 + 10d, so it's full on day 14.
   It's `surging` at t = 2, but `learning`, with null days, from t = 3 to 10.
+
+## 2027-01-08, a second review, at 5fc8eee
+
+Six more bugs. In the first three, a disk fills while it's shown with no day. The code hasn't
+changed since the review above, so its bugs still stand.
+
+### What was tried
+
+Everything went through the built server. About 90 more made-up disks were followed day by day, with
+uneven peaks, scheduled spikes, sparse readings, resizes and time spent full. Nothing was wrong in
+these:
+
+- Disks that grow in weekly or monthly steps, on weekdays only, exponentially or under a nightly
+  backup, and ones read every second, third or seventh day. Each was warned of before it filled.
+- 20,000 volumes and pools with full histories. They took 33 s to post and 254 MB of memory. All 40
+  pages were in order, with no repeats, and were the same after a kill and a 4 s restart.
+- Data saved by builds of c722db3 and 756a06b. It opened, and after one more reading each disk's
+  `own` matched a fresh server's.
+- Names that are taken, another session after a password change, the admin removing itself, and
+  revoking a key under the wrong customer.
+- The verdicts on steady, cycling, purged and enlarged disks that were reported a day at a time.
+
+### Bugs, worst first
+
+Sizes, times, d and t are as in the review above. The first three show whether the history comes in
+one report or a day at a time.
+
+1. **A growing cycle gets no day if its peaks are a little uneven.**
+   - Input: used is 300 + 2d + r × (d mod 30), where r is 10, 12, 9, 10, 9, 10 and 10 in successive
+     months. Its peaks are 648, 766, 739, 828, 859 and 948, and it's full on day 209.
+   - Right: `growing` at about 2 GB a day, and due near day 205, as it is when r is always 10. The
+     peaks have gained 300, and every trough is 60 above the last. SPEC.md asks for a robust trend,
+     and README.md excuses only slow growth in a noisy cycle.
+   - Seen: `cycling`, with no growth and null days, from t = 91 to 208, even with 996 in use.
+   - It's common. Drawn disks grew by 1 to 2.5 GB a day for at least 150 days, under a sawtooth of
+     200 to 400, and were a week from full. Of 1,000 monthly ones, 520 had no day when each month's
+     climb varied by up to 20%, 91 at 10%, and none when it didn't vary. Of 1,000 weekly ones at
+     20%, 224 had no day.
+2. **A monthly spike that keeps growing is ignored altogether.**
+   - Input: used is 300, but 450, 495, 554, 630, 728 and 857 on days 15, 45, 75, 105, 135 and 165.
+     That's a monthly job that needs 30% more each time. Its next run, on day 195, fills the disk.
+   - Right: `growing`, with a period of 30 and a day. The spikes keep an exact schedule, and
+     README.md says that growth that speeds up shows in about four peaks.
+   - Seen: null days from t = 100 to 194. From t = 167 it's `steady`, with no cycle and peaks of
+     300. Slight noise makes no difference. A weekly spike that grows likewise has no day either,
+     even after it has reached 989.
+3. **Steady growth beneath a level monthly peak is missed, even after it passes that peak.**
+   - Input: used is 300 + 4d, but 950 on days 10, 40, 70, 100, 130 and 160, as when a monthly job
+     takes scratch space up to 95%. It's full on day 175.
+   - Right: `growing`, with 175 − t days remaining, at least from a few days after t = 163, when it
+     passes 950. With a weekly job, it does say 6 days at t = 169.
+   - Seen: `cycling` with null days from t = 41 to 174. By then it has set a record on 12 days in a
+     row, and has 996 in use. Slight noise makes no difference.
+4. **Three equal hourly readings after a silence wipe out a surge.**
+   - Input: a pool reads 400 through day 60, 500 on day 61 and 600 on day 62. After a silent
+     weekend, it reads 900 at 00:00, 01:00 and 02:00 on day 65.
+   - Right: `surging`, with 1 day remaining. The second pace is 97 GB a day, and meets all three of
+     README.md's conditions. Flat hours aren't a cycle, and usage is at a record.
+   - Seen: it's `surging` at 00:00 and 01:00. At 02:00 it's `steady`, and it and its volume have
+     null days. If each hour adds a single byte, it stays `surging`.
+5. **Ten days spent full put a disk's later forecasts late, and then early.**
+   - Input: used is 500 + 5d until it's full on day 100, and stays at 1,000 through day 109. After a
+     purge, it's 800 + 5(d − 110), so it's full again on day 150.
+   - Right: 150 − t days remaining, and peaks equal to what's in use, since there's no cycle.
+   - Seen: 60 days at t = 115, for 35. Then 0 days from t = 141, for 9, with the peaks put at 1,000
+     while 955 is in use. That's after a month of perfectly steady growth.
+6. **A history that's posted all at once can earn a record of right forecasts.**
+   - Input: used is 300 + 5d through day 100. Send it in one report of 101 entries, oldest first,
+     each with the same name and one reading.
+   - Right: one past forecast and no accuracy, as when it's one entry. NOTES.md says that a forecast
+     is kept "as it stood after a report", and that such a history "has no accuracy yet".
+   - Seen: 13 past forecasts, with `right` 5 and a mean peak error of 0. Nobody could have seen the
+     first 12.
+
+### Known gaps, for the owner to decide
+
+Each of these follows from a rule or a limit in README.md or NOTES.md, and could hurt a user.
+
+- **A disk that stalls just short of its capacity drops to the bottom of the list.** Used is
+  300 + 5d until day 140, when it sticks with 4,096 bytes free, as a real file system may. From
+  t = 147 it's `steady` with null days, below a disk that's due in eight years. By t = 170, 14 of
+  its forecasts count as false alarms.
+- **A capacity that shrinks toward the usage gives no warning, and no miss is counted.** Used is
+  300, and the capacity is 1,000 − 5d, as for a dataset whose neighbors fill a pool that isn't
+  measured. It's `steady` with null days at t = 139, and full on day 140. All 18 forecasts are
+  `resized`, so `filled_sooner` is 0.
+- **A quarterly spike isn't learned, since the 182 days that are kept hold only two.** Used is
+  200 + d, and 500 more on days 15, 106, 197, 288 and 379. The fourth reaches 988. On the day before
+  the fifth fills the disk, it has 422 days remaining, and a jump of −500 is listed.
+- **Two four-day dropouts are taken for a cycle, as two purges are.** Used is 300 + 5d, but 20 on
+  days 40 to 43 and 100 to 103. Though usage goes straight back to its line, it has no day from
+  t = 101 until it's full on day 140.
+- **A monthly disk that's purged and shrunk tops the list for a month.** Used is
+  1,400 + 10 × (d mod 30) of 2,000, and from day 120 it's 400 + 10 × (d mod 30) of 1,000. The purge
+  is listed at t = 121. But from t = 123 to 149 it's gone, and the disk has peaks of 1,690 and 0
+  days remaining, while it's under 70% used.
+- **An upgrade leaves the old release's forecast until the next reading.** The two purges of the
+  ticket in 0d6558c, saved at t = 115 by c722db3, still show `cycling` and null days on this build.
+  The same readings under a new name have 6 days. So a silent agent's disk never gets the mend.
