@@ -996,3 +996,23 @@ test "a surge that fills a disk today gives it no latest day" {
   forecast = forecast_in_gb(62, 1000, day => 400 + 250 * max(day - 60, 0))
   expect forecast.outlook_at(Moment.epoch() + 24h * 62) == Outlook { earliest: 62, likely: 62 }
 }
+
+// Climbs for 30 days at a time, and by a different amount each time.
+fn uneven_climb(day: Int) -> Int { [10, 12, 9, 10, 9, 10, 10][day / 30] * (day % 30) }
+
+test "uneven monthly peaks that gain 300 GB are growing, on any day until the disk is full" {
+  today = each(182..=208)
+  forecast = forecast_in_gb(today, 1000, day => 300 + 2 * day + uneven_climb(day))
+  expect forecast.status is :growing and forecast.evidence.cycle?.period_days == 30
+  expect is_within_a_tenth(forecast.evidence.growth?.bytes_per_day else 0.0, 2 * gb)
+  expect forecast.outlook.likely is some(195..=215) and forecast.evidence.jumps.is_empty()
+}
+
+test "uneven peaks over level troughs aren't growth, and nor are level peaks over rising ones" {
+  for forecast in [
+    forecast_in_gb(185, 1000, day => 300 + uneven_climb(day)),
+    forecast_in_gb(185, 1000, day => 900 - (20 - 2 * (day / 30)) * (29 - day % 30)),
+  ] {
+    expect forecast.status is :cycling and forecast.has_no_day()
+  }
+}
