@@ -1,6 +1,8 @@
 import math { tau }
 import random
 import ./samples { day_on, days_since_cleanup, reading_on, sawtooth, step_at }
+import ./series { Point }
+import ./trend
 
 fn forecast_of(days: Int, used: fn(Int) -> Int, capacity: fn(Int) -> Int) -> Forecast {
   var past = History()
@@ -1015,4 +1017,142 @@ test "uneven peaks over level troughs aren't growth, and nor are level peaks ove
   ] {
     expect forecast.status is :cycling and forecast.has_no_day()
   }
+}
+
+// One turn of a cycle, with how high usage is on each of its days, from 0 to about 1.
+data Turn { first_day: Int, heights: List<F64> }
+
+fn Turn.peak_day(self) -> Int {
+  highest = @heights.max_by(it => it)
+  @first_day + (@heights.find_last_where(it => it == highest) else panic("a turn has days"))
+}
+
+// These two give a year of turns, from the one that has `first_day`.
+fn Shape.turns(self, period: Int, first_day: Int, edit rng: random.Rng) -> List<Turn> {
+  (heights, start) = (@heights(period, edit rng), first_day - rng.below(period))
+  trough = heights.find_min_by(height => height) else panic("a turn has days")
+  from_trough = heights[trough..] + heights[..trough]
+  List.filled_by(365 / period, i => Turn { first_day: start + i * period, heights: from_trough })
+}
+
+fn MonthlyShape.turns(self, first_day: Int, edit rng: random.Rng) -> List<Turn> {
+  // No other hump is so high that growth would make it the month's peak.
+  random_heights = [0.0] + List.filled_by(30, _ => rng.float() / 2.0)
+  cleaned_on = rng.between(1, 31)
+  var turns = List<Turn>(), start = first_day - days_since_cleanup(first_day, cleaned_on)
+  for _ in 0..12 {
+    length = 31 - days_since_cleanup(start + 31, cleaned_on)
+    heights = List.filled_by(length, age => @height(age, length, random_heights))
+    turns.push(Turn { first_day: start, heights })
+    start += length
+  }
+
+  turns
+}
+
+// Has each turn climb from 0, by up to `spread` more or less than usual.
+fn unevenly(turns: [Turn], spread: F64, edit rng: random.Rng) -> List<Turn> {
+  turns.map(turn => {
+    lowest = turn.heights.min_by(it => it) else panic("a turn has days")
+    scale = 1.0 + spread * (2.0 * rng.float() - 1.0)
+    Turn { ..turn, heights: turn.heights.map(it => scale * (it - lowest)) }
+  })
+}
+
+fn height_on(day: Int, turns: [Turn]) -> F64 {
+  turn = turns.last_where(it => it.first_day <= day) else panic("the turns cover every day")
+  turn.heights[day - turn.first_day]
+}
+
+// Draws a disk with steady troughs, and five peaks that usage has fallen from. Those may gain more
+// than the troughs do, or less.
+fn expect_uneven_growth(even: [Turn], first_day: Int, edit rng: random.Rng) {
+  turns = unevenly(even, F64(draw(edit rng, 5, 30)) / 100.0, edit rng)
+  peak_days = turns.map(turn => turn.peak_day()).filter(day => day >= first_day)
+  today = draw(edit rng, max(peak_days[4] + 2, first_day + 15), first_day + history.days_kept - 1)
+  (swing, rate) = (rng.between(200 * gb, 400 * gb), rng.between(gb / 2, 5 * gb))
+  widening = if rng.chance(0.5) { 0 } else { rng.between(-gb / 2, gb / 2) }
+  noise = if rng.chance(0.5) { 0 } else { rate * min(turns[0].heights.size, 20) / 20 }
+  used = List.filled_by(today - first_day + 1, d => {
+    height = height_on(first_day + d, turns) * F64(swing + widening * d)
+    300 * gb + rate * d + rounded(height) + rng.between(-noise, noise)
+  })
+
+  // Near half the troughs' rate, noise decides which side of the rule a disk is on.
+  peaks = peak_days
+    .filter(day => day < today)
+    .map(day => Point { day, bytes: F64(used[day - first_day]) })
+  if trend.fit(peaks).rate < 0.55 * F64(rate) { return }
+
+  has_gaps = rng.chance(0.5)
+  forecast = forecast_with_gaps(today, 900 * gb + rate * used.size, day => {
+    is_extreme = peak_days.has(day) or (day >= first_day and height_on(day, turns) == 0.0)
+    may_be_missing = has_gaps and first_day + 14 < day < today and not is_extreme
+    if may_be_missing and rng.chance(0.05) { none } else { used.get(day - first_day) }
+  })
+
+  expect forecast.status is :growing and forecast.outlook.likely is not none
+}
+
+test "any fixed cycle is growing if its troughs climb and its uneven peaks keep half their pace" {
+  set_time_limit(120s)
+  shape = each(Shape.all)
+  var rng = random.new(u64(300 * Int(shape) + each(0..300)))
+  period = [7, 30, rng.between(2, 31)][rng.below(3)]
+  turns = shape.turns(period, 0, edit rng)
+  expect_uneven_growth(turns, 0, edit rng)
+}
+
+test "so is a cycle with uneven peaks that follows the calendar" {
+  set_time_limit(120s)
+  shape = each(MonthlyShape.all)
+  var rng = random.new(u64(100 * Int(shape) + each(0..100)))
+  first_day = rng.below(1461)
+  turns = shape.turns(first_day, edit rng)
+  expect_uneven_growth(turns, first_day, edit rng)
+}
+
+// Of 500 disks whose peaks differ only by chance, how many are given a day.
+fn false_days(period: Int, trough_rate: Int, noise: Int) -> Int {
+  var rng = random.new(0)
+  forecasts = List.filled_by(500, _ => {
+    even = Shape.fill.turns(period, 0, edit rng)
+    (turns, swing) = (unevenly(even, 0.2, edit rng), F64(rng.between(200 * gb, 400 * gb)))
+    used = List.filled_by(rng.between(151, history.days_kept), day => {
+      lift = F64(trough_rate * day) * (1.0 - height_on(day, even))
+      300 * gb + rounded(swing * height_on(day, turns) + lift) + rng.between(-noise, noise)
+    })
+
+    forecast_of(used.size, day => used[day], _ => 1000 * gb)
+  })
+
+  forecasts.count(forecast => not forecast.has_no_day())
+}
+
+// README.md gives these limits.
+test "uneven peaks that are level are seldom given a day" {
+  set_time_limit(120s)
+  (period, trough_rate, most) = each((30, 0, 29), (7, 0, 18), (30, gb, 97), (7, gb, 49))
+  expect false_days(period, trough_rate, noise: each(0, gb)) <= most
+}
+
+test "peaks that have stopped at a quota aren't growth, though their troughs go on climbing" {
+  forecast = forecast_of(
+    each(166..=182),
+    day => {
+      (trough, peak) = (300 + day, 600 + min(day, 125))
+      (trough + sawtooth(day, 7, peak - trough)) * gb + day * day % 101 * gb / 100
+    },
+    _ => 800 * gb,
+  )
+
+  expect forecast.status is :cycling and forecast.has_no_day()
+}
+
+test "a jump since an uneven cycle's last trough still lifts its peaks" {
+  forecast = forecast_in_gb(129, 1050, day => {
+    300 + 2 * day + (46 + day / 7 * 5 % 9) * (day % 7) + step_at(day, 128, 250)
+  })
+
+  expect forecast.evidence.jumps.last()?.by == date_of(128) and forecast.outlook.likely == 129
 }
