@@ -35,6 +35,9 @@
 15. The order in which readings arrive never changes a surge.
 16. Withdrawing a day changes no other day's readings, no other equipment's, and no volume's pool.
 17. Only staff can withdraw a day, and a refused request changes nothing.
+18. Given five finished peaks, a regular cycle of up to a month is growing if its troughs climb
+    steadily and its peaks' trend is at least half as fast. README.md gives the rule. Rule 3 comes
+    first here too.
 
 ## Other rules
 Readings

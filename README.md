@@ -177,6 +177,29 @@ to a tenth if usage is noisy or grows fast. A jump of about that size counts as 
 
 As after a jump, usage that has come back to exactly its highest level is taken as level.
 
+## Uneven peaks
+
+No real month is like the last, so a cycle's troughs help to judge its peaks. Given five finished
+peaks of a regular cycle of up to a month, **it's `growing` if its troughs climb steadily and its
+peaks' trend is at least half as fast**. The cycle may have any shape, and may follow the calendar.
+The rate and the day are the peaks' own, and the slowest rate is at least half the troughs'.
+
+The troughs climb steadily if four or more have been seen, they clearly rise with no jump, and the
+latest haven't slowed to half their pace. Each has to be within an eighth of their whole climb of
+one line.
+
+Level peaks over rising troughs aren't growth. Peaks count as level if their trend has gained at
+most a fiftieth of the swing, if the last five have stopped within that much of each other, or if
+usage has come back to exactly its highest level.
+
+Readings can't always tell uneven peaks from growth. Of 500 level disks whose climbs vary by up to
+20%, the tests allow this many to be given a day:
+
+| Cycle | Over level troughs | Over troughs that rise by 1 GB a day |
+|-|-:|-:|
+| Monthly | 29 (about 6%) | 97 |
+| Weekly | 18 | 49 |
+
 ## Two purges
 
 Readings can't tell two purges from a cycle at first, so there's one rule for steadily growing usage
@@ -217,6 +240,8 @@ real addition, which move the troughs too, are still jumps.
   due until its next peak.
 - An addition that's about as large as a cleanup, on that cleanup's day, looks like one that has
   stopped. The disk may be `growing` until the next one runs.
+- Uneven peaks can still hide growth if the troughs are level, have had a jump or have only lately
+  begun to climb.
 - A cycle whose growth speeds up takes about four peaks to show it, and its day is too late until
   then.
 - In a noisy cycle, growth of under a fiftieth of the swing may not count, and none under a
@@ -317,6 +342,7 @@ These drawn disks are tested too:
 | Disks | What's required |
 |-|-|
 | 1,400 growing cycles of up to 31 days, half with one day in 20 missing | The period, and the rate and the day as closely as above |
+| About 3,000 whose troughs climb steadily and whose climbs vary by up to 30%, a third by the calendar | `growing`, with a day, if the peaks' trend is 55% of the troughs' or more |
 | 600 whose cleanup stops or goes on, with a silence of up to four days | The exact day, or none |
 | 3,000 weekly ones whose cleanup stops, with a silence of up to 30 days, half with an old purge | The rule for a cleanup that stops, with the rate and the day as closely as above, and no false jump |
 | 1,000 weekly ones whose cleanup goes on through such a silence | No growth, day or jump |

@@ -12,6 +12,7 @@ import ./shifted_cycle
 import ./stopped_cleanup
 import ./trend
 import ./two_purges
+import ./uneven_cycle
 
 pub data Cycle { period: Int, swing: F64 }
 
@@ -145,9 +146,32 @@ fn explain(daily_peaks: [Peak], ordinary: [Point]) -> Analysis {
 
   if fit_cycle(ordinary) is some(parts) {
     fitted = estimate(parts, ordinary, newest)
+
+    // Such a fit may show that the peaks differ only by a jump or by the months' lengths.
+    if fitted.growth is none and not parts.has_level_peaks() {
+      return allow_for_uneven_peaks(fitted, daily_peaks)
+    }
+
     if fitted.growth is none or not has_returned { return fitted }
   }
 
+  allow_for_uneven_peaks(explain_by_parts(daily_peaks, ordinary, two_falls), daily_peaks)
+}
+
+// For usage that no one fit explains. Its growth stands unless its peaks look level.
+fn explain_by_parts(
+  daily_peaks: [Peak],
+  ordinary: [Point],
+  two_falls: two_purges.Verdict?,
+) -> Analysis {
+  require daily_peaks.size > fewest_days
+  claim result.level.day == daily_peaks[daily_peaks.size - 1].day
+  claim if result.growth is not none {
+    not level_peaks.has_level_cycle(daily_peaks[..daily_peaks.size - 1])
+  }
+
+  points = daily_peaks.map(as_point)
+  (finished, newest) = (daily_peaks[..points.size - 1], points[points.size - 1])
   has_quiet_week = ordinary.size < finished.size
   estimated = estimate(take_apart(ordinary, has_quiet_week), ordinary, newest)
   growth = estimated.growth else return estimated
@@ -161,6 +185,30 @@ fn explain(daily_peaks: [Peak], ordinary: [Point]) -> Analysis {
   swing = estimated.cycle?.swing else return estimated
   wavering = wavering_returns(finished, swing, climb)
   if wavering.is_empty() { estimated } else { returning_cycle(points, wavering) }
+}
+
+// Uneven peaks can pass for level ones, for jumps or for a longer cycle. Troughs that climb
+// steadily overrule all of those.
+fn allow_for_uneven_peaks(found: Analysis, daily_peaks: [Peak]) -> Analysis {
+  finished = daily_peaks[..daily_peaks.size - 1]
+  if not level_peaks.find_returns(finished, 0).is_empty() { return found }
+
+  (points, newest) = (finished.map(as_point), as_point(daily_peaks[finished.size]))
+  uneven = uneven_cycle.find(points) else return found
+
+  // The troughs say nothing of a jump that has come since the last of them.
+  recent = found.jumps.filter(jump => jump.after_day >= uneven.last_trough_day)
+  if found.growth is some(growth) {
+    agrees = found.cycle?.period == uneven.period
+      and recent.size == found.jumps.size
+      and growth.rate >= uneven.line.rate
+    if agrees or not uneven.only_uneven { return found }
+  }
+
+  cycle = Cycle { period: uneven.period, swing: uneven.swing }
+  parts = Parts { days: uneven.days, jumps: recent, cycle, peaks: uneven.peaks }
+  line = trend.Line { ..uneven.line, end: uneven.line.end.raised(recent.sum(jump => jump.bytes)) }
+  along(line, line.rate, parts, points, newest)
 }
 
 fn as_point(peak: Peak) -> Point { Point { day: peak.day, bytes: F64(peak.bytes) } }
@@ -314,7 +362,10 @@ fn estimate(take parts: Parts, finished: [Point], newest: Point) -> Analysis {
 fn fit_trend(parts: Parts, context: trend.Context, finished: [Point], newest: Point) -> Analysis {
   line = trend.current_line(parts.peaks, context)
   rate = if line.rules_out(0.0, context) { line.rate } else { 0.0 }
+  along(line, rate, parts, finished, newest)
+}
 
+fn along(line: trend.Line, rate: F64, parts: Parts, finished: [Point], newest: Point) -> Analysis {
   // The level is never put below what usage has reached in the last cycle.
   cycle_start = finished[finished.size - 1].day - (parts.cycle?.period else 1)
   reached = max(newest.bytes, series.highest(parts.days.filter(point => point.day > cycle_start)))
@@ -340,6 +391,10 @@ data Parts {
   peaks: List<Point>,
   cycle_rate: F64? = none,
   cycle_scatter: F64 = 0.0,
+}
+
+fn Parts.has_level_peaks(self) -> Bool {
+  @cycle is some(cycle) and uneven_cycle.are_level(@peaks, cycle.swing)
 }
 
 fn fit_cycle(points: [Point]) -> Parts? {

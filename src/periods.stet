@@ -87,14 +87,47 @@ pub fn likely(points: [Point]) -> List<Guess> {
 pub fn without_jump(points: [Point]) -> Period? {
   require points.size > 0
 
-  misfits = List
-    .filled_by(longest_period, i => Period.fixed(i + 1))
-    .filter(period => period.is_seen_enough(points))
-    .filter_map(period => (period, try pair_up(points, period).misfit()))
+  misfits = misfits_of(points, seen_enough(points, days => :fixed(days)))
   (_, best) = try misfits.min_by(((_, misfit)) => misfit)
   (_, worst) = try misfits.max_by(((_, misfit)) => misfit)
   if best >= worst / 3.0 { return none }
   misfits.first_where(((_, misfit)) => misfit <= max(2.0 * best, worst / 100.0))?.0
+}
+
+// The periods that are worth checking for a cycle whose turns differ in height, in the order to
+// check them. It pairs each day's change, since a day's level may be most like the day before's.
+pub fn roughly(points: [Point]) -> List<Period> {
+  changes = series.map_pairs(points, (a, b) => Point { day: b.day, bytes: series.slope(a, b) })
+  misfits = misfits_of(changes, seen_enough(points, days => :fixed(days)))
+
+  // A smooth cycle's changes are alike from day to day too.
+  first_fall = series.map_pairs(misfits, (a, b) => b.1 < a.1).find(true) else return []
+  (best, _) = misfits[first_fall..].min_by(((_, misfit)) => misfit) else panic("there are misfits")
+  (_, worst) = misfits.max_by(((_, misfit)) => misfit) else panic("there are misfits")
+  good_enough = 0.7 * worst
+
+  // Trying three starts of the month spares most disks the rest.
+  var rivals: List<Period> = [best]
+  if misfits_of(changes, [:monthly(1), :monthly(11), :monthly(21)]).any(it => it.1 < good_enough) {
+    rivals.append(seen_enough(points, start => :monthly(start)))
+  }
+
+  // A multiple of the period may fit best by chance, and so may a month with the wrong start.
+  closest = misfits_of(changes, rivals).sorted_by(((_, misfit)) => misfit)
+  (misfits_of(changes, best.divisors()) + closest.first_items(3))
+    .filter(((_, misfit)) => misfit < good_enough)
+    .map(((period, _)) => period)
+}
+
+// Of the periods that `numbered` gives for 1 to 31, those that the history is long enough for.
+fn seen_enough(points: [Point], numbered: fn(Int) -> Period) -> List<Period> {
+  List
+    .filled_by(longest_period, i => numbered(i + 1))
+    .filter(period => period.is_seen_enough(points))
+}
+
+fn misfits_of(points: [Point], candidates: [Period]) -> List<(Period, F64)> {
+  candidates.filter_map(period => (period, try pair_up(points, period).misfit()))
 }
 
 fn best_monthly_guess(points: [Point]) -> Guess? {

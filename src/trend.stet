@@ -17,6 +17,8 @@ pub data Line {
 
 pub fn Line.bytes_on(self, day: Int) -> F64 { @end.bytes + @rate * F64(day - @end.day) }
 
+pub fn Line.climb(self) -> F64 { @rate * F64(@end.day - @first_day) }
+
 // With thousands of disks, the usual two standard deviations would raise false alarms every day.
 const standard_deviations = 3.0
 
