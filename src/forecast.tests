@@ -1156,3 +1156,12 @@ test "a jump since an uneven cycle's last trough still lifts its peaks" {
 
   expect forecast.evidence.jumps.last()?.by == date_of(128) and forecast.outlook.likely == 129
 }
+
+test "two old spikes don't take a disk's warning away as its usage nears them" {
+  today = each(55..=139)
+  forecast_in_gb(today, 1000, day => match day {
+    30 => 992
+    50 => 972
+    else => 300 + 5 * day
+  }).expect_to_warn(Climb { rate: 5 * gb, days_remaining: 140 - today })
+}
