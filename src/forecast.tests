@@ -1165,3 +1165,40 @@ test "two old spikes don't take a disk's warning away as its usage nears them" {
     else => 300 + 5 * day
   }).expect_to_warn(Climb { rate: 5 * gb, days_remaining: 140 - today })
 }
+
+// Draws a disk that's within a month of full, with up to four old spikes to over 95%. A `period` of
+// 1 is no cycle.
+fn draw_spiked_disk(edit rng: random.Rng, period: Int, spikes: Int) -> (Forecast, Climb) {
+  (rate, noise) = (rng.between(gb, 3 * gb), [0, gb / 4][rng.below(2)])
+  (today, days_remaining) = (rng.between(152, history.days_kept - 1), draw(edit rng, 2, 30))
+  swing = rng.between(100 * gb, 250 * gb)
+  var used = List.filled_by(today + 1, day => {
+    below_peak = if period == 1 { 0 } else { swing - sawtooth(day, period, swing) }
+    1000 * gb - rate * (today + days_remaining - day) - below_peak + rng.between(-noise, noise)
+  })
+
+  // No two are a month apart, and no three are evenly spaced.
+  first = rng.between(4, 30)
+  for offset in [0, 12, 52, 71][..spikes] {
+    top = rng.between(950 * gb, 999 * gb)
+    for age in 0..rng.between(1, 3) { used[first + offset + age] = top }
+  }
+
+  (forecast_of(used.size, day => used[day], _ => 1000 * gb), Climb { rate, days_remaining })
+}
+
+test "spikes that keep no schedule change nothing, however near steady growth comes to them" {
+  set_time_limit(120s)
+  var rng = random.new(u64(each(0..200)))
+  (forecast, truth) = draw_spiked_disk(edit rng, 1, spikes: each(1..=4))
+  forecast.expect_to_warn(truth)
+}
+
+test "nor do two such spikes cost a growing cycle its period or its day" {
+  set_time_limit(120s)
+  period = each(7, 30)
+  var rng = random.new(u64(each(0..200)))
+  (forecast, truth) = draw_spiked_disk(edit rng, period, spikes: each(1, 2))
+  expect forecast.status is :growing and forecast.evidence.cycle?.period_days == period
+  forecast.expect_due_in(truth.days_remaining)
+}
