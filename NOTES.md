@@ -38,6 +38,8 @@
 18. Given five finished peaks, a regular cycle of up to a month is growing if its troughs climb
     steadily and its peaks' trend is at least half as fast. README.md gives the rule. Rule 3 comes
     first here too.
+19. Finished spikes that keep no schedule never pass for level peaks, however near usage comes. Rule
+    3 comes first here too.
 
 ## Other rules
 Readings
@@ -88,7 +90,8 @@ Forecasts
   have been in a 31-day month.
 - Peaks that climb back to near where they were before a known purge are growing, and not level.
 - A spike or a dip of up to three days is ignored once it's over, unless similar spikes keep a
-  schedule. Dips that keep one count as a cycle too, once it has had a jump.
+  schedule: two a month apart, or three evenly spaced. Dips that keep one count as a cycle too, once
+  it has had a jump or its peaks are uneven.
 - If days are missing around two purges, a third is due on the latest day that the readings allow.
   Another fall doesn't count as a third if it's under about a tenth of the smaller.
 - A cleanup on any fixed schedule of up to two weeks is judged to have stopped as a weekly one is.

@@ -242,6 +242,10 @@ real addition, which move the troughs too, are still jumps.
   stopped. The disk may be `growing` until the next one runs.
 - Uneven peaks can still hide growth if the troughs are level, have had a jump or have only lately
   begun to climb.
+- Old spikes that keep no schedule are ignored however near usage comes, but usage that has come
+  back to exactly its highest level is taken as level.
+- A spike beside a cleanup, or in a disk's first days, can be listed as two jumps. Three or more
+  spikes in a cycle can throw its day off, or hide a monthly one's growth.
 - A cycle whose growth speeds up takes about four peaks to show it, and its day is too late until
   then.
 - In a noisy cycle, growth of under a fiftieth of the swing may not count, and none under a
@@ -343,6 +347,8 @@ These drawn disks are tested too:
 |-|-|
 | 1,400 growing cycles of up to 31 days, half with one day in 20 missing | The period, and the rate and the day as closely as above |
 | About 3,000 whose troughs climb steadily and whose climbs vary by up to 30%, a third by the calendar | `growing`, with a day, if the peaks' trend is 55% of the troughs' or more |
+| 800 that grow steadily toward up to four old spikes | The rate and the day as closely as above, and no cycle or jump |
+| 800 weekly or monthly ones that grow toward one or two old spikes | The period, and the day as closely as above |
 | 600 whose cleanup stops or goes on, with a silence of up to four days | The exact day, or none |
 | 3,000 weekly ones whose cleanup stops, with a silence of up to 30 days, half with an old purge | The rule for a cleanup that stops, with the rate and the day as closely as above, and no false jump |
 | 1,000 weekly ones whose cleanup goes on through such a silence | No growth, day or jump |

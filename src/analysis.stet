@@ -176,14 +176,18 @@ fn explain_by_parts(
   estimated = estimate(take_apart(ordinary, has_quiet_week), ordinary, newest)
   growth = estimated.growth else return estimated
   climb = growth.rate * F64(newest.day - estimated.peaks[0].day)
-  returns = returns_that_disprove(finished, climb, estimated.jumps)
+
+  // A spike is no peak for usage to come back to.
+  spikes = spike_days(ordinary, rhythm.find(ordinary))
+  usual = finished.filter(peak => not spikes.has(peak.day))
+  returns = near_returns(usual, climb, estimated.jumps) else level_peaks.find_returns(finished, 0)
   if not returns.is_empty() { return returning_cycle(points, returns) }
   if two_falls is some(:level(one, other)) {
     return level_cycle(points, other.day - one.day, [one, other])
   }
 
   swing = estimated.cycle?.swing else return estimated
-  wavering = wavering_returns(finished, swing, climb)
+  wavering = wavering_returns(usual, swing, climb)
   if wavering.is_empty() { estimated } else { returning_cycle(points, wavering) }
 }
 
@@ -213,22 +217,36 @@ fn allow_for_uneven_peaks(found: Analysis, daily_peaks: [Peak]) -> Analysis {
 
 fn as_point(peak: Peak) -> Point { Point { day: peak.day, bytes: F64(peak.bytes) } }
 
-// The peaks haven't grown by `climb` if usage has come back to exactly its highest, or has twice
-// come back to within a tenth of `climb` of it. Coming near it after a purge shows no such thing,
-// since the peaks had to grow to get there.
-fn returns_that_disprove(
-  days: [Peak],
-  climb: F64,
-  known_jumps: [Jump],
-) -> List<level_peaks.Return> {
-  exact = level_peaks.find_returns(days, 0)
+// The days of the spikes that keep no schedule. In a short cycle, they stand out only from its
+// rhythm.
+fn spike_days(points: [Point], schedule: rhythm.Rhythm?) -> List<Int> {
+  rest = schedule?.remove_from(points) else copy points
+  smoothed = outliers.smooth(rest, (schedule?.swing() else 0.0) / 2.0)
+  List
+    .filled_by(rest.size, i => rest[i].raised(-smoothed[i].bytes))
+    .filter(excess => excess.bytes > 0.0)
+    .map(excess => excess.day)
+}
+
+// Two spikes can make a multiple of the period fit best, so it's looked for again without them.
+fn find_rhythm(points: [Point]) -> rhythm.Rhythm? {
+  rough = try rhythm.find(points)
+  spikes = spike_days(points, rough)
+  if spikes.is_empty() { return rough }
+  rhythm.find(points.filter(point => not spikes.has(point.day))) else rough
+}
+
+// The peaks haven't grown by `climb` if usage has twice come back to within a tenth of `climb` of
+// its highest. Coming near it after a purge shows no such thing, since the peaks had to grow to get
+// there.
+fn near_returns(days: [Peak], climb: F64, known_jumps: [Jump]) -> List<level_peaks.Return>? {
   near = level_peaks.find_returns(days, series.rounded(climb / 10.0))
-  if near.size < 2 { return exact }
+  if near.size < 2 { return none }
 
   (first_day, last_day) = (near[0].from.day, near[near.size - 1].to.day)
   between = known_jumps.filter(jump => first_day < jump.by_day and jump.after_day < last_day)
   purged = -between.sum(jump => jump.bytes)
-  if purged > climb / 10.0 { exact } else { near }
+  if purged > climb / 10.0 { none } else { near }
 }
 
 // When a threshold sets a cleanup off, its peaks differ by when they happen to be read. So peaks
@@ -436,7 +454,7 @@ fn take_apart(points: [Point], has_quiet_week: Bool) -> Parts {
   if shifted_cycle.find_climbing(points) is some(climbing) { return parts_of(climbing) }
 
   // A quiet week shows that there's a weekly rhythm, but may leave too few days to find it in.
-  schedule = (rhythm.find(points) else if has_quiet_week { rhythm.weekly(points) } else { none })
+  schedule = (find_rhythm(points) else if has_quiet_week { rhythm.weekly(points) } else { none })
     else return without_rhythm(points)
   if stopped_cleanup.points_since(schedule, points) is some(since) { return without_rhythm(since) }
 

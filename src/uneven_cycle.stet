@@ -22,6 +22,15 @@ pub data Found {
 
 // Returns none unless the troughs climb steadily, and the peaks' trend is at least half as fast.
 pub fn find(points: [Point]) -> Found? {
+  if search(points) is some(found) { return found }
+
+  // Strays can hide the period. Smoothing comes second because it can erase a cycle of spikes or
+  // dips.
+  smoothed = outliers.smooth(points)
+  if smoothed == points { none } else { search(smoothed) }
+}
+
+fn search(points: [Point]) -> Found? {
   for period in periods.roughly(points) {
     troughs = find_troughs(points, period) else continue
     if confirm(points, troughs) is some(found) { return found }
