@@ -190,7 +190,8 @@ one line.
 
 Level peaks over rising troughs aren't growth. Peaks count as level if their trend has gained at
 most a fiftieth of the swing, if the last five have stopped within that much of each other, or if
-usage has come back to exactly its highest level.
+usage has come back to exactly its highest level. Three peaks that stand a whole swing above the
+others' trend are a longer cycle's, and the disk is judged by those.
 
 Readings can't always tell uneven peaks from growth. Of 500 level disks whose climbs vary by up to
 20%, the tests allow this many to be given a day:

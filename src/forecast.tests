@@ -1202,3 +1202,17 @@ test "nor do two such spikes cost a growing cycle its period or its day" {
   expect forecast.status is :growing and forecast.evidence.cycle?.period_days == period
   forecast.expect_due_in(truth.days_remaining)
 }
+
+test "an uneven week that grows beneath a longer cycle's level peaks isn't growth" {
+  period = each(14, 21, 28, 30, 35)
+  forecast = forecast_of(
+    each(170..=182),
+    day => {
+      week = 200 + day + (18 + day / 7 * 3 % 5) * (day % 7)
+      if day % period == 10 { 950 * gb + day * day % 1009 * gb / 1000 } else { week * gb }
+    },
+    _ => 1000 * gb,
+  )
+
+  expect forecast.status is :cycling and forecast.has_no_day()
+}

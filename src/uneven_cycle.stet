@@ -59,7 +59,10 @@ fn confirm(points: [Point], troughs: Troughs) -> Found? {
   // By themselves, such peaks can't rule out any slower rate, or even a fall.
   line.slowest = max(line.slowest, least_rate)
 
+  // Peaks that tower over the rest are a longer cycle's, and may be level.
   off_line = peaks.map(peak => peak.bytes - line.bytes_on(peak.day))
+  if off_line.count(bytes => bytes > swing) > 2 { return none }
+
   unevenness = series.median(series.map_pairs(off_line, (a, b) => (b - a).abs()))
   Found {
     period: troughs.period.days(),
