@@ -1216,3 +1216,26 @@ test "an uneven week that grows beneath a longer cycle's level peaks isn't growt
 
   expect forecast.status is :cycling and forecast.has_no_day()
 }
+
+test "a disk that was purged three times is warned from four days after a fourth purge was due" {
+  today = each(138..=159)
+  forecast_in_gb(today, 1000, day => {
+    800 + 5 * day - step_at(day, 39, 203) - step_at(day, 66, 198) - step_at(day, 100, 197)
+  })
+    .expect_to_warn(Climb {
+      rate: 5 * gb,
+      jumps: [-203 * gb, -198 * gb, -197 * gb],
+      days_remaining: 160 - today,
+    })
+}
+
+test "three level peaks are a cycle while usage is no higher, though a fourth fall is overdue" {
+  forecast = forecast_in_gb(each(138..=149), 1000, day => match day {
+    0..=38 => 710 + 5 * day
+    39..=65 => 770 + 5 * (day - 39)
+    66..=99 => 735 + 5 * (day - 66)
+    else => 655 + 5 * (day - 100)
+  })
+
+  expect forecast.status is :cycling and forecast.has_no_day()
+}
