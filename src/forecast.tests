@@ -1119,7 +1119,8 @@ fn false_days(period: Int, trough_rate: Int, noise: Int) -> Int {
     even = Shape.fill.turns(period, 0, edit rng)
     (turns, swing) = (unevenly(even, 0.2, edit rng), F64(rng.between(200 * gb, 400 * gb)))
     used = List.filled_by(rng.between(151, history.days_kept), day => {
-      lift = F64(trough_rate * day) * (1.0 - height_on(day, even))
+      // The troughs rise from far enough below that they never catch up with the peaks.
+      lift = F64(trough_rate * (day - history.days_kept)) * (1.0 - height_on(day, even))
       300 * gb + rounded(swing * height_on(day, turns) + lift) + rng.between(-noise, noise)
     })
 
@@ -1132,7 +1133,7 @@ fn false_days(period: Int, trough_rate: Int, noise: Int) -> Int {
 // README.md gives these limits.
 test "uneven peaks that are level are seldom given a day" {
   set_time_limit(120s)
-  (period, trough_rate, most) = each((30, 0, 29), (7, 0, 18), (30, gb, 97), (7, gb, 49))
+  (period, trough_rate, most) = each((30, 0, 29), (7, 0, 18), (30, gb, 38), (7, gb, 16))
   expect false_days(period, trough_rate, noise: each(0, gb)) <= most
 }
 
@@ -1238,4 +1239,52 @@ test "three level peaks are a cycle while usage is no higher, though a fourth fa
   })
 
   expect forecast.status is :cycling and forecast.has_no_day()
+}
+
+test "any number of purges hide growth only while the next isn't overdue, or their peaks are level" {
+  set_time_limit(120s)
+  (noise, has_gaps) = (each(0, gb / 4), each(false, true))
+  var rng = random.new(u64(each(0..600)))
+  (rate, count, aims_at_level) = (rng.between(gb, 7 * gb), rng.between(3, 6), rng.chance(0.3))
+  waits = List.filled_by(count - 1, _ => draw(edit rng, 7, 150 / count))
+  first_day = draw(edit rng, 2, 25)
+  purges = List.filled_by(count, i => {
+    refill = waits.get(i).map(wait => max(rate * wait + rng.between(-5 * gb, 5 * gb), 40 * gb))
+    bytes = (if aims_at_level { refill } else { none }) else rng.between(60 * gb, 380 * gb)
+    Purge { day: first_day + waits[..i].sum(), bytes }
+  })
+
+  overdue_from = purges[count - 1].day + waits.sorted()[count - 2] + 4
+  (today, days_remaining) =
+    (draw(edit rng, overdue_from, history.days_kept - 1), rng.between(3, 200))
+  used = List.filled_by(today + 1, day => {
+    3000 * gb + rate * day - purges.sum(purge => step_at(day, purge.day, purge.bytes))
+  })
+
+  forecast = forecast_with_gaps(today, used[today] + rate * days_remaining, day => {
+    shows_a_purge = purges.any(purge => purge.day - 1 <= day <= purge.day)
+    if has_gaps and day < today and not shows_a_purge and rng.chance(0.1) { return none }
+    used[day] + rng.between(-noise, noise)
+  })
+
+  // Within `doubt` of a limit, the noise or a day's growth decides which side a disk is on.
+  latest = purges.last_items(3)
+  peaks = latest.map(purge => used[purge.day - 1]).sorted()
+  (band, doubt) = (latest.map(purge => purge.bytes).sorted()[2] / 10, 3 * noise + rate / 10)
+  (apart, beyond) = (peaks[2] - peaks[0], used[today] - peaks[2])
+  if apart < band - doubt and beyond <= 0 {
+    expect forecast.evidence.growth is none
+  } else if max(apart, beyond) > band + doubt {
+    // Falls that kept a schedule were cleanups, and needn't be listed. Nothing else may be.
+    jumps = purges
+      .filter(purge => forecast.evidence.jumps.any(jump => jump.by == date_of(purge.day)))
+      .map(purge => -purge.bytes)
+    forecast.expect_to_warn(Climb { rate, jumps, days_remaining })
+  }
+}
+
+test "a monthly cleanup that stops is growth from four days after it was due, with no jump" {
+  today = each(124..=150)
+  forecast_in_gb(today, 1500, day => 500 + 10 * day - 250 * min(day / 30, 3))
+    .expect_to_warn(Climb { rate: 10 * gb, days_remaining: 175 - today })
 }
