@@ -25,7 +25,7 @@
 9. Given five finished peaks, the months' unequal lengths never hide that a cycle's peaks are
    climbing. README.md says which cycles. Rule 3 comes first here too.
 10. A volume's pool exists, is a pool and is the same customer's.
-11. Two purges never hide steady growth once a third is four days overdue, unless their peaks are
+11. Purges never hide steady growth once the next is four days overdue, unless their peaks are
     level and usage hasn't passed them. README.md gives the rule. Rule 3 comes first here too.
 12. A silence never hides a stopped weekly cleanup once five days of readings have followed it and
     the cleanup is four days overdue. README.md gives the rule. Rule 3 comes first here too.
@@ -92,8 +92,8 @@ Forecasts
 - A spike or a dip of up to three days is ignored once it's over, unless similar spikes keep a
   schedule: two a month apart, or three evenly spaced. Dips that keep one count as a cycle too, once
   it has had a jump or its peaks are uneven.
-- If days are missing around two purges, a third is due on the latest day that the readings allow.
-  Another fall doesn't count as a third if it's under about a tenth of the smaller.
+- If days are missing around purges, the next is due on the latest day that the readings allow. A
+  fall doesn't count as one if it's under about a tenth of the second largest.
 - A cleanup on any fixed schedule of up to two weeks is judged to have stopped as a weekly one is.
   The evidence then starts from its last run. What it frees is the usual fall in the daily peaks.
 - A quiet week's days are left out of the trend, as a silence's are. It may start on any day, and

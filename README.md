@@ -198,20 +198,22 @@ Readings can't always tell uneven peaks from growth. Of 500 level disks whose cl
 
 | Cycle | Over level troughs | Over troughs that rise by 1 GB a day |
 |-|-:|-:|
-| Monthly | 29 (about 6%) | 97 |
-| Weekly | 18 | 49 |
+| Monthly | 29 (about 6%) | 38 |
+| Weekly | 18 | 16 |
 
-## Two purges
+## Two or more purges
 
-Readings can't tell two purges from a cycle at first, so there's one rule for steadily growing usage
-that has fallen just twice, at least a week apart. **A third fall is due as long after the second as
-that was after the first.** Until four days after that, the disk may be shown as `cycling`, with no
-day. From then on, if none has come, it's `growing` at its real rate, with no cycle, and both purges
-are listed as jumps.
+Readings can't tell purges from a cycle at first, so there's one rule for steadily growing usage that
+has fallen twice or more, with at least one wait of a week. **The next fall is due as long after the
+last as the longest wait between two in a row.** Until four days after that, the disk may be shown as
+`cycling`, with no day or with a false jump. From then on, if none has come, it's `growing` at its
+real rate, with no cycle, and just the purges are listed as jumps. Three or more falls whose waits
+differed by at most three days were a cleanup that has stopped, so the evidence starts from the last.
 
-But its two peaks may be level, within a tenth of the larger fall. While usage is no higher than
-such peaks, it isn't growth, and it may stay a cycle until usage passes them by that tenth. Usage
-that has come back to exactly its highest level is taken as level here too.
+But its last three peaks, or its only two, may be level, within a tenth of the largest of their
+falls. While usage is no higher than such peaks, an overdue fall doesn't make it growth, and it may
+stay a cycle until usage passes them by that tenth. Usage that has come back to exactly its highest
+level is taken as level here too. For three or more falls, the next section's rule comes first.
 
 ## A cleanup that stops
 
@@ -285,7 +287,7 @@ The rules are:
     after the last fitted peak.
 
   Cycles with noise, a jump, missing days or months of unequal length are otherwise only tested. So
-  are the rules for two purges, a cleanup that stops and a quiet week.
+  are the rules for uneven peaks, spikes, purges, a cleanup that stops and a quiet week.
 - **Surges.** A surge that's stored is shown, on its storage and on each volume in it, and their
   days remaining and likely and earliest days are never past its day. `full_at` is within 14 days
   and a second after the newest reading. Storage surges only if it isn't full and its kept readings
@@ -353,7 +355,8 @@ These drawn disks are tested too:
 | 600 whose cleanup stops or goes on, with a silence of up to four days | The exact day, or none |
 | 3,000 weekly ones whose cleanup stops, with a silence of up to 30 days, half with an old purge | The rule for a cleanup that stops, with the rate and the day as closely as above, and no false jump |
 | 1,000 weekly ones whose cleanup goes on through such a silence | No growth, day or jump |
-| 2,400 that grow steadily and have two purges, half with one day in 10 missing | The rule for two purges, with the rate, the jumps and the day as closely as above |
+| 2,400 that grow steadily and have two purges, half with one day in 10 missing | The rule for purges, with the rate, the jumps and the day as closely as above |
+| 2,400 likewise with three to six purges, once the next is overdue | That rule, with the rate and the day as closely as above, and no false jump |
 | 2,800 weekly ones with a quiet week, half of them growing | The period and no jump, and the rate and the day as closely as above |
 | 600 weekly ones with a purge and a later addition | Both jumps, within a tenth |
 | 1,400 level ones whose turns begin early or late | No day |

@@ -5,13 +5,13 @@ import ./jumps { Jump }
 import ./level_peaks
 import ./monthly_cycle
 import ./outliers
+import ./purges
 import ./quiet_weeks
 import ./rhythm
 import ./series { Point }
 import ./shifted_cycle
 import ./stopped_cleanup
 import ./trend
-import ./two_purges
 import ./uneven_cycle
 
 pub data Cycle { period: Int, swing: F64 }
@@ -127,17 +127,17 @@ fn explain(daily_peaks: [Peak], ordinary: [Point]) -> Analysis {
   points = daily_peaks.map(as_point)
   (finished, newest) = (daily_peaks[..points.size - 1], points[points.size - 1])
 
-  // Two purges, a stopped cleanup and a fitted cycle each explain why usage may be near an old
+  // Purges, a stopped cleanup and a fitted cycle each explain why usage may be near an old
   // peak, so their growth stands unless it has come back to exactly its highest level.
   has_returned = not level_peaks.find_returns(finished, 0).is_empty()
-  two_falls = two_purges.judge(ordinary, newest)
-  if two_falls is some(:one_time(separated)) and not has_returned {
+  falls = purges.judge(ordinary, newest)
+  if falls is some(:over(separated)) and not has_returned {
     context = trend.Context { jump_days: separated.jumps.map(jump => jump.by_day) }
     purged = fit_trend(without_cycle(separated), context, ordinary, newest)
     if purged.growth is not none { return purged }
   }
 
-  may_be_level = has_returned or two_falls is some(:level(_, _))
+  may_be_level = has_returned or falls is some(:level(_))
   if not may_be_level and stopped_cleanup.find_overflow(ordinary) is some(overflow) {
     parts = Parts { ..without_rhythm(overflow.points), cycle_rate: overflow.usual_rate }
     overflowing = estimate(parts, ordinary, newest)
@@ -155,15 +155,11 @@ fn explain(daily_peaks: [Peak], ordinary: [Point]) -> Analysis {
     if fitted.growth is none or not has_returned { return fitted }
   }
 
-  allow_for_uneven_peaks(explain_by_parts(daily_peaks, ordinary, two_falls), daily_peaks)
+  allow_for_uneven_peaks(explain_by_parts(daily_peaks, ordinary, falls), daily_peaks)
 }
 
 // For usage that no one fit explains. Its growth stands unless its peaks look level.
-fn explain_by_parts(
-  daily_peaks: [Peak],
-  ordinary: [Point],
-  two_falls: two_purges.Verdict?,
-) -> Analysis {
+fn explain_by_parts(daily_peaks: [Peak], ordinary: [Point], falls: purges.Verdict?) -> Analysis {
   require daily_peaks.size > fewest_days
   claim result.level.day == daily_peaks[daily_peaks.size - 1].day
   claim if result.growth is not none {
@@ -182,8 +178,8 @@ fn explain_by_parts(
   usual = finished.filter(peak => not spikes.has(peak.day))
   returns = near_returns(usual, climb, estimated.jumps) else level_peaks.find_returns(finished, 0)
   if not returns.is_empty() { return returning_cycle(points, returns) }
-  if two_falls is some(:level(one, other)) {
-    return level_cycle(points, other.day - one.day, [one, other])
+  if falls is some(:level(peaks)) {
+    return level_cycle(points, peaks[peaks.size - 1].day - peaks[peaks.size - 2].day, peaks)
   }
 
   swing = estimated.cycle?.swing else return estimated

@@ -43,18 +43,16 @@ pub fn separate(points: [Point], options: Options = Options {}) -> Separated {
   separated
 }
 
-// If usage has fallen just twice, takes both falls out, even if they're alike. One that's slight
-// beside them doesn't count.
-pub fn separate_two_falls(points: [Point]) -> Separated? {
+// If usage has fallen twice or more, takes the falls out, even if they're alike. One that's slight
+// beside the two largest doesn't count.
+pub fn separate_falls(points: [Point]) -> Separated? {
   require points.size > 1
 
   steps = steps_of(points, series.negligible_change(points))
   falls = moves_of(steps).filter(move => move.stands_out and move.excess < 0.0)
   second_largest = try falls.sorted_by(fall => fall.excess).get(1)?.excess
-  large = falls.filter(fall => fall.excess < second_largest / 5.0)
-  if large.size > 2 or large.any(fall => fall.to - fall.from > Options {}.most_steps) {
-    return none
-  }
+  large = falls.filter(fall => fall.excess < second_largest / 10.0)
+  if large.any(fall => fall.to - fall.from > Options {}.most_steps) { return none }
 
   var separated = Separated { points }
   for fall in large { separated.take_out(fall, steps) }

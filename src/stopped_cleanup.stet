@@ -21,7 +21,21 @@ pub fn points_since(schedule: Rhythm, points: [Point]) -> List<Point>? {
 pub data Overflow { points: List<Point>, usual_rate: F64 }
 
 // Returns none unless a cleanup has stopped, and usage has climbed further than it used to.
-pub fn find_overflow(points: [Point]) -> Overflow? {
+pub fn find_overflow(points: [Point]) -> Overflow? { overflow(try last_schedule(points), points) }
+
+// Whether a cleanup that seems to have been missed may have run behind a jump.
+pub fn may_have_run(points: [Point]) -> Bool {
+  schedule = last_schedule(points) else return false
+  last = cleanups(schedule, points).last() else return false
+  has_jump_near(
+    last.trough.day + schedule.period(),
+    points[last.seen_at..],
+    series.roughness(points),
+  )
+}
+
+// The rhythm that usage kept until its last large fall, if that was a week ago or more.
+fn last_schedule(points: [Point]) -> Rhythm? {
   // A long climb would outnumber the days of the cycle, so stop a week after the last large fall.
   falls = series.map_pairs(points, (a, b) => a.bytes - b.bytes)
   second_largest = try falls.sorted_by(fall => -fall).get(1)
@@ -30,7 +44,7 @@ pub fn find_overflow(points: [Point]) -> Overflow? {
   if cycling.size == points.size { return none }
 
   schedule = try (rhythm.weekly(cycling) else rhythm.find(cycling))
-  if schedule.was_kept(cycling) { overflow(schedule, points) } else { none }
+  if schedule.was_kept(cycling) { schedule } else { none }
 }
 
 fn overflow(schedule: Rhythm, points: [Point]) -> Overflow? {
