@@ -547,6 +547,37 @@ test "a volume is ranked by its pool's fullness or surge, if that's more urgent 
   })
 }
 
+test "a pool that's stuck with 4,096 bytes free stays at the top, and its warnings were right"
+    with scenarios {
+  set_time_limit(120s)
+  with_server(() => {
+    acme = add_client(log_in("boss"), "acme")
+    for reading in at_midnights(170, day => 300 + 5 * day) {
+      used_bytes = min(reading.used_bytes, 1000 * gb - 4096)
+      _ = acme.post_pool("tank", [Reading { ..reading, used_bytes }])
+    }
+
+    _ = acme.post_volume("mail", at_midnights(170, _ => 100), some(some("tank")))
+    _ = acme.post_volume("slow", at_midnights(170, day => 160 + day))
+    acme.expect_first("full", 0)
+    listed = acme.user.get("/forecasts")
+    expect names(listed) == ["tank", "mail", "slow"]
+    expect [1, 2].map(i => listed.int_at("items.{i}.days_remaining")) == [0, 670]
+    expect listed.int_at("items.0.own.accuracy.false_alarms") == 0
+    expect listed.int_at("items.0.own.accuracy.right") == 18
+  })
+}
+
+test "a disk with a thousandth free isn't full, and one with a byte less is" with scenarios {
+  with_server(() => {
+    acme = add_client(log_in("boss"), "acme")
+    extra = each(0, 1)
+    acme.post_mail(at_midnights(30, _ => 999)
+      .map(it => Reading { ..it, used_bytes: it.used_bytes + extra }))
+    if extra == 0 { acme.expect_first("steady", none) } else { acme.expect_first("full", 0) }
+  })
+}
+
 test "staff retire a pool once its volumes are gone" with scenarios {
   with_server(() => {
     boss = log_in("boss")
