@@ -72,7 +72,7 @@ fn predict(made: Forecast, past: History) -> Prediction? {
   claim (result is not none)
     == (made.evidence.peak_bytes is not none
       and made.newest is some(reading)
-      and reading.used_bytes < reading.capacity_bytes)
+      and not reading.has_under_a_thousandth_free())
   claim if result is some(kept) { kept.full_on == made.outlook.likely }
 
   (newest, peak) = (try made.newest, try made.evidence.peak_bytes)

@@ -38,6 +38,10 @@ pub data Forecast {
   surge: Surge? = none,
 }
 
+pub spec fn Forecast.is_due_at_once(self) -> Bool {
+  @newest is some(reading) and @outlook.likely == history.day_of(reading.at)
+}
+
 // The days that are shown.
 pub fn Forecast.outlook_at(self, now: Moment) -> Outlook {
   @trend_at(now).limited_by(@surge_outlook())
@@ -64,17 +68,25 @@ pub spec fn is_level_below_capacity(past: History) -> Bool {
     and level_peaks.has_repeated(past.peaks()[..past.days.size - 1])
 }
 
+spec fn is_full_now(past: History) -> Bool {
+  past.days.last()?.last is some(newest) and newest.has_under_a_thousandth_free()
+}
+
 pub fn make(past: History) -> Forecast {
+  // Rule 20, whatever came before the newest reading.
+  claim (result.status is :full) == is_full_now(past)
+  claim if is_full_now(past) { result.is_due_at_once() }
+
   // Rule 3, as it's reported.
   claim if result.status is :growing or result.evidence.growth is not none {
     analysis.analyze(past.peaks())?.growth is not none
   }
 
   // A cycle that repeats, and stays below the capacity that the storage has now, gives no cause for
-  // alarm.
+  // alarm, except while it's full.
   claim if is_level_below_capacity(past) {
-    result.outlook == Outlook {}
-      and result.status is not :growing | :full
+    (result.outlook == Outlook {} or is_full_now(past))
+      and result.status is not :growing
       and result.evidence.growth is none
       and result.evidence.jumps.is_empty()
   }

@@ -14,6 +14,11 @@ pub type Capacity = Int where 1 <= it < 1 << 53
 pub data Reading { at: Moment, used_bytes: ByteCount, capacity_bytes: Capacity }
 pub Reading is Json
 
+// What full means, in the owner's words.
+pub spec fn Reading.has_under_a_thousandth_free(self) -> Bool {
+  1000 * @used_bytes > 999 * @capacity_bytes
+}
+
 // More than the capacity can be in use, as under a soft quota.
 pub fn Reading.is_full(self) -> Bool { @used_bytes >= @capacity_bytes }
 

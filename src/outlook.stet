@@ -11,7 +11,7 @@ pub data Outlook { earliest: Int? = none, likely: Int? = none, latest: Int? = no
 
 pub fn project(found: Analysis?, newest: Reading) -> Outlook {
   // What's full is due at once, however little is known about it.
-  claim if newest.used_bytes >= newest.capacity_bytes { result.likely == history.day_of(newest.at) }
+  claim if newest.has_under_a_thousandth_free() { result.likely == history.day_of(newest.at) }
 
   capacity = F64(newest.capacity_bytes)
   if newest.is_full() or (found is some(seen) and seen.level.bytes >= capacity) {

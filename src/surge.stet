@@ -95,7 +95,7 @@ pub fn find(past: History) -> Surge? {
   // It warns of what hasn't happened yet, and will soon.
   claim if result is some(found) {
     past.days.last()?.last is some(last)
-      and last.used_bytes < last.capacity_bytes
+      and not last.has_under_a_thousandth_free()
       and last.at <= found.full_at <= last.at + 14 * 24h + 1s
   }
 

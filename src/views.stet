@@ -71,6 +71,10 @@ pub spec fn days_left(state: State, viewer: Viewer, id: Str, now: Moment) -> Int
   max(day - history.day_of(now), 0)
 }
 
+spec fn is_due_at_once(state: State, viewer: Viewer, id: Str) -> Bool {
+  stored_item(state, viewer, id) is some(item) and item.forecast.is_due_at_once()
+}
+
 // It or its pool has a surge in its stored forecast.
 pub spec fn is_surging(state: State, viewer: Viewer, id: Str) -> Bool {
   item = stored_item(state, viewer, id) else return false
@@ -122,11 +126,12 @@ pub fn describe(state: State, viewer: Viewer, id: Str, now: Moment) -> ForecastV
       }
   }
 
-  // What was due when it was read has no days left, whatever its agent's clock said.
+  // Rule 20. What was due when it was read has no days left, whatever its agent's clock said, and
+  // nor has a volume in it.
+  claim if succeeds and is_due_at_once(state, viewer, id) { result.days_remaining == 0 }
   claim if succeeds
-      and stored_item(state, viewer, id)?.forecast is some(made)
-      and made.newest is some(reading)
-      and made.outlook.likely == history.day_of(reading.at) {
+      and stored_item(state, viewer, id)?.pool_id is some(pool_id)
+      and is_due_at_once(state, viewer, pool_id) {
     result.days_remaining == 0
   }
 
