@@ -13,7 +13,8 @@
 1. Enlarging a disk never appears as a drop in bytes used.
 2. A volume's forecast is never later than that of the pool it depends on.
 3. A repeating cycle with level peaks below capacity is never reported as growth, or given a day of
-   its own, except by a surge that has passed those peaks. README.md says which cycles.
+   its own, except while it's full or by a surge that has passed those peaks. README.md says which
+   cycles.
 4. Customers see only their own equipment, and an agent reports only for its own customer.
 5. Whatever will likely fill first is at the top of the list.
 6. A reading that was acknowledged isn't lost unless staff withdraw its day, and sending it again
@@ -40,6 +41,8 @@
     first here too.
 19. Finished spikes that keep no schedule never pass for level peaks, however near usage comes. Rule
     3 comes first here too.
+20. Storage whose newest reading has less than a thousandth of its capacity free has 0 days
+    remaining, and so does each volume in it.
 
 ## Other rules
 Readings
@@ -54,6 +57,8 @@ Readings
   its next one. Another of its readings that's sent again fills in its hour, as a late one does.
   That's the one exception to rule 6, since the two can't be told apart. Such a reading counts as
   new after a withdrawal too, if its hour was then among the last 48.
+- A day that was first saved before rule 20 counts as full if a reading had no room at all, if its
+  last reading is full, or if its peak is under a thousandth short of its last capacity.
 - Readings may come in any order. Of two with one time, the one with less room counts as the later.
 - A withdrawn reading that's sent again is counted in the reply as `accepted`, like any repeat.
 - A withdrawal whose `on` isn't a date gets 400, even if its equipment is unknown too.
@@ -69,6 +74,7 @@ Readings
 - An agent's key works until it's revoked, even if the technician who made it has left.
 
 Forecasts
+- A forecast that an older release saved stays until the next new reading or withdrawal.
 - A trend needs five finished days that span two weeks. The newest day counts as unfinished, so it
   can raise the peak level, but a purge lowers it only after a whole day at the new level.
 - A disk that's still learning gets no day unless it's full or surging. So it ranks below one that's

@@ -64,6 +64,11 @@ Forecasts, customers and users come in pages: pass `limit` (up to 500), and a pa
   - `accuracy`: how many past forecasts were `right`, how often it `filled_sooner`, the
     `false_alarms`, and the predicted peaks' mean error as a percentage of capacity.
 
+**A reading is full if less than a thousandth of its capacity is free**, since a file system may stall
+just short of it. Storage whose newest reading is full has that status and 0 days remaining, and each
+volume in it has 0 days too. A level cycle that gets so close is `full` while it does, but isn't
+growth. Forecasts and surges of other storage count to the whole capacity.
+
 NOTES.md has the finer rules and the limits.
 
 ## Withdrawing a day
@@ -84,7 +89,8 @@ a repeat, and ignored, if it meets all of these:
   counts as the later.
 - Its usage is within that day's lowest and highest. The lowest counts as 0 for a day that was first
   saved by a release without withdrawals.
-- It isn't full, or that day had a reading that was.
+- It isn't full, or that day had a reading that was. For a day that was first saved before the rule
+  of a thousandth, full here means no room at all.
 - If its hour was among the last 48 at the withdrawal, that hour had a reading at least as late.
 
 So a correction is sure to count if it's timed after the day's last false reading.
@@ -272,6 +278,9 @@ The rules are:
   likely and latest days come no sooner, by the trend or by a surge. Capacity can still decide which
   of two readings with one time is kept as the later, and whether a reading repeats a withdrawn one.
   The list of resizes is only tested.
+- **Full storage.** A forecast is made `full` exactly when its newest reading has less than a
+  thousandth of its capacity free. Once that's stored, the storage is shown with 0 days remaining,
+  and so is each volume in it.
 - **Pools.** A volume that's stored with a pool is shown with it, and neither its days remaining
   nor any day in its `full_on` is later than the pool's. Its days remaining are exactly those of
   whichever is likely to fill first. That a volume is in the pool that its latest entry named is
@@ -280,7 +289,8 @@ The rules are:
   only days that have readings.
   - A history whose daily peaks rise and fall, and repeat to the byte through at least two whole
     cycles, is never growth. It doesn't surge unless the newest reading is above those peaks. If
-    they and the newest day are below the capacity, it gets no jump and no day from the trend.
+    they and the newest day are below the capacity, it gets no jump, and no day from the trend
+    unless its newest reading is full.
   - An irregular cycle that comes back to exactly its highest level is never growth, if such a peak
     lies within two cycles of each end of the history. It may still be given a jump and a day.
   - Peaks that aren't growing are never put higher than usage has been, unless a listed jump came

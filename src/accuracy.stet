@@ -88,7 +88,7 @@ fn predict(made: Forecast, past: History) -> Prediction? {
     capacity: newest.capacity_bytes,
     expected_peak: F64(peak) + (made.evidence.growth?.bytes_per_day else 0.0) * F64(days_ahead),
     peak_by: made_on + days_ahead,
-    counts_own_day: past.days.last()?.was_full == false,
+    counts_own_day: past.days.last()?.has_filled() == false,
   }
 }
 
@@ -118,13 +118,14 @@ pub fn TrackRecord.judge(self, past: History) -> List<Judged> {
     Judged {
       made_on: date_of(prediction.made_on),
       predicted_full_on: prediction.full_on.map(date_of),
-      filled_on: since.first_where(day => day.was_full).map(day => date_of(day.number)),
+      filled_on: since.first_where(day => day.has_filled()).map(day => date_of(day.number)),
       verdict: prediction.verdict(since),
       peak_error_percent: prediction.peak_error_percent(since),
     }
   })
 }
 
+// Its own day goes by `was_full`, since an old release made forecasts of what was nearly full.
 fn Prediction.is_judged_by(self, day: Day) -> Bool {
   day.number > @made_on or (day.number == @made_on and @counts_own_day and day.was_full)
 }
@@ -136,7 +137,7 @@ fn Prediction.verdict(self, since: [Day]) -> Verdict {
   claim if result is :false_alarm or (result is :right and @right_days() is none) {
     any at, day in since {
       last_day - 7 < day.number <= last_day
-        and (every i in 0..=at { not since[i].was_full })
+        and (every i in 0..=at { not since[i].has_filled() })
         and at + 1 < since.size
         and since[at + 1].number > last_day
     }
@@ -144,7 +145,7 @@ fn Prediction.verdict(self, since: [Day]) -> Verdict {
 
   // It's said to have filled only if it came within 1% of the capacity that the forecast was for.
   claim if result is :filled_sooner or (result is :right and @right_days() is not none) {
-    any day in since { day.was_full and 100 * day.peak >= 99 * @capacity }
+    any day in since { day.has_filled() and 100 * day.peak >= 99 * @capacity }
   }
 
   right_days = @right_days()
@@ -156,7 +157,7 @@ fn Prediction.verdict(self, since: [Day]) -> Verdict {
       return if right_days is none { :right } else { :false_alarm }
     }
 
-    if day.was_full {
+    if day.has_filled() {
       if day.peak < @capacity - drift { return :resized }
       return if right_days is some((first, _)) and day.number >= first {
         :right

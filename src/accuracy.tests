@@ -108,3 +108,17 @@ test "a past forecast is the trend's, though the disk was surging when it was ma
   judged = live_through(first_days(68), day => 400 + 100 * max(day - 62, 0), _ => 1000)
   expect judged.last()?.made_on == date_of(64) and judged.last()?.predicted_full_on is none
 }
+
+test "stalling with under a thousandth free is judged as filling is" {
+  rate = each(0, 10_000)
+  [filled, stalled] = [1_000_000, 999_001].map(most => {
+    judged = live_through(
+      first_days(90),
+      day => min(500_000 + rate * day + step_at(day, 50, 500_000), most),
+      _ => 1_000_000,
+    )
+    judged.map(one => (one.made_on, one.filled_on, one.verdict))
+  }) else panic("there are two")
+
+  expect stalled == filled
+}

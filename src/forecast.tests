@@ -55,8 +55,17 @@ fn is_within_a_tenth(found: F64, real: Int) -> Bool {
 
 fn Forecast.has_no_day(self) -> Bool { @outlook == Outlook {} and @surge is none }
 
+fn Forecast.was_read_full(self) -> Bool {
+  @newest is some(newest) and 1000 * newest.used_bytes > 999 * newest.capacity_bytes
+}
+
+fn Forecast.expect_full(self) {
+  expect @status is :full
+    and @newest is some(newest)
+    and @outlook.likely == history.day_of(newest.at)
+}
+
 fn Forecast.expect_to_tell(self, truth: Truth) {
-  expect @status == if truth.rate > 0 { Status.growing } else { Status.cycling }
   expect is_within_a_tenth(@evidence.growth?.bytes_per_day else 0.0, truth.rate)
   expect @evidence.cycle?.period_days == truth.period
 
@@ -66,6 +75,8 @@ fn Forecast.expect_to_tell(self, truth: Truth) {
     expect jump.after.day_number() < truth.jump_day <= jump.by.day_number()
   }
 
+  if @was_read_full() { return @expect_full() }
+  expect @status == if truth.rate > 0 { Status.growing } else { Status.cycling }
   if truth.days_remaining is some(days) { @expect_due_in(days) } else { expect @has_no_day() }
 }
 
@@ -438,7 +449,7 @@ test "a missing day neither makes that last week a jump, nor hides a real one" {
   }
 }
 
-test "a cycle that repeats exactly gets no jump and no day, with one byte to spare" {
+test "a cycle that repeats exactly gets no jump, and no day except while it's full" {
   set_time_limit(120s)
   shape = each(Shape.all)
   var rng = random.new(u64(200 * Int(shape) + each(0..200)))
@@ -446,13 +457,17 @@ test "a cycle that repeats exactly gets no jump and no day, with one byte to spa
   // Usage rests at its lowest for part of each cycle.
   heights = shape.heights(rng.between(2, 30), edit rng) + List.filled(draw(edit rng, 0, 30), 0.0)
   (period, phase) = (heights.size, rng.below(heights.size))
+
+  // Its peaks leave one byte, or just a thousandth.
+  capacity = each(800 * gb + 1, (800_000 * gb).ceil_div(999))
   forecast = forecast_of(
     rng.between(max(2 * period + 1, 16), history.days_kept),
     day => 500 * gb + rounded(F64(300 * gb) * heights[(day + phase) % period]),
-    _ => 800 * gb + 1,
+    _ => capacity,
   )
 
-  expect forecast.evidence.jumps.is_empty() and forecast.has_no_day()
+  expect forecast.evidence.jumps.is_empty() and forecast.evidence.growth is none
+  if forecast.was_read_full() { forecast.expect_full() } else { expect forecast.has_no_day() }
 }
 
 // `used` returns none for a day that has no reading.

@@ -19,8 +19,8 @@ pub spec fn Reading.has_under_a_thousandth_free(self) -> Bool {
   1000 * @used_bytes > 999 * @capacity_bytes
 }
 
-// More than the capacity can be in use, as under a soft quota.
-pub fn Reading.is_full(self) -> Bool { @used_bytes >= @capacity_bytes }
+// A file system may stall just short of its capacity, or go over it, as under a soft quota.
+pub fn Reading.is_full(self) -> Bool { 1000 * (@capacity_bytes - @used_bytes) < @capacity_bytes }
 
 // Of two readings with one time, the one with less room counts as the later.
 fn Reading.supersedes(self, other: Reading) -> Bool {
@@ -35,12 +35,24 @@ fn Reading.stands_for(self, other: Reading) -> Bool {
 }
 
 // `lowest` tells a correction from a withdrawn reading. It's 0 if the day began before it was kept.
+// `notes_nearly_full` is false if the day began under a release whose `was_full` took no room at
+// all. It keeps to that, or a reading that's sent again could change it, or undo its withdrawal.
 pub data Day {
   number: DayNumber,
   peak: ByteCount,
   was_full: Bool,
   last: Reading,
   lowest: ByteCount = 0,
+  notes_nearly_full: Bool = false,
+}
+
+// Whether any of its readings was full, as far as what's kept can show.
+pub fn Day.has_filled(self) -> Bool {
+  if @was_full or @notes_nearly_full { return @was_full }
+
+  // A peak that's over the last capacity was read before a resize.
+  at_peak = Reading { ..@last, used_bytes: @peak }
+  @last.is_full() or (at_peak.is_full() and @peak < @last.capacity_bytes)
 }
 
 // What was kept of a day when it was withdrawn. Hours were being kept from `first_hour` on.
@@ -130,6 +142,7 @@ spec fn Day.includes(self, reading: Reading) -> Bool {
     and @last.at >= reading.at
     and not reading.supersedes(@last)
     and (@was_full or reading.used_bytes < reading.capacity_bytes)
+    and (@was_full or not @notes_nearly_full or not reading.has_under_a_thousandth_free())
 }
 
 pub fn History.is_too_old(self, reading: Reading) -> Bool {
@@ -248,6 +261,7 @@ fn History.record_day(edit self, reading: Reading) {
       was_full: reading.is_full(),
       last: reading,
       lowest: reading.used_bytes,
+      notes_nearly_full: true,
     })
 
     first_kept =
@@ -370,7 +384,8 @@ fn Day.add(edit self, reading: Reading) {
 
   @peak = max(@peak, reading.used_bytes)
   @lowest = min(@lowest, reading.used_bytes)
-  @was_full = @was_full or reading.is_full()
+  has_no_room = reading.used_bytes >= reading.capacity_bytes
+  @was_full = @was_full or has_no_room or (@notes_nearly_full and reading.is_full())
   if reading.supersedes(@last) { @last = reading }
 }
 

@@ -16,10 +16,11 @@ test "a day runs from midnight to midnight, UTC" {
 
 test "a day keeps its range of usage, its last reading and whether it was ever full" {
   history = history_of([reading(23, 10), reading(12, 100), reading(24, 20), reading(0, 30)])
-  expect history.days == [
-    Day { number: 0, peak: 100, was_full: true, last: reading(23, 10), lowest: 10 },
-    Day { number: 1, peak: 20, was_full: false, last: reading(24, 20), lowest: 20 },
-  ]
+  expect history.days
+    == [
+      Day { number: 0, peak: 100, was_full: true, last: reading(23, 10), lowest: 10 },
+      Day { number: 1, peak: 20, was_full: false, last: reading(24, 20), lowest: 20 },
+    ].map(day => Day { ..day, notes_nearly_full: true })
 }
 
 test "a resize is listed, and isn't a change in usage" {
@@ -176,6 +177,37 @@ test "a day's one false reading can be put right at the same time, once it's wit
 test "a day that was saved without its lowest usage knows its repeats, withdrawn or not" {
   sent = [reading(3, 10), reading(6, 99), reading(9, 50), reading(240, 50)]
   var history = History { days: history_of(sent).days.map(day => Day { ..day, lowest: 0 }) }
+  expect not history.record_all(sent)
+  history.withdraw(0)
+  expect not history.record_all(sent)
+}
+
+test "a day has filled if any of its readings had under a thousandth free" {
+  (used, capacity_after) = (each(9990, 9991), each(5000, 9991, 10_000, 20_000))
+  history = history_of([reading(3, used, 10_000), reading(9, 10, capacity_after)])
+  expect history.days[0].has_filled() == (used == 9991)
+}
+
+// As a release saved them that took only a reading with no room at all for full.
+fn saved_as_not_full(readings: [Reading]) -> History {
+  days = history_of(readings).days
+  History { days: days.map(day => Day { ..day, was_full: false, notes_nearly_full: false }) }
+}
+
+test "a day that was saved as not full has filled if its peak or its last reading shows that" {
+  (last, has_filled) = each(
+    (reading(9, 10, 10_000), true),
+    (reading(9, 4999, 5000), true),
+    (reading(9, 10, 5000), false),
+    (reading(9, 10, 20_000), false),
+  )
+
+  expect saved_as_not_full([reading(3, 9999, 10_000), last]).days[0].has_filled() == has_filled
+}
+
+test "such a day still knows its repeats, withdrawn or not" {
+  sent = [reading(3, 9999, 10_000), reading(9, 9999, each(10_000, 20_000)), reading(240, 50)]
+  var history = saved_as_not_full(sent)
   expect not history.record_all(sent)
   history.withdraw(0)
   expect not history.record_all(sent)

@@ -33,6 +33,12 @@ test "a runaway surges from its second rise until the disk is full" {
     == Surge { bytes_per_day: 100 * gb, since: on_day(today - 2), full_at: on_day(66) }
 }
 
+test "a runaway that has under a thousandth free is full, and no longer surging" {
+  (used_bytes, is_surge) = each((999 * gb, true), (999 * gb + 1, false))
+  sent = daily(65, runaway) + [reading_on(66, used_bytes, 1000 * gb)]
+  expect (surge_in(sent) is not none) == is_surge
+}
+
 test "one rise is no surge, however large it is and whenever it's read" {
   (spacing, after) = (each(1m, 49m, 50m, 1h, 23h, 24h, 20 * 24h), each(0, 1, 2, 25, 60))
   sent = List.filled_by(101 + after, i => {
@@ -95,14 +101,14 @@ test "the largest sizes give an exact answer" {
   largest = (1 << 53) - 1
   sent = [0, 1, 2].map(i => Reading {
     at: on_day(0, 30m + 50m * i),
-    used_bytes: (largest - 1) / 2 * i,
+    used_bytes: (largest - largest.ceil_div(1000)) / 2 * i,
     capacity_bytes: largest,
   })
 
   expect surge_in(sent) == Surge {
-    bytes_per_day: 129_703_669_268_270_256,
+    bytes_per_day: 129_573_965_599_002_000,
     since: on_day(0, 30m),
-    full_at: on_day(0, 2h + 10m + 1s),
+    full_at: on_day(0, 2h + 10m + 7s),
   }
 }
 
@@ -206,7 +212,7 @@ fn plain_surge(sent: [Reading]) -> Surge? {
     first = kept.filter(it => it.at <= second.at - step).max_by(it => it.at) else continue
     (bytes, minutes) = slower_step([first, second, newest].map(it => (it.at, it.used_bytes)))
     to_pass = peaks.filter(peak => 1 <= (first.at.round_down(24h) - peak.0) / 24h <= 35)
-    qualifies = used < capacity
+    qualifies = 1000 * (capacity - used) >= capacity
       and bytes * minutes_allowed >= (capacity - used) * minutes
       and usual.all(rate => bytes * rate.1 > 2 * rate.0 * minutes)
       and to_pass.all(((_, peak)) => {
