@@ -661,6 +661,41 @@ test "a report that's sent again doesn't bring back a withdrawn day's readings" 
   })
 }
 
+fn Client.expect_counts(self, sent: List<Reading>, expected: [Int; 3]) {
+  receipt = @post_volume("mail", sent)
+  for i, field in ["accepted", "ignored", "too_old"] { expect receipt.int_at(field) == expected[i] }
+}
+
+test "a reading that's taken for a withdrawn one is counted as ignored, and not as accepted"
+    with scenarios {
+  with_server(() => {
+    (acme, tess) = (add_client(log_in("boss"), "acme"), add_technician())
+    wrong = in_gb(midnight(-5) + 6h, 990)
+    first = at_midnights(30, _ => 400) + [wrong, in_gb(midnight(-5) + 23h, 410)]
+    acme.expect_counts(first, [33, 0, 0])
+    mail = acme.first_path()
+    expect withdraw(tess, mail, days_ago(5)) == 204
+    acme.expect_counts([in_gb(midnight(-5) + 12h, 405)], [0, 1, 0])
+
+    scenarios.power_loss()
+    scenarios.start([])
+    acme.expect_counts(first, [30, 3, 0])
+    expect not dates(tess.get(mail)).has("{days_ago(5)}")
+
+    mixed: List<Reading> = [in_gb(midnight(-5) + 23h + 30m, 405), wrong, in_gb(midnight(-200), 400)]
+    acme.expect_counts(mixed, [1, 1, 1])
+    corrected = tess.get(mail)
+    expect corrected.text_at("days.25.on") == "{days_ago(5)}"
+    expect corrected.int_at("days.25.peak_bytes") == 405 * gb
+    acme.expect_counts(mixed, [1, 1, 1])
+    expect tess.get(mail).body == corrected.body
+
+    // One that's also too old counts only as that.
+    scenarios.move_clock(24h * 177)
+    acme.expect_counts([wrong, in_gb(midnight(), 400)], [1, 0, 1])
+  })
+}
+
 test "a pool's volumes follow its withdrawal, and keep their own days" with scenarios {
   with_server(() => {
     boss = log_in("boss")
