@@ -113,12 +113,18 @@ proof fn an_hour_is_in_one_day() {
 }
 
 // The reading counts toward its day, unless it's 182 days older than the newest, and toward its
-// hour, if that's one of the last 48. Or else it did, until its day was withdrawn.
+// hour, if that's one of the last 48.
+pub spec fn History.keeps(self, reading: Reading) -> Bool {
+  @is_too_old(reading)
+    or (@has_day_of(reading) and @has_hour_of(reading) and not @has_withdrawn(reading))
+}
+
+// The reading has nothing to add, since it's kept or is taken for a withdrawn one.
 pub spec fn History.accounts_for(self, reading: Reading) -> Bool {
   (@has_day_of(reading) and @has_hour_of(reading)) or @has_withdrawn(reading)
 }
 
-fn History.has_withdrawn(self, reading: Reading) -> Bool {
+pub fn History.has_withdrawn(self, reading: Reading) -> Bool {
   @withdrawals.any(withdrawal => withdrawal.covers(reading))
 }
 
@@ -291,6 +297,10 @@ pub fn History.record_all(edit self, readings: [Reading]) -> Bool {
   claim every reading in readings { @accounts_for(reading) }
   claim every other: Reading {
     if (old self).accounts_for(other) { @accounts_for(other) }
+  }
+
+  claim every other: Reading {
+    if (old self).keeps(other) { @keeps(other) }
   }
 
   claim result == not every reading in readings { (old self).accounts_for(reading) }

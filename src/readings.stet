@@ -49,9 +49,14 @@ fn post(caller: SignedIn<Text>, request: Request, report: Report) -> Response {
 
 fn take_in(edit state: State, edit tx: Tx, agent: Agent, report: Report) -> Receipt {
   // Rule 6.
+  claim if succeeds {
+    result.accepted + result.too_old <= count_kept(state, agent, report.pools, report.volumes)
+  }
+
   claim if succeeds { has_report(state, agent, report) }
   claim if has_report(old state, agent, report) { identical(state, old state) }
   claim if succeeds { loses_nothing(old state, state, agent) }
+  claim if succeeds { keeps_readings(old state, state, agent) }
 
   // Rules 4 and 17, and what State.rules needs.
   claim if succeeds { stays_in_bounds(old state, state, agent) }
@@ -140,6 +145,7 @@ fn place(edit state: State, edit tx: Tx, agent: Agent, volume: VolumeEntry) {
   claim if succeeds { has_placing(state, agent, volume) }
   claim if has_placing(old state, agent, volume) { identical(state, old state) }
   claim if succeeds { loses_nothing(old state, state, agent) }
+  claim if succeeds { keeps_readings(old state, state, agent) }
   claim if succeeds { stays_in_bounds(old state, state, agent) }
   claim if succeeds { withdraws_nothing(old state, state, agent) }
 
@@ -179,6 +185,7 @@ fn record(
   claim if succeeds { has_entry(state, agent, kind, name, readings) }
   claim if has_entry(old state, agent, kind, name, readings) { identical(state, old state) }
   claim if succeeds { loses_nothing(old state, state, agent) }
+  claim if succeeds { keeps_readings(old state, state, agent) }
   claim if succeeds { stays_in_bounds(old state, state, agent) }
   claim if succeeds { withdraws_nothing(old state, state, agent) }
 

@@ -16,6 +16,40 @@ spec fn has_entry(state: State, agent: Agent, kind: Kind, name: Name, readings: 
   }
 }
 
+spec fn is_kept(state: State, agent: Agent, id: Text, reading: Reading) -> Bool {
+  agent.try_read(state.histories.row(id)) is some(past) and past.history.keeps(reading)
+}
+
+spec fn is_kept_for(state: State, agent: Agent, kind: Kind, name: Name, reading: Reading) -> Bool {
+  any id: Text {
+    is_named(state, agent, id, kind, name) and is_kept(state, agent, id, reading)
+  }
+}
+
+spec fn count_kept_for(
+  state: State,
+  agent: Agent,
+  kind: Kind,
+  name: Name,
+  readings: [Reading],
+) -> Int {
+  readings.count(reading => is_kept_for(state, agent, kind, name, reading))
+}
+
+// How many of these entries' readings count toward their days, or are too old to.
+spec fn count_kept(state: State, agent: Agent, pools: [PoolEntry], volumes: [VolumeEntry]) -> Int {
+  pools.sum(pool => count_kept_for(state, agent, :pool, pool.name, pool.readings))
+    + volumes.sum(volume => count_kept_for(state, agent, :volume, volume.name, volume.readings))
+}
+
+spec fn keeps_readings(before: State, after: State, agent: Agent) -> Bool {
+  every id: Text {
+    every reading: Reading {
+      if is_kept(before, agent, id, reading) { is_kept(after, agent, id, reading) }
+    }
+  }
+}
+
 spec fn is_placed_since(state: State, agent: Agent, id: Text, moment: Moment) -> Bool {
   agent.try_read(state.equipment.row(id)) is some(item) and item.is_placed_since(moment)
 }
