@@ -1,13 +1,12 @@
 # Notes
 
 ## Open questions
-- Should a withdrawn reading come back if its agent sends it again? The ticket makes its day "like
-  any other day without readings", but rule 6 says that a repeat changes nothing. For now rule 6
-  comes first, so a retry can't undo a withdrawal. Not every reading is kept, so a new one is also
-  ignored if it would have added nothing to the withdrawn day. README.md gives the rule.
-- Should a past forecast go if it was made from a day that's since been withdrawn? The ticket has
-  "all that's shown" follow, but rule 7 forbids hindsight. For now it stays as it was made, even if
-  that was on the withdrawn day, and is judged by the days that remain.
+- Which peaks have to be level to hold back the rule for three or more purges? The ticket only says
+  that the exceptions stay. For now it's the last three, so a level cycle that an old purge moved
+  still counts as level.
+- Should uneven peaks need more than half their troughs' pace? Over rising troughs, level ones can
+  reach it by chance, so 38 of 500 such monthly disks get a day, where 21 would without rule 18. For
+  now the rule is as the ticket gives it.
 
 ## Rules that must always hold
 1. Enlarging a disk never appears as a drop in bytes used.
@@ -17,9 +16,10 @@
    cycles.
 4. Customers see only their own equipment, and an agent reports only for its own customer.
 5. Whatever will likely fill first is at the top of the list.
-6. A reading that was acknowledged isn't lost unless staff withdraw its day, and sending it again
-   changes nothing, even then.
-7. A past forecast is judged as it was made, and is never rewritten with hindsight.
+6. Every reading that's counted as `accepted` counts toward its day, while that day is kept, unless
+   staff withdraw it afterwards. Sending it again changes nothing, even then.
+7. A past forecast is judged as it was made, and is never rewritten with hindsight, even if it was
+   made from a day that's since been withdrawn.
 8. Given five finished peaks, with two on each side, a one-time jump never hides that a cycle's
    peaks are climbing. README.md says which cycles and jumps. Rule 3 comes first if usage has come
    back to exactly its highest level.
@@ -60,7 +60,7 @@ Readings
 - A day that was first saved before rule 20 counts as full if a reading had no room at all, if its
   last reading is full, or if its peak is under a thousandth short of its last capacity.
 - Readings may come in any order. Of two with one time, the one with less room counts as the later.
-- A withdrawn reading that's sent again is counted in the reply as `accepted`, like any repeat.
+- A repeat is counted in the reply as `accepted` again, unless it's now withdrawn or too old.
 - A withdrawal whose `on` isn't a date gets 400, even if its equipment is unknown too.
 - A report is saved whole or not at all. It's refused if a reading is over an hour in the future.
 - A report can have 250 volumes and pools, in 1 MiB. A customer can have 20,000, and 1,000 keys. A

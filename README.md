@@ -28,6 +28,9 @@ KEY come from the first three replies.
 The volume has 0 days remaining, because its pool is full. A trend takes 16 days of readings, which
 an agent may post all at once.
 
+The reply to a report counts each reading once, as `too_old` to keep, as `ignored` because it's taken
+for a withdrawn one, or else as `accepted`.
+
 ## Routes
 
 | Route | Who | What |
@@ -93,7 +96,8 @@ a repeat, and ignored, if it meets all of these:
   of a thousandth, full here means no room at all.
 - If its hour was among the last 48 at the withdrawal, that hour had a reading at least as late.
 
-So a correction is sure to count if it's timed after the day's last false reading.
+The reply counts such a reading as `ignored`, and not as `accepted`, even if it's new and true. A
+correction is sure to count if it's timed after the withdrawn day's last reading.
 
 ## A surge
 
@@ -315,13 +319,13 @@ The rules are:
   due no sooner than its last item. That later pages carry on from there, and the order among
   equals, are only tested.
 - **Readings.** These hold until the equipment is retired:
-  - Each reading of an accepted report counts toward its day, unless it's 182 days older than the
-    newest, and toward its hour, if that hour is still kept. No later report undoes that. But a
-    reading doesn't count once it's withdrawn, or if it's taken for a repeat of a withdrawn one.
+  - A reply's three counts add up to the readings sent. At least as many as it calls `accepted` or
+    `too_old` count toward their day, unless they're 182 days older than the newest, and toward their
+    hour, if that's still kept. No later report undoes that.
   - Sending a report again changes no equipment and no history, whichever reports or withdrawals
     came between. That leaves out a report that was first sent to a release that kept no hours.
 
-  The counts in the reply, and that saved data survives a crash, are only tested.
+  The reply's exact counts, and that saved data survives a crash, are only tested.
 - **Withdrawals.** A day can be withdrawn exactly when it and a later day have readings. Its
   readings and hours then go, and the stored forecast and accuracy are made from what's left. No
   other day, no other equipment and no volume's pool changes. Past forecasts stay as they were made,

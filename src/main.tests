@@ -656,7 +656,7 @@ test "a report that's sent again doesn't bring back a withdrawn day's readings" 
 
     scenarios.power_loss()
     scenarios.start([])
-    expect acme.post_volume("mail", sent).int_at("accepted") == 64
+    acme.expect_counts(sent, [63, 1, 0])
     expect boss.get(mail).body == before
   })
 }

@@ -31,7 +31,15 @@ type Readings = List<Reading> where it.size >= 1
 data VolumeEntry { name: Name, pool: Name??, readings: Readings }
 data PoolEntry { name: Name, readings: Readings }
 data Report is Json { volumes: List<VolumeEntry> = [], pools: List<PoolEntry> = [] }
-data Receipt is Json { accepted: Int, too_old: Int }
+
+// The `ignored` readings were taken for withdrawn ones.
+data Receipt is Json { accepted: Int, ignored: Int, too_old: Int }
+
+fn Receipt.add(edit self, other: Receipt) {
+  @accepted += other.accepted
+  @ignored += other.ignored
+  @too_old += other.too_old
+}
 
 fn post(caller: SignedIn<Text>, request: Request, report: Report) -> Response {
   error.check(
@@ -62,13 +70,21 @@ fn take_in(edit state: State, edit tx: Tx, agent: Agent, report: Report) -> Rece
   claim if succeeds { stays_in_bounds(old state, state, agent) }
   claim if succeeds { withdraws_nothing(old state, state, agent) }
 
-  var accepted = 0
+  // Each reading is counted once.
+  claim if succeeds { result.total() == count_sent(report.pools, report.volumes) }
+
+  var receipt = Receipt { accepted: 0, ignored: 0, too_old: 0 }
   for at, pool in report.pools {
     invariant every done in report.pools[..at] {
       has_entry(state, agent, :pool, done.name, done.readings)
     }
 
-    accepted += record(edit state, edit tx, agent, :pool, pool.name, pool.readings)
+    invariant receipt.total() == count_sent(report.pools[..at], [])
+    invariant receipt.accepted + receipt.too_old <= count_kept(state, agent, report.pools[..at], [])
+
+    spec before = state
+    receipt.add(record(edit state, edit tx, agent, :pool, pool.name, pool.readings))
+    proof no_fewer_are_kept(before, state, agent, report.pools[..at], [])
   }
 
   for at, volume in report.volumes {
@@ -80,13 +96,17 @@ fn take_in(edit state: State, edit tx: Tx, agent: Agent, report: Report) -> Rece
       has_entry(state, agent, :volume, done.name, done.readings) and has_placing(state, agent, done)
     }
 
+    invariant receipt.total() == count_sent(report.pools, report.volumes[..at])
+    invariant receipt.accepted + receipt.too_old
+      <= count_kept(state, agent, report.pools, report.volumes[..at])
+
+    spec before = state
     place(edit state, edit tx, agent, volume)
-    accepted += record(edit state, edit tx, agent, :volume, volume.name, volume.readings)
+    receipt.add(record(edit state, edit tx, agent, :volume, volume.name, volume.readings))
+    proof no_fewer_are_kept(before, state, agent, report.pools, report.volumes[..at])
   }
 
-  sent = report.pools.sum(pool => pool.readings.size)
-    + report.volumes.sum(volume => volume.readings.size)
-  Receipt { accepted, too_old: sent - accepted }
+  receipt
 }
 
 // Returns the id of the customer's volume or pool that has this name.
@@ -173,7 +193,6 @@ fn set_pool(edit state: State, agent: Agent, id: Text, pool_id: Text?, at: Momen
   state.equipment.put(id, Private(agent.customer(), item))
 }
 
-// Returns how many of the readings weren't too old.
 fn record(
   edit state: State,
   edit tx: Tx,
@@ -181,7 +200,12 @@ fn record(
   kind: Kind,
   name: Name,
   readings: [Reading],
-) -> Int {
+) -> Receipt {
+  claim if succeeds { result.total() == readings.size }
+  claim if succeeds {
+    result.accepted + result.too_old <= count_kept_for(state, agent, kind, name, readings)
+  }
+
   claim if succeeds { has_entry(state, agent, kind, name, readings) }
   claim if has_entry(old state, agent, kind, name, readings) { identical(state, old state) }
   claim if succeeds { loses_nothing(old state, state, agent) }
@@ -198,7 +222,33 @@ fn record(
   id = find_or_add(edit state, edit tx, agent, kind, name)
   var history = copy agent.read(state.histories.get(id)).history
   if history.record_all(readings) { save(edit state, agent, id, history) }
-  readings.count(reading => not history.is_too_old(reading))
+  prove every reading in readings {
+    if history.keeps(reading) { is_kept_for(state, agent, kind, name, reading) }
+  }
+
+  receipt_for(readings, history)
+}
+
+// `history` has been given the readings.
+fn receipt_for(readings: [Reading], history: History) -> Receipt {
+  claim result.total() == readings.size
+  claim result.too_old == readings.count(reading => history.is_too_old(reading))
+  claim if every reading in readings { history.accounts_for(reading) } {
+    result.accepted + result.too_old == readings.count(reading => history.keeps(reading))
+  }
+
+  var receipt = Receipt { accepted: 0, ignored: 0, too_old: 0 }
+  for reading in readings {
+    if history.is_too_old(reading) {
+      receipt.too_old += 1
+    } else if history.has_withdrawn(reading) {
+      receipt.ignored += 1
+    } else {
+      receipt.accepted += 1
+    }
+  }
+
+  receipt
 }
 
 // Stores a history that has changed, along with all that follows from it.

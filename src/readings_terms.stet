@@ -50,6 +50,56 @@ spec fn keeps_readings(before: State, after: State, agent: Agent) -> Bool {
   }
 }
 
+proof fn no_fewer_are_kept(
+  before: State,
+  after: State,
+  agent: Agent,
+  pools: [PoolEntry],
+  volumes: [VolumeEntry],
+) {
+  require loses_nothing(before, after, agent), keeps_readings(before, after, agent)
+  claim count_kept(before, agent, pools, volumes) <= count_kept(after, agent, pools, volumes)
+
+  prove every pool in pools {
+    count_kept_for(before, agent, :pool, pool.name, pool.readings)
+      <= count_kept_for(after, agent, :pool, pool.name, pool.readings)
+  } by {
+    no_fewer_are_kept_for(before, after, agent, :pool, pool.name, pool.readings)
+  }
+
+  prove every volume in volumes {
+    count_kept_for(before, agent, :volume, volume.name, volume.readings)
+      <= count_kept_for(after, agent, :volume, volume.name, volume.readings)
+  } by {
+    no_fewer_are_kept_for(before, after, agent, :volume, volume.name, volume.readings)
+  }
+}
+
+proof fn no_fewer_are_kept_for(
+  before: State,
+  after: State,
+  agent: Agent,
+  kind: Kind,
+  name: Name,
+  readings: [Reading],
+) {
+  require loses_nothing(before, after, agent), keeps_readings(before, after, agent)
+  claim count_kept_for(before, agent, kind, name, readings)
+    <= count_kept_for(after, agent, kind, name, readings)
+
+  prove every reading in readings {
+    if is_kept_for(before, agent, kind, name, reading) {
+      is_kept_for(after, agent, kind, name, reading)
+    }
+  }
+}
+
+spec fn Receipt.total(self) -> Int { @accepted + @ignored + @too_old }
+
+spec fn count_sent(pools: [PoolEntry], volumes: [VolumeEntry]) -> Int {
+  pools.sum(pool => pool.readings.size) + volumes.sum(volume => volume.readings.size)
+}
+
 spec fn is_placed_since(state: State, agent: Agent, id: Text, moment: Moment) -> Bool {
   agent.try_read(state.equipment.row(id)) is some(item) and item.is_placed_since(moment)
 }
