@@ -243,6 +243,10 @@ fn withdraw_day(edit state: State, viewer: Viewer, id: Text, on: Date) {
 
   item.forecast = forecast.make(past.history)
   item.accuracy = accuracy.summarize(past.track.judge(past.history))
+  spec new_item = item
+  spec new_past = past
   state.equipment.put(id, Private(stored.owner, item))
   state.histories.put(id, Private(stored.owner, past))
+  prove identical(views.stored_item(state, viewer, id), some(new_item))
+  prove identical(stored_past(state, viewer, id), some(new_past))
 }
