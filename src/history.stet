@@ -98,8 +98,6 @@ fn hour_of(moment: Moment) -> Int { moment.seconds().floor_div(3600) }
 // A date stops at the ends of the years 0 to 9999.
 spec fn day_of_hour(hour: Int) -> Int { hour.floor_div(24).clamp(-719_528, 2_932_896) }
 
-proof fn day_follows_hour(moment: Moment) { claim day_of(moment) == day_of_hour(hour_of(moment)) }
-
 proof fn an_hour_is_in_one_day() {
   claim every one: Reading {
     every other: Reading {
@@ -107,9 +105,7 @@ proof fn an_hour_is_in_one_day() {
     }
   }
 
-  prove every reading: Reading { day_of(reading.at) == day_of_hour(hour_of(reading.at)) } by {
-    day_follows_hour(reading.at)
-  }
+  prove every reading: Reading { day_of(reading.at) == day_of_hour(hour_of(reading.at)) }
 }
 
 // The reading counts toward its day, unless it's 182 days older than the newest, and toward its

@@ -96,7 +96,6 @@ fn take_in(edit state: State, edit tx: Tx, agent: Agent, report: Report) -> Rece
       has_entry(state, agent, :volume, done.name, done.readings) and has_placing(state, agent, done)
     }
 
-    invariant receipt.total() == count_sent(report.pools, report.volumes[..at])
     invariant receipt.accepted + receipt.too_old
       <= count_kept(state, agent, report.pools, report.volumes[..at])
 

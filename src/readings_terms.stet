@@ -63,34 +63,11 @@ proof fn no_fewer_are_kept(
   prove every pool in pools {
     count_kept_for(before, agent, :pool, pool.name, pool.readings)
       <= count_kept_for(after, agent, :pool, pool.name, pool.readings)
-  } by {
-    no_fewer_are_kept_for(before, after, agent, :pool, pool.name, pool.readings)
   }
 
   prove every volume in volumes {
     count_kept_for(before, agent, :volume, volume.name, volume.readings)
       <= count_kept_for(after, agent, :volume, volume.name, volume.readings)
-  } by {
-    no_fewer_are_kept_for(before, after, agent, :volume, volume.name, volume.readings)
-  }
-}
-
-proof fn no_fewer_are_kept_for(
-  before: State,
-  after: State,
-  agent: Agent,
-  kind: Kind,
-  name: Name,
-  readings: [Reading],
-) {
-  require loses_nothing(before, after, agent), keeps_readings(before, after, agent)
-  claim count_kept_for(before, agent, kind, name, readings)
-    <= count_kept_for(after, agent, kind, name, readings)
-
-  prove every reading in readings {
-    if is_kept_for(before, agent, kind, name, reading) {
-      is_kept_for(after, agent, kind, name, reading)
-    }
   }
 }
 

@@ -19,6 +19,7 @@ pub proof fn more_room_is_never_sooner(small: History, large: History) {
   usage = usage_of(small)
   was = small.days.last()?.last else return
   now = large.days.last()?.last else return
+  prove not now.is_full()  // More capacity leaves a larger share of it free.
   is_alarming_with_less_room(usage, was, now, :hours)
   is_alarming_with_less_room(usage, was, now, :days)
   fast = faster(alarming_climb(usage, was, :hours), alarming_climb(usage, was, :days)) else return
