@@ -191,7 +191,9 @@ fn explain_by_parts(daily_peaks: [Peak], ordinary: [Point], falls: purges.Verdic
 // steadily overrule all of those.
 fn allow_for_uneven_peaks(found: Analysis, daily_peaks: [Peak]) -> Analysis {
   finished = daily_peaks[..daily_peaks.size - 1]
-  if not level_peaks.find_returns(finished, 0).is_empty() { return found }
+  if found.is_plain_growth() or not level_peaks.find_returns(finished, 0).is_empty() {
+    return found
+  }
 
   (points, newest) = (finished.map(as_point), as_point(daily_peaks[finished.size]))
   uneven = uneven_cycle.find(points) else return found
@@ -209,6 +211,13 @@ fn allow_for_uneven_peaks(found: Analysis, daily_peaks: [Peak]) -> Analysis {
   parts = Parts { days: uneven.days, jumps: recent, cycle, peaks: uneven.peaks }
   line = trend.Line { ..uneven.line, end: uneven.line.end.raised(recent.sum(jump => jump.bytes)) }
   along(line, line.rate, parts, points, newest)
+}
+
+// It has no jump, and no cycle or else even peaks, so there's nothing for its troughs to settle.
+fn Analysis.is_plain_growth(self) -> Bool {
+  if @growth is none or not @jumps.is_empty() { return false }
+  swing = @cycle?.swing else return true
+  @peaks.size > 4 and trend.fit(@peaks).scatter <= swing / 200.0
 }
 
 fn as_point(peak: Peak) -> Point { Point { day: peak.day, bytes: F64(peak.bytes) } }

@@ -31,6 +31,12 @@ pub fn find(points: [Point]) -> Found? {
 }
 
 fn search(points: [Point]) -> Found? {
+  // Most disks' troughs plainly haven't climbed.
+  (early, late) = (points[..points.size / 2], points[points.size / 2..])
+  if series.lowest(late) - series.lowest(early) <= series.negligible_change(points) / 4.0 {
+    return none
+  }
+
   for period in periods.roughly(points) {
     troughs = find_troughs(points, period) else continue
     if confirm(points, troughs) is some(found) { return found }
