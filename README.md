@@ -28,8 +28,8 @@ KEY come from the first three replies.
 The volume has 0 days remaining, because its pool is full. A trend takes 16 days of readings, which
 an agent may post all at once.
 
-The reply to a report counts each reading once, as `too_old` to keep, as `ignored` because it's taken
-for a withdrawn one, or else as `accepted`.
+The reply to a report counts each reading once, as `too_old` to keep, as `ignored` because it's
+taken for a withdrawn one, or else as `accepted`.
 
 ## Routes
 
@@ -67,10 +67,10 @@ Forecasts, customers and users come in pages: pass `limit` (up to 500), and a pa
   - `accuracy`: how many past forecasts were `right`, how often it `filled_sooner`, the
     `false_alarms`, and the predicted peaks' mean error as a percentage of capacity.
 
-**A reading is full if less than a thousandth of its capacity is free**, since a file system may stall
-just short of it. Storage whose newest reading is full has that status and 0 days remaining, and each
-volume in it has 0 days too. A level cycle that gets so close is `full` while it does, but isn't
-growth. Forecasts and surges of other storage count to the whole capacity.
+**A reading is full if less than a thousandth of its capacity is free**, since a file system may
+stall just short of it. Storage whose newest reading is full has that status and 0 days remaining,
+and each volume in it has 0 days too. A level cycle that gets so close is `full` while it does, but
+isn't growth. Forecasts and surges of other storage count to the whole capacity.
 
 NOTES.md has the finer rules and the limits.
 
@@ -213,12 +213,13 @@ Readings can't always tell uneven peaks from growth. Of 500 level disks whose cl
 
 ## Two or more purges
 
-Readings can't tell purges from a cycle at first, so there's one rule for steadily growing usage that
-has fallen twice or more, with at least one wait of a week. **The next fall is due as long after the
-last as the longest wait between two in a row.** Until four days after that, the disk may be shown as
-`cycling`, with no day or with a false jump. From then on, if none has come, it's `growing` at its
-real rate, with no cycle, and just the purges are listed as jumps. Three or more falls whose waits
-differed by at most three days were a cleanup that has stopped, so the evidence starts from the last.
+Readings can't tell purges from a cycle at first, so there's one rule for steadily growing usage
+that has fallen twice or more, with at least one wait of a week. **The next fall is due as long
+after the last as the longest wait between two in a row.** Until four days after that, the disk may
+be shown as `cycling`, with no day or with a false jump. From then on, if none has come, it's
+`growing` at its real rate, with no cycle, and just the purges are listed as jumps. Three or more
+falls whose waits differed by at most three days were a cleanup that has stopped, so the evidence
+starts from the last.
 
 But its last three peaks, or its only two, may be level, within a tenth of the largest of their
 falls. While usage is no higher than such peaks, an overdue fall doesn't make it growth, and it may
@@ -320,8 +321,8 @@ The rules are:
   equals, are only tested.
 - **Readings.** These hold until the equipment is retired:
   - A reply's three counts add up to the readings sent. At least as many as it calls `accepted` or
-    `too_old` count toward their day, unless they're 182 days older than the newest, and toward their
-    hour, if that's still kept. No later report undoes that.
+    `too_old` count toward their day, unless they're 182 days older than the newest, and toward
+    their hour, if that's still kept. No later report undoes that.
   - Sending a report again changes no equipment and no history, whichever reports or withdrawals
     came between. That leaves out a report that was first sent to a release that kept no hours.
 
