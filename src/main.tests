@@ -166,7 +166,8 @@ test "the oldest times and the largest sizes can be shown" with scenarios {
     for part in sent.chunks(20) { expect acme.post_volume("old", part).status() == 200 }
     detail = acme.user.get("/equipment/{acme.user.get("/forecasts").text_at("items.0.id")}")
     expect detail.text_at("days.0.on") == "0000-01-01"
-    expect detail.text_at("forecast.own.status") == "growing"
+    expect detail.text_at("forecast.own.status") == "full"
+    expect detail.int_at("forecast.own.evidence.growth.bytes_per_day") == largest / 181
   })
 }
 
