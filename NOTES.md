@@ -1,48 +1,36 @@
 # Notes
 
-## Open questions
-- Which peaks have to be level to hold back the rule for three or more purges? The ticket only says
-  that the exceptions stay. For now it's the last three, so a level cycle that an old purge moved
-  still counts as level.
-- Should uneven peaks need more than half their troughs' pace? Over rising troughs, level ones can
-  reach it by chance, so 38 of 500 such monthly disks get a day, where 21 would without rule 18. For
-  now the rule is as the ticket gives it.
-
 ## Rules that must always hold
+Comments in the code cite these by number. README.md says which cycles, jumps and falls they cover.
+
 1. Enlarging a disk never appears as a drop in bytes used.
 2. A volume's forecast is never later than that of the pool it depends on.
 3. A repeating cycle with level peaks below capacity is never reported as growth, or given a day of
-   its own, except while it's full or by a surge that has passed those peaks. README.md says which
-   cycles.
+   its own, except while it's full or by a surge that has passed those peaks.
 4. Customers see only their own equipment, and an agent reports only for its own customer.
 5. Whatever will likely fill first is at the top of the list.
 6. Every reading that's counted as `accepted` counts toward its day, while that day is kept, unless
    staff withdraw it afterwards. Sending it again changes nothing, even then.
 7. A past forecast is judged as it was made, and is never rewritten with hindsight, even if it was
    made from a day that's since been withdrawn.
-8. Given five finished peaks, with two on each side, a one-time jump never hides that a cycle's
-   peaks are climbing. README.md says which cycles and jumps. Rule 3 comes first if usage has come
-   back to exactly its highest level.
-9. Given five finished peaks, the months' unequal lengths never hide that a cycle's peaks are
-   climbing. README.md says which cycles. Rule 3 comes first here too.
+8. None of these hides growth, except that rule 3 comes first if usage has come back to exactly its
+   highest level:
+   - In a cycle of up to a month that has five finished peaks: one jump with two peaks on each side,
+     the months' unequal lengths, or uneven peaks that keep half the pace of troughs that climb
+     steadily.
+   - Purges of a disk that has no cycle, once the next is four days overdue, unless their peaks are
+     level and usage hasn't passed them.
+   - A silence, once five days of readings have followed it and a weekly cleanup is four days
+     overdue.
+   - Finished spikes that keep no schedule, by passing for level peaks as usage comes near them.
+9. Storage whose newest reading has less than a thousandth of its capacity free has 0 days
+   remaining, and surging storage is never due later than its surge's day. The same goes for each
+   volume in it.
 10. A volume's pool exists, is a pool and is the same customer's.
-11. Purges never hide steady growth once the next is four days overdue, unless their peaks are
-    level and usage hasn't passed them. README.md gives the rule. Rule 3 comes first here too.
-12. A silence never hides a stopped weekly cleanup once five days of readings have followed it and
-    the cleanup is four days overdue. README.md gives the rule. Rule 3 comes first here too.
-13. Surging storage, and each volume in it, is never shown as due later than its surge's day.
-14. One rise between two readings of otherwise level usage is never a surge. Nor is a repeating
-    cycle that stays within its level peaks. README.md says which cycles.
-15. The order in which readings arrive never changes a surge.
-16. Withdrawing a day changes no other day's readings, no other equipment's, and no volume's pool.
-17. Only staff can withdraw a day, and a refused request changes nothing.
-18. Given five finished peaks, a regular cycle of up to a month is growing if its troughs climb
-    steadily and its peaks' trend is at least half as fast. README.md gives the rule. Rule 3 comes
-    first here too.
-19. Finished spikes that keep no schedule never pass for level peaks, however near usage comes. Rule
-    3 comes first here too.
-20. Storage whose newest reading has less than a thousandth of its capacity free has 0 days
-    remaining, and so does each volume in it.
+11. One rise between two readings of otherwise level usage is never a surge, and the order in which
+    readings arrive never changes one.
+12. Only staff can withdraw a day. That changes no other day's readings, no other equipment's and no
+    volume's pool, and a refused request changes nothing.
 
 ## Other rules
 Readings
@@ -57,7 +45,7 @@ Readings
   its next one. Another of its readings that's sent again fills in its hour, as a late one does.
   That's the one exception to rule 6, since the two can't be told apart. Such a reading counts as
   new after a withdrawal too, if its hour was then among the last 48.
-- A day that was first saved before rule 20 counts as full if a reading had no room at all, if its
+- A day that was first saved before rule 9 counts as full if a reading had no room at all, if its
   last reading is full, or if its peak is under a thousandth short of its last capacity.
 - Readings may come in any order. Of two with one time, the one with less room counts as the later.
 - A repeat is counted in the reply as `accepted` again, unless it's now withdrawn or too old.

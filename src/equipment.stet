@@ -187,7 +187,7 @@ spec fn stored_past(state: State, viewer: Viewer, id: Str) -> Past? {
 
 // Past forecasts are judged again, but stay as they were made (rule 7).
 fn withdraw_day(edit state: State, viewer: Viewer, id: Text, on: Date) {
-  // Rules 16 and 17.
+  // Rule 12.
   claim if fails { identical(state, old state) }
   claim state.equipment.differs_only_at((old state).equipment, id)
   claim state.histories.differs_only_at((old state).histories, id)

@@ -73,7 +73,7 @@ spec fn is_full_now(past: History) -> Bool {
 }
 
 pub fn make(past: History) -> Forecast {
-  // Rule 20, whatever came before the newest reading.
+  // Rule 9, whatever came before the newest reading.
   claim (result.status is :full) == is_full_now(past)
   claim if is_full_now(past) { result.is_due_at_once() }
 

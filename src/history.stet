@@ -167,7 +167,7 @@ pub fn History.record(edit self, reading: Reading) {
 
   claim if (old self).accounts_for(reading) { identical(self, old self) }
 
-  // Rule 17.
+  // Rule 12.
   claim @withdraws_no_more_than(old self)
 
   // Only a newer reading makes others too old.
@@ -328,7 +328,7 @@ pub fn History.withdraw(edit self, number: DayNumber) {
   claim succeeds == (old self).has_finished(number)
   claim if fails { identical(self, old self) }
 
-  // Rule 16.
+  // Rule 12.
   claim if succeeds { @lacks_only(number, old self) }
 
   // Rule 6. A repeat is still a repeat, and a reading that would have been new still is.

@@ -66,7 +66,7 @@ fn take_in(edit state: State, edit tx: Tx, agent: Agent, report: Report) -> Rece
   claim if succeeds { loses_nothing(old state, state, agent) }
   claim if succeeds { keeps_readings(old state, state, agent) }
 
-  // Rules 4 and 17, and what State.rules needs.
+  // Rules 4 and 12, and what State.rules needs.
   claim if succeeds { stays_in_bounds(old state, state, agent) }
   claim if succeeds { withdraws_nothing(old state, state, agent) }
 

@@ -180,7 +180,7 @@ pub State is saved_state.Stored {
       builds_on_past,
     )
 
-    // Rule 17.
+    // Rule 12.
     withdrawn_by_staff = histories.all_changes(before.histories, (_, was, now) => {
       reader = private_rows.read_as(was?.owner else return true)
       earlier = was?.read(reader) else return true

@@ -84,7 +84,7 @@ spec fn has_risen_twice(samples: [Sample], since: Moment, newest: Reading) -> Bo
 }
 
 pub fn find(past: History) -> Surge? {
-  // Rule 14. Usage has risen twice, so one rise is never enough.
+  // Rule 11. Usage has risen twice, so one rise is never enough.
   claim if result is some(found) {
     past.days.last()?.last is some(last)
       and has_risen_twice(usage_of(past).samples, found.since, last)
@@ -106,7 +106,7 @@ fn judge(usage: Usage, newest: Reading) -> Surge? {
   if newest.is_full() { return none }
   climb = try faster(alarming_climb(usage, newest, :hours), alarming_climb(usage, newest, :days))
 
-  // Rule 14. On a disk's first day, only its hours can show that it has a cycle.
+  // Rule 3. On a disk's first day, only its hours can show that it has a cycle.
   if is_within_exact_cycle(usage.days, newest.used_bytes)
       or is_within_exact_cycle(usage.hours, newest.used_bytes) {
     return none

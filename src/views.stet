@@ -114,7 +114,7 @@ pub fn describe(state: State, viewer: Viewer, id: Str, now: Moment) -> ForecastV
     outlook.is_no_later(result.days_remaining, result.own.days_remaining)
   }
 
-  // Rule 13. Its own surge and its pool's are shown, and it's due no later than either.
+  // Rule 9. Its own surge and its pool's are shown, and it's due no later than either.
   claim if succeeds and stored_item(state, viewer, id) is some(shown_item) {
     result.own.surge == shown_item.forecast.surge
       and is_due_by(result, result.own.surge, now)
@@ -126,7 +126,7 @@ pub fn describe(state: State, viewer: Viewer, id: Str, now: Moment) -> ForecastV
       }
   }
 
-  // Rule 20. What was due when it was read has no days left, whatever its agent's clock said, and
+  // Rule 9. What was due when it was read has no days left, whatever its agent's clock said, and
   // nor has a volume in it.
   claim if succeeds and is_due_at_once(state, viewer, id) { result.days_remaining == 0 }
   claim if succeeds
