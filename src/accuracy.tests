@@ -34,7 +34,7 @@ test "an all-clear is wrong if the disk fills within four weeks" {
   expect summarize(judged).filled_sooner == 4
 }
 
-test "a warning that gave far too long is wrong too" {
+test "a warning that gave far too long is wrong" {
   (filled, verdict) = each((41, Verdict.filled_sooner), (42, Verdict.right))
   judged =
     live_through(first_days(45), day => 500 + 10 * day + step_at(day, filled, 500), _ => 1000)

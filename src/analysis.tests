@@ -1,8 +1,6 @@
 import math { tau }
 import random
-import ./samples { sawtooth, step_at }
-
-const gb = 1_000_000_000
+import ./samples { gb, sawtooth, step_at }
 
 fn peaks_of(count: Size, gigabytes: fn(Int) -> Int) -> List<Peak> {
   List.filled_by(count, day => Peak { day, bytes: gigabytes(day) * gb })
@@ -12,9 +10,9 @@ fn analyzed(count: Size, gigabytes: fn(Int) -> Int) -> Analysis {
   analyze(peaks_of(count, gigabytes)) else panic("too little history")
 }
 
-fn in_gb(bytes: F64) -> F64 { (bytes / F64(gb)).round() }
+fn whole_gb(bytes: F64) -> F64 { (bytes / F64(gb)).round() }
 
-fn Analysis.gb_per_day(self) -> F64 { in_gb(@growth?.rate else 0.0) }
+fn Analysis.gb_per_day(self) -> F64 { whole_gb(@growth?.rate else 0.0) }
 
 test "nothing is said until two weeks are finished" {
   expect analyze(peaks_of(15, day => 100 + day)) is none
@@ -24,15 +22,15 @@ test "nothing is said until two weeks are finished" {
 test "a weekly cycle's level is that of its peaks, even in a trough" {
   found = analyzed(each(16..60), day => 500 + sawtooth(day, 7, 300))
   expect found.growth is none and found.jumps.is_empty()
-  expect found.cycle?.period == 7 and in_gb(found.level.bytes) == 800.0
+  expect found.cycle?.period == 7 and whole_gb(found.level.bytes) == 800.0
 }
 
 test "a jump on any day of a weekly cycle is measured, and doesn't change the trend" {
   (start, size, rate) = (each(21..28), each(100, 300, -300), each(0, 2))
   found = analyzed(50, day => 500 + rate * day + sawtooth(day, 7, 300) + step_at(day, start, size))
-  expect found.jumps.map(jump => (jump.by_day, in_gb(jump.bytes))) == [(start, F64(size))]
+  expect found.jumps.map(jump => (jump.by_day, whole_gb(jump.bytes))) == [(start, F64(size))]
   expect found.gb_per_day() == F64(rate) and found.cycle?.period == 7
-  expect in_gb(found.level.bytes) == F64(800 + rate * 49 + size)
+  expect whole_gb(found.level.bytes) == F64(800 + rate * 49 + size)
 }
 
 test "weekly peaks that rise and fall each month are judged by the highest" {
@@ -67,7 +65,7 @@ test "additions that are never removed are growth, but two jumps aren't" {
 
 test "a low reading early in the newest day changes nothing" {
   found = analyzed(30, day => if day == 29 { 100 } else { 800 })
-  expect found.jumps.is_empty() and in_gb(found.level.bytes) == 800.0
+  expect found.jumps.is_empty() and whole_gb(found.level.bytes) == 800.0
 }
 
 test "a cycle of any shape is never growth" (shape: List<u8>, extra_days: u8) {
@@ -80,7 +78,7 @@ test "a cycle of any shape is never growth" (shape: List<u8>, extra_days: u8) {
 test "a monthly cycle is known from its second peak, before the second cleanup" {
   found = analyzed(61, day => 500 + sawtooth(day, 30, 290))
   expect found.growth is none and found.jumps.is_empty()
-  expect found.cycle?.period == 30 and in_gb(found.level.bytes) == 790.0
+  expect found.cycle?.period == 30 and whole_gb(found.level.bytes) == 790.0
 }
 
 test "growth after one purge is still growth as it passes the old peak" {
@@ -106,13 +104,13 @@ test "stray days neither hide growth nor fake it" {
   })
 
   expect found.gb_per_day() == F64(rate) and found.jumps.is_empty()
-  expect in_gb(found.level.bytes) == F64(500 + rate * 89 + swing)
+  expect whole_gb(found.level.bytes) == F64(500 + rate * 89 + swing)
 }
 
 test "spikes that keep a schedule are peaks, and not strays" {
   (period, days) = each((30, 70), (21, 70), (45, 150))
   found = analyzed(days, day => 500 + day + if day % period == 10 { 100 } else { 0 })
-  expect found.cycle?.period == period and in_gb(found.level.bytes) == F64(599 + days)
+  expect found.cycle?.period == period and whole_gb(found.level.bytes) == F64(599 + days)
 }
 
 test "any history can be analyzed" (steps: List<(u8, history.ByteCount)>, copies: u8) {
@@ -132,7 +130,7 @@ test "any history can be analyzed" (steps: List<(u8, history.ByteCount)>, copies
   if found.growth is some(growth) { expect 0.0 < growth.slowest <= growth.rate <= growth.fastest }
 }
 
-table Shape          | period: Int {
+table Workload       | period: Int {
   flat               | 7
   weekly_fill        | 7
   weekly_drain       | 7
@@ -145,7 +143,7 @@ table Shape          | period: Int {
   weekly_and_monthly | 28
 }
 
-fn Shape.gigabytes(self, day: Int) -> F64 {
+fn Workload.gigabytes(self, day: Int) -> F64 {
   match self {
     :flat => 0.0
     :weekly_fill | :monthly_fill => F64(sawtooth(day, @period, 300))
@@ -162,35 +160,35 @@ type Trouble = only_noise | missing_days | a_jump
 // A disk of about 1 TB, with at least `cycles` cycles of history and up to 3 GB of noise.
 fn noisy_disk(
   seed: Int,
-  shape: Shape,
+  workload: Workload,
   cycles: Int,
   gb_per_day: Int,
   trouble: Trouble,
 ) -> List<Peak> {
   var rng = random.new(u64(seed))
-  (count, phase) = (rng.between(cycles * shape.period, 182), rng.below(shape.period))
+  (count, phase) = (rng.between(cycles * workload.period, 182), rng.below(workload.period))
   (noise, jump_day) = (3.0 * rng.float(), rng.below(count))
   jump = if trouble is :a_jump { rng.between(80, 600) * (2 * rng.below(2) - 1) } else { 0 }
   var peaks = List<Peak>()
   for day in 0..count {
     if trouble is :missing_days and rng.chance(0.1) { continue }
     base = 1000 + gb_per_day * day + step_at(day, jump_day, jump)
-    bytes = (F64(base) + shape.gigabytes(day + phase) + noise * rng.normal()) * F64(gb)
+    bytes = (F64(base) + workload.gigabytes(day + phase) + noise * rng.normal()) * F64(gb)
     peaks.push(Peak { day, bytes: bytes.to_int() else panic("not finite") })
   }
 
   peaks
 }
 
-fn false_alarms(disks: Size, shape: Shape, trouble: Trouble) -> Int {
+fn false_alarms(disks: Size, workload: Workload, trouble: Trouble) -> Int {
   List
-    .filled_by(disks, seed => analyze(noisy_disk(seed, shape, 3, 0, trouble))?.growth)
+    .filled_by(disks, seed => analyze(noisy_disk(seed, workload, 3, 0, trouble))?.growth)
     .count(growth => growth is not none)
 }
 
-fn wrong_rates(disks: Size, shape: Shape, trouble: Trouble) -> Int {
+fn wrong_rates(disks: Size, workload: Workload, trouble: Trouble) -> Int {
   List
-    .filled_by(disks, seed => analyze(noisy_disk(seed, shape, 5, 2, trouble))?.gb_per_day())
+    .filled_by(disks, seed => analyze(noisy_disk(seed, workload, 5, 2, trouble))?.gb_per_day())
     .count(rate => rate != 2.0)
 }
 
@@ -199,12 +197,12 @@ test "noisy level peaks are seldom taken for growth" {
   set_time_limit(120s)
   (trouble, per_thousand) =
     each((Trouble.only_noise, 1), (Trouble.missing_days, 10), (Trouble.a_jump, 10))
-  expect Shape.all.sum(shape => false_alarms(100, shape, trouble)) <= per_thousand
+  expect Workload.all.sum(workload => false_alarms(100, workload, trouble)) <= per_thousand
 }
 
 test "growth under noisy peaks is seldom missed or mismeasured" {
   set_time_limit(120s)
   (trouble, per_thousand) =
     each((Trouble.only_noise, 0), (Trouble.missing_days, 20), (Trouble.a_jump, 30))
-  expect Shape.all.sum(shape => wrong_rates(100, shape, trouble)) <= per_thousand
+  expect Workload.all.sum(workload => wrong_rates(100, workload, trouble)) <= per_thousand
 }

@@ -1,6 +1,6 @@
 import math { tau }
 import random
-import ./samples { day_on, days_since_cleanup, reading_on, sawtooth, step_at }
+import ./samples { day_on, days_since_cleanup, gb, reading_on, sawtooth, step_at }
 import ./series { Point }
 import ./trend
 
@@ -39,8 +39,6 @@ test "a capacity that changes every day shows only its last ten resizes" {
   resizes = forecast_of(60, _ => 500, day => 1000 + day).evidence.resizes
   expect resizes.size == 10 and resizes[9].to_bytes == 1059
 }
-
-const gb = 1_000_000_000
 
 fn forecast_in_gb(today: Int, capacity: Int, used: fn(Int) -> Int) -> Forecast {
   forecast_of(today + 1, day => used(day) * gb, _ => capacity * gb)

@@ -1,11 +1,7 @@
+import ./samples { history_of }
+
 fn reading(hour: Int, used_bytes: ByteCount, capacity_bytes: Capacity = 100) -> Reading {
   Reading { at: Moment.epoch() + 1h * hour, used_bytes, capacity_bytes }
-}
-
-fn history_of(readings: [Reading]) -> History {
-  var history = History {}
-  for each_reading in readings { history.record(each_reading) }
-  history
 }
 
 test "a day runs from midnight to midnight, UTC" {
@@ -205,7 +201,7 @@ test "a day that was saved as not full has filled if its peak or its last readin
   expect saved_as_not_full([reading(3, 9999, 10_000), last]).days[0].has_filled() == has_filled
 }
 
-test "such a day still knows its repeats, withdrawn or not" {
+test "a nearly full day that was saved as not full knows its repeats, withdrawn or not" {
   sent = [reading(3, 9999, 10_000), reading(9, 9999, each(10_000, 20_000)), reading(240, 50)]
   var history = saved_as_not_full(sent)
   expect not history.record_all(sent)

@@ -7,7 +7,7 @@ import server/request_search
 import server/scenarios { Reply, TestClient, anonymous, as_user, wait }
 import server/two_worlds
 import ./history { Reading }
-import ./samples { day_on, days_since_cleanup, reading_on, step_at }
+import ./samples { day_on, days_since_cleanup, gb, reading_in_gb, reading_on, runaway, step_at }
 
 fn with_server(scene: fn()) {
   scenarios.run(main, settings: ["ADMIN_NAME=boss", "ADMIN_PASSWORD=boss password"], scene)
@@ -319,8 +319,6 @@ test "a pool that's cleaned on a day of each month warns for its volumes" with s
   })
 }
 
-const gb = 1_000_000_000
-
 // Moves the clock to this time of the day after the scene began.
 fn go_to(time_of_day: Duration) {
   scenarios.move_clock(Clock.now().round_up(24h) + time_of_day - Clock.now())
@@ -328,21 +326,16 @@ fn go_to(time_of_day: Duration) {
 
 fn midnight(days_ahead: Int = 0) -> Moment { Clock.now().round_down(24h) + 24h * days_ahead }
 
-fn in_gb(at: Moment, used: Int, capacity: Int = 1000) -> Reading {
-  Reading { at, used_bytes: used * gb, capacity_bytes: capacity * gb }
-}
-
-// A reading at each midnight, from day 0 to `today`.
-fn at_midnights(today: Int, used: fn(Int) -> Int, capacity: Int = 1000) -> List<Reading> {
-  List.filled_by(today + 1, day => in_gb(midnight(day - today), used(day), capacity))
+// Readings at midnight, in GB, dated so that day `today` is the clock's.
+fn until_today(today: Int, used: fn(Int) -> Int) -> List<Reading> {
+  samples.at_midnights(today, used, start: midnight(-today))
 }
 
 // A reading on each hour, from 30 days before today. `used` is given 0 for today's midnight.
 fn on_the_hour(last_hour: Int, used: fn(Int) -> Int) -> List<Reading> {
-  List.filled_by(721 + last_hour, i => in_gb(midnight(-30) + 1h * i, used(i - 720)))
+  List.filled_by(721 + last_hour, i => reading_in_gb(midnight(-30) + 1h * i, used(i - 720)))
 }
 
-fn runaway(day: Int) -> Int { 400 + 100 * max(day - 60, 0) }
 fn morning_runaway(hour: Int) -> Int { 400 + 50 * max(hour - 9, 0) }
 
 fn surge_json(gb_per_day: Int, since: Moment, full_at: Moment) -> Text {
@@ -364,11 +357,11 @@ fn Client.expect_first(self, status: Str, days_remaining: Int?, surge: Str = "nu
 test "a runaway is surging from its second rise until the disk is full" with scenarios {
   with_server(() => {
     acme = add_client(log_in("boss"), "acme")
-    acme.post_mail(at_midnights(61, runaway))
+    acme.post_mail(until_today(61, runaway))
     acme.expect_first("steady", none)
     for t in 62..=65 {
       scenarios.move_clock(24h)
-      acme.post_mail(at_midnights(t, runaway))
+      acme.post_mail(until_today(t, runaway))
       acme.expect_first("surging", 66 - t, surge_json(100, midnight(-2), midnight(66 - t)))
       listed = acme.user.get("/forecasts")
       expect listed.text_at("items.0.full_on.earliest") == "2027-03-06"
@@ -377,7 +370,7 @@ test "a runaway is surging from its second rise until the disk is full" with sce
     }
 
     scenarios.move_clock(24h)
-    acme.post_mail(at_midnights(66, runaway))
+    acme.post_mail(until_today(66, runaway))
     acme.expect_first("full", 0)
   })
 }
@@ -387,7 +380,7 @@ test "a new disk can surge while it's learning" with scenarios {
     acme = add_client(log_in("boss"), "acme")
     full_at = midnight(12) + 20h + 34m + 18s
     for t in 0..=12 {
-      acme.post_mail(at_midnights(t, day => 100 + 70 * day))
+      acme.post_mail(until_today(t, day => 100 + 70 * day))
       if t < 2 {
         acme.expect_first("learning", none)
       } else {
@@ -420,7 +413,7 @@ test "two hours' rises are a surge, in any order and after a restart, until they
     acme.expect_first("surging", 0, surge)
     acme.post_mail(sent.reversed())
     acme.expect_first("surging", 0, surge)
-    acme.post_mail([in_gb(midnight() + 12h, 500)])
+    acme.post_mail([reading_in_gb(midnight() + 12h, 500)])
     acme.expect_first("steady", none)
   })
 }
@@ -434,7 +427,7 @@ test "a nightly backup surges only once it has passed its usual peak" with scena
       acme.expect_first("steady", none)
     }
 
-    acme.post_mail([in_gb(midnight() + 5h, 900)])
+    acme.post_mail([reading_in_gb(midnight() + 5h, 900)])
     acme.expect_first("surging", 0, surge_json(2400, midnight() + 3h, midnight() + 6h))
   })
 }
@@ -443,7 +436,7 @@ test "enlarging a surging disk puts its day off, or ends the surge" with scenari
   with_server(() => {
     acme = add_client(log_in("boss"), "acme")
     capacity = each(1500, 3000)
-    acme.post_mail(at_midnights(63, runaway)[..63] + [in_gb(midnight(), 700, capacity)])
+    acme.post_mail(until_today(63, runaway)[..63] + [reading_in_gb(midnight(), 700, capacity)])
     if capacity == 1500 {
       acme.expect_first("surging", 8, surge_json(100, midnight(-2), midnight(8)))
     } else {
@@ -456,7 +449,7 @@ test "a silent agent's surge stays, and counts down to 0" with scenarios {
   with_server(() => {
     acme = add_client(log_in("boss"), "acme")
     surge = surge_json(100, midnight(-2), midnight(4))
-    acme.post_mail(at_midnights(62, runaway))
+    acme.post_mail(until_today(62, runaway))
     for days_remaining in [2, 0, 0] {
       scenarios.move_clock(48h)
       acme.expect_first("surging", days_remaining, surge)
@@ -467,8 +460,8 @@ test "a silent agent's surge stays, and counts down to 0" with scenarios {
 test "a pool's surge limits its volumes, but isn't theirs" with scenarios {
   with_server(() => {
     acme = add_client(log_in("boss"), "acme")
-    _ = acme.post_pool("tank", at_midnights(62, runaway))
-    _ = acme.post_volume("mail", at_midnights(62, _ => 100), some(some("tank")))
+    _ = acme.post_pool("tank", until_today(62, runaway))
+    _ = acme.post_volume("mail", until_today(62, _ => 100), some(some("tank")))
     listed = acme.user.get("/forecasts?kind=volume")
     expect listed.int_at("items.0.days_remaining") == 4
     expect listed.json_at("items.0.limited_by_pool") == "true"
@@ -482,9 +475,9 @@ test "the list can be narrowed to what's surging or in a surging pool, or to the
   with_server(() => {
     boss = log_in("boss")
     (acme, bolt) = (add_client(boss, "acme"), add_client(boss, "bolt"))
-    _ = acme.post_pool("tank", at_midnights(62, runaway))
-    _ = acme.post_volume("mail", at_midnights(62, _ => 100), some(some("tank")))
-    _ = acme.post_volume("web", at_midnights(62, _ => 100))
+    _ = acme.post_pool("tank", until_today(62, runaway))
+    _ = acme.post_volume("mail", until_today(62, _ => 100), some(some("tank")))
+    _ = acme.post_volume("web", until_today(62, _ => 100))
     expect names(acme.user.get("/forecasts?surging=true")) == ["tank", "mail"]
     expect names(acme.user.get("/forecasts?surging=false")) == ["web"]
     expect names(acme.user.get("/forecasts?surging=true&kind=volume")) == ["mail"]
@@ -514,7 +507,7 @@ test "of those that are due today, the full come first, then surges, and then th
   with_server(() => {
     go_to(11h)
     acme = add_client(log_in("boss"), "acme")
-    _ = acme.post_volume("Z", at_midnights(36, day => 650 + 10 * min(day, 30))[..=30])
+    _ = acme.post_volume("Z", until_today(36, day => 650 + 10 * min(day, 30))[..=30])
     _ = acme.post_volume("X", on_the_hour(11, morning_runaway))
     _ = acme.post_volume("Y", on_the_hour(11, hour => 100 + 150 * max(hour - 9, 0)))
     _ = acme.post_volume("W", reading_now(1000))
@@ -531,7 +524,7 @@ test "a volume is ranked by its pool's fullness or surge, if that's more urgent 
     acme = add_client(log_in("boss"), "acme")
     [at_13, at_15, at_21] = [(200, 200), (100, 150), (400, 50)].map(
       ((start, rate)) => [9, 10, 11].map(
-        hour => in_gb(midnight() + 1h * hour, start + rate * (hour - 9))
+        hour => reading_in_gb(midnight() + 1h * hour, start + rate * (hour - 9))
       )
     ) else panic("there are three")
     _ = acme.post_pool("tank-15", at_15)
@@ -553,13 +546,13 @@ test "a pool that's stuck with 4,096 bytes free stays at the top, and its warnin
   set_time_limit(120s)
   with_server(() => {
     acme = add_client(log_in("boss"), "acme")
-    for reading in at_midnights(170, day => 300 + 5 * day) {
+    for reading in until_today(170, day => 300 + 5 * day) {
       used_bytes = min(reading.used_bytes, 1000 * gb - 4096)
       _ = acme.post_pool("tank", [Reading { ..reading, used_bytes }])
     }
 
-    _ = acme.post_volume("mail", at_midnights(170, _ => 100), some(some("tank")))
-    _ = acme.post_volume("slow", at_midnights(170, day => 160 + day))
+    _ = acme.post_volume("mail", until_today(170, _ => 100), some(some("tank")))
+    _ = acme.post_volume("slow", until_today(170, day => 160 + day))
     acme.expect_first("full", 0)
     listed = acme.user.get("/forecasts")
     expect names(listed) == ["tank", "mail", "slow"]
@@ -573,7 +566,7 @@ test "a disk with a thousandth free isn't full, and one with a byte less is" wit
   with_server(() => {
     acme = add_client(log_in("boss"), "acme")
     extra = each(0, 1)
-    acme.post_mail(at_midnights(30, _ => 999)
+    acme.post_mail(until_today(30, _ => 999)
       .map(it => Reading { ..it, used_bytes: it.used_bytes + extra }))
     if extra == 0 { acme.expect_first("steady", none) } else { acme.expect_first("full", 0) }
   })
@@ -620,7 +613,7 @@ test "withdrawing a false day shows the surge that it hid, and the day can be re
     with scenarios {
   with_server(() => {
     (acme, tess) = (add_client(log_in("boss"), "acme"), add_technician())
-    acme.post_mail(at_midnights(63, hidden_runaway))
+    acme.post_mail(until_today(63, hidden_runaway))
     acme.expect_first("steady", none)
     (mail, false_day) = (acme.first_path(), days_ago(13))
     all_days = dates(tess.get(mail))
@@ -637,7 +630,7 @@ test "withdrawing a false day shows the surge that it hid, and the day can be re
     expect tess.get(mail).body == withdrawn.body
     expect withdraw(tess, mail, false_day) == 404
 
-    acme.post_mail([in_gb(midnight(-13) + 12h, 400)])
+    acme.post_mail([reading_in_gb(midnight(-13) + 12h, 400)])
     acme.expect_first("surging", 3, surge)
     refilled = tess.get(mail)
     expect dates(refilled) == all_days and refilled.int_at("days.50.peak_bytes") == 400 * gb
@@ -648,11 +641,11 @@ test "withdrawing a false day shows the surge that it hid, and the day can be re
 test "a report that's sent again doesn't bring back a withdrawn day's readings" with scenarios {
   with_server(() => {
     boss = log_in("boss")
-    (acme, sent) = (add_client(boss, "acme"), at_midnights(63, hidden_runaway))
+    (acme, sent) = (add_client(boss, "acme"), until_today(63, hidden_runaway))
     acme.post_mail(sent)
     mail = acme.first_path()
     expect withdraw(boss, mail, days_ago(13)) == 204
-    if each(false, true) { acme.post_mail([in_gb(midnight(-13) + 12h, 400)]) }
+    if each(false, true) { acme.post_mail([reading_in_gb(midnight(-13) + 12h, 400)]) }
     before = boss.get(mail).body
 
     scenarios.power_loss()
@@ -671,19 +664,23 @@ test "a reading that's taken for a withdrawn one is counted as ignored, and not 
     with scenarios {
   with_server(() => {
     (acme, tess) = (add_client(log_in("boss"), "acme"), add_technician())
-    wrong = in_gb(midnight(-5) + 6h, 990)
-    first = at_midnights(30, _ => 400) + [wrong, in_gb(midnight(-5) + 23h, 410)]
+    wrong = reading_in_gb(midnight(-5) + 6h, 990)
+    first = until_today(30, _ => 400) + [wrong, reading_in_gb(midnight(-5) + 23h, 410)]
     acme.expect_counts(first, [33, 0, 0])
     mail = acme.first_path()
     expect withdraw(tess, mail, days_ago(5)) == 204
-    acme.expect_counts([in_gb(midnight(-5) + 12h, 405)], [0, 1, 0])
+    acme.expect_counts([reading_in_gb(midnight(-5) + 12h, 405)], [0, 1, 0])
 
     scenarios.power_loss()
     scenarios.start([])
     acme.expect_counts(first, [30, 3, 0])
     expect not dates(tess.get(mail)).has("{days_ago(5)}")
 
-    mixed: List<Reading> = [in_gb(midnight(-5) + 23h + 30m, 405), wrong, in_gb(midnight(-200), 400)]
+    mixed: List<Reading> = [
+      reading_in_gb(midnight(-5) + 23h + 30m, 405),
+      wrong,
+      reading_in_gb(midnight(-200), 400),
+    ]
     acme.expect_counts(mixed, [1, 1, 1])
     corrected = tess.get(mail)
     expect corrected.text_at("days.25.on") == "{days_ago(5)}"
@@ -693,7 +690,7 @@ test "a reading that's taken for a withdrawn one is counted as ignored, and not 
 
     // One that's also too old counts only as that.
     scenarios.move_clock(24h * 177)
-    acme.expect_counts([wrong, in_gb(midnight(), 400)], [1, 0, 1])
+    acme.expect_counts([wrong, reading_in_gb(midnight(), 400)], [1, 0, 1])
   })
 }
 
@@ -701,8 +698,8 @@ test "a pool's volumes follow its withdrawal, and keep their own days" with scen
   with_server(() => {
     boss = log_in("boss")
     acme = add_client(boss, "acme")
-    _ = acme.post_pool("tank", at_midnights(63, hidden_runaway))
-    _ = acme.post_volume("mail", at_midnights(63, _ => 100), some(some("tank")))
+    _ = acme.post_pool("tank", until_today(63, hidden_runaway))
+    _ = acme.post_volume("mail", until_today(63, _ => 100), some(some("tank")))
     mail = acme.first_path()
     expect boss.get(mail).json_at("forecast.days_remaining") == "null"
 
@@ -721,7 +718,7 @@ test "withdrawing a day with a false capacity takes its resizes away" with scena
   with_server(() => {
     boss = log_in("boss")
     acme = add_client(boss, "acme")
-    var sent = at_midnights(60, day => 300 + 5 * day)
+    var sent = until_today(60, day => 300 + 5 * day)
     sent[40].capacity_bytes = 9000 * gb
     acme.post_mail(sent)
     mail = acme.first_path()
@@ -737,7 +734,7 @@ test "a past forecast is judged again after a withdrawal, but stays as it was ma
   with_server(() => {
     boss = log_in("boss")
     acme = add_client(boss, "acme")
-    for part in at_midnights(60, day => if day == 58 { 1000 } else { 400 }).chunks(57) {
+    for part in until_today(60, day => if day == 58 { 1000 } else { 400 }).chunks(57) {
       acme.post_mail(part)
     }
 
@@ -773,7 +770,7 @@ test "a day's hours go with it, but the newest day can't go until there's a late
 
     scenarios.move_clock(24h)
     expect withdraw(boss, mail, days_ago(1)) == 409
-    acme.post_mail([in_gb(midnight(), 500)])
+    acme.post_mail([reading_in_gb(midnight(), 500)])
     expect withdraw(boss, mail, days_ago(1)) == 204
   })
 }
@@ -781,7 +778,7 @@ test "a day's hours go with it, but the newest day can't go until there's a late
 test "a withdrawal that's refused changes nothing" with scenarios {
   with_server(() => {
     (acme, tess) = (add_client(log_in("boss"), "acme"), add_technician())
-    acme.post_mail(at_midnights(63, hidden_runaway))
+    acme.post_mail(until_today(63, hidden_runaway))
     mail = acme.first_path()
     before = tess.get(mail)
 
@@ -885,9 +882,7 @@ test "whatever fails, acknowledged readings are kept and a retry adds nothing" w
 // Two withdrawals of day 50 race with a report that repeats every reading and adds the last.
 fn Client.withdraw_while_reporting(self, staff: TestClient, mail: Str) -> List<Reply> {
   tasks.map_index(3, i => {
-    if i == 2 {
-      return @post_volume("mail", at_midnights(63, hidden_runaway))
-    }
+    if i == 2 { return @post_volume("mail", until_today(63, hidden_runaway)) }
 
     staff.delete("{mail}/days/{days_ago(13)}")
   })
@@ -898,7 +893,7 @@ test "of two withdrawals at once just one succeeds, and a report beside them is 
   with_server(() => {
     boss = log_in("boss")
     acme = add_client(boss, "acme")
-    acme.post_mail(at_midnights(63, hidden_runaway)[..63])
+    acme.post_mail(until_today(63, hidden_runaway)[..63])
     mail = acme.first_path()
     replies = simulate(only: [], () => acme.withdraw_while_reporting(boss, mail))
     expect replies.map(reply => reply.status()).sorted() == [200, 204, 404]
@@ -912,7 +907,7 @@ test "whatever fails, a withdrawal is saved whole or not at all, and is kept onc
   with_server(() => {
     boss = log_in("boss")
     acme = add_client(boss, "acme")
-    acme.post_mail(at_midnights(63, hidden_runaway)[..63])
+    acme.post_mail(until_today(63, hidden_runaway)[..63])
     mail = acme.first_path()
     replies = simulate(() => acme.withdraw_while_reporting(boss, mail))
 

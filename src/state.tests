@@ -1,6 +1,6 @@
 // These tests break each rule in `State.rules` on purpose. The routes never do, so nothing else
 // would notice if a rule were weakened or removed.
-import ./samples { reading_on }
+import ./samples { history_of, reading_on }
 
 // Returns whether the rules let someone who isn't staff make this edit.
 fn is_allowed(make_edit: fn(edit State)) -> Bool { is_allowed_to(0, make_edit) }
@@ -109,11 +109,7 @@ fn may_become(earlier: Past, later: Past, role: Int = 0) -> Bool {
   tx.broken_rule is none
 }
 
-fn with_readings(readings: [history.Reading]) -> Past {
-  var past = Past {}
-  for reading in readings { past.history.record(reading) }
-  past
-}
+fn with_readings(readings: [history.Reading]) -> Past { Past { history: history_of(readings) } }
 
 test "no reading is lost until it's 182 days old" {
   full = history.Reading { ..reading_on(0, 9, 9), at: Moment.epoch() + 1h }

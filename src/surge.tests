@@ -1,93 +1,76 @@
 import random
-import ./samples { reading_on, step_at }
-
-const gb = 1_000_000_000
+import ./samples { at_midnights, gb, history_of, reading_in_gb, reading_on, runaway, step_at }
 
 fn on_day(day: Int, time: Duration = 0s) -> Moment { Moment.epoch() + 24h * day + time }
 
-fn surge_in(readings: [Reading]) -> Surge? {
-  var past = History()
-  _ = past.record_all(readings)
-  find(past)
-}
-
-// A reading at each midnight up to `today`, in GB.
-fn daily(today: Int, used: fn(Int) -> Int, capacity: Int = 1000) -> List<Reading> {
-  List.filled_by(today + 1, day => reading_on(day, used(day) * gb, capacity * gb))
-}
-
-fn reading_at(at: Moment, used: Int, capacity: Int = 1000) -> Reading {
-  Reading { at, used_bytes: used * gb, capacity_bytes: capacity * gb }
-}
+fn surge_in(readings: [Reading]) -> Surge? { find(history_of(readings)) }
 
 fn hourly(last_hour: Int, used: fn(Int) -> Int) -> List<Reading> {
-  List.filled_by(last_hour + 1, hour => reading_at(on_day(0, 1h * hour), used(hour)))
+  List.filled_by(last_hour + 1, hour => reading_in_gb(on_day(0, 1h * hour), used(hour)))
 }
 
-fn runaway(day: Int) -> Int { 400 + 100 * max(day - 60, 0) }
-
 test "a runaway surges from its second rise until the disk is full" {
-  expect surge_in(daily(each(61, 66), runaway)) is none
+  expect surge_in(at_midnights(each(61, 66), runaway)) is none
   today = each(62..=65)
-  expect surge_in(daily(today, runaway))
+  expect surge_in(at_midnights(today, runaway))
     == Surge { bytes_per_day: 100 * gb, since: on_day(today - 2), full_at: on_day(66) }
 }
 
 test "a runaway that has under a thousandth free is full, and no longer surging" {
   (used_bytes, is_surge) = each((999 * gb, true), (999 * gb + 1, false))
-  sent = daily(65, runaway) + [reading_on(66, used_bytes, 1000 * gb)]
+  sent = at_midnights(65, runaway) + [reading_on(66, used_bytes, 1000 * gb)]
   expect (surge_in(sent) is not none) == is_surge
 }
 
 test "one rise is no surge, however large it is and whenever it's read" {
   (spacing, after) = (each(1m, 49m, 50m, 1h, 23h, 24h, 20 * 24h), each(0, 1, 2, 25, 60))
   sent = List.filled_by(101 + after, i => {
-    reading_at(on_day(0, spacing * i), 400 + step_at(i, 100, 599))
+    reading_in_gb(on_day(0, spacing * i), 400 + step_at(i, 100, 599))
   })
 
   expect surge_in(sent) is none
 }
 
 test "a step is at least 50 minutes, and the pace is the slower of two" {
-  first = reading_at(on_day(0, 9h + 20m), 400)
-  last = reading_at(on_day(0, 11h), 700)
-  expect surge_in([first, reading_at(on_day(0, 10h + 10m), 500), last])
+  first = reading_in_gb(on_day(0, 9h + 20m), 400)
+  last = reading_in_gb(on_day(0, 11h), 700)
+  expect surge_in([first, reading_in_gb(on_day(0, 10h + 10m), 500), last])
     == Surge { bytes_per_day: 2880 * gb, since: first.at, full_at: on_day(0, 13h + 30m) }
-  expect surge_in([first, reading_at(on_day(0, 10h + 10m + each(-1us, 1us)), 500), last]) is none
+  expect surge_in([first, reading_in_gb(on_day(0, 10h + 10m + each(-1us, 1us)), 500), last]) is none
 }
 
 test "the room has to run out within a day, or 14 days at the second pace" {
   expect surge_in(hourly(2, hour => 740 + 10 * hour))?.full_at == on_day(1, 2h)
   expect surge_in(hourly(2, hour => 739 + 10 * hour)) is none
-  expect surge_in(daily(2, day => 840 + 10 * day))?.full_at == on_day(16)
-  expect surge_in(daily(2, day => 839 + 10 * day)) is none
+  expect surge_in(at_midnights(2, day => 840 + 10 * day))?.full_at == on_day(16)
+  expect surge_in(at_midnights(2, day => 839 + 10 * day)) is none
 }
 
 test "a pace has to be over twice the fastest of 14 to 49 days ago" {
   // The earlier climb's three peaks end on `climb_end`.
   (climb_end, rate, is_surge) =
     each((48, 50, false), (48, 49, true), (49, 50, true), (15, 50, false), (14, 50, true))
-  sent = daily(62, day => runaway(day) - rate * (climb_end - day).clamp(0, 2))
+  sent = at_midnights(62, day => runaway(day) - rate * (climb_end - day).clamp(0, 2))
   expect (surge_in(sent) is not none) == is_surge
 }
 
 test "a usual pace is spread over the days that are missing" {
-  weekly = daily(56, day => 10 * day).filter(it => history.day_of(it.at) % 7 == 0)
+  weekly = at_midnights(56, day => 10 * day).filter(it => history.day_of(it.at) % 7 == 0)
   (rate, is_surge) = each((20, false), (21, true))
-  sent = weekly + [1, 2, 3].map(days => reading_at(on_day(56 + days), 700 + rate * days))
+  sent = weekly + [1, 2, 3].map(days => reading_in_gb(on_day(56 + days), 700 + rate * days))
   expect (surge_in(sent) is not none) == is_surge
 }
 
 test "usage has to be well past the peaks of the 35 days before the pace began" {
   (today, peak_day, peak, is_surge) =
     each((62, 25, 551, false), (62, 25, 550, true), (62, 24, 999, true), (62, 59, 551, false))
-  sent = daily(today, day => if day == peak_day { peak } else { runaway(day) })
+  sent = at_midnights(today, day => if day == peak_day { peak } else { runaway(day) })
   expect (surge_in(sent) is not none) == is_surge
 }
 
 test "near the top, half the room that a peak left is enough" {
   (used, is_surge) = each((979, false), (980, true))
-  sent = daily(42, day => if day == 30 { 960 } else { used - 100 * min(42 - day, 2) })
+  sent = at_midnights(42, day => if day == 30 { 960 } else { used - 100 * min(42 - day, 2) })
   expect (surge_in(sent) is not none) == is_surge
 }
 
@@ -131,7 +114,7 @@ test "a level cycle of up to 90 days that has repeated is no surge, even with no
   start = rng.below(period)
 
   // Its peaks are never missed, since it takes two of them to show that they're level.
-  sent = daily(4 * period, day => late_climb(start + day, period))
+  sent = at_midnights(4 * period, day => late_climb(start + day, period))
     .filter(it => not misses_days or it.used_bytes == 800 * gb or rng.below(10) > 0)
     .map(it => Reading { ..it, used_bytes: it.used_bytes + rng.between(-noise, noise) })
 
@@ -144,7 +127,7 @@ test "a level cycle of up to 90 days that has repeated is no surge, even with no
 }
 
 test "a long cycle surges until it has repeated, and then only once its peaks are passed" {
-  sent = daily(180, day => if day == 180 { 900 } else { late_climb(day, 60) })
+  sent = at_midnights(180, day => if day == 180 { 900 } else { late_climb(day, 60) })
   expect surge_times(sent) == [57, 58, 59, 117, 118, 119, 180].map(day => on_day(day))
 
   higher = Reading { at: on_day(179), used_bytes: 800 * gb + 1, capacity_bytes: 1000 * gb }
@@ -154,24 +137,24 @@ test "a long cycle surges until it has repeated, and then only once its peaks ar
 test "a long cycle is no surge, though its turns begin early or late" {
   turns = each([60, 52, 65], [50, 70, 55], [61, 59, 62])
   used = turns.flat_map(days => List.filled_by(days, day => late_climb(day, days)))
-  times = surge_times(daily(used.size - 1, day => used[day]))
+  times = surge_times(at_midnights(used.size - 1, day => used[day]))
   expect times.all(at => at < on_day(turns[0] + turns[1]))
 }
 
 test "a short cycle is no surge after a silence that hid its peaks" {
   (period, silent_days) = (each(7, 30), each(1..=80))
-  sent = daily(180, day => late_climb(day, period))
+  sent = at_midnights(180, day => late_climb(day, period))
     .filter(it => not (on_day(85) <= it.at < on_day(85 + silent_days)))
   expect surge_times(sent).all(at => at < on_day(2 * period))
 }
 
 test "a short cycle that was seen to stop doesn't hold a surge back" {
-  sent = daily(142, day => if day < 90 { late_climb(day, 30) } else { runaway(day - 80) })
+  sent = at_midnights(142, day => if day < 90 { late_climb(day, 30) } else { runaway(day - 80) })
   expect surge_in(sent)?.since == on_day(140)
 }
 
 test "one old runaway doesn't hold back the next, on any day as it nears the same height" {
-  sent = daily(115, day => 400 + 30 * if day <= 15 { day } else { max(day - 100, 0) })
+  sent = at_midnights(115, day => 400 + 30 * if day <= 15 { day } else { max(day - 100, 0) })
 
   // Day 106 is the first that leaves only 14 days' room.
   expect surge_times(sent).last_items(10) == List.filled_by(10, i => on_day(106 + i))
