@@ -1,144 +1,104 @@
 import math { tau }
 import random
-import ./samples { day_on, days_since_cleanup, gb, reading_on, sawtooth, step_at }
+import ./forecast_tests/helpers {
+  daily_history, expect_due_in, expect_full, expect_truth, forecast_in_gb, forecast_of, has_no_day,
+  is_within_a_tenth, Step, Truth, was_read_full,
+}
+import ./samples { day_on, days_since_cleanup, gb, history_of, reading_on, sawtooth, step_at }
 import ./series { Point }
 import ./trend
 
-fn forecast_of(days: Int, used: fn(Int) -> Int, capacity: fn(Int) -> Int) -> Forecast {
-  var past = History()
-  for day in 0..days { past.record(reading_on(day, used(day), capacity(day))) }
-  make(past)
-}
-
 test "each kind of history gets its status" {
-  expect forecast_of(0, _ => 500, _ => 1000).status is :unmeasured
-  expect forecast_of(9, _ => 500, _ => 1000).status is :learning
-  expect forecast_of(1, _ => 1000, _ => 1000).status is :full
-  expect forecast_of(30, _ => 500, _ => 1000).status is :steady
-  expect forecast_of(30, day => 500 - day, _ => 1000).status is :steady
-  expect forecast_of(30, day => 500 + day, _ => 1000).status is :growing
-  expect forecast_of(30, day => 690 + sawtooth(day, 7, 300), _ => 1000).status is :cycling
+  expect make(History()).status is :unmeasured
+  expect forecast_of(8, 1000, _ => 500).status is :learning
+  expect forecast_of(0, 1000, _ => 1000).status is :full
+  expect forecast_of(29, 1000, _ => 500).status is :steady
+  expect forecast_of(29, 1000, day => 500 - day).status is :steady
+  expect forecast_of(29, 1000, day => 500 + day).status is :growing
+  expect forecast_of(29, 1000, day => 690 + sawtooth(day, 7, 300)).status is :cycling
 }
 
 test "enlarging a growing disk moves its day, and adds only a resize to the evidence" {
-  small = forecast_of(31, day => 500 + 10 * day, _ => 1000)
-  enlarged = forecast_of(31, day => 500 + 10 * day, day => 1000 + step_at(day, 20, 1000))
+  small = forecast_of(30, 1000, day => 500 + 10 * day)
+  sent = List.filled_by(31, day => reading_on(day, 500 + 10 * day, 1000 + step_at(day, 20, 1000)))
+  enlarged = make(history_of(sent))
   resize = Resize { on: date_of(20), from_bytes: 1000, to_bytes: 2000 }
   expect enlarged.evidence == Evidence { ..small.evidence, resizes: [resize] }
   expect small.outlook.likely == 50 and enlarged.outlook.likely == 150
 }
 
 test "a jump that lifts a cycle's peaks past capacity is due before the next peak comes" {
-  jumped = forecast_of(31, day => 500 + sawtooth(day, 7, 300) + step_at(day, 29, 250), _ => 1000)
+  jumped = forecast_of(30, 1000, day => 500 + sawtooth(day, 7, 300) + step_at(day, 29, 250))
   expect jumped.status is :cycling and jumped.evidence.peak_bytes == 1050
   expect jumped.evidence.jumps == [Jump { after: date_of(28), by: date_of(29), bytes: 250 }]
   expect jumped.outlook.likely == 30
 }
 
 test "a capacity that changes every day shows only its last ten resizes" {
-  resizes = forecast_of(60, _ => 500, day => 1000 + day).evidence.resizes
+  sent = List.filled_by(60, day => reading_on(day, 500, 1000 + day))
+  resizes = make(history_of(sent)).evidence.resizes
   expect resizes.size == 10 and resizes[9].to_bytes == 1059
-}
-
-fn forecast_in_gb(today: Int, capacity: Int, used: fn(Int) -> Int) -> Forecast {
-  forecast_of(today + 1, day => used(day) * gb, _ => capacity * gb)
-}
-
-// What really happened to a cycle, in bytes and days. It had one jump, unless `jump` is 0.
-data Truth { period: Int, rate: Int, jump_day: Int = 0, jump: Int = 0, days_remaining: Int? }
-
-fn is_within_a_tenth(found: F64, real: Int) -> Bool {
-  (found - F64(real)).abs() <= F64(real.abs()) / 10.0
-}
-
-fn Forecast.has_no_day(self) -> Bool { @outlook == Outlook {} and @surge is none }
-
-fn Forecast.was_read_full(self) -> Bool {
-  @newest is some(newest) and 1000 * newest.used_bytes > 999 * newest.capacity_bytes
-}
-
-fn Forecast.expect_full(self) {
-  expect @status is :full
-    and @newest is some(newest)
-    and @outlook.likely == history.day_of(newest.at)
-}
-
-fn Forecast.expect_to_tell(self, truth: Truth) {
-  expect is_within_a_tenth(@evidence.growth?.bytes_per_day else 0.0, truth.rate)
-  expect @evidence.cycle?.period_days == truth.period
-
-  expect @evidence.jumps.size == if truth.jump == 0 { 0 } else { 1 }
-  for jump in @evidence.jumps {
-    expect is_within_a_tenth(F64(jump.bytes), truth.jump)
-    expect jump.after.day_number() < truth.jump_day <= jump.by.day_number()
-  }
-
-  if @was_read_full() { return @expect_full() }
-  expect @status == if truth.rate > 0 { Status.growing } else { Status.cycling }
-  if truth.days_remaining is some(days) { @expect_due_in(days) } else { expect @has_no_day() }
-}
-
-fn Forecast.expect_due_in(self, days: Int) {
-  today = history.day_of(@newest?.at else panic("there are no readings"))
-  expect @outlook.likely is some(due) and (due - today - days).abs() <= max(days / 10, 3)
 }
 
 test "a purge doesn't hide monthly peaks' growth, on any day until the disk is full" {
   today = each(151..=204)
-  forecast_in_gb(today, 1500, day => 500 + 5 * day + 10 * (day % 30) - step_at(day, 105, 270))
-    .expect_to_tell(Truth {
-      period: 30,
-      rate: 5 * gb,
-      jump_day: 105,
-      jump: -270 * gb,
-      days_remaining: max(196 - today, 0),
-    })
+  forecast =
+    forecast_in_gb(today, 1500, day => { 500 + 5 * day + 10 * (day % 30) - step_at(day, 105, 270) })
+
+  expect_truth(forecast, Truth {
+    period: 30,
+    rate: 5 * gb,
+    jumps: [Step { day: 105, bytes: -270 * gb }],
+    days_remaining: max(196 - today, 0),
+  })
 }
 
 test "weekly peaks that climb back past where they were before a purge aren't level" {
   (today, days_remaining) = each((129, 24), (119, 34))
-  forecast_in_gb(today, 900, day => 500 + 2 * day + 50 * (day % 7) - step_at(day, 22, 205))
-    .expect_to_tell(Truth {
-      period: 7,
-      rate: 2 * gb,
-      jump_day: 22,
-      jump: -205 * gb,
-      days_remaining,
-    })
+  forecast =
+    forecast_in_gb(today, 900, day => { 500 + 2 * day + 50 * (day % 7) - step_at(day, 22, 205) })
+
+  expect_truth(forecast, Truth {
+    period: 7,
+    rate: 2 * gb,
+    jumps: [Step { day: 22, bytes: -205 * gb }],
+    days_remaining,
+  })
 }
 
 test "a purge just before a cleanup isn't taken for that cleanup" {
-  forecast_in_gb(181, 1150, day => 500 + 2 * day + 15 * (day % 21) - step_at(day, 144, 201))
-    .expect_to_tell(Truth {
-      period: 21,
-      rate: 2 * gb,
-      jump_day: 144,
-      jump: -201 * gb,
-      days_remaining: 95,
-    })
+  forecast =
+    forecast_in_gb(181, 1150, day => { 500 + 2 * day + 15 * (day % 21) - step_at(day, 144, 201) })
+
+  expect_truth(forecast, Truth {
+    period: 21,
+    rate: 2 * gb,
+    jumps: [Step { day: 144, bytes: -201 * gb }],
+    days_remaining: 95,
+  })
 }
 
 test "an addition just after a cleanup is listed as an addition" {
-  forecast_in_gb(181, 2036, day => 500 + 5 * day + 10 * (day % 30) + step_at(day, 122, 251))
-    .expect_to_tell(Truth {
-      period: 30,
-      rate: 5 * gb,
-      jump_day: 122,
-      jump: 251 * gb,
-      days_remaining: 18,
-    })
+  forecast =
+    forecast_in_gb(181, 2036, day => { 500 + 5 * day + 10 * (day % 30) + step_at(day, 122, 251) })
+
+  expect_truth(forecast, Truth {
+    period: 30,
+    rate: 5 * gb,
+    jumps: [Step { day: 122, bytes: 251 * gb }],
+    days_remaining: 18,
+  })
 }
 
 test "level monthly peaks with a jump either way aren't growth" {
   jump = each(-270, 270)
-  forecast_in_gb(181, 1500, day => 500 + 10 * (day % 30) + step_at(day, 105, jump))
-    .expect_to_tell(Truth {
-      period: 30,
-      rate: 0,
-      jump_day: 105,
-      jump: jump * gb,
-      days_remaining: none,
-    })
+  forecast = forecast_in_gb(181, 1500, day => 500 + 10 * (day % 30) + step_at(day, 105, jump))
+  expect_truth(forecast, Truth {
+    period: 30,
+    rate: 0,
+    jumps: [Step { day: 105, bytes: jump * gb }],
+    days_remaining: none,
+  })
 }
 
 type Shape = fill | drain | spike | dip | wave | plateau | ragged
@@ -197,11 +157,11 @@ fn expect_truth_about_drawn_disk(seed: Int, shape: Shape, is_growing: Bool, is_n
       + rng.between(-noise, noise)
   })
 
-  forecast_of(used.size, day => used[day], _ => capacity).expect_to_tell(Truth {
+  forecast = forecast_of(used.size - 1, capacity, day => used[day])
+  expect_truth(forecast, Truth {
     period,
     rate,
-    jump_day,
-    jump,
+    jumps: [Step { day: jump_day, bytes: jump }],
     days_remaining: if is_growing { days_remaining } else { none },
   })
 }
@@ -212,13 +172,6 @@ test "one jump in any regular cycle is measured, and neither hides growth nor fa
   expect_truth_about_drawn_disk(100 * Int(shape) + each(0..100), shape, is_growing, is_noisy)
 }
 
-// `used` is given each day's own number, so that it can follow the calendar.
-fn forecast_between(first_day: Int, today: Int, capacity: Int, used: fn(Int) -> Int) -> Forecast {
-  var past = History()
-  for day in first_day..=today { past.record(reading_on(day, used(day), capacity)) }
-  make(past)
-}
-
 // A disk that starts from 500 GB, fills by 10 GB a day, and is cleaned on a day of each month.
 data Cleaned { first_day: Int, cleaned_on: Int, rate: Int }
 
@@ -227,21 +180,23 @@ fn Cleaned.used_on(self, day: Int) -> Int {
 }
 
 fn Cleaned.forecast(self, today: Int, capacity_in_gb: Int) -> Forecast {
-  forecast_between(@first_day, today, capacity_in_gb * gb, day => @used_on(day))
+  forecast_of(today, capacity_in_gb * gb, day => @used_on(day), from: @first_day)
 }
 
 test "a growing disk that's cleaned on the 1st is warned on every day, with no jump" {
   (rate, capacity) = each((gb, 1010), (gb / 2, 905))
   today = each(day_on("2026-06-02")..=day_on("2026-07-30"))
-  Cleaned { first_day: day_on("2026-01-01"), cleaned_on: 1, rate }.forecast(today, capacity)
-    .expect_to_tell(Truth { period: 30, rate, days_remaining: day_on("2026-07-30") - today })
+  forecast =
+    Cleaned { first_day: day_on("2026-01-01"), cleaned_on: 1, rate }.forecast(today, capacity)
+  expect_truth(forecast, Truth { period: 30, rate, days_remaining: day_on("2026-07-30") - today })
 }
 
 test "a growing disk that's cleaned on the 15th is warned on every day" {
   today = each(day_on("2026-04-16")..=day_on("2026-06-13"))
   days_remaining = max(day_on("2026-06-08") - today, 0)
-  Cleaned { first_day: day_on("2025-11-20"), cleaned_on: 15, rate: gb }.forecast(today, 1000)
-    .expect_to_tell(Truth { period: 30, rate: gb, days_remaining })
+  forecast =
+    Cleaned { first_day: day_on("2025-11-20"), cleaned_on: 15, rate: gb }.forecast(today, 1000)
+  expect_truth(forecast, Truth { period: 30, rate: gb, days_remaining })
 }
 
 test "a growing disk that's cleaned on the 1st, and was purged once, is warned on every day" {
@@ -249,19 +204,26 @@ test "a growing disk that's cleaned on the 1st, and was purged once, is warned o
   (jump_day, jump) = (day_on("2026-03-20"), -200 * gb)
   today = each(day_on("2026-06-02")..=day_on("2026-07-30"))
   days_remaining = day_on("2026-07-30") - today
-  forecast_between(
-    disk.first_day,
+  forecast = forecast_of(
     today,
     810 * gb,
     day => disk.used_on(day) + step_at(day, jump_day, jump),
-  ).expect_to_tell(Truth { period: 30, rate: gb, jump_day, jump, days_remaining })
+    from: disk.first_day,
+  )
+  expect_truth(forecast, Truth {
+    period: 30,
+    rate: gb,
+    jumps: [Step { day: jump_day, bytes: jump }],
+    days_remaining,
+  })
 }
 
 test "peaks that differ only by the months' lengths are level" {
-  Cleaned { first_day: day_on("2026-02-01"), cleaned_on: 1, rate: 0 }.forecast(
+  forecast = Cleaned { first_day: day_on("2026-02-01"), cleaned_on: 1, rate: 0 }.forecast(
     each(day_on("2026-07-02")..=day_on("2026-08-31")),
     810,
-  ).expect_to_tell(Truth { period: 30, rate: 0, days_remaining: none })
+  )
+  expect_truth(forecast, Truth { period: 30, rate: 0, days_remaining: none })
 }
 
 type MonthlyShape =
@@ -341,7 +303,8 @@ fn expect_truth_about_monthly_disk(
       + rng.between(-noise, noise)
   })
 
-  forecast_between(first_day, today, capacity, day => used[day - first_day]).expect_to_tell(Truth {
+  forecast = forecast_of(today, capacity, day => used[day - first_day], from: first_day)
+  expect_truth(forecast, Truth {
     period: 30,
     rate,
     days_remaining: if is_growing { days_remaining } else { none },
@@ -361,8 +324,8 @@ test "five peaks are enough, on whichever day and in whichever months a disk is 
   first_day = some_day - days_since_cleanup(some_day, cleaned_on) - 1
   today = first_day + 130 - days_since_cleanup(first_day + 130, cleaned_on)
   days_remaining: Int? = if rate > 0 { 200 - (today - first_day) } else { none }
-  Cleaned { first_day, cleaned_on, rate }.forecast(today, 1000)
-    .expect_to_tell(Truth { period: 30, rate, days_remaining })
+  forecast = Cleaned { first_day, cleaned_on, rate }.forecast(today, 1000)
+  expect_truth(forecast, Truth { period: 30, rate, days_remaining })
 }
 
 test "four peaks that rise only because their months get longer aren't growth" {
@@ -370,7 +333,7 @@ test "four peaks that rise only because their months get longer aren't growth" {
     day_on("2026-03-31"),
     810,
   )
-  expect forecast.status is :cycling and forecast.has_no_day()
+  expect forecast.status is :cycling and has_no_day(forecast)
 }
 
 test "a level cycle that follows the calendar isn't growth, from its third month on" {
@@ -387,25 +350,28 @@ test "a level cycle that follows the calendar isn't growth, from its third month
     rounded(F64(300 * gb) * shape.height(age, length, random_heights)) + rng.between(-noise, noise)
   })
 
-  forecast = forecast_between(
-    first_day,
+  forecast = forecast_of(
     first_day + used.size - 1,
     810 * gb,
     day => 500 * gb + used[day - first_day],
+    from: first_day,
   )
-  expect forecast.evidence.growth is none and forecast.has_no_day()
+  expect forecast.evidence.growth is none and has_no_day(forecast)
 }
+
+// In GB. It's level until the last week before its cleanup, on the 8th.
+fn steep_last_week(day: Int) -> Int { 500 + 50 * max(0, days_since_cleanup(day, 8) - 24) }
 
 test "a level cycle's steep last week isn't a jump, even if its months have been of one length" {
   (today, noise) = (each(day_on("2026-02-11")..=day_on("2026-06-30")), each(0, gb))
-  forecast = forecast_between(
-    day_on("2025-12-10"),
+  forecast = forecast_of(
     today,
     900 * gb,
-    day => (500 + 50 * max(0, days_since_cleanup(day, 8) - 24)) * gb + noise * (day * day % 7) / 6,
+    day => steep_last_week(day) * gb + noise * (day * day % 7) / 6,
+    from: day_on("2025-12-10"),
   )
 
-  expect forecast.status is :cycling and forecast.has_no_day()
+  expect forecast.status is :cycling and has_no_day(forecast)
   expect forecast.evidence.jumps.is_empty()
   expect forecast.evidence.cycle?.period_days is some(30 | 31)
   expect forecast.evidence.peak_bytes is some(peak) and 800 * gb <= peak <= 800 * gb + noise
@@ -413,11 +379,11 @@ test "a level cycle's steep last week isn't a jump, even if its months have been
 
 test "a real jump in that cycle's trough is still due before usage passes the old peaks" {
   (jump_day, today) = (day_on("2026-02-20"), each(day_on("2026-02-21")..=day_on("2026-03-04")))
-  forecast = forecast_between(
-    day_on("2025-12-10"),
+  forecast = forecast_of(
     today,
     900 * gb,
-    day => (500 + 50 * max(0, days_since_cleanup(day, 8) - 24) + step_at(day, jump_day, 120)) * gb,
+    day => (steep_last_week(day) + step_at(day, jump_day, 120)) * gb,
+    from: day_on("2025-12-10"),
   )
 
   expect forecast.evidence.jumps.map(jump => jump.bytes) == [120 * gb]
@@ -429,15 +395,13 @@ test "a missing day neither makes that last week a jump, nor hides a real one" {
   (today, jump) = each((day_on("2026-03-07"), 0), (day_on("2026-03-01"), 120))
   missing = each(first_day + 1..jump_day - 1)
 
-  var past = History()
-  for day in first_day..=today {
-    used = 500 + 50 * max(0, days_since_cleanup(day, 8) - 24) + step_at(day, jump_day, jump)
-    if day != missing { past.record(reading_on(day, used * gb, 900 * gb)) }
-  }
+  forecast = forecast_of(today, 900 * gb, day => {
+    if day == missing { return none }
+    (steep_last_week(day) + step_at(day, jump_day, jump)) * gb
+  }, from: first_day)
 
-  forecast = make(past)
   if jump == 0 {
-    expect forecast.evidence.jumps.is_empty() and forecast.has_no_day()
+    expect forecast.evidence.jumps.is_empty() and has_no_day(forecast)
     expect forecast.evidence.peak_bytes == 800 * gb
   } else {
     // Without the day of the last peak, the highest that was seen is the day before.
@@ -458,28 +422,17 @@ test "a cycle that repeats exactly gets no jump, and no day except while it's fu
 
   // Its peaks leave one byte, or just a thousandth.
   capacity = each(800 * gb + 1, (800_000 * gb).ceil_div(999))
-  forecast = forecast_of(
-    rng.between(max(2 * period + 1, 16), history.days_kept),
-    day => 500 * gb + rounded(F64(300 * gb) * heights[(day + phase) % period]),
-    _ => capacity,
-  )
+  today = rng.between(max(2 * period, 15), history.days_kept - 1)
+  forecast = forecast_of(today, capacity, day => {
+    500 * gb + rounded(F64(300 * gb) * heights[(day + phase) % period])
+  })
 
   expect forecast.evidence.jumps.is_empty() and forecast.evidence.growth is none
-  if forecast.was_read_full() { forecast.expect_full() } else { expect forecast.has_no_day() }
-}
-
-// `used` returns none for a day that has no reading.
-fn forecast_with_gaps(today: Int, capacity: Int, used: fn(Int) -> Int?) -> Forecast {
-  var past = History()
-  for day in 0..=today {
-    past.record(reading_on(day, used(day) else continue, capacity))
-  }
-
-  make(past)
+  if was_read_full(forecast) { expect_full(forecast) } else { expect has_no_day(forecast) }
 }
 
 test "one missing day doesn't hide that a weekly cleanup has stopped" {
-  forecast = forecast_with_gaps(106, 2750 * gb, day => {
+  forecast = forecast_of(106, 2750 * gb, day => {
     if day == 104 { return none }
     (500 + 50 * if day < 91 { day % 7 } else { day - 91 }) * gb
   })
@@ -498,7 +451,7 @@ test "an agent's silence neither hides that a cleanup has stopped, nor fakes it"
   has_stopped = each(true, false)
 
   capacity = 500 * gb + daily * (today + 30 - last_cleanup)
-  forecast = forecast_with_gaps(today, capacity, day => {
+  forecast = forecast_of(today, capacity, day => {
     if silent_from <= day < silent_from + silent_days { return none }
     500 * gb
       + daily * if has_stopped and day > last_cleanup { day - last_cleanup } else { day % period }
@@ -511,15 +464,17 @@ test "a three-week cycle with several humps is warned as its peaks climb" {
   heights = [
     300, 20, 250, 90, 280, 0, 170, 260, 40, 220, 130, 290, 60, 200, 10, 240, 110, 270, 30, 150, 80,
   ]
-  forecast_in_gb(120, 1100, day => 500 + 2 * day + heights[day % 21])
-    .expect_to_tell(Truth { period: 21, rate: 2 * gb, days_remaining: 30 })
+  forecast = forecast_in_gb(120, 1100, day => 500 + 2 * day + heights[day % 21])
+  expect_truth(forecast, Truth { period: 21, rate: 2 * gb, days_remaining: 30 })
 }
 
 test "one unseen peak doesn't hide that the others are climbing" {
   missing = 16 * each(1..=8) - 1
-  forecast_with_gaps(138, 1136 * gb, day => {
+  forecast = forecast_of(138, 1136 * gb, day => {
     if day == missing { none } else { (500 + 2 * day + 60 * max(day % 16 - 10, 0)) * gb }
-  }).expect_to_tell(Truth { period: 16, rate: 2 * gb, days_remaining: 30 })
+  })
+
+  expect_truth(forecast, Truth { period: 16, rate: 2 * gb, days_remaining: 30 })
 }
 
 test "any regular cycle's growth is measured from five peaks, even if some days are missing" {
@@ -533,17 +488,19 @@ test "any regular cycle's growth is measured from five peaks, even if some days 
   noise = if is_noisy { rate * min(period, 20) / 20 } else { 0 }
   missing = List.filled_by(if has_gaps { today / 20 } else { 0 }, _ => rng.between(1, today - 2))
 
-  forecast_with_gaps(today, 500 * gb + swing + rate * (today + days_remaining), day => {
+  forecast = forecast_of(today, 500 * gb + swing + rate * (today + days_remaining), day => {
     if missing.has(day) { return none }
     height = rounded(F64(swing) * heights[(day + phase) % period])
     500 * gb + rate * day + height + rng.between(-noise, noise)
-  }).expect_to_tell(Truth { period, rate, days_remaining })
+  })
+
+  expect_truth(forecast, Truth { period, rate, days_remaining })
 }
 
 test "a level cycle that refills a day early isn't due" {
   used = [7, 7, 7, 7, 7, 6, 2].flat_map(days => List.filled_by(days, age => 800 - 60 * min(age, 5)))
   forecast = forecast_in_gb(used.size - 1, 830, day => used[day])
-  expect forecast.has_no_day() and forecast.evidence.jumps.is_empty()
+  expect has_no_day(forecast) and forecast.evidence.jumps.is_empty()
 }
 
 test "a new disk that has settled into a level cycle isn't due" {
@@ -553,7 +510,7 @@ test "a new disk that has settled into a level cycle isn't due" {
     500 + (day - 11) % 7 * 50
   })
 
-  expect forecast.has_no_day() and forecast.evidence.peak_bytes == 800 * gb
+  expect has_no_day(forecast) and forecast.evidence.peak_bytes == 800 * gb
 }
 
 test "a level cycle gets no day, however early or late each turn of it begins" {
@@ -566,13 +523,12 @@ test "a level cycle gets no day, however early or late each turn of it begins" {
     heights.extend(List.filled(rng.between(1, turn.size / 2), 0.0) + turn)
   }
 
-  forecast = forecast_of(
-    rng.between(6 * turn.size, history.days_kept),
-    day => 500 * gb + rounded(F64(300 * gb) * heights[day]) - rng.between(0, noise),
-    _ => 810 * gb,
-  )
+  today = rng.between(6 * turn.size - 1, history.days_kept - 1)
+  forecast = forecast_of(today, 810 * gb, day => {
+    500 * gb + rounded(F64(300 * gb) * heights[day]) - rng.between(0, noise)
+  })
 
-  expect forecast.has_no_day()
+  expect has_no_day(forecast)
 }
 
 // A disk that's read every hour, and has 300 GB deleted as soon as it's seen to reach 800 GB.
@@ -589,7 +545,7 @@ fn forecast_at_threshold(days: Int, start: Int, hourly: Int) -> Forecast {
 
 test "a disk that's cleaned whenever it reaches a threshold isn't growing" {
   forecast = forecast_at_threshold(156, 668_276_025_320, 3_784_660_327)
-  expect forecast.status is :cycling and forecast.has_no_day()
+  expect forecast.status is :cycling and has_no_day(forecast)
 }
 
 // Now and then each peak really is read a little higher than the last, for months on end.
@@ -608,12 +564,12 @@ test "such disks get no warning, and are seldom taken for growth" {
 }
 
 test "a level cycle's unseen peak isn't a purge that growth has made up for" {
-  forecast = forecast_with_gaps(67, 815 * gb, day => {
+  forecast = forecast_of(67, 815 * gb, day => {
     if 31 <= day <= 33 { return none }
     (500 + 60 * max((day + 10) % 21 - 15, 0)) * gb + day * day % 11 * gb / 10
   })
 
-  expect forecast.status is :cycling and forecast.has_no_day()
+  expect forecast.status is :cycling and has_no_day(forecast)
 }
 
 test "a noisy level cycle that's been seen three times isn't growth, whenever its agent was silent" {
@@ -625,7 +581,7 @@ test "a noisy level cycle that's been seen three times isn't growth, whenever it
   today = rng.between(3 * period + 3, 5 * period)
   (silent_from, silent_days) = (rng.between(period, 2 * period), rng.between(1, period / 2))
 
-  forecast = forecast_with_gaps(today, 900 * gb, day => {
+  forecast = forecast_of(today, 900 * gb, day => {
     is_silent = if is_off_at_weekends { day % 7 >= 5 } else { 0 <= day - silent_from < silent_days }
     if is_silent { return none }
     500 * gb + rounded(F64(300 * gb) * heights[(day + phase) % period]) + rng.between(-gb, gb)
@@ -634,40 +590,34 @@ test "a noisy level cycle that's been seen three times isn't growth, whenever it
   expect forecast.evidence.growth is none
 }
 
-// What really happened to a disk that grows steadily and has no cycle, in bytes and days.
-data Climb { rate: Int, jumps: List<Int> = [], days_remaining: Int }
-
-fn Forecast.expect_to_warn(self, truth: Climb) {
-  expect @status is :growing and @evidence.cycle is none
-  expect is_within_a_tenth(@evidence.growth?.bytes_per_day else 0.0, truth.rate)
-
-  expect @evidence.jumps.size == truth.jumps.size
-  for i, jump in @evidence.jumps { expect is_within_a_tenth(F64(jump.bytes), truth.jumps[i]) }
-
-  @expect_due_in(truth.days_remaining)
-}
-
 test "a disk that was purged twice is warned from four days after a third purge was due" {
   today = each(97..=120)
-  forecast_in_gb(today, 1000, day => 800 + 5 * day - step_at(day, 39, 203) - step_at(day, 66, 198))
-    .expect_to_warn(Climb {
-      rate: 5 * gb,
-      jumps: [-203 * gb, -198 * gb],
-      days_remaining: 121 - today,
-    })
+  forecast = forecast_in_gb(today, 1000, day => {
+    800 + 5 * day - step_at(day, 39, 203) - step_at(day, 66, 198)
+  })
+
+  expect_truth(forecast, Truth {
+    rate: 5 * gb,
+    jumps: [Step { day: 39, bytes: -203 * gb }, Step { day: 66, bytes: -198 * gb }],
+    days_remaining: 121 - today,
+  })
 }
 
 test "two level peaks are a cycle while usage is no higher, though a third fall is overdue" {
-  forecast_in_gb(each(50..=86), 800, day => match day {
+  forecast = forecast_in_gb(each(50..=86), 800, day => match day {
     0..=27 => 500 + 10 * day
     28..=47 => 580 + 10 * (day - 28)
     else => 580 + 5 * (day - 48)
-  }).expect_to_tell(Truth { period: 20, rate: 0, days_remaining: none })
+  })
+
+  expect_truth(forecast, Truth { period: 20, rate: 0, days_remaining: none })
 }
 
 // A disk that grows steadily, and falls by each of `purges` on its day.
 data Purge { day: Int, bytes: Int }
 data PurgedTwice { rate: Int, first: Purge, second: Purge }
+
+fn Purge.step(self) -> Step { Step { day: @day, bytes: -@bytes } }
 
 fn PurgedTwice.used_on(self, day: Int) -> Int {
   2000 * gb + @rate * day - [@first, @second].sum(purge => step_at(day, purge.day, purge.bytes))
@@ -700,7 +650,7 @@ test "two purges hide growth only while a third isn't overdue, or their level pe
 
   days_remaining = rng.between(3, 200)
   capacity = disk.used_on(today + days_remaining)
-  forecast = forecast_with_gaps(today, capacity, day => {
+  forecast = forecast_of(today, capacity, day => {
     shows_a_purge = [first, second].any(purge => purge.day - 1 <= day <= purge.day)
     if has_gaps and day < today and not shows_a_purge and rng.chance(0.1) { return none }
     disk.used_on(day) + rng.between(-noise, noise)
@@ -713,13 +663,13 @@ test "two purges hide growth only while a third isn't overdue, or their level pe
   if apart < band - doubt and beyond <= 0 {
     expect forecast.evidence.growth is none
   } else if today >= overdue_from and max(apart, beyond) > band + doubt {
-    forecast.expect_to_warn(Climb { rate, jumps: [-first.bytes, -second.bytes], days_remaining })
+    expect_truth(forecast, Truth { rate, jumps: [first.step(), second.step()], days_remaining })
   }
 }
 
 test "a third cleanup that was due in a silence isn't overdue, even if the peaks weren't level" {
   today = each(60..=80)
-  forecast = forecast_with_gaps(today, 2000 * gb, day => {
+  forecast = forecast_of(today, 2000 * gb, day => {
     if 50 <= day < today { none } else { (500 + 3 * day + 15 * (day % 20)) * gb }
   })
 
@@ -728,12 +678,12 @@ test "a third cleanup that was due in a silence isn't overdue, even if the peaks
 
 test "a level week that's seldom read isn't a climb with two purges" {
   silent = [3, 4, 9, 13, 14, 15, 16, 18, 19, 20, 21, 22, 23]
-  forecast = forecast_with_gaps(26, 1550 * gb, day => {
+  forecast = forecast_of(26, 1550 * gb, day => {
     if silent.has(day) { return none }
     (1000 + 100 * min((day + 2) % 7, 5)) * gb - day % 5 * gb / 2
   })
 
-  expect forecast.evidence.growth is none and forecast.has_no_day()
+  expect forecast.evidence.growth is none and has_no_day(forecast)
 }
 
 // Fills by 50 GB a day, and has its last weekly cleanup on day 56.
@@ -743,34 +693,36 @@ fn stopped_on_day_56(day: Int) -> Int {
 
 test "a stopped cleanup is noticed on time, though the last one ran in a silence" {
   today = each(67..=73)
-  forecast_with_gaps(today, 1400 * gb, day => if 55 <= day <= 60 {
-    none
-  } else {
-    stopped_on_day_56(day)
-  }).expect_to_warn(Climb { rate: 50 * gb, days_remaining: 74 - today })
+  forecast = forecast_of(today, 1400 * gb, day => {
+    if 55 <= day <= 60 { none } else { stopped_on_day_56(day) }
+  })
+
+  expect_truth(forecast, Truth { rate: 50 * gb, days_remaining: 74 - today })
 }
 
 test "a cleanup that stopped in a long silence is noticed on the fifth day of readings" {
   today = each(69..=75)
-  forecast_with_gaps(today, 1500 * gb, day => if 52 <= day <= 64 {
-    none
-  } else {
-    stopped_on_day_56(day)
-  }).expect_to_warn(Climb { rate: 50 * gb, days_remaining: 76 - today })
+  forecast = forecast_of(today, 1500 * gb, day => {
+    if 52 <= day <= 64 { none } else { stopped_on_day_56(day) }
+  })
+
+  expect_truth(forecast, Truth { rate: 50 * gb, days_remaining: 76 - today })
 }
 
 test "a stopped cleanup is noticed on time, though usage is near its peaks before an old purge" {
   today = each(67..=76)
-  forecast_with_gaps(today, 1300 * gb, day => stopped_on_day_56(day) - step_at(day, 25, 203 * gb))
-    .expect_to_warn(Climb { rate: 50 * gb, days_remaining: 77 - today })
+  forecast =
+    forecast_of(today, 1300 * gb, day => { stopped_on_day_56(day) - step_at(day, 25, 203 * gb) })
+
+  expect_truth(forecast, Truth { rate: 50 * gb, days_remaining: 77 - today })
 }
 
 test "cleanups that ran in a long silence count as run" {
-  forecast_with_gaps(each(65..=84), 850 * gb, day => if 52 <= day <= 64 {
-    none
-  } else {
-    (500 + 50 * (day % 7)) * gb
-  }).expect_to_tell(Truth { period: 7, rate: 0, days_remaining: none })
+  forecast = forecast_of(each(65..=84), 850 * gb, day => {
+    if 52 <= day <= 64 { none } else { (500 + 50 * (day % 7)) * gb }
+  })
+
+  expect_truth(forecast, Truth { period: 7, rate: 0, days_remaining: none })
 }
 
 // A disk that fills by `daily`, and is cleaned each week until `last_cleanup`.
@@ -800,11 +752,10 @@ test "a stopped weekly cleanup is growth once it's overdue, whatever silence or 
   today = max(last_cleanup + 7 + 4, fifth_day_after) + draw(edit rng, 0, 40)
   days_remaining = rng.between(1, 60)
   capacity = disk.used_on(today + days_remaining)
-  var past = History()
-  for day in 0..=today {
-    if 0 <= day - silent_from < silent_days { continue }
-    past.record(reading_on(day, disk.used_on(day) + rng.between(-noise, noise), capacity))
-  }
+  past = daily_history(today, capacity, day => {
+    if 0 <= day - silent_from < silent_days { return none }
+    disk.used_on(day) + rng.between(-noise, noise)
+  })
 
   // Rule 3 comes first if few readings have followed exactly level peaks, and none is higher.
   forecast = make(past)
@@ -814,8 +765,8 @@ test "a stopped weekly cleanup is growth once it's overdue, whatever silence or 
   }
 
   // The purge may be listed, but nothing else.
-  jumps = forecast.evidence.jumps.first_items(1).map(_ => -purge.bytes)
-  forecast.expect_to_warn(Climb { rate: daily, jumps, days_remaining })
+  jumps = forecast.evidence.jumps.first_items(1).map(_ => purge.step())
+  expect_truth(forecast, Truth { rate: daily, jumps, days_remaining })
 }
 
 test "a weekly cleanup that goes on running is never growth, however long its agent was silent" {
@@ -830,7 +781,7 @@ test "a weekly cleanup that goes on running is never growth, however long its ag
 
   (silent_from, silent_days) = (rng.between(22, 90), draw(edit rng, 1, 30))
   today = silent_from + silent_days + rng.between(0, 20)
-  forecast = forecast_with_gaps(today, 1510 * gb + 6 * disk.daily, day => {
+  forecast = forecast_of(today, 1510 * gb + 6 * disk.daily, day => {
     if 0 <= day - silent_from < silent_days {
       none
     } else {
@@ -838,20 +789,22 @@ test "a weekly cleanup that goes on running is never growth, however long its ag
     }
   })
 
-  expect forecast.status is :cycling and forecast.has_no_day()
+  expect forecast.status is :cycling and has_no_day(forecast)
   expect forecast.evidence.jumps.is_empty()
 }
 
 test "a disk that's idle at weekends is warned too, when its cleanup stops in a silence" {
   (today, noise) = (each(69..=90), each(0, gb / 10))
-  forecast_with_gaps(today, 2600 * gb, day => {
+  forecast = forecast_of(today, 2600 * gb, day => {
     if 52 <= day <= 64 { return none }
     (500 + 70 * min(day % 7, 5) + 350 * max(day / 7 - 8, 0)) * gb + noise * (day * day % 11)
-  }).expect_to_warn(Climb { rate: 50 * gb, days_remaining: 96 - today })
+  })
+
+  expect_truth(forecast, Truth { rate: 50 * gb, days_remaining: 96 - today })
 }
 
 test "a fortnightly cleanup isn't a weekly one that has stopped" {
-  forecast = forecast_with_gaps(each(44..100), 800 * gb, day => {
+  forecast = forecast_of(each(44..100), 800 * gb, day => {
     if 35 <= day <= 37 {
       none
     } else {
@@ -859,7 +812,7 @@ test "a fortnightly cleanup isn't a weekly one that has stopped" {
     }
   })
 
-  expect forecast.status is :cycling and forecast.has_no_day()
+  expect forecast.status is :cycling and has_no_day(forecast)
 }
 
 // Fills by 50 GB a day and is cleaned each week, but stays at its trough on days 35 to 41.
@@ -868,14 +821,14 @@ fn quiet_in_week_five(day: Int) -> Int {
 }
 
 test "a quiet week isn't a purge and an addition" {
-  forecast_in_gb(each(49..=100), 850, quiet_in_week_five)
-    .expect_to_tell(Truth { period: 7, rate: 0, days_remaining: none })
+  forecast = forecast_in_gb(each(49..=100), 850, quiet_in_week_five)
+  expect_truth(forecast, Truth { period: 7, rate: 0, days_remaining: none })
 }
 
 test "a quiet week doesn't cost a growing disk its day" {
   today = each(49..=99)
-  forecast_in_gb(today, 1000, day => quiet_in_week_five(day) + 2 * day)
-    .expect_to_tell(Truth { period: 7, rate: 2 * gb, days_remaining: 100 - today })
+  forecast = forecast_in_gb(today, 1000, day => quiet_in_week_five(day) + 2 * day)
+  expect_truth(forecast, Truth { period: 7, rate: 2 * gb, days_remaining: 100 - today })
 }
 
 // A weekly disk whose peaks climb by `rate`, and whose odd week starts at a trough on `odd_from`.
@@ -918,16 +871,14 @@ test "one quiet week changes nothing, from the next peak until it's too old to b
   capacity = 1000 * gb
     + disk.swing
     + if is_growing { disk.rate * (today + days_remaining) } else { gb }
-  forecast_of(
-    today + 1,
-    day => disk.used_on(day, share) + rng.between(-noise, noise),
-    _ => capacity,
-  )
-    .expect_to_tell(Truth {
-      period: 7,
-      rate: disk.rate,
-      days_remaining: if is_growing { days_remaining } else { none },
-    })
+  forecast =
+    forecast_of(today, capacity, day => { disk.used_on(day, share) + rng.between(-noise, noise) })
+
+  expect_truth(forecast, Truth {
+    period: 7,
+    rate: disk.rate,
+    days_remaining: if is_growing { days_remaining } else { none },
+  })
 }
 
 test "a purge and a later addition that move the troughs too are still jumps" {
@@ -938,11 +889,9 @@ test "a purge and a later addition that move the troughs too are still jumps" {
   disk = OddWeek { ..drawn, trough_rate: drawn.rate }
   (purged_on, added_on) = (disk.odd_from - rng.between(0, 2), disk.odd_from + rng.between(4, 14))
   size = rng.between(disk.swing / 2, 2 * disk.swing)
-  forecast = forecast_of(
-    added_on + rng.between(21, 60),
-    day => disk.used_on(day, 1.0) - step_at(day, purged_on, size) + step_at(day, added_on, size),
-    _ => 9000 * gb,
-  )
+  forecast = forecast_of(added_on + rng.between(20, 59), 9000 * gb, day => {
+    disk.used_on(day, 1.0) - step_at(day, purged_on, size) + step_at(day, added_on, size)
+  })
 
   [purge, addition] = forecast.evidence.jumps else panic("there aren't two jumps")
   expect is_within_a_tenth(F64(purge.bytes), -size) and is_within_a_tenth(F64(addition.bytes), size)
@@ -950,32 +899,32 @@ test "a purge and a later addition that move the troughs too are still jumps" {
 
 test "a holiday may start on any day of the week" {
   (start, today) = (each(35..42), each(56..70))
-  forecast_in_gb(
+  forecast = forecast_in_gb(
     today,
     1000,
     day => 500 + 2 * day + if 0 <= day - start < 7 { 0 } else { 50 * (day % 7) },
-  ).expect_to_tell(Truth { period: 7, rate: 2 * gb, days_remaining: 100 - today })
+  )
+  expect_truth(forecast, Truth { period: 7, rate: 2 * gb, days_remaining: 100 - today })
 }
 
 test "two quiet weeks are holidays, but one in every four is a longer cycle" {
   (quiet, period) = each((Set.of([5, 11]), 7), (Set.of([3, 7, 11, 15]), 28))
-  forecast_in_gb(
+  forecast = forecast_in_gb(
     126,
     1100,
     day => 500 + 2 * day + if quiet.has(day / 7) { 0 } else { 50 * (day % 7) },
-  ).expect_to_tell(Truth { period, rate: 2 * gb, days_remaining: 24 })
+  )
+  expect_truth(forecast, Truth { period, rate: 2 * gb, days_remaining: 24 })
 }
 
 test "an addition that hides a cleanup isn't growth once usage is back at its level peaks" {
   (size, today) = (each(305, 325, 375, 395), each(77..=90))
-  forecast = forecast_of(
-    today + 1,
-    day => (500 + 50 * (day % 7) - step_at(day, 61, size) + step_at(day, 70, size)) * gb
-      + day * day % 11 * gb / 10,
-    _ => 850 * gb,
-  )
+  forecast = forecast_of(today, 850 * gb, day => {
+    (500 + 50 * (day % 7) - step_at(day, 61, size) + step_at(day, 70, size)) * gb
+      + day * day % 11 * gb / 10
+  })
 
-  expect forecast.evidence.growth is none and forecast.has_no_day()
+  expect forecast.evidence.growth is none and has_no_day(forecast)
 }
 
 test "a jump, steady growth and a level week are no surge" {
@@ -991,7 +940,7 @@ test "a jump, steady growth and a level week are no surge" {
 
   for today in 7..=84 {
     weekly = forecast_in_gb(today, 850, day => 500 + 50 * (day % 7))
-    expect weekly.has_no_day()
+    expect has_no_day(weekly)
   }
 }
 
@@ -1028,7 +977,7 @@ test "uneven peaks over level troughs aren't growth, and nor are level peaks ove
     forecast_in_gb(185, 1000, day => 300 + uneven_climb(day)),
     forecast_in_gb(185, 1000, day => 900 - (20 - 2 * (day / 30)) * (29 - day % 30)),
   ] {
-    expect forecast.status is :cycling and forecast.has_no_day()
+    expect forecast.status is :cycling and has_no_day(forecast)
   }
 }
 
@@ -1098,7 +1047,7 @@ fn expect_uneven_growth(even: [Turn], first_day: Int, edit rng: random.Rng) {
   if trend.fit(peaks).rate < 0.55 * F64(rate) { return }
 
   has_gaps = rng.chance(0.5)
-  forecast = forecast_with_gaps(today, 900 * gb + rate * used.size, day => {
+  forecast = forecast_of(today, 900 * gb + rate * used.size, day => {
     is_extreme = peak_days.has(day) or (day >= first_day and height_on(day, turns) == 0.0)
     may_be_missing = has_gaps and first_day + 14 < day < today and not is_extreme
     if may_be_missing and rng.chance(0.05) { none } else { used.get(day - first_day) }
@@ -1137,10 +1086,10 @@ fn false_days(period: Int, trough_rate: Int, noise: Int) -> Int {
       300 * gb + rounded(swing * height_on(day, turns) + lift) + rng.between(-noise, noise)
     })
 
-    forecast_of(used.size, day => used[day], _ => 1000 * gb)
+    forecast_of(used.size - 1, 1000 * gb, day => used[day])
   })
 
-  forecasts.count(forecast => not forecast.has_no_day())
+  forecasts.count(forecast => not has_no_day(forecast))
 }
 
 // README.md gives these limits.
@@ -1151,16 +1100,12 @@ test "uneven peaks that are level are seldom given a day" {
 }
 
 test "peaks that have stopped at a quota aren't growth, though their troughs go on climbing" {
-  forecast = forecast_of(
-    each(166..=182),
-    day => {
-      (trough, peak) = (300 + day, 600 + min(day, 125))
-      (trough + sawtooth(day, 7, peak - trough)) * gb + day * day % 101 * gb / 100
-    },
-    _ => 800 * gb,
-  )
+  forecast = forecast_of(each(165..=181), 800 * gb, day => {
+    (trough, peak) = (300 + day, 600 + min(day, 125))
+    (trough + sawtooth(day, 7, peak - trough)) * gb + day * day % 101 * gb / 100
+  })
 
-  expect forecast.status is :cycling and forecast.has_no_day()
+  expect forecast.status is :cycling and has_no_day(forecast)
 }
 
 test "a jump since an uneven cycle's last trough still lifts its peaks" {
@@ -1173,16 +1118,18 @@ test "a jump since an uneven cycle's last trough still lifts its peaks" {
 
 test "two old spikes don't take a disk's warning away as its usage nears them" {
   today = each(55..=139)
-  forecast_in_gb(today, 1000, day => match day {
+  forecast = forecast_in_gb(today, 1000, day => match day {
     30 => 992
     50 => 972
     else => 300 + 5 * day
-  }).expect_to_warn(Climb { rate: 5 * gb, days_remaining: 140 - today })
+  })
+
+  expect_truth(forecast, Truth { rate: 5 * gb, days_remaining: 140 - today })
 }
 
 // Draws a disk that's within a month of full, with up to four old spikes to over 95%. A `period` of
 // 1 is no cycle.
-fn draw_spiked_disk(edit rng: random.Rng, period: Int, spikes: Int) -> (Forecast, Climb) {
+fn draw_spiked_disk(edit rng: random.Rng, period: Int, spikes: Int) -> (Forecast, Truth) {
   (rate, noise) = (rng.between(gb, 3 * gb), [0, gb / 4][rng.below(2)])
   (today, days_remaining) = (rng.between(152, history.days_kept - 1), draw(edit rng, 2, 30))
   swing = rng.between(100 * gb, 250 * gb)
@@ -1198,14 +1145,14 @@ fn draw_spiked_disk(edit rng: random.Rng, period: Int, spikes: Int) -> (Forecast
     for age in 0..rng.between(1, 3) { used[first + offset + age] = top }
   }
 
-  (forecast_of(used.size, day => used[day], _ => 1000 * gb), Climb { rate, days_remaining })
+  (forecast_of(used.size - 1, 1000 * gb, day => used[day]), Truth { rate, days_remaining })
 }
 
 test "spikes that keep no schedule change nothing, however near steady growth comes to them" {
   set_time_limit(120s)
   var rng = random.new(u64(each(0..200)))
   (forecast, truth) = draw_spiked_disk(edit rng, 1, spikes: each(1..=4))
-  forecast.expect_to_warn(truth)
+  expect_truth(forecast, truth)
 }
 
 test "nor do two such spikes cost a growing cycle its period or its day" {
@@ -1214,33 +1161,34 @@ test "nor do two such spikes cost a growing cycle its period or its day" {
   var rng = random.new(u64(each(0..200)))
   (forecast, truth) = draw_spiked_disk(edit rng, period, spikes: each(1, 2))
   expect forecast.status is :growing and forecast.evidence.cycle?.period_days == period
-  forecast.expect_due_in(truth.days_remaining)
+  expect_due_in(forecast, truth.days_remaining else panic("it grows"))
 }
 
 test "an uneven week that grows beneath a longer cycle's level peaks isn't growth" {
   period = each(14, 21, 28, 30, 35)
-  forecast = forecast_of(
-    each(170..=182),
-    day => {
-      week = 200 + day + (18 + day / 7 * 3 % 5) * (day % 7)
-      if day % period == 10 { 950 * gb + day * day % 1009 * gb / 1000 } else { week * gb }
-    },
-    _ => 1000 * gb,
-  )
+  forecast = forecast_of(each(169..=181), 1000 * gb, day => {
+    week = 200 + day + (18 + day / 7 * 3 % 5) * (day % 7)
+    if day % period == 10 { 950 * gb + day * day % 1009 * gb / 1000 } else { week * gb }
+  })
 
-  expect forecast.status is :cycling and forecast.has_no_day()
+  expect forecast.status is :cycling and has_no_day(forecast)
 }
 
 test "a disk that was purged three times is warned from four days after a fourth purge was due" {
   today = each(138..=159)
-  forecast_in_gb(today, 1000, day => {
+  forecast = forecast_in_gb(today, 1000, day => {
     800 + 5 * day - step_at(day, 39, 203) - step_at(day, 66, 198) - step_at(day, 100, 197)
   })
-    .expect_to_warn(Climb {
-      rate: 5 * gb,
-      jumps: [-203 * gb, -198 * gb, -197 * gb],
-      days_remaining: 160 - today,
-    })
+
+  expect_truth(forecast, Truth {
+    rate: 5 * gb,
+    jumps: [
+      Step { day: 39, bytes: -203 * gb },
+      Step { day: 66, bytes: -198 * gb },
+      Step { day: 100, bytes: -197 * gb },
+    ],
+    days_remaining: 160 - today,
+  })
 }
 
 test "three level peaks are a cycle while usage is no higher, though a fourth fall is overdue" {
@@ -1251,7 +1199,7 @@ test "three level peaks are a cycle while usage is no higher, though a fourth fa
     else => 655 + 5 * (day - 100)
   })
 
-  expect forecast.status is :cycling and forecast.has_no_day()
+  expect forecast.status is :cycling and has_no_day(forecast)
 }
 
 test "any number of purges hide growth only while the next isn't overdue, or their peaks are level" {
@@ -1274,7 +1222,7 @@ test "any number of purges hide growth only while the next isn't overdue, or the
     3000 * gb + rate * day - purges.sum(purge => step_at(day, purge.day, purge.bytes))
   })
 
-  forecast = forecast_with_gaps(today, used[today] + rate * days_remaining, day => {
+  forecast = forecast_of(today, used[today] + rate * days_remaining, day => {
     shows_a_purge = purges.any(purge => purge.day - 1 <= day <= purge.day)
     if has_gaps and day < today and not shows_a_purge and rng.chance(0.1) { return none }
     used[day] + rng.between(-noise, noise)
@@ -1291,13 +1239,13 @@ test "any number of purges hide growth only while the next isn't overdue, or the
     // Falls that kept a schedule were cleanups, and needn't be listed. Nothing else may be.
     jumps = purges
       .filter(purge => forecast.evidence.jumps.any(jump => jump.by == date_of(purge.day)))
-      .map(purge => -purge.bytes)
-    forecast.expect_to_warn(Climb { rate, jumps, days_remaining })
+      .map(purge => purge.step())
+    expect_truth(forecast, Truth { rate, jumps, days_remaining })
   }
 }
 
 test "a monthly cleanup that stops is growth from four days after it was due, with no jump" {
   today = each(124..=150)
-  forecast_in_gb(today, 1500, day => 500 + 10 * day - 250 * min(day / 30, 3))
-    .expect_to_warn(Climb { rate: 10 * gb, days_remaining: 175 - today })
+  forecast = forecast_in_gb(today, 1500, day => 500 + 10 * day - 250 * min(day / 30, 3))
+  expect_truth(forecast, Truth { rate: 10 * gb, days_remaining: 175 - today })
 }
