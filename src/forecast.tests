@@ -613,17 +613,42 @@ test "two level peaks are a cycle while usage is no higher, though a third fall 
   expect_truth(forecast, Truth { period: 20, rate: 0, days_remaining: none })
 }
 
-// A disk that grows steadily, and falls by each of `purges` on its day.
-data Purge { day: Int, bytes: Int }
-data PurgedTwice { rate: Int, first: Purge, second: Purge }
+// A disk that grows steadily from `start`, apart from its `purges`.
+data Purged { start: Int, rate: Int, purges: List<Step>, noise: Int, has_gaps: Bool }
 
-fn Purge.step(self) -> Step { Step { day: @day, bytes: -@bytes } }
-
-fn PurgedTwice.used_on(self, day: Int) -> Int {
-  2000 * gb + @rate * day - [@first, @second].sum(purge => step_at(day, purge.day, purge.bytes))
+fn Purged.used_on(self, day: Int) -> Int {
+  @start + @rate * day + @purges.sum(purge => step_at(day, purge.day, purge.bytes))
 }
 
-fn PurgedTwice.peak_before(self, purge: Purge) -> Int { @used_on(purge.day - 1) }
+fn Purged.overdue_from(self) -> Int {
+  waits = List.filled_by(@purges.size - 1, i => @purges[i + 1].day - @purges[i].day)
+  @purges[@purges.size - 1].day + (waits.max() else panic("there are two purges")) + 4
+}
+
+// Checks its forecast on `today` by README.md's rule for two or more purges.
+fn Purged.expect_rule(self, today: Int, edit rng: random.Rng) {
+  days_remaining = rng.between(3, 200)
+  forecast = forecast_of(today, @used_on(today + days_remaining), day => {
+    shows_a_purge = @purges.any(purge => purge.day - 1 <= day <= purge.day)
+    if @has_gaps and day < today and not shows_a_purge and rng.chance(0.1) { return none }
+    @used_on(day) + rng.between(-@noise, @noise)
+  })
+
+  // Within `doubt` of a limit, the noise or a day's growth decides which side a disk is on.
+  latest = @purges.last_items(3)
+  peaks = latest.map(purge => @used_on(purge.day - 1)).sorted()
+  (band, doubt) = (-latest.map(purge => purge.bytes).sorted()[0] / 10, 3 * @noise + @rate / 10)
+  highest = peaks[peaks.size - 1]
+  (apart, beyond) = (highest - peaks[0], @used_on(today) - highest)
+  if apart < band - doubt and beyond <= 0 {
+    expect forecast.evidence.growth is none
+  } else if today >= @overdue_from() and max(apart, beyond) > band + doubt {
+    // Three or more that kept a schedule were cleanups, and needn't be listed. Nothing else may be.
+    listed = forecast.evidence.jumps.map(jump => jump.by.day_number())
+    jumps = @purges.filter(purge => @purges.size == 2 or listed.has(purge.day))
+    expect_truth(forecast, Truth { rate: @rate, jumps, days_remaining })
+  }
+}
 
 test "two purges hide growth only while a third isn't overdue, or their level peaks aren't passed" {
   set_time_limit(120s)
@@ -633,38 +658,21 @@ test "two purges hide growth only while a third isn't overdue, or their level pe
 
   // A purge that frees about what has grown since the last makes the peaks level.
   refill = max(rate * wait + rng.between(-20 * gb, 20 * gb), 20 * gb)
-  first = Purge { day: first_day, bytes: [refill, rng.between(20 * gb, 500 * gb)][rng.below(2)] }
-  second = Purge {
+  first = Step { day: first_day, bytes: -[refill, rng.between(20 * gb, 500 * gb)][rng.below(2)] }
+  second = Step {
     day: first_day + wait,
-    bytes: [first.bytes, rng.between(20 * gb, 500 * gb)][rng.below(2)],
+    bytes: [first.bytes, -rng.between(20 * gb, 500 * gb)][rng.below(2)],
   }
 
-  disk = PurgedTwice { rate, first, second }
-  overdue_from = second.day + wait + 4
-  last_day = history.days_kept - 1
+  disk = Purged { start: 2000 * gb, rate, purges: [first, second], noise, has_gaps }
+  (overdue_from, last_day) = (disk.overdue_from(), history.days_kept - 1)
   today = [
     overdue_from,
     rng.between(overdue_from, last_day),
     rng.between(second.day + 1, last_day),
   ][rng.below(3)]
 
-  days_remaining = rng.between(3, 200)
-  capacity = disk.used_on(today + days_remaining)
-  forecast = forecast_of(today, capacity, day => {
-    shows_a_purge = [first, second].any(purge => purge.day - 1 <= day <= purge.day)
-    if has_gaps and day < today and not shows_a_purge and rng.chance(0.1) { return none }
-    disk.used_on(day) + rng.between(-noise, noise)
-  })
-
-  // Within `doubt` of a limit, the noise or a day's growth decides which side a disk is on.
-  (one, other) = (disk.peak_before(first), disk.peak_before(second))
-  (band, doubt) = (max(first.bytes, second.bytes) / 10, 3 * noise + rate / 10)
-  (apart, beyond) = ((one - other).abs(), disk.used_on(today) - max(one, other))
-  if apart < band - doubt and beyond <= 0 {
-    expect forecast.evidence.growth is none
-  } else if today >= overdue_from and max(apart, beyond) > band + doubt {
-    expect_truth(forecast, Truth { rate, jumps: [first.step(), second.step()], days_remaining })
-  }
+  disk.expect_rule(today, edit rng)
 }
 
 test "a third cleanup that was due in a silence isn't overdue, even if the peaks weren't level" {
@@ -726,13 +734,13 @@ test "cleanups that ran in a long silence count as run" {
 }
 
 // A disk that fills by `daily`, and is cleaned each week until `last_cleanup`.
-data Weekly { daily: Int, last_cleanup: Int, purge: Purge }
+data Weekly { daily: Int, last_cleanup: Int, purge: Step }
 
 fn Weekly.used_on(self, day: Int) -> Int {
   since = day - @last_cleanup
   1500 * gb
     + @daily * (if since < 0 { since.floor_mod(7) } else { since })
-    - step_at(day, @purge.day, @purge.bytes)
+    + step_at(day, @purge.day, @purge.bytes)
 }
 
 test "a stopped weekly cleanup is growth once it's overdue, whatever silence or purge came before" {
@@ -740,9 +748,9 @@ test "a stopped weekly cleanup is growth once it's overdue, whatever silence or 
   (noise, was_purged) = (each(0, gb), each(false, true))
   var rng = random.new(u64(each(0..750)))
   (daily, last_cleanup) = (rng.between(10 * gb, 60 * gb), draw(edit rng, 28, 90))
-  purge = Purge {
+  purge = Step {
     day: rng.between(3, last_cleanup - 14),
-    bytes: if was_purged { rng.between(daily, 20 * daily) } else { 0 },
+    bytes: if was_purged { -rng.between(daily, 20 * daily) } else { 0 },
   }
 
   disk = Weekly { daily, last_cleanup, purge }
@@ -765,7 +773,7 @@ test "a stopped weekly cleanup is growth once it's overdue, whatever silence or 
   }
 
   // The purge may be listed, but nothing else.
-  jumps = forecast.evidence.jumps.first_items(1).map(_ => purge.step())
+  jumps = forecast.evidence.jumps.first_items(1).map(_ => purge)
   expect_truth(forecast, Truth { rate: daily, jumps, days_remaining })
 }
 
@@ -776,7 +784,7 @@ test "a weekly cleanup that goes on running is never growth, however long its ag
   disk = Weekly {
     daily: rng.between(10 * gb, 60 * gb),
     last_cleanup: history.days_kept + rng.below(7),
-    purge: Purge { day: 0, bytes: 0 },
+    purge: Step { day: 0, bytes: 0 },
   }
 
   (silent_from, silent_days) = (rng.between(22, 90), draw(edit rng, 1, 30))
@@ -1202,7 +1210,7 @@ test "three level peaks are a cycle while usage is no higher, though a fourth fa
   expect forecast.status is :cycling and has_no_day(forecast)
 }
 
-test "any number of purges hide growth only while the next isn't overdue, or their peaks are level" {
+test "three to six purges hide growth only while the next isn't overdue, or their peaks are level" {
   set_time_limit(120s)
   (noise, has_gaps) = (each(0, gb / 4), each(false, true))
   var rng = random.new(u64(each(0..600)))
@@ -1211,37 +1219,12 @@ test "any number of purges hide growth only while the next isn't overdue, or the
   first_day = draw(edit rng, 2, 25)
   purges = List.filled_by(count, i => {
     refill = waits.get(i).map(wait => max(rate * wait + rng.between(-5 * gb, 5 * gb), 40 * gb))
-    bytes = (if aims_at_level { refill } else { none }) else rng.between(60 * gb, 380 * gb)
-    Purge { day: first_day + waits[..i].sum(), bytes }
+    freed = (if aims_at_level { refill } else { none }) else rng.between(60 * gb, 380 * gb)
+    Step { day: first_day + waits[..i].sum(), bytes: -freed }
   })
 
-  overdue_from = purges[count - 1].day + waits.sorted()[count - 2] + 4
-  (today, days_remaining) =
-    (draw(edit rng, overdue_from, history.days_kept - 1), rng.between(3, 200))
-  used = List.filled_by(today + 1, day => {
-    3000 * gb + rate * day - purges.sum(purge => step_at(day, purge.day, purge.bytes))
-  })
-
-  forecast = forecast_of(today, used[today] + rate * days_remaining, day => {
-    shows_a_purge = purges.any(purge => purge.day - 1 <= day <= purge.day)
-    if has_gaps and day < today and not shows_a_purge and rng.chance(0.1) { return none }
-    used[day] + rng.between(-noise, noise)
-  })
-
-  // Within `doubt` of a limit, the noise or a day's growth decides which side a disk is on.
-  latest = purges.last_items(3)
-  peaks = latest.map(purge => used[purge.day - 1]).sorted()
-  (band, doubt) = (latest.map(purge => purge.bytes).sorted()[2] / 10, 3 * noise + rate / 10)
-  (apart, beyond) = (peaks[2] - peaks[0], used[today] - peaks[2])
-  if apart < band - doubt and beyond <= 0 {
-    expect forecast.evidence.growth is none
-  } else if max(apart, beyond) > band + doubt {
-    // Falls that kept a schedule were cleanups, and needn't be listed. Nothing else may be.
-    jumps = purges
-      .filter(purge => forecast.evidence.jumps.any(jump => jump.by == date_of(purge.day)))
-      .map(purge => purge.step())
-    expect_truth(forecast, Truth { rate, jumps, days_remaining })
-  }
+  disk = Purged { start: 3000 * gb, rate, purges, noise, has_gaps }
+  disk.expect_rule(draw(edit rng, disk.overdue_from(), history.days_kept - 1), edit rng)
 }
 
 test "a monthly cleanup that stops is growth from four days after it was due, with no jump" {
