@@ -1,9 +1,9 @@
-import math { tau }
 import random
 import ./forecast_tests/helpers {
   daily_history, expect_due_in, expect_full, expect_truth, forecast_in_gb, forecast_of, has_no_day,
   is_within_a_tenth, Step, Truth, was_read_full,
 }
+import ./forecast_tests/shapes { draw, MonthlyShape, Shape }
 import ./samples { day_on, days_since_cleanup, gb, history_of, reading_on, sawtooth, step_at }
 import ./series { Point }
 import ./trend
@@ -27,149 +27,10 @@ test "enlarging a growing disk moves its day, and adds only a resize to the evid
   expect small.outlook.likely == 50 and enlarged.outlook.likely == 150
 }
 
-test "a jump that lifts a cycle's peaks past capacity is due before the next peak comes" {
-  jumped = forecast_of(30, 1000, day => 500 + sawtooth(day, 7, 300) + step_at(day, 29, 250))
-  expect jumped.status is :cycling and jumped.evidence.peak_bytes == 1050
-  expect jumped.evidence.jumps == [Jump { after: date_of(28), by: date_of(29), bytes: 250 }]
-  expect jumped.outlook.likely == 30
-}
-
 test "a capacity that changes every day shows only its last ten resizes" {
   sent = List.filled_by(60, day => reading_on(day, 500, 1000 + day))
   resizes = make(history_of(sent)).evidence.resizes
   expect resizes.size == 10 and resizes[9].to_bytes == 1059
-}
-
-test "a purge doesn't hide monthly peaks' growth, on any day until the disk is full" {
-  today = each(151..=204)
-  forecast =
-    forecast_in_gb(today, 1500, day => { 500 + 5 * day + 10 * (day % 30) - step_at(day, 105, 270) })
-
-  expect_truth(forecast, Truth {
-    period: 30,
-    rate: 5 * gb,
-    jumps: [Step { day: 105, bytes: -270 * gb }],
-    days_remaining: max(196 - today, 0),
-  })
-}
-
-test "weekly peaks that climb back past where they were before a purge aren't level" {
-  (today, days_remaining) = each((129, 24), (119, 34))
-  forecast =
-    forecast_in_gb(today, 900, day => { 500 + 2 * day + 50 * (day % 7) - step_at(day, 22, 205) })
-
-  expect_truth(forecast, Truth {
-    period: 7,
-    rate: 2 * gb,
-    jumps: [Step { day: 22, bytes: -205 * gb }],
-    days_remaining,
-  })
-}
-
-test "a purge just before a cleanup isn't taken for that cleanup" {
-  forecast =
-    forecast_in_gb(181, 1150, day => { 500 + 2 * day + 15 * (day % 21) - step_at(day, 144, 201) })
-
-  expect_truth(forecast, Truth {
-    period: 21,
-    rate: 2 * gb,
-    jumps: [Step { day: 144, bytes: -201 * gb }],
-    days_remaining: 95,
-  })
-}
-
-test "an addition just after a cleanup is listed as an addition" {
-  forecast =
-    forecast_in_gb(181, 2036, day => { 500 + 5 * day + 10 * (day % 30) + step_at(day, 122, 251) })
-
-  expect_truth(forecast, Truth {
-    period: 30,
-    rate: 5 * gb,
-    jumps: [Step { day: 122, bytes: 251 * gb }],
-    days_remaining: 18,
-  })
-}
-
-test "level monthly peaks with a jump either way aren't growth" {
-  jump = each(-270, 270)
-  forecast = forecast_in_gb(181, 1500, day => 500 + 10 * (day % 30) + step_at(day, 105, jump))
-  expect_truth(forecast, Truth {
-    period: 30,
-    rate: 0,
-    jumps: [Step { day: 105, bytes: jump * gb }],
-    days_remaining: none,
-  })
-}
-
-type Shape = fill | drain | spike | dip | wave | plateau | ragged
-
-// How high usage is on each day of the cycle, from 0 to 1. The last day is a peak.
-fn Shape.heights(self, period: Size, edit rng: random.Rng) -> List<F64> {
-  List.filled_by(period, phase => {
-    done = F64(phase) / F64(period - 1)
-    match self {
-      _ if phase == period - 1 => 1.0
-      :fill => done
-      :drain => F64(period - 2 - phase) / F64(period - 1)
-      :spike => 0.0
-      :dip => if phase == 0 { 0.0 } else { 1.0 }
-      :wave => (1.0 + (tau * F64(phase + 1) / F64(period)).cos()) / 2.0
-      :plateau => done.round()
-      :ragged => if phase == 0 { 0.0 } else { rng.float() }
-    }
-  })
-}
-
-// Half of the draws are at one end or the other, where mistakes are likeliest.
-fn draw(edit rng: random.Rng, low: Int, high: Int) -> Int {
-  [low, high, rng.between(low, high), rng.between(low, high)][rng.below(4)]
-}
-
-// Draws a regular cycle that has five finished peaks, with two on each side of one jump of at least
-// a third of its swing.
-fn expect_truth_about_drawn_disk(seed: Int, shape: Shape, is_growing: Bool, is_noisy: Bool) {
-  var rng = random.new(u64(seed))
-  (period, swing) = (rng.between(2, 31), rng.between(200 * gb, 500 * gb))
-  (heights, first_peak) = (shape.heights(period, edit rng), draw(edit rng, 0, period - 1))
-  today = draw(edit rng, max(first_peak + 4 * period + 1, 15), history.days_kept - 1)
-  last_peak = first_peak + (today - 1 - first_peak) / period * period
-  jump_day = draw(edit rng, first_peak + period + 1, last_peak - period)
-
-  // The troughs may climb or stay level, whatever the peaks do.
-  some_rate = rng.between(gb / 2, if is_growing { 5 * gb } else { gb })
-  rate = if is_growing { some_rate } else { 0 }
-  trough_rate = if rng.chance(0.75) { rate } else { some_rate - rate }
-  mean_swing = swing + (rate - trough_rate) * today / 2
-  size = if rng.chance(0.2) { mean_swing } else { draw(edit rng, mean_swing / 3, 3 * mean_swing) }
-  jump = if rng.chance(0.5) { size } else { -size }
-
-  // Noise is slight if it's small beside the swing, and beside the growth that has to be measured.
-  noise = if not is_noisy { 0 } else if is_growing { rate * min(period, 20) / 20 } else { gb }
-  days_remaining = rng.between(3, 200)
-  capacity = 3000 * gb + swing + jump + rate * today + some_rate * days_remaining
-  used = List.filled_by(today + 1, day => {
-    (trough, peak) = (trough_rate * day, swing + rate * day)
-    height = heights[(day - first_peak - 1).floor_mod(period)]
-    3000 * gb
-      + trough
-      + rounded(height * F64(peak - trough))
-      + step_at(day, jump_day, jump)
-      + rng.between(-noise, noise)
-  })
-
-  forecast = forecast_of(used.size - 1, capacity, day => used[day])
-  expect_truth(forecast, Truth {
-    period,
-    rate,
-    jumps: [Step { day: jump_day, bytes: jump }],
-    days_remaining: if is_growing { days_remaining } else { none },
-  })
-}
-
-test "one jump in any regular cycle is measured, and neither hides growth nor fakes it" {
-  set_time_limit(120s)
-  (shape, is_growing, is_noisy) = (each(Shape.all), each(true, false), each(false, true))
-  expect_truth_about_drawn_disk(100 * Int(shape) + each(0..100), shape, is_growing, is_noisy)
 }
 
 // A disk that starts from 500 GB, fills by 10 GB a day, and is cleaned on a day of each month.
@@ -224,38 +85,6 @@ test "peaks that differ only by the months' lengths are level" {
     810,
   )
   expect_truth(forecast, Truth { period: 30, rate: 0, days_remaining: none })
-}
-
-type MonthlyShape =
-  | fill
-  | late_fill
-  | drain
-  | spike
-  | dip
-  | wave
-  | plateau
-  | ragged
-  | drain_to_the_end
-  | closing_days
-  | fill_to_a_quota
-
-// How high usage is `age` days into a month of `length` days, from 0 to 1. It reaches 1 in a
-// 31-day month. `random_heights` has one for each day.
-fn MonthlyShape.height(self, age: Int, length: Int, random_heights: [F64]) -> F64 {
-  done = F64(age) / 30.0
-  match self {
-    :fill => done
-    :late_fill => max(3.0 * done - 2.0, 0.0)
-    :drain => 1.0 - done
-    :spike => if age == 0 { 1.0 } else { 0.0 }
-    :dip => if age == 0 { 0.0 } else { 1.0 }
-    :wave => (1.0 - (tau * done).cos()) / 2.0
-    :plateau => done.round()
-    :ragged => if age == 9 { 1.0 } else { random_heights[age] }
-    :drain_to_the_end => F64(length - 1 - age) / 30.0
-    :closing_days => if age >= length - 3 { 1.0 } else { 0.0 }
-    :fill_to_a_quota => F64(age) / F64(length - 1)
-  }
 }
 
 // Draws a cycle that follows the calendar, with five finished peaks and no jump.
@@ -998,21 +827,21 @@ fn Turn.peak_day(self) -> Int {
 }
 
 // These two give a year of turns, from the one that has `first_day`.
-fn Shape.turns(self, period: Int, first_day: Int, edit rng: random.Rng) -> List<Turn> {
-  (heights, start) = (@heights(period, edit rng), first_day - rng.below(period))
+fn fixed_turns(shape: Shape, period: Int, first_day: Int, edit rng: random.Rng) -> List<Turn> {
+  (heights, start) = (shape.heights(period, edit rng), first_day - rng.below(period))
   trough = heights.find_min_by(height => height) else panic("a turn has days")
   from_trough = heights[trough..] + heights[..trough]
   List.filled_by(365 / period, i => Turn { first_day: start + i * period, heights: from_trough })
 }
 
-fn MonthlyShape.turns(self, first_day: Int, edit rng: random.Rng) -> List<Turn> {
+fn monthly_turns(shape: MonthlyShape, first_day: Int, edit rng: random.Rng) -> List<Turn> {
   // No other hump is so high that growth would make it the month's peak.
   random_heights = [0.0] + List.filled_by(30, _ => rng.float() / 2.0)
   cleaned_on = rng.between(1, 31)
   var turns = List<Turn>(), start = first_day - days_since_cleanup(first_day, cleaned_on)
   for _ in 0..12 {
     length = 31 - days_since_cleanup(start + 31, cleaned_on)
-    heights = List.filled_by(length, age => @height(age, length, random_heights))
+    heights = List.filled_by(length, age => shape.height(age, length, random_heights))
     turns.push(Turn { first_day: start, heights })
     start += length
   }
@@ -1069,7 +898,7 @@ test "any fixed cycle is growing if its troughs climb and its uneven peaks keep 
   shape = each(Shape.all)
   var rng = random.new(u64(300 * Int(shape) + each(0..300)))
   period = [7, 30, rng.between(2, 31)][rng.below(3)]
-  turns = shape.turns(period, 0, edit rng)
+  turns = fixed_turns(shape, period, 0, edit rng)
   expect_uneven_growth(turns, 0, edit rng)
 }
 
@@ -1078,7 +907,7 @@ test "so is a cycle with uneven peaks that follows the calendar" {
   shape = each(MonthlyShape.all)
   var rng = random.new(u64(100 * Int(shape) + each(0..100)))
   first_day = rng.below(1461)
-  turns = shape.turns(first_day, edit rng)
+  turns = monthly_turns(shape, first_day, edit rng)
   expect_uneven_growth(turns, first_day, edit rng)
 }
 
@@ -1086,7 +915,7 @@ test "so is a cycle with uneven peaks that follows the calendar" {
 fn false_days(period: Int, trough_rate: Int, noise: Int) -> Int {
   var rng = random.new(0)
   forecasts = List.filled_by(500, _ => {
-    even = Shape.fill.turns(period, 0, edit rng)
+    even = fixed_turns(:fill, period, 0, edit rng)
     (turns, swing) = (unevenly(even, 0.2, edit rng), F64(rng.between(200 * gb, 400 * gb)))
     used = List.filled_by(rng.between(151, history.days_kept), day => {
       // The troughs rise from far enough below that they never catch up with the peaks.
