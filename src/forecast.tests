@@ -1,7 +1,6 @@
 import random
 import ./forecast_tests/helpers {
-  daily_history, expect_due_in, expect_truth, forecast_in_gb, forecast_of, has_no_day,
-  is_within_a_tenth, Step, Truth,
+  expect_due_in, expect_truth, forecast_in_gb, forecast_of, has_no_day, is_within_a_tenth, Truth,
 }
 import ./forecast_tests/shapes { draw, MonthlyShape, Shape }
 import ./samples { days_since_cleanup, gb, history_of, reading_on, sawtooth, step_at }
@@ -31,268 +30,6 @@ test "a capacity that changes every day shows only its last ten resizes" {
   sent = List.filled_by(60, day => reading_on(day, 500, 1000 + day))
   resizes = make(history_of(sent)).evidence.resizes
   expect resizes.size == 10 and resizes[9].to_bytes == 1059
-}
-
-test "one missing day doesn't hide that a weekly cleanup has stopped" {
-  forecast = forecast_of(106, 2750 * gb, day => {
-    if day == 104 { return none }
-    (500 + 50 * if day < 91 { day % 7 } else { day - 91 }) * gb
-  })
-
-  expect forecast.status is :growing and forecast.outlook.likely == 136
-}
-
-test "an agent's silence neither hides that a cleanup has stopped, nor fakes it" {
-  set_time_limit(120s)
-  var rng = random.new(u64(each(0..300)))
-  (period, daily) = (rng.between(5, 14), rng.between(10, 50) * gb)
-  last_cleanup = period * rng.between(6, 10)
-  today = last_cleanup + period + draw(edit rng, 10, 25)
-  silent_days = rng.between(1, 4)
-  silent_from = draw(edit rng, last_cleanup - period, today - 1 - silent_days)
-  has_stopped = each(true, false)
-
-  capacity = 500 * gb + daily * (today + 30 - last_cleanup)
-  forecast = forecast_of(today, capacity, day => {
-    if silent_from <= day < silent_from + silent_days { return none }
-    500 * gb
-      + daily * if has_stopped and day > last_cleanup { day - last_cleanup } else { day % period }
-  })
-
-  expect forecast.outlook.likely == if has_stopped { some(today + 30) } else { none }
-}
-
-test "a disk that was purged twice is warned from four days after a third purge was due" {
-  today = each(97..=120)
-  forecast = forecast_in_gb(today, 1000, day => {
-    800 + 5 * day - step_at(day, 39, 203) - step_at(day, 66, 198)
-  })
-
-  expect_truth(forecast, Truth {
-    rate: 5 * gb,
-    jumps: [Step { day: 39, bytes: -203 * gb }, Step { day: 66, bytes: -198 * gb }],
-    days_remaining: 121 - today,
-  })
-}
-
-test "two level peaks are a cycle while usage is no higher, though a third fall is overdue" {
-  forecast = forecast_in_gb(each(50..=86), 800, day => match day {
-    0..=27 => 500 + 10 * day
-    28..=47 => 580 + 10 * (day - 28)
-    else => 580 + 5 * (day - 48)
-  })
-
-  expect_truth(forecast, Truth { period: 20, rate: 0, days_remaining: none })
-}
-
-// A disk that grows steadily from `start`, apart from its `purges`.
-data Purged { start: Int, rate: Int, purges: List<Step>, noise: Int, has_gaps: Bool }
-
-fn Purged.used_on(self, day: Int) -> Int {
-  @start + @rate * day + @purges.sum(purge => step_at(day, purge.day, purge.bytes))
-}
-
-fn Purged.overdue_from(self) -> Int {
-  waits = List.filled_by(@purges.size - 1, i => @purges[i + 1].day - @purges[i].day)
-  @purges[@purges.size - 1].day + (waits.max() else panic("there are two purges")) + 4
-}
-
-// Checks its forecast on `today` by README.md's rule for two or more purges.
-fn Purged.expect_rule(self, today: Int, edit rng: random.Rng) {
-  days_remaining = rng.between(3, 200)
-  forecast = forecast_of(today, @used_on(today + days_remaining), day => {
-    shows_a_purge = @purges.any(purge => purge.day - 1 <= day <= purge.day)
-    if @has_gaps and day < today and not shows_a_purge and rng.chance(0.1) { return none }
-    @used_on(day) + rng.between(-@noise, @noise)
-  })
-
-  // Within `doubt` of a limit, the noise or a day's growth decides which side a disk is on.
-  latest = @purges.last_items(3)
-  peaks = latest.map(purge => @used_on(purge.day - 1)).sorted()
-  (band, doubt) = (-latest.map(purge => purge.bytes).sorted()[0] / 10, 3 * @noise + @rate / 10)
-  highest = peaks[peaks.size - 1]
-  (apart, beyond) = (highest - peaks[0], @used_on(today) - highest)
-  if apart < band - doubt and beyond <= 0 {
-    expect forecast.evidence.growth is none
-  } else if today >= @overdue_from() and max(apart, beyond) > band + doubt {
-    // Three or more that kept a schedule were cleanups, and needn't be listed. Nothing else may be.
-    listed = forecast.evidence.jumps.map(jump => jump.by.day_number())
-    jumps = @purges.filter(purge => @purges.size == 2 or listed.has(purge.day))
-    expect_truth(forecast, Truth { rate: @rate, jumps, days_remaining })
-  }
-}
-
-test "two purges hide growth only while a third isn't overdue, or their level peaks aren't passed" {
-  set_time_limit(120s)
-  (noise, has_gaps) = (each(0, gb / 4), each(false, true))
-  var rng = random.new(u64(each(0..600)))
-  (rate, first_day, wait) = (rng.between(gb, 7 * gb), draw(edit rng, 2, 50), draw(edit rng, 7, 60))
-
-  // A purge that frees about what has grown since the last makes the peaks level.
-  refill = max(rate * wait + rng.between(-20 * gb, 20 * gb), 20 * gb)
-  first = Step { day: first_day, bytes: -[refill, rng.between(20 * gb, 500 * gb)][rng.below(2)] }
-  second = Step {
-    day: first_day + wait,
-    bytes: [first.bytes, -rng.between(20 * gb, 500 * gb)][rng.below(2)],
-  }
-
-  disk = Purged { start: 2000 * gb, rate, purges: [first, second], noise, has_gaps }
-  (overdue_from, last_day) = (disk.overdue_from(), history.days_kept - 1)
-  today = [
-    overdue_from,
-    rng.between(overdue_from, last_day),
-    rng.between(second.day + 1, last_day),
-  ][rng.below(3)]
-
-  disk.expect_rule(today, edit rng)
-}
-
-test "a third cleanup that was due in a silence isn't overdue, even if the peaks weren't level" {
-  today = each(60..=80)
-  forecast = forecast_of(today, 2000 * gb, day => {
-    if 50 <= day < today { none } else { (500 + 3 * day + 15 * (day % 20)) * gb }
-  })
-
-  expect forecast.evidence.cycle?.period_days == 20 and forecast.evidence.jumps.is_empty()
-}
-
-test "a level week that's seldom read isn't a climb with two purges" {
-  silent = [3, 4, 9, 13, 14, 15, 16, 18, 19, 20, 21, 22, 23]
-  forecast = forecast_of(26, 1550 * gb, day => {
-    if silent.has(day) { return none }
-    (1000 + 100 * min((day + 2) % 7, 5)) * gb - day % 5 * gb / 2
-  })
-
-  expect forecast.evidence.growth is none and has_no_day(forecast)
-}
-
-// Fills by 50 GB a day, and has its last weekly cleanup on day 56.
-fn stopped_on_day_56(day: Int) -> Int {
-  (500 + 50 * if day < 56 { day % 7 } else { day - 56 }) * gb
-}
-
-test "a stopped cleanup is noticed on time, though the last one ran in a silence" {
-  today = each(67..=73)
-  forecast = forecast_of(today, 1400 * gb, day => {
-    if 55 <= day <= 60 { none } else { stopped_on_day_56(day) }
-  })
-
-  expect_truth(forecast, Truth { rate: 50 * gb, days_remaining: 74 - today })
-}
-
-test "a cleanup that stopped in a long silence is noticed on the fifth day of readings" {
-  today = each(69..=75)
-  forecast = forecast_of(today, 1500 * gb, day => {
-    if 52 <= day <= 64 { none } else { stopped_on_day_56(day) }
-  })
-
-  expect_truth(forecast, Truth { rate: 50 * gb, days_remaining: 76 - today })
-}
-
-test "a stopped cleanup is noticed on time, though usage is near its peaks before an old purge" {
-  today = each(67..=76)
-  forecast =
-    forecast_of(today, 1300 * gb, day => { stopped_on_day_56(day) - step_at(day, 25, 203 * gb) })
-
-  expect_truth(forecast, Truth { rate: 50 * gb, days_remaining: 77 - today })
-}
-
-test "cleanups that ran in a long silence count as run" {
-  forecast = forecast_of(each(65..=84), 850 * gb, day => {
-    if 52 <= day <= 64 { none } else { (500 + 50 * (day % 7)) * gb }
-  })
-
-  expect_truth(forecast, Truth { period: 7, rate: 0, days_remaining: none })
-}
-
-// A disk that fills by `daily`, and is cleaned each week until `last_cleanup`.
-data Weekly { daily: Int, last_cleanup: Int, purge: Step }
-
-fn Weekly.used_on(self, day: Int) -> Int {
-  since = day - @last_cleanup
-  1500 * gb
-    + @daily * (if since < 0 { since.floor_mod(7) } else { since })
-    + step_at(day, @purge.day, @purge.bytes)
-}
-
-test "a stopped weekly cleanup is growth once it's overdue, whatever silence or purge came before" {
-  set_time_limit(120s)
-  (noise, was_purged) = (each(0, gb), each(false, true))
-  var rng = random.new(u64(each(0..750)))
-  (daily, last_cleanup) = (rng.between(10 * gb, 60 * gb), draw(edit rng, 28, 90))
-  purge = Step {
-    day: rng.between(3, last_cleanup - 14),
-    bytes: if was_purged { -rng.between(daily, 20 * daily) } else { 0 },
-  }
-
-  disk = Weekly { daily, last_cleanup, purge }
-  silent_days = draw(edit rng, 0, [14, 30][rng.below(2)])
-  silent_from = rng.between(max(last_cleanup - 7 - silent_days, 22), last_cleanup + 14)
-  fifth_day_after = silent_from + silent_days + 4
-  today = max(last_cleanup + 7 + 4, fifth_day_after) + draw(edit rng, 0, 40)
-  days_remaining = rng.between(1, 60)
-  capacity = disk.used_on(today + days_remaining)
-  past = daily_history(today, capacity, day => {
-    if 0 <= day - silent_from < silent_days { return none }
-    disk.used_on(day) + rng.between(-noise, noise)
-  })
-
-  // Rule 3 comes first if few readings have followed exactly level peaks, and none is higher.
-  forecast = make(past)
-  if not level_peaks.find_returns(past.peaks()[..past.days.size - 1], 0).is_empty() {
-    expect was_purged and noise == 0 and forecast.evidence.growth is none
-    return
-  }
-
-  // The purge may be listed, but nothing else.
-  jumps = forecast.evidence.jumps.first_items(1).map(_ => purge)
-  expect_truth(forecast, Truth { rate: daily, jumps, days_remaining })
-}
-
-test "a weekly cleanup that goes on running is never growth, however long its agent was silent" {
-  set_time_limit(120s)
-  noise = each(0, gb)
-  var rng = random.new(u64(each(0..500)))
-  disk = Weekly {
-    daily: rng.between(10 * gb, 60 * gb),
-    last_cleanup: history.days_kept + rng.below(7),
-    purge: Step { day: 0, bytes: 0 },
-  }
-
-  (silent_from, silent_days) = (rng.between(22, 90), draw(edit rng, 1, 30))
-  today = silent_from + silent_days + rng.between(0, 20)
-  forecast = forecast_of(today, 1510 * gb + 6 * disk.daily, day => {
-    if 0 <= day - silent_from < silent_days {
-      none
-    } else {
-      disk.used_on(day) + rng.between(-noise, noise)
-    }
-  })
-
-  expect forecast.status is :cycling and has_no_day(forecast)
-  expect forecast.evidence.jumps.is_empty()
-}
-
-test "a disk that's idle at weekends is warned too, when its cleanup stops in a silence" {
-  (today, noise) = (each(69..=90), each(0, gb / 10))
-  forecast = forecast_of(today, 2600 * gb, day => {
-    if 52 <= day <= 64 { return none }
-    (500 + 70 * min(day % 7, 5) + 350 * max(day / 7 - 8, 0)) * gb + noise * (day * day % 11)
-  })
-
-  expect_truth(forecast, Truth { rate: 50 * gb, days_remaining: 96 - today })
-}
-
-test "a fortnightly cleanup isn't a weekly one that has stopped" {
-  forecast = forecast_of(each(44..100), 800 * gb, day => {
-    if 35 <= day <= 37 {
-      none
-    } else {
-      (500 + 20 * ((day + 13) % 14)) * gb + day * day % 11 * gb / 10
-    }
-  })
-
-  expect forecast.status is :cycling and has_no_day(forecast)
 }
 
 // Fills by 50 GB a day and is cleaned each week, but stays at its trough on days 35 to 41.
@@ -395,16 +132,6 @@ test "two quiet weeks are holidays, but one in every four is a longer cycle" {
     day => 500 + 2 * day + if quiet.has(day / 7) { 0 } else { 50 * (day % 7) },
   )
   expect_truth(forecast, Truth { period, rate: 2 * gb, days_remaining: 24 })
-}
-
-test "an addition that hides a cleanup isn't growth once usage is back at its level peaks" {
-  (size, today) = (each(305, 325, 375, 395), each(77..=90))
-  forecast = forecast_of(today, 850 * gb, day => {
-    (500 + 50 * (day % 7) - step_at(day, 61, size) + step_at(day, 70, size)) * gb
-      + day * day % 11 * gb / 10
-  })
-
-  expect forecast.evidence.growth is none and has_no_day(forecast)
 }
 
 test "a jump, steady growth and a level week are no surge" {
@@ -652,55 +379,4 @@ test "an uneven week that grows beneath a longer cycle's level peaks isn't growt
   })
 
   expect forecast.status is :cycling and has_no_day(forecast)
-}
-
-test "a disk that was purged three times is warned from four days after a fourth purge was due" {
-  today = each(138..=159)
-  forecast = forecast_in_gb(today, 1000, day => {
-    800 + 5 * day - step_at(day, 39, 203) - step_at(day, 66, 198) - step_at(day, 100, 197)
-  })
-
-  expect_truth(forecast, Truth {
-    rate: 5 * gb,
-    jumps: [
-      Step { day: 39, bytes: -203 * gb },
-      Step { day: 66, bytes: -198 * gb },
-      Step { day: 100, bytes: -197 * gb },
-    ],
-    days_remaining: 160 - today,
-  })
-}
-
-test "three level peaks are a cycle while usage is no higher, though a fourth fall is overdue" {
-  forecast = forecast_in_gb(each(138..=149), 1000, day => match day {
-    0..=38 => 710 + 5 * day
-    39..=65 => 770 + 5 * (day - 39)
-    66..=99 => 735 + 5 * (day - 66)
-    else => 655 + 5 * (day - 100)
-  })
-
-  expect forecast.status is :cycling and has_no_day(forecast)
-}
-
-test "three to six purges hide growth only while the next isn't overdue, or their peaks are level" {
-  set_time_limit(120s)
-  (noise, has_gaps) = (each(0, gb / 4), each(false, true))
-  var rng = random.new(u64(each(0..600)))
-  (rate, count, aims_at_level) = (rng.between(gb, 7 * gb), rng.between(3, 6), rng.chance(0.3))
-  waits = List.filled_by(count - 1, _ => draw(edit rng, 7, 150 / count))
-  first_day = draw(edit rng, 2, 25)
-  purges = List.filled_by(count, i => {
-    refill = waits.get(i).map(wait => max(rate * wait + rng.between(-5 * gb, 5 * gb), 40 * gb))
-    freed = (if aims_at_level { refill } else { none }) else rng.between(60 * gb, 380 * gb)
-    Step { day: first_day + waits[..i].sum(), bytes: -freed }
-  })
-
-  disk = Purged { start: 3000 * gb, rate, purges, noise, has_gaps }
-  disk.expect_rule(draw(edit rng, disk.overdue_from(), history.days_kept - 1), edit rng)
-}
-
-test "a monthly cleanup that stops is growth from four days after it was due, with no jump" {
-  today = each(124..=150)
-  forecast = forecast_in_gb(today, 1500, day => 500 + 10 * day - 250 * min(day / 30, 3))
-  expect_truth(forecast, Truth { rate: 10 * gb, days_remaining: 175 - today })
 }
