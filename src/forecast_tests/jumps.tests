@@ -17,7 +17,7 @@ test "a jump that lifts a cycle's peaks past capacity is due before the next pea
 test "a purge doesn't hide monthly peaks' growth, on any day until the disk is full" {
   today = each(151..=204)
   forecast =
-    forecast_in_gb(today, 1500, day => { 500 + 5 * day + 10 * (day % 30) - step_at(day, 105, 270) })
+    forecast_in_gb(today, 1500, day => 500 + 5 * day + 10 * (day % 30) - step_at(day, 105, 270))
 
   expect_truth(forecast, Truth {
     period: 30,
@@ -30,7 +30,7 @@ test "a purge doesn't hide monthly peaks' growth, on any day until the disk is f
 test "weekly peaks that climb back past where they were before a purge aren't level" {
   (today, days_remaining) = each((129, 24), (119, 34))
   forecast =
-    forecast_in_gb(today, 900, day => { 500 + 2 * day + 50 * (day % 7) - step_at(day, 22, 205) })
+    forecast_in_gb(today, 900, day => 500 + 2 * day + 50 * (day % 7) - step_at(day, 22, 205))
 
   expect_truth(forecast, Truth {
     period: 7,
@@ -42,7 +42,7 @@ test "weekly peaks that climb back past where they were before a purge aren't le
 
 test "a purge just before a cleanup isn't taken for that cleanup" {
   forecast =
-    forecast_in_gb(181, 1150, day => { 500 + 2 * day + 15 * (day % 21) - step_at(day, 144, 201) })
+    forecast_in_gb(181, 1150, day => 500 + 2 * day + 15 * (day % 21) - step_at(day, 144, 201))
 
   expect_truth(forecast, Truth {
     period: 21,
@@ -54,7 +54,7 @@ test "a purge just before a cleanup isn't taken for that cleanup" {
 
 test "an addition just after a cleanup is listed as an addition" {
   forecast =
-    forecast_in_gb(181, 2036, day => { 500 + 5 * day + 10 * (day % 30) + step_at(day, 122, 251) })
+    forecast_in_gb(181, 2036, day => 500 + 5 * day + 10 * (day % 30) + step_at(day, 122, 251))
 
   expect_truth(forecast, Truth {
     period: 30,
