@@ -4,129 +4,14 @@ import tasks
 import time
 import server/access_test { Customer }
 import server/request_search
-import server/scenarios { Reply, TestClient, anonymous, as_user, wait }
+import server/scenarios { anonymous, Reply, TestClient, wait }
 import server/two_worlds
 import ./history { Reading }
 import ./samples { day_on, days_since_cleanup, gb, reading_in_gb, reading_on, runaway, step_at }
-
-fn with_server(scene: fn()) {
-  scenarios.run(main, settings: ["ADMIN_NAME=boss", "ADMIN_PASSWORD=boss password"], scene)
-}
-
-fn log_in(name: Str) -> TestClient {
-  as_user(name)
-    .with_login(anonymous().post("/login", "name={name}&password={name}+password", :form))
-}
-
-test "staff add customers, and strangers don't" with scenarios {
-  with_server(() => {
-    expect log_in("boss").post("/customers", `{"name":"Acme"}`).text_at("name") == "Acme"
-    expect anonymous().post("/customers", `{"name":"Acme"}`).status() == 401
-  })
-}
-
-fn account(name: Str) -> Text {
-  json.object().put("name", name).put("password", "{name} password").finish()
-}
-
-// A customer, with an agent, and one user who is named after it.
-data Client { id: Text, user_id: Text, user: TestClient, key_id: Text, agent: TestClient }
-
-fn add_client(staff: TestClient, name: Str) -> Client {
-  id = staff.post("/customers", json.object().put("name", name).finish()).text_at("id")
-  user_id = staff.post("/customers/{id}/users", account(name)).text_at("id")
-  key = staff.post("/customers/{id}/keys", json.object().put("label", name).finish())
-  agent = as_user("{name}-agent").with_header("authorization", "Bearer {key.text_at("key")}")
-  Client { id, user_id, user: log_in(name), key_id: key.text_at("id"), agent }
-}
-
-test "a customer's user sees only that customer, until they're removed" with scenarios {
-  with_server(() => {
-    boss = log_in("boss")
-    (acme, _) = (add_client(boss, "acme"), add_client(boss, "bolt"))
-    expect boss.get("/customers").int_at("items.size") == 2
-    seen = acme.user.get("/customers")
-    expect seen.int_at("items.size") == 1 and seen.text_at("items.0.id") == acme.id
-    expect acme.user.get("/users").status() == 403
-    expect boss.get("/users").text_at("items.1.customer") == acme.id
-    expect boss.post("/customers/nobody/users", account("ann")).status() == 404
-
-    expect boss.delete("/users/{acme.user_id}").status() == 204
-    expect acme.user.get("/customers").status() == 401
-  })
-}
-
-test "only the admin adds and removes technicians" with scenarios {
-  with_server(() => {
-    boss = log_in("boss")
-    _ = boss.post("/technicians", account("tess"))
-    tom_id = boss.post("/technicians", account("tom")).text_at("id")
-    tess = log_in("tess")
-    expect tess.get("/users").text_at("items.1.role") == "technician"
-    expect tess.post("/technicians", account("ted")).status() == 403
-    expect tess.delete("/users/{tom_id}").status() == 403
-    expect boss.delete("/users/{tom_id}").status() == 204
-  })
-}
-
-test "a new password replaces the old one and its sessions" with scenarios {
-  with_server(() => {
-    boss = log_in("boss")
-    change = `{"password":"boss password","new_password":"another secret"}`
-    expect boss.post("/password", change).status() == 200
-    expect boss.get("/users").status() == 401
-    expect anonymous().post("/login", account("boss")).status() == 401
-    expect anonymous().post("/login", `{"name":"boss","password":"another secret"}`).status() == 200
-  })
-}
-
-test "only staff manage keys, and a key reads nothing" with scenarios {
-  with_server(() => {
-    boss = log_in("boss")
-    acme = add_client(boss, "acme")
-    keys = "/customers/{acme.id}/keys"
-    expect boss.get(keys).text_at("items.0.label") == "acme"
-    expect acme.user.post(keys, `{"label":"mine"}`).status() == 403
-    expect acme.agent.get("/customers").status() == 401
-    expect boss.delete("{keys}/{acme.key_id}").status() == 204
-    expect boss.get(keys).int_at("items.size") == 0
-
-    wait(1h)
-    expect boss.post(keys, `{"label":"new"}`).status() == 403
-    expect boss.post(keys, `{"label":"new","password":"boss password"}`).status() == 201
-  })
-}
-
-// One reading a day, the last of them now. `used` is given 0 for the first day.
-fn daily_readings(count: Size, capacity_bytes: Int, used: fn(Int) -> Int) -> List<Reading> {
-  now = Clock.now()
-  List.filled_by(count, day => Reading {
-    at: now - 24h * (count - 1 - day),
-    used_bytes: used(day),
-    capacity_bytes,
-  })
-}
-
-fn reading_now(used_bytes: Int, capacity_bytes: Int = 1000) -> List<Reading> {
-  daily_readings(1, capacity_bytes, _ => used_bytes)
-}
-
-data Entry is json.Json { name: Text, readings: List<Reading>, pool: Text?? = none }
-
-fn Client.post_volume(self, name: Str, sent: List<Reading>, pool: Text?? = none) -> Reply {
-  entries: List<Entry> = [Entry { name, readings: sent, pool }]
-  @agent.post("/readings", json.object().put("volumes", entries).finish())
-}
-
-test "only a live key posts readings" with scenarios {
-  with_server(() => {
-    boss = log_in("boss")
-    acme = add_client(boss, "acme")
-    expect acme.post_volume("mail", reading_now(5)).int_at("accepted") == 1
-    expect acme.user.post("/readings", `{}`).status() == 401
-    _ = boss.delete("/customers/{acme.id}/keys/{acme.key_id}")
-    expect acme.post_volume("mail", reading_now(5)).status() == 401
-  })
+import ./server_tests/helpers {
+  account, add_client, add_technician, Client, daily_readings, days_ago, Entry, go_to, log_in,
+  midnight, morning_runaway, names, on_the_hour, reading_now, surge_json, until_today, with_server,
+  withdraw,
 }
 
 test "impossible readings are refused, and those too old to keep are counted" with scenarios {
@@ -169,11 +54,6 @@ test "the oldest times and the largest sizes can be shown" with scenarios {
     expect detail.text_at("forecast.own.status") == "full"
     expect detail.int_at("forecast.own.evidence.growth.bytes_per_day") == largest / 181
   })
-}
-
-fn Client.post_pool(self, name: Str, sent: List<Reading>) -> Reply {
-  entries: List<Entry> = [Entry { name, readings: sent }]
-  @agent.post("/readings", json.object().put("pools", entries).finish())
 }
 
 test "the list is ranked by days remaining, and can be narrowed and paged" with scenarios {
@@ -241,10 +121,6 @@ test "pages of any size add up to the whole list, even where all else is equal" 
       expect seen == whole
     }
   })
-}
-
-fn names(page: Reply) -> List<Text> {
-  List.filled_by(page.int_at("items.size"), i => page.text_at("items.{i}.name"))
 }
 
 test "a volume's forecast follows its pool's for as long as it's in that pool" with scenarios {
@@ -317,41 +193,6 @@ test "a pool that's cleaned on a day of each month warns for its volumes" with s
     expect due.text_at("items.1.own.status") == "steady"
     expect due.json_at("items.1.limited_by_pool") == "true"
   })
-}
-
-// Moves the clock to this time of the day after the scene began.
-fn go_to(time_of_day: Duration) {
-  scenarios.move_clock(Clock.now().round_up(24h) + time_of_day - Clock.now())
-}
-
-fn midnight(days_ahead: Int = 0) -> Moment { Clock.now().round_down(24h) + 24h * days_ahead }
-
-// Readings at midnight, in GB, dated so that day `today` is the clock's.
-fn until_today(today: Int, used: fn(Int) -> Int) -> List<Reading> {
-  samples.at_midnights(today, used, start: midnight(-today))
-}
-
-// A reading on each hour, from 30 days before today. `used` is given 0 for today's midnight.
-fn on_the_hour(last_hour: Int, used: fn(Int) -> Int) -> List<Reading> {
-  List.filled_by(721 + last_hour, i => reading_in_gb(midnight(-30) + 1h * i, used(i - 720)))
-}
-
-fn morning_runaway(hour: Int) -> Int { 400 + 50 * max(hour - 9, 0) }
-
-fn surge_json(gb_per_day: Int, since: Moment, full_at: Moment) -> Text {
-  `{"bytes_per_day":` + "{gb_per_day * gb},\"since\":\"{since}\",\"full_at\":\"{full_at}\"}"
-}
-
-fn Client.post_mail(self, sent: List<Reading>) { expect @post_volume("mail", sent).status() == 200 }
-
-// What's shown of the first in the list.
-fn Client.expect_first(self, status: Str, days_remaining: Int?, surge: Str = "null") {
-  listed = @user.get("/forecasts")
-  expect listed.text_at("items.0.own.status") == status
-  expect listed.json_at("items.0.own.surge") == surge
-  for field in ["days_remaining", "own.days_remaining"] {
-    expect listed.json_at("items.0.{field}") == json.encode(days_remaining)
-  }
 }
 
 test "a runaway is surging from its second rise until the disk is full" with scenarios {
@@ -586,23 +427,6 @@ test "staff retire a pool once its volumes are gone" with scenarios {
 
 fn hidden_runaway(day: Int) -> Int {
   if day == 50 { 990 } else { runaway(day) }
-}
-
-// The path of the first of that kind in the list.
-fn Client.first_path(self, kind: Str = "volume") -> Text {
-  "/equipment/{@user.get("/forecasts?kind={kind}").text_at("items.0.id")}"
-}
-
-fn days_ago(count: Int) -> time.Date { time.date(midnight(-count)) }
-
-// Returns the reply's status.
-fn withdraw(caller: TestClient, equipment_path: Str, on: time.Date) -> Int {
-  caller.delete("{equipment_path}/days/{on}").status()
-}
-
-fn add_technician() -> TestClient {
-  _ = log_in("boss").post("/technicians", account("tess"))
-  log_in("tess")
 }
 
 fn dates(detail: Reply) -> List<Text> {
