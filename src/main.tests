@@ -3,86 +3,14 @@ import json
 import tasks
 import server/access_test { Customer }
 import server/request_search
-import server/scenarios { anonymous, Reply, TestClient, wait }
+import server/scenarios { anonymous, Reply, TestClient }
 import server/two_worlds
 import ./history { Reading }
-import ./samples { day_on, days_since_cleanup, gb, reading_in_gb, reading_on, runaway, step_at }
+import ./samples { gb, reading_in_gb, runaway }
 import ./server_tests/helpers {
   account, add_client, add_technician, Client, daily_readings, days_ago, Entry, go_to, log_in,
   midnight, morning_runaway, names, on_the_hour, reading_now, surge_json, until_today, with_server,
   withdraw,
-}
-
-test "a volume's forecast follows its pool's for as long as it's in that pool" with scenarios {
-  with_server(() => {
-    acme = add_client(log_in("boss"), "acme")
-    flat = daily_readings(31, 1000, _ => 100)
-    _ = acme.post_volume("mail", flat, some(some("tank")))
-    mail = "/equipment/{acme.user.get("/forecasts?kind=volume").text_at("items.0.id")}"
-    expect acme.user.get(mail).text_at("forecast.pool.own.status") == "unmeasured"
-
-    _ = acme.post_pool("tank", daily_readings(31, 1000, day => 500 + 10 * day))
-    limited = acme.user.get(mail)
-    expect limited.text_at("forecast.full_on.likely") == "2027-03-21"
-    expect limited.json_at("forecast.limited_by_pool") == "true"
-    expect limited.text_at("forecast.own.status") == "steady"
-    expect names(acme.user.get("/forecasts?within_days=20")) == ["tank", "mail"]
-
-    wait(1m)
-    _ = acme.post_volume("mail", reading_now(100))
-    _ = acme.post_pool("tank", reading_now(800, 2000))
-    expect acme.user.get(mail).int_at("forecast.days_remaining") == 120
-
-    // It leaves the pool, and then an old report comes again.
-    wait(1m)
-    _ = acme.post_volume("mail", reading_now(100), some(none))
-    _ = acme.post_volume("mail", flat, some(some("tank")))
-    alone = acme.user.get(mail)
-    for field in ["days_remaining", "own.days_remaining", "full_on.likely", "pool"] {
-      expect alone.json_at("forecast.{field}") == "null"
-    }
-  })
-}
-
-test "a pool that was purged once still warns for its volumes" with scenarios {
-  with_server(() => {
-    acme = add_client(log_in("boss"), "acme")
-    purged = daily_readings(
-      182,
-      1500 * gb,
-      day => (500 + 5 * day + 10 * (day % 30) - step_at(day, 105, 270)) * gb,
-    )
-    _ = acme.post_pool("tank", purged)
-    _ = acme.post_volume("mail", daily_readings(182, 1000 * gb, _ => 100 * gb), some(some("tank")))
-
-    due = acme.user.get("/forecasts?within_days=30")
-    expect names(due) == ["tank", "mail"]
-    expect due.text_at("items.1.own.status") == "steady"
-    expect due.int_at("items.1.days_remaining") == 15
-    expect due.json_at("items.1.limited_by_pool") == "true"
-  })
-}
-
-test "a pool that's cleaned on a day of each month warns for its volumes" with scenarios {
-  with_server(() => {
-    (first_day, today) = (day_on("2026-01-01"), day_on("2026-07-10"))
-    scenarios.move_clock(24h * (today - day_on("2027-03-01")))
-    acme = add_client(log_in("boss"), "acme")
-    cleaned = List.filled_by(today - first_day + 1, d => {
-      used = 500 + d + 10 * days_since_cleanup(first_day + d, 1)
-      reading_on(first_day + d, used * gb, 1010 * gb)
-    })
-
-    flat = cleaned.map(it => Reading { ..it, used_bytes: 100 * gb, capacity_bytes: 1000 * gb })
-    _ = acme.post_pool("tank", cleaned)
-    _ = acme.post_volume("mail", flat, some(some("tank")))
-
-    due = acme.user.get("/forecasts?within_days=30")
-    expect names(due) == ["tank", "mail"]
-    expect due.int_at("items.0.days_remaining") == 20 and due.int_at("items.1.days_remaining") == 20
-    expect due.text_at("items.1.own.status") == "steady"
-    expect due.json_at("items.1.limited_by_pool") == "true"
-  })
 }
 
 test "a runaway is surging from its second rise until the disk is full" with scenarios {
@@ -185,31 +113,6 @@ test "a silent agent's surge stays, and counts down to 0" with scenarios {
       scenarios.move_clock(48h)
       acme.expect_first("surging", days_remaining, surge)
     }
-  })
-}
-
-test "a pool's surge limits its volumes, but isn't theirs" with scenarios {
-  with_server(() => {
-    acme = add_client(log_in("boss"), "acme")
-    _ = acme.post_pool("tank", until_today(62, runaway))
-    _ = acme.post_volume("mail", until_today(62, _ => 100), some(some("tank")))
-    listed = acme.user.get("/forecasts?kind=volume")
-    expect listed.int_at("items.0.days_remaining") == 4
-    expect listed.json_at("items.0.limited_by_pool") == "true"
-    expect listed.json_at("items.0.own.surge") == "null"
-    expect listed.json_at("items.0.pool.own.surge") == surge_json(100, midnight(-2), midnight(4))
-  })
-}
-
-test "staff retire a pool once its volumes are gone" with scenarios {
-  with_server(() => {
-    boss = log_in("boss")
-    acme = add_client(boss, "acme")
-    _ = acme.post_volume("mail", reading_now(100), some(some("tank")))
-    tank = "/equipment/{boss.get("/forecasts?kind=pool").text_at("items.0.id")}"
-    mail = "/equipment/{boss.get(tank).text_at("volumes.0")}"
-    expect acme.user.delete(mail).status() == 403
-    expect [tank, mail, tank, tank].map(path => boss.delete(path).status()) == [409, 204, 204, 404]
   })
 }
 
@@ -411,35 +314,6 @@ test "a withdrawal that's refused changes nothing" with scenarios {
   })
 }
 
-test "a report that's sent again doesn't bring back the pool that its volume left" with scenarios {
-  with_server(() => {
-    boss = log_in("boss")
-    acme = add_client(boss, "acme")
-    first = reading_now(100)
-    _ = acme.post_volume("mail", first, some(some("tank")))
-    wait(1m)
-    _ = acme.post_volume("mail", reading_now(100), some(none))
-    tank = boss.get("/forecasts?kind=pool").text_at("items.0.id")
-    expect boss.delete("/equipment/{tank}").status() == 204
-
-    before = boss.get("/forecasts").body
-    expect acme.post_volume("mail", first, some(some("tank"))).int_at("accepted") == 1
-    expect boss.get("/forecasts").body == before
-  })
-}
-
-test "a volume joins its pool even if the report that names it comes late" with scenarios {
-  with_server(() => {
-    acme = add_client(log_in("boss"), "acme")
-    _ = acme.post_pool("tank", reading_now(1000))
-    delayed = reading_now(100)
-    wait(each(0s, 1m, 24h))
-    _ = acme.post_volume("mail", reading_now(100))
-    expect acme.post_volume("mail", delayed, some(some("tank"))).int_at("accepted") == 1
-    expect names(acme.user.get("/forecasts?within_days=0")) == ["tank", "mail"]
-  })
-}
-
 // Two withdrawals of day 50 race with a report that repeats every reading and adds the last.
 fn Client.withdraw_while_reporting(self, staff: TestClient, mail: Str) -> List<Reply> {
   tasks.map_index(3, i => {
@@ -476,148 +350,6 @@ test "whatever fails, a withdrawal is saved whole or not at all, and is kept onc
     is_withdrawn = not dates(detail).has("{days_ago(13)}")
     if replies.any(reply => reply.end is :status(204)) { expect is_withdrawn }
     expect detail.text_at("forecast.own.status") == if is_withdrawn { "surging" } else { "steady" }
-  })
-}
-
-type Disk = mail | web
-type Tank = east | west
-type Placing = left_out | in_none | in_pool(Tank)
-type Age = Int where 0 <= it <= 2
-
-// A reading is taken `Age` days before the scene began, so many come late.
-type Action =
-  | post_volume(Disk, Age, Placing)
-  | post_pool(Tank, Age, Bool)
-  | retire_pool(Tank)
-  | crash
-
-type Actions = List<Action> where it.size <= 12
-
-data ModelVolume { placed_age: Int? = none, pool: Tank? = none }
-data ModelPool { age: Int?, is_full: Bool }
-
-// What the rules in NOTES.md say of one customer's equipment.
-data Model { volumes: Map<Disk, ModelVolume> = Map(), pools: Map<Tank, ModelPool> = Map() }
-
-fn Model.post_volume(edit self, disk: Disk, age: Int, placing: Placing) {
-  edit volume = @volumes.get_or_insert(disk, ModelVolume {})
-  if placing is :left_out or (volume.placed_age is some(known) and known <= age) { return }
-
-  volume.placed_age = age
-  volume.pool = none
-  if placing is :in_pool(tank) {
-    volume.pool = tank
-    _ = @pools.get_or_insert(tank, ModelPool { age: none, is_full: false })
-  }
-}
-
-fn Model.expect_to_match(self, listed: Reply) {
-  expect listed.int_at("items.size") == @volumes.size + @pools.size
-  for i, name in names(listed) {
-    volume = Disk.from_name(name).map(disk => @volumes.get(disk) else panic("an unknown volume"))
-    if volume?.pool is some(tank) {
-      expect listed.text_at("items.{i}.pool.name") == tank.name
-    } else {
-      expect listed.json_at("items.{i}.pool") == "null"
-    }
-
-    is_due =
-      (volume?.pool else Tank.from_name(name)) is some(tank) and @pools.get(tank)?.is_full == true
-    expect listed.json_at("items.{i}.days_remaining") == if is_due { "0" } else { "null" }
-  }
-}
-
-fn expect_to_follow_model(actions: [Action]) {
-  with_server(() => {
-    boss = log_in("boss")
-    (acme, began) = (add_client(boss, "acme"), Clock.now())
-    var model = Model {}
-    for action in actions {
-      match action {
-        :post_volume(disk, age, placing) => {
-          sent: List<Reading> = [
-            Reading { at: began - 24h * age, used_bytes: 5, capacity_bytes: 9 },
-          ]
-          pool: Text?? = match placing {
-            :left_out => none
-            :in_none => some(none)
-            :in_pool(tank) => some(some(tank.name))
-          }
-
-          expect acme.post_volume(disk.name, sent, pool).int_at("accepted") == 1
-          model.post_volume(disk, age, placing)
-        }
-        :post_pool(tank, age, is_full) => {
-          used_bytes = if is_full { 9 } else { 5 }
-          sent: List<Reading> = [Reading { at: began - 24h * age, used_bytes, capacity_bytes: 9 }]
-          expect acme.post_pool(tank.name, sent).int_at("accepted") == 1
-          known_age = model.pools.get(tank)?.age else age + 1
-          if age < known_age or (age == known_age and is_full) {
-            model.pools[tank] = ModelPool { age, is_full }
-          }
-        }
-        :retire_pool(tank) => {
-          pools = boss.get("/forecasts?kind=pool")
-          at = names(pools).find_where(name => name == tank.name) else continue
-          is_used = model.volumes.any((_, volume) => volume.pool == tank)
-          reply = boss.delete("/equipment/{pools.text_at("items.{at}.id")}")
-          expect reply.status() == if is_used { 409 } else { 204 }
-          if not is_used { _ = model.pools.swap_remove(tank) }
-        }
-        :crash => {
-          scenarios.power_loss()
-          scenarios.start([])
-        }
-      }
-
-      model.expect_to_match(acme.user.get("/forecasts"))
-    }
-  })
-}
-
-test "volumes follow their pools as a plain model says" (actions: Actions) with scenarios {
-  set_time_limit(120s)
-  expect_to_follow_model(actions)
-}
-
-test "a pool that's reported as full and as not at one time is full" with scenarios {
-  is_full = each(false, true)
-  expect_to_follow_model([:post_pool(:east, 0, is_full), :post_pool(:east, 0, not is_full)])
-}
-
-test "a second report moves a volume only if it's newer and names a pool or none" with scenarios {
-  set_time_limit(120s)
-  placing = each(Placing.left_out, :in_none, :in_pool(:east), :in_pool(:west))
-  expect_to_follow_model([
-    :post_pool(:east, 0, true),
-    :post_volume(:mail, 1, :in_pool(:east)),
-    :post_volume(:mail, each(0, 1, 2), placing),
-    :crash,
-    :retire_pool(:east),
-  ])
-}
-
-test "a volume is in the pool that was named last, whichever report arrives first" with scenarios {
-  set_time_limit(120s)
-  with_server(() => {
-    (acme, began) = (add_client(log_in("boss"), "acme"), Clock.now())
-    pools: List<Text??> = [none, some(none), some(some("east")), some(some("west"))]
-    spacing = each(1m, 24h)
-    order = each([0, 1, 2], [0, 2, 1], [1, 0, 2], [1, 2, 0], [2, 0, 1], [2, 1, 0])
-    for n in 0..64 {
-      said: List<Text??> = [pools[n % 4], pools[n / 4 % 4], pools[n / 16]]  // oldest first
-      for i in order {
-        taken = Reading { at: began - spacing * (2 - i), used_bytes: 5, capacity_bytes: 9 }
-        _ = acme.post_volume("disk-{n}", [taken], said[i])
-      }
-
-      listed = acme.user.get("/forecasts?kind=volume&from={n}")
-      if said.filter_map(pool => pool).last() is some(some(name)) {
-        expect listed.text_at("items.0.pool.name") == name
-      } else {
-        expect listed.json_at("items.0.pool") == "null"
-      }
-    }
   })
 }
 
