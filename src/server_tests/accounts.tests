@@ -76,3 +76,24 @@ test "only a live key posts readings" with scenarios {
     expect acme.post_volume("mail", reading_now(5)).status() == 401
   })
 }
+
+test "a key outlasts the technician who made it" with scenarios {
+  with_server(() => {
+    boss = log_in("boss")
+    tess_id = boss.post("/technicians", account("tess")).text_at("id")
+    tess = log_in("tess")
+    acme = add_client(tess, "acme")
+    expect boss.delete("/users/{tess_id}").status() == 204
+    expect tess.get("/forecasts").status() == 401
+    expect acme.post_volume("mail", reading_now(5)).int_at("accepted") == 1
+  })
+}
+
+test "logging out ends just that session" with scenarios {
+  with_server(() => {
+    (one, other) = (log_in("boss"), log_in("boss"))
+    expect one.post("/logout", "").status() == 204
+    expect one.get("/forecasts").status() == 401
+    expect other.get("/forecasts").status() == 200
+  })
+}

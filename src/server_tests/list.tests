@@ -106,6 +106,20 @@ test "`surging` is only true or false, though the other filters may be empty" wi
   })
 }
 
+test "of two full disks, the one that's further over its capacity comes first" with scenarios {
+  with_server(() => {
+    acme = add_client(log_in("boss"), "acme")
+    _ = acme.post_volume("at", until_today(0, _ => 1000))
+    _ = acme.post_volume("over", until_today(0, _ => 1200))
+    listed = acme.user.get("/forecasts")
+    expect names(listed) == ["over", "at"]
+    for i in 0..2 {
+      expect listed.text_at("items.{i}.own.status") == "full"
+      expect listed.int_at("items.{i}.days_remaining") == 0
+    }
+  })
+}
+
 test "of those that are due today, the full come first, then surges, and then the rest"
     with scenarios {
   with_server(() => {

@@ -92,6 +92,19 @@ test "a pool's surge limits its volumes, but isn't theirs" with scenarios {
   })
 }
 
+test "a pool and a volume may share a name, and a name's case matters" with scenarios {
+  with_server(() => {
+    acme = add_client(log_in("boss"), "acme")
+    _ = acme.post_pool("tank", until_today(0, _ => 1000))
+    _ = acme.post_volume("tank", until_today(0, _ => 100), some(some("tank")))
+    _ = acme.post_volume("Tank", until_today(0, _ => 100))
+    listed = acme.user.get("/forecasts")
+    expect names(listed) == ["tank", "tank", "Tank"]
+    expect [0, 1, 2].map(i => listed.text_at("items.{i}.kind")) == ["pool", "volume", "volume"]
+    expect [0, 1, 2].map(i => listed.json_at("items.{i}.days_remaining")) == ["0", "0", "null"]
+  })
+}
+
 test "staff retire a pool once its volumes are gone" with scenarios {
   with_server(() => {
     boss = log_in("boss")

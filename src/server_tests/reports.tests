@@ -4,8 +4,15 @@ import tasks
 import time
 import server/scenarios { Reply }
 import ../history { Reading }
+import ../samples { reading_in_gb }
 import ./helpers {
-  add_client, Client, daily_readings, Entry, log_in, names, reading_now, until_today, with_server,
+  add_client, Client, daily_readings, Entry, log_in, midnight, names, reading_now, until_today,
+  with_server,
+}
+
+// Posts one reading as it's written, since a `Reading` is always valid and in UTC.
+fn Client.post_raw(self, fields: Str) -> Reply {
+  @agent.post("/readings", `{"volumes":[{"name":"mail","readings":[{` + fields + `}]}]}`)
 }
 
 test "impossible readings are refused, and those too old to keep are counted" with scenarios {
@@ -16,8 +23,7 @@ test "impossible readings are refused, and those too old to keep are counted" wi
       `"at":"2027-03-01T09:00:00Z","used_bytes":-1,"capacity_bytes":9`,
       `"at":"2027-03-01T09:00:00Z","used_bytes":1,"capacity_bytes":0`,
     ] {
-      body = `{"volumes":[{"name":"mail","readings":[{` + fields + `}]}]}`
-      expect acme.agent.post("/readings", body).status() == 400
+      expect acme.post_raw(fields).status() == 400
     }
 
     expect acme.post_volume("mail", []).status() == 400
@@ -29,6 +35,50 @@ test "impossible readings are refused, and those too old to keep are counted" wi
     for receipt in [acme.post_volume("mail", sent.reversed()), acme.post_volume("web", sent)] {
       expect receipt.int_at("accepted") == 182 and receipt.int_at("too_old") == 18
     }
+  })
+}
+
+test "a report with a reading from the future is refused whole, and an empty one is taken"
+    with scenarios {
+  with_server(() => {
+    acme = add_client(log_in("boss"), "acme")
+    pools: List<Entry> = [Entry { name: "tank", readings: until_today(0, _ => 100) }]
+    volumes: List<Entry> = [
+      Entry { name: "mail", readings: until_today(0, _ => 100) },
+      Entry { name: "web", readings: [reading_in_gb(midnight(2), 100)] },
+    ]
+
+    report = json.object().put("pools", pools).put("volumes", volumes).finish()
+    refusal = acme.agent.post("/readings", report)
+    expect refusal.status() == 400 and refusal.contains("future_reading")
+    expect names(acme.user.get("/forecasts")).is_empty()
+
+    receipt = acme.agent.post("/readings", `{}`)
+    expect receipt.status() == 200 and receipt.body == `{"accepted":0,"ignored":0,"too_old":0}`
+  })
+}
+
+test "a name takes 1 to 255 bytes, and a capacity is under 2^53" with scenarios {
+  with_server(() => {
+    acme = add_client(log_in("boss"), "acme")
+    expect acme.post_volume("n".repeat(255), reading_now(5)).int_at("accepted") == 1
+    for name in ["", "n".repeat(256), "é".repeat(128)] {
+      expect acme.post_volume(name, reading_now(5)).status() == 400
+    }
+
+    fields = `"at":"2027-03-01T09:00:00Z","used_bytes":1,"capacity_bytes":`
+    expect acme.post_raw("{fields}{(1 << 53) - 1}").int_at("accepted") == 1
+    expect acme.post_raw("{fields}{1 << 53}").status() == 400
+  })
+}
+
+test "a reading from another time zone is dated and shown in UTC" with scenarios {
+  with_server(() => {
+    acme = add_client(log_in("boss"), "acme")
+    _ = acme.post_raw(`"at":"2027-01-05T23:30:00-02:00","used_bytes":1,"capacity_bytes":9`)
+    detail = acme.user.get(acme.first_path())
+    expect detail.int_at("days.size") == 1 and detail.text_at("days.0.on") == "2027-01-06"
+    expect detail.text_at("forecast.own.newest.at") == "2027-01-06T01:30:00.000Z"
   })
 }
 

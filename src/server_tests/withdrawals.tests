@@ -1,5 +1,6 @@
 // Withdrawing a day's readings.
 import tasks
+import time
 import server/scenarios { anonymous, Reply, TestClient }
 import ../history { Reading }
 import ../samples { gb, reading_in_gb, runaway }
@@ -159,6 +160,41 @@ test "a past forecast is judged again after a withdrawal, but stays as it was ma
 
     expect withdraw(boss, mail, days_ago(4)) == 204
     expect boss.get(mail).json_at("past_forecasts") == after.json_at("past_forecasts")
+  })
+}
+
+test "a withdrawal can send a disk back to learning, and its past forecast stays" with scenarios {
+  with_server(() => {
+    boss = log_in("boss")
+    acme = add_client(boss, "acme")
+    acme.post_mail(until_today(15, day => 300 + 5 * day))
+    acme.expect_first("growing", 125)
+
+    mail = acme.first_path()
+    expect withdraw(boss, mail, days_ago(15)) == 204
+    acme.expect_first("learning", none)
+    detail = boss.get(mail)
+    expect detail.int_at("past_forecasts.size") == 1
+    expect detail.text_at("past_forecasts.0.predicted_full_on") == "{time.date(midnight(125))}"
+    expect detail.text_at("past_forecasts.0.verdict") == "pending"
+  })
+}
+
+test "a retired volume starts afresh, even from a reading that was withdrawn" with scenarios {
+  with_server(() => {
+    boss = log_in("boss")
+    (acme, sent) = (add_client(boss, "acme"), until_today(30, day => 300 + 5 * day))
+    _ = acme.post_volume("mail", sent, some(some("tank")))
+    retired = acme.first_path()
+    expect withdraw(boss, retired, days_ago(5)) == 204
+    expect boss.delete(retired).status() == 204
+
+    acme.expect_counts([sent[25]], [1, 0, 0])
+    expect acme.first_path() != retired and boss.get(retired).status() == 404
+    detail = boss.get(acme.first_path())
+    expect detail.text_at("forecast.own.status") == "learning"
+    expect detail.int_at("forecast.own.evidence.days_observed") == 1
+    expect detail.json_at("forecast.pool") == "null" and detail.int_at("past_forecasts.size") == 0
   })
 }
 
