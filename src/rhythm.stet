@@ -81,6 +81,25 @@ pub fn find(points: [Point]) -> Rhythm? {
   with_period(try find_period(changes), changes, points)
 }
 
+// Two spikes can make a multiple of the period fit best, so it's looked for again without them.
+pub fn find_despite_spikes(points: [Point]) -> Rhythm? {
+  rough = try find(points)
+  spikes = spike_days(points, rough)
+  if spikes.is_empty() { return rough }
+  find(points.filter(point => not spikes.has(point.day))) else rough
+}
+
+// The days of the spikes that keep no schedule. In a short cycle, they stand out only from its
+// rhythm.
+pub fn spike_days(points: [Point], schedule: Rhythm?) -> List<Int> {
+  rest = schedule?.remove_from(points) else copy points
+  smoothed = outliers.smooth(rest, (schedule?.swing() else 0.0) / 2.0)
+  List
+    .filled_by(rest.size, i => rest[i].raised(-smoothed[i].bytes))
+    .filter(excess => excess.bytes > 0.0)
+    .map(excess => excess.day)
+}
+
 // Tries only the period of a week, so it needs less history than `find` does.
 pub fn weekly(points: [Point]) -> Rhythm? {
   rhythm = try with_period(7, daily_changes(points), points)
