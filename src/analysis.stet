@@ -1,4 +1,5 @@
 // Explains a history of daily peaks as one-time jumps, a cycle and a trend. Capacity plays no part.
+// This file has the order in which the explanations are tried, and what overrules each.
 part analysis_explanations, analysis_trend, analysis_vetoes
 
 import ./cleanups
@@ -31,9 +32,34 @@ pub data Analysis {
   peaks: List<Point>,
 }
 
+// A history with its newest day set apart. That day may not have reached its peak, so all it can do
+// is raise the level.
+data Observed {
+  finished: List<Peak>,
+  newest: Point,
+  ordinary: List<Point>,  // The finished days, apart from those of a quiet week.
+  every_day: List<Point>,
+  top: ByteCount,  // The highest peak of every day.
+}
+
 // Two weeks show a weekly cycle's second cleanup. Until then its climb would look like growth.
 const days_to_learn = 14
 const fewest_days = 5
+
+fn observe(daily_peaks: [Peak]) -> Observed? {
+  if daily_peaks.size <= fewest_days { return none }
+  finished = daily_peaks[..daily_peaks.size - 1]
+  if finished[finished.size - 1].day - finished[0].day < days_to_learn { return none }
+  Observed {
+    finished,
+    newest: as_point(daily_peaks[finished.size]),
+    ordinary: quiet_weeks.leave_out(finished.map(as_point)),
+    every_day: daily_peaks.map(as_point),
+    top: daily_peaks.max_by(peak => peak.bytes)?.bytes else panic("there are peaks"),
+  }
+}
+
+fn as_point(peak: Peak) -> Point { Point { day: peak.day, bytes: F64(peak.bytes) } }
 
 // Returns none if there's too little history.
 pub fn analyze(daily_peaks: [Peak]) -> Analysis? {
@@ -59,134 +85,77 @@ pub fn analyze(daily_peaks: [Peak]) -> Analysis? {
 
   claim if result is some(found) { found.level.day == daily_peaks[daily_peaks.size - 1].day }
 
-  if daily_peaks.size <= fewest_days { return none }
+  seen = try observe(daily_peaks)
 
-  // The newest day may not have reached its peak, so all it can do is raise the level.
-  finished = daily_peaks[..daily_peaks.size - 1]
-  if finished[finished.size - 1].day - finished[0].day < days_to_learn { return none }
+  // Rule 3 comes first. Usage that has come back to exactly its highest level isn't growing.
+  proof level_peaks.repeating_is_level(seen.finished)
+  returns = level_peaks.find_returns(seen.finished, 0)
+  found = if returns.is_empty() { explain(seen) } else { explain_as_level(seen, returns) }
 
-  proof level_peaks.repeating_is_level(finished)
-  ordinary = quiet_weeks.leave_out(finished.map(as_point))
-  found = explain(daily_peaks, ordinary)
-  top = daily_peaks.max_by(peak => peak.bytes)?.bytes else panic("there are peaks")
+  // It also has the last word, whichever explanation was taken. A history that repeats isn't
+  // growth.
   if found.growth is some(growth) {
-    period = period_without_growth(ordinary, growth.rate, found.peaks) else return found
-    return repeating_cycle(daily_peaks, period, top)
+    period = period_without_growth(seen.ordinary, growth.rate, found.peaks) else return found
+    return repeating_cycle(seen, period)
   }
 
-  // A cycle's own steep days can pass for a jump, which would lift its peaks to a height that they
-  // have never had. But nothing was one-time if it also happened a cycle earlier or later.
-  if found.jumps.is_empty() and found.level.bytes <= F64(top) { return found }
-  tolerance = noise_beside(found.jumps, finished)
-  by_count =
-    level_peaks.find_period(finished, tolerance).map(count => finished[count].day - finished[0].day)
-  period = (by_count else period_despite_gaps(finished, tolerance, found.jumps))
-    else return without_false_rises(found, finished, top)
-  repeating_cycle(daily_peaks, period, top)
+  // Nor has it had a jump, or peaks that are higher than usage has been.
+  if found.jumps.is_empty() and found.level.bytes <= F64(seen.top) { return found }
+  period =
+    period_without_jumps(seen.finished, found.jumps) else return without_false_rises(found, seen)
+  repeating_cycle(seen, period)
 }
 
-// `ordinary` has the finished days, apart from those of a quiet week.
-fn explain(daily_peaks: [Peak], ordinary: [Point]) -> Analysis {
-  require daily_peaks.size > fewest_days
-  claim result.level.day == daily_peaks[daily_peaks.size - 1].day
-  claim if result.growth is not none {
-    not level_peaks.has_level_cycle(daily_peaks[..daily_peaks.size - 1])
-  }
+// Takes the first explanation that stands. The first three each say why usage may be near an old
+// peak, so coming near one doesn't overrule their growth, as it does the fourth's.
+fn explain(seen: Observed) -> Analysis {
+  claim result.level.day == seen.newest.day
 
-  points = daily_peaks.map(as_point)
-  (finished, newest) = (daily_peaks[..points.size - 1], points[points.size - 1])
-
-  // Purges, a stopped cleanup and a fitted cycle each explain why usage may be near an old
-  // peak, so their growth stands unless it has come back to exactly its highest level.
-  has_returned = not level_peaks.find_returns(finished, 0).is_empty()
-  falls = purges.judge(ordinary, newest)
-  if falls is some(:over(separated)) and not has_returned {
-    context = trend.Context { jump_days: separated.jumps.map(jump => jump.by_day) }
-    purged = fit_trend(without_cycle(separated), context, ordinary, newest)
-    if purged.growth is not none { return purged }
-  }
-
-  may_be_level = has_returned or falls is some(:level(_))
-  if not may_be_level and stopped_cleanup.find_overflow(ordinary) is some(overflow) {
-    parts = Parts { ..without_rhythm(overflow.points), cycle_rate: overflow.usual_rate }
-    overflowing = estimate(parts, ordinary, newest)
-    if overflowing.growth is not none { return overflowing }
-  }
-
-  if fit_cycle(ordinary) is some(parts) {
-    fitted = estimate(parts, ordinary, newest)
-
-    // Such a fit may show that the peaks differ only by a jump or by the months' lengths.
-    if fitted.growth is none and not parts.has_level_peaks() {
-      return allow_for_uneven_peaks(fitted, daily_peaks)
-    }
-
-    if fitted.growth is none or not has_returned { return fitted }
-  }
-
-  allow_for_uneven_peaks(explain_by_parts(daily_peaks, ordinary, falls), daily_peaks)
-}
-
-// For usage that no one fit explains. Its growth stands unless its peaks look level.
-fn explain_by_parts(daily_peaks: [Peak], ordinary: [Point], falls: purges.Verdict?) -> Analysis {
-  require daily_peaks.size > fewest_days
-  claim result.level.day == daily_peaks[daily_peaks.size - 1].day
-  claim if result.growth is not none {
-    not level_peaks.has_level_cycle(daily_peaks[..daily_peaks.size - 1])
-  }
-
-  points = daily_peaks.map(as_point)
-  (finished, newest) = (daily_peaks[..points.size - 1], points[points.size - 1])
-  has_quiet_week = ordinary.size < finished.size
-  estimated = estimate(take_apart(ordinary, has_quiet_week), ordinary, newest)
-  growth = estimated.growth else return estimated
-  climb = growth.rate * F64(newest.day - estimated.peaks[0].day)
-
-  // A spike is no peak for usage to come back to.
-  spikes = rhythm.spike_days(ordinary, rhythm.find(ordinary))
-  usual = finished.filter(peak => not spikes.has(peak.day))
-  returns = near_returns(usual, climb, estimated.jumps) else level_peaks.find_returns(finished, 0)
-  if not returns.is_empty() { return returning_cycle(points, returns) }
-  if falls is some(:level(peaks)) {
-    return level_cycle(points, peaks[peaks.size - 1].day - peaks[peaks.size - 2].day, peaks)
-  }
-
-  swing = estimated.cycle?.swing else return estimated
-  wavering = wavering_returns(usual, swing, climb)
-  if wavering.is_empty() { estimated } else { returning_cycle(points, wavering) }
-}
-
-// Uneven peaks can pass for level ones, for jumps or for a longer cycle. Troughs that climb
-// steadily overrule all of those.
-fn allow_for_uneven_peaks(found: Analysis, daily_peaks: [Peak]) -> Analysis {
-  finished = daily_peaks[..daily_peaks.size - 1]
-  if found.is_plain_growth() or not level_peaks.find_returns(finished, 0).is_empty() {
+  // 1. Growth between purges, once the next is overdue.
+  falls = purges.judge(seen.ordinary, seen.newest)
+  if falls is some(:over(purged)) and growth_between_purges(seen, purged) is some(found) {
     return found
   }
 
-  (points, newest) = (finished.map(as_point), as_point(daily_peaks[finished.size]))
-  uneven = uneven_cycle.find(points) else return found
+  // 2. Growth since a cleanup stopped, unless the last falls have level peaks.
+  if falls is not some(:level(_)) and growth_since_cleanup(seen) is some(found) { return found }
 
-  // The troughs say nothing of a jump that has come since the last of them.
-  recent = found.jumps.filter(jump => jump.after_day >= uneven.last_trough_day)
-  if found.growth is some(growth) {
-    agrees = found.cycle?.period == uneven.period
-      and recent.size == found.jumps.size
-      and growth.rate >= uneven.line.rate
-    if agrees or not uneven.only_uneven { return found }
+  // 3. One regular cycle that fits every day. If its peaks aren't growing, but aren't plainly level
+  // either, rising troughs overrule it.
+  if fit_cycle(seen.ordinary) is some(parts) {
+    fitted = estimate(parts, seen)
+    if fitted.growth is not none or parts.has_level_peaks() { return fitted }
+    return growth_of_uneven_peaks(seen, fitted) else fitted
   }
 
-  cycle = Cycle { period: uneven.period, swing: uneven.swing }
-  parts = Parts { days: uneven.days, jumps: recent, cycle, peaks: uneven.peaks }
-  line = trend.Line { ..uneven.line, end: uneven.line.end.raised(recent.sum(jump => jump.bytes)) }
-  along(line, line.rate, parts, points, newest)
+  // 4. Any cycle, jumps and trend, found one after another. Three vetoes overrule its growth, and
+  // rising troughs overrule either outcome.
+  pieced = estimate(take_apart(seen), seen)
+  found = if ApparentGrowth.of(pieced, seen) is some(growth) {
+    near_returns(seen, growth)
+      else level_between_falls(seen, falls)
+      else wavering_returns(seen, growth)
+      else pieced
+  } else {
+    pieced
+  }
+
+  growth_of_uneven_peaks(seen, found) else found
 }
 
-// It has no jump, and no cycle or else even peaks, so there's nothing for its troughs to settle.
-fn Analysis.is_plain_growth(self) -> Bool {
-  if @growth is none or not @jumps.is_empty() { return false }
-  swing = @cycle?.swing else return true
-  @peaks.size > 4 and trend.fit(@peaks).scatter <= swing / 200.0
-}
+// The same for usage that has made these `returns` to exactly its highest level. Only explanations
+// 3 and 4 can stand, and only if they find no growth.
+fn explain_as_level(seen: Observed, returns: [level_peaks.Return]) -> Analysis {
+  claim result.level.day == seen.newest.day
+  claim result.growth is none
 
-fn as_point(peak: Peak) -> Point { Point { day: peak.day, bytes: F64(peak.bytes) } }
+  if fit_cycle(seen.ordinary) is some(parts) {
+    fitted = estimate(parts, seen)
+    if fitted.growth is none { return fitted }
+  }
+
+  // Near returns may show more of the cycle's peaks than the exact ones do.
+  pieced = estimate(take_apart(seen), seen)
+  growth = ApparentGrowth.of(pieced, seen) else return pieced
+  near_returns(seen, growth) else returning_cycle(seen, returns)
+}

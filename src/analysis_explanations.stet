@@ -1,6 +1,20 @@
 // The ways to explain a history. src/analysis.stet has the order in which they're tried.
 part of analysis
 
+fn growth_between_purges(seen: Observed, purged: jumps.Separated) -> Analysis? {
+  context = trend.Context { jump_days: purged.jumps.map(jump => jump.by_day) }
+  found = fit_trend(without_cycle(purged), context, seen)
+  if found.growth is none { none } else { found }
+}
+
+fn growth_since_cleanup(seen: Observed) -> Analysis? {
+  overflow = try stopped_cleanup.find_overflow(seen.ordinary)
+  parts = Parts { ..without_rhythm(overflow.points), cycle_rate: overflow.usual_rate }
+  found = estimate(parts, seen)
+  if found.growth is none { none } else { found }
+}
+
+// Such a fit may show that the peaks differ only by a jump or by the months' lengths.
 fn fit_cycle(points: [Point]) -> Parts? {
   if shifted_cycle.find(points) is some(shifted) { return parts_of(shifted) }
 
@@ -36,10 +50,13 @@ fn without_cycle(separated: jumps.Separated) -> Parts {
   Parts { days: separated.points, jumps: separated.jumps, cycle: none, peaks: separated.points }
 }
 
-fn take_apart(points: [Point], has_quiet_week: Bool) -> Parts {
+// For usage that no fit with a jump or by the calendar explains.
+fn take_apart(seen: Observed) -> Parts {
+  points = seen.ordinary
   if shifted_cycle.find_climbing(points) is some(climbing) { return parts_of(climbing) }
 
   // A quiet week shows that there's a weekly rhythm, but may leave too few days to find it in.
+  has_quiet_week = points.size < seen.finished.size
   schedule = (rhythm.find_despite_spikes(points)
       else if has_quiet_week { rhythm.weekly(points) } else { none })
     else return without_rhythm(points)
@@ -53,4 +70,33 @@ fn take_apart(points: [Point], has_quiet_week: Bool) -> Parts {
 
   days = schedule.add_to(rest.points)
   Parts { days, jumps: rest.jumps, cycle, peaks: schedule.peaks(days) }
+}
+
+// Uneven peaks can pass for level ones, for jumps or for a longer cycle. Troughs that climb
+// steadily overrule all of those. Returns none if they leave what was `found` as it is.
+fn growth_of_uneven_peaks(seen: Observed, found: Analysis) -> Analysis? {
+  if found.is_plain_growth() { return none }
+  points = seen.finished.map(as_point)
+  uneven = try uneven_cycle.find(points)
+
+  // The troughs say nothing of a jump that has come since the last of them.
+  recent = found.jumps.filter(jump => jump.after_day >= uneven.last_trough_day)
+  if found.growth is some(growth) {
+    agrees = found.cycle?.period == uneven.period
+      and recent.size == found.jumps.size
+      and growth.rate >= uneven.line.rate
+    if agrees or not uneven.only_uneven { return none }
+  }
+
+  cycle = Cycle { period: uneven.period, swing: uneven.swing }
+  parts = Parts { days: uneven.days, jumps: recent, cycle, peaks: uneven.peaks }
+  line = trend.Line { ..uneven.line, end: uneven.line.end.raised(recent.sum(jump => jump.bytes)) }
+  along(line, line.rate, parts, points, seen.newest)
+}
+
+// It has no jump, and no cycle or else even peaks, so there's nothing for its troughs to settle.
+fn Analysis.is_plain_growth(self) -> Bool {
+  if @growth is none or not @jumps.is_empty() { return false }
+  swing = @cycle?.swing else return true
+  @peaks.size > 4 and trend.fit(@peaks).scatter <= swing / 200.0
 }

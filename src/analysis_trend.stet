@@ -15,7 +15,7 @@ fn Parts.has_level_peaks(self) -> Bool {
   @cycle is some(cycle) and uneven_cycle.are_level(@peaks, cycle.swing)
 }
 
-fn estimate(take parts: Parts, finished: [Point], newest: Point) -> Analysis {
+fn estimate(take parts: Parts, seen: Observed) -> Analysis {
   parts.follow_cleanups()
 
   // A jump that looked like one of the cycle's own moves shows up as a step between its peaks.
@@ -37,13 +37,13 @@ fn estimate(take parts: Parts, finished: [Point], newest: Point) -> Analysis {
 
   parts.jumps = jumps.combine(parts.jumps, among_peaks.jumps, smallest)
   parts.peaks = among_peaks.points
-  fit_trend(parts, context, finished, newest)
+  fit_trend(parts, context, seen)
 }
 
-fn fit_trend(parts: Parts, context: trend.Context, finished: [Point], newest: Point) -> Analysis {
+fn fit_trend(parts: Parts, context: trend.Context, seen: Observed) -> Analysis {
   line = trend.current_line(parts.peaks, context)
   rate = if line.rules_out(0.0, context) { line.rate } else { 0.0 }
-  along(line, rate, parts, finished, newest)
+  along(line, rate, parts, seen.ordinary, seen.newest)
 }
 
 fn along(line: trend.Line, rate: F64, parts: Parts, finished: [Point], newest: Point) -> Analysis {

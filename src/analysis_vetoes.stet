@@ -2,30 +2,51 @@
 // src/analysis.stet says which explanations each one overrules.
 part of analysis
 
-// The peaks haven't grown by `climb` if usage has twice come back to within a tenth of `climb` of
-// its highest. Coming near it after a purge shows no such thing, since the peaks had to grow to get
+// Growth that may be a level cycle's. `climb` is how far it has taken the peaks, and `days` are the
+// finished ones without their spikes, since a spike is no peak for usage to come back to.
+data ApparentGrowth { climb: F64, swing: F64?, jumps: List<Jump>, days: List<Peak> }
+
+fn ApparentGrowth.of(found: Analysis, seen: Observed) -> ApparentGrowth? {
+  rate = try found.growth?.rate
+  spikes = rhythm.spike_days(seen.ordinary, rhythm.find(seen.ordinary))
+  ApparentGrowth {
+    climb: rate * F64(seen.newest.day - found.peaks[0].day),
+    swing: found.cycle?.swing,
+    jumps: found.jumps,
+    days: seen.finished.filter(peak => not spikes.has(peak.day)),
+  }
+}
+
+// The peaks haven't grown if usage has twice come back to within a tenth of the climb of its
+// highest. Coming near it after a purge shows no such thing, since the peaks had to grow to get
 // there.
-fn near_returns(days: [Peak], climb: F64, known_jumps: [Jump]) -> List<level_peaks.Return>? {
-  near = level_peaks.find_returns(days, series.rounded(climb / 10.0))
+fn near_returns(seen: Observed, growth: ApparentGrowth) -> Analysis? {
+  near = level_peaks.find_returns(growth.days, series.rounded(growth.climb / 10.0))
   if near.size < 2 { return none }
 
   (first_day, last_day) = (near[0].from.day, near[near.size - 1].to.day)
-  between = known_jumps.filter(jump => first_day < jump.by_day and jump.after_day < last_day)
+  between = growth.jumps.filter(jump => first_day < jump.by_day and jump.after_day < last_day)
   purged = -between.sum(jump => jump.bytes)
-  if purged > climb / 10.0 { none } else { near }
+  if purged > growth.climb / 10.0 { none } else { returning_cycle(seen, near) }
+}
+
+// The last few falls have level peaks, which usage hasn't passed.
+fn level_between_falls(seen: Observed, falls: purges.Verdict?) -> Analysis? {
+  some(:level(peaks)) = falls else return none
+  level_cycle(seen, peaks[peaks.size - 1].day - peaks[peaks.size - 2].day, peaks)
 }
 
 // When a threshold sets a cleanup off, its peaks differ by when they happen to be read. So peaks
 // are level if all are within a fiftieth of the swing, unless the last third of them are all above
-// the first third, and `climb` is about as small as that rise.
-fn wavering_returns(days: [Peak], swing: F64, climb: F64) -> List<level_peaks.Return> {
-  band = swing / 50.0
+// the first third, and the climb is about as small as that rise.
+fn wavering_returns(seen: Observed, growth: ApparentGrowth) -> Analysis? {
+  (days, band) = (growth.days[..], (try growth.swing) / 50.0)
   returns = level_peaks.find_returns(days, series.rounded(band))
-  if returns.size < 4 { return [] }
+  if returns.size < 4 { return none }
 
   // A long wait for one of them may be growth after a purge.
   waits = returns.map(back => back.to.day - back.from.day).sorted()
-  if waits[waits.size - 1] > 3 * waits[waits.size / 2] { return [] }
+  if waits[waits.size - 1] > 3 * waits[waits.size / 2] { return none }
 
   heights = series.map_pairs(returns, (back, next) => {
     series.highest(days.filter(peak => back.to.day <= peak.day < next.to.day).map(as_point))
@@ -33,21 +54,20 @@ fn wavering_returns(days: [Peak], swing: F64, climb: F64) -> List<level_peaks.Re
 
   third = heights.size / 3
   has_risen = heights.last_items(third).all(late => heights[..third].all(early => late > early))
-  if has_risen and climb <= 2.0 * band { [] } else { returns }
+  if has_risen and growth.climb <= 2.0 * band { none } else { returning_cycle(seen, returns) }
 }
 
-fn returning_cycle(points: [Point], returns: [level_peaks.Return]) -> Analysis {
+fn returning_cycle(seen: Observed, returns: [level_peaks.Return]) -> Analysis {
   latest = returns[returns.size - 1]
   peaks = [as_point(returns[0].from)] + returns.map(each_return => as_point(each_return.to))
-  level_cycle(points, latest.to.day - latest.from.day, peaks)
+  level_cycle(seen, latest.to.day - latest.from.day, peaks)
 }
 
-fn level_cycle(points: [Point], period: Int, peaks: [Point]) -> Analysis {
-  top = series.highest(points)
+fn level_cycle(seen: Observed, period: Int, peaks: [Point]) -> Analysis {
   Analysis {
-    level: Point { day: points[points.size - 1].day, bytes: top },
+    level: Point { day: seen.newest.day, bytes: F64(seen.top) },
     growth: none,
-    cycle: Cycle { period, swing: top - series.lowest(points) },
+    cycle: Cycle { period, swing: F64(seen.top) - series.lowest(seen.every_day) },
     jumps: [],
     peaks,
   }
@@ -68,6 +88,17 @@ fn period_without_growth(points: [Point], rate: F64, fitted: [Point]) -> Int? {
   }
 
   none
+}
+
+// A cycle's own steep days can pass for a jump, which would lift its peaks to a height that they
+// have never had. But nothing was one-time if it also happened a cycle earlier or later.
+fn period_without_jumps(days: [Peak], suspects: [Jump]) -> Int? {
+  tolerance = noise_beside(suspects, days)
+  if level_peaks.find_period(days, tolerance) is some(count) {
+    return days[count].day - days[0].day
+  }
+
+  period_despite_gaps(days, tolerance, suspects)
 }
 
 // How far two cycles may differ, and still show that none of these jumps happened. It's well under
@@ -102,32 +133,27 @@ fn is_seen_again(jump: Jump, usage: Map<Int, ByteCount>, period: Int) -> Bool {
   )
 }
 
-fn repeating_cycle(days: [Peak], period: Int, top: ByteCount) -> Analysis {
-  points = days.map(as_point)
-  (first_day, today) = (days[0].day, days[days.size - 1].day)
-  end = first_day + (today - first_day) / period * period
-  finished = points.filter(point => point.day < end)
-  Analysis {
-    level: Point { day: today, bytes: F64(top) },
-    growth: none,
-    cycle: Cycle { period, swing: F64(top) - series.lowest(points) },
-    jumps: [],
-    peaks: finished
-      .group_by(point => (point.day - first_day) / period)
-      .map((_, cycle) => cycle.max_by(point => point.bytes) else panic("a group has days")),
-  }
+fn repeating_cycle(seen: Observed, period: Int) -> Analysis {
+  first_day = seen.finished[0].day
+  end = first_day + (seen.newest.day - first_day) / period * period
+  peaks = seen.every_day
+    .filter(point => point.day < end)
+    .group_by(point => (point.day - first_day) / period)
+    .map((_, cycle) => cycle.max_by(point => point.bytes) else panic("a group has days"))
+  level_cycle(seen, period, peaks)
 }
 
 // A cycle that's early or late makes a usual move on an unusual day, which is no jump either. And
-// peaks that aren't growing can be above `top` only by a jump that's too recent to have shown in
-// them.
-fn without_false_rises(found: Analysis, days: [Peak], top: ByteCount) -> Analysis {
-  period = found.cycle?.period else 1
-  one_time =
-    found.jumps.filter(jump => found.cycle is none or not is_usual_move(jump, days, period))
+// peaks that aren't growing can be higher than usage has been only by a jump that's too recent to
+// have shown in them.
+fn without_false_rises(found: Analysis, seen: Observed) -> Analysis {
+  (period, top) = (found.cycle?.period else 1, F64(seen.top))
+  one_time = found.jumps.filter(
+    jump => found.cycle is none or not is_usual_move(jump, seen.finished, period)
+  )
   recent = one_time.filter(jump => found.peaks.all(peak => peak.day < jump.by_day))
   rise = recent.sum(jump => jump.bytes)
-  ceiling = if recent.is_empty() { F64(top) } else { F64(top) + max(rise, 0.0) }
+  ceiling = if recent.is_empty() { top } else { top + max(rise, 0.0) }
   Analysis {
     ..found,
     level: found.level.at_most(ceiling),
