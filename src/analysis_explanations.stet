@@ -43,7 +43,7 @@ fn parts_of(regular: shifted_cycle.Found) -> Parts {
 const among_days = jumps.Options { recurring_rises: 2 }
 
 fn without_rhythm(points: [Point]) -> Parts {
-  without_cycle(jumps.separate(outliers.smooth(points), among_days))
+  without_cycle(jumps.separate(outliers.smooth(points).points, among_days))
 }
 
 fn without_cycle(separated: jumps.Separated) -> Parts {
@@ -64,7 +64,7 @@ fn take_apart(seen: Observed) -> Parts {
 
   cycle = Cycle { period: schedule.period(), swing: schedule.swing() }
   rest = jumps.separate(
-    outliers.smooth(schedule.remove_from(points), cycle.swing / 2.0),
+    outliers.smooth(schedule.remove_from(points), cycle.swing / 2.0).points,
     jumps.Options { ..among_days, smallest: cycle.swing / 10.0 },
   )
 

@@ -21,11 +21,7 @@ pub fn find(points: [Point]) -> Found? {
   cycles = (points[points.size - 1].day - points[0].day) / period
   if cycles < 2 { return none }
   course: Course = if cycles < 4 { :level } else { :straight }
-  if explain(points, course) is some(found) { return found }
-
-  // A stray can mislead the search. Smoothing comes second because it can erase a cycle of dips.
-  smoothed = outliers.smooth(points)
-  if smoothed == points { none } else { explain(smoothed, course) }
+  outliers.search_past_strays(points, days => explain(days, course))
 }
 
 fn explain(points: [Point], course: Course) -> Found? {
@@ -62,18 +58,22 @@ fn confirm(points: [Point], model: Model) -> Found? {
 
 // If `rest` is only noise within `tolerance` and a few strays, returns it without the strays.
 fn as_noise(rest: [Point], schedule: Schedule, tolerance: F64) -> List<Point>? {
-  noise = outliers.smooth(rest, tolerance)
-  if noise.any(point => point.bytes.abs() > tolerance) { return none }
+  smoothed = outliers.smooth(rest, tolerance)
+  noise = smoothed.points
+  if smoothed.has_too_many_strays() or noise.any(point => point.bytes.abs() > tolerance) {
+    return none
+  }
+
   if not jumps.separate(noise, jumps.Options { smallest: tolerance }).jumps.is_empty() {
     return none
   }
 
-  // Unless a phase's usual days outnumber its strays two to one, its line may follow the strays.
-  strays = rest.filter(point => not noise.has(point))
-  if strays.size > outliers.most_strays { return none }
-  for stray in strays {
-    alike = rest.filter(point => schedule.is_same_phase(point.day, stray.day))
-    if 3 * alike.count(point => strays.has(point)) > alike.size { return none }
+  // Some phases are seen in only a few months. Unless a phase's usual days outnumber its strays two
+  // to one, its line may follow the strays.
+  for stray in smoothed.strays {
+    alike = rest.count(point => schedule.is_same_phase(point.day, stray.day))
+    strays = smoothed.strays.count(other => schedule.is_same_phase(other.day, stray.day))
+    if 3 * strays > alike { return none }
   }
 
   noise
@@ -150,7 +150,8 @@ fn Model.swing(self) -> F64 {
 }
 
 // Each month's peak, if that day has readings. A month that has lost the highest phase peaks up to
-// three days from where it would have been.
+// three days from where it would have been. These are raised to a 31-day month's, so unlike
+// `series.peak_around`'s they come from the model.
 fn Model.peaks(self, noise: [Point]) -> List<Point> {
   (peak_phase, top) = @lines.map((phase, line) => (phase, line)).max_by(((_, line)) => line.bytes)
     else panic("there are lines")

@@ -11,9 +11,17 @@ pub const most_strays = 3
 // A point that's `height` above the median of those around it, or below if that's negative.
 data Blip { at: Int, day: Int, height: F64 }
 
+// The `strays` are the points that were moved, each with how far it was above its new place.
+pub data Smoothed { points: List<Point>, strays: List<Point> = [] }
+
+pub fn Smoothed.has_too_many_strays(self) -> Bool { @strays.size > most_strays }
+
+// The strays that were too high, and not too low.
+pub fn Smoothed.spikes(self) -> List<Point> { @strays.filter(stray => stray.bytes > 0.0) }
+
 // Puts each stray on the line between its neighbors. A stray is further than `smallest` from them.
-pub fn smooth(points: [Point], smallest: F64 = 0.0) -> List<Point> {
-  var smoothed = copy points
+pub fn smooth(points: [Point], smallest: F64 = 0.0) -> Smoothed {
+  var smoothed = Smoothed { points }
   if points.size < 3 { return smoothed }
 
   usual_step = series.median(series.map_pairs(points, (a, b) => (b.bytes - a.bytes).abs()))
@@ -30,11 +38,21 @@ pub fn smooth(points: [Point], smallest: F64 = 0.0) -> List<Point> {
 
     // If usage didn't come back to where it was, this is a jump next to a cleanup.
     if (after.bytes - before.bytes).abs() > blip.height.abs() / 4.0 { continue }
-    smoothed[blip.at].bytes =
-      before.bytes + series.slope(before, after) * F64(blip.day - before.day)
+    on_line = before.bytes + series.slope(before, after) * F64(blip.day - before.day)
+    stray = points[blip.at].raised(-on_line)
+    if stray.bytes != 0.0 { smoothed.strays.push(stray) }
+    smoothed.points[blip.at].bytes = on_line
   }
 
   smoothed
+}
+
+// Strays can hide a cycle, so if `search` finds nothing, it's tried again without them. Smoothing
+// comes second because it can erase a cycle of spikes or dips.
+pub fn search_past_strays<T: Owned>(points: [Point], search: fn([Point]) -> T?) -> T? {
+  if search(points) is some(found) { return found }
+  smoothed = smooth(points)
+  if smoothed.strays.is_empty() { none } else { search(smoothed.points) }
 }
 
 fn blip_at(points: [Point], at: Int) -> Blip {

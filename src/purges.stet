@@ -14,12 +14,14 @@ pub type Verdict = level(List<Point>) | over(Separated)
 
 // Returns none for any other usage, and while it's too soon to tell.
 pub fn judge(finished: [Point], newest: Point) -> Verdict? {
-  points = outliers.smooth(finished)
+  smoothed = outliers.smooth(finished)
+  if smoothed.has_too_many_strays() { return none }
+
+  points = smoothed.points
   purged = try jumps.separate_falls(points)
   falls = purged.jumps
   spans = series.map_pairs(falls, (a, b) => b.by_day - a.after_day)
   if spans.all(days => days <= fewest_days_apart) { return none }
-  if finished.count(point => not points.has(point)) > outliers.most_strays { return none }
 
   // Earlier peaks may be from before a purge that moved the whole cycle.
   latest = falls.last_items(3)

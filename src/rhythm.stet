@@ -34,13 +34,13 @@ pub fn Rhythm.add_to(self, points: [Point]) -> List<Point> {
 }
 
 // The highest usage around each day on which a peak was due. A cycle is left out if that day has no
-// readings, since the days around it would understate the peak.
+// readings, since the days around it would understate the peak. The trend is fitted afterward, so
+// unlike a fitted cycle's peaks, these don't allow for it.
 pub fn Rhythm.peaks(self, points: [Point]) -> List<Point> {
   (period, phase) = (@period(), @peak_phase())
-  points.filter(point => point.day.floor_mod(period) == phase).map(due => {
-    around = points.filter(point => -period < 2 * (point.day - due.day) <= period)
-    Point { day: due.day, bytes: series.highest(around) }
-  })
+  points
+    .filter(point => point.day.floor_mod(period) == phase)
+    .map(due => series.peak_around(points, due.day, period))
 }
 
 // Where usage would be on `day`, if it kept to the rhythm after `from`.
@@ -90,14 +90,10 @@ pub fn find_despite_spikes(points: [Point]) -> Rhythm? {
 }
 
 // The days of the spikes that keep no schedule. In a short cycle, they stand out only from its
-// rhythm.
+// rhythm. There's no limit to how many, since they aren't a test of whether a cycle fits.
 pub fn spike_days(points: [Point], schedule: Rhythm?) -> List<Int> {
   rest = schedule?.remove_from(points) else copy points
-  smoothed = outliers.smooth(rest, (schedule?.swing() else 0.0) / 2.0)
-  List
-    .filled_by(rest.size, i => rest[i].raised(-smoothed[i].bytes))
-    .filter(excess => excess.bytes > 0.0)
-    .map(excess => excess.day)
+  outliers.smooth(rest, (schedule?.swing() else 0.0) / 2.0).spikes().map(spike => spike.day)
 }
 
 // Tries only the period of a week, so it needs less history than `find` does.

@@ -20,6 +20,14 @@ pub fn lowest(points: [Point]) -> F64 {
   points.min_by(point => point.bytes)?.bytes else panic("there are no points")
 }
 
+// The highest usage within half a `period` of the day on which a peak was `due`, allowing for a
+// trend of `rate`.
+pub fn peak_around(points: [Point], due: Int, period: Int, rate: F64 = 0.0) -> Point {
+  var around = points.filter(point => -period < 2 * (point.day - due) <= period)
+  for edit point in around { point.bytes += rate * F64(due - point.day) }
+  Point { day: due, bytes: highest(around) }
+}
+
 // A change of under a thousandth of the usage is never taken for a jump, a cycle or a trend.
 pub fn negligible_change(points: [Point]) -> F64 { max(highest(points), -lowest(points)) / 1000.0 }
 

@@ -91,9 +91,10 @@ fn step_between(before: [Point], after: [Point]) -> F64? {
 fn as_one_jump(rest: [Point], bytes: F64, tolerance: F64) -> (Jump, List<Point>)? {
   require bytes.abs() > 2.0 * tolerance  // So no point could be on either side.
 
-  points = outliers.smooth(rest, tolerance)
-  if rest.count(point => not points.has(point)) > outliers.most_strays { return none }
+  smoothed = outliers.smooth(rest, tolerance)
+  if smoothed.has_too_many_strays() { return none }
 
+  points = smoothed.points
   after = (try points.find_where(point => (point.bytes + bytes).abs() > tolerance)) - 1
   by = (try points.find_last_where(point => point.bytes.abs() > tolerance)) + 1
   jump = Jump { after_day: try points.get(after)?.day, by_day: try points.get(by)?.day, bytes }
@@ -136,13 +137,9 @@ fn Model.is_cycle(self, points: [Point]) -> Bool {
     and series.falls(points.map(point => Point { ..point, bytes: @bytes_on(point.day) }), @swing)
 }
 
-// The highest usage around each day on which a peak was due, allowing for the trend.
+// The highest usage around each day on which a peak was due, allowing for its line's trend.
 fn Model.peaks(self, days: [Point]) -> List<Point> {
-  period = @period.fewest_days()
-  days.filter(point => @period.phase(point.day) == @peak_phase).map(due => {
-    rate = @line_for(due.day).rate
-    around = days.filter(point => -period < 2 * (point.day - due.day) <= period)
-    as_if_due = around.map(point => point.raised(rate * F64(due.day - point.day)))
-    Point { day: due.day, bytes: series.highest(as_if_due) }
-  })
+  days
+    .filter(point => @period.phase(point.day) == @peak_phase)
+    .map(due => series.peak_around(days, due.day, @period.fewest_days(), @line_for(due.day).rate))
 }

@@ -21,14 +21,7 @@ pub data Found {
 }
 
 // Returns none unless the troughs climb steadily, and the peaks' trend is at least half as fast.
-pub fn find(points: [Point]) -> Found? {
-  if search(points) is some(found) { return found }
-
-  // Strays can hide the period. Smoothing comes second because it can erase a cycle of spikes or
-  // dips.
-  smoothed = outliers.smooth(points)
-  if smoothed == points { none } else { search(smoothed) }
-}
+pub fn find(points: [Point]) -> Found? { outliers.search_past_strays(points, search) }
 
 fn search(points: [Point]) -> Found? {
   // Most disks' troughs plainly haven't climbed.
@@ -94,12 +87,17 @@ fn usual_heights(heights: [Point], period: Period) -> List<Point> {
     .sorted_by(point => point.day)
 }
 
-// `rest` is how far each point is from what's usual. If many stand out, the cycle has only drifted.
+// `rest` is how far each point is from what's usual. Uneven turns fit only roughly, so many strays
+// don't rule the cycle out, as they do a closer fit: it has only drifted. Dips stay, since they
+// can't pass for peaks.
 fn without_spikes(points: [Point], rest: [Point], swing: F64) -> List<Point> {
-  noise = outliers.smooth(rest, swing)
-  excesses = List.filled_by(rest.size, i => rest[i].bytes - noise[i].bytes)
-  if excesses.count(excess => excess != 0.0) > outliers.most_strays { return copy points }
-  List.filled_by(points.size, i => points[i].raised(-max(excesses[i], 0.0)))
+  smoothed = outliers.smooth(rest, swing)
+  if smoothed.has_too_many_strays() { return copy points }
+  spikes = smoothed.spikes()
+  points.map(point => {
+    spike = spikes.first_where(stray => stray.day == point.day) else return point
+    point.raised(-spike.bytes)
+  })
 }
 
 // Rule 3. Peaks at a threshold drift by up to a fiftieth of the swing. And those that have stopped
@@ -127,7 +125,7 @@ fn find_troughs(points: [Point], period: Period) -> Troughs? {
 // They keep to one rising line, with no jump, and haven't stopped.
 fn Troughs.climb_steadily(self, swing: F64) -> Bool {
   context = trend.Context { swing }
-  (climb, troughs) = (@line.climb(), outliers.smooth(@points))
+  (climb, troughs) = (@line.climb(), outliers.smooth(@points).points)
   climb > 0.0
     and @line.rules_out(0.0, context)
     and troughs.all(trough => (trough.bytes - @line.bytes_on(trough.day)).abs() <= climb / 8.0)
