@@ -12,7 +12,7 @@ import ./purges
 import ./quiet_weeks
 import ./rhythm
 import ./series { Point }
-import ./shifted_cycle
+import ./regular_cycle
 import ./stopped_cleanup
 import ./trend
 import ./uneven_cycle

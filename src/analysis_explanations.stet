@@ -16,7 +16,7 @@ fn growth_since_cleanup(seen: Observed) -> Analysis? {
 
 // Such a fit may show that the peaks differ only by a jump or by the months' lengths.
 fn fit_cycle(points: [Point]) -> Parts? {
-  if shifted_cycle.find(points) is some(shifted) { return parts_of(shifted) }
+  if regular_cycle.find_shifted(points) is some(shifted) { return parts_of(shifted) }
 
   monthly = try monthly_cycle.find(points)
   Parts {
@@ -29,7 +29,7 @@ fn fit_cycle(points: [Point]) -> Parts? {
   }
 }
 
-fn parts_of(regular: shifted_cycle.Found) -> Parts {
+fn parts_of(regular: regular_cycle.Found) -> Parts {
   Parts {
     days: regular.days,
     jumps: if regular.jump is some(jump) { [jump] } else { [] },
@@ -53,7 +53,7 @@ fn without_cycle(separated: jumps.Separated) -> Parts {
 // For usage that no fit with a jump or by the calendar explains.
 fn take_apart(seen: Observed) -> Parts {
   points = seen.ordinary
-  if shifted_cycle.find_climbing(points) is some(climbing) { return parts_of(climbing) }
+  if regular_cycle.find_climbing(points) is some(climbing) { return parts_of(climbing) }
 
   // A quiet week shows that there's a weekly rhythm, but may leave too few days to find it in.
   has_quiet_week = points.size < seen.finished.size

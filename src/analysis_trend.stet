@@ -30,7 +30,7 @@ fn estimate(take parts: Parts, seen: Observed) -> Analysis {
     swing,
     jump_days: (parts.jumps + among_peaks.jumps).map(jump => jump.by_day),
     longest_pause: among_peaks.longest_pause,
-    surge_size: among_peaks.surge_size,
+    new_climb_size: among_peaks.new_climb_size,
     cycle_rate: parts.cycle_rate,
     cycle_scatter: parts.cycle_scatter,
   }

@@ -83,7 +83,7 @@ fn period_without_growth(points: [Point], rate: F64, fitted: [Point]) -> Int? {
     tolerance = (rate * F64(min(period, days_grown)) / 4.0).clamp(swing / 100.0, swing / 10.0)
     if series.repeats(points, period, tolerance) {
       // Growth that's smaller still is real if it stands clear of the noise.
-      return if shifted_cycle.find_climbing(points) is none { period } else { none }
+      return if regular_cycle.find_climbing(points) is none { period } else { none }
     }
   }
 

@@ -16,7 +16,7 @@ pub data Separated {
   jumps: List<Jump> = [],
   // These two are for `trend.Context`.
   longest_pause: Int = 0,
-  surge_size: Int? = none,
+  new_climb_size: Int? = none,
 }
 
 pub fn separate(points: [Point], options: Options = Options {}) -> Separated {
@@ -35,7 +35,7 @@ pub fn separate(points: [Point], options: Options = Options {}) -> Separated {
     } else if move.to - move.from <= options.most_steps {
       separated.take_out(move, steps)
     } else if is_rise and move.to == points.size - 1 {
-      separated.surge_size = points.size - move.from
+      separated.new_climb_size = points.size - move.from
     }
   }
 

@@ -7,12 +7,12 @@ test "a jump either way is taken out, and the growth around it is kept" {
   expect separated.points == daily(30, day => 1000 + 5 * day + size)
 }
 
-test "a copy that takes three days is one jump, and a fourth day makes it a surge" {
+test "a copy that takes three days is one jump, and a fourth day makes it a new climb" {
   copied = separate(daily(30, day => 1000 + 100 * max(day - 26, 0)))
   expect copied.jumps == [Jump { after_day: 26, by_day: 29, bytes: 300.0 }]
 
-  surging = separate(daily(31, day => 1000 + 100 * max(day - 26, 0)))
-  expect surging.jumps.is_empty() and surging.surge_size == 5
+  climbing = separate(daily(31, day => 1000 + 100 * max(day - 26, 0)))
+  expect climbing.jumps.is_empty() and climbing.new_climb_size == 5
 }
 
 test "rises that keep coming aren't one-time" {

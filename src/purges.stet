@@ -7,7 +7,9 @@ import ./stopped_cleanup
 import ./trend
 
 const fewest_days_apart = 7
-const days_of_grace = 4
+
+// Counted from the day that the next fall was due until today.
+const days_until_overdue = 4
 
 // The last few falls have `level` peaks that usage hasn't passed, or else the falls are `over`.
 pub type Verdict = level(List<Point>) | over(Separated)
@@ -33,7 +35,7 @@ pub fn judge(finished: [Point], newest: Point) -> Verdict? {
   last = points[points.size - 1]
   expected = last.bytes + rate * F64(newest.day - last.day)
   today = if newest.bytes >= expected - band { newest.day } else { last.day + 1 }
-  is_overdue = today >= next_due(falls, points) + days_of_grace
+  is_overdue = today >= next_due(falls, points) + days_until_overdue
 
   // Three peaks have a trend of their own while the falls go on, and a short cycle that has stopped
   // has its own rule.

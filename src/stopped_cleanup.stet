@@ -4,7 +4,9 @@ import ./rhythm { Rhythm }
 import ./series { Point }
 import ./trend
 
-const days_of_grace = 2
+// A cleanup may run this many days off its schedule. README.md's four days are these, one for the
+// daily peaks to show a cleanup that ran during the day, and one for that peak's day to finish.
+const days_of_leeway = 2
 
 // With the newest day, that's five days of readings.
 const fewest_days_after_silence = 4
@@ -74,7 +76,7 @@ fn overflow(schedule: Rhythm, points: [Point]) -> Overflow? {
 fn has_jump_near(due: Int, climb: [Point], noise: F64) -> Bool {
   found = jumps.separate(climb).jumps
   if found.any(
-    jump => jump.after_day < due + days_of_grace and due - days_of_grace <= jump.by_day
+    jump => jump.after_day < due + days_of_leeway and due - days_of_leeway <= jump.by_day
   ) {
     return true
   }
@@ -103,7 +105,7 @@ fn Cleanup.climb(self, since: [Point]) -> F64 { series.highest(since) - @trough.
 // The next cleanup may be two days late. If a jump may have hidden it, wait for the one after.
 fn Cleanup.is_overdue(self, schedule: Rhythm, since: [Point], may_be_hidden: Bool) -> Bool {
   due = @trough.day + schedule.period() * if may_be_hidden { 2 } else { 1 }
-  since[since.size - 1].day >= due + days_of_grace
+  since[since.size - 1].day >= due + days_of_leeway
     and (@trough.day == since[0].day or since.size >= fewest_days_after_silence)
 }
 

@@ -74,12 +74,12 @@ pub fn clear_rate(rates: [F64], noise: [Point]) -> F64? {
 
 // What else is known of the peaks, which decides how far a line through them can be trusted.
 pub data Context {
-  swing: F64? = none,         // How far usage falls between the peaks, if they're those of a cycle.
-  jump_days: List<Int> = [],  // When the jumps that were taken out happened.
-  longest_pause: Int = 0,     // The most days between two rises, if usage grows in bursts.
-  surge_size: Int? = none,    // How many peaks at the end are climbing as they never did before.
-  cycle_rate: F64? = none,    // How fast their whole cycle climbs, if it clearly does.
-  cycle_scatter: F64 = 0.0,   // How far all its days are from the fit, on average, if that's known.
+  swing: F64? = none,           // How far usage falls between the peaks, if they're a cycle's.
+  jump_days: List<Int> = [],    // When the jumps that were taken out happened.
+  longest_pause: Int = 0,       // The most days between two rises, if usage grows in bursts.
+  new_climb_size: Int? = none,  // How many of the last peaks climb as they never did before.
+  cycle_rate: F64? = none,      // How fast their whole cycle climbs, if it clearly does.
+  cycle_scatter: F64 = 0.0,     // Its days' mean distance from the fit, if that's known.
 }
 
 // How many times its scatter a line has to climb. A few peaks easily line up by chance.
@@ -128,7 +128,7 @@ pub fn current_line(peaks: [Point], context: Context) -> Line {
     sizes.push(size)
   }
 
-  if context.surge_size is some(surge_size) { sizes.push(surge_size) }
+  if context.new_climb_size is some(count) { sizes.push(count) }
 
   var line = fit(peaks)
   for count in sizes {

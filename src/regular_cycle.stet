@@ -1,6 +1,5 @@
-// Recognizes a regular cycle of up to a month that one jump may have shifted up or down. Looking
-// for the cycle first, as src/cleanups.stet does, takes a purge for a cleanup, so here they're
-// fitted together.
+// Recognizes a regular cycle of up to a month, by fitting a line to each of its days. It may have
+// been shifted up or down by one jump, or else just be climbing.
 import ./jumps { Jump }
 import ./outliers
 import ./periods { Guess, Period }
@@ -18,8 +17,10 @@ pub data Found {
   rate: F64?,
 }
 
-// Returns none unless the cycle, a steady trend and the jump explain the whole series.
-pub fn find(points: [Point]) -> Found? {
+// Returns none unless the cycle, a steady trend and one jump explain the whole series. Looking for
+// the cycle first, as src/cleanups.stet does, takes a purge for a cleanup, so here they're fitted
+// together.
+pub fn find_shifted(points: [Point]) -> Found? {
   for guess in periods.likely(points) {
     if confirm(points, guess) is some(found) { return found }
   }

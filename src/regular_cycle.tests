@@ -3,7 +3,7 @@ import ./samples { daily, days_since_cleanup, step_at }
 
 fn purged(day: Int) -> Int { 500 + 5 * day + 10 * (day % 30) - step_at(day, 105, 270) }
 
-fn found_in(points: [Point]) -> Found { find(points) else panic("no shifted cycle") }
+fn found_in(points: [Point]) -> Found { find_shifted(points) else panic("no shifted cycle") }
 
 test "a stray day or missing days don't hide the jump" {
   odd_day = each(40, 89, 150)
@@ -20,7 +20,7 @@ test "a stray day or missing days don't hide the jump" {
 
 test "a purge may take three days, but not four" {
   days = each(3, 4)
-  found = find(daily(181, day => 900 + 10 * (day % 30) - 90 * (day - 104).clamp(0, days)))
+  found = find_shifted(daily(181, day => 900 + 10 * (day % 30) - 90 * (day - 104).clamp(0, days)))
   expect found?.jump
     == if days == 3 { some(Jump { after_day: 104, by_day: 107, bytes: -270.0 }) } else { none }
 }
@@ -37,17 +37,17 @@ test "a cycle may follow the calendar's months" {
 
 test "it takes four cycles, with a whole one on each side of the jump" {
   points = daily(220, purged)
-  expect find(points[29..150]) is not none and find(points[30..150]) is none
-  expect find(points[..136]) is not none and find(points[..135]) is none
-  expect find(points[74..]) is not none and find(points[75..]) is none
+  expect find_shifted(points[29..150]) is not none and find_shifted(points[30..150]) is none
+  expect find_shifted(points[..136]) is not none and find_shifted(points[..135]) is none
+  expect find_shifted(points[74..]) is not none and find_shifted(points[75..]) is none
 }
 
 test "a history with no jump, two jumps or no cleanup isn't a shifted cycle" {
   second = each(-200, 40, 270)
-  expect find(daily(181, day => purged(day) + step_at(day, 50, second))) is none
-  expect find(daily(181, day => 500 + 5 * day + 10 * (day % 30))) is none
-  expect find(daily(181, day => 500 + 5 * day - step_at(day, 105, 270))) is none
-  expect find(daily(181, day => 500 + day / 7 * 70 - step_at(day, 105, 270))) is none
+  expect find_shifted(daily(181, day => purged(day) + step_at(day, 50, second))) is none
+  expect find_shifted(daily(181, day => 500 + 5 * day + 10 * (day % 30))) is none
+  expect find_shifted(daily(181, day => 500 + 5 * day - step_at(day, 105, 270))) is none
+  expect find_shifted(daily(181, day => 500 + day / 7 * 70 - step_at(day, 105, 270))) is none
 }
 
 test "a cleanup that stops running isn't a jump, and ends a cycle that had one" {
@@ -56,11 +56,12 @@ test "a cleanup that stops running isn't a jump, and ends a cycle that had one" 
     56 + each(8..40),
     day => 500 + step_at(day, 25, earlier_jump) + 50 * if day < 56 { day % 7 } else { day - 56 },
   )
-  expect find(points) is none
+  expect find_shifted(points) is none
 }
 
 test "noise with a jump isn't a shifted cycle" {
   var rng = random.new(u64(each(0..200)))
   days = rng.between(15, 181)
-  expect find(daily(days, day => 1000 + rng.below(100) + step_at(day, days / 2, 500))) is none
+  expect find_shifted(daily(days, day => 1000 + rng.below(100) + step_at(day, days / 2, 500)))
+    is none
 }
