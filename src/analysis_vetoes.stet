@@ -94,7 +94,7 @@ fn period_without_growth(points: [Point], rate: F64, fitted: [Point]) -> Int? {
 // have never had. But nothing was one-time if it also happened a cycle earlier or later.
 fn period_without_jumps(days: [Peak], suspects: [Jump]) -> Int? {
   tolerance = noise_beside(suspects, days)
-  if level_peaks.find_period(days, tolerance) is some(count) {
+  if level_peaks.find_period(days.map(peak => peak.bytes), tolerance) is some(count) {
     return days[count].day - days[0].day
   }
 

@@ -1,6 +1,6 @@
 // A plain test for a cycle with level peaks, on usage as it was measured. It has the last word on
 // growth, so that rule 3 doesn't depend on the statistics.
-import ./history { Peak }
+import ./history { ByteCount, Peak }
 
 spec fn is_highest(days: [Peak], at: Int) -> Bool {
   0 <= at < days.size and every day in days { day.bytes <= days[at].bytes }
@@ -69,15 +69,15 @@ pub spec fn has_repeated(days: [Peak]) -> Bool {
   any period in 1..days.size { repeats(days, period) }
 }
 
-// The fewest days after which usage has always come back to within `tolerance` bytes of where it
-// was, if the history holds two such periods.
-pub fn find_period(days: [Peak], tolerance: Size) -> Int? {
-  claim if has_repeated(days) { result is not none }
+// The fewest steps after which usage has always come back to within `tolerance` bytes of where it
+// was, if `usage` holds two such periods. Its steps may be days or hours.
+pub fn find_period(usage: [ByteCount], tolerance: Size) -> Int? {
+  claim every steps in 1..usage.size / 2 + 1 {
+    if every i in steps..usage.size { usage[i] == usage[i - steps] } { result is not none }
+  }
 
-  for period in 1..days.size / 2 + 1 {
-    if every i in period..days.size {
-      (days[i].bytes - days[i - period].bytes).abs() <= tolerance
-    } {
+  for period in 1..usage.size / 2 + 1 {
+    if every i in period..usage.size { (usage[i] - usage[i - period]).abs() <= tolerance } {
       return period
     }
   }

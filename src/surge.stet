@@ -45,16 +45,15 @@ fn slower(one: Pace, other: Pace) -> Pace {
 
 pub data Sample { at: Moment, used_bytes: ByteCount }
 
-// All that a surge is judged by, apart from the present capacity. `hours` has the recent samples.
-pub data Usage { samples: List<Sample>, hours: List<Peak>, days: List<Peak> }
+// All that a surge is judged by, apart from the present capacity. `hours` has what was in use at
+// each recent hour's sample.
+pub data Usage { samples: List<Sample>, hours: List<ByteCount>, days: List<Peak> }
 
 pub fn usage_of(past: History) -> Usage {
   samples = past.readings().map(sample_of)
   Usage {
     samples,
-    hours: samples
-      .filter(sample => past.is_recent(sample.at))
-      .map(sample => Peak { day: history.day_of(sample.at), bytes: sample.used_bytes }),
+    hours: samples.filter(sample => past.is_recent(sample.at)).map(sample => sample.used_bytes),
     days: past.peaks(),
   }
 }
@@ -107,7 +106,7 @@ fn judge(usage: Usage, newest: Reading) -> Surge? {
   climb = try faster(alarming_climb(usage, newest, :hours), alarming_climb(usage, newest, :days))
 
   // Rule 3. On a disk's first day, only its hours can show that it has a cycle.
-  if is_within_exact_cycle(usage.days, newest.used_bytes)
+  if is_within_repeating_peaks(usage.days, newest.used_bytes)
       or is_within_exact_cycle(usage.hours, newest.used_bytes) {
     return none
   }
@@ -115,11 +114,20 @@ fn judge(usage: Usage, newest: Reading) -> Surge? {
   surge_of(climb, newest)
 }
 
-// The last of `peaks` is from the newest reading's day or hour, which isn't finished.
-fn is_within_exact_cycle(peaks: [Peak], used_bytes: ByteCount) -> Bool {
-  finished = peaks[..peaks.size - 1]
-  finished.any(peak => peak.bytes >= used_bytes)
-    and level_peaks.find_period(finished, 0) is not none
+fn is_within_repeating_peaks(days: [Peak], used_bytes: ByteCount) -> Bool {
+  spec finished = days[..days.size - 1]
+  claim if level_peaks.has_repeated(finished)
+      and any peak in finished { peak.bytes >= used_bytes } {
+    result
+  }
+
+  is_within_exact_cycle(days.map(peak => peak.bytes), used_bytes)
+}
+
+// The last of `usage` is from the newest reading's day or hour, which isn't finished.
+fn is_within_exact_cycle(usage: [ByteCount], used_bytes: ByteCount) -> Bool {
+  finished = usage[..usage.size - 1]
+  finished.any(bytes => bytes >= used_bytes) and level_peaks.find_period(finished, 0) is not none
 }
 
 // Whether `earlier` has a level cycle that reaches `used_bytes`, and whose last peak may not be
