@@ -213,7 +213,8 @@ fn withdraw_day(edit state: State, viewer: Viewer, id: Text, on: Date) {
       and later.history.lacks_only(on.day_number(), earlier.history)
       and identical(later.track, earlier.track)
       and every reading: Reading {
-        later.history.accounts_for(reading) == earlier.history.accounts_for(reading)
+        later.history.has_kept_or_withdrawn(reading)
+          == earlier.history.has_kept_or_withdrawn(reading)
       }
   }
 

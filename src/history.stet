@@ -110,13 +110,13 @@ proof fn an_hour_is_in_one_day() {
 
 // The reading counts toward its day, unless it's 182 days older than the newest, and toward its
 // hour, if that's one of the last 48.
-pub spec fn History.keeps(self, reading: Reading) -> Bool {
+pub spec fn History.has_kept(self, reading: Reading) -> Bool {
   @is_too_old(reading)
     or (@has_day_of(reading) and @has_hour_of(reading) and not @has_withdrawn(reading))
 }
 
-// The reading has nothing to add, since it's kept or is taken for a withdrawn one.
-pub spec fn History.accounts_for(self, reading: Reading) -> Bool {
+// The same, or else it's taken for a withdrawn one. Either way, sending it adds nothing.
+pub spec fn History.has_kept_or_withdrawn(self, reading: Reading) -> Bool {
   (@has_day_of(reading) and @has_hour_of(reading)) or @has_withdrawn(reading)
 }
 
@@ -160,12 +160,12 @@ pub fn History.is_recent(self, moment: Moment) -> Bool {
 // Readings may come in any order, and more than once.
 pub fn History.record(edit self, reading: Reading) {
   // Rule 6. It's kept, no other is lost, and sending it again changes nothing.
-  claim @accounts_for(reading)
+  claim @has_kept_or_withdrawn(reading)
   claim every other: Reading {
-    if (old self).accounts_for(other) { @accounts_for(other) }
+    if (old self).has_kept_or_withdrawn(other) { @has_kept_or_withdrawn(other) }
   }
 
-  claim if (old self).accounts_for(reading) { identical(self, old self) }
+  claim if (old self).has_kept_or_withdrawn(reading) { identical(self, old self) }
 
   // Rule 12.
   claim @withdraws_no_more_than(old self)
@@ -290,16 +290,16 @@ fn History.record_day(edit self, reading: Reading) {
 
 // Returns whether they changed anything.
 pub fn History.record_all(edit self, readings: [Reading]) -> Bool {
-  claim every reading in readings { @accounts_for(reading) }
+  claim every reading in readings { @has_kept_or_withdrawn(reading) }
   claim every other: Reading {
-    if (old self).accounts_for(other) { @accounts_for(other) }
+    if (old self).has_kept_or_withdrawn(other) { @has_kept_or_withdrawn(other) }
   }
 
   claim every other: Reading {
-    if (old self).keeps(other) { @keeps(other) }
+    if (old self).has_kept(other) { @has_kept(other) }
   }
 
-  claim result == not every reading in readings { (old self).accounts_for(reading) }
+  claim result == not every reading in readings { (old self).has_kept_or_withdrawn(reading) }
   claim result or identical(self, old self)
   claim @withdraws_no_more_than(old self)
 
@@ -332,7 +332,9 @@ pub fn History.withdraw(edit self, number: DayNumber) {
   claim if succeeds { @lacks_only(number, old self) }
 
   // Rule 6. A repeat is still a repeat, and a reading that would have been new still is.
-  claim every reading: Reading { @accounts_for(reading) == (old self).accounts_for(reading) }
+  claim every reading: Reading {
+    @has_kept_or_withdrawn(reading) == (old self).has_kept_or_withdrawn(reading)
+  }
 
   proof days_are_in_order(self)
   at = @days.find_where(day => day.number == number) else fail CantWithdraw.no_such_day

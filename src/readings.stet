@@ -63,8 +63,8 @@ fn take_in(edit state: State, edit tx: Tx, agent: Agent, report: Report) -> Rece
 
   claim if succeeds { has_report(state, agent, report) }
   claim if has_report(old state, agent, report) { identical(state, old state) }
-  claim if succeeds { loses_nothing(old state, state, agent) }
-  claim if succeeds { keeps_readings(old state, state, agent) }
+  claim if succeeds { repeats_stay_repeats(old state, state, agent) }
+  claim if succeeds { kept_readings_stay_kept(old state, state, agent) }
 
   // Rules 4 and 12, and what State.rules needs.
   claim if succeeds { stays_in_bounds(old state, state, agent) }
@@ -163,8 +163,8 @@ fn place(edit state: State, edit tx: Tx, agent: Agent, volume: VolumeEntry) {
 
   claim if succeeds { has_placing(state, agent, volume) }
   claim if has_placing(old state, agent, volume) { identical(state, old state) }
-  claim if succeeds { loses_nothing(old state, state, agent) }
-  claim if succeeds { keeps_readings(old state, state, agent) }
+  claim if succeeds { repeats_stay_repeats(old state, state, agent) }
+  claim if succeeds { kept_readings_stay_kept(old state, state, agent) }
   claim if succeeds { stays_in_bounds(old state, state, agent) }
   claim if succeeds { withdraws_nothing(old state, state, agent) }
 
@@ -207,8 +207,8 @@ fn record(
 
   claim if succeeds { has_entry(state, agent, kind, name, readings) }
   claim if has_entry(old state, agent, kind, name, readings) { identical(state, old state) }
-  claim if succeeds { loses_nothing(old state, state, agent) }
-  claim if succeeds { keeps_readings(old state, state, agent) }
+  claim if succeeds { repeats_stay_repeats(old state, state, agent) }
+  claim if succeeds { kept_readings_stay_kept(old state, state, agent) }
   claim if succeeds { stays_in_bounds(old state, state, agent) }
   claim if succeeds { withdraws_nothing(old state, state, agent) }
 
@@ -222,7 +222,7 @@ fn record(
   var history = copy agent.read(state.histories.get(id)).history
   if history.record_all(readings) { save(edit state, agent, id, history) }
   prove every reading in readings {
-    if history.keeps(reading) { is_kept_for(state, agent, kind, name, reading) }
+    if history.has_kept(reading) { is_kept_for(state, agent, kind, name, reading) }
   }
 
   receipt_for(readings, history)
@@ -232,8 +232,8 @@ fn record(
 fn receipt_for(readings: [Reading], history: History) -> Receipt {
   claim result.total() == readings.size
   claim result.too_old == readings.count(reading => history.is_too_old(reading))
-  claim if every reading in readings { history.accounts_for(reading) } {
-    result.accepted + result.too_old == readings.count(reading => history.keeps(reading))
+  claim if every reading in readings { history.has_kept_or_withdrawn(reading) } {
+    result.accepted + result.too_old == readings.count(reading => history.has_kept(reading))
   }
 
   var receipt = Receipt { accepted: 0, ignored: 0, too_old: 0 }

@@ -5,19 +5,23 @@ spec fn is_named(state: State, agent: Agent, id: Text, kind: Kind, name: Name) -
   agent.try_read(state.equipment.row(id)) is some(item) and item.kind == kind and item.name == name
 }
 
-spec fn is_on_record(state: State, agent: Agent, id: Text, reading: Reading) -> Bool {
-  agent.try_read(state.histories.row(id)) is some(past) and past.history.accounts_for(reading)
+// A reading that's kept counts toward its day, or is too old to. A reply may acknowledge only
+// these.
+spec fn is_kept(state: State, agent: Agent, id: Text, reading: Reading) -> Bool {
+  agent.try_read(state.histories.row(id)) is some(past) and past.history.has_kept(reading)
+}
+
+// Either way it's a repeat, and sending it changes nothing.
+spec fn is_kept_or_withdrawn(state: State, agent: Agent, id: Text, reading: Reading) -> Bool {
+  agent.try_read(state.histories.row(id)) is some(past)
+    and past.history.has_kept_or_withdrawn(reading)
 }
 
 spec fn has_entry(state: State, agent: Agent, kind: Kind, name: Name, readings: [Reading]) -> Bool {
   any id: Text {
     is_named(state, agent, id, kind, name)
-      and every reading in readings { is_on_record(state, agent, id, reading) }
+      and every reading in readings { is_kept_or_withdrawn(state, agent, id, reading) }
   }
-}
-
-spec fn is_kept(state: State, agent: Agent, id: Text, reading: Reading) -> Bool {
-  agent.try_read(state.histories.row(id)) is some(past) and past.history.keeps(reading)
 }
 
 spec fn is_kept_for(state: State, agent: Agent, kind: Kind, name: Name, reading: Reading) -> Bool {
@@ -42,7 +46,8 @@ spec fn count_kept(state: State, agent: Agent, pools: [PoolEntry], volumes: [Vol
     + volumes.sum(volume => count_kept_for(state, agent, :volume, volume.name, volume.readings))
 }
 
-spec fn keeps_readings(before: State, after: State, agent: Agent) -> Bool {
+// None is lost or becomes withdrawn, though `repeats_stay_repeats` would allow the second.
+spec fn kept_readings_stay_kept(before: State, after: State, agent: Agent) -> Bool {
   every id: Text {
     every reading: Reading {
       if is_kept(before, agent, id, reading) { is_kept(after, agent, id, reading) }
@@ -57,7 +62,7 @@ proof fn no_fewer_are_kept(
   pools: [PoolEntry],
   volumes: [VolumeEntry],
 ) {
-  require loses_nothing(before, after, agent), keeps_readings(before, after, agent)
+  require repeats_stay_repeats(before, after, agent), kept_readings_stay_kept(before, after, agent)
   claim count_kept(before, agent, pools, volumes) <= count_kept(after, agent, pools, volumes)
 
   prove every pool in pools {
@@ -109,9 +114,9 @@ spec fn has_report(state: State, agent: Agent, report: Report) -> Bool {
     }
 }
 
-// The agent's customer still has all of its equipment and readings, and no volume's pool goes back
-// to an earlier entry's.
-spec fn loses_nothing(before: State, after: State, agent: Agent) -> Bool {
+// An entry that would have changed nothing still wouldn't. The agent's customer has all of its
+// equipment, no volume's pool goes back to an earlier entry's, and no reading becomes new again.
+spec fn repeats_stay_repeats(before: State, after: State, agent: Agent) -> Bool {
   (every id: Text {
     if agent.try_read(before.equipment.row(id)) is some(was) {
       is_named(after, agent, id, was.kind, was.name)
@@ -124,7 +129,9 @@ spec fn loses_nothing(before: State, after: State, agent: Agent) -> Bool {
     })
     and every id: Text {
       every reading: Reading {
-        if is_on_record(before, agent, id, reading) { is_on_record(after, agent, id, reading) }
+        if is_kept_or_withdrawn(before, agent, id, reading) {
+          is_kept_or_withdrawn(after, agent, id, reading)
+        }
       }
     }
 }
