@@ -125,9 +125,10 @@ pub fn TrackRecord.judge(self, past: History) -> List<Judged> {
   })
 }
 
-// Its own day goes by `was_full`, since an old release made forecasts of what was nearly full.
+// Its own day counts only if it became full afterward. `has_filled` can't tell, since an older
+// release made forecasts of what was already nearly full.
 fn Prediction.is_judged_by(self, day: Day) -> Bool {
-  day.number > @made_on or (day.number == @made_on and @counts_own_day and day.was_full)
+  day.number > @made_on or (day.number == @made_on and @counts_own_day and day.is_marked_full())
 }
 
 fn Prediction.verdict(self, since: [Day]) -> Verdict {

@@ -1,5 +1,7 @@
 // What's kept of a volume's or a pool's readings: a summary of each UTC day, for 26 weeks, and
 // the last reading of each hour, for two days.
+part history_older_data
+
 import json { Json }
 import time { Date, DayNumber }
 import server/store
@@ -34,26 +36,19 @@ fn Reading.stands_for(self, other: Reading) -> Bool {
   hour_of(@at) == hour_of(other.at) and not other.supersedes(self)
 }
 
-// `lowest` tells a correction from a withdrawn reading. It's 0 if the day began before it was kept.
-// `notes_nearly_full` is false if the day began under a release whose `was_full` took no room at
-// all. It keeps to that, or a reading that's sent again could change it, or undo its withdrawal.
-pub data Day {
-  number: DayNumber,
-  peak: ByteCount,
+// `lowest` tells a correction from a withdrawn reading. src/history_older_data.stet explains the
+// private fields, and has the ways to ask whether the day was full.
+pub type Day {
+  pub number: DayNumber,
+  pub peak: ByteCount,
   was_full: Bool,
-  last: Reading,
-  lowest: ByteCount = 0,
+  pub last: Reading,
+  pub lowest: ByteCount = 0,
   notes_nearly_full: Bool = false,
 }
 
-// Whether any of its readings was full, as far as what's kept can show.
-pub fn Day.has_filled(self) -> Bool {
-  if @was_full or @notes_nearly_full { return @was_full }
-
-  // A peak that's over the last capacity was read before a resize.
-  at_peak = Reading { ..@last, used_bytes: @peak }
-  @last.is_full() or (at_peak.is_full() and @peak < @last.capacity_bytes)
-}
+pub Day is store.Row
+pub Day is Equal
 
 // What was kept of a day when it was withdrawn. Hours were being kept from `first_hour` on.
 pub data Withdrawal { day: Day, hours: List<Reading>, first_hour: Int }
@@ -143,8 +138,7 @@ spec fn Day.includes(self, reading: Reading) -> Bool {
     and @lowest <= reading.used_bytes <= @peak
     and @last.at >= reading.at
     and not reading.supersedes(@last)
-    and (@was_full or reading.used_bytes < reading.capacity_bytes)
-    and (@was_full or not @notes_nearly_full or not reading.has_under_a_thousandth_free())
+    and @has_mark_for(reading)
 }
 
 pub fn History.is_too_old(self, reading: Reading) -> Bool {
@@ -392,8 +386,7 @@ fn Day.add(edit self, reading: Reading) {
 
   @peak = max(@peak, reading.used_bytes)
   @lowest = min(@lowest, reading.used_bytes)
-  has_no_room = reading.used_bytes >= reading.capacity_bytes
-  @was_full = @was_full or has_no_room or (@notes_nearly_full and reading.is_full())
+  @was_full = @was_full or @is_marked_full_by(reading)
   if reading.supersedes(@last) { @last = reading }
 }
 

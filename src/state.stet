@@ -59,7 +59,7 @@ fn Past.keeps_readings_of(self, earlier: Past) -> Bool {
         and day.peak >= was.peak
         and day.lowest <= was.lowest
         and day.last.at >= was.last.at
-        and (day.was_full or not was.was_full))
+        and (day.is_marked_full() or not was.is_marked_full()))
       or @history.withdrawals.any(withdrawal => withdrawal.day == was)
   })
 }
