@@ -62,12 +62,10 @@ Readings
 - An agent's key works until it's revoked, even if the technician who made it has left.
 
 Forecasts
-- A forecast that an older release saved stays until the next new reading or withdrawal.
 - A trend needs five finished days that span two weeks. The newest day counts as unfinished, so it
   can raise the peak level, but a purge lowers it only after a whole day at the new level.
 - A disk that's still learning gets no day unless it's full or surging. So it ranks below one that's
   due in ten years.
-- A longer cycle may look like growth until its second peak.
 - Storage is due when its peaks reach its capacity, so a cycle's day can be up to a cycle early.
   It's due at once if it's full or its peaks already reach that high, even in a trough.
 - No day is given that's over ten years away. Shrinking usage is `steady`.
@@ -83,9 +81,10 @@ Forecasts
 - If such a cycle has had no jump, `fitted_peaks` shows a short month's peak as high as it would
   have been in a 31-day month.
 - Peaks that climb back to near where they were before a known purge are growing, and not level.
-- A spike or a dip of up to three days is ignored once it's over, unless similar spikes keep a
-  schedule: two a month apart, or three evenly spaced. Dips that keep one count as a cycle too, once
-  it has had a jump or its peaks are uneven.
+- A spike or a dip of up to three days is usually ignored once it's over, and README.md's limits say
+  when it isn't. Spikes of about one size count as a cycle if they keep a schedule: two a month
+  apart, or three evenly spaced. Dips that keep one count too, once the cycle has had a jump or its
+  peaks are uneven.
 - If days are missing around purges, the next is due on the latest day that the readings allow. A
   fall doesn't count as one if it's under about a tenth of the second largest.
 - A cleanup on any fixed schedule of up to two weeks is judged to have stopped as a weekly one is.
@@ -109,8 +108,9 @@ Surges
 - An empty `surging=` is refused, like any other value but `true` and `false`.
 
 Accuracy
-- One forecast a week is kept, as it stood after a report. A history that's posted all at once
-  therefore has no accuracy yet. A volume is judged on its own forecast, and a pool on the pool's.
+- One forecast a week is kept, as it stood after one of a report's entries. A history that's posted
+  as a single entry therefore has no accuracy yet. A volume is judged on its own forecast, and a
+  pool on the pool's.
 - A warning of up to 90 days is right if the storage fills within a quarter of that notice, a cycle
   or three days of the day, whichever is most. Any other is right if it doesn't fill in four weeks.
 - A forecast isn't counted if a resize of over 1% came first, or if its time ran out with no reading

@@ -107,7 +107,8 @@ Each UTC hour's last reading is kept, for the 48 hours up to and including the n
 so is each day's last. From the newest reading, step back to the newest kept one that's at least 50
 minutes older, and again from there. **The pace is the slower of those two steps' rises**, over
 their real times. A second pace is found likewise, with steps of at least 23 hours. A volume or a
-pool that isn't full is surging, even while it's learning, if either pace meets all of these:
+pool that isn't full is surging, even while it's learning, if no level cycle holds it back and
+either pace meets all of these:
 
 - It would use the remaining room within 24 hours of the newest reading, or within 14 days for the
   second pace.
@@ -136,16 +137,6 @@ even on its newest day. That covers finished days or hours that have repeated ex
 whole cycles. It also covers a noisy or irregular cycle of over 35 days, or a shorter one with days
 missing from the last 35, once two of its peaks have been seen within a twentieth of the swing of
 its highest. Neither end of the history may go more than twice their spacing without such a peak.
-
-A surge has limits:
-
-- A long one-time copy can surge, since it looks like a runaway until it ends.
-- A new disk's first cycle can surge, and so can its second. So can any cycle until two of its peaks
-  have been seen, and one of over 90 days, since only 182 are kept.
-- A repeat of a recent runaway may not surge. For 35 days it has to pass the last one's peak, and
-  from 14 to 49 days it has to be over twice as fast. Two old runaways of one height can pass for a
-  cycle.
-- It takes two rises, so a disk that fills within two readings gets no warning.
 
 ## A jump in a cycle
 
@@ -214,7 +205,7 @@ Readings can't always tell uneven peaks from growth. Of 500 level disks whose cl
 ## Two or more purges
 
 Readings can't tell purges from a cycle at first, so there's one rule for steadily growing usage
-that has fallen twice or more, with at least one wait of a week. **The next fall is due as long
+with no cycle that has been purged twice or more, with at least one wait of a week. **The next fall is due as long
 after the last as the longest wait between two in a row.** Until four days after that, the disk may
 be shown as `cycling`, with no day or with a false jump. From then on, if none has come, it's
 `growing` at its real rate, with no cycle, and just the purges are listed as jumps. Three or more
@@ -247,24 +238,58 @@ The period is 7, no jump is listed for it, and the status, rate and day are as t
 Until then it may pass for a purge, or give a growing disk the wrong day. A real purge and a later
 real addition, which move the troughs too, are still jumps.
 
-## Limits of a forecast
+## Limits
 
-- A purge in a monthly cycle's first four months usually hides its growth.
-- A cleanup that frees less than usual can be taken for a jump. A disk with level peaks may then be
-  due until its next peak.
-- An addition that's about as large as a cleanup, on that cleanup's day, looks like one that has
-  stopped. The disk may be `growing` until the next one runs.
-- Uneven peaks can still hide growth if the troughs are level, have had a jump or have only lately
-  begun to climb.
-- Old spikes that keep no schedule are ignored however near usage comes, but usage that has come
-  back to exactly its highest level is taken as level.
-- A spike beside a cleanup, or in a disk's first days, can be listed as two jumps. Three or more
-  spikes in a cycle can throw its day off, or hide a monthly one's growth.
-- A cycle whose growth speeds up takes about four peaks to show it, and its day is too late until
-  then.
-- In a noisy cycle, growth of under a fiftieth of the swing may not count, and none under a
-  thousandth of the usage does. A disk with less room than that can fill unwarned.
-- Usage that wanders at random is often called `growing` while it drifts up.
+These are the known ways in which it goes wrong, worst first.
+
+**A disk can fill with little or no warning.**
+
+1. A growing cycle of two or three months can lose its warning on the climb that fills it.
+2. A scheduled spike that's much larger each time is ignored. A quarterly one isn't learned at all,
+   since only 182 days are kept.
+3. Steady growth beneath a level monthly peak is missed, even after it passes that peak.
+4. Two old spikes of exactly one height, or two dropouts of four days, pass for a level cycle and
+   hide growth. If those spikes filled the disk, it's shown as due instead.
+5. Two purges can hide a weekly cycle's growth. One in a monthly cycle's first four months usually
+   hides its growth, and so can three or more spikes.
+6. A capacity that shrinks toward the usage gives no warning, and no miss is counted.
+7. Three equal hourly readings after a silence pass for a repeating cycle, and end a surge.
+8. A new disk gets no day for its first 15 days unless it's surging or full, and one that fills
+   steadily may surge only at the start and the end. One that fills within two readings never does.
+9. Uneven peaks can hide growth if the troughs are level, have had a jump or have only lately begun
+   to climb.
+10. A repeat of a recent runaway may not surge, and two old ones of one height can pass for a cycle.
+11. Growth of under a thousandth of the usage never counts, and in a noisy cycle, growth of under a
+    fiftieth of the swing may not.
+12. An upgrade leaves the old release's forecast until the next new reading or withdrawal, so a
+    silent agent's disk never gets a fix.
+
+**A day can be wrong, or a false alarm.**
+
+13. Moving a weekly cleanup to another weekday throws a growing disk's day about for weeks, and
+    lists jumps that didn't happen.
+14. Two small dips or spikes on a growing disk can be listed as two additions, which makes its day
+    early. One spike can be listed as two jumps if it's beside a cleanup or in a disk's first days,
+    and three or more in a cycle can throw its day off.
+15. After about ten days spent full, a disk's later forecasts can be late, and then early.
+16. A cycle whose growth speeds up takes about four peaks or more to show it, and its day is too
+    late until then.
+17. A monthly disk that's purged and shrunk can top the list for a month. A cleanup that frees less
+    than usual can pass for a jump, and make a level disk due until its next peak.
+18. These can be called growth: a level weekly cycle on top of a monthly one, usage that wanders at
+    random, a cycle of over two weeks until its second peak, and an addition that hides a cleanup,
+    until the next one runs.
+19. These can surge: a long one-time copy, a cycle's first two turns or any until two of its peaks
+    have been seen, and a cycle of over 90 days.
+20. False jumps can be listed for an irregular level cycle, and for a steep monthly climb whose
+    first two months include February.
+
+**The record can mislead.**
+
+21. A true reading for a withdrawn day can be taken for a repeat, and ignored.
+22. A withdrawn reading still spoils the peak error of a forecast that was made from it.
+23. A history that's posted in one report as many entries, oldest first, earns a record of right
+    forecasts that nobody saw.
 
 ## What's proved
 
@@ -357,7 +382,7 @@ With more, a short history's slow growth can be mismeasured or missed.
 That the months' lengths neither hide nor fake growth is tested on 4,400 drawn cycles with five
 peaks, which must all be right. Half have noise, of up to a day's growth, or 1 GB if they're level.
 Another 4,400 level ones, with 64 to 121 days of history, must never be called growth or given a
-day. If the first two months include February, a steep climb can still be listed as a jump.
+day.
 
 These drawn disks are tested too:
 
@@ -379,9 +404,6 @@ These drawn disks are tested too:
 | 1,000 that are cleaned at a threshold, and read every hour | No day within 90, no surge, and growth on at most 10 |
 | 4,000 that wander and then may climb, read at uneven times, sent in order and shuffled | Exactly the surge that a plain model of the rule gives |
 | 344 level cycles of 5 to 90 days that climb steeply, half with noise and half with missing days | No surge after two cycles, unless noise sets a record |
-
-An irregular level cycle, such as one whose turns begin late, can still list jumps that didn't
-happen.
 
 Which pool each volume is in is tested against a plain model, with late and repeated reports and
 power failures, and for every order of three reports. Judging past forecasts, each role's rights,
