@@ -10,9 +10,9 @@ import ./monthly_cycle
 import ./outliers
 import ./purges
 import ./quiet_weeks
+import ./regular_cycle
 import ./rhythm
 import ./series { Point }
-import ./regular_cycle
 import ./stopped_cleanup
 import ./trend
 import ./uneven_cycle
@@ -39,7 +39,7 @@ data Observed {
   newest: Point,
   ordinary: List<Point>,  // The finished days, apart from those of a quiet week.
   every_day: List<Point>,
-  top: ByteCount,  // The highest peak of every day.
+  top: ByteCount,  // The most that has been in use on any day.
 }
 
 // Two weeks show a weekly cycle's second cleanup. Until then its climb would look like growth.
@@ -92,8 +92,7 @@ pub fn analyze(daily_peaks: [Peak]) -> Analysis? {
   returns = level_peaks.find_returns(seen.finished, 0)
   found = if returns.is_empty() { explain(seen) } else { explain_as_level(seen, returns) }
 
-  // It also has the last word, whichever explanation was taken. A history that repeats isn't
-  // growth.
+  // It also has the last word, whatever was found. A history that repeats isn't growth.
   if found.growth is some(growth) {
     period = period_without_growth(seen.ordinary, growth.rate, found.peaks) else return found
     return repeating_cycle(seen, period)

@@ -34,7 +34,7 @@ test "the growth may come a month at a time" {
   expect (trend.fit(found.peaks).rate - 5.0).abs() < 0.1
 }
 
-test "it takes four cycles to fit a trend, and two to fit a level cycle" {
+test "a calendar cycle takes four months to fit a trend, and two to fit level peaks" {
   expect find(daily(121, cleaned)) is not none and find(daily(120, cleaned)) is none
   level = daily(61, day => cleaned(day) - day)
   expect find(level) is not none and find(level[..60]) is none

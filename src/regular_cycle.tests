@@ -35,7 +35,7 @@ test "a cycle may follow the calendar's months" {
   expect found.period == 30 and trend.fit(found.peaks).rate == 5.0
 }
 
-test "it takes four cycles, with a whole one on each side of the jump" {
+test "a shifted cycle takes four turns to find, with a whole one on each side of the jump" {
   points = daily(220, purged)
   expect find_shifted(points[29..150]) is not none and find_shifted(points[30..150]) is none
   expect find_shifted(points[..136]) is not none and find_shifted(points[..135]) is none
